@@ -1,0 +1,108 @@
+// Reads a test by its layout, a word at a time. As in a solution, where the lines break doesn't
+// matter here.
+import ./layout { Count, Item, Layout, Part }
+import ./names { Kind }
+import ./values { Place, Values, top }
+import ./whole { Whole }
+import ./words
+
+// A count of 10^18 rows that hold nothing would otherwise never end.
+const max_empty_rows = 1_000_000
+
+// What the layout says of one word: whether it's a number, and how many lines end after it.
+pub data Slot { is_number: Bool, line_ends: Size = 0 }
+
+pub data Reading { words: List<Text>, slots: List<Slot>, values: Values }
+
+pub type Cause = not_a_number | too_few | too_many | bad_count
+
+// `position` is the word at which reading stopped.
+pub data Unreadable { cause: Cause, position: Size, message: Text }
+
+type Reader {
+  layout: read Layout,
+  words: [Text],
+  slots: List<Slot> = [],
+  values: Values,
+  empty_rows: Size = 0,
+}
+
+pub fn read(layout: Layout, text: Str) -> Reading fails Unreadable {
+  claim if succeeds { result.words == words.words_of(text) }
+
+  all = words.words_of(text)
+  var reader = Reader { layout, words: all, values: Values(layout.names) }
+  reader.read_parts(layout.parts, top)
+  if reader.slots.size != all.size {
+    surplus = (all.size - reader.slots.size).with_noun("value is", "values are")
+    fail reader.stop(:too_many, "The layout ends here, but {surplus} left over.")
+  }
+
+  Reader { slots, values, .. } = take reader
+  Reading { words: all, slots, values }
+}
+
+fn Reader.read_parts(edit self, parts: [Part], place: Place) fails Unreadable {
+  for part in parts {
+    match part {
+      :line(items) => {
+        for item in items { @read_item(item, place) }
+        if edit @slots.last() is some(last) { last.line_ends += 1 }
+      }
+      :repeat(count, body) => for _ in 0..@rows(count, place) {
+        start = @slots.size
+        @read_parts(body, @values.add_row(count.scope, place))
+        if @slots.size == start { @count_empty_row(count) }
+      }
+    }
+  }
+}
+
+fn Reader.read_item(edit self, item: Item, place: Place) fails Unreadable {
+  count = item.count else return @read_word(item.field)
+  for _ in 0..@rows(count, place) {
+    _ = @values.add_row(count.scope, place)
+    @read_word(item.field)
+  }
+}
+
+fn Reader.read_word(edit self, index: Size) fails Unreadable {
+  field = @layout.names.fields[index]
+  position = @slots.size
+  word = @words.get(position) else fail @stop(:too_few, "The input ends where {field.name} is due.")
+  number = value_of(word, field.kind) else fail @stop(
+    :not_a_number,
+    "{field.name} has to be an integer, but is {words.quoted(word)}.",
+  )
+
+  @values.record(index, number, position)
+  @slots.push(Slot { is_number: field.kind != :word })
+}
+
+// The number that limits see, which for a word is its length.
+pub fn value_of(word: Str, kind: Kind) -> Whole? {
+  if kind == :word { :small(word.char_count()) } else { Whole.parse(word) }
+}
+
+fn Reader.rows(self, count: Count, place: Place) -> Int fails Unreadable {
+  number = @values.evaluate(count.expression, place)
+    else fail @stop(:bad_count, "The count {count.text} can't be worked out.")
+
+  if number.is_below(:small(0)) {
+    fail @stop(:bad_count, "The count {count.text} is {number.for_reading()}.")
+  }
+
+  // No input has this many rows, so reading will stop where it ends.
+  number.to_int() else Int.max_value()
+}
+
+fn Reader.count_empty_row(edit self, count: Count) fails Unreadable {
+  @empty_rows += 1
+  if @empty_rows > max_empty_rows {
+    fail @stop(:bad_count, "The count {count.text} asks for over a million empty rows.")
+  }
+}
+
+fn Reader.stop(self, cause: Cause, message: Str) -> Unreadable {
+  Unreadable { cause, position: @slots.size, message }
+}
