@@ -145,8 +145,8 @@ fn constant(number: Whole) -> Term { Term { expression: :number(number) } }
 // Constants are worked out here, so that 10^18 isn't worked out again for every row.
 fn combine(
   operator: Operator,
-  left: Term,
-  right: Term,
+  take left: Term,
+  take right: Term,
   line: Line,
   start: Size,
   names: Names,
@@ -160,11 +160,9 @@ fn combine(
     )
   }
 
-  Term {
-    expression: :operation(operator, left.expression, right.expression),
-    scope: shared_scope(left, right, line, start, names),
-    has_total: left.has_total or right.has_total,
-  }
+  scope = shared_scope(left, right, line, start, names)
+  has_total = left.has_total or right.has_total
+  Term { expression: :operation(operator, left.expression, right.expression), scope, has_total }
 }
 
 // The scope in whose rows both terms have a value.

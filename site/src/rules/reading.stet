@@ -12,7 +12,13 @@ const max_empty_rows = 1_000_000
 // What the layout says of one word: whether it's a number, and how many lines end after it.
 pub data Slot { is_number: Bool, line_ends: Size = 0 }
 
-pub data Reading { words: List<Text>, slots: List<Slot>, values: Values }
+pub type Reading {
+  pub readonly words: List<Text>,
+  pub readonly slots: List<Slot>,
+  pub readonly values: Values,
+}
+  claim @slots.size == @words.size
+  claim every word in @words { words.is_word(word) }
 
 pub type Cause = not_a_number | too_few | too_many | bad_count
 

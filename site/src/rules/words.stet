@@ -7,9 +7,35 @@ fn with_plain_blanks(text: Str) -> Text {
   text.replace(invisible[0], " ").replace(invisible[1], " ").replace(invisible[2], " ")
 }
 
-pub fn words_of(text: Str) -> List<Text> { plain_words(with_plain_blanks(text)) }
+pub spec fn is_word(word: [u8]) -> Bool {
+  word.size > 0 and every c in word { not c.is_space() }
+}
 
-fn plain_words(text: Str) -> List<Text> { text.words().list().map(word => Text(word)) }
+// Two words have the same value if they're the same, or spell the same integer, as 7 and +007 do.
+pub spec fn have_same_value(a: [u8], b: [u8]) -> Bool {
+  a == b or (parsed_int(a) is not none and parsed_int(a) == parsed_int(b))
+}
+
+// `text` has these values and no others, in this order.
+pub spec fn has_values(text: [u8], values: [Text]) -> Bool {
+  found = text.word_list()
+  found.size == values.size and every i, value in values { have_same_value(found[i], value) }
+}
+
+pub fn words_of(text: Str) -> List<Text> {
+  claim every word in result { is_word(word) }
+
+  plain_words(with_plain_blanks(text))
+}
+
+fn plain_words(text: Str) -> List<Text> {
+  claim result.size == text.word_list().size
+  claim every i, word in result { word == text.word_list()[i] }
+  claim every word in result { is_word(word) }
+
+  proof no_word_is_empty(text)
+  text.words().list().map(word => Text(word))
+}
 
 // The words of each line, including the blank lines.
 pub fn lines_of(text: Str) -> List<List<Text>> {
@@ -37,4 +63,40 @@ pub fn line_of(text: Str, position: Size) -> Size {
 pub fn quoted(word: Str) -> Text {
   start = word.first_chars(24)
   if start.size < word.size { "“{start}…”" } else { "“{word}”" }
+}
+
+proof fn no_word_is_empty(text: [u8]) {
+  claim every word in text.word_list() { word.size > 0 }
+
+  start = text.word_start(0)
+  if start < text.size { no_word_is_empty(text[text.word_end(start + 1)..]) }
+}
+
+// Writing a word and then blanks, after a text that ends in a blank, adds just that word.
+pub proof fn adds_one_word(text: [u8], word: [u8], blanks: [u8]) {
+  require text.size == 0 or text[text.size - 1].is_space()
+  require is_word(word) and blanks.size > 0 and every c in blanks { c.is_space() }
+  decreases text.size
+  claim (text + word + blanks).word_list() == text.word_list() + [word]
+
+  all = text + word + blanks
+  start = text.word_start(0)
+  if start == text.size {
+    prove all[start] == word[0]
+    prove all.word_start(0) == start
+    prove all[start + word.size] == blanks[0]
+    prove all.word_end(start + 1) == start + word.size
+    prove all[start + word.size..] == blanks
+    prove blanks.word_list().size == 0
+    prove all[start..start + word.size] == word
+  } else {
+    end = text.word_end(start + 1)
+    prove all[start] == text[start]
+    prove all.word_start(0) == start
+    prove end < text.size and all[end] == text[end]
+    prove all.word_end(start + 1) == end
+    prove all[end..] == text[end..] + word + blanks
+    prove all[start..end] == text[start..end]
+    adds_one_word(text[end..], word, blanks)
+  }
 }
