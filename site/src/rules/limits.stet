@@ -76,14 +76,25 @@ pub proof fn mirroring_keeps_the_meaning(relation: Relation, a: Whole, b: Whole)
 // The limit that a layout sets by itself, which is that each vertex is in the graph's range.
 pub fn implied_by(layout: Layout) -> List<Limit> {
   edges = layout.edges else return []
+  first = Side { expression: edges.first, text: "the first vertex" }
+  last = Side { expression: edges.last, text: "the last vertex" }
   var comparisons = List<Comparison>()
   for index in layout.fields_of(:vertex) {
     field = layout.names.fields[index]
     subject = Side { expression: :field(index), text: field.name }
-    for (relation, end) in [(Relation.at_least, edges.first), (Relation.at_most, edges.last)] {
-      bound = Side { expression: end, text: "the range’s end" }
-      comparisons.push(Comparison { subject, relation, bound, scope: field.scope })
-    }
+    comparisons.push(Comparison {
+      subject,
+      relation: :at_least,
+      bound: copy first,
+      scope: field.scope,
+    })
+
+    comparisons.push(Comparison {
+      subject,
+      relation: :at_most,
+      bound: copy last,
+      scope: field.scope,
+    })
   }
 
   [Limit { text: "vertices in {edges.range}", rule: :vertices(comparisons) }]
@@ -193,7 +204,13 @@ fn parse_chain(edit line: Line, names: Names) -> List<Limit> fails Mistake {
         }
 
         scope = expression.shared_scope(left.term, right.term, line, start, names)
-        limits.push(comparison(left, relation, right, scope))
+        limits.push(
+          if prominence(right.term) > prominence(left.term) {
+            comparison(right, mirrored(relation), left, scope)
+          } else {
+            comparison(left, relation, right, scope)
+          }
+        )
       }
     }
 
@@ -223,12 +240,8 @@ fn parse_sides(edit line: Line, names: Names) -> List<Written> fails Mistake {
 }
 
 fn comparison(left: Written, relation: Relation, right: Written, scope: Size) -> Limit {
-  if prominence(right.term) > prominence(left.term) {
-    return comparison(right, mirrored(relation), left, scope)
-  }
-
-  subject = Side { expression: left.term.expression, text: left.text }
-  bound = Side { expression: right.term.expression, text: right.text }
+  subject = Side { expression: copy left.term.expression, text: left.text }
+  bound = Side { expression: copy right.term.expression, text: right.text }
   Limit {
     text: "{left.text} {relation.shown} {right.text}",
     rule: :compare(Comparison { subject, relation, bound, scope }),

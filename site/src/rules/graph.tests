@@ -1,0 +1,50 @@
+type Vertex = Int where 0 <= it < 5
+
+fn graph(size: Size, edges: [Edge]) -> Graph {
+  Graph.of(size, edges.list()) else panic("no vertex")
+}
+
+// The slow way: whether a walk of one or more edges leads from each vertex to each other.
+fn walks(edges: [Edge]) -> Set<Edge> {
+  var found = Set.of(edges)
+  for via in 0..5 {
+    for from in 0..5 {
+      for to in 0..5 {
+        if found.has((from, via)) and found.has((via, to)) { found.add((from, to)) }
+      }
+    }
+  }
+
+  found
+}
+
+test "properties match their slow definitions" (drawn: List<(Vertex, Vertex)>) {
+  edges: List<Edge> = drawn.map(((a, b)) => (Size(a), Size(b)))
+  both_ways = edges + edges.map(((a, b)) => (b, a))
+  five = graph(5, edges)
+  vertices: List<Size> = [0, 1, 2, 3, 4]
+
+  expect five.has_directed_cycle() == vertices.any(v => walks(edges).has((v, v)))
+  expect (five.find_fork() is none) == vertices.all(v => both_ways.count(e => e.0 == v) <= 2)
+  expect (five.find_extra_edge() is none) == (Set.of(both_ways).size == both_ways.size)
+  if five.has_enough_edges() {
+    expect five.find_stranded() == vertices[1..].first_where(v => not walks(both_ways).has((0, v)))
+  }
+}
+
+test "a triangle and a lone vertex have a tree's number of edges, but aren't connected" {
+  expect graph(4, [(0, 1), (1, 2), (2, 0)]).find_stranded() == 3
+  expect graph(4, [(3, 2), (1, 2), (3, 0)]).find_stranded() is none
+}
+
+test "a graph of one vertex or none is connected" {
+  expect graph(each(0, 1), []).find_stranded() is none
+}
+
+test "a billion vertices cost nothing" {
+  sparse = graph(1_000_000_000, [(0, 999_999_999), (999_999_999, 0)])
+  expect not sparse.has_enough_edges()
+  expect sparse.has_directed_cycle() and sparse.find_extra_edge() == 1
+}
+
+expect Graph.of(2, [(0, 2)]) is none
