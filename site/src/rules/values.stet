@@ -37,15 +37,20 @@ pub fn Values.record(edit self, field: Size, number: Whole, position: Size) {
   @columns[field].positions.push(position)
 }
 
-pub fn Values.replace(edit self, field: Size, place: Place, number: Whole) {
+fn Values.replace(edit self, field: Size, place: Place, number: Whole) {
   row = @row_of(field, place)
   @columns[field].numbers[row] = number
 }
 
 // The row that holds a field's value as seen from `place`, which may be in a scope further in.
 fn Values.row_of(self, field: Size, place: Place) -> Size {
+  @row_around(place, @columns[field].scope)
+}
+
+// The row of `outer` that a place is in.
+pub fn Values.row_around(self, place: Place, outer: Size) -> Size {
   var scope = place.scope, row = place.row
-  while scope > @columns[field].scope {
+  while scope > outer {
     row = @scopes[scope].owners[row]
     scope = @scopes[scope].parent
   }
@@ -90,4 +95,31 @@ pub fn Values.evaluate(self, expression: Expression, place: Place) -> Whole? {
       total
     }
   }
+}
+
+// Changes one field so that an expression such as `n - 1` or `2 * n` comes to `target`, and returns
+// that field. If no whole value would do, it changes nothing.
+pub fn Values.solve(edit self, expression: Expression, place: Place, target: Whole) -> Size? {
+  field = try expression.fields().max()
+  was = copy @number_at(field, place)
+  guess = @extrapolate(expression, field, place, target)
+  @replace(field, place, copy guess else was)
+  if @evaluate(expression, place) == target { return field }
+  @replace(field, place, was)
+  none
+}
+
+// Guesses by a straight line through the field's value and the next one, which it leaves there.
+fn Values.extrapolate(
+  edit self,
+  expression: Expression,
+  field: Size,
+  place: Place,
+  target: Whole,
+) -> Whole? {
+  start = copy @number_at(field, place)
+  here = try @evaluate(expression, place)
+  @replace(field, place, start.plus(:small(1)))
+  slope = (try @evaluate(expression, place)).minus(here)
+  start.plus((try target.minus(here).divided_by(slope)).0)
 }

@@ -46,6 +46,21 @@ pub fn join_lines(lines: [List<Text>]) -> Text {
   lines.map(words => words.join(" ") + "\n").join("")
 }
 
+// Replaces the words at some positions, or drops those that become empty, and keeps the lines.
+pub fn with_replaced(text: Str, replacements: Map<Size, Text>) -> Text {
+  var lines = lines_of(text), position: Size = 0
+  for edit line in lines {
+    for edit word in line {
+      if replacements.get(position) is some(replacement) { word = replacement }
+      position += 1
+    }
+
+    line.retain(word => not word.is_empty())
+  }
+
+  join_lines(lines)
+}
+
 // The line that has the word at this position, counting from 1. Past the end, it's the last line.
 pub fn line_of(text: Str, position: Size) -> Size {
   var seen = 0, line: Size = 1
