@@ -13,6 +13,16 @@ pub type Trust = earlier_counts | later_counts
 // The count called `name`, which is the word at `position`, should be `number`.
 pub data Correction { name: Text, position: Size, number: Whole }
 
+// Describes a field that has just been given a new value. A word's length can't be given one.
+pub fn correction(layout: Layout, values: Values, field: Size, place: Place) -> Correction? {
+  if layout.names.fields[field].kind == :word { return none }
+  Correction {
+    name: layout.names.fields[field].name,
+    position: values.position_at(field, place),
+    number: values.number_at(field, place),
+  }
+}
+
 type Walker {
   layout: read Layout,
   trust: Trust,
@@ -105,13 +115,7 @@ fn Walker.record(edit self, item: Item, word: Str, place: Place) -> ()? {
 fn Walker.settle(edit self, count: Count, place: Place, found: Int) -> ()? {
   if @declared(count, place) == found { return some(()) }
   field = try @values.solve(count.expression, place, :small(found))
-  if @layout.names.fields[field].kind == :word { return none }
-  @corrections.push(Correction {
-    name: @layout.names.fields[field].name,
-    position: @values.position_at(field, place),
-    number: @values.number_at(field, place),
-  })
-
+  @corrections.push(try correction(@layout, @values, field, place))
   some(())
 }
 
