@@ -60,6 +60,16 @@ pub fn Relation.holds(self, a: Whole, b: Whole) -> Bool {
   }
 }
 
+// What to add to a bound to get the last value that it allows. = and ≠ have no such value to reach.
+pub fn Relation.step_to_extreme(self) -> Int? {
+  match self {
+    :below => -1
+    :at_most | :at_least => 0
+    :above => 1
+    :equal | :different => none
+  }
+}
+
 table mirrored(relation: Relation) -> Relation {
   :below     => :above
   :at_most   => :at_least

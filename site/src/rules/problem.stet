@@ -1,0 +1,75 @@
+// A contest task as the coach describes it, and the rules that the description comes to.
+import json { Json }
+import ./layout { Layout }
+import ./limits { Limit }
+import ./syntax { Mistake }
+
+pub data Subtask is Json { key id: Int, name: Text = "", points: Int = 0, limits: Text = "" }
+
+// `code` is the short name that begins each file's name, such as "dro".
+pub data Problem is Json {
+  title: Text = "",
+  code: Text = "",
+  layout: Text = "",
+  limits: Text = "",
+  may_renumber: Bool = true,
+  subtasks: List<Subtask> = [],
+  next_subtask_id: Int = 1,
+}
+
+// A subtask's tests have to satisfy the general limits as well as its own.
+pub data Rules {
+  layout: Layout,
+  general: List<Limit>,
+  subtasks: List<List<Limit>>,
+  may_renumber: Bool,
+}
+
+pub type Source = layout | general | subtask(id: Int)
+pub data Flaw { source: Source, mistake: Mistake }
+
+pub type Compiled = ready(Rules) | flawed(List<Flaw>)
+
+// Finds the first mistake in each of the texts, though limits can't be read without a layout.
+pub fn Problem.compile(self) -> Compiled {
+  claim if result is :ready(rules) { rules.subtasks.size == @subtasks.size }
+
+  shape = layout.parse(@layout) catch mistake {
+    return :flawed([Flaw { source: :layout, mistake }])
+  }
+
+  var flaws = List<Flaw>(), subtasks = List<List<Limit>>()
+  general = limits.implied_by(shape) + parse_limits(@limits, shape, :general, edit flaws)
+  for subtask in @subtasks {
+    subtasks.push(parse_limits(subtask.limits, shape, :subtask(subtask.id), edit flaws))
+  }
+
+  if not flaws.is_empty() { return :flawed(flaws) }
+  :ready(Rules { layout: shape, general, subtasks, may_renumber: @may_renumber })
+}
+
+fn parse_limits(text: Str, shape: Layout, source: Source, edit flaws: List<Flaw>) -> List<Limit> {
+  limits.parse(text, shape) catch mistake {
+    flaws.push(Flaw { source, mistake })
+    []
+  }
+}
+
+pub fn Problem.add_subtask(edit self, name: Str = "", points: Int = 0, limits: Str = "") {
+  @subtasks.push(Subtask { id: @next_subtask_id, name, points, limits })
+  @next_subtask_id += 1
+}
+
+pub fn Problem.position_of(self, subtask_id: Int) -> Size? {
+  Size(try @subtasks.find_where(subtask => subtask.id == subtask_id))
+}
+
+// A judge finds a test's subtask by the first digit in its name, so the code can only have letters.
+pub fn Problem.file_prefix(self) -> Text {
+  var prefix = ""
+  for letter in @code.lower_ascii().bytes {
+    if letter is 'a'..='z' { prefix.push(letter) }
+  }
+
+  if prefix.is_empty() { "task" } else { prefix }
+}

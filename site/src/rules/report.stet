@@ -1,0 +1,107 @@
+// Runs one test through the pipeline: parse, tidy, renumber and check.
+import ./checks
+import ./limits { Comparison, Limit }
+import ./names { whole_test }
+import ./problem { Rules }
+import ./reading { Reading }
+import ./renumber
+import ./repairs
+import ./submission { Repair }
+import ./tidy { Fix }
+import ./values { Place, Values }
+import ./whole { Whole }
+import ./words
+
+// How near a test comes to a limit such as n ≤ 1000. There `extreme` is 1000, `value` is the test's
+// largest n, and `gap` is the difference.
+pub data Approach { value: Whole, extreme: Whole, gap: Whole }
+
+// `line` is where in the tidied test the breach is.
+pub data Verdict {
+  limit: Text,
+  breach: Text? = none,
+  line: Size? = none,
+  approach: Approach? = none,
+}
+
+pub data Checked {
+  tidied: Text,
+  fixes: List<Fix>,
+  summary: Text,
+  general: List<Verdict>,
+  subtasks: List<List<Verdict>>,
+}
+
+pub type Finding = unreadable(line: Size, message: Text) | checked(Checked)
+
+pub data Report { finding: Finding, repairs: List<Repair> }
+
+pub fn all_met(verdicts: [Verdict]) -> Bool { verdicts.all(verdict => verdict.breach is none) }
+
+pub fn Report.checked(self) -> read Checked? {
+  if @finding is :checked(checked) { checked } else { none }
+}
+
+pub fn examine(rules: Rules, input: Str) -> Report {
+  found = reading.read(rules.layout, input) catch why {
+    return Report {
+      finding: :unreadable(words.line_of(input, why.position), why.message),
+      repairs: repairs.for_unreadable(rules.layout, input, why),
+    }
+  }
+
+  tidied = tidy.write(found)
+  checked = Checked {
+    fixes: tidy.fixes(input, tidied),
+    tidied,
+    summary: summary_of(rules, found),
+    general: rules.general.map(limit => judge(rules, found, limit)),
+    subtasks: rules.subtasks.map(own => own.map(limit => judge(rules, found, limit))),
+  }
+
+  Report {
+    finding: :checked(checked),
+    repairs: renumber.suggestions(rules.layout, input, found, rules.may_renumber),
+  }
+}
+
+fn judge(rules: Rules, found: Reading, limit: Limit) -> Verdict {
+  if checks.find_breach(found, rules.layout, limit) is some(breach) {
+    line = breach.position.map(
+      position => Size(1 + found.slots[..position].sum(it => Int(it.line_ends)))
+    )
+    return Verdict { limit: limit.text, breach: breach.message, line }
+  }
+
+  :compare(comparison) = limit.rule else return Verdict { limit: limit.text }
+  Verdict { limit: limit.text, approach: nearest_approach(found.values, comparison) }
+}
+
+fn nearest_approach(values: Values, comparison: Comparison) -> Approach? {
+  step = try comparison.relation.step_to_extreme()
+  var nearest: Approach? = none
+  for row in 0..values.row_count(comparison.scope) {
+    place = Place { scope: comparison.scope, row }
+    value = try values.evaluate(comparison.subject.expression, place)
+    extreme = (try values.evaluate(comparison.bound.expression, place)).plus(:small(step))
+    gap = extreme.minus(value).abs()
+    if nearest is some(best) and not gap.is_below(best.gap) { continue }
+    nearest = Approach { value, extreme, gap }
+  }
+
+  nearest
+}
+
+// The first few values that a test has just one of, such as "n = 5, m = 4".
+fn summary_of(rules: Rules, found: Reading) -> Text {
+  var parts = List<Text>()
+  for index, field in rules.layout.names.fields {
+    if field.scope != whole_test or parts.size == 3 { continue }
+    number = found.values.number_at(index, values.top).for_reading()
+    parts.push(
+      if field.kind == :word { "|{field.name}| = {number}" } else { "{field.name} = {number}" }
+    )
+  }
+
+  parts.join(", ")
+}

@@ -1,0 +1,26 @@
+import ./helpers { list_problem, rules_of }
+
+fn checked(input: Str) -> Checked {
+  examine(rules_of(list_problem()), input).checked() else panic("unreadable")
+}
+
+test "a test is tidied, and judged for every subtask" {
+  found = checked("3\r\n\r\n 7 60  9")
+  expect found.tidied == "3\n7 60 9\n" and found.summary == "n = 3"
+  expect all_met(found.general)
+  expect found.subtasks.map(own => (own[0].breach else "", own[0].line else 0))
+    == [("n is 3", 1), ("9 follows 60", 2), ("a is 60", 2)]
+}
+
+test "the nearest value to each bound is noted, and a strict bound is one nearer" {
+  found = checked("2\n7 60")
+  expect found.general.map(verdict => verdict.approach?.gap.to_int() else -1) == [1, 3, 7, 40]
+  expect found.subtasks[0][0].approach
+    == Approach { value: :small(2), extreme: :small(2), gap: :small(0) }
+}
+
+test "an unreadable test has its line, and its repairs" {
+  found = examine(rules_of(list_problem()), "3\n\n7 60")
+  expect found.finding == :unreadable(3, "The input ends where a is due.")
+  expect found.repairs.map(repair => repair.title) == ["Change n from 3 to 2"]
+}
