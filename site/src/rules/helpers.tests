@@ -1,4 +1,7 @@
+import ./board { Board }
 import ./problem { Problem, Rules }
+import ./report
+import ./submission { Submission }
 
 // A list of up to 5 numbers from 0 to 100, with three subtasks.
 pub fn list_problem() -> Problem {
@@ -18,4 +21,14 @@ pub fn list_problem() -> Problem {
 pub fn rules_of(task: Problem) -> Rules {
   :ready(rules) = task.compile() else panic("the description has a mistake")
   rules
+}
+
+// Tests called "0", "1" and so on, with no answers.
+pub fn submissions(inputs: [Str]) -> List<Submission> {
+  List.filled_by(inputs.size, id => Submission(id, "{id}", inputs[id]))
+}
+
+pub fn board_of(task: Problem, sent: [Submission]) -> Board {
+  rules = rules_of(task)
+  Board(task, rules, sent.map(it => (copy it, report.examine(rules, it.input))))
 }

@@ -1,0 +1,112 @@
+// All the tests once they've been through the pipeline, as the page shows them.
+import ./problem { Problem, Rules }
+import ./report { Checked, Report, all_met }
+import ./sorting { Candidate, Fate }
+import ./submission { Submission }
+import ./words
+
+pub table Status | label: Str {
+  needs_approval | "Needs approval"
+  unreadable     | "Unreadable"
+  outside_limits | "Breaks a limit"
+  no_subtask     | "Fits no subtask"
+  duplicate      | "Duplicate"
+  sorted         | "Sorted"
+}
+
+// `file` is what the test is called in the package, such as "dro2b", if it's in it.
+pub data Row { submission: Submission, report: Report, fate: Fate, file: Text? = none }
+
+pub data Board { problem: Problem, rules: Rules, rows: List<Row> }
+
+// Each report has to be the one that these rules give for its submission.
+pub fn Board.new(
+  problem: Problem,
+  rules: Rules,
+  take examined: List<(Submission, Report)>,
+) -> Board {
+  fates = sorting.sort(examined.map(((sent, found)) => candidate(problem, sent, found)))
+  var rows = List<Row>(), counts = List.filled(rules.subtasks.size, Size(0))
+  for index, (submission, report) in take examined {
+    var file: Text? = none
+    if fates[index] is :placed(subtask) {
+      file = "{problem.file_prefix()}{subtask + 1}{letters(counts[subtask])}"
+      counts[subtask] += 1
+    }
+
+    rows.push(Row { submission, report, fate: fates[index], file })
+  }
+
+  Board { problem, rules, rows }
+}
+
+fn candidate(problem: Problem, submission: Submission, report: Report) -> Candidate {
+  checked = report.checked() else return Candidate { text: "", fits: [] }
+  Candidate {
+    text: checked.tidied,
+    fits: fitting_subtasks(checked),
+    pinned_to: if submission.pinned_to is some(id) { problem.position_of(id) } else { none },
+    has_answer: submission.answer is :fresh(_),
+  }
+}
+
+pub fn fitting_subtasks(checked: Checked) -> List<Size> {
+  var fits = List<Size>()
+  if not all_met(checked.general) { return fits }
+  for subtask, verdicts in checked.subtasks {
+    if all_met(verdicts) { fits.push(subtask) }
+  }
+
+  fits
+}
+
+// Counts a, b, …, z, aa, ab and so on.
+fn letters(index: Size) -> Text {
+  last = "{Char(u8(Int('a') + index % 26))}"
+  if index < 26 { last } else { letters(index / 26 - 1) + last }
+}
+
+pub fn Row.status(self) -> Status {
+  match @fate {
+    :placed(_) => :sorted
+    :duplicate(_) => :duplicate
+    :left_out => {
+      if not @report.repairs.is_empty() { return :needs_approval }
+      checked = @report.checked() else return :unreadable
+      if all_met(checked.general) { :no_subtask } else { :outside_limits }
+    }
+  }
+}
+
+// Why a test isn't in any subtask.
+pub fn Row.trouble(self) -> Text {
+  match @report.finding {
+    :unreadable(line, message) => "Line {line}: {message}"
+    :checked(checked) => {
+      broken = checked.general.first_where(verdict => verdict.breach is not none)
+        else return "It keeps the general limits, but not those of any subtask."
+
+      "Breaks {broken.limit}: {broken.breach else ""}."
+    }
+  }
+}
+
+pub fn Board.row(self, id: Int) -> read Row? { @rows.first_where(row => row.submission.id == id) }
+
+pub fn Board.rows_in(self, subtask: Size) -> List<Row> {
+  @rows.filter(row => row.fate == :placed(subtask))
+}
+
+pub fn Board.count(self, status: Status) -> Int { @rows.count(row => row.status() == status) }
+
+// The copy that's kept in place of a duplicate.
+pub fn Board.kept_for(self, row: Row) -> read Row? {
+  if row.fate is :duplicate(kept) { @rows[kept] } else { none }
+}
+
+// If two copies of a test come with different answers, somebody's solution is wrong.
+pub fn answers_disagree(a: Row, b: Row) -> Bool {
+  a.submission.answer is :fresh(first)
+    and b.submission.answer is :fresh(second)
+    and words.words_of(first) != words.words_of(second)
+}

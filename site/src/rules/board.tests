@@ -1,0 +1,39 @@
+import ./helpers { board_of, list_problem, submissions }
+
+test "each test gets a status, and a file if it's sorted" {
+  inputs: List<Str> = [
+    "1 7", "3 1 2 3", "2 9 8", "3 9 8 7", "3 99 8 7", "1 101", "1 x", "2\n5", "01\n+7\n",
+  ]
+  sorted = board_of(list_problem(), submissions(inputs))
+  expect sorted.rows.map(row => Text(row.file else row.status().label)) == [
+    "sum1a", "sum2a", "sum1b", "sum3a",
+    "Fits no subtask", "Breaks a limit", "Unreadable", "Needs approval", "Duplicate",
+  ]
+
+  expect sorted.rows[5].trouble() == "Breaks a ≤ 100: a is 101."
+  expect sorted.rows[6].trouble() == "Line 1: a has to be an integer, but is “x”."
+  expect sorted.kept_for(sorted.rows[8])?.file == "sum1a"
+}
+
+test "a pin follows its subtask when they're reordered, and is ignored once that's gone" {
+  var task = list_problem(), sent = submissions(["1 7"])
+  sent[0].pinned_to = 3
+  expect board_of(task, sent).rows[0].file == "sum3a"
+  task.subtasks.swap(1, 2)
+  expect board_of(task, sent).rows[0].file == "sum2a"
+  _ = task.subtasks.remove(1)
+  expect board_of(task, sent).rows[0].file == "sum1a"
+}
+
+test "copies disagree only if their answers have different values" {
+  sent = [
+    Submission(0, "", "1 7", answer: "7"),
+    Submission(1, "", "1 7", answer: " 7\n"),
+    Submission(2, "", "1 7", answer: "8"),
+  ]
+  rows = board_of(list_problem(), sent).rows
+  expect not answers_disagree(rows[0], rows[1]) and answers_disagree(rows[0], rows[2])
+}
+
+expect [letters(0), letters(25), letters(26), letters(701), letters(702)]
+  == ["a", "z", "aa", "zz", "aaa"]

@@ -1,0 +1,88 @@
+// Decides which subtask each test goes in, and which tests are copies of others.
+
+// `fits` has the positions of the subtasks whose limits the test satisfies, from the first on.
+pub data Candidate {
+  text: Text,
+  fits: List<Size>,
+  pinned_to: Size? = none,
+  has_answer: Bool = false,
+}
+
+// A duplicate has the position of the copy that's kept.
+pub type Fate = placed(subtask: Size) | duplicate(of: Size) | left_out
+
+pub fn sort(candidates: [Candidate]) -> List<Fate> {
+  claim result.size == candidates.size
+
+  // A test goes where it's pinned, if it fits there, and otherwise in the first subtask that it
+  // fits.
+  claim every i, candidate in candidates {
+    if result[i] is :placed(subtask) {
+      candidate.fits.has(subtask)
+        and subtask
+          == if candidate.pinned_to is some(pin) and candidate.fits.has(pin) {
+            pin
+          } else {
+            candidate.fits[0]
+          }
+    }
+  }
+
+  // No test that fits is lost: it's placed, or else a test with the same text is.
+  claim every i, candidate in candidates {
+    match result[i] {
+      :placed(_) => true
+      :left_out => candidate.fits.is_empty()
+      :duplicate(kept) => kept < result.size
+        and result[kept] is :placed(_)
+        and candidates[kept].text == candidate.text
+    }
+  }
+
+  // No text is placed twice.
+  claim every i, a in candidates {
+    every j, b in candidates {
+      if result[i] is :placed(_) and result[j] is :placed(_) and a.text == b.text { i == j }
+    }
+  }
+
+  kept = copies_to_keep(candidates)
+  var fates = List<Fate>()
+  for i, candidate in candidates {
+    invariant fates.size == i and every j in 0..i { fates[j] == fate_of(candidates[j], j, kept) }
+
+    fates.push(fate_of(candidate, i, kept))
+  }
+
+  fates
+}
+
+fn fate_of(candidate: Candidate, position: Size, kept: Map<Text, Size>) -> Fate {
+  first = candidate.fits.first() else return :left_out
+  if kept.get(candidate.text) is some(other) and other != position { return :duplicate(other) }
+  if candidate.pinned_to is some(pin) and candidate.fits.has(pin) {
+    :placed(pin)
+  } else {
+    :placed(first)
+  }
+}
+
+// Of the tests with one text, this picks the first that has an answer, or else the first.
+fn copies_to_keep(candidates: [Candidate]) -> Map<Text, Size> {
+  claim every candidate in candidates { candidate.fits.is_empty() or result.has(candidate.text) }
+  claim every text, i in result {
+    i < candidates.size and candidates[i].text == text and not candidates[i].fits.is_empty()
+  }
+
+  var kept = Map<Text, Size>()
+  for i, candidate in candidates {
+    if candidate.fits.is_empty() { continue }
+    if kept.get(candidate.text) is some(earlier) {
+      if candidates[earlier].has_answer or not candidate.has_answer { continue }
+    }
+
+    kept[candidate.text] = i
+  }
+
+  kept
+}
