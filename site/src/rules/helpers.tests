@@ -1,3 +1,4 @@
+import crc
 import ./board { Board }
 import ./problem { Problem, Rules }
 import ./report
@@ -32,3 +33,26 @@ pub fn board_of(task: Problem, sent: [Submission]) -> Board {
   rules = rules_of(task)
   Board(task, rules, sent.map(it => (copy it, report.examine(rules, it.input))))
 }
+
+// Reads an archive as an unzipper does, by following the directory at its end.
+pub fn unzip(archive: [u8]) -> Map<Text, Text> {
+  end = archive.size - 22
+  expect archive.le32(end) == 0x06054b50
+  var files = Map<Text, Text>(), entry = long_at(archive, end + 16)
+  for _ in 0..short_at(archive, end + 10) {
+    header = long_at(archive, entry + 42)
+    expect archive.le32(entry) == 0x02014b50 and archive.le32(header) == 0x04034b50
+    path = archive[entry + 46..][..short_at(archive, entry + 28)]
+    contents = archive[header + 30 + path.size..][..long_at(archive, entry + 24)]
+    expect archive.le32(entry + 16) == crc.crc32(0, contents)
+    files[path.utf8_lossy()] = contents.utf8_lossy()
+    entry += 46 + path.size
+  }
+
+  expect entry == end
+  files
+}
+
+fn short_at(bytes: [u8], at: Int) -> Int { bytes.le16(at) else panic("the archive is cut short") }
+
+fn long_at(bytes: [u8], at: Int) -> Int { bytes.le32(at) else panic("the archive is cut short") }

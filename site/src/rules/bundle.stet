@@ -1,0 +1,115 @@
+// Makes the package that goes to the judge, with the folders and names that SIO2 expects.
+import json
+import ./board { Board, Row }
+import ./checks
+import ./problem { Rules }
+import ./reading
+import ./tidy
+import ./words { has_values, words_of }
+import ./zip { Member }
+
+// The board has placed this test wrongly, which would be a bug.
+pub data Rejected { name: Text }
+
+pub data Entry { file: Text, subtask: Size, input: Text, answer: Text? }
+
+// This very text can be read, and satisfies the general limits and those of its subtask.
+spec fn is_within_limits(rules: Rules, subtask: Size, input: Str) -> Bool {
+  subtask < rules.subtasks.size
+    and reading.read(rules.layout, input) returns found
+    and (every limit in rules.general { checks.satisfies(found, rules.layout, limit) })
+    and (every limit in rules.subtasks[subtask] { checks.satisfies(found, rules.layout, limit) })
+}
+
+// The entry has the row's name and subtask, the values that the coach has pasted or approved, and
+// the answer if that's fresh.
+spec fn is_made_from(entry: Entry, row: Row) -> Bool {
+  row.fate == :placed(entry.subtask)
+    and row.file == entry.file
+    and has_values(entry.input, words_of(row.submission.input))
+    and entry.answer == if row.submission.answer is :fresh(text) { some(text) } else { none }
+}
+
+// The board's reports are a cache, so they aren't trusted here. Each test is tidied afresh, and the
+// text that comes out is read and checked again.
+pub fn entries(board: Board) -> List<Entry> fails Rejected {
+  spec placed = board.rows.filter(row => row.fate is :placed(_))
+  claim if succeeds {
+    every entry in result { is_within_limits(board.rules, entry.subtask, entry.input) }
+  }
+
+  claim if succeeds {
+    result.size == placed.size and every i, entry in result { is_made_from(entry, placed[i]) }
+  }
+
+  var found = List<Entry>()
+  for row in board.rows.filter(row => row.fate is :placed(_)) {
+    found.push(certify(board.rules, row) else fail Rejected { name: row.submission.name })
+  }
+
+  found
+}
+
+fn certify(rules: Rules, row: Row) -> Entry? {
+  claim if result is some(entry) { is_within_limits(rules, entry.subtask, entry.input) }
+  claim if result is some(entry) { is_made_from(entry, row) }
+
+  :placed(subtask) = row.fate else return none
+  own = try rules.subtasks.get(subtask)
+  input = tidy.write(reading.read(rules.layout, row.submission.input) catch _ { return none })
+  found = reading.read(rules.layout, input) catch _ { return none }
+  if not rules.general.all(limit => checks.satisfies(found, rules.layout, limit)) { return none }
+  if not own.all(limit => checks.satisfies(found, rules.layout, limit)) { return none }
+  answer: Text? = if row.submission.answer is :fresh(text) { text } else { none }
+  Entry { file: try row.file, subtask, input, answer }
+}
+
+pub fn members(board: Board) -> List<Member> fails Rejected {
+  folder = board.problem.file_prefix()
+  var all: List<Member> = [
+    Member { path: "{folder}/config.yml", contents: config(board) },
+    Member { path: "{folder}/report.txt", contents: summary(board) },
+  ]
+
+  for entry in take entries(board) {
+    all.push(Member { path: "{folder}/in/{entry.file}.in", contents: entry.input })
+    if entry.answer is some(answer) {
+      all.push(Member { path: "{folder}/out/{entry.file}.out", contents: answer })
+    }
+  }
+
+  all
+}
+
+// A JSON string is a YAML string too.
+fn config(board: Board) -> Text {
+  var text = "title: {json.quote(board.problem.title)}\nscores:\n"
+  for index, subtask in board.problem.subtasks { text.add("  {index + 1}: {subtask.points}\n") }
+  text
+}
+
+// Says where each test came from, what was changed in it, and why any were left out.
+fn summary(board: Board) -> Text {
+  var exported = List<Text>(), left_out = List<Text>()
+  for row in board.rows {
+    name = row.submission.name
+    if row.file is some(file) {
+      exported.push("{file}: {name}{remarks(row)}\n")
+    } else if board.kept_for(row) is some(kept) {
+      left_out.push("{name}: The same as {kept.submission.name}.\n")
+    } else {
+      left_out.push("{name}: {row.trouble()}\n")
+    }
+  }
+
+  "Exported\n{exported.sorted().join("")}\nLeft out\n{left_out.join("")}"
+}
+
+fn remarks(row: Row) -> Text {
+  changes = row.submission.changes.map(change => "; {change}").join("")
+  match row.submission.answer {
+    :fresh(_) => changes
+    :stale(_) => changes + "; STALE ANSWER, left out"
+    :missing => changes + "; no answer"
+  }
+}

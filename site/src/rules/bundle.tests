@@ -1,0 +1,68 @@
+import ./helpers { board_of, list_problem, submissions }
+import ./submission { Submission }
+
+fn files_of(sorted: Board) -> List<(Text, Text)> {
+  members(sorted).map(member => (copy member.path, copy member.contents))
+}
+
+test "a package has the tidied inputs, the fresh answers, the scores and a report" {
+  var sent: List<Submission> = [
+    Submission(0, "ola", "3  1 2 +3", answer: "6\n"),
+    Submission(1, "jan", "1 5", answer: "5\n"),
+    Submission(2, "iga", "3\n1 2 3", answer: "6\n"),
+    Submission(3, "kuba", "3\n1 2"),
+  ]
+
+  sent[1].rewrite("1 4")
+  report = """
+    Exported
+    sum1a: jan; Edited by hand; STALE ANSWER, left out
+    sum2a: ola
+
+    Left out
+    iga: The same as ola.
+    kuba: Line 2: The input ends where a is due.
+
+    """
+
+  expect files_of(board_of(list_problem(), sent)) == [
+    ("sum/config.yml", "title: \"Sums\"\nscores:\n  1: 20\n  2: 30\n  3: 50\n"),
+    ("sum/report.txt", report),
+    ("sum/in/sum2a.in", "3\n1 2 3\n"),
+    ("sum/out/sum2a.out", "6\n"),
+    ("sum/in/sum1a.in", "1\n4\n"),
+  ]
+}
+
+test "a test that the board has misplaced stops the export" {
+  var sorted = board_of(list_problem(), submissions(["3 1 2 3"]))
+  sorted.rows[0].fate = :placed(0)
+  expect entries(sorted) fails Rejected { name: "0" }
+}
+
+type Value = Int where -1 <= it <= 101
+
+// The limits of `list_problem`, written out again in plain code.
+fn first_subtask_for(list: [Int]) -> Size? {
+  if not (1 <= list.size <= 5) or list.any(a => a < 0 or a > 100) { return none }
+  if list.size < 3 { return 0 }
+  if list.is_sorted() { return 1 }
+  if list.all(a => a <= 50) { 2 } else { none }
+}
+
+test "exactly the valid, different tests are exported, each in its subtask" (
+  lists: List<List<Value>>,
+) {
+  var sent = List<Submission>(), expected = List<(Size, Text)>()
+  for id, list in lists {
+    numbers = list.map(a => "{a}")
+    sent.push(Submission(id, "", " {list.size} {numbers.join("\r\n")}"))
+    subtask = first_subtask_for(list.map(a => Int(a))) else continue
+    entry = (subtask, "{list.size}\n{numbers.join(" ")}\n")
+    if not expected.has(entry) { expected.push(entry) }
+  }
+
+  exported = entries(board_of(list_problem(), sent))
+  expect exported.map(entry => (entry.subtask, copy entry.input)) == expected
+  expect Set.of(exported.map(entry => copy entry.file)).size == exported.size
+}
