@@ -16,7 +16,14 @@ h2 { font-size: 1.3rem }
 h3 { font-size: 1.1rem }
 h1, h2, h3 { margin: 0 }
 
+.app {
+  display: grid;
+  grid-template: auto minmax(0, 1fr) / 24rem minmax(0, 1fr);
+  min-height: 100dvh;
+}
+
 .top {
+  grid-column: 1 / -1;
   display: flex;
   flex-wrap: wrap;
   align-items: center;
@@ -30,7 +37,25 @@ h1, h2, h3 { margin: 0 }
 .top h1 svg { color: var(--primary-text) }
 .top p { margin: 0 }
 
-main { display: flex; flex-direction: column; gap: 0.9rem; min-width: 0; padding: 1.25rem }
+main, .results { display: flex; flex-direction: column; gap: 0.8rem; min-width: 0 }
+main { padding: 1.1rem 1.25rem 2rem }
+
+/* The delay keeps a quick check from making the board flicker. */
+.results.behind { opacity: 0.45; transition: opacity 0.2s 0.3s }
+
+dialog.roomy { width: min(48rem, 100% - 1.5rem); max-width: none }
+.dialog-top { display: flex; align-items: center; justify-content: space-between; gap: 0.75rem }
+
+@media screen and (width >= 62rem) {
+  .app { height: 100dvh }
+  .app > aside, main { position: relative; overflow-y: auto }
+}
+
+@media (width < 62rem) {
+  .app { grid-template: auto auto 1fr / minmax(0, 1fr) }
+  .app > aside { order: 1 }
+  main { padding-inline: 0.75rem }
+}
 
 /* A subtask's number has the same color wherever it's shown. */
 .numeral {

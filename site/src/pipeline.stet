@@ -2,13 +2,14 @@
 // examined off the page's thread, and only when they or the rules have changed.
 import worker
 import ./rules/board { Board }
-import ./rules/problem { Rules }
+import ./rules/problem { Flaw, Rules, Source }
 import ./rules/report { Report }
+import ./rules/syntax { Mistake }
 import ./workspace
 
 live compiled = workspace.description.compile()
 
-pub live flaws: List<problem.Flaw> = if @compiled is :flawed(found) { found } else { [] }
+pub live flaws: List<Flaw> = if @compiled is :flawed(found) { found } else { [] }
 
 // The last board to be finished. It stays while the next is made, or the description has a mistake.
 pub var latest: Board? = none
@@ -16,6 +17,10 @@ pub var latest: Board? = none
 pub live is_current = @latest is some(board)
   and board.problem == workspace.description
   and board.rows.map(row => copy row.submission) == workspace.submissions
+
+pub fn mistake_in(source: Source) -> Mistake? {
+  (try @flaws.first_where(flaw => flaw.source == source)).mistake
+}
 
 task keep_up {
   run while not workspace.is_loading

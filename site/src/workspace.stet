@@ -1,13 +1,17 @@
 // What the coach has entered, which is kept in the browser. Other files can change it only through
 // the functions here.
 import storage
+import widgets/toasts
 import ./examples { Example }
 import ./rules/intake { Arrival }
-import ./rules/problem { Problem }
+import ./rules/problem { Problem, Subtask }
 import ./rules/submission { Submission }
 
 live saved_problem = storage.slot("problem", Problem {})
 live saved_tests = storage.records<Submission>("tests")
+
+// This goes up whenever the task is replaced, so that a late Undo can't reach into the new one.
+var generation = 0
 
 pub live is_loading = @saved_tests.is_loading
 pub live description = @saved_problem.value
@@ -22,9 +26,36 @@ task welcome {
 
 // Replaces the task and all of its tests.
 pub fn open(example: Example) {
+  @generation += 1
   for id in @submissions.map(sent => sent.id) { @saved_tests.remove("{id}") }
   @saved_problem.set(example.problem())
   add(example.tests())
+}
+
+pub fn describe(change: pure fn(edit Problem)) { @saved_problem.change(change) }
+
+// Another tab may have removed the subtask, and then nothing changes.
+pub fn change_subtask(id: Int, change: pure fn(edit Subtask)) {
+  describe(task => if edit task.subtasks.first_where(it => it.id == id) is some(found) {
+    change(edit found)
+  })
+}
+
+pub action remove_subtask(id: Int) {
+  overlap if running
+
+  position = @description.position_of(id) else return
+  removed = copy @description.subtasks[position]
+  describe(task => task.subtasks.retain(subtask => subtask.id != id))
+  if await is_undone("Removed subtask {position + 1}.") and @description.position_of(id) is none {
+    describe(task => task.subtasks.insert(min(position, task.subtasks.size), copy removed))
+  }
+}
+
+// Offers Undo, and waits to see whether it's taken.
+fn is_undone(message: Str) -> Bool {
+  offered_in = @generation
+  await toasts.show_with_button(message, "Undo") and offered_in == @generation
 }
 
 // Ids come from the clock, so that a new test doesn't take the id of one that was just removed.

@@ -4,7 +4,9 @@ import ./layout { Layout }
 import ./limits { Limit }
 import ./syntax { Mistake }
 
-pub data Subtask is Json { key id: Int, name: Text = "", points: Int = 0, limits: Text = "" }
+pub type Points = Int where 0 <= it <= 1_000_000, "Give a whole number of points."
+
+pub data Subtask is Json { key id: Int, name: Text = "", points: Points = 0, limits: Text = "" }
 
 // `code` is the short name that begins each file's name, such as "dro".
 pub data Problem is Json {
@@ -55,7 +57,7 @@ fn parse_limits(text: Str, shape: Layout, source: Source, edit flaws: List<Flaw>
   }
 }
 
-pub fn Problem.add_subtask(edit self, name: Str = "", points: Int = 0, limits: Str = "") {
+pub fn Problem.add_subtask(edit self, name: Str = "", points: Points = 0, limits: Str = "") {
   @subtasks.push(Subtask { id: @next_subtask_id, name, points, limits })
   @next_subtask_id += 1
 }

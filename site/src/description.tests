@@ -1,0 +1,73 @@
+import test_tabs { css, open_tab }
+import ./helpers { names_in, open_roads, settle }
+
+with test_tabs
+
+test "tightening a subtask moves the tests that no longer fit, and is remembered" {
+  tab = open_roads()
+  tab.type("Limits of subtask 1", "n <= 3")
+  settle()
+  expect names_in(tab, 1) == ["ola-triangle", "staś-far"]
+  tab.reload()
+  settle()
+  expect tab.value("Limits of subtask 1") == "n <= 3"
+  expect names_in(tab, 4) == ["kuba-bowtie", "zosia-cube", "hania-grid", "wojtek-wheel"]
+}
+
+test "a mistake is explained where it is, and pauses sorting until it's mended" {
+  paused = "Sorting is paused until the task’s description can be understood."
+  tab = open_roads()
+  tab.type("General limits", "n <= 5\nk <= 9")
+  settle()
+  expect tab.texts(css(".mistake")) == ["Line 2: Nothing called k has been read."]
+  expect tab.is_visible(paused)
+  tab.type("General limits", "n <= 3")
+  settle()
+  expect not tab.is_visible(paused) and tab.count(css(".mistake")) == 0
+  expect names_in(tab, 1) == ["ola-triangle", "staś-far", "basia-too-far"]
+}
+
+test "a removed subtask comes back in its place" {
+  tab = open_roads()
+  tab.click("Remove subtask 2")
+  settle()
+  expect names_in(tab, 2) == ["janek-chain", "iga-star", "piotr-binary"]
+  expect tab.is_visible("80 points in all")
+  tab.click("Undo")
+  settle()
+  expect names_in(tab, 2) == ["janek-chain", "marta-longest"]
+  expect tab.value("Limits of subtask 2") == "path"
+}
+
+test "a new subtask can be named and scored, and says that it's empty" {
+  tab = open_roads()
+  tab.click("Add a subtask")
+  tab.type("Name of subtask 5", "Bonus")
+  tab.type("Points for subtask 5", "7")
+  tab.type("Points for subtask 1", "-3")
+  tab.type("Code", "Abc")
+  settle()
+  expect tab.is_visible("107 points in all") and tab.is_visible("7 points · 0 tests")
+  expect tab.has_text(css("[aria-label='Subtask 5']"), "Bonus")
+  expect tab.count(css(".vacant")) == 1
+  expect tab.texts(css("[aria-label='Subtask 2'] .file")) == ["abc2a", "abc2b"]
+}
+
+test "two tabs edit one task" {
+  first = open_roads()
+  second = open_roads()
+  first.type("Limits of subtask 1", "n <= 2")
+  second.type("Title", "Drogi")
+  settle()
+  expect second.value("Limits of subtask 1") == "n <= 2" and first.value("Title") == "Drogi"
+  expect names_in(first, 1) == ["staś-far"] and names_in(second, 1) == ["staś-far"]
+}
+
+test "moving a subtask up gives it first pick of the tests" {
+  tab = open_roads()
+  tab.focus("Move One long road")
+  for key in ["space", "up", "space"] { tab.press(key) }
+  settle()
+  expect tab.value("Name of subtask 1") == "One long road"
+  expect names_in(tab, 1) == ["staś-far", "janek-chain", "marta-longest"]
+}
