@@ -46,6 +46,8 @@ main { padding: 1.1rem 1.25rem 2rem }
 dialog.roomy { width: min(48rem, 100% - 1.5rem); max-width: none }
 .dialog-top { display: flex; align-items: center; justify-content: space-between; gap: 0.75rem }
 
+textarea.data { width: 100%; height: 16rem; field-sizing: fixed; font: 0.85rem/1.5 var(--font-mono) }
+
 @media screen and (width >= 62rem) {
   .app { height: 100dvh }
   .app > aside, main { position: relative; overflow-y: auto }

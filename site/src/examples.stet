@@ -24,6 +24,13 @@ pub fn Example.tests(self) -> List<Arrival> {
   }
 }
 
+// A new task begins with the commonest layout, and one subtask that takes every test.
+pub fn blank_problem() -> Problem {
+  var task = Problem { layout: "n\na[n]" }
+  task.add_subtask(name: "Anything goes", points: 100)
+  task
+}
+
 fn sent(name: Str, input: Str, answer: Str) -> Arrival {
   Arrival { name, input, answer: "{answer}\n" }
 }

@@ -15,3 +15,24 @@ pub fn names_in(tab: BrowserTab, subtask: Int) -> List<Text> {
 }
 
 pub fn stage_figures(tab: BrowserTab) -> List<Text> { tab.texts(css(".stages p")) }
+
+pub fn start_over(tab: BrowserTab, choice: Str) {
+  tab.click("New task")
+  tab.click(choice)
+  tab.click("Replace")
+  settle()
+}
+
+// A new task, whose layout is a count and then a list.
+pub fn open_blank() -> BrowserTab {
+  tab = open_roads()
+  start_over(tab, "A blank task")
+  tab
+}
+
+pub fn paste_tests(tab: BrowserTab, text: Str) {
+  tab.click("Add tests")
+  tab.type("Tests to add", text)
+  tab.click(css("dialog button.primary"))
+  settle()
+}

@@ -21,15 +21,17 @@ pub live submissions = @saved_tests.all.values().sorted_by(sent => sent.id)
 task welcome {
   run while not @is_loading
 
-  if @saved_problem.found is none and @submissions.is_empty() { open(:roads) }
+  if @saved_problem.found is none and @submissions.is_empty() {
+    start(Example.roads.problem(), Example.roads.tests())
+  }
 }
 
 // Replaces the task and all of its tests.
-pub fn open(example: Example) {
+pub fn start(task: Problem, arrivals: [Arrival]) {
   @generation += 1
   for id in @submissions.map(sent => sent.id) { @saved_tests.remove("{id}") }
-  @saved_problem.set(example.problem())
-  add(example.tests())
+  @saved_problem.set(task)
+  add(arrivals)
 }
 
 pub fn describe(change: pure fn(edit Problem)) { @saved_problem.change(change) }

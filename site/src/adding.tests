@@ -1,0 +1,82 @@
+import test_tabs { css }
+import ./helpers {
+  names_in, open_blank, open_roads, paste_tests, settle, stage_figures, start_over,
+}
+
+with test_tabs
+
+test "pasted tests are named, counted and sorted" {
+  tab = open_blank()
+  expect tab.is_visible("No tests yet")
+  paste_tests(tab, "1 5\n=== ola\n1\n6\n--- answer\n6\n=== ola\n1 7\n===\n1 8")
+  expect tab.is_visible("Added 4 tests and 1 answer.")
+  expect names_in(tab, 1) == ["test", "ola", "ola 2", "test 2"]
+}
+
+test "a paste outlasts Escape, and is cleared once it's added" {
+  tab = open_blank()
+  tab.click("Paste the first ones")
+  expect tab.is_disabled("Add")
+  tab.type("Tests to add", "1 5")
+  tab.press("escape")
+  tab.click("Add tests")
+  tab.click("Add 1 test and 0 answers")
+  tab.click("Add tests")
+  expect tab.value("Tests to add") == ""
+}
+
+test "dropped files are paired with their answers, and the rest are reported" {
+  tab = open_blank()
+  for name in ["a.in", "a.out", "b.out"] { tab.add_file(name, "text/plain", "1 5") }
+  tab.add_file("c.in", "text/plain", [0xff, 0xfe])
+  tab.drop_files(css("main"), ["a.in", "a.out", "b.out", "c.in"])
+  settle()
+  expect names_in(tab, 1) == ["a"]
+  expect tab.is_visible("Added 1 test and 1 answer.")
+  expect tab.is_visible("c.in wasn’t added, as it isn’t UTF-8 text.")
+  expect tab.is_visible("Skipped b.out. An answer has to come with one input of the same name.")
+}
+
+test "a task is replaced only if the coach agrees, and a blank one stays blank" {
+  tab = open_roads()
+  tab.click("New task")
+  tab.click("A blank task")
+  expect tab.is_visible("Its description and its 15 tests will be erased from this browser.")
+  tab.click("Cancel")
+  expect names_in(tab, 2).size == 2
+  start_over(tab, "A blank task")
+  tab.reload()
+  settle()
+  expect tab.is_visible("No tests yet") and tab.value("Layout") == "n\na[n]"
+}
+
+test "Undo doesn't bring an old subtask into a new task" {
+  tab = open_roads()
+  tab.click("Remove subtask 2")
+  start_over(tab, "A blank task")
+  tab.click("Undo")
+  expect tab.count(css(".subtask")) == 1
+}
+
+test "the other examples sort as they're meant to" {
+  tab = open_roads()
+  start_over(tab, "Coins: cases with huge numbers")
+  expect [names_in(tab, 1), names_in(tab, 2), names_in(tab, 3)]
+    == [["ola-shuffled", "kuba-two"], ["iga-edge"], ["janek-over", "zosia-huge"]]
+  start_over(tab, "Maze: a grid of letters")
+  expect [names_in(tab, 1), names_in(tab, 2), names_in(tab, 3)]
+    == [["ola-corridor"], ["kuba-hall"], ["iga-snake"]]
+  expect stage_figures(tab)
+    == ["5 of 6 can be read", "1 reformatted", "3 within limits", "3 in subtasks"]
+}
+
+test "tests that two tabs add are all kept" {
+  first = open_blank()
+  second = open_roads()
+  for tab in [first, second] { tab.click("Add tests") }
+  first.type("Tests to add", "=== a\n1 1\n=== b\n1 2")
+  second.type("Tests to add", "=== c\n1 3\n=== d\n1 4")
+  for tab in [first, second] { tab.click("Add 2 tests and 0 answers") }
+  settle()
+  expect names_in(first, 1).sorted() == ["a", "b", "c", "d"]
+}

@@ -1,0 +1,92 @@
+// Adding tests, by pasting them or from files.
+import icons { Icon }
+import uploads
+import widgets/dialog
+import widgets/toasts
+import ../rules/intake { Arrival, Dropped }
+import ../workspace
+
+const sample = "=== ola\n3\n4 1 5\n--- answer\n10\n\n=== kuba\n1\n7"
+
+pub var is_open = false
+
+// This outlasts the dialog, so that a stray Escape doesn't lose what was pasted.
+var pasted = ""
+
+pub fn open() { @is_open = true }
+
+fn add_pasted() {
+  add(intake.from_paste(@pasted))
+  @pasted = ""
+}
+
+fn add(arrivals: [Arrival]) {
+  if arrivals.is_empty() { return }
+  workspace.add(arrivals)
+  toasts.show("Added {describe(arrivals)}.", kind: :success)
+  @is_open = false
+}
+
+fn describe(arrivals: [Arrival]) -> Text {
+  answered = arrivals.count(arrival => not arrival.answer.is_blank())
+  "{arrivals.size.with_noun("test", "tests")} and {answered.with_noun("answer", "answers")}"
+}
+
+pub action add_files(files: List<File>) {
+  queue if running
+
+  var dropped = List<Dropped>()
+  for file in files {
+    name = Files.name(file)
+    if await Files.read_text(file) is some(contents) {
+      dropped.push(Dropped { name, contents })
+    } else {
+      toasts.show("{name} wasn’t added, as it isn’t UTF-8 text.", kind: :error)
+    }
+  }
+
+  paired = intake.from_files(dropped)
+  add(paired.arrivals)
+  if not paired.unpaired.is_empty() {
+    names = paired.unpaired.join(", ")
+    toasts.show(
+      "Skipped {names}. An answer has to come with one input of the same name.",
+      kind: :warning,
+      duration: 10s,
+    )
+  }
+}
+
+pub view AddDialog() {
+  live arrivals = intake.from_paste(@pasted)
+
+  <dialog.Dialog class="roomy" aria-label="Adding tests" on.close={@is_open = false}>
+    <form on.submit={add_pasted()}>
+      <h2>"Add tests"</h2>
+      <p class="muted">
+        "Paste them as the students sent them. To add several, begin each with a line such as "
+        <code>"=== ola"</code>
+        ". An expected answer follows the line "
+        <code>"--- answer"</code> "."
+      </p>
+      <textarea
+        class="data"
+        aria-label="Tests to add"
+        autofocus
+        spellcheck="false"
+        wrap="off"
+        placeholder={sample}
+        value={edit @pasted}
+      ></textarea>
+      <footer>
+        <uploads.FileButton on.files={add_files(value)}>
+          <Icon name={icons.folder_open}/>"Choose .in and .out files"
+        </uploads.FileButton>
+        <button type="button" class="ghost end" on.click={@is_open = false}>"Cancel"</button>
+        <button class="primary" disabled={@arrivals.is_empty()}>
+          if @arrivals.is_empty() { "Add" } else { "Add {describe(@arrivals)}" }
+        </button>
+      </footer>
+    </form>
+  </dialog.Dialog>
+}
