@@ -5,8 +5,9 @@ import widgets/dialog
 import widgets/toasts
 import ./pipeline
 import ./views/adding
+import ./views/attention { Attention }
 import ./views/description { Description }
-import ./views/lanes { Lanes }
+import ./views/lanes { GeneralLimits, Lanes }
 import ./views/stages { Stages }
 import ./views/starting { StartMenu }
 import ./workspace
@@ -45,7 +46,9 @@ view Results() {
     } else if pipeline.latest is some(board) {
       <div class="results" class.behind={not pipeline.is_current} inert={@has_flaws}>
         <Stages board={board}/>
+        <Attention board={board}/>
         <Lanes board={board}/>
+        <GeneralLimits board={board}/>
       </div>
     }
   </main>

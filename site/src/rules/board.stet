@@ -78,8 +78,8 @@ pub fn Row.status(self) -> Status {
   }
 }
 
-// Why a test isn't in any subtask.
-pub fn Row.trouble(self) -> Text {
+// Why a test that's left out is.
+fn Row.trouble(self) -> Text {
   match @report.finding {
     :unreadable(line, message) => "Line {line}: {message}"
     :checked(checked) => {
@@ -100,12 +100,34 @@ pub fn Board.rows_in(self, subtask: Size) -> List<Row> {
 pub fn Board.count(self, status: Status) -> Int { @rows.count(row => row.status() == status) }
 
 // The copy that's kept in place of a duplicate.
-pub fn Board.kept_for(self, row: Row) -> read Row? {
+fn Board.kept_for(self, row: Row) -> read Row? {
   if row.fate is :duplicate(kept) { @rows[kept] } else { none }
 }
 
+// The tests that are left out, with the ones that are quickest to deal with first, and then those
+// whose answer is stale.
+pub fn Board.needing_attention(self) -> List<Row> {
+  found = @rows.filter(row => row.status() != :sorted or row.submission.answer is :stale(_))
+  found.sorted_by(row => Int(row.status()))
+}
+
+// Says in a sentence or two what has become of a test.
+pub fn Board.remark_on(self, row: Row) -> Text {
+  if @kept_for(row) is some(kept) {
+    warning = if answers_disagree(row, kept) { " Their answers disagree!" } else { "" }
+    return "The same as {kept.submission.name}, once tidied.{warning}"
+  }
+
+  file = row.file else return row.trouble()
+  match row.submission.answer {
+    :fresh(_) => "Exported as {file}, with its answer."
+    :stale(_) => "Exported as {file}, but without its answer, which was for other values."
+    :missing => "Exported as {file}. It has no answer."
+  }
+}
+
 // If two copies of a test come with different answers, somebody's solution is wrong.
-pub fn answers_disagree(a: Row, b: Row) -> Bool {
+fn answers_disagree(a: Row, b: Row) -> Bool {
   a.submission.answer is :fresh(first)
     and b.submission.answer is :fresh(second)
     and words.words_of(first) != words.words_of(second)

@@ -95,10 +95,8 @@ fn summary(board: Board) -> Text {
     name = row.submission.name
     if row.file is some(file) {
       exported.push("{file}: {name}{remarks(row)}\n")
-    } else if board.kept_for(row) is some(kept) {
-      left_out.push("{name}: The same as {kept.submission.name}.\n")
     } else {
-      left_out.push("{name}: {row.trouble()}\n")
+      left_out.push("{name}: {board.remark_on(row)}\n")
     }
   }
 

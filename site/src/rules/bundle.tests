@@ -20,7 +20,7 @@ test "a package has the tidied inputs, the fresh answers, the scores and a repor
     sum2a: ola
 
     Left out
-    iga: The same as ola.
+    iga: The same as ola, once tidied.
     kuba: Line 2: The input ends where a is due.
 
     """

@@ -5,7 +5,7 @@ import ./limits { Limit }
 import ./report { Approach, Checked, Verdict }
 
 // The test that comes nearest to a bound.
-pub data Nearest { approach: Approach, test_id: Int, file: Text }
+pub data Nearest { approach: Approach, file: Text }
 
 // `nearest` is none if no test has a value for the limit to apply to.
 pub data Reach { limit: Text, is_upper: Bool, nearest: Nearest? }
@@ -58,15 +58,14 @@ fn nearest_of(rows: [Row], verdict_of: fn(Checked) -> Verdict) -> Nearest? {
     file = row.file else continue
     approach = verdict_of(row.report.checked() else continue).approach else continue
     if nearest is some(best) and not approach.gap.is_below(best.approach.gap) { continue }
-    nearest = Nearest { approach, test_id: row.submission.id, file }
+    nearest = Nearest { approach, file }
   }
 
   nearest
 }
 
 pub fn Reach.describe(self) -> Text {
-  nearest = @nearest else return "no test tries it"
+  nearest = @nearest else return "unreached: no test tries it"
   if @is_reached() { return "reached by {nearest.file}" }
-  Approach { value, extreme, .. } = nearest.approach
-  "{nearest.file} has {value.for_reading()}, and not {extreme.for_reading()}"
+  "unreached: {nearest.file} gets to {nearest.approach.value.for_reading()}"
 }

@@ -6,9 +6,9 @@ test "general limits are reached by any exported test, but not by one that's lef
   sorted = board_of(list_problem(), submissions(["1 7", "4 1 2 3 99", "5 100 0 0 0 0"]))
   expect told(of_general_limits(sorted)) == [
     "n ≥ 1: reached by sum1a",
-    "n ≤ 5: sum2a has 4, and not 5",
-    "a ≥ 0: sum2a has 1, and not 0",
-    "a ≤ 100: sum2a has 99, and not 100",
+    "n ≤ 5: unreached: sum2a gets to 4",
+    "a ≥ 0: unreached: sum2a gets to 1",
+    "a ≤ 100: unreached: sum2a gets to 99",
   ]
 
   expect of_general_limits(sorted).map(reach => reach.percent() else -1) == [100, 80, -1, 99]
@@ -18,13 +18,13 @@ test "a subtask's limit isn't reached by another subtask's test" {
   sorted = board_of(list_problem(), submissions(["2 50 50", "3 9 8 7"]))
   expect told(of_subtask(sorted, 0)) == ["n < 3: reached by sum1a"]
   expect told(of_subtask(sorted, 1)) == []
-  expect told(of_subtask(sorted, 2)) == ["a ≤ 50: sum3a has 9, and not 50"]
+  expect told(of_subtask(sorted, 2)) == ["a ≤ 50: unreached: sum3a gets to 9"]
   expect unreached_count(sorted) == 5
 }
 
 test "with no tests, no limit is reached" {
   sorted = board_of(list_problem(), [])
-  expect told(of_subtask(sorted, 0)) == ["n < 3: no test tries it"]
+  expect told(of_subtask(sorted, 0)) == ["n < 3: unreached: no test tries it"]
   expect unreached_count(sorted) == 6
 }
 

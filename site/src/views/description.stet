@@ -5,6 +5,7 @@ import extra/sortable { Sortable }
 import ../pipeline
 import ../rules/problem { Source, Subtask }
 import ../workspace
+import ./badges { Numeral }
 import ./guide { Guide }
 
 pub view Description() {
@@ -103,7 +104,7 @@ view SubtaskFields(subtask: Subtask, number: Int) {
 
   <div class="subtask">
     <div class="heading">
-      <span class="numeral hue-{(number - 1) % 6 + 1}">"{number}"</span>
+      <Numeral subtask={number - 1}/>
       <input
         aria-label="Name of subtask {number}"
         placeholder="Name"

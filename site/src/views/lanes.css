@@ -1,12 +1,13 @@
-.lane {
+.lane, .general {
   display: grid;
-  grid-template-columns: 15rem 1fr;
   gap: 0.75rem 1.25rem;
   padding: 1rem;
   background: var(--card);
   border: 1px solid var(--border);
   border-radius: var(--radius-card);
 }
+
+.lane { grid-template-columns: 15rem 1fr }
 
 header { display: grid; align-content: start; gap: 0.4rem; min-width: 0 }
 h3 { display: flex; align-items: center; gap: 0.55rem; overflow-wrap: anywhere }

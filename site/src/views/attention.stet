@@ -1,0 +1,27 @@
+// The tests that the coach should look at: those left out, and those whose answer is stale.
+import ../rules/board { Board, Row }
+import ./badges { StatusBadge }
+
+pub view Attention(board: Board) {
+  live rows = board.needing_attention()
+
+  if not @rows.is_empty() {
+    <section class="attention" aria-label="Needs attention">
+      <ul>
+        for row in @rows key row.submission.id {
+          <li>
+            <span>
+              if row.status() == :sorted {
+                <span class="badge warning">"Stale answer"</span>
+              } else {
+                <StatusBadge status={row.status()}/>
+              }
+            </span>
+            <strong class="name">{row.submission.name}</strong>
+            <span class="why">{board.remark_on(row)}</span>
+          </li>
+        }
+      </ul>
+    </section>
+  }
+}
