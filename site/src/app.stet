@@ -4,9 +4,11 @@ import uploads
 import widgets/dialog
 import widgets/toasts
 import ./pipeline
+import ./selection
 import ./views/adding
 import ./views/attention { Attention }
 import ./views/description { Description }
+import ./views/inspector { Inspector }
 import ./views/lanes { GeneralLimits, Lanes }
 import ./views/stages { Stages }
 import ./views/starting { StartMenu }
@@ -26,6 +28,11 @@ view Page() {
     </header>
     <Description/>
     <Results/>
+    if pipeline.latest is some(board)
+        and selection.test_id is some(id)
+        and board.row(id) is some(row) {
+      <Inspector key={id} board={board} row={row}/>
+    }
     if adding.is_open { <adding.AddDialog/> }
     <dialog.ConfirmDialog/>
     <toasts.ToastList/>

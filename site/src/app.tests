@@ -36,9 +36,9 @@ test "each test that's left out is listed, with the reason" {
     == ["Needs approval", "Needs approval", "Breaks a limit", "Breaks a limit", "Duplicate"]
   expect tab.texts(css(".attention .why")) == [
     "Line 5: The input ends where u is due.",
-    "Breaks vertices in 1..n: u is 0.",
-    "Breaks connected: vertex 4 is cut off from vertex 1.",
-    "Breaks w ≤ 10^18: w is 1,000,000,000,000,000,001.",
+    "Breaks “vertices in 1..n”: u is 0.",
+    "Breaks “connected”: vertex 4 is cut off from vertex 1.",
+    "Breaks “w ≤ 10^18”: w is 1,000,000,000,000,000,001.",
     "The same as ola-triangle, once tidied. Their answers disagree!",
   ]
 }

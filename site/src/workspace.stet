@@ -5,7 +5,7 @@ import widgets/toasts
 import ./examples { Example }
 import ./rules/intake { Arrival }
 import ./rules/problem { Problem, Subtask }
-import ./rules/submission { Submission }
+import ./rules/submission { Repair, Submission }
 
 live saved_problem = storage.slot("problem", Problem {})
 live saved_tests = storage.records<Submission>("tests")
@@ -80,4 +80,13 @@ fn free_name(wanted: Str) -> Text {
   }
 
   name
+}
+
+// The test may have changed or gone since the repair was drawn, and then nothing happens.
+pub fn approve(id: Int, repair: Repair) {
+  @saved_tests.change("{id}", sent => _ = sent.approve(repair))
+}
+
+pub fn pin(id: Int, subtask_id: Int?) {
+  @saved_tests.change("{id}", sent => sent.pinned_to = subtask_id)
 }

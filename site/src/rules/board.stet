@@ -86,7 +86,7 @@ fn Row.trouble(self) -> Text {
       broken = checked.general.first_where(verdict => verdict.breach is not none)
         else return "It keeps the general limits, but not those of any subtask."
 
-      "Breaks {broken.limit}: {broken.breach else ""}."
+      "Breaks “{broken.limit}”: {broken.breach else ""}."
     }
   }
 }
@@ -120,9 +120,9 @@ pub fn Board.remark_on(self, row: Row) -> Text {
 
   file = row.file else return row.trouble()
   match row.submission.answer {
-    :fresh(_) => "Exported as {file}, with its answer."
-    :stale(_) => "Exported as {file}, but without its answer, which was for other values."
-    :missing => "Exported as {file}. It has no answer."
+    :fresh(_) => "Will be exported as {file}, with its answer."
+    :stale(_) => "Will be exported as {file}, but without its answer, which was for other values."
+    :missing => "Will be exported as {file}. It has no answer."
   }
 }
 

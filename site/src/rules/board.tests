@@ -10,7 +10,7 @@ test "each test gets a status, and a file if it's sorted" {
     "Fits no subtask", "Breaks a limit", "Unreadable", "Needs approval", "Duplicate",
   ]
 
-  expect sorted.rows[5].trouble() == "Breaks a ≤ 100: a is 101."
+  expect sorted.rows[5].trouble() == "Breaks “a ≤ 100”: a is 101."
   expect sorted.rows[6].trouble() == "Line 1: a has to be an integer, but is “x”."
   expect sorted.kept_for(sorted.rows[8])?.file == "sum1a"
 }

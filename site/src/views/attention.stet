@@ -1,5 +1,6 @@
 // The tests that the coach should look at: those left out, and those whose answer is stale.
-import ../rules/board { Board, Row }
+import ../rules/board { Board }
+import ../selection
 import ./badges { StatusBadge }
 
 pub view Attention(board: Board) {
@@ -19,6 +20,13 @@ pub view Attention(board: Board) {
             </span>
             <strong class="name">{row.submission.name}</strong>
             <span class="why">{board.remark_on(row)}</span>
+            <button
+              class="small"
+              aria-label="Review {row.submission.name}"
+              on.click={selection.show(row.submission.id)}
+            >
+              "Review"
+            </button>
           </li>
         }
       </ul>

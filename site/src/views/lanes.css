@@ -36,6 +36,12 @@ p { margin: 0; font-size: 0.85rem }
 
 .file { padding: 0; border: 0; background: none; color: var(--primary-text); font-weight: 600 }
 .name { overflow: hidden; font-size: 0.875rem; text-overflow: ellipsis; white-space: nowrap }
+.tile:hover { border-color: var(--ring); background: var(--selected) }
+.tile .badge { position: absolute; top: 0.4rem; right: 0.4rem }
+
+/* The name is the button, and this stretches it over the whole tile. */
+.name::after { content: ""; position: absolute; inset: 0 }
+
 small { color: var(--muted-foreground); font-size: 0.75rem; overflow-wrap: anywhere }
 
 .vacant {

@@ -1,6 +1,7 @@
 // The sorted tests, with a lane for each subtask.
 import ../rules/board { Board, Row }
 import ../rules/coverage
+import ../selection
 import ./badges { Numeral }
 import ./reaches { Reaches }
 
@@ -39,7 +40,10 @@ pub view GeneralLimits(board: Board) {
 view Tile(row: Row) {
   <li class="tile">
     <code class="file">{row.file else ""}</code>
-    <span class="name">{row.submission.name}</span>
+    <button class="plain name" on.click={selection.show(row.submission.id)}>
+      {row.submission.name}
+    </button>
     <small>{row.report.checked()?.summary else ""}</small>
+    if row.submission.answer is :stale(_) { <span class="badge warning">"Stale answer"</span> }
   </li>
 }

@@ -1,0 +1,64 @@
+// Cuts a test down to what's worth drawing, since one may run to megabytes.
+import ./submission { Repair }
+import ./words
+
+const max_bytes = 12_000
+const max_lines = 100
+const max_words = 30
+const context_words = 4
+
+pub data Excerpt { text: Text, is_whole: Bool }
+
+pub fn start_of(text: Str) -> Excerpt {
+  Excerpt { text: text.first_bytes(max_bytes), is_whole: text.size <= max_bytes }
+}
+
+// Puts a mark in place of each blank that a judge could object to.
+pub fn with_blanks_shown(text: Str) -> Text {
+  var shown = text.replace("\r", "\\r").replace("\t", "→")
+  for mark in words.invisible { shown = shown.replace(mark, "°") }
+  shown.replace(" ", "·")
+}
+
+// A word as it is and as it would be. `after` is empty if it would be dropped.
+pub data Swap { before: Text, after: Text }
+
+// A long line has only the words around its first change.
+pub data ChangedLine { key number: Size, swaps: List<Swap>, is_whole: Bool }
+
+// The first lines that a repair changes, and how many more there are.
+pub data Change { lines: List<ChangedLine> = [], more: Int = 0 }
+
+// A repair keeps each word in its place. So they're compared by position, where a general diff
+// would pair a renumbered edge with whichever other one it now looks like.
+pub fn change_in(repair: Repair) -> Change {
+  var change = Change {}
+  repaired = words.lines_of(repair.after)
+  for index, before in words.lines_of(repair.before) {
+    after = repaired.get(index) else []
+    if before == after { continue }
+    if change.lines.size < max_lines {
+      change.lines.push(compare(index + 1, before, after))
+    } else {
+      change.more += 1
+    }
+  }
+
+  change
+}
+
+fn compare(number: Size, before: [Text], after: [Text]) -> ChangedLine {
+  start = if before.size <= max_words {
+    0
+  } else {
+    max(before.common_prefix(after).size - context_words, 0)
+  }
+
+  size = min(before.size - start, max_words)
+  swaps = List.filled_by(size, at => Swap {
+    before: before[start + at],
+    after: after.get(start + at) else "",
+  })
+
+  ChangedLine { number, swaps, is_whole: size == before.size }
+}

@@ -1,0 +1,22 @@
+fn change(before: Str, after: Str) -> Change {
+  change_in(Repair { title: "", reason: "", before, after })
+}
+
+fn told(line: ChangedLine) -> Text {
+  "{line.number}: " + line.swaps.map(swap => "{swap.before}>{swap.after}").join(" ")
+}
+
+test "only the lines whose values differ are shown, word against word" {
+  expect change(" 2  2\r\n0 1\n1 2\n\n9", "2 2\n1 2\n2 3\n").lines.map(told)
+    == ["2: 0>1 1>2", "3: 1>2 2>3", "5: 9>"]
+}
+
+test "in a long line, the first change is in view" {
+  start = "1 ".repeat(5000)
+  line = change(start + "7", start + "8").lines[0]
+  expect not line.is_whole and told(line) == "1: 1>1 1>1 1>1 1>1 7>8"
+}
+
+expect change("0\n".repeat(130), "1\n".repeat(130)).more == 30
+expect with_blanks_shown("1 \t2\u{a0}\r\n") == "1·→2°\\r\n"
+expect not start_of("1".repeat(12_001)).is_whole

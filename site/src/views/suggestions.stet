@@ -1,0 +1,63 @@
+// The repairs that would change a test's values, each waiting for the coach's approval.
+import icons { Icon }
+import ../rules/board { Row }
+import ../rules/excerpt { Change }
+import ../rules/submission { Repair, Submission }
+import ../workspace
+
+pub view Suggestions(row: Row) {
+  for index, repair in row.report.repairs key repair.title {
+    if index > 0 { <p class="or">"or"</p> }
+    <Suggestion sent={row.submission} repair={repair}/>
+  }
+}
+
+view Suggestion(sent: Submission, repair: Repair) {
+  <section class="suggestion">
+    <header>
+      <div>
+        <h3>{repair.title}</h3>
+        <p>
+          {repair.reason}
+          if sent.answer is :fresh(_) { " Approving marks the expected answer as stale." }
+        </p>
+      </div>
+      <button
+        class="primary"
+        aria-label="Approve: {repair.title}"
+        on.click={workspace.approve(sent.id, repair)}
+      >
+        <Icon name={icons.check}/>"Approve"
+      </button>
+    </header>
+    <ChangedLines change={excerpt.change_in(repair)}/>
+  </section>
+}
+
+view ChangedLines(change: Change) {
+  <ol class="change" aria-label="Changed lines" tabindex="0">
+    for line in change.lines {
+      <li>
+        <small>
+          if line.is_whole { "Line {line.number}" } else { "Part of line {line.number}" }
+        </small>
+        <span class="before">
+          for at, swap in line.swaps key at {
+            if swap.before == swap.after { {swap.before} } else { <del>{swap.before}</del> }
+            " "
+          }
+        </span>
+        <Icon name={icons.arrow_right}/>
+        <span class="after">
+          for at, swap in line.swaps if not swap.after.is_empty() key at {
+            if swap.before == swap.after { {swap.after} } else { <ins>{swap.after}</ins> }
+            " "
+          }
+        </span>
+      </li>
+    }
+    if change.more > 0 {
+      <li class="more">"And {change.more.with_noun("more line", "more lines")}"</li>
+    }
+  </ol>
+}
