@@ -90,3 +90,29 @@ pub fn approve(id: Int, repair: Repair) {
 pub fn pin(id: Int, subtask_id: Int?) {
   @saved_tests.change("{id}", sent => sent.pinned_to = subtask_id)
 }
+
+pub fn rewrite(id: Int, input: Str) { @saved_tests.change("{id}", sent => sent.rewrite(input)) }
+
+pub fn give_answer(id: Int, answer: Str) {
+  @saved_tests.change("{id}", sent => sent.give_answer(answer))
+}
+
+pub fn restore(id: Int) { @saved_tests.change("{id}", sent => sent.restore()) }
+
+pub fn rename(id: Int, name: Str) {
+  if name.is_blank() { return }
+  @saved_tests.change("{id}", sent => sent.name = name.trim())
+}
+
+pub action remove_tests(ids: List<Int>) {
+  overlap if running
+
+  removed = @submissions.filter(sent => ids.has(sent.id))
+  first = copy removed.first() else return
+  for sent in removed { @saved_tests.remove("{sent.id}") }
+  if await is_undone(
+    if removed.size == 1 { "Removed {first.name}." } else { "Removed {removed.size} tests." }
+  ) {
+    for sent in removed { @saved_tests.set("{sent.id}", copy sent) }
+  }
+}

@@ -1,8 +1,9 @@
 section { --gap: 0.5rem }
-header { display: flex; align-items: center; gap: 0.5rem }
+header { display: flex; flex-wrap: wrap; align-items: center; gap: 0.5rem }
 h3 { margin-right: auto }
 
 .note { margin: 0; color: var(--muted-foreground); font-size: 0.875rem }
+.note.warning { color: var(--warning) }
 
 .listing {
   --code-max-height: 15rem;

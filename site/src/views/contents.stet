@@ -1,8 +1,12 @@
-// A test's input, as it came and once it's tidied.
+// A test's input and its expected answer.
+import icons { Icon }
 import extra/code_view
 import widgets/tabs
 import ../rules/board { Row }
 import ../rules/excerpt
+import ../rules/submission { Submission }
+import ../workspace
+import ./editor { Editor }
 
 table Form | label: Str {
   tidied   | "Tidied"
@@ -11,9 +15,23 @@ table Form | label: Str {
 
 pub view Input(row: Row) {
   var form = Form.tidied
+  var is_editing = false
 
   <section class="stack" aria-label="Input">
-    <header><h3>"Input"</h3></header>
+    <header>
+      <h3>"Input"</h3>
+      if row.submission.original is not none {
+        <button class="ghost small" on.click={workspace.restore(row.submission.id)}>
+          <Icon name={icons.undo_2}/>"Restore the original"
+        </button>
+      }
+      <button class="small" on.click={@is_editing = true}>
+        <Icon name={icons.pencil}/>"Edit input"
+      </button>
+    </header>
+    if not row.submission.changes.is_empty() {
+      <p class="note">"Changed since it came: {row.submission.changes.join("; ")}."</p>
+    }
     match row.report.finding {
       :unreadable(line, _) => <Listing text={row.submission.input} marked={(line, line)}/>
       :checked(checked) => if checked.fixes.is_empty() {
@@ -38,6 +56,50 @@ pub view Input(row: Row) {
           }
         </tabs.Panel>
       }
+    }
+    if @is_editing {
+      <Editor
+        title="Edit the input"
+        hint="If you change a value, the expected answer is marked as stale."
+        text={row.submission.input}
+        on.save={workspace.rewrite(row.submission.id, value)}
+        on.close={@is_editing = false}
+      />
+    }
+  </section>
+}
+
+pub view ExpectedAnswer(sent: Submission) {
+  var is_editing = false
+
+  <section class="stack" aria-label="Expected answer">
+    <header>
+      <h3>"Expected answer"</h3>
+      if sent.answer is :stale(text) {
+        <button class="ghost small" on.click={workspace.give_answer(sent.id, text)}>
+          <Icon name={icons.check}/>"It’s still right"
+        </button>
+      }
+      <button class="small" on.click={@is_editing = true}>
+        <Icon name={icons.pencil}/>"Edit answer"
+      </button>
+    </header>
+    if sent.answer is :stale(_) {
+      <p class="note warning">"Stale: it was worked out before the input’s values changed."</p>
+    }
+    if sent.answer == :missing {
+      <p class="note">"There isn’t one."</p>
+    } else {
+      <Listing text={sent.answer.text()}/>
+    }
+    if @is_editing {
+      <Editor
+        title="Edit the expected answer"
+        hint="This is taken to be the answer to the input as it now stands."
+        text={sent.answer.text()}
+        on.save={workspace.give_answer(sent.id, value)}
+        on.close={@is_editing = false}
+      />
     }
   </section>
 }

@@ -3,7 +3,9 @@
 .body { display: grid; grid-template-columns: minmax(0, 1fr); align-content: start; gap: 1.1rem }
 .body[aria-busy="true"] { opacity: 0.5; transition: opacity 0.2s 0.3s }
 
-h2 { overflow-wrap: anywhere }
+/* The name reads as a heading until it's pointed at. */
+header input { flex: 1; min-width: 0; margin-left: -0.6rem; font-size: 1.3rem; font-weight: 600 }
+header input:not(:hover, :focus) { border-color: transparent; background: none; box-shadow: none }
 
 .remark { display: flex; flex-wrap: wrap; align-items: baseline; gap: 0.3rem 0.6rem; margin: -0.5rem 0 0 }
 .remark span { overflow-wrap: anywhere }

@@ -4,12 +4,20 @@ import widgets/dialog
 import ../pipeline
 import ../rules/board { Board, Row }
 import ../selection
+import ../workspace
 import ./badges { StatusBadge }
-import ./contents { Input }
+import ./contents { ExpectedAnswer, Input }
 import ./suggestions { Suggestions }
 import ./verdicts { Verdicts }
 
 pub view Inspector(board: Board, row: Row) {
+  var name = row.submission.name
+
+  fn remove() {
+    workspace.remove_tests([row.submission.id])
+    selection.close()
+  }
+
   <dialog.Sheet
     side={:right}
     class="inspector"
@@ -18,7 +26,12 @@ pub view Inspector(board: Board, row: Row) {
   >
     <div class="body" aria-busy={not pipeline.is_current}>
       <header class="dialog-top">
-        <h2>{row.submission.name}</h2>
+        <input
+          aria-label="Name"
+          value={edit @name}
+          on.input={workspace.rename(row.submission.id, value)}
+        />
+        <button class="ghost" on.click={remove()}><Icon name={icons.trash_2}/>"Remove"</button>
         <button class="ghost icon" aria-label="Close" autofocus on.click={selection.close()}>
           <Icon name={icons.x}/>
         </button>
@@ -26,6 +39,7 @@ pub view Inspector(board: Board, row: Row) {
       <p class="remark"><StatusBadge status={row.status()}/> <span>{board.remark_on(row)}</span></p>
       <Suggestions row={row}/>
       <Input row={row}/>
+      <ExpectedAnswer sent={row.submission}/>
       if row.report.checked() is some(checked) {
         <Verdicts board={board} row={row} checked={checked}/>
       }

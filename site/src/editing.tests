@@ -1,0 +1,76 @@
+import test_tabs { BrowserTab, css }
+import ./helpers { names_in, open_roads, settle }
+
+with test_tabs
+
+const stale = "Stale: it was worked out before the input’s values changed."
+
+fn save(tab: BrowserTab, button: Str, text: Str) {
+  tab.click(button)
+  tab.type("Text", text)
+  tab.click("Save")
+  settle()
+}
+
+test "an edit makes the answer stale only if it changes a value, and a new answer is fresh" {
+  tab = open_roads()
+  tab.click("Review basia-too-far")
+  save(tab, "Edit input", "3 2 1 2 5 2 3 1000000000000000001")
+  expect not tab.is_visible(stale)
+  save(tab, "Edit input", "3 2 1 2 5 2 3 6")
+  expect tab.is_visible(stale)
+  save(tab, "Edit answer", "11")
+  expect tab.is_visible("Will be exported as dro1e, with its answer.") and not tab.is_visible(stale)
+}
+
+test "the coach can vouch for a stale answer, or go back to the original" {
+  tab = open_roads()
+  tab.click("Review antek-square")
+  tab.click("Approve: Change m from 5 to 4")
+  settle()
+  expect tab.is_visible("Changed since it came: Change m from 5 to 4.")
+  tab.click("It’s still right")
+  settle()
+  expect tab.is_visible("Will be exported as dro1e, with its answer.")
+  tab.click("Restore the original")
+  settle()
+  expect tab.is_visible("Approve: Change m from 5 to 4") and not tab.is_visible(stale)
+}
+
+test "Escape doesn't lose typing, and Cancel doesn't save it" {
+  tab = open_roads()
+  tab.click("ola-triangle")
+  tab.click("Edit input")
+  tab.type("Text", "nonsense")
+  tab.press("escape")
+  expect tab.value("Text") == "nonsense"
+  tab.click("Cancel")
+  settle()
+  expect tab.texts(css(".remark .badge")) == ["Sorted"]
+  tab.click("Edit input")
+  expect tab.value("Text").starts_with("3 3") and tab.is_disabled("Save")
+}
+
+test "removing a test promotes its duplicate, until that's undone" {
+  tab = open_roads()
+  tab.click("ola-triangle")
+  tab.click("Remove")
+  settle()
+  expect names_in(tab, 1) == ["kuba-bowtie", "zosia-cube", "staś-far", "franek-first"]
+  tab.click("Undo")
+  settle()
+  expect names_in(tab, 1) == ["ola-triangle", "kuba-bowtie", "zosia-cube", "staś-far"]
+}
+
+test "a test can be renamed, even if Escape follows, but not to nothing" {
+  tab = open_roads()
+  tab.click("iga-star")
+  tab.type("Name", " gwiazda ")
+  tab.press("escape")
+  settle()
+  tab.click("gwiazda")
+  tab.type("Name", " ")
+  tab.click("Close")
+  settle()
+  expect names_in(tab, 3) == ["gwiazda", "piotr-binary"]
+}
