@@ -8,6 +8,7 @@ import ./selection
 import ./views/adding
 import ./views/attention { Attention }
 import ./views/description { Description }
+import ./views/exporting { ExportButton }
 import ./views/inspector { Inspector }
 import ./views/lanes { GeneralLimits, Lanes }
 import ./views/stages { Stages }
@@ -24,6 +25,7 @@ view Page() {
       <div class="row end">
         <StartMenu/>
         <button on.click={adding.open()}><Icon name={icons.clipboard_paste}/>"Add tests"</button>
+        <ExportButton/>
       </div>
     </header>
     <Description/>

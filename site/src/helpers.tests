@@ -32,7 +32,7 @@ pub fn open_blank() -> BrowserTab {
 
 pub fn paste_tests(tab: BrowserTab, text: Str) {
   tab.click("Add tests")
-  tab.type("Tests to add", text)
+  tab.paste("Tests to add", text)
   tab.click(css("dialog button.primary"))
   settle()
 }

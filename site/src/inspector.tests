@@ -77,3 +77,11 @@ test "a test can move only to a subtask that it fits, and leaves when it no long
   settle()
   expect names_in(tab, 1).has("staś-far") and not names_in(tab, 2).has("staś-far")
 }
+
+test "a test's picture has its own vertices and edges" {
+  tab = open_roads()
+  expect tab.count(css("[aria-label='Subtask 4'] line")) == 40 + 20
+  tab.click("Review lena-kite")
+  expect tab.texts(css("figure text")) == ["1", "2", "3", "4", "5", "6", "0"]
+  expect tab.count(css("figure line")) == 6 and tab.count(css("figure .stray")) == 1
+}

@@ -126,6 +126,10 @@ pub fn Board.remark_on(self, row: Row) -> Text {
   }
 }
 
+pub fn Board.has_disputed_answer(self, row: Row) -> Bool {
+  @kept_for(row) is some(kept) and answers_disagree(row, kept)
+}
+
 // If two copies of a test come with different answers, somebody's solution is wrong.
 fn answers_disagree(a: Row, b: Row) -> Bool {
   a.submission.answer is :fresh(first)

@@ -64,7 +64,14 @@ fn certify(rules: Rules, row: Row) -> Entry? {
   Entry { file: try row.file, subtask, input, answer }
 }
 
-pub fn members(board: Board) -> List<Member> fails Rejected {
+pub type Archive = bytes(List<u8>) | rejected(name: Text) | too_large
+
+pub fn archive(board: Board) -> Archive {
+  files = members(board) catch rejected { return :rejected(rejected.name) }
+  :bytes(zip.write(files) else return :too_large)
+}
+
+fn members(board: Board) -> List<Member> fails Rejected {
   folder = board.problem.file_prefix()
   var all: List<Member> = [
     Member { path: "{folder}/config.yml", contents: config(board) },

@@ -62,6 +62,8 @@ pub fn Problem.add_subtask(edit self, name: Str = "", points: Points = 0, limits
   @next_subtask_id += 1
 }
 
+pub fn Problem.total_points(self) -> Int { @subtasks.sum(subtask => Int(subtask.points)) }
+
 pub fn Problem.position_of(self, subtask_id: Int) -> Size? {
   Size(try @subtasks.find_where(subtask => subtask.id == subtask_id))
 }

@@ -2,6 +2,7 @@
 import ./checks
 import ./limits { Comparison, Limit }
 import ./names { whole_test }
+import ./picture { Picture }
 import ./problem { Rules }
 import ./reading { Reading }
 import ./renumber
@@ -28,6 +29,7 @@ pub data Checked {
   tidied: Text,
   fixes: List<Fix>,
   summary: Text,
+  picture: Picture?,
   general: List<Verdict>,
   subtasks: List<List<Verdict>>,
 }
@@ -55,6 +57,7 @@ pub fn examine(rules: Rules, input: Str) -> Report {
     fixes: tidy.fixes(input, tidied),
     tidied,
     summary: summary_of(rules, found),
+    picture: picture.of(rules.layout, found),
     general: rules.general.map(limit => judge(rules, found, limit)),
     subtasks: rules.subtasks.map(own => own.map(limit => judge(rules, found, limit))),
   }

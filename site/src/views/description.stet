@@ -69,7 +69,7 @@ pub view Description() {
 }
 
 view Subtasks(subtasks: List<Subtask>) {
-  live total = subtasks.sum(subtask => Int(subtask.points))
+  live total = workspace.description.total_points()
 
   <div class="part">
     <h3>"Subtasks" <small>"a test goes in the first that it fits"</small></h3>

@@ -7,6 +7,7 @@ import ../selection
 import ../workspace
 import ./badges { StatusBadge }
 import ./contents { ExpectedAnswer, Input }
+import ./sketch { Sketch }
 import ./suggestions { Suggestions }
 import ./verdicts { Verdicts }
 
@@ -38,7 +39,14 @@ pub view Inspector(board: Board, row: Row) {
       </header>
       <p class="remark"><StatusBadge status={row.status()}/> <span>{board.remark_on(row)}</span></p>
       <Suggestions row={row}/>
-      <Input row={row}/>
+      <div class="pair">
+        <Input row={row}/>
+        if row.report.checked()?.picture is some(picture) {
+          <figure>
+            <Sketch picture={picture} is_large={true}/><figcaption>{picture.caption}</figcaption>
+          </figure>
+        }
+      </div>
       <ExpectedAnswer sent={row.submission}/>
       if row.report.checked() is some(checked) {
         <Verdicts board={board} row={row} checked={checked}/>

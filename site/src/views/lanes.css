@@ -29,11 +29,12 @@ p { margin: 0; font-size: 0.85rem }
   align-content: start;
   margin: 0;
   padding: 0.5rem 0.65rem;
-  background: var(--muted);
+  background: var(--background);
   border: 1px solid var(--border);
   border-radius: var(--radius);
 }
 
+.thumbnail { width: 6.5rem; margin-inline: auto }
 .file { padding: 0; border: 0; background: none; color: var(--primary-text); font-weight: 600 }
 .name { overflow: hidden; font-size: 0.875rem; text-overflow: ellipsis; white-space: nowrap }
 .tile:hover { border-color: var(--ring); background: var(--selected) }

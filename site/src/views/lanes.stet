@@ -4,6 +4,7 @@ import ../rules/coverage
 import ../selection
 import ./badges { Numeral }
 import ./reaches { Reaches }
+import ./sketch { Sketch }
 
 pub view Lanes(board: Board) {
   for index, subtask in board.problem.subtasks {
@@ -39,6 +40,9 @@ pub view GeneralLimits(board: Board) {
 
 view Tile(row: Row) {
   <li class="tile">
+    if row.report.checked()?.picture is some(picture) {
+      <div class="thumbnail"><Sketch picture={picture}/></div>
+    }
     <code class="file">{row.file else ""}</code>
     <button class="plain name" on.click={selection.show(row.submission.id)}>
       {row.submission.name}

@@ -1,0 +1,86 @@
+import test_tabs { BrowserTab, css }
+import ./helpers { open_blank, open_roads, paste_tests, settle }
+import ./rules/helpers as archives
+
+with test_tabs
+
+fn download(tab: BrowserTab, name: Str) -> Map<Text, Text> {
+  tab.click("Export")
+  tab.click("Download {name}")
+  settle()
+  file = tab.downloads().last() else panic("nothing was downloaded")
+  expect file.name == name
+  archives.unzip(file.body)
+}
+
+test "the package has the sorted tests, tidied, and nothing that's unapproved" {
+  files = download(open_roads(), "dro.zip")
+  names = ["1a", "1b", "1c", "1d", "2a", "2b", "3a", "3b", "4a", "4b"]
+  expect files.keys().filter(path => path.ends_with(".in"))
+    == names.map(name => "dro/in/dro{name}.in")
+  expect files.get("dro/in/dro1b.in") == "5 6\n1 2 3\n2 3 1\n3 1 7\n3 4 2\n4 5 2\n5 3 9\n"
+  expect files.get("dro/out/dro2b.out") == "998999999999999999001\n"
+  expect files.get("dro/config.yml")
+    == "title: \"Roads of Bajtocja\"\nscores:\n  1: 15\n  2: 20\n  3: 25\n  4: 40\n"
+}
+
+test "an approved repair is exported without its stale answer, and the dialog says so" {
+  tab = open_roads()
+  tab.click("Review lena-kite")
+  tab.click("Approve: Add 1 to every vertex")
+  tab.click("Close")
+  settle()
+  tab.click("Export")
+  expect tab.is_visible("Export 11 tests") and tab.is_visible("dro1a dro1b dro1c dro1d dro1e")
+  expect tab.texts(css(".warnings li")) == [
+    "4 tests are left out.",
+    "1 duplicate has a different answer from the copy that’s kept.",
+    "1 stale answer is left out.",
+    "2 limits aren’t reached by any test.",
+  ]
+
+  tab.click("Cancel")
+  files = download(tab, "dro.zip")
+  expect files.get("dro/in/dro1e.in") == "6 6\n1 2 2\n2 3 2\n3 1 2\n3 4 5\n4 5 1\n4 6 4\n"
+  expect files.has("dro/out/dro1d.out") and not files.has("dro/out/dro1e.out")
+}
+
+test "very large integers keep every digit, from the paste through a reload to the package" {
+  huge = "1234567890".repeat(700)
+  tab = open_blank()
+  tab.type("General limits", "distinct a")
+  paste_tests(tab, "3\n9007199254740993  9007199254740992 -00{huge}\n--- answer\n{huge}\n")
+  tab.reload()
+  settle()
+  files = download(tab, "task.zip")
+  expect files.get("task/in/task1a.in") == "3\n9007199254740993 9007199254740992 -{huge}\n"
+  expect files.get("task/out/task1a.out") == "{huge}\n"
+}
+
+test "nothing can be exported by limits that are out of date, or with no tests" {
+  tab = open_roads()
+  expect tab.is_enabled("Export")
+  tab.type("Limits of subtask 1", "n <=")
+  settle()
+  expect tab.is_disabled("Export")
+  tab.type("Limits of subtask 1", "n <= 2")
+  settle()
+  expect download(tab, "dro.zip").keys().count(path => path.contains("in/dro1")) == 1
+  tab.type("General limits", "n < 0")
+  settle()
+  expect tab.is_disabled("Export")
+}
+
+test "empty subtasks, missing answers and odd points are pointed out" {
+  tab = open_blank()
+  paste_tests(tab, "1 5")
+  tab.click("Add a subtask")
+  tab.type("Points for subtask 2", "5")
+  settle()
+  tab.click("Export")
+  expect tab.texts(css(".warnings li")) == [
+    "1 test has no answer.",
+    "1 subtask has no tests.",
+    "The points add up to 105, and not to 100.",
+  ]
+}

@@ -1,0 +1,52 @@
+// What a coach should know before sending a package to the judge. None of it stops the export.
+import ./board { Board }
+import ./coverage
+
+pub fn about(board: Board) -> List<Text> {
+  exported = board.rows.filter(row => row.file is not none)
+  counted: List<(Int, Text, Text)> = [
+    (board.rows.size - exported.size, "test is left out.", "tests are left out."),
+    (
+      board.rows.count(row => board.has_disputed_answer(row)),
+      "duplicate has a different answer from the copy that’s kept.",
+      "duplicates have different answers from the copies that are kept.",
+    ),
+    (
+      exported.count(row => row.submission.answer is :stale(_)),
+      "stale answer is left out.",
+      "stale answers are left out.",
+    ),
+    (
+      exported.count(row => row.submission.answer == :missing),
+      "test has no answer.",
+      "tests have no answer.",
+    ),
+    (empty_subtasks(board), "subtask has no tests.", "subtasks have no tests."),
+    (
+      coverage.unreached_count(board),
+      "limit isn’t reached by any test.",
+      "limits aren’t reached by any test.",
+    ),
+  ]
+
+  var warnings = List<Text>()
+  for (count, one, several) in counted {
+    if count > 0 { warnings.push(count.with_noun(one, several)) }
+  }
+
+  points = board.problem.total_points()
+  if points != 100 {
+    warnings.push("The points add up to {points}, and not to 100.")
+  }
+
+  warnings
+}
+
+fn empty_subtasks(board: Board) -> Int {
+  var count = 0
+  for subtask in 0..board.problem.subtasks.size {
+    if not board.rows.any(row => row.fate == :placed(subtask)) { count += 1 }
+  }
+
+  count
+}

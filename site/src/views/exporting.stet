@@ -1,0 +1,77 @@
+// Says what the package will hold and what it will lack, and downloads it.
+import icons { Icon }
+import worker
+import widgets/dialog
+import widgets/toasts
+import ../pipeline
+import ../rules/board { Board }
+import ../rules/bundle
+import ../rules/warnings
+import ./badges { Numeral }
+
+var is_open = false
+
+// A board that's behind the workspace would give a package that the coach didn't ask for.
+live is_ready = pipeline.is_current and (pipeline.latest?.count(:sorted) else 0) > 0
+
+action download(board: Board) {
+  skip if running
+
+  archive = await worker.run(() => bundle.archive(board)) else bundle.archive(board)
+  match archive {
+    :bytes(bytes) => {
+      Files.download(
+        Files.from_bytes("{board.problem.file_prefix()}.zip", "application/zip", bytes)
+      )
+      @is_open = false
+    }
+    :rejected(name) => toasts.show(
+      "Nothing was exported, as {name} failed its last check.",
+      kind: :error,
+      duration: 0s,
+    )
+    :too_large => toasts.show("There’s too much here for one ZIP file.", kind: :error, duration: 0s)
+  }
+}
+
+pub view ExportButton() {
+  <button class="primary" disabled={not @is_ready} on.click={@is_open = true}>
+    <Icon name={icons.package}/>"Export"
+  </button>
+  if @is_open and pipeline.latest is some(board) { <ExportDialog board={board}/> }
+}
+
+view ExportDialog(board: Board) {
+  live name = "{board.problem.file_prefix()}.zip"
+
+  <dialog.Dialog class="roomy" aria-label="Exporting" on.close={@is_open = false}>
+    <form on.submit={download(board)}>
+      <h2>"Export {board.count(:sorted).with_noun("test", "tests")}"</h2>
+      <p class="muted">
+        "{@name} has the inputs in in/, the answers in out/, the points in config.yml and a report. "
+        "Each input is checked against its subtask’s limits once more as it’s written."
+      </p>
+      <ul class="contents">
+        for index, subtask in board.problem.subtasks {
+          files = board.rows_in(index).filter_map(row => copy row.file)
+          <li>
+            <Numeral subtask={index}/> <span>
+              if files.is_empty() { "no tests" } else { {files.join(" ")} }
+            </span>
+          </li>
+        }
+      </ul>
+      <ul class="warnings">
+        for warning in warnings.about(board) {
+          <li><Icon name={icons.triangle_alert}/><span>{warning}</span></li>
+        }
+      </ul>
+      <footer>
+        <button type="button" class="ghost end" on.click={@is_open = false}>"Cancel"</button>
+        <button class="primary" disabled={not @is_ready} aria-busy={download.running}>
+          <Icon name={icons.download}/>"Download {@name}"
+        </button>
+      </footer>
+    </form>
+  </dialog.Dialog>
+}
