@@ -37,11 +37,12 @@ h1, h2, h3 { margin: 0 }
 .top h1 svg { color: var(--primary-text) }
 .top p { margin: 0 }
 
-main, .results { display: flex; flex-direction: column; gap: 0.8rem; min-width: 0 }
-main { padding: 1.1rem 1.25rem 2rem }
-
-/* The delay keeps a quick check from making the board flicker. */
-.results.behind { opacity: 0.45; transition: opacity 0.2s 0.3s }
+.panel {
+  padding: 0.9rem 1rem;
+  background: var(--card);
+  border: 1px solid var(--border);
+  border-radius: var(--radius-card);
+}
 
 dialog.roomy { width: min(48rem, 100% - 1.5rem); max-width: none }
 .dialog-top { display: flex; align-items: center; justify-content: space-between; gap: 0.75rem }
@@ -56,7 +57,7 @@ textarea.data { width: 100%; height: 16rem; field-sizing: fixed; font: 0.85rem/1
 @media (width < 62rem) {
   .app { grid-template: auto auto 1fr / minmax(0, 1fr) }
   .app > aside { order: 1 }
-  main { padding-inline: 0.75rem }
+  .top p { display: none }
 }
 
 /* A subtask's number has the same color wherever it's shown. */

@@ -1,0 +1,1 @@
+.numerals { display: inline-flex; gap: 0.25rem }

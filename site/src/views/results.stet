@@ -1,0 +1,73 @@
+// What the pipeline has made of the tests.
+import icons { Icon }
+import widgets/tabs
+import ../pipeline
+import ../rules/board { Board }
+import ../workspace
+import ./adding
+import ./all_tests { AllTests }
+import ./attention { Attention }
+import ./lanes { GeneralLimits, Lanes }
+import ./stages { Stages }
+
+table Display | label: Str {
+  subtasks    | "By subtask"
+  list        | "All tests"
+}
+
+var display = Display.subtasks
+
+pub view Results() {
+  live has_flaws = not pipeline.flaws.is_empty()
+
+  <main>
+    if @has_flaws {
+      <p class="alert warning">
+        "Sorting is paused until the task’s description can be understood."
+      </p>
+    } else if not pipeline.is_current {
+      <p class="working" role="status"><span class="spinner"></span>"Checking the tests…"</p>
+    }
+    if workspace.submissions.is_empty() and not workspace.is_loading {
+      <NoTests/>
+    } else if pipeline.latest is some(board) {
+      <div class="results" class.behind={not pipeline.is_current} inert={@has_flaws}>
+        <Sorted board={board}/>
+      </div>
+    }
+  </main>
+}
+
+view Sorted(board: Board) {
+  <Stages board={board}/>
+  <tabs.Tabs
+    id="displays"
+    aria-label="Display"
+    items={Display.all}
+    selected={@display}
+    on.select={@display = value}
+  >
+    view label(it) { {it.label} }
+  </tabs.Tabs>
+  <tabs.Panel id="displays" class="results">
+    match @display {
+      :subtasks => {
+        <Attention board={board}/>
+        <Lanes board={board}/>
+        <GeneralLimits board={board}/>
+      }
+      :list => <AllTests board={board}/>
+    }
+  </tabs.Panel>
+}
+
+view NoTests() {
+  <div class="empty">
+    <Icon name={icons.inbox}/>
+    <h2>"No tests yet"</h2>
+    <p>
+      "Describe the task, and then paste your students’ tests or drop their files on this page."
+    </p>
+    <button class="primary" on.click={adding.open()}>"Paste the first ones"</button>
+  </div>
+}
