@@ -1,0 +1,169 @@
+#!/usr/bin/env python3
+"""Drives the built page in Chromium with tests of a real contest's size.
+
+Page tests fake the worker and read the package with our own code. Here the worker is real, and
+Python's zipfile reads what was downloaded.
+"""
+import fcntl
+import functools
+import http.server
+import json
+import os
+import random
+import shutil
+import subprocess
+import sys
+import tempfile
+import threading
+import time
+import zipfile
+from pathlib import Path
+
+TOWNS = 200_000
+PATIENCE_SECONDS = 120
+
+PROBLEM = {
+    "code": "big",
+    "layout": "n m\nm edges on 1..n: u v w",
+    "limits": "1 <= n, m <= 200 000\nw >= 1\nconnected\nsimple",
+    "subtasks": [
+        {"id": 1, "points": 40, "limits": "tree\nw <= 10^18"},
+        {"id": 2, "points": 60},
+    ],
+}
+
+
+class Browser:
+    """Speaks the DevTools protocol, which Chromium reads from file 3 and writes to file 4."""
+
+    def __init__(self, program, profile):
+        commands, self.sending = os.pipe()
+        self.receiving, replies = os.pipe()
+
+        def connect_pipes():
+            moved = [fcntl.fcntl(end, fcntl.F_DUPFD, 10) for end in (commands, replies)]
+            os.dup2(moved[0], 3)
+            os.dup2(moved[1], 4)
+
+        flags = ["--headless", "--no-sandbox", "--remote-debugging-pipe", f"--user-data-dir={profile}"]
+        self.process = subprocess.Popen(
+            [program, *flags], preexec_fn=connect_pipes, close_fds=False, stderr=subprocess.DEVNULL
+        )
+        os.close(commands)
+        os.close(replies)
+        self.unread, self.count, self.session = b"", 0, {}
+        target = self.call("Target.createTarget", url="about:blank")
+        self.session = self.call("Target.attachToTarget", flatten=True, **target)
+
+    def call(self, method, **params):
+        self.count += 1
+        command = {"id": self.count, "method": method, "params": params, **self.session}
+        os.write(self.sending, json.dumps(command).encode() + b"\0")
+        while True:
+            while b"\0" not in self.unread:
+                self.unread += os.read(self.receiving, 1 << 16) or sys.exit("Chromium has quit.")
+            message, self.unread = self.unread.split(b"\0", 1)
+            reply = json.loads(message)
+            if reply.get("id") == self.count:
+                return reply.get("result", {})
+
+    def run(self, script):
+        return self.call("Runtime.evaluate", expression=script).get("result", {})
+
+    def is_true(self, script):
+        return self.run(script).get("value") is True
+
+    def click(self, label):
+        button = (
+            "[...document.querySelectorAll('button')]"
+            f".find(it => !it.disabled && (it.ariaLabel ?? it.innerText).trim() == {json.dumps(label)})"
+        )
+        wait_for(label, lambda: self.is_true(f"{button} != null"))
+        self.run(f"{button}.click()")
+
+    def close(self):
+        self.session = {}
+        self.call("Browser.close")
+        self.process.wait()
+
+
+class QuietHandler(http.server.SimpleHTTPRequestHandler):
+    def log_message(self, *_):
+        pass
+
+
+def wait_for(what, condition):
+    start = time.monotonic()
+    while not condition():
+        assert time.monotonic() - start < PATIENCE_SECONDS, f"gave up waiting for {what}"
+        time.sleep(0.05)
+    print(f"{time.monotonic() - start:5.1f} s for {what}")
+
+
+def random_tree(seed):
+    draw = random.Random(seed)
+    edges = (f"{draw.randrange(1, v)} {v} {draw.randint(1, 10**18)}\n" for v in range(2, TOWNS + 1))
+    return f"{TOWNS} {TOWNS - 1}\n" + "".join(edges)
+
+
+def check(browser, address, folder):
+    messy, miscounted = random_tree(1), random_tree(2)
+    huge = "2 1\n1 2 " + "1234567890" * 10_000 + "\n"
+    files = {
+        "messy.in": messy.replace("\n", " \r\n"),
+        "messy.out": "1\n",
+        "miscounted.in": miscounted.replace(f" {TOWNS - 1}\n", f" {TOWNS}\n", 1),
+        "miscounted.out": "2\n",
+        "huge.in": huge,
+    }
+    for name, text in files.items():
+        (folder / name).write_bytes(text.encode())
+
+    saved = json.dumps(json.dumps(PROBLEM))
+    browser.call("Page.enable")
+    browser.call("Page.addScriptToEvaluateOnNewDocument", source=f"localStorage.problem = {saved}")
+    browser.call("Page.setDownloadBehavior", behavior="allow", downloadPath=str(folder))
+    browser.call("Page.navigate", url=address)
+    browser.click("Paste the first ones")
+    chooser = "document.querySelector('input[type=file]')"
+    wait_for("the dialog", lambda: browser.is_true(f"{chooser} != null"))
+    paths = [str(folder / name) for name in files]
+    browser.call("DOM.setFileInputFiles", files=paths, objectId=browser.run(chooser)["objectId"])
+
+    browser.click("Review miscounted")
+    browser.click(f"Approve: Change m from {TOWNS} to {TOWNS - 1:,}")
+    wait_for("the repair", lambda: browser.is_true("document.body.innerText.includes('big1b')"))
+    browser.click("Close")
+    browser.click("Export")
+    browser.click("Download big.zip")
+    wait_for("the download", (folder / "big.zip").exists)
+
+    with zipfile.ZipFile(folder / "big.zip") as package:
+        found = {name: package.read(name).decode() for name in package.namelist()}
+    del found["big/config.yml"], found["big/report.txt"]
+    assert found == {
+        "big/in/big1a.in": messy,
+        "big/out/big1a.out": "1\n",
+        "big/in/big1b.in": miscounted,
+        "big/in/big2a.in": huge,
+    }, list(found)
+
+
+def main():
+    program = os.environ.get("CHROME_PATH") or shutil.which("chromium")
+    if not program:
+        Path(os.environ["SKIP_FILE"]).write_text("Chromium isn't installed.")
+        return
+
+    handler = functools.partial(QuietHandler, directory=os.environ["SITE"])
+    server = http.server.ThreadingHTTPServer(("127.0.0.1", 0), handler)
+    threading.Thread(target=server.serve_forever, daemon=True).start()
+    with tempfile.TemporaryDirectory(ignore_cleanup_errors=True) as folder:
+        browser = Browser(program, Path(folder, "profile"))
+        try:
+            check(browser, f"http://127.0.0.1:{server.server_port}/", Path(folder))
+        finally:
+            browser.close()
+
+
+main()
