@@ -1,4 +1,4 @@
-import test_tabs { css, open_tab }
+import test_tabs { css, wait }
 import ./helpers { names_in, open_roads, settle }
 
 with test_tabs
@@ -70,4 +70,16 @@ test "moving a subtask up gives it first pick of the tests" {
   settle()
   expect tab.value("Name of subtask 1") == "One long road"
   expect names_in(tab, 1) == ["staś-far", "janek-chain", "marta-longest"]
+}
+
+// In a page test, a worker takes 10 ms for each test.
+test "checking goes on from where it was if only the title changes, and holds back the export" {
+  tab = open_roads()
+  tab.type("Limits of subtask 1", "n < 3")
+  wait(105ms)
+  tab.type("Title", "Drogi")
+  expect tab.is_visible("Checking, with 5 tests to go") and tab.is_disabled("Export")
+  settle()
+  expect tab.count(css(".working")) == 0 and tab.is_enabled("Export")
+  expect names_in(tab, 1) == ["staś-far"]
 }

@@ -1,7 +1,7 @@
 import test_tabs { BrowserTab, css, open_tab, wait }
 
 // Lets the pipeline catch up.
-pub fn settle() { wait(100ms) }
+pub fn settle() { wait(300ms) }
 
 // A first visit, which shows the example about roads.
 pub fn open_roads() -> BrowserTab {

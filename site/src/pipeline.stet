@@ -4,6 +4,7 @@ import worker
 import ./rules/board { Board }
 import ./rules/problem { Flaw, Rules, Source }
 import ./rules/report { Report }
+import ./rules/submission { Submission }
 import ./rules/syntax { Mistake }
 import ./workspace
 
@@ -22,32 +23,37 @@ pub fn mistake_in(source: Source) -> Mistake? {
   (try @flaws.first_where(flaw => flaw.source == source)).mistake
 }
 
+// How many tests are still to be examined.
+pub var waiting = 0
+
+// A report depends only on the rules and the input, so it's filed by its input. These outlast a
+// restart of the task, so that typing a title doesn't throw away what has been examined so far.
+var reports = Map<Text, Report>()
+var reported_by: Rules? = none
+
 task keep_up {
   run while not workspace.is_loading
   restart on workspace.description, workspace.submissions
 
-  :ready(ready) = @compiled else return
-  (rules, description, submissions) =
-    (copy ready, copy workspace.description, copy workspace.submissions)
-  var reports = reusable_reports(rules)
-  pending = submissions.filter(sent => not reports.has(sent.input)).map(sent => copy sent.input)
-  if not pending.is_empty() {
-    examined = await worker.run(() => examine_all(rules, pending))
-    for input, found in examined else examine_all(rules, pending) { reports[input] = found }
+  :ready(rules) = copy @compiled else return
+  (description, submissions) = (copy workspace.description, copy workspace.submissions)
+  forget_reports(rules, submissions)
+  pending = submissions.filter(sent => not @reports.has(sent.input))
+  for index, sent in pending {
+    @waiting = pending.size - index
+    found = await worker.run(() => report.examine(rules, sent.input))
+    @reports[sent.input] = found else report.examine(rules, sent.input)
   }
 
+  @waiting = 0
   @latest = Board(description, rules, submissions.map(sent => {
-    (copy sent, reports.get(sent.input) else panic("a test wasn't examined"))
+    (copy sent, @reports.get(sent.input) else panic("a test wasn't examined"))
   }))
 }
 
-// A report depends only on the rules and the input, so it's filed by its input.
-fn reusable_reports(rules: Rules) -> Map<Text, Report> {
-  board = @latest else return Map()
-  if board.rules != rules { return Map() }
-  Map.of(board.rows, row => (copy row.submission.input, copy row.report))
-}
-
-fn examine_all(rules: Rules, inputs: [Text]) -> Map<Text, Report> {
-  Map.of(inputs, input => (copy input, report.examine(rules, input)))
+// Keeps only the reports that these rules gave, for inputs that are still here.
+fn forget_reports(rules: Rules, submissions: [Submission]) {
+  if @reported_by != rules { @reports.clear() }
+  @reported_by = rules
+  @reports.retain((input, _) => submissions.any(sent => sent.input == input))
 }

@@ -25,8 +25,11 @@ pub view Results() {
       <p class="alert warning">
         "Sorting is paused until the task’s description can be understood."
       </p>
-    } else if not pipeline.is_current {
-      <p class="working" role="status"><span class="spinner"></span>"Checking the tests…"</p>
+    } else if pipeline.waiting > 0 {
+      <p class="working" role="status">
+        <span class="spinner"></span>
+        "Checking, with {pipeline.waiting.with_noun("test", "tests")} to go"
+      </p>
     }
     if workspace.submissions.is_empty() and not workspace.is_loading {
       <NoTests/>
