@@ -131,7 +131,7 @@ def check(browser, address, folder):
     browser.call("DOM.setFileInputFiles", files=paths, objectId=browser.run(chooser)["objectId"])
 
     browser.click("Review miscounted")
-    browser.click(f"Approve: Change m from {TOWNS} to {TOWNS - 1:,}")
+    browser.click(f"Approve: Change m from {TOWNS:,} to {TOWNS - 1:,}")
     wait_for("the repair", lambda: browser.is_true("document.body.innerText.includes('big1b')"))
     browser.click("Close")
     browser.click("Export")

@@ -35,6 +35,9 @@ test "the coach can vouch for a stale answer, or go back to the original" {
   tab.click("Restore the original")
   settle()
   expect tab.is_visible("Approve: Change m from 5 to 4") and not tab.is_visible(stale)
+  tab.click("Undo")
+  settle()
+  expect tab.is_visible("Will be exported as dro1e, with its answer.")
 }
 
 test "Escape doesn't lose typing, and Cancel doesn't save it" {

@@ -76,6 +76,7 @@ test "empty subtasks, missing answers and odd points are pointed out" {
   paste_tests(tab, "1 5")
   tab.click("Add a subtask")
   tab.type("Points for subtask 2", "5")
+  tab.press("enter")
   settle()
   tab.click("Export")
   expect tab.texts(css(".warnings li")) == [

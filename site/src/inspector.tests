@@ -1,5 +1,5 @@
-import test_tabs { css }
-import ./helpers { names_in, open_roads, settle, stage_figures }
+import test_tabs { css, wait }
+import ./helpers { names_in, open_blank, open_roads, paste_tests, settle, stage_figures }
 
 with test_tabs
 
@@ -84,4 +84,22 @@ test "a test's picture has its own vertices and edges" {
   tab.click("Review lena-kite")
   expect tab.texts(css("figure text")) == ["1", "2", "3", "4", "5", "6", "0"]
   expect tab.count(css("figure line")) == 6 and tab.count(css("figure .stray")) == 1
+}
+
+test "a double click approves one repair, and not the one that takes its place" {
+  tab = open_blank()
+  paste_tests(tab, "=== ola\n3\n1e3 5\n")
+  tab.click("Review ola")
+  tab.point_at(css(".suggestion button"), 10.0, 10.0)
+  for _ in 0..2 {
+    tab.pointer_down()
+    tab.pointer_up()
+    wait(100ms)
+  }
+
+  expect tab.is_visible("Changed since it came: Write “1e3” as “1000”.")
+  wait(1s)
+  tab.click("Approve: Change n from 3 to 2")
+  settle()
+  expect tab.is_visible("Will be exported as task1a. It has no answer.")
 }

@@ -97,7 +97,15 @@ pub fn give_answer(id: Int, answer: Str) {
   @saved_tests.change("{id}", sent => sent.give_answer(answer))
 }
 
-pub fn restore(id: Int) { @saved_tests.change("{id}", sent => sent.restore()) }
+pub action restore(id: Int) {
+  overlap if running
+
+  changed = copy @submissions.first_where(sent => sent.id == id) else return
+  @saved_tests.change("{id}", sent => sent.restore())
+  if await is_undone("Restored {changed.name}.") {
+    @saved_tests.change("{id}", sent => sent = copy changed)
+  }
+}
 
 pub fn rename(id: Int, name: Str) {
   if name.is_blank() { return }

@@ -59,8 +59,13 @@ pub fn parse(text: Str) -> Layout fails Mistake {
 fn Parser.parse_block(edit self, scope: Size, indent: Int = -1, depth: Size = 0) -> List<Part>
     fails Mistake {
   var parts = List<Part>()
+  margin = @lines.first()?.indent
   while @lines.first() is some(next) and next.indent > indent {
     var line = @lines.pop_front() else break
+    if line.indent != margin {
+      fail line.mistake_in_all("This doesn't line up with the lines above.")
+    }
+
     parts.push(
       if line.has(":") {
         @parse_repeat(edit line, scope, depth)

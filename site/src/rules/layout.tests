@@ -25,6 +25,7 @@ test "mistakes are explained, with their line" {
   expect complaint("") == "1: Name what the first line holds, as in: n m"
   expect complaint("n\n\nm lines: x") == "3: Nothing called m has been read."
   expect complaint("n\na[a]") == "2: Nothing called a has been read."
+  expect complaint("t\nt cases: n\n  x") == "3: This doesn't line up with the lines above."
   expect complaint("n n") == "1: Something else is already called n."
   expect complaint("n\nn lines x") == "2: Something else is already called n."
   expect complaint("n\nm lines x") == "2: A repeat needs a colon, as in: n lines: x y"

@@ -31,7 +31,7 @@ pub fn correcting(layout: Layout, text: Str, corrections: [Correction]) -> Repai
   first = try corrections.first()
   after = words.with_replaced(text, Map.of(corrections, it => (it.position, it.number.digits())))
   _ = reading.read(layout, after) catch _ { return none }
-  was = words.words_of(text)[first.position].first_chars(24)
+  was = (try Whole.parse(words.words_of(text)[first.position])).for_reading()
   title = if corrections.size == 1 {
     "Change {first.name} from {was} to {first.number.for_reading()}"
   } else {

@@ -24,3 +24,37 @@ test "an unreadable test has its line, and its repairs" {
   expect found.finding == :unreadable(3, "The input ends where a is due.")
   expect found.repairs.map(repair => repair.title) == ["Change n from 3 to 2"]
 }
+
+table Word    | text: Str {
+  zero        | "0"
+  one         | "1"
+  two         | "2"
+  three       | "3"
+  negative    | "-1"
+  padded      | "+02"
+  largest_int | "9223372036854775807"
+  huge        | "100000000000000000000"
+  power       | "1e1"
+  letters     | "ż#"
+}
+
+const odd_problems: List<(Text, Text)> = [
+  ("n m\nm edges on 1..n: u v\nvertex(s)", "connected; path; simple; acyclic; u ^ v <= n / m"),
+  ("t\nt cases:\n  a b\n  t edges on a..b: u v", "tree; distinct (u, v); sum(u) > t"),
+  ("word(s) k\n|s| lines: a[k] z", "permutation a; sorted z; a % z < k; s in \"0-9\""),
+  ("n\nword(w)[n - 1]", "distinct w; |w| >= n"),
+]
+
+test "whatever a student sends gets a report, and tidying it again changes nothing" (
+  lines: List<List<Word>>,
+) {
+  input = lines.map(line => line.map(word => Text(word.text)).join(" ")).join("\n")
+  for (layout, limits) in odd_problems {
+    rules = rules_of(problem.Problem { layout, limits })
+    found = examine(rules, input)
+    for repair in found.repairs { expect words.words_of(repair.after) != words.words_of(input) }
+    first = found.checked() else continue
+    again = examine(rules, first.tidied).checked() else panic("the tidied test can't be read")
+    expect again == Checked { ..first, fixes: [] }
+  }
+}

@@ -116,7 +116,7 @@ view SubtaskFields(subtask: Subtask, number: Int) {
           aria-label="Points for subtask {number}"
           inputmode="numeric"
           value={subtask.points}
-          on.input={workspace.change_subtask(@id, it => it.points = value)}
+          on.change={workspace.change_subtask(@id, it => it.points = value)}
         />
         <span>"pt"</span>
       </span>

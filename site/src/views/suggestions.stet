@@ -5,6 +5,15 @@ import ../rules/excerpt { Change }
 import ../rules/submission { Repair, Submission }
 import ../workspace
 
+// One repair can bring another to the same spot. The pause keeps a double click or a held key from
+// approving that one unseen.
+action approve(id: Int, repair: Repair) {
+  skip if running
+
+  workspace.approve(id, repair)
+  await sleep(600ms)
+}
+
 pub view Suggestions(row: Row) {
   for index, repair in row.report.repairs key repair.title {
     if index > 0 { <p class="or">"or"</p> }
@@ -25,7 +34,8 @@ view Suggestion(sent: Submission, repair: Repair) {
       <button
         class="primary"
         aria-label="Approve: {repair.title}"
-        on.click={workspace.approve(sent.id, repair)}
+        disabled={approve.running}
+        on.click={approve(sent.id, repair)}
       >
         <Icon name={icons.check}/>"Approve"
       </button>
