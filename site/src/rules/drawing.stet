@@ -1,7 +1,9 @@
 // Places a small graph's vertices, so that distances on the page follow distances in the graph.
+import random
 import ./graph { Edge }
 
-const rounds = 60
+const rounds = 100
+const cooling = 0.9
 
 // This angle, in radians, spreads the first positions evenly over a disc.
 const golden_angle = 2.39996
@@ -16,12 +18,16 @@ pub fn arrange(size: Size, edges: [Edge], width: F64, height: F64) -> List<Point
     Point { x: radius * angle.cos(), y: radius * angle.sin() }
   })
 
-  // Large early steps untangle the graph, and small late ones let it settle.
+  var pairs = List<Edge>(), shuffler = random.new(1)
+  for a in 0..size {
+    for b in 0..a { pairs.push((a, b)) }
+  }
+
+  // Large early steps, in a changing order, untangle the graph, and small late ones let it settle.
   for round in 0..rounds {
-    heat = F64(size * size) * 0.8.pow(F64(round))
-    for a in 0..size {
-      for b in 0..a { nudge(edit points, a, b, F64(distances[a][b]), heat) }
-    }
+    heat = F64(size * size) * cooling.pow(F64(round))
+    shuffler.shuffle(edit pairs)
+    for (a, b) in pairs { nudge(edit points, a, b, F64(distances[a][b]), heat) }
   }
 
   fitted(points, width, height)

@@ -95,14 +95,14 @@ fn nearest_approach(values: Values, comparison: Comparison) -> Approach? {
   nearest
 }
 
-// The first few values that a test has just one of, such as "n = 5, m = 4".
+// The first few values that a test has just one of, such as "n=5, m=4".
 fn summary_of(rules: Rules, found: Reading) -> Text {
   var parts = List<Text>()
   for index, field in rules.layout.names.fields {
     if field.scope != whole_test or parts.size == 3 { continue }
     number = found.values.number_at(index, values.top).for_reading()
     parts.push(
-      if field.kind == :word { "|{field.name}| = {number}" } else { "{field.name} = {number}" }
+      if field.kind == :word { "|{field.name}|={number}" } else { "{field.name}={number}" }
     )
   }
 

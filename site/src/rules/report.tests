@@ -6,7 +6,7 @@ fn checked(input: Str) -> Checked {
 
 test "a test is tidied, and judged for every subtask" {
   found = checked("3\r\n\r\n 7 60  9")
-  expect found.tidied == "3\n7 60 9\n" and found.summary == "n = 3"
+  expect found.tidied == "3\n7 60 9\n" and found.summary == "n=3"
   expect all_met(found.general)
   expect found.subtasks.map(own => (own[0].breach else "", own[0].line else 0))
     == [("n is 3", 1), ("9 follows 60", 2), ("a is 60", 2)]

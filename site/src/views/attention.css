@@ -24,6 +24,7 @@ li + li { border-top: 1px solid var(--border) }
 
 .name { overflow: hidden; font-size: 0.9rem; font-weight: 600; text-overflow: ellipsis; white-space: nowrap }
 .why { color: var(--muted-foreground); font-size: 0.875rem; overflow-wrap: anywhere }
+em { color: var(--foreground); font-style: normal }
 
 @media (width < 44rem) {
   ul { grid-template-columns: max-content minmax(0, 1fr) max-content; max-height: none }

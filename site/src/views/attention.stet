@@ -19,7 +19,10 @@ pub view Attention(board: Board) {
               }
             </span>
             <strong class="name">{row.submission.name}</strong>
-            <span class="why">{board.remark_on(row)}</span>
+            <span class="why">
+              {board.remark_on(row)}
+              if row.report.repairs.first() is some(repair) { " " <em>"{repair.title}?"</em> }
+            </span>
             <button
               class="small"
               aria-label="Review {row.submission.name}"

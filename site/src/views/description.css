@@ -20,9 +20,10 @@ h3 small { margin-left: 0.4rem; color: var(--muted-foreground); font-size: 0.8re
 .rules { --code-min-height: 0px }
 
 .heading > input { flex: 1; min-width: 0 }
-.points { flex: none; width: 4.75rem }
+.points { flex: none; width: 5.3rem }
 .points input { width: 100%; min-width: 0; text-align: right }
 
+.hint { margin: -0.5rem 0 0; color: var(--muted-foreground); font-size: 0.85rem }
 .mistake { margin: 0; color: var(--destructive); font-size: 0.85rem; overflow-wrap: anywhere }
 .total { color: var(--muted-foreground); font-size: 0.85rem }
 .total.warning { color: var(--warning) }

@@ -2,6 +2,7 @@
 import icons { Icon }
 import extra/code_view
 import extra/sortable { Sortable }
+import ../examples { Example }
 import ../pipeline
 import ../rules/problem { Source, Subtask }
 import ../workspace
@@ -19,6 +20,11 @@ pub view Description() {
         <Icon name={icons.book_open}/>"How to write this"
       </button>
     </header>
+    if Example.all.any(example => example.problem().title == @task.title) {
+      <p class="hint">
+        "This is an example, so change whatever you like. For your own, choose New task."
+      </p>
+    }
     <div class="naming">
       <label>
         "Title"
@@ -166,7 +172,7 @@ view RulesField(label: Str, source: Source, text: Text, on.edit: Text) {
       value={edit @draft}
       marks={@marks}
       line_numbers={false}
-      placeholder={if source == :layout { "n\na[n]" } else { "No further limits" }}
+      placeholder={if source == :layout { "n\na[n]" } else { "No limits" }}
     />
     if @mistake is some(it) {
       <p class="mistake" role="status">"Line {it.line}: {it.message}"</p>

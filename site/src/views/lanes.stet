@@ -1,37 +1,45 @@
 // The sorted tests, with a lane for each subtask.
 import ../rules/board { Board, Row }
 import ../rules/coverage
+import ../rules/problem { Subtask }
 import ../selection
 import ./badges { Numeral }
 import ./reaches { Reaches }
 import ./sketch { Sketch }
 
 pub view Lanes(board: Board) {
-  for index, subtask in board.problem.subtasks {
-    rows = board.rows_in(index)
-    <section class="lane" aria-label="Subtask {index + 1}">
-      <header>
-        <h3><Numeral subtask={index}/> {subtask.name}</h3>
-        <p class="muted">
-          "{subtask.points.with_noun("point", "points")} · {rows.size.with_noun("test", "tests")}"
-        </p>
-        <Reaches reaches={coverage.of_subtask(board, index)}/>
-      </header>
-      <ul class="tiles">
-        for row in rows key row.submission.id { <Tile row={row}/> }
-        if rows.is_empty() {
-          <li class="vacant">"No test is here, so these points can't be earned."</li>
-        }
-      </ul>
-    </section>
-  }
+  <div class="lanes">
+    for index, subtask in board.problem.subtasks {
+      <Lane board={board} index={index} subtask={subtask}/>
+    }
+  </div>
+}
+
+view Lane(board: Board, index: Size, subtask: Subtask) {
+  live rows = board.rows_in(index)
+
+  <section class="lane panel" aria-label="Subtask {index + 1}">
+    <header>
+      <h3><Numeral subtask={index}/> {subtask.name}</h3>
+      <p class="muted">
+        "{subtask.points.with_noun("point", "points")} · {@rows.size.with_noun("test", "tests")}"
+      </p>
+    </header>
+    <ul class="tiles">
+      for row in @rows key row.submission.id { <Tile row={row}/> }
+      if @rows.is_empty() {
+        <li class="vacant">"No test is here, so these points can’t be earned."</li>
+      }
+    </ul>
+    <Reaches reaches={coverage.of_subtask(board, index)}/>
+  </section>
 }
 
 pub view GeneralLimits(board: Board) {
   live reaches = coverage.of_general_limits(board)
 
   if not @reaches.is_empty() {
-    <section class="general" aria-label="Reach of the general limits">
+    <section class="general panel" aria-label="Reach of the general limits">
       <h3>"Do the tests reach the general limits?"</h3>
       <Reaches reaches={@reaches}/>
     </section>

@@ -21,12 +21,13 @@ pub view Results() {
   live has_flaws = not pipeline.flaws.is_empty()
 
   <main>
+    <a class="to-description" href="#description">"The task’s layout and limits are below"</a>
     if @has_flaws {
-      <p class="alert warning">
+      <p class="notice" role="status">
         "Sorting is paused until the task’s description can be understood."
       </p>
     } else if pipeline.waiting > 0 {
-      <p class="working" role="status">
+      <p class="notice working" role="status">
         <span class="spinner"></span>
         "Checking, with {pipeline.waiting.with_noun("test", "tests")} to go"
       </p>
