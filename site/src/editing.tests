@@ -1,5 +1,5 @@
 import test_tabs { BrowserTab, css }
-import ./helpers { names_in, open_roads, settle }
+import ./helpers { names_in, open_blank, open_roads, paste_tests, settle }
 
 with test_tabs
 
@@ -76,4 +76,12 @@ test "a test can be renamed, even if Escape follows, but not to nothing" {
   tab.click("Close")
   settle()
   expect names_in(tab, 3) == ["gwiazda", "piotr-binary"]
+}
+
+test "in a long test that can't be read, the line at fault is in view" {
+  tab = open_blank()
+  paste_tests(tab, "=== long\n9001\n" + "7\n".repeat(9000) + "oops\n")
+  tab.click("Review long")
+  expect tab.is_visible("Line 9002: a has to be an integer, but is “oops”.")
+  expect tab.has_text(css("[aria-label=Input] .listing"), "oops")
 }

@@ -71,7 +71,7 @@ test "nothing can be exported by limits that are out of date, or with no tests" 
   expect tab.is_disabled("Export")
 }
 
-test "empty subtasks, missing answers and odd points are pointed out" {
+test "empty subtasks, missing answers, moved line breaks and odd points are pointed out" {
   tab = open_blank()
   paste_tests(tab, "1 5")
   tab.click("Add a subtask")
@@ -82,6 +82,7 @@ test "empty subtasks, missing answers and odd points are pointed out" {
   expect tab.texts(css(".warnings li")) == [
     "1 test has no answer.",
     "1 subtask has no tests.",
+    "Line breaks were moved in test. Check that the values are read as was meant.",
     "The points add up to 105, and not to 100.",
   ]
 }

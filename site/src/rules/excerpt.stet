@@ -3,14 +3,20 @@ import ./submission { Repair }
 import ./words
 
 const max_bytes = 12_000
+const lines_above = 8
 const max_lines = 100
 const max_words = 30
 const context_words = 4
 
-pub data Excerpt { text: Text, is_whole: Bool }
+pub data Excerpt { text: Text, first_line: Size, is_whole: Bool }
 
-pub fn start_of(text: Str) -> Excerpt {
-  Excerpt { text: text.first_bytes(max_bytes), is_whole: text.size <= max_bytes }
+// Begins just far enough down for a line to be in view. Lines count from 1.
+pub fn showing(text: Str, line: Size) -> Excerpt {
+  first_line = max(line - lines_above, 1)
+  var rest = text
+  for _ in 1..first_line { rest = rest.cut('\n').1 else "" }
+  shown = rest.first_bytes(max_bytes)
+  Excerpt { text: shown, first_line, is_whole: shown.size == text.size }
 }
 
 // Puts a mark in place of each blank that a judge could object to.

@@ -19,4 +19,7 @@ test "in a long line, the first change is in view" {
 
 expect change("0\n".repeat(130), "1\n".repeat(130)).more == 30
 expect with_blanks_shown("1 \t2\u{a0}\r\n") == "1·→2°\\r\n"
-expect not start_of("1".repeat(12_001)).is_whole
+expect not showing("1".repeat(12_001), 1).is_whole and showing("1\n".repeat(9), 9).is_whole
+
+expect showing("1\n".repeat(99) + "x", 100)
+  == Excerpt { text: "1\n".repeat(8) + "x", first_line: 92, is_whole: false }

@@ -26,6 +26,11 @@ pub type Submission {
   claim every method except [restore] {
     words_of(@input) == words_of(old @input) or @answer is not :fresh(_)
   }
+  // What `restore` brings back is an input and an answer that the test really had together.
+  claim every method except [restore] {
+    @original == old @original
+      or (old @original is none and @original == Version { input: old @input, answer: old @answer })
+  }
 
 pub Submission is Json
 

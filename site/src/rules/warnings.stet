@@ -34,6 +34,14 @@ pub fn about(board: Board) -> List<Text> {
     if count > 0 { warnings.push(count.with_noun(one, several)) }
   }
 
+  // A line that lacks a value looks just like a line break in the wrong place.
+  rewrapped =
+    exported.filter(row => row.report.checked() is some(it) and it.fixes.has(:line_breaks))
+  if not rewrapped.is_empty() {
+    names = rewrapped.map(row => copy row.submission.name).join(", ")
+    warnings.push("Line breaks were moved in {names}. Check that the values are read as was meant.")
+  }
+
   points = board.problem.total_points()
   if points != 100 {
     warnings.push("The points add up to {points}, and not to 100.")

@@ -33,7 +33,7 @@ pub view Input(row: Row) {
       <p class="note">"Changed since it came: {row.submission.changes.join("; ")}."</p>
     }
     match row.report.finding {
-      :unreadable(line, _) => <Listing text={row.submission.input} marked={(line, line)}/>
+      :unreadable(line, _) => <Listing text={row.submission.input} fault={line}/>
       :checked(checked) => if checked.fixes.is_empty() {
         <Listing text={checked.tidied}/>
       } else {
@@ -104,12 +104,20 @@ pub view ExpectedAnswer(sent: Submission) {
   </section>
 }
 
-view Listing(text: Str, marked: (Int, Int)? = none, shows_blanks: Bool = false) {
-  live start = excerpt.start_of(text)
-  live shown = if shows_blanks { excerpt.with_blanks_shown(@start.text) } else { copy @start.text }
+// `fault` is a line to mark.
+view Listing(text: Str, fault: Size? = none, shows_blanks: Bool = false) {
+  live part = excerpt.showing(text, fault else 1)
+  live shown = if shows_blanks { excerpt.with_blanks_shown(@part.text) } else { copy @part.text }
 
-  <div class="listing"><code_view.Lines text={@shown} marked={marked} wrap={true}/></div>
-  if not @start.is_whole {
-    <p class="note">"This is only the start of its {text.size.with_commas()} bytes."</p>
+  <div class="listing">
+    <code_view.Lines
+      text={@shown}
+      first_number={u32(@part.first_line)}
+      marked={fault.map(line => (Int(line), Int(line)))}
+      wrap={true}
+    />
+  </div>
+  if not @part.is_whole {
+    <p class="note">"This is only part of its {text.size.with_commas()} bytes."</p>
   }
 }

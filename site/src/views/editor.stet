@@ -1,7 +1,11 @@
+import extra/code_view
 import widgets/dialog
 
-// Edits an input or an answer. It's a plain textarea, since either may run to megabytes. Only
-// Cancel throws typing away, and so Escape does nothing once there is some.
+// A CodeField draws every line as it's typed in, so a longer text gets a plain textarea.
+const max_numbered_bytes = 50_000
+
+// Edits an input or an answer. Only Cancel throws typing away, so Escape does nothing once there is
+// some.
 pub view Editor(title: Str, hint: Str, text: Text, on.save: Text, on.close) {
   var draft = text
 
@@ -14,14 +18,20 @@ pub view Editor(title: Str, hint: Str, text: Text, on.save: Text, on.close) {
     >
       <h2>{title}</h2>
       <p class="muted">{hint}</p>
-      <textarea
-        class="data"
-        aria-label="Text"
-        autofocus
-        spellcheck="false"
-        wrap="off"
-        value={edit @draft}
-      ></textarea>
+      if text.size <= max_numbered_bytes {
+        <div class="numbered">
+          <code_view.CodeField aria-label="Text" autofocus value={edit @draft}/>
+        </div>
+      } else {
+        <textarea
+          class="data"
+          aria-label="Text"
+          autofocus
+          spellcheck="false"
+          wrap="off"
+          value={edit @draft}
+        ></textarea>
+      }
       <footer>
         <button type="button" class="ghost end" on.click={on.close()}>"Cancel"</button>
         <button class="primary" disabled={@draft == text}>"Save"</button>
