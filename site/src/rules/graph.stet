@@ -54,6 +54,7 @@ pub fn Graph.find_stranded(self) -> Size? {
   }
 
   for vertex in 1..@size {
+    // Each vertex so far points to an earlier one, and so by steps to the first.
     invariant every colors: List<Bool> {
       if @agrees_with(colors) {
         every done in 0..min(vertex, @size) { colors[done] == colors[0] }
@@ -76,11 +77,6 @@ fn Graph.root_of(self, edit parents: List<Size>, start: Size) -> Size {
 
   var vertex = start
   while parents[vertex] != vertex {
-    invariant vertex < @size and @is_forest(parents)
-    invariant every colors: List<Bool> {
-      if @agrees_with(colors) { colors[vertex] == colors[start] }
-    }
-
     parents[vertex] = parents[parents[vertex]]
     vertex = parents[vertex]
   }

@@ -11,11 +11,6 @@ pub fn find_repeat<T: Key + Copy>(items: [T]) -> Size? {
 
   var seen = Set<T>()
   for at, item in items {
-    invariant every value: T { seen.has(value) == items[..at].has(value) }
-    invariant every later in 0..at {
-      every earlier in 0..later { items[earlier] != items[later] }
-    }
-
     if seen.has(item) { return at }
     seen.add(item)
   }

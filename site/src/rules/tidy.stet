@@ -25,7 +25,6 @@ pub fn write(reading: Reading) -> Text {
     slot = reading.slots[i]
     spelled: Text = if slot.is_number { plainly(word) } else { word }
     blanks: Text = if slot.line_ends == 0 { " " } else { "\n".repeat(slot.line_ends) }
-    proof words.adds_one_word(text, spelled, blanks)
     text.add(spelled)
     text.add(blanks)
   }

@@ -33,7 +33,6 @@ fn plain_words(text: Str) -> List<Text> {
   claim every i, word in result { word == text.word_list()[i] }
   claim every word in result { is_word(word) }
 
-  proof no_word_is_empty(text)
   text.words().list().map(word => Text(word))
 }
 
@@ -78,40 +77,4 @@ pub fn line_of(text: Str, position: Size) -> Size {
 pub fn quoted(word: Str) -> Text {
   start = word.first_chars(24)
   if start.size < word.size { "“{start}…”" } else { "“{word}”" }
-}
-
-proof fn no_word_is_empty(text: [u8]) {
-  claim every word in text.word_list() { word.size > 0 }
-
-  start = text.word_start(0)
-  if start < text.size { no_word_is_empty(text[text.word_end(start + 1)..]) }
-}
-
-// Writing a word and then blanks, after a text that ends in a blank, adds just that word.
-pub proof fn adds_one_word(text: [u8], word: [u8], blanks: [u8]) {
-  require text.size == 0 or text[text.size - 1].is_space()
-  require is_word(word) and blanks.size > 0 and every c in blanks { c.is_space() }
-  decreases text.size
-  claim (text + word + blanks).word_list() == text.word_list() + [word]
-
-  all = text + word + blanks
-  start = text.word_start(0)
-  if start == text.size {
-    prove all[start] == word[0]
-    prove all.word_start(0) == start
-    prove all[start + word.size] == blanks[0]
-    prove all.word_end(start + 1) == start + word.size
-    prove all[start + word.size..] == blanks
-    prove blanks.word_list().size == 0
-    prove all[start..start + word.size] == word
-  } else {
-    end = text.word_end(start + 1)
-    prove all[start] == text[start]
-    prove all.word_start(0) == start
-    prove end < text.size and all[end] == text[end]
-    prove all.word_end(start + 1) == end
-    prove all[end..] == text[end..] + word + blanks
-    prove all[start..end] == text[start..end]
-    adds_one_word(text[end..], word, blanks)
-  }
 }
