@@ -103,3 +103,12 @@ test "a double click approves one repair, and not the one that takes its place" 
   settle()
   expect tab.is_visible("Will be exported as task1a. It has no answer.")
 }
+
+test "a list's bars stand on one line, as tall as its values" {
+  tab = open_blank()
+  paste_tests(tab, "=== ola\n2\n10 40\n")
+  tab.click("ola")
+  bars = [css("figure rect:nth-of-type(1)"), css("figure rect:nth-of-type(2)")]
+  expect bars.map(bar => (tab.attribute(bar, "y") else "", tab.attribute(bar, "height") else ""))
+    == [("75", "25"), ("0", "100")]
+}

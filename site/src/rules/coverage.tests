@@ -34,3 +34,10 @@ test "one short of a huge bound isn't reaching it" {
   reach = of_general_limits(board_of(task, submissions(["1 99999999999999999999"])))[0]
   expect not reach.is_reached() and reach.percent() == 99
 }
+
+test "a strict lower bound is reached by the next number, and = and ≠ have nothing to reach" {
+  var task = list_problem()
+  task.limits = "a > 6; n = 1; a != 9"
+  expect told(of_general_limits(board_of(task, submissions(["1 7"]))))
+    == ["a > 6: reached by sum1a"]
+}

@@ -58,3 +58,10 @@ test "whatever a student sends gets a report, and tidying it again changes nothi
     expect again == Checked { ..first, fixes: [] }
   }
 }
+
+test "a breach in a later case is blamed on its own line" {
+  layout = "t\nt cases:\n  n\n  n edges on 1..3: u v"
+  rules = rules_of(problem.Problem { layout, limits: "distinct u; sorted v; simple" })
+  found = examine(rules, "2  2 1 2 2 3  3 1 3 1 2 2 1").checked() else panic("unreadable")
+  expect found.general[1..].map(verdict => verdict.line else 0) == [7, 7, 8]
+}
