@@ -1,4 +1,4 @@
-// Makes the package that goes to the judge, with the folders and names that SIO2 expects.
+// Makes the package that goes to the judge, with folders and names in the style of SIO2.
 import json
 import ./board { Board, Row }
 import ./checks
