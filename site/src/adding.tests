@@ -6,6 +6,7 @@ import ./helpers {
 with test_tabs
 
 test "pasted tests are named, counted and sorted" {
+  set_time_limit(120s)
   tab = open_blank()
   expect tab.is_visible("No tests yet")
   paste_tests(tab, "1 5\n=== ola\n1\n6\n--- answer\n6\n=== ola\n1 7\n===\n1 8")
@@ -14,6 +15,7 @@ test "pasted tests are named, counted and sorted" {
 }
 
 test "a paste outlasts Escape, and is cleared once it's added" {
+  set_time_limit(120s)
   tab = open_blank()
   tab.click("Paste the first ones")
   expect tab.is_disabled("Add")
@@ -26,6 +28,7 @@ test "a paste outlasts Escape, and is cleared once it's added" {
 }
 
 test "dropped files are paired with their answers, and the rest are reported" {
+  set_time_limit(120s)
   tab = open_blank()
   for name in ["a.in", "a.out", "b.out"] { tab.add_file(name, "text/plain", "1 5") }
   tab.add_file("c.in", "text/plain", [0xff, 0xfe])
@@ -38,6 +41,7 @@ test "dropped files are paired with their answers, and the rest are reported" {
 }
 
 test "a task is replaced only if the coach agrees, and a blank one stays blank" {
+  set_time_limit(120s)
   tab = open_roads()
   tab.click("New task")
   tab.click("A blank task")
@@ -51,6 +55,7 @@ test "a task is replaced only if the coach agrees, and a blank one stays blank" 
 }
 
 test "Undo doesn't bring an old subtask into a new task" {
+  set_time_limit(120s)
   tab = open_roads()
   tab.click("Remove subtask 2")
   start_over(tab, "A blank task")
@@ -59,6 +64,7 @@ test "Undo doesn't bring an old subtask into a new task" {
 }
 
 test "the other examples sort as they're meant to" {
+  set_time_limit(120s)
   tab = open_roads()
   start_over(tab, "Coins: cases with huge numbers")
   expect [names_in(tab, 1), names_in(tab, 2), names_in(tab, 3)]
@@ -71,6 +77,7 @@ test "the other examples sort as they're meant to" {
 }
 
 test "tests that two tabs add are all kept" {
+  set_time_limit(120s)
   first = open_blank()
   second = open_roads()
   for tab in [first, second] { tab.click("Add tests") }

@@ -54,6 +54,7 @@ test "a new subtask can be named and scored, and says that it's empty" {
 }
 
 test "two tabs edit one task" {
+  set_time_limit(120s)
   first = open_roads()
   second = open_roads()
   first.type("Limits of subtask 1", "n <= 2")

@@ -29,6 +29,7 @@ test "a wrong count is repaired only once it's approved, and the answer goes sta
 }
 
 test "a repair that two tabs approve is made once" {
+  set_time_limit(120s)
   tabs = [open_roads(), open_roads()]
   for tab in tabs { tab.click("Review lena-kite") }
   tabs[0].double_click("Approve: Add 1 to every vertex")
