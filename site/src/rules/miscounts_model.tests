@@ -1,0 +1,181 @@
+// Breaks small tests into lines in every possible way, and compares what becomes of each with a
+// slow model, which tries every value for every count.
+import random
+import ./bundle
+import ./expression { Expression }
+import ./helpers { board_of, submissions }
+import ./layout { Count, Item, Layout, Part }
+import ./problem { Problem }
+import ./reading
+import ./whole { Whole }
+
+// One way to lay out a test's first `used` words. `widths` has the size of each line that isn't
+// blank, `numbers` each field's latest value, and `changes` how many counts aren't as typed.
+data Way { used: Int = 0, widths: List<Int> = [], numbers: List<Int>, changes: Int = 0 }
+
+data Model { layout: Layout, words: List<Text>, counts: List<Size>, largest_count: Int }
+
+fn Model.through(self, parts: [Part], start: Way) -> List<Way> {
+  var ways: List<Way> = [start]
+  for part in parts {
+    ways = ways.flat_map(way => match part {
+      :line(items) => @through_line(items, way)
+      :repeat(count, body) => @through_rows(count, body, way)
+    })
+  }
+
+  ways
+}
+
+fn Model.through_rows(self, count: Count, body: [Part], start: Way) -> List<Way> {
+  var ways: List<Way> = [start]
+  for _ in 0..(rows_of(count, start) else return []) {
+    ended = ways.flat_map(way => @through(body, way))
+    ways = Set.of(ended.map(way => Way { ..way, numbers: start.numbers })).keys()
+  }
+
+  ways
+}
+
+fn Model.through_line(self, items: [Item], start: Way) -> List<Way> {
+  var ways: List<Way> = [start]
+  for item in items { ways = ways.flat_map(way => @through_item(item, way)) }
+  for edit way in ways {
+    if way.used > start.used { way.widths.push(way.used - start.used) }
+  }
+
+  ways
+}
+
+fn Model.through_item(self, item: Item, start: Way) -> List<Way> {
+  size = if item.count is some(count) { rows_of(count, start) else return [] } else { 1 }
+  taken = @words[start.used..].slice(0, size) else return []
+  is_word = @layout.names.fields[item.field].kind == :word
+  if not is_word and taken.any(word => word.to_int() is none) { return [] }
+  var way = Way { ..start, used: start.used + size }
+  if not @counts.has(item.field) { return [way] }
+  if is_word {
+    way.numbers[item.field] = taken[0].size
+    return [way]
+  }
+
+  var ways = List<Way>()
+  for number in -1..=@largest_count {
+    way.numbers[item.field] = number
+    ways.push(Way { ..way, changes: start.changes + Int(taken[0].to_int() != number) })
+  }
+
+  ways
+}
+
+fn rows_of(count: Count, way: Way) -> Size? {
+  Size.of(try (try value_of(count.expression, way.numbers)).to_int())
+}
+
+fn value_of(expression: Expression, numbers: [Int]) -> Whole? {
+  match expression {
+    :number(number) => number
+    :field(field) => :small(numbers[field])
+    :operation(operator, left, right) => {
+      operator.apply(try value_of(left, numbers), try value_of(right, numbers))
+    }
+    else => panic("no layout here has such a count")
+  }
+}
+
+fn counts_in(parts: [Part]) -> List<Size> {
+  parts.flat_map(part => match part {
+    :line(items) => items.flat_map(item => item.count?.expression.fields() else [])
+    :repeat(count, body) => count.expression.fields() + counts_in(body)
+  })
+}
+
+// The fewest counts that have to change for the words to fit the layout in lines of these widths.
+fn fewest_changes(shape: Layout, words: [Text], largest_count: Int) -> Map<List<Int>, Int> {
+  model = Model { layout: shape, words, counts: counts_in(shape.parts), largest_count }
+  var fewest = Map<List<Int>, Int>()
+  for way in model.through(shape.parts, Way { numbers: shape.names.fields.map(_ => 0) }) {
+    if way.used < words.size { continue }
+    fewest[way.widths] = min(way.changes, fewest.get(way.widths) else way.changes)
+  }
+
+  fewest
+}
+
+const max_words = 9
+const vocabulary: List<Text> = ["0", "1", "1", "1", "2", "2", "2", "3", "3", "4", "-1", "ab"]
+
+// Draws words until the layout can read them, which is how a miscounted test gets as far as
+// tidying.
+fn readable_words(shape: Layout, seed: Int) -> List<Text> {
+  var rng = random.new(seed)
+  loop {
+    words =
+      List.filled_by(rng.between(4, max_words), _ => copy vocabulary[rng.below(vocabulary.size)])
+    _ = reading.read(shape, words.join(" ")) catch _ { continue }
+    return words
+  }
+}
+
+fn ways_to_break(size: Int) -> List<List<Int>> {
+  if size == 0 { return [[]] }
+  var all = List<List<Int>>()
+  for first in 1..=size {
+    for rest in ways_to_break(size - first) { all.push([first] + rest) }
+  }
+
+  all
+}
+
+fn in_lines(words: [Text], widths: [Int]) -> Text {
+  var text = "", rest = words
+  for width in widths {
+    text.add(rest[..width].join(" ") + "\n")
+    rest = rest[width..]
+  }
+
+  text
+}
+
+const layouts: List<Text> = [
+  "n\na[n]",
+  "t\nt cases:\n  n\n  a[n]",
+  "t\nt lines: k a[k]",
+  "n m\nn lines: a[m]",
+  "n m\na[n]\nb[m]",
+  "n\na[n]\nb[n]\nk c[k]",
+  "n m\na[n] b[m] z\nc[m]",
+  "k a[k] j b[j]\nz",
+  "n m\nm lines: u v\nq\nq lines: x",
+  "m q\nm lines: u v\nq lines: x y\nk c[k]",
+  "n\nn lines: x\nn - 1 lines: u v\nk c[k]",
+  "t m\nt cases:\n  n\n  a[n]\n  m lines: x y",
+  "t\nt cases:\n  n m\n  n lines: a[m]",
+  "n m\nn lines: a[m]\nb[n]",
+  "t\nt cases:\n  n m\n  n lines: a[m]\n  n lines: b[m]",
+  "n m\n2 * n lines: x\na[m + 1]\nb[2]",
+  "n m\na[n * m]\nb[m]",
+  "n m\na[n + m]\nb[n - m]",
+  "n m\na[n * (n - 1) / 2]\nb[m]",
+  "n m\na[n / 2]\nn - m lines: x",
+  "n m\nword(w)[n]\na[m]",
+  "word(s) k\n|s| lines: a[k]\nj b[j]",
+]
+
+test "a test is exported unless its lines fit the layout only with other counts" (seed: Int) {
+  set_time_limit(3m)
+  text = layouts[each(0..layouts.size)]
+  var task = Problem { layout: text }
+  task.add_subtask()
+  shape = layout.parse(text)
+  words = readable_words(shape, seed)
+  fewest = fewest_changes(shape, words, if text.has('/') { 2 * max_words } else { max_words })
+  var held = List<Text>(), miscounted = List<Text>()
+  for widths in ways_to_break(words.size) {
+    input = in_lines(words, widths)
+    if (fewest.get(widths) else 0) > 0 { miscounted.push(input) }
+    if bundle.entries(board_of(task, submissions([input]))).is_empty() { held.push(input) }
+  }
+
+  expect held == miscounted
+}
