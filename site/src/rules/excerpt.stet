@@ -26,7 +26,7 @@ pub fn with_blanks_shown(text: Str) -> Text {
   shown.replace(" ", "·")
 }
 
-// A word as it is and as it would be. `after` is empty if it would be dropped.
+// A word as it is and as it would be. Either is empty if its line is too short to have one there.
 pub data Swap { before: Text, after: Text }
 
 // A long line has only the words around its first change.
@@ -35,36 +35,43 @@ pub data ChangedLine { key number: Size, swaps: List<Swap>, is_whole: Bool }
 // The first lines that a repair changes, and how many more there are.
 pub data Change { lines: List<ChangedLine> = [], more: Int = 0 }
 
-// A repair keeps each word in its place. So they're compared by position, where a general diff
-// would pair a renumbered edge with whichever other one it now looks like.
+// Words are compared by position, where a general diff would pair a renumbered edge with whichever
+// other one it now looks like. Blank lines are passed over, as moving line breaks removes them.
 pub fn change_in(repair: Repair) -> Change {
-  var change = Change {}
-  repaired = words.lines_of(repair.after)
-  for index, before in words.lines_of(repair.before) {
-    after = repaired.get(index) else []
-    if before == after { continue }
-    if change.lines.size < max_lines {
-      change.lines.push(compare(index + 1, before, after))
-    } else {
-      change.more += 1
-    }
+  var change = Change {}, paired: Size = 0
+  typed = words.lines_of(repair.before)
+  repaired = words.lines_of(repair.after).filter(line => not line.is_empty())
+  for index, before in typed {
+    if before.is_empty() { continue }
+    change.add(index + 1, before, repaired.get(paired) else [])
+    paired += 1
+  }
+
+  for index in paired..repaired.size {
+    change.add(typed.size + index - paired + 1, [], repaired[index])
   }
 
   change
 }
 
+fn Change.add(edit self, number: Size, before: [Text], after: [Text]) {
+  if before == after { return }
+  if @lines.size < max_lines { @lines.push(compare(number, before, after)) } else { @more += 1 }
+}
+
 fn compare(number: Size, before: [Text], after: [Text]) -> ChangedLine {
-  start = if before.size <= max_words {
+  longest = max(before.size, after.size)
+  start = if longest <= max_words {
     0
   } else {
     max(before.common_prefix(after).size - context_words, 0)
   }
 
-  size = min(before.size - start, max_words)
+  size = min(longest - start, max_words)
   swaps = List.filled_by(size, at => Swap {
-    before: before[start + at],
+    before: before.get(start + at) else "",
     after: after.get(start + at) else "",
   })
 
-  ChangedLine { number, swaps, is_whole: size == before.size }
+  ChangedLine { number, swaps, is_whole: size == longest }
 }

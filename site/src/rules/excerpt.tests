@@ -11,6 +11,19 @@ test "only the lines whose values differ are shown, word against word" {
     == ["2: 0>1 1>2", "3: 1>2 2>3", "5: 9>"]
 }
 
+test "moving line breaks shows lines that grow, shrink, come and go" {
+  expect change("4\n\n1 2 3\n2\n\n1 5\n", "4\n1 2 3 2\n1\n5\n").lines.map(told)
+    == ["3: 1>1 2>2 3>3 >2", "4: 2>1", "6: 1>5 5>"]
+  expect change("1 2 3\n", "1\n2\n3\n").lines.map(told) == ["1: 1>1 2> 3>", "2: >2", "3: >3"]
+  expect change("1\n2\n", "1 2\n").lines.map(told) == ["1: 1>1 >2", "2: 2>"]
+}
+
+test "a value that moves to the end of a long line is in view" {
+  start = "1 ".repeat(30)
+  line = change(start + "\n8", start + "8").lines[0]
+  expect not line.is_whole and told(line) == "1: 1>1 1>1 1>1 1>1 >8"
+}
+
 test "in a long line, the first change is in view" {
   start = "1 ".repeat(5000)
   line = change(start + "7", start + "8").lines[0]

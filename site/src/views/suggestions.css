@@ -32,7 +32,7 @@ p { margin: 0.15rem 0 0; color: var(--muted-foreground); font-size: 0.875rem }
 li { display: grid; grid-column: 1 / -1; grid-template-columns: subgrid; align-items: center; margin: 0 }
 li :global(svg), small, .more { color: var(--muted-foreground); font-family: var(--font-sans) }
 .more { display: block }
-.after:empty::before { content: "nothing"; color: var(--muted-foreground); font-style: italic }
+:is(.before, .after):empty::before { content: "nothing"; color: var(--muted-foreground); font-style: italic }
 
 del, ins { padding: 0 0.15rem; border-radius: 0.2rem; text-decoration: none }
 del { background: var(--destructive-soft); color: var(--destructive) }

@@ -52,7 +52,7 @@ view ChangedLines(change: Change) {
           if line.is_whole { "Line {line.number}" } else { "Part of line {line.number}" }
         </small>
         <span class="before">
-          for at, swap in line.swaps key at {
+          for at, swap in line.swaps if not swap.before.is_empty() key at {
             if swap.before == swap.after { {swap.before} } else { <del>{swap.before}</del> }
             " "
           }
