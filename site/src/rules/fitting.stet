@@ -13,9 +13,6 @@ import ./whole { Whole }
 const base_tries = 200_000
 const tries_per_word = 4
 
-// See `situation_of`.
-const max_detailed_situations = 10_000
-
 pub type Fit = fits(List<Correction>) | cannot_fit | undecided
 
 type OutOfTries {}
@@ -57,11 +54,12 @@ type Search {
   // Each correction that an attempt has made, and the position here of the one that it made before.
   history: List<(Correction, Size?)> = [],
   tries_left: Int,
+  large_from: Int,
 }
 
 // `widths` has the number of words in each line that isn't blank. Attempts that change fewer counts
-// go first.
-pub fn search(layout: Layout, words: [Text], widths: [Size]) -> Fit {
+// go first. The search counts as large once it has seen `large_from` situations.
+pub fn search(layout: Layout, words: [Text], widths: [Size], large_from: Int = 10_000) -> Fit {
   lines = Outline(layout, widths)
   if not lines.can_finish(lines.first, 0) { return :cannot_fit }
   counts = lines.steps.flat_map(step => match step {
@@ -79,6 +77,7 @@ pub fn search(layout: Layout, words: [Text], widths: [Size]) -> Fit {
     tied: counts.filter(count => not is_free(count, counts, layout)),
     counts,
     tries_left: base_tries + tries_per_word * words.size,
+    large_from,
   }
 
   state.run() catch OutOfTries(_) { :undecided }
@@ -149,7 +148,7 @@ fn Search.spend_try(edit self) {
 // other details decide how many changes it will need. They're left out once the search is large, so
 // a long test still gets a fit if it has one, though perhaps not the nearest.
 fn Search.situation_of(self, attempt: Attempt) -> Situation {
-  is_detailed = @seen.size < max_detailed_situations
+  is_detailed = @seen.size < @large_from
   counts = if is_detailed { @counts[..] } else { @tied[..] }
   numbers = counts.flat_map(count => count.expression.fields()).map(field => {
     is_settled = attempt.is_settled[field]

@@ -4,6 +4,7 @@ import ./bundle
 import ./helpers { board_of }
 import ./problem { Problem }
 import ./submission { Submission }
+import ./warnings
 
 const cases = "t\nt cases:\n  n\n  a[n]"
 
@@ -30,4 +31,86 @@ test "a wrong count isn't exported as tidying, whatever the blanks" {
   board = sorted(cases, [input])
   expect exported(board) == []
   expect board.rows[0].status() == :needs_approval
+}
+
+fn repairs_for(board: Board) -> List<Text> {
+  board.rows[0].report.repairs.map(repair => "{repair.title}: {slashed(repair.after)}")
+}
+
+// The board once the first test has had one of its repairs.
+fn approved(board: Board, repair: Size) -> Board {
+  var sent = board.rows.map(row => copy row.submission)
+  expect sent[0].approve(board.rows[0].report.repairs[repair])
+  board_of(board.problem, sent)
+}
+
+test "either the counts or the line breaks give way, and the answer goes stale" {
+  input = each("2 / 4 / 1 2 3 / 2 / 1 5", "2\r\n\r\n4\r\n\r\n1  2  3\r\n \r\n2\r\n\r\n1  5\r\n")
+  board = sorted(cases, [input])
+  expect board.rows[0].report.repairs.map(repair => repair.title)
+    == ["Change n from 4 to 3", "Keep the counts, and move the line breaks"]
+  expect exported(approved(board, 0)) == [("2 / 3 / 1 2 3 / 2 / 1 5", false)]
+  expect exported(approved(board, 1)) == [("2 / 4 / 1 2 3 2 / 1 / 5", false)]
+}
+
+test "a table with its sizes swapped has just those corrected" {
+  rows = "n m\nn lines: a[m]"
+  expect repairs_for(sorted(rows, ["3 2 / 1 2 3 / 4 5 +6"])) == [
+    "Correct 2 counts: 2 3 / 1 2 3 / 4 5 +6",
+    "Keep the counts, and move the line breaks: 3 2 / 1 2 / 3 4 / 5 +6",
+  ]
+
+  board = sorted(rows, ["4 2 / 1 2 3 4 / 5 6 7 8"])
+  expect board.rows[0].status() == :needs_approval
+  expect exported(approved(board, 0)) == [("2 4 / 1 2 3 4 / 5 6 7 8", false)]
+}
+
+const two_lists = "n m\na[n]\nb[m]"
+
+test "it needs approval whichever reading keeps the limits" {
+  board = sorted(two_lists, ["3 2 / 5 9 / 1 2 3"], limits: "sorted a\nsorted b")
+  expect board.rows[0].status() == :needs_approval
+  expect exported(approved(board, 0)) == [("2 3 / 5 9 / 1 2 3", false)]
+  expect approved(board, 1).rows[0].status() == :outside_limits
+  expect sorted(two_lists, ["3 2 / 5 9 / 1 2 3"], limits: each("n = 3", "n = 9")).rows[0].status()
+    == :needs_approval
+}
+
+test "until it's approved, it has no duplicates and is none" {
+  (doubtful, clear) = ("3 2 / 1 2 / 3 4 5", "3 2 / 1 2 3 / 4 5")
+  board = sorted(two_lists, [doubtful, clear, doubtful])
+  expect board.rows.map(row => row.status()) == [:needs_approval, :sorted, :needs_approval]
+  expect exported(board) == [(clear, true)]
+}
+
+test "an edge that would swallow the count of queries is noticed" {
+  layout = "n m\nm edges on 1..n: u v\nq\nq lines: vertex(x)"
+  board = sorted(layout, ["3 3 / 2 1 / 2 3 / 3 / 2 / 1 / 2"])
+  expect board.remark_on(board.rows[0])
+    == "Line 4: The counts call for 2 values here, but the line has 1."
+  expect repairs_for(board)[0] == "Change m from 3 to 2: 3 2 / 2 1 / 2 3 / 3 / 2 / 1 / 2"
+}
+
+test "line breaks that no other counts explain are moved unasked, and named" {
+  board = sorted("n\na[n]", [each("3 7 8 9", "3 / 7 / 8 / 9", "3 / 7 8 / 9")])
+  expect exported(board) == [("3 / 7 8 9", true)]
+  expect warnings.about(board).any(warning => warning.starts_with("Line breaks were moved in 0."))
+}
+
+test "an edit by hand settles it only if the lines then fit, and keeps the answer as before" {
+  board = sorted(two_lists, ["3 2 / 1 2 / 3 4 5"])
+  var sent = copy board.rows[0].submission
+  sent.rewrite("3 2\n1\n2 3 4 5")
+  expect exported(board_of(board.problem, [sent])) == []
+  sent.rewrite("3 2\n1 2 3\n4 5")
+  expect exported(board_of(board.problem, [sent])) == [("3 2 / 1 2 3 / 4 5", true)]
+}
+
+test "if the search gives up, the test is held back, and can be kept as it's counted" {
+  set_time_limit(120s)
+  layout = "x y z\na[x * y * z]\nb[x * y * z]"
+  board = sorted(layout, ["5 10 10 / " + "7 ".repeat(999) + " / 7"])
+  expect board.rows[0].status() == :needs_approval and repairs_for(board).size == 1
+  expect board.remark_on(board.rows[0]).ends_with("there are too many to try.")
+  expect approved(board, 0).rows[0].status() == :sorted
 }

@@ -1,19 +1,26 @@
 // Breaks small tests into lines in every possible way, and compares what becomes of each with a
 // slow model, which tries every value for every count.
 import random
+import ./board { Board }
 import ./bundle
 import ./expression { Expression }
-import ./helpers { board_of, submissions }
+import ./fitting
+import ./helpers { board_of }
 import ./layout { Count, Item, Layout, Part }
+import ./names { whole_test }
 import ./problem { Problem }
 import ./reading
+import ./submission { Submission }
 import ./whole { Whole }
+import ./words { lines_of, words_of }
+
+const max_words = 9
 
 // One way to lay out a test's first `used` words. `widths` has the size of each line that isn't
 // blank, `numbers` each field's latest value, and `changes` how many counts aren't as typed.
 data Way { used: Int = 0, widths: List<Int> = [], numbers: List<Int>, changes: Int = 0 }
 
-data Model { layout: Layout, words: List<Text>, counts: List<Size>, largest_count: Int }
+data Model { layout: Layout, words: List<Text>, counts: List<Size> }
 
 fn Model.through(self, parts: [Part], start: Way) -> List<Way> {
   var ways: List<Way> = [start]
@@ -59,8 +66,11 @@ fn Model.through_item(self, item: Item, start: Way) -> List<Way> {
     return [way]
   }
 
+  // Only the counts outside the repeats are used in formulas, which can need values further out.
+  is_outside = @layout.names.fields[item.field].scope == whole_test
+  (least, most) = if is_outside { (-max_words, 2 * max_words) } else { (-1, max_words) }
   var ways = List<Way>()
-  for number in -1..=@largest_count {
+  for number in least..=most {
     way.numbers[item.field] = number
     ways.push(Way { ..way, changes: start.changes + Int(taken[0].to_int() != number) })
   }
@@ -91,8 +101,8 @@ fn counts_in(parts: [Part]) -> List<Size> {
 }
 
 // The fewest counts that have to change for the words to fit the layout in lines of these widths.
-fn fewest_changes(shape: Layout, words: [Text], largest_count: Int) -> Map<List<Int>, Int> {
-  model = Model { layout: shape, words, counts: counts_in(shape.parts), largest_count }
+fn fewest_changes(shape: Layout, words: [Text]) -> Map<List<Int>, Int> {
+  model = Model { layout: shape, words, counts: counts_in(shape.parts) }
   var fewest = Map<List<Int>, Int>()
   for way in model.through(shape.parts, Way { numbers: shape.names.fields.map(_ => 0) }) {
     if way.used < words.size { continue }
@@ -102,7 +112,6 @@ fn fewest_changes(shape: Layout, words: [Text], largest_count: Int) -> Map<List<
   fewest
 }
 
-const max_words = 9
 const vocabulary: List<Text> = ["0", "1", "1", "1", "2", "2", "2", "3", "3", "4", "-1", "ab"]
 
 // Draws words until the layout can read them, which is how a miscounted test gets as far as
@@ -137,6 +146,30 @@ fn in_lines(words: [Text], widths: [Int]) -> Text {
   text
 }
 
+// The first repair changes as few counts as it can and no line's width, and the second changes no
+// value. After either, the test is exported just as it was shown, and without its answer.
+fn expect_repairs(board: Board, fewest: Int) {
+  row = board.rows[0]
+  expect row.report.repairs.size == 2
+  (typed, recounted, rewrapped) =
+    (row.submission.input, row.report.repairs[0].after, row.report.repairs[1].after)
+  expect lines_of(recounted).map(line => line.size) == lines_of(typed).map(line => line.size)
+  (before, after) = (words_of(typed), words_of(recounted))
+  expect List.filled_by(before.size, at => before[at] != after[at]).count(it => it) == fewest
+  expect words_of(rewrapped) == words_of(typed)
+  for repair in row.report.repairs {
+    var sent = copy row.submission
+    expect sent.approve(repair)
+    entries = bundle.entries(board_of(board.problem, [sent]))
+    expect entries.map(entry => (filled_lines(entry.input), copy entry.answer))
+      == [(filled_lines(repair.after), none)]
+  }
+}
+
+fn filled_lines(text: Str) -> List<List<Text>> {
+  lines_of(text).filter(line => not line.is_empty())
+}
+
 const layouts: List<Text> = [
   "n\na[n]",
   "t\nt cases:\n  n\n  a[n]",
@@ -162,6 +195,17 @@ const layouts: List<Text> = [
   "word(s) k\n|s| lines: a[k]\nj b[j]",
 ]
 
+test "a search that's large from the start still finds a fit just when there is one" (seed: Int) {
+  set_time_limit(3m)
+  shape = layout.parse(layouts[each(0..layouts.size)])
+  words = readable_words(shape, seed)
+  fewest = fewest_changes(shape, words)
+  for widths in ways_to_break(words.size) {
+    fit = fitting.search(shape, words, widths.map(width => Size(width)), large_from: 0)
+    expect if fewest.has(widths) { fit is :fits(_) } else { fit == :cannot_fit }
+  }
+}
+
 test "a test is exported unless its lines fit the layout only with other counts" (seed: Int) {
   set_time_limit(3m)
   text = layouts[each(0..layouts.size)]
@@ -169,12 +213,16 @@ test "a test is exported unless its lines fit the layout only with other counts"
   task.add_subtask()
   shape = layout.parse(text)
   words = readable_words(shape, seed)
-  fewest = fewest_changes(shape, words, if text.has('/') { 2 * max_words } else { max_words })
+  fewest = fewest_changes(shape, words)
   var held = List<Text>(), miscounted = List<Text>()
   for widths in ways_to_break(words.size) {
     input = in_lines(words, widths)
-    if (fewest.get(widths) else 0) > 0 { miscounted.push(input) }
-    if bundle.entries(board_of(task, submissions([input]))).is_empty() { held.push(input) }
+    board = board_of(task, [Submission(0, "", input, answer: "1")])
+    if bundle.entries(board).is_empty() { held.push(input) }
+    changes = fewest.get(widths) else 0
+    if changes == 0 { continue }
+    miscounted.push(input)
+    expect_repairs(board, changes)
   }
 
   expect held == miscounted

@@ -12,6 +12,11 @@ const max_empty_rows = 1_000_000
 // What the layout says of one word: whether it's a number, and how many lines end after it.
 pub data Slot { is_number: Bool, line_ends: Size = 0 }
 
+// What the layout puts after the word.
+pub fn Slot.blanks(self) -> Text {
+  if @line_ends == 0 { " " } else { "\n".repeat(@line_ends) }
+}
+
 pub type Reading {
   pub readonly words: List<Text>,
   pub readonly slots: List<Slot>,
@@ -19,6 +24,17 @@ pub type Reading {
 }
   claim @slots.size == @words.size
   claim every word in @words { words.is_word(word) }
+
+// How many words each of the layout's lines has, leaving out the blank ones.
+pub fn Reading.line_widths(self) -> List<Size> {
+  var widths = List<Size>(), width: Size = 0
+  for slot in @slots {
+    width += 1
+    if slot.line_ends > 0 { widths.push(replace(edit width, 0)) }
+  }
+
+  widths
+}
 
 pub type Cause = not_a_number | too_few | too_many | bad_count
 

@@ -1,6 +1,8 @@
-// Suggests changes that would let a test be read. Each one changes a value, so none is made here.
+// Suggests changes that would let a test be read. Each one changes a value, or what a value was
+// typed as, so none is made here.
 import ./layout { Layout }
-import ./reading { Unreadable }
+import ./miscounts { Doubt }
+import ./reading { Reading, Unreadable }
 import ./recount { Correction, Trust }
 import ./submission { Repair }
 import ./tidy
@@ -24,6 +26,25 @@ pub fn for_unreadable(layout: Layout, text: Str, why: Unreadable) -> List<Repair
   }
 
   repairs
+}
+
+pub fn for_doubtful(layout: Layout, text: Str, found: Reading, doubt: Doubt) -> List<Repair> {
+  var repairs = List<Repair>()
+  if correcting(layout, text, doubt.corrections) is some(repair) { repairs.push(repair) }
+  repairs.push(rewrapping(text, found))
+  repairs
+}
+
+// Only the line breaks move, so that they're all that the coach is shown. Tidying does the rest.
+fn rewrapping(text: Str, found: Reading) -> Repair {
+  var after = ""
+  for index, word in found.words { after.add(word + found.slots[index].blanks()) }
+  Repair {
+    title: "Keep the counts, and move the line breaks",
+    reason: "This takes the counts to be right, and the line breaks wrong.",
+    before: text,
+    after,
+  }
 }
 
 // It's none unless the test can be read once its counts are corrected.

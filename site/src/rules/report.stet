@@ -1,6 +1,7 @@
 // Runs one test through the pipeline: parse, tidy, renumber and check.
 import ./checks
 import ./limits { Comparison, Limit }
+import ./miscounts
 import ./names { whole_test }
 import ./picture { Picture }
 import ./problem { Rules }
@@ -34,6 +35,7 @@ pub data Checked {
   subtasks: List<List<Verdict>>,
 }
 
+// A test that could be read in two ways counts as unreadable, until the coach chooses one.
 pub type Finding = unreadable(line: Size, message: Text) | checked(Checked)
 
 pub data Report { finding: Finding, repairs: List<Repair> }
@@ -49,6 +51,13 @@ pub fn examine(rules: Rules, input: Str) -> Report {
     return Report {
       finding: :unreadable(words.line_of(input, why.position), why.message),
       repairs: repairs.for_unreadable(rules.layout, input, why),
+    }
+  }
+
+  if miscounts.doubt_about(rules.layout, input, found) is some(doubt) {
+    return Report {
+      finding: :unreadable(words.line_of(input, doubt.position), doubt.message),
+      repairs: repairs.for_doubtful(rules.layout, input, found, doubt),
     }
   }
 

@@ -24,7 +24,7 @@ pub fn write(reading: Reading) -> Text {
 
     slot = reading.slots[i]
     spelled: Text = if slot.is_number { plainly(word) } else { word }
-    blanks: Text = if slot.line_ends == 0 { " " } else { "\n".repeat(slot.line_ends) }
+    blanks = slot.blanks()
     text.add(spelled)
     text.add(blanks)
   }

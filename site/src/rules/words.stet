@@ -41,6 +41,18 @@ pub fn lines_of(text: Str) -> List<List<Text>> {
   with_plain_blanks(text).lines().map(line => plain_words(line))
 }
 
+// How many words each line has, leaving out the blank lines.
+pub fn line_widths(text: Str) -> List<Size> {
+  var widths = List<Size>()
+  for line in with_plain_blanks(text).split('\n') {
+    var width: Size = 0
+    for _ in line.words() { width += 1 }
+    if width > 0 { widths.push(width) }
+  }
+
+  widths
+}
+
 pub fn join_lines(lines: [List<Text>]) -> Text {
   lines.map(words => words.join(" ") + "\n").join("")
 }
