@@ -2,6 +2,7 @@
 import json
 import ./board { Board, Row }
 import ./checks
+import ./miscounts
 import ./problem { Rules }
 import ./reading
 import ./tidy
@@ -19,6 +20,12 @@ spec fn is_within_limits(rules: Rules, subtask: Size, input: Str) -> Bool {
     and reading.read(rules.layout, input) returns found
     and (every limit in rules.general { checks.satisfies(found, rules.layout, limit) })
     and (every limit in rules.subtasks[subtask] { checks.satisfies(found, rules.layout, limit) })
+}
+
+// The input's line breaks stay where they are, or else no other counts fit its lines.
+spec fn has_one_reading(rules: Rules, input: Str) -> Bool {
+  reading.read(rules.layout, input) returns found
+    and miscounts.doubt_about(rules.layout, input, found) is none
 }
 
 // The entry has the row's name and subtask, the values that the coach has pasted or approved, and
@@ -42,6 +49,10 @@ pub fn entries(board: Board) -> List<Entry> fails Rejected {
     result.size == placed.size and every i, entry in result { is_made_from(entry, placed[i]) }
   }
 
+  claim if succeeds {
+    every row in placed { has_one_reading(board.rules, row.submission.input) }
+  }
+
   var found = List<Entry>()
   for row in board.rows.filter(row => row.fate is :placed(_)) {
     found.push(certify(board.rules, row) else fail Rejected { name: row.submission.name })
@@ -53,10 +64,13 @@ pub fn entries(board: Board) -> List<Entry> fails Rejected {
 fn certify(rules: Rules, row: Row) -> Entry? {
   claim if result is some(entry) { is_within_limits(rules, entry.subtask, entry.input) }
   claim if result is some(entry) { is_made_from(entry, row) }
+  claim if result is not none { has_one_reading(rules, row.submission.input) }
 
   :placed(subtask) = row.fate else return none
   own = try rules.subtasks.get(subtask)
-  input = tidy.write(reading.read(rules.layout, row.submission.input) catch _ { return none })
+  typed = reading.read(rules.layout, row.submission.input) catch _ { return none }
+  if miscounts.doubt_about(rules.layout, row.submission.input, typed) is not none { return none }
+  input = tidy.write(typed)
   found = reading.read(rules.layout, input) catch _ { return none }
   if not rules.general.all(limit => checks.satisfies(found, rules.layout, limit)) { return none }
   if not own.all(limit => checks.satisfies(found, rules.layout, limit)) { return none }

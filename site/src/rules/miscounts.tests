@@ -33,6 +33,13 @@ test "a wrong count isn't exported as tidying, whatever the blanks" {
   expect board.rows[0].status() == :needs_approval
 }
 
+test "one that the board has placed all the same stops the export" {
+  var board = sorted(cases, ["2 / 4 / 1 2 3 2 / 1 / 5"])
+  expect exported(board).size == 1
+  board.rows[0].submission.rewrite("2\n4\n1 2 3\n2\n1 5")
+  expect bundle.entries(board) fails bundle.Rejected { name: "0" }
+}
+
 fn repairs_for(board: Board) -> List<Text> {
   board.rows[0].report.repairs.map(repair => "{repair.title}: {slashed(repair.after)}")
 }
