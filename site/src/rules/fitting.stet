@@ -2,16 +2,17 @@
 // in recount.stet, this decides whether a test is exported, so it goes through every way that they
 // might.
 import ./layout { Count, Item, Layout }
+import ./names { Kind }
 import ./outline { Outline }
 import ./reading
 import ./recount { Correction }
 import ./solving
 import ./whole { Whole }
 
-// Counts that depend on each other can make the search take hours, so it stops after this many
-// tries.
+// Counts that depend on each other could keep the search going for hours. So it's allowed only a
+// few tries for each word, and for each pairing of a line with a step.
 const base_tries = 200_000
-const tries_per_word = 4
+const tries_each = 4
 
 pub type Fit = fits(List<Correction>) | cannot_fit | undecided
 
@@ -76,7 +77,7 @@ pub fn search(layout: Layout, words: [Text], widths: [Size], large_from: Int = 1
     non_integers: running_totals(words.map(word => Size(Whole.parse(word) is none))),
     tied: counts.filter(count => not is_free(count, counts, layout)),
     counts,
-    tries_left: base_tries + tries_per_word * words.size,
+    tries_left: base_tries + tries_each * (words.size + widths.size * lines.steps.size),
     large_from,
   }
 
@@ -188,7 +189,7 @@ fn Search.fit_items(edit self, take attempt: Attempt, items: [Item], start: Size
   if item.count is some(count) {
     least = if rest.all(it => it.count is none) { most } else { 0 }
     for size in least..=most {
-      if kind != :word and @non_integers[start + size] != @non_integers[start] { return }
+      if not @has_kind(kind, start, start + size) { return }
       for settled in take @settle(attempt, count, size) {
         @fit_items(settled, rest, start + size, end)
       }
@@ -197,7 +198,7 @@ fn Search.fit_items(edit self, take attempt: Attempt, items: [Item], start: Size
     return
   }
 
-  if kind != :word and @non_integers[start + 1] != @non_integers[start] { return }
+  if not @has_kind(kind, start, start + 1) { return }
   if @counts.any(count => count.expression.fields().has(item.field)) {
     attempt.numbers[item.field] = reading.value_of(@words[start], kind) else panic("not an integer")
     attempt.positions[item.field] = start
@@ -224,15 +225,55 @@ fn Search.fit_repeat(edit self, take attempt: Attempt, count: Count, body: Size,
     }
   }
 
-  if progress.rows >= (attempt.size_of(count) else 0) {
-    if attempt.open_fields(count).is_empty() { return }
-    progress.is_overrun = true
+  due = attempt.size_of(count) else 0
+  is_open = not attempt.open_fields(count).is_empty()
+  if not is_open and progress.rows >= due { return }
+  if progress.rows == 0 { progress.first_line = attempt.line }
+
+  // Rows that are all alike are crossed at once, up to where the repeat could end. Otherwise each
+  // way of splitting two long blocks would be walked in full.
+  if @even_row_width(attempt, body) is some(width) {
+    rows = if is_open {
+      (@outline.next_finish(next, attempt.line + 1) else return) - attempt.line
+    } else {
+      due - progress.rows
+    }
+
+    if @outline.widths.get(attempt.line) != width { return }
+    if rows > @outline.even_until[attempt.line] - attempt.line { return }
+    progress.rows += rows
+    attempt.line += rows
+  } else {
+    progress.rows += 1
+    attempt.step = body
   }
 
-  if progress.rows == 0 { progress.first_line = attempt.line }
-  progress.rows += 1
+  progress.is_overrun = progress.rows > due
   attempt.repeats[count.scope] = progress
-  @offer(Attempt { ..attempt, step: body })
+  @offer(attempt)
+}
+
+// The width of every row to come, if each is one line that its width alone makes fit.
+fn Search.even_row_width(self, attempt: Attempt, body: Size) -> Size? {
+  :line(items, next) = @outline.steps[body] else return none
+  if next != attempt.step or not @has_kind(:integer, @starts[attempt.line], @words.size) {
+    return none
+  }
+
+  var width = 0
+  for item in items {
+    if item.count is some(count) and not attempt.open_fields(count).is_empty() { return none }
+    width = try width.checked_add(
+      if item.count is some(count) { try Size.of(try attempt.size_of(count)) } else { 1 }
+    )
+  }
+
+  if width == 0 { none } else { Size.of(width) }
+}
+
+// Whether the words from `start` up to `end` could all be values of this kind.
+fn Search.has_kind(self, kind: Kind, start: Size, end: Size) -> Bool {
+  kind == :word or @non_integers[start] == @non_integers[end]
 }
 
 // If one row is blank they all are, so the lines don't say how many there are. A count that could

@@ -59,6 +59,19 @@ test "many cases with lines that look alike don't use up the tries" {
     == "20001/" + "1/7/".repeat(20_000) + "2/7 8"
 }
 
+test "long blocks that look alike and share a count don't use up the tries" {
+  set_time_limit(120s)
+  rows = "/7 8".repeat(20_000)
+  expect fitted("n m\nn lines: a[m]\nn lines: b[m]", "2 10000" + rows) == "10000 2" + rows
+  expect fitted("n m\nn lines: x y\nm lines: u v\na[n]\nb[n]", "2 19998{rows}/1 2 3/4")
+    == "cannot fit"
+}
+
+test "a long list with a line for each value doesn't use up the tries" {
+  set_time_limit(120s)
+  expect fitted(cases, "1/50000" + "/7".repeat(50_000)).starts_with("25001/")
+}
+
 test "a search that would take too long is undecided" {
   set_time_limit(120s)
   expect fitted("x y z\na[x * y * z]\nb[x * y * z]", "1 1 1/" + "7 ".repeat(999) + "/7")

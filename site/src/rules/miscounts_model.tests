@@ -191,6 +191,8 @@ const layouts: List<Text> = [
   "n m\na[n + m]\nb[n - m]",
   "n m\na[n * (n - 1) / 2]\nb[m]",
   "n m\na[n / 2]\nn - m lines: x",
+  "n m\nn lines: x y\nm lines: u v\na[n]",
+  "n m\nn lines: word(w) x\nm lines: y",
   "n m\nword(w)[n]\na[m]",
   "word(s) k\n|s| lines: a[k]\nj b[j]",
 ]

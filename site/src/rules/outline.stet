@@ -14,15 +14,22 @@ pub type Outline {
   pub readonly first: Size,
   // How many words each line has. Blank lines aren't counted, here or in any line's number.
   pub readonly widths: List<Size>,
-  // The answers of `can_finish`, a line at a time.
-  finishes: List<Bool>,
+  // For each line, the next one that has another width.
+  pub readonly even_until: List<Size>,
+  // The answers of `next_finish`, a line at a time.
+  finishes: List<Size?>,
 }
 
 pub fn Outline.new(layout: Layout, take widths: List<Size>) -> Outline {
   var steps: List<Step> = [:end]
   first = add_steps(edit steps, layout.parts, 0)
-  finishes = List.filled((widths.size + 1) * steps.size, false)
-  var outline = Outline { steps, first, widths, finishes }
+  var even_until = List.filled(widths.size, Size(widths.size))
+  for line in reverse 1..widths.size {
+    even_until[line - 1] = if widths[line - 1] == widths[line] { even_until[line] } else { line }
+  }
+
+  finishes = List<Size?>.filled((widths.size + 2) * steps.size, none)
+  var outline = Outline { steps, first, widths, even_until, finishes }
   for line in reverse 0..=outline.widths.size { outline.work_out(line) }
   outline
 }
@@ -46,18 +53,25 @@ fn add_steps(edit steps: List<Step>, parts: [Part], after: Size) -> Size {
 }
 
 // Whether the layout from this step on could take the test from this line on.
-pub fn Outline.can_finish(self, step: Size, line: Size) -> Bool {
+pub fn Outline.can_finish(self, step: Size, line: Size) -> Bool { @next_finish(step, line) == line }
+
+// The first line, from this one on, at which the step can finish.
+pub fn Outline.next_finish(self, step: Size, line: Size) -> Size? {
   @finishes[line * @steps.size + step]
 }
 
 // A line's steps depend on each other in a circle, so this goes round until nothing changes.
 fn Outline.work_out(edit self, line: Size) {
+  for step in 0..@steps.size {
+    @finishes[line * @steps.size + step] = @next_finish(step, line + 1)
+  }
+
   var has_changed = true
   while has_changed {
     has_changed = false
     for step in 0..@steps.size {
       if @can_finish(step, line) or not @leads_on(step, line) { continue }
-      @finishes[line * @steps.size + step] = true
+      @finishes[line * @steps.size + step] = line
       has_changed = true
     }
   }
