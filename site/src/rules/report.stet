@@ -54,16 +54,17 @@ pub fn examine(rules: Rules, input: Str) -> Report {
     }
   }
 
-  if miscounts.doubt_about(rules.layout, input, found) is some(doubt) {
+  tidied = tidy.write(found)
+  fixes = tidy.fixes(input, tidied)
+  if fixes.has(:line_breaks) and miscounts.doubt_about(rules.layout, input, found) is some(doubt) {
     return Report {
       finding: :unreadable(words.line_of(input, doubt.position), doubt.message),
       repairs: repairs.for_doubtful(rules.layout, input, found, doubt),
     }
   }
 
-  tidied = tidy.write(found)
   checked = Checked {
-    fixes: tidy.fixes(input, tidied),
+    fixes,
     tidied,
     summary: summary_of(rules, found),
     picture: picture.of(rules.layout, found),
