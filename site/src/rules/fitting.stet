@@ -36,9 +36,6 @@ data Attempt {
   last_change: Size? = none,
 }
 
-// Of the attempts that get into one situation, only the first goes on.
-data Situation { step: Size, line: Size, numbers: List<(Bool, Whole?)>, rows: List<Size> }
-
 type Search {
   layout: read Layout,
   words: [Text],
@@ -51,7 +48,9 @@ type Search {
   // The counts that can't just be whatever the lines make them.
   tied: List<Count>,
   waiting: Heap<Attempt> = Heap(),
-  seen: Set<Situation> = Set(),
+  // Of the attempts that get into one situation, only the first goes on. There may be millions,
+  // which take far less memory as text than as records.
+  seen: Set<Text> = Set(),
   // Each correction that an attempt has made, and the position here of the one that it made before.
   history: List<(Correction, Size?)> = [],
   tries_left: Int,
@@ -148,16 +147,18 @@ fn Search.spend_try(edit self) {
 // Whether an attempt can succeed depends only on the tied counts, and what they're settled at. The
 // other details decide how many changes it will need. They're left out once the search is large, so
 // a long test still gets a fit if it has one, though perhaps not the nearest.
-fn Search.situation_of(self, attempt: Attempt) -> Situation {
+fn Search.situation_of(self, attempt: Attempt) -> Text {
   is_detailed = @seen.size < @large_from
-  counts = if is_detailed { @counts[..] } else { @tied[..] }
-  numbers = counts.flat_map(count => count.expression.fields()).map(field => {
-    is_settled = attempt.is_settled[field]
-    (is_settled, if is_settled or is_detailed { some(attempt.numbers[field]) } else { none })
-  })
+  var parts: List<Text> = ["{attempt.step}", "{attempt.line}"]
+  for count in if is_detailed { @counts[..] } else { @tied[..] } {
+    parts.push("{attempt.repeats[count.scope].rows}")
+    for field in count.expression.fields() {
+      parts.push(if attempt.is_settled[field] { "=" } else { "?" })
+      if attempt.is_settled[field] or is_detailed { parts.push(attempt.numbers[field].digits()) }
+    }
+  }
 
-  rows = counts.map(count => attempt.repeats[count.scope].rows)
-  Situation { step: attempt.step, line: attempt.line, numbers, rows }
+  parts.join(" ")
 }
 
 fn Search.corrections_in(self, attempt: Attempt) -> List<Correction> {
