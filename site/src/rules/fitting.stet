@@ -304,8 +304,8 @@ fn Search.settle(edit self, attempt: Attempt, count: Count, size: Int) -> List<A
 
   // The value that was typed is tried, and then each one that a test of this size could have.
   var ways = @settle(@settled_at(copy attempt, field, attempt.numbers[field]), count, size)
-  largest = solving.shrinkage(count.expression).times(:small(@words.size))
-  for number in 0..=(largest.to_int() else fail OutOfTries {}) {
+  largest = solving.largest_to_try(count.expression, field, @words.size) else fail OutOfTries {}
+  for number in 0..=largest {
     ways.append(@settle(@settled_at(copy attempt, field, :small(number)), count, size))
   }
 

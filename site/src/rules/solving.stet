@@ -3,6 +3,9 @@
 import ./expression { Expression }
 import ./whole { Whole }
 
+// No test has 2^64 rows, and far larger powers are slow to work out.
+const max_exponent = 64
+
 // The field that a count such as `n` or `n - 1` follows. Such a count can come to any number.
 pub fn followed_field(formula: Expression) -> Size? {
   match formula {
@@ -59,8 +62,21 @@ fn is_straight(formula: Expression, field: Size) -> Bool {
   }
 }
 
+// The largest value that's worth trying for a field, if a formula can't come to more than `most`.
+pub fn largest_to_try(formula: Expression, field: Size, most: Int) -> Int? {
+  bound = if is_in_exponent(formula, field) { min(most, max_exponent) } else { most }
+  shrinkage(formula).times(:small(bound)).to_int()
+}
+
+fn is_in_exponent(formula: Expression, field: Size) -> Bool {
+  :operation(operator, left, right) = formula else return false
+  (operator == :power and right.fields().has(field))
+    or is_in_exponent(left, field)
+    or is_in_exponent(right, field)
+}
+
 // How many times smaller than its fields a formula's constant divisors can make it, as in `n / 8`.
-pub fn shrinkage(formula: Expression) -> Whole {
+fn shrinkage(formula: Expression) -> Whole {
   match formula {
     :operation(:divide, left, :number(divisor)) => shrinkage(left).times(divisor.abs())
     :operation(_, left, right) => shrinkage(left).times(shrinkage(right))

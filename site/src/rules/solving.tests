@@ -25,4 +25,7 @@ test solved {
 
 expect followed_field(formula_of(each("m", "m - 1", "m + 2 - 1"))) == 1
 expect followed_field(formula_of(each("3", "2 * m", "n + m"))) is none
-expect shrinkage(formula_of("(n + 7) / 8 * (m / 2)")) == :small(16)
+expect largest_to_try(formula_of("(n + 7) / 8 * (m / 2)"), 0, 1000) == 16_000
+
+expect [0, 1].map(field => largest_to_try(formula_of("m * 2 ^ n - 1"), Size(field), 1000))
+  == [some(64), some(1000)]
