@@ -1,4 +1,4 @@
-import test_tabs { css, wait }
+import test_tabs { BrowserTab, css, wait }
 import ./helpers { names_in, open_roads, settle }
 
 with test_tabs
@@ -83,4 +83,18 @@ test "checking goes on from where it was if only the title changes, and holds ba
   settle()
   expect tab.count(css(".working")) == 0 and tab.is_enabled("Export")
   expect names_in(tab, 1) == ["staś-far"]
+}
+
+// A field scrolls if the textarea inside it is taller than its frame.
+fn scrolling_fields(tab: BrowserTab) -> List<Int> {
+  frames = tab.bounding_boxes(css(".rules > :first-child"))
+  areas = tab.bounding_boxes(css(".rules textarea"))
+  expect frames.size == 6 and areas.size == 6
+  List.filled_by(6, index => index).filter(index => areas[index].height > frames[index].height)
+}
+
+test "none of the example's layout and limit fields has a scrollbar" {
+  tab = open_roads()
+  tab.resize(1400, 900)
+  expect scrolling_fields(tab) == []
 }
