@@ -98,3 +98,18 @@ test "none of the example's layout and limit fields has a scrollbar" {
   tab.resize(1400, 900)
   expect scrolling_fields(tab) == []
 }
+
+test "no field scrolls down, however many lines it has and however wide the window" {
+  set_time_limit(120s)
+  tab = open_roads()
+  for width in [1400, 390] {
+    tab.resize(width, 900)
+    for lines in [0, 1, 2, 3, 8] {
+      for label in ["Layout", "General limits", "Limits of subtask 2"] {
+        tab.type(label, List.filled(lines, Text("n")).join("\n"))
+      }
+
+      expect scrolling_fields(tab) == []
+    }
+  }
+}
