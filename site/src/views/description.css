@@ -17,7 +17,11 @@ h3 small { margin-left: 0.4rem; color: var(--muted-foreground); font-size: 0.8re
 .naming input { width: 100%; min-width: 0 }
 .part, .subtask, .rules { display: grid; grid-template-columns: minmax(0, 1fr); gap: 0.4rem }
 .subtask { flex: 1; min-width: 0; padding-block: 0.3rem }
+
+/* The look makes every textarea three lines tall at least, which would overflow a shorter field. */
 .rules { --code-min-height: 0px }
+.rules :global(textarea) { min-height: 0 }
+.rules.layout { --code-min-height: 56px } /* Its placeholder has two lines. */
 
 .heading > input { flex: 1; min-width: 0 }
 .points { flex: none; width: 5.3rem }

@@ -165,7 +165,7 @@ view RulesField(label: Str, source: Source, text: Text, on.edit: Text) {
     if @draft != text { on.edit(@draft) }
   }
 
-  <div class="rules">
+  <div class="rules" class.layout={source == :layout}>
     <code_view.CodeField
       aria-label={label}
       aria-invalid={@mistake is not none}
