@@ -113,3 +113,14 @@ test "a list's bars stand on one line, as tall as its values" {
   expect bars.map(bar => (tab.attribute(bar, "y") else "", tab.attribute(bar, "height") else ""))
     == [("75", "25"), ("0", "100")]
 }
+
+test "a long line in a repair leaves as much room for what it would become" {
+  tab = open_blank()
+  paste_tests(tab, "=== ola\n28\n" + "123456789 ".repeat(29))
+  tab.click("Review ola")
+  for width in [1400, 390] {
+    tab.resize(width, 900)
+    (before, after) = (css(".or + .suggestion .before"), css(".or + .suggestion .after"))
+    expect tab.bounding_box(after).width >= tab.bounding_box(before).width * 0.8
+  }
+}
