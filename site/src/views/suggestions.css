@@ -17,7 +17,7 @@ p { margin: 0.15rem 0 0; color: var(--muted-foreground); font-size: 0.875rem }
 
 .change {
   display: grid;
-  grid-template-columns: max-content minmax(0, max-content) max-content minmax(0, 1fr);
+  grid-template-columns: max-content fit-content(calc(50% - 4rem)) max-content minmax(0, 1fr);
   gap: 0.2rem 1.1rem;
   max-height: 15rem;
   margin: 0;
