@@ -20,6 +20,7 @@ import zipfile
 from pathlib import Path
 
 TOWNS = 200_000
+CASES = 100_000
 PATIENCE_SECONDS = 120
 
 PROBLEM = {
@@ -30,6 +31,12 @@ PROBLEM = {
         {"id": 1, "points": 40, "limits": "tree\nw <= 10^18"},
         {"id": 2, "points": 60},
     ],
+}
+
+CASES_PROBLEM = {
+    "code": "big",
+    "layout": "t\nt cases:\n  n\n  a[n]",
+    "subtasks": [{"id": 1, "points": 100}],
 }
 
 
@@ -106,20 +113,11 @@ def random_tree(seed):
     return f"{TOWNS} {TOWNS - 1}\n" + "".join(edges)
 
 
-def check(browser, address, folder):
-    messy, miscounted = random_tree(1), random_tree(2)
-    huge = "2 1\n1 2 " + "1234567890" * 10_000 + "\n"
-    files = {
-        "messy.in": messy.replace("\n", " \r\n"),
-        "messy.out": "1\n",
-        "miscounted.in": miscounted.replace(f" {TOWNS - 1}\n", f" {TOWNS}\n", 1),
-        "miscounted.out": "2\n",
-        "huge.in": huge,
-    }
+def add_tests(browser, address, folder, problem, files):
     for name, text in files.items():
         (folder / name).write_bytes(text.encode())
 
-    saved = json.dumps(json.dumps(PROBLEM))
+    saved = json.dumps(json.dumps(problem))
     browser.call("Page.enable")
     browser.call("Page.addScriptToEvaluateOnNewDocument", source=f"localStorage.problem = {saved}")
     browser.call("Page.setDownloadBehavior", behavior="allow", downloadPath=str(folder))
@@ -130,10 +128,15 @@ def check(browser, address, folder):
     paths = [str(folder / name) for name in files]
     browser.call("DOM.setFileInputFiles", files=paths, objectId=browser.run(chooser)["objectId"])
 
-    browser.click("Review miscounted")
-    browser.click(f"Approve: Change m from {TOWNS:,} to {TOWNS - 1:,}")
-    wait_for("the repair", lambda: browser.is_true("document.body.innerText.includes('big1b')"))
+
+def approve(browser, name, repair, file):
+    browser.click(f"Review {name}")
+    browser.click(f"Approve: {repair}")
+    wait_for("the repair", lambda: browser.is_true(f"document.body.innerText.includes('{file}')"))
     browser.click("Close")
+
+
+def exported_tests(browser, folder):
     browser.click("Export")
     browser.click("Download big.zip")
     wait_for("the download", (folder / "big.zip").exists)
@@ -141,11 +144,48 @@ def check(browser, address, folder):
     with zipfile.ZipFile(folder / "big.zip") as package:
         found = {name: package.read(name).decode() for name in package.namelist()}
     del found["big/config.yml"], found["big/report.txt"]
+    return found
+
+
+def check_trees(browser, address, folder):
+    messy, miscounted = random_tree(1), random_tree(2)
+    huge = "2 1\n1 2 " + "1234567890" * 10_000 + "\n"
+    files = {
+        "messy.in": messy.replace("\n", " \r\n"),
+        "messy.out": "1\n",
+        "miscounted.in": miscounted.replace(f" {TOWNS - 1}\n", f" {TOWNS}\n", 1),
+        "miscounted.out": "2\n",
+        "huge.in": huge,
+    }
+    add_tests(browser, address, folder, PROBLEM, files)
+    approve(browser, "miscounted", f"Change m from {TOWNS:,} to {TOWNS - 1:,}", "big1b")
+    found = exported_tests(browser, folder)
     assert found == {
         "big/in/big1a.in": messy,
         "big/out/big1a.out": "1\n",
         "big/in/big1b.in": miscounted,
         "big/in/big2a.in": huge,
+    }, list(found)
+
+
+def check_cases(browser, address, folder):
+    """Both tests can be read, but only the first one's lines fit other counts."""
+    draw = random.Random(3)
+    sizes = [draw.randint(1, 3) for _ in range(CASES)]
+    start = f"{CASES + 2}\n" + "".join(f"{n}\n{' '.join(draw.choices('123', k=n))}\n" for n in sizes)
+    files = {
+        "miscounted.in": start + "4\n1 2 3\n2\n1 5\n",
+        "miscounted.out": "1\n",
+        "wrapped.in": start + "1\n7\n4\n1 2\n3 4\n",
+        "wrapped.out": "2\n",
+    }
+    add_tests(browser, address, folder, CASES_PROBLEM, files)
+    approve(browser, "miscounted", "Change n from 4 to 3", "big1b")
+    found = exported_tests(browser, folder)
+    assert found == {
+        "big/in/big1a.in": start + "3\n1 2 3\n2\n1 5\n",
+        "big/in/big1b.in": start + "1\n7\n4\n1 2 3 4\n",
+        "big/out/big1b.out": "2\n",
     }, list(found)
 
 
@@ -158,12 +198,13 @@ def main():
     handler = functools.partial(QuietHandler, directory=os.environ["SITE"])
     server = http.server.ThreadingHTTPServer(("127.0.0.1", 0), handler)
     threading.Thread(target=server.serve_forever, daemon=True).start()
-    with tempfile.TemporaryDirectory(ignore_cleanup_errors=True) as folder:
-        browser = Browser(program, Path(folder, "profile"))
-        try:
-            check(browser, f"http://127.0.0.1:{server.server_port}/", Path(folder))
-        finally:
-            browser.close()
+    for check in check_trees, check_cases:
+        with tempfile.TemporaryDirectory(ignore_cleanup_errors=True) as folder:
+            browser = Browser(program, Path(folder, "profile"))
+            try:
+                check(browser, f"http://127.0.0.1:{server.server_port}/", Path(folder))
+            finally:
+                browser.close()
 
 
 main()
