@@ -10,7 +10,7 @@ import ./words
 // the search for them gave up.
 pub data Doubt { position: Size, message: Text, corrections: List<Correction> }
 
-// It's none if no line break would move, or if the lines as typed fit the layout with no counts.
+// It's none if no line break would move, or if no other counts make the lines fit as they are.
 pub fn doubt_about(layout: Layout, text: Str, found: Reading) -> Doubt? {
   (typed, due) = (words.line_widths(text), found.line_widths())
   if typed == due { return none }
