@@ -10,6 +10,9 @@ pub type Graph { pub readonly size: Size, pub readonly edges: List<Edge> }
 
 // It's none if an edge has an end that isn't a vertex.
 pub fn Graph.of(size: Size, take edges: List<Edge>) -> Graph? {
+  claim (result is none) == any edge in old edges { edge.0 >= size or edge.1 >= size }
+  claim if result is some(graph) { graph.size == size and graph.edges == old edges }
+
   if edges.all(edge => edge.0 < size and edge.1 < size) { Graph { size, edges } } else { none }
 }
 
@@ -18,6 +21,44 @@ pub fn Graph.has_enough_edges(self) -> Bool { @size <= @edges.size + 1 }
 // These colors, one for each vertex, give both ends of every edge the same color.
 spec fn Graph.agrees_with(self, colors: [Bool]) -> Bool {
   colors.size == @size and every edge in @edges { colors[edge.0] == colors[edge.1] }
+}
+
+// The vertices can't be split into two sides with no edge between them.
+pub spec fn Graph.is_connected(self) -> Bool {
+  every colors: List<Bool> {
+    if @agrees_with(colors) {
+      every vertex in 0..@size { colors[vertex] == colors[0] }
+    }
+  }
+}
+
+// No edge is a loop, and no two join the same vertices.
+pub spec fn Graph.is_simple(self) -> Bool {
+  every later, b in @edges {
+    b.0 != b.1
+      and every earlier in 0..later { @edges[earlier] != b and @edges[earlier] != (b.1, b.0) }
+  }
+}
+
+// How many ends of these edges are at a vertex.
+spec fn degree(edges: [Edge], vertex: Size) -> Int {
+  edges.count(edge => edge.0 == vertex) + edges.count(edge => edge.1 == vertex)
+}
+
+pub spec fn Graph.has_fork(self) -> Bool {
+  any vertex: Size { degree(@edges, vertex) > 2 }
+}
+
+// These are some of the graph's edges, and each begins where one of them ends. That's true of a
+// cycle's edges, and following any such edges backward leads round a cycle.
+spec fn Graph.goes_round(self, chosen: [Edge]) -> Bool {
+  chosen.size > 0 and every edge in chosen {
+    @edges.has(edge) and any other in chosen { other.1 == edge.0 }
+  }
+}
+
+pub spec fn Graph.is_acyclic(self) -> Bool {
+  every chosen: List<Edge> { not @goes_round(chosen) }
 }
 
 // Each vertex points to itself or to an earlier one, and only to one of its own color.
@@ -31,26 +72,29 @@ spec fn Graph.is_forest(self, parents: [Size]) -> Bool {
     }
 }
 
+// `roots` has the vertex at which each one's pointers end.
+spec fn are_roots(roots: [Size], parents: [Size]) -> Bool {
+  roots.size == parents.size and every vertex, parent in parents {
+    parent < roots.size and roots[vertex] == if parent == vertex { vertex } else { roots[parent] }
+  }
+}
+
 // Finds a vertex that can't be reached from the first one.
 pub fn Graph.find_stranded(self) -> Size? {
   require @has_enough_edges()
 
-  // If there's none, the vertices can't be split into two sides with no edge between them.
-  claim if result is none {
-    every colors: List<Bool> {
-      if @agrees_with(colors) {
-        every vertex in 0..@size { colors[vertex] == colors[0] }
-      }
-    }
-  }
+  claim (result is none) == @is_connected()
 
   var parents: List<Size> = List.filled_by(@size, vertex => vertex)
-  for edge in @edges {
-    invariant @is_forest(parents)
+  spec var roots = parents[..]
+  for at, edge in @edges {
+    invariant @is_forest(parents) and are_roots(roots, parents)
+    invariant every done in @edges[..at] { roots[done.0] == roots[done.1] }
 
-    a = @root_of(edit parents, edge.0)
-    b = @root_of(edit parents, edge.1)
+    a = @root_of(edit parents, edge.0, proof_only(roots))
+    b = @root_of(edit parents, edge.1, proof_only(roots))
     parents[max(a, b)] = min(a, b)
+    spec roots = roots.map(root => if root == max(a, b) { min(a, b) } else { root })
   }
 
   for vertex in 1..@size {
@@ -61,16 +105,26 @@ pub fn Graph.find_stranded(self) -> Size? {
       }
     }
 
-    if parents[vertex] == vertex { return vertex }
+    if parents[vertex] == vertex {
+      spec sides = roots.map(root => root == 0)
+      prove @agrees_with(sides) and sides[vertex] != sides[0]
+      return vertex
+    }
   }
 
   none
 }
 
 // This is union-find's search, which halves the path as it goes.
-fn Graph.root_of(self, edit parents: List<Size>, start: Size) -> Size {
-  proved require start < @size and @is_forest(parents)
-  claim result < @size and @is_forest(parents)
+fn Graph.root_of(
+  self,
+  edit parents: List<Size>,
+  start: Size,
+  roots: ProofOnly<List<Size>>,
+) -> Size {
+  proved require start < @size and @is_forest(parents) and are_roots(roots, parents)
+  claim result < @size and @is_forest(parents) and are_roots(roots, parents)
+  claim result == roots[start] and parents[result] == result
   claim every colors: List<Bool> {
     if @agrees_with(colors) { colors[result] == colors[start] }
   }
@@ -86,12 +140,7 @@ fn Graph.root_of(self, edit parents: List<Size>, start: Size) -> Size {
 
 // Finds an edge that's a loop, or that joins the same two vertices as an earlier one.
 pub fn Graph.find_extra_edge(self) -> Size? {
-  claim if result is none {
-    every later, b in @edges {
-      b.0 != b.1
-        and every earlier in 0..later { @edges[earlier] != b and @edges[earlier] != (b.1, b.0) }
-    }
-  }
+  claim (result is none) == @is_simple()
 
   if @edges.find_where(edge => edge.0 == edge.1) is some(at) { return at }
   lists.find_repeat(@edges.map(edge => (min(edge.0, edge.1), max(edge.0, edge.1))))
@@ -99,8 +148,14 @@ pub fn Graph.find_extra_edge(self) -> Size? {
 
 // Finds a vertex that has more than two edges.
 pub fn Graph.find_fork(self) -> Size? {
+  claim (result is none) == not @has_fork()
+
   var degrees = Map<Size, Int>()
-  for (from, to) in @edges {
+  for at, (from, to) in @edges {
+    invariant every vertex: Size {
+      (degrees.get(vertex) else 0) == degree(@edges[..at], vertex) <= 2
+    }
+
     for end in [from, to] {
       degrees.get_or_insert(end, 0) += 1
       if degrees.get(end) == 3 { return end }
@@ -113,20 +168,73 @@ pub fn Graph.find_fork(self) -> Size? {
 // Removes vertices that no edge points to, for as long as there are any. Only a cycle can keep an
 // edge from being removed with them.
 pub fn Graph.has_directed_cycle(self) -> Bool {
-  var targets = Map<Size, List<Size>>(), incoming = Map<Size, Int>()
-  for (from, to) in @edges {
-    targets.get_or_insert(from, []).push(to)
-    incoming.get_or_insert(to, 0) += 1
-  }
+  claim result == not @is_acyclic()
 
-  var ready = targets.keys().filter(vertex => not incoming.has(vertex)), removed = 0
-  while ready.pop() is some(vertex) {
-    for to in targets.get(vertex) else continue {
-      removed += 1
-      incoming.get_or_insert(to, 0) -= 1
-      if incoming.get(to) == 0 { ready.push(to) }
+  var outgoing = Map<Size, List<Edge>>(), incoming = Map<Size, Int>()
+  for at, edge in @edges {
+    invariant files_by_start(outgoing, @edges[..at])
+    invariant every vertex: Size {
+      (incoming.get(vertex) else 0) == entering(@edges[..at], vertex)
     }
+
+    outgoing.get_or_insert(edge.0, []).push(edge)
+    incoming.get_or_insert(edge.1, 0) += 1
   }
 
+  spec var left = @edges[..]  // These are the edges that haven't been removed.
+  var ready = outgoing.keys().filter(vertex => (incoming.get(vertex) else 0) == 0), removed = 0
+  while ready.pop() is some(vertex) {
+    invariant removed + left.size == @edges.size
+    invariant files_by_start(outgoing, left)
+    invariant every other: Size { (incoming.get(other) else 0) == entering(left, other) }
+    invariant every other in ready { entering(left, other) == 0 }
+    invariant every edge in left { @edges.has(edge) }
+    invariant every edge in left { ready.has(edge.0) or entering(left, edge.0) > 0 }
+    invariant every chosen: List<Edge> {
+      if @goes_round(chosen) {
+        every edge in chosen { left.has(edge) }
+      }
+    }
+
+    leaving = outgoing.swap_remove(vertex) else []
+    proof removing(left, vertex)
+    spec left = left.filter(edge => edge.0 != vertex)
+    for at, edge in leaving {
+      invariant every other: Size {
+        (incoming.get(other) else 0) == entering(left, other) + entering(leaving[at..], other)
+      }
+
+      invariant every other in ready { (incoming.get(other) else 0) == 0 }
+      invariant every kept in left { ready.has(kept.0) or (incoming.get(kept.0) else 0) > 0 }
+
+      incoming.get_or_insert(edge.1, 0) -= 1
+      if incoming.get(edge.1) == 0 { ready.push(edge.1) }
+    }
+
+    removed += leaving.size
+  }
+
+  prove if left.size > 0 { @goes_round(left) }
   removed < @edges.size
+}
+
+spec fn entering(edges: [Edge], vertex: Size) -> Int { edges.count(edge => edge.1 == vertex) }
+
+spec fn files_by_start(outgoing: Map<Size, List<Edge>>, edges: [Edge]) -> Bool {
+  every vertex: Size {
+    (outgoing.get(vertex) else []) == edges.filter(edge => edge.0 == vertex)
+  }
+}
+
+proof fn removing(edges: [Edge], vertex: Size) {
+  spec gone = edges.filter(edge => edge.0 == vertex)
+  spec kept = edges.filter(edge => edge.0 != vertex)
+  claim gone.size + kept.size == edges.size
+  claim every other: Size {
+    entering(gone, other) + entering(kept, other) == entering(edges, other)
+  }
+
+  claim every other: Size {
+    other == vertex or kept.filter(edge => edge.0 == other) == edges.filter(edge => edge.0 == other)
+  }
 }
