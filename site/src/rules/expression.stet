@@ -1,4 +1,5 @@
 // Arithmetic on a test's values, such as `n * (n - 1) / 2`, and the parser for it.
+import big
 import ./names { Names, whole_test }
 import ./syntax { Line, Mistake }
 import ./whole { Whole }
@@ -16,8 +17,36 @@ pub type Expression =
 // An expression that has one value in each row of `scope`.
 pub data Term { expression: Expression, scope: Size = whole_test, has_total: Bool = false }
 
+// What an operator means on paper, where a division rounds down.
+pub spec fn Operator.on_paper(self, left: Int, right: Int) -> Int? {
+  match self {
+    :add => left + right
+    :subtract => left - right
+    :multiply => left * right
+    :divide => if right == 0 { none } else { left.floor_div(right) }
+    :remainder => if right == 0 { none } else { left.floor_mod(right) }
+    :power => if right < 0 { none } else { big.power(left, right) }
+  }
+}
+
+// Only a power can have a value that's too large to work out.
+pub spec fn Expression.has_power(self) -> Bool {
+  match self {
+    :number(_) | :field(_) => false
+    :absolute(inner) | :total(_, inner) => inner.has_power()
+    :operation(operator, left, right) => operator == :power or left.has_power() or right.has_power()
+  }
+}
+
 // It's none for a division by zero, and for a power that can't be worked out.
 pub fn Operator.apply(self, left: Whole, right: Whole) -> Whole? {
+  spec exact = @on_paper(left.value(), right.value())
+  claim if result is some(number) {
+    exact == number.value()
+  } else {
+    exact is none or self == :power
+  }
+
   match self {
     :add => left.plus(right)
     :subtract => left.minus(right)

@@ -20,6 +20,14 @@ pub fn Names.add_scope(edit self, parent: Size) -> Size {
   @parents.size - 1
 }
 
+pub fn Names.is_nested(self) -> Bool {
+  for scope, parent in @parents {
+    if parent >= scope and parent != whole_test { return false }
+  }
+
+  true
+}
+
 // A scope counts as being within itself.
 pub fn Names.is_within(self, inner: Size, outer: Size) -> Bool {
   var scope = inner

@@ -18,8 +18,54 @@ data Scope { parent: Size, owners: List<Size> = [] }
 pub data Run { owner: Place, start: Size, end: Size }
 
 pub type Values { pub readonly columns: List<Column>, scopes: List<Scope> }
+  claim every scope in 1..@scopes.size { @scopes[scope].parent < scope }
+
+// The place that a row is in, such as the case that an edge belongs to.
+pub spec fn Values.owner_of(self, place: Place) -> Place? {
+  scope = try @scopes.get(place.scope)
+  Place { scope: scope.parent, row: try scope.owners.get(place.row) }
+}
+
+spec fn Values.enclosing(self, place: Place, outer: Size) -> Size? {
+  decreases place.scope
+
+  if place.scope <= outer { place.row } else { @enclosing(try @owner_of(place), outer) }
+}
+
+pub spec fn Values.rows(self, scope: Size) -> Size { @scopes.get(scope)?.owners.size else 0 }
+
+spec fn Values.value_at(self, field: Size, place: Place) -> Int? {
+  column = try @columns.get(field)
+  (try column.numbers.get(try @enclosing(place, column.scope))).value()
+}
+
+// What a formula comes to on paper, with no limit on the size of its numbers.
+pub spec fn Values.on_paper(self, formula: Expression, place: Place) -> Int? {
+  match formula {
+    :number(number) => number.value()
+    :field(field) => @value_at(field, place)
+    :absolute(inner) => (try @on_paper(inner, place)).abs()
+    :operation(operator, left, right) => {
+      operator.on_paper(try @on_paper(left, place), try @on_paper(right, place))
+    }
+    :total(scope, summed) => @total_on_paper(summed, scope, @rows(scope))
+  }
+}
+
+// The sum over a scope's first `rows` rows.
+spec fn Values.total_on_paper(self, summed: Expression, scope: Size, rows: Size) -> Int? {
+  claim if result is not none {
+    every row in 0..rows { @on_paper(summed, Place { scope, row }) is not none }
+  }
+
+  if rows == 0 { return 0 }
+  (try @total_on_paper(summed, scope, rows - 1))
+    + (try @on_paper(summed, Place { scope, row: rows - 1 }))
+}
 
 pub fn Values.new(names: Names) -> Values {
+  require names.is_nested()
+
   var scopes = names.parents.map(parent => Scope { parent })
   scopes[whole_test].owners.push(0)
   Values { columns: names.fields.map(field => Column { scope: field.scope }), scopes }
@@ -49,8 +95,12 @@ fn Values.row_of(self, field: Size, place: Place) -> Size {
 
 // The row of `outer` that a place is in.
 pub fn Values.row_around(self, place: Place, outer: Size) -> Size {
+  claim @enclosing(place, outer) == result
+
   var scope = place.scope, row = place.row
   while scope > outer {
+    invariant @enclosing(Place { scope, row }, outer) == @enclosing(place, outer)
+
     row = @scopes[scope].owners[row]
     scope = @scopes[scope].parent
   }
@@ -59,6 +109,8 @@ pub fn Values.row_around(self, place: Place, outer: Size) -> Size {
 }
 
 pub fn Values.number_at(self, field: Size, place: Place) -> Whole {
+  claim @value_at(field, place) == result.value()
+
   @columns[field].numbers[@row_of(field, place)]
 }
 
@@ -79,6 +131,13 @@ pub fn Values.runs(self, scope: Size) -> List<Run> {
 
 // It's none for a division by zero, and for a power that can't be worked out.
 pub fn Values.evaluate(self, expression: Expression, place: Place) -> Whole? {
+  spec exact = @on_paper(expression, place)
+  claim if result is some(number) {
+    exact == number.value()
+  } else {
+    exact is none or expression.has_power()
+  }
+
   match expression {
     :number(number) => number
     :field(field) => @number_at(field, place)
@@ -89,6 +148,8 @@ pub fn Values.evaluate(self, expression: Expression, place: Place) -> Whole? {
     :total(scope, summed) => {
       var total = Whole.small(0)
       for row in 0..@row_count(scope) {
+        invariant @total_on_paper(summed, scope, row) == total.value()
+
         total = total.plus(try @evaluate(summed, Place { scope, row }))
       }
 
