@@ -2,7 +2,8 @@
 // so only those that don't fit pay for big arithmetic.
 import big
 
-// A power may have a little over 100,000 digits. A larger one would take seconds to work out.
+// A power is refused once it's sure to have more bits than this, which is some 120,000 digits. A
+// much larger one would take seconds to work out.
 const max_power_bits = 400_000
 
 // A number with more bits than this is slow to print, and nobody would read it in a message.
@@ -118,10 +119,21 @@ pub fn Whole.divided_by(self, divisor: Whole) -> (Whole, Whole)? {
 pub fn Whole.to_the(self, exponent: Whole) -> Whole? {
   claim if result is some(power) { power.value() == big.power(@value(), exponent.value()) }
 
+  if self is :small(-1..=1) and Whole.small(0).is_below(exponent) {
+    proof powers_alternate(@value(), exponent.value())
+    is_odd = (try exponent.divided_by(:small(2))).1 == :small(1)
+    return if is_odd { self } else { @abs() }
+  }
+
   times = try Size.of(try exponent.to_int())
   base = @widened()
-  if times > max_power_bits / max(base.magnitude.bit_length(), 1) { return none }
+  if times > max_power_bits / max(base.magnitude.bit_length() - 1, 1) { return none }
   narrowed(base.pow(times))
+}
+
+proof fn powers_alternate(base: Int, exponent: Int) {
+  require -1 <= base <= 1, exponent > 0
+  claim big.power(base, exponent) == if exponent % 2 == 1 { base } else { base.abs() }
 }
 
 pub fn Whole.digits(self) -> Text {

@@ -30,6 +30,19 @@ test "a power is refused if it's negative or enormous" {
   expect number("10").to_the(:small(1_000_000_000)) is none
 }
 
+test "a power of under 100,000 digits is worked out, however large its exponent" {
+  even = number(each("1000000", "1000000000000000000000000"))
+  odd = even.plus(:small(1))
+  expect number("-1").to_the(even) == :small(1) and number("-1").to_the(odd) == :small(-1)
+  expect number("1").to_the(odd) == :small(1) and number("0").to_the(even) == :small(0)
+}
+
+test "the limit on a power is by its size, whatever the base" {
+  (base, exponent) = each((2, 332_000), (3, 209_000), (-4, 166_000), (10, 99_999))
+  expect Whole.small(base).to_the(:small(exponent)) is not none
+  expect Whole.small(base).to_the(:small(exponent * 2)) is none
+}
+
 expect number("-7").divided_by(:small(2)) == some((Whole.small(-4), Whole.small(1)))
 expect number("-1234567").for_reading() == "-1,234,567"
 expect number("2000").for_reading() == "2000"
