@@ -1,4 +1,5 @@
 // Decides whether a test satisfies a limit, and says why if it doesn't.
+import ./arcs { Arc }
 import ./graph { Edge, Graph }
 import ./layout { Edges, Layout }
 import ./limits { Comparison, Limit, Order, Shape, Side }
@@ -133,25 +134,33 @@ fn check_letters(reading: Reading, field: Size, allowed: Set<Char>) -> Breach? {
 }
 
 fn check_graph(values: Values, edges: Edges, shape: Shape, run: Run) -> Breach? {
-  (graph, first) = graph_in(values, edges, run)
-    else return Breach { message: "its vertices don't fit {edges.range}" }
-
   match shape {
-    :connected => check_connected(graph, first)
-    :tree => check_tree(graph, first)
-    :path => {
-      if check_tree(graph, first) is some(breach) { return breach }
-      Breach { message: "it forks at vertex {label(try graph.find_fork(), first)}" }
-    }
     :simple => {
-      at = try graph.find_extra_edge()
-      (from, to) = graph.edges[at]
+      ends = arcs_in(values, edges, run)
+      at = try arcs.find_extra(ends)
+      (from, to) = ends[at]
       fault = if from == to { "is a loop" } else { "appears twice" }
-      message = "the edge {label(from, first)}–{label(to, first)} {fault}"
+      message = "the edge {from.for_reading()}–{to.for_reading()} {fault}"
       Breach { message, position: values.columns[edges.from].positions[run.start + at] }
     }
-    :acyclic => if graph.has_directed_cycle() { Breach { message: "it has a cycle" } } else { none }
+    :acyclic => if arcs.has_cycle(arcs_in(values, edges, run)) {
+      Breach { message: "it has a cycle" }
+    } else {
+      none
+    }
+    :connected | :tree | :path => {
+      (graph, first) = graph_in(values, edges, run)
+        else return Breach { message: "its vertices don't fit {edges.range}" }
+
+      if shape == :connected { return check_connected(graph, first) }
+      if shape == :tree { check_tree(graph, first) } else { check_path(graph, first) }
+    }
   }
+}
+
+fn check_path(graph: Graph, first: Whole) -> Breach? {
+  if check_tree(graph, first) is some(breach) { return breach }
+  Breach { message: "it forks at vertex {label(try graph.find_fork(), first)}" }
 }
 
 fn check_tree(graph: Graph, first: Whole) -> Breach? {
@@ -170,6 +179,11 @@ fn sizes_of(graph: Graph) -> Text {
 }
 
 fn label(vertex: Size, first: Whole) -> Text { first.plus(:small(vertex)).for_reading() }
+
+fn arcs_in(values: Values, edges: Edges, run: Run) -> List<Arc> {
+  (from, to) = (values.columns[edges.from].numbers, values.columns[edges.to].numbers)
+  List.filled_by(run.end - run.start, at => (copy from[run.start + at], copy to[run.start + at]))
+}
 
 // Returns the graph, and what the test calls its first vertex.
 fn graph_in(values: Values, edges: Edges, run: Run) -> (Graph, Whole)? {

@@ -82,6 +82,14 @@ test "shapes of a graph" {
   expect verdict(roads, "acyclic", "3 3  1 2  2 3  3 1") == "acyclic: it has a cycle"
 }
 
+test "a graph's vertices may be very large integers" {
+  (sparse, far) = ("m\nm edges on 1..10^20: u v", "9".repeat(20))
+  expect verdict(sparse, "simple; acyclic", "2  1 {far}  {far} 2") == "ok"
+  expect verdict(sparse, "acyclic", "2  1 {far}  {far} 1") == "acyclic: it has a cycle"
+  expect verdict(sparse, "simple", "2  1 {far}  {far} 1").ends_with("999–1 appears twice")
+  expect verdict(sparse, each("connected", "tree", "path"), "1  1 {far}") != "ok"
+}
+
 test "each case has a graph of its own" {
   trees = "t\nt cases:\n  n\n  n - 1 edges on 1..n: u v"
   expect verdict(trees, "tree", "3  2 1 2  1  3 1 2 2 3") == "ok"

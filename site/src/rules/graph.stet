@@ -1,5 +1,4 @@
-// Properties of a graph. Only `has_directed_cycle` cares which way an edge points.
-import ./lists
+// Whether a graph is in one piece, and whether it forks. Neither cares which way an edge points.
 
 pub type Edge = (Size, Size)
 
@@ -32,14 +31,6 @@ pub spec fn Graph.is_connected(self) -> Bool {
   }
 }
 
-// No edge is a loop, and no two join the same vertices.
-pub spec fn Graph.is_simple(self) -> Bool {
-  every later, b in @edges {
-    b.0 != b.1
-      and every earlier in 0..later { @edges[earlier] != b and @edges[earlier] != (b.1, b.0) }
-  }
-}
-
 // How many ends of these edges are at a vertex.
 spec fn degree(edges: [Edge], vertex: Size) -> Int {
   edges.count(edge => edge.0 == vertex) + edges.count(edge => edge.1 == vertex)
@@ -47,18 +38,6 @@ spec fn degree(edges: [Edge], vertex: Size) -> Int {
 
 pub spec fn Graph.has_fork(self) -> Bool {
   any vertex: Size { degree(@edges, vertex) > 2 }
-}
-
-// These are some of the graph's edges, and each begins where one of them ends. That's true of a
-// cycle's edges, and following any such edges backward leads round a cycle.
-spec fn Graph.goes_round(self, chosen: [Edge]) -> Bool {
-  chosen.size > 0 and every edge in chosen {
-    @edges.has(edge) and any other in chosen { other.1 == edge.0 }
-  }
-}
-
-pub spec fn Graph.is_acyclic(self) -> Bool {
-  every chosen: List<Edge> { not @goes_round(chosen) }
 }
 
 // Each vertex points to itself or to an earlier one, and only to one of its own color.
@@ -138,14 +117,6 @@ fn Graph.root_of(
   vertex
 }
 
-// Finds an edge that's a loop, or that joins the same two vertices as an earlier one.
-pub fn Graph.find_extra_edge(self) -> Size? {
-  claim (result is none) == @is_simple()
-
-  if @edges.find_where(edge => edge.0 == edge.1) is some(at) { return at }
-  lists.find_repeat(@edges.map(edge => (min(edge.0, edge.1), max(edge.0, edge.1))))
-}
-
 // Finds a vertex that has more than two edges.
 pub fn Graph.find_fork(self) -> Size? {
   claim (result is none) == not @has_fork()
@@ -163,78 +134,4 @@ pub fn Graph.find_fork(self) -> Size? {
   }
 
   none
-}
-
-// Removes vertices that no edge points to, for as long as there are any. Only a cycle can keep an
-// edge from being removed with them.
-pub fn Graph.has_directed_cycle(self) -> Bool {
-  claim result == not @is_acyclic()
-
-  var outgoing = Map<Size, List<Edge>>(), incoming = Map<Size, Int>()
-  for at, edge in @edges {
-    invariant files_by_start(outgoing, @edges[..at])
-    invariant every vertex: Size {
-      (incoming.get(vertex) else 0) == entering(@edges[..at], vertex)
-    }
-
-    outgoing.get_or_insert(edge.0, []).push(edge)
-    incoming.get_or_insert(edge.1, 0) += 1
-  }
-
-  spec var left = @edges[..]  // These are the edges that haven't been removed.
-  var ready = outgoing.keys().filter(vertex => (incoming.get(vertex) else 0) == 0), removed = 0
-  while ready.pop() is some(vertex) {
-    invariant removed + left.size == @edges.size
-    invariant files_by_start(outgoing, left)
-    invariant every other: Size { (incoming.get(other) else 0) == entering(left, other) }
-    invariant every other in ready { entering(left, other) == 0 }
-    invariant every edge in left { @edges.has(edge) }
-    invariant every edge in left { ready.has(edge.0) or entering(left, edge.0) > 0 }
-    invariant every chosen: List<Edge> {
-      if @goes_round(chosen) {
-        every edge in chosen { left.has(edge) }
-      }
-    }
-
-    leaving = outgoing.swap_remove(vertex) else []
-    proof removing(left, vertex)
-    spec left = left.filter(edge => edge.0 != vertex)
-    for at, edge in leaving {
-      invariant every other: Size {
-        (incoming.get(other) else 0) == entering(left, other) + entering(leaving[at..], other)
-      }
-
-      invariant every other in ready { (incoming.get(other) else 0) == 0 }
-      invariant every kept in left { ready.has(kept.0) or (incoming.get(kept.0) else 0) > 0 }
-
-      incoming.get_or_insert(edge.1, 0) -= 1
-      if incoming.get(edge.1) == 0 { ready.push(edge.1) }
-    }
-
-    removed += leaving.size
-  }
-
-  prove if left.size > 0 { @goes_round(left) }
-  removed < @edges.size
-}
-
-spec fn entering(edges: [Edge], vertex: Size) -> Int { edges.count(edge => edge.1 == vertex) }
-
-spec fn files_by_start(outgoing: Map<Size, List<Edge>>, edges: [Edge]) -> Bool {
-  every vertex: Size {
-    (outgoing.get(vertex) else []) == edges.filter(edge => edge.0 == vertex)
-  }
-}
-
-proof fn removing(edges: [Edge], vertex: Size) {
-  spec gone = edges.filter(edge => edge.0 == vertex)
-  spec kept = edges.filter(edge => edge.0 != vertex)
-  claim gone.size + kept.size == edges.size
-  claim every other: Size {
-    entering(gone, other) + entering(kept, other) == entering(edges, other)
-  }
-
-  claim every other: Size {
-    other == vertex or kept.filter(edge => edge.0 == other) == edges.filter(edge => edge.0 == other)
-  }
 }

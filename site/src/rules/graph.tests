@@ -1,8 +1,12 @@
+import ./arcs { Arc }
+
 type Vertex = Int where 0 <= it < 5
 
 fn graph(size: Size, edges: [Edge]) -> Graph {
   Graph.of(size, edges.list()) else panic("no vertex")
 }
+
+fn as_arcs(edges: [Edge]) -> List<Arc> { edges.map(((from, to)) => (:small(from), :small(to))) }
 
 // The slow way: whether a walk of one or more edges leads from each vertex to each other.
 fn walks(edges: [Edge]) -> Set<Edge> {
@@ -24,9 +28,9 @@ test "properties match their slow definitions" (drawn: List<(Vertex, Vertex)>) {
   five = graph(5, edges)
   vertices: List<Size> = [0, 1, 2, 3, 4]
 
-  expect five.has_directed_cycle() == vertices.any(v => walks(edges).has((v, v)))
+  expect arcs.has_cycle(as_arcs(edges)) == vertices.any(v => walks(edges).has((v, v)))
   expect (five.find_fork() is none) == vertices.all(v => both_ways.count(e => e.0 == v) <= 2)
-  expect (five.find_extra_edge() is none) == (Set.of(both_ways).size == both_ways.size)
+  expect (arcs.find_extra(as_arcs(edges)) is none) == (Set.of(both_ways).size == both_ways.size)
   if five.has_enough_edges() {
     expect five.find_stranded() == vertices[1..].first_where(v => not walks(both_ways).has((0, v)))
   }
@@ -44,7 +48,7 @@ test "a graph of one vertex or none is connected" {
 test "a billion vertices cost nothing" {
   sparse = graph(1_000_000_000, [(0, 999_999_999), (999_999_999, 0)])
   expect not sparse.has_enough_edges()
-  expect sparse.has_directed_cycle() and sparse.find_extra_edge() == 1
+  expect arcs.has_cycle(as_arcs(sparse.edges)) and arcs.find_extra(as_arcs(sparse.edges)) == 1
 }
 
 expect Graph.of(2, [(0, 2)]) is none

@@ -1,0 +1,126 @@
+// The properties of a graph that its edges decide by themselves, whatever its range of vertices.
+import ./lists
+import ./whole { Whole }
+
+// An edge as the test has it, from one label to another.
+pub type Arc = (Whole, Whole)
+
+// No arc is a loop, and no two join the same vertices.
+pub spec fn is_simple(arcs: [Arc]) -> Bool {
+  every later, b in arcs {
+    b.0 != b.1 and every earlier in 0..later { arcs[earlier] != b and arcs[earlier] != (b.1, b.0) }
+  }
+}
+
+// These are some of the graph's arcs, and each begins where one of them ends. That's true of a
+// cycle's arcs, and following any such arcs backward leads round a cycle.
+spec fn goes_round(arcs: [Arc], chosen: [Arc]) -> Bool {
+  chosen.size > 0 and every arc in chosen {
+    arcs.has(arc) and any other in chosen { other.1 == arc.0 }
+  }
+}
+
+pub spec fn is_acyclic(arcs: [Arc]) -> Bool {
+  every chosen: List<Arc> { not goes_round(arcs, chosen) }
+}
+
+// Finds an arc that's a loop, or that joins the same two vertices as an earlier one.
+pub fn find_extra(arcs: [Arc]) -> Size? {
+  claim (result is none) == is_simple(arcs)
+
+  prove every a in arcs {
+    every b in arcs { (upward(a) == upward(b)) == (a == b or a == (b.1, b.0)) }
+  } by {
+    same_ends(a, b)
+  }
+
+  if arcs.find_where(arc => arc.0 == arc.1) is some(at) { return at }
+  lists.find_repeat(arcs.map(arc => upward(arc)))
+}
+
+fn upward(arc: Arc) -> Arc {
+  if arc.1.is_below(arc.0) { (arc.1, arc.0) } else { arc }
+}
+
+proof fn same_ends(a: Arc, b: Arc) {
+  claim (upward(a) == upward(b)) == (a == b or a == (b.1, b.0))
+
+  a.0.equals_by_value(b.0)
+  a.0.equals_by_value(b.1)
+  a.1.equals_by_value(b.0)
+  a.1.equals_by_value(b.1)
+}
+
+// Removes vertices that no arc points to, for as long as there are any. Only a cycle can keep an
+// arc from being removed with them.
+pub fn has_cycle(arcs: [Arc]) -> Bool {
+  claim result == not is_acyclic(arcs)
+
+  var outgoing = Map<Whole, List<Arc>>(), incoming = Map<Whole, Int>()
+  for at, arc in arcs {
+    invariant files_by_start(outgoing, arcs[..at])
+    invariant every vertex: Whole {
+      (incoming.get(vertex) else 0) == entering(arcs[..at], vertex)
+    }
+
+    outgoing.get_or_insert(arc.0, []).push(arc)
+    incoming.get_or_insert(arc.1, 0) += 1
+  }
+
+  spec var left = arcs[..]  // These are the arcs that haven't been removed.
+  var ready = outgoing.keys().filter(vertex => (incoming.get(vertex) else 0) == 0), removed = 0
+  while ready.pop() is some(vertex) {
+    invariant removed + left.size == arcs.size
+    invariant files_by_start(outgoing, left)
+    invariant every other: Whole { (incoming.get(other) else 0) == entering(left, other) }
+    invariant every other in ready { entering(left, other) == 0 }
+    invariant every arc in left { arcs.has(arc) }
+    invariant every arc in left { ready.has(arc.0) or entering(left, arc.0) > 0 }
+    invariant every chosen: List<Arc> {
+      if goes_round(arcs, chosen) {
+        every arc in chosen { left.has(arc) }
+      }
+    }
+
+    leaving = outgoing.swap_remove(vertex) else []
+    proof removing(left, vertex)
+    spec left = left.filter(arc => arc.0 != vertex)
+    for at, arc in leaving {
+      invariant every other: Whole {
+        (incoming.get(other) else 0) == entering(left, other) + entering(leaving[at..], other)
+      }
+
+      invariant every other in ready { (incoming.get(other) else 0) == 0 }
+      invariant every kept in left { ready.has(kept.0) or (incoming.get(kept.0) else 0) > 0 }
+
+      incoming.get_or_insert(arc.1, 0) -= 1
+      if incoming.get(arc.1) == 0 { ready.push(arc.1) }
+    }
+
+    removed += leaving.size
+  }
+
+  prove if left.size > 0 { goes_round(arcs, left) }
+  removed < arcs.size
+}
+
+spec fn entering(arcs: [Arc], vertex: Whole) -> Int { arcs.count(arc => arc.1 == vertex) }
+
+spec fn files_by_start(outgoing: Map<Whole, List<Arc>>, arcs: [Arc]) -> Bool {
+  every vertex: Whole {
+    (outgoing.get(vertex) else []) == arcs.filter(arc => arc.0 == vertex)
+  }
+}
+
+proof fn removing(arcs: [Arc], vertex: Whole) {
+  spec gone = arcs.filter(arc => arc.0 == vertex)
+  spec kept = arcs.filter(arc => arc.0 != vertex)
+  claim gone.size + kept.size == arcs.size
+  claim every other: Whole {
+    entering(gone, other) + entering(kept, other) == entering(arcs, other)
+  }
+
+  claim every other: Whole {
+    other == vertex or kept.filter(arc => arc.0 == other) == arcs.filter(arc => arc.0 == other)
+  }
+}
