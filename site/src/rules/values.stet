@@ -19,6 +19,13 @@ pub data Run { owner: Place, start: Size, end: Size }
 
 pub type Values { pub readonly columns: List<Column>, scopes: List<Scope> }
   claim every scope in 1..@scopes.size { @scopes[scope].parent < scope }
+  // Rows come in the order of their owners, and every owner exists.
+  claim every scope in @scopes {
+    scope.parent < @scopes.size and every row, owner in scope.owners {
+      owner < @scopes[scope.parent].owners.size
+        and every earlier in 0..row { scope.owners[earlier] <= owner }
+    }
+  }
 
 // The place that a row is in, such as the case that an edge belongs to.
 pub spec fn Values.owner_of(self, place: Place) -> Place? {
@@ -74,6 +81,8 @@ pub fn Values.new(names: Names) -> Values {
 pub fn Values.row_count(self, scope: Size) -> Size { @scopes[scope].owners.size }
 
 pub fn Values.add_row(edit self, scope: Size, owner: Place) -> Place {
+  require owner.scope == @scopes[scope].parent and owner.row == @row_count(owner.scope) - 1
+
   @scopes[scope].owners.push(owner.row)
   Place { scope, row: @row_count(scope) - 1 }
 }
@@ -118,9 +127,27 @@ pub fn Values.position_at(self, field: Size, place: Place) -> Size {
   @columns[field].positions[@row_of(field, place)]
 }
 
+pub spec fn Values.can_own(self, owner: Place, scope: Size) -> Bool {
+  @scopes.get(scope)?.parent == owner.scope and owner.row < @rows(owner.scope)
+}
+
+// The run has all the rows that its owner has in this scope, and no others.
+pub spec fn Values.is_run(self, scope: Size, run: Run) -> Bool {
+  @can_own(run.owner, scope)
+    and run.start <= run.end <= @rows(scope)
+    and every row in 0..@rows(scope) {
+      (run.start <= row < run.end) == (@owner_of(Place { scope, row }) == run.owner)
+    }
+}
+
 // Splits a scope's rows by the row that they're in, such as the edges of each case. A run may be
 // empty.
 pub fn Values.runs(self, scope: Size) -> List<Run> {
+  claim every run in result { @is_run(scope, run) }
+  claim every owner: Place {
+    if @can_own(owner, scope) { owner.row < result.size and result[owner.row].owner == owner }
+  }
+
   Scope { parent, owners } = @scopes[scope]
   List.filled_by(@row_count(parent), row => Run {
     owner: Place { scope: parent, row },
