@@ -2,6 +2,7 @@
 import json
 import ./board { Board, Row }
 import ./checks
+import ./meaning
 import ./miscounts
 import ./problem { Rules }
 import ./reading
@@ -18,8 +19,8 @@ pub data Entry { file: Text, subtask: Size, input: Text, answer: Text? }
 spec fn is_within_limits(rules: Rules, subtask: Size, input: Str) -> Bool {
   subtask < rules.subtasks.size
     and reading.read(rules.layout, input) returns found
-    and (every limit in rules.general { checks.satisfies(found, rules.layout, limit) })
-    and (every limit in rules.subtasks[subtask] { checks.satisfies(found, rules.layout, limit) })
+    and (every limit in rules.general { meaning.is_kept(found, rules.layout, limit) })
+    and (every limit in rules.subtasks[subtask] { meaning.is_kept(found, rules.layout, limit) })
 }
 
 // The input's line breaks stay where they are, or else no other counts fit its lines.

@@ -4,7 +4,9 @@ import ./graph { Edge, Graph }
 import ./layout { Edges, Layout }
 import ./limits { Comparison, Limit, Order, Shape, Side }
 import ./lists
+import ./meaning
 import ./reading { Reading }
+import ./repeats
 import ./values { Place, Run, Values }
 import ./whole { Whole }
 import ./words
@@ -13,7 +15,10 @@ import ./words
 pub data Breach { message: Text, position: Size? = none }
 
 pub fn satisfies(reading: Reading, layout: Layout, limit: Limit) -> Bool {
-  // Both sides have a value in every row, and they compare as the limit says.
+  claim if result { meaning.is_kept(reading, layout, limit) }
+  claim if meaning.is_kept(reading, layout, limit) { result or meaning.needs_power(layout, limit) }
+
+  // Even with a power, a comparison passes if it can be worked out and holds in every row.
   claim if limit.rule is :compare(comparison) {
     result == every row in 0..reading.values.row_count(comparison.scope) {
       holds_in_row(reading.values, comparison, row)
@@ -24,27 +29,31 @@ pub fn satisfies(reading: Reading, layout: Layout, limit: Limit) -> Bool {
 }
 
 pub fn find_breach(reading: Reading, layout: Layout, limit: Limit) -> Breach? {
+  claim if result is none { meaning.is_kept(reading, layout, limit) }
+  claim if meaning.is_kept(reading, layout, limit) {
+    result is none or meaning.needs_power(layout, limit)
+  }
+
   match limit.rule {
-    :compare(comparison) => check_comparison(reading.values, comparison)
-    :vertices(comparisons) => first_of(comparisons, it => check_comparison(reading.values, it))
-    :distinct(fields) =>
-      first_of(runs_of(reading, fields[0]), run => check_distinct(reading, fields, run))
-    :order(order, field) =>
-      first_of(runs_of(reading, field), run => check_order(reading, order, field, run))
-    :letters(field, allowed) => check_letters(reading, field, Set.of(allowed))
+    :compare(comparison) => return check_comparison(reading.values, comparison)
+    :vertices(comparisons) => for comparison in comparisons {
+      if check_comparison(reading.values, comparison) is some(breach) { return breach }
+    }
+    :distinct(fields) => for run in runs_of(reading, fields[0]) {
+      if repeats.find(reading, layout, fields, run) is some((row, value)) {
+        return repeated(value, reading.values.columns[fields[0]].positions[row])
+      }
+    }
+    :order(order, field) => for run in runs_of(reading, field) {
+      if check_order(reading.values, order, field, run) is some(breach) { return breach }
+    }
+    :letters(field, allowed) => return check_letters(reading, field, allowed)
     :graph(shape) => {
       edges = layout.edges else panic("a limit on a graph was parsed for a layout without one")
-      first_of(
-        reading.values.runs(edges.scope),
-        run => check_graph(reading.values, edges, shape, run),
-      )
+      for run in reading.values.runs(edges.scope) {
+        if check_graph(reading.values, edges, shape, run) is some(breach) { return breach }
+      }
     }
-  }
-}
-
-fn first_of<T>(items: [T], check: fn(T) -> Breach?) -> Breach? {
-  for item in items {
-    if check(item) is some(breach) { return breach }
   }
 
   none
@@ -62,6 +71,9 @@ fn holds_in_row(values: Values, comparison: Comparison, row: Size) -> Bool {
 }
 
 fn check_comparison(values: Values, comparison: Comparison) -> Breach? {
+  claim if result is none { meaning.compares(values, comparison) }
+  claim if meaning.compares(values, comparison) { result is none or meaning.has_power(comparison) }
+
   for row in 0..values.row_count(comparison.scope) {
     if not holds_in_row(values, comparison, row) { return explain(values, comparison, row) }
   }
@@ -85,55 +97,55 @@ fn describe(values: Values, side: Side, place: Place) -> Text {
   "{side.text} is {number.for_reading()}"
 }
 
-fn check_distinct(reading: Reading, fields: [Size], run: Run) -> Breach? {
-  keys = List.filled_by(run.end - run.start, at => key_of(reading, fields, run.start + at))
-  at = try lists.find_repeat(keys)
-  position = reading.values.columns[fields[0]].positions[run.start + at]
-  Breach { message: "{words.quoted(keys[at])} appears twice", position }
+fn repeated(value: Str, position: Size) -> Breach {
+  Breach { message: "{words.quoted(value)} appears twice", position }
 }
 
-// Two rows have the same key just when they have the same values in these fields.
-fn key_of(reading: Reading, fields: [Size], row: Size) -> Text {
-  fields
-    .map(field => {
-      column = reading.values.columns[field]
-      position = column.positions[row]
-      if reading.slots[position].is_number {
-        column.numbers[row].digits()
-      } else {
-        reading.words[position]
-      }
-    })
-    .join(" ")
-}
+fn check_order(values: Values, order: Order, field: Size, run: Run) -> Breach? {
+  claim meaning.numbers_in(values, field, run) is some(listed)
+    and (result is none) == meaning.is_in_order(listed, order)
 
-fn check_order(reading: Reading, order: Order, field: Size, run: Run) -> Breach? {
-  column = reading.values.columns[field]
-  (numbers, positions) = (column.numbers[run.start..run.end], column.positions[run.start..run.end])
+  numbers = values.in_run(field, run)
+  positions = values.columns[field].positions[run.start..run.end]
   if order != :permutation {
     at = try lists.find_descent(numbers, allows_ties: order == :sorted)
     message = "{numbers[at].for_reading()} follows {numbers[at - 1].for_reading()}"
     return Breach { message, position: positions[at] }
   }
 
-  at = lists.find_outside_permutation(numbers) else return check_distinct(reading, [field], run)
-  Breach {
-    message: "{numbers[at].for_reading()} isn't in 1..{numbers.size}",
-    position: positions[at],
+  if lists.find_outside_permutation(numbers) is some(at) {
+    message = "{numbers[at].for_reading()} isn't in 1..{numbers.size}"
+    return Breach { message, position: positions[at] }
   }
+
+  prove every a in numbers {
+    every b in numbers { (a == b) == (a.value() == b.value()) }
+  } by {
+    a.equals_by_value(b)
+  }
+
+  at = try lists.find_repeat(numbers)
+  repeated(numbers[at].digits(), positions[at])
 }
 
-fn check_letters(reading: Reading, field: Size, allowed: Set<Char>) -> Breach? {
+fn check_letters(reading: Reading, field: Size, letters: [Char]) -> Breach? {
+  claim (result is none) == meaning.uses_only(reading, field, letters)
+
+  allowed = Set.of(letters)
   for position in reading.values.columns[field].positions {
-    for letter in reading.words[position].chars {
-      if not allowed.has(letter) { return Breach { message: "it has “{letter}”", position } }
-    }
+    stray = reading.words[position].char_list().first_where(letter => not allowed.has(letter))
+    if stray is some(letter) { return Breach { message: "it has “{letter}”", position } }
   }
 
   none
 }
 
 fn check_graph(values: Values, edges: Edges, shape: Shape, run: Run) -> Breach? {
+  claim if result is none { meaning.has_shape(values, edges, run, shape) }
+  claim if meaning.has_shape(values, edges, run, shape) {
+    result is none or edges.first.has_power() or edges.last.has_power()
+  }
+
   match shape {
     :simple => {
       ends = arcs_in(values, edges, run)
@@ -181,18 +193,39 @@ fn sizes_of(graph: Graph) -> Text {
 fn label(vertex: Size, first: Whole) -> Text { first.plus(:small(vertex)).for_reading() }
 
 fn arcs_in(values: Values, edges: Edges, run: Run) -> List<Arc> {
-  (from, to) = (values.columns[edges.from].numbers, values.columns[edges.to].numbers)
-  List.filled_by(run.end - run.start, at => (copy from[run.start + at], copy to[run.start + at]))
+  claim meaning.arcs_of(values, edges, run) == result
+
+  (from, to) = (values.in_run(edges.from, run), values.in_run(edges.to, run))
+  List.filled_by(from.size, at => (copy from[at], copy to[at]))
 }
 
 // Returns the graph, and what the test calls its first vertex.
 fn graph_in(values: Values, edges: Edges, run: Run) -> (Graph, Whole)? {
+  claim meaning.arcs_of(values, edges, run) is some(written)
+    and if result is some((graph, _)) {
+      meaning.is_numbered_from_zero(graph, written, values, edges, run.owner)
+    }
+
+  claim meaning.arcs_of(values, edges, run) is some(written) and every graph: Graph {
+    if meaning.is_numbered_from_zero(graph, written, values, edges, run.owner) {
+      if result is some((found, _)) {
+        found == graph
+      } else {
+        edges.first.has_power() or edges.last.has_power()
+      }
+    }
+  }
+
+  (from, to) = (values.in_run(edges.from, run), values.in_run(edges.to, run))
   first = try values.evaluate(edges.first, run.owner)
   end = (try values.evaluate(edges.last, run.owner)).plus(:small(1))
   var pairs = List<Edge>()
-  for row in run.start..run.end {
-    from = try offset(values.columns[edges.from].numbers[row], first)
-    pairs.push((from, try offset(values.columns[edges.to].numbers[row], first)))
+  for at, vertex in from {
+    invariant pairs.size == at and every done, pair in pairs {
+      from[done].value() == first.value() + pair.0 and to[done].value() == first.value() + pair.1
+    }
+
+    pairs.push((try offset(vertex, first), try offset(to[at], first)))
   }
 
   (try Graph.of(try offset(end, first), pairs), first)

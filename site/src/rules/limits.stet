@@ -39,15 +39,19 @@ pub data Limit { text: Text, rule: Rule }
 
 data Written { term: Term, text: Text }
 
-pub fn Relation.holds(self, a: Whole, b: Whole) -> Bool {
-  claim result == match self {
-    :below => a.value() < b.value()
-    :at_most => a.value() <= b.value()
-    :equal => a.value() == b.value()
-    :different => a.value() != b.value()
-    :at_least => a.value() >= b.value()
-    :above => a.value() > b.value()
+pub spec fn Relation.on_paper(self, a: Int, b: Int) -> Bool {
+  match self {
+    :below => a < b
+    :at_most => a <= b
+    :equal => a == b
+    :different => a != b
+    :at_least => a >= b
+    :above => a > b
   }
+}
+
+pub fn Relation.holds(self, a: Whole, b: Whole) -> Bool {
+  claim result == @on_paper(a.value(), b.value())
 
   proof a.equals_by_value(b)
   match self {

@@ -131,12 +131,15 @@ pub spec fn Values.can_own(self, owner: Place, scope: Size) -> Bool {
   @scopes.get(scope)?.parent == owner.scope and owner.row < @rows(owner.scope)
 }
 
-// The run has all the rows that its owner has in this scope, and no others.
+// The run has all the rows that its owner has in this scope. Those of earlier owners come before
+// it, and those of later ones after.
 pub spec fn Values.is_run(self, scope: Size, run: Run) -> Bool {
   @can_own(run.owner, scope)
     and run.start <= run.end <= @rows(scope)
     and every row in 0..@rows(scope) {
-      (run.start <= row < run.end) == (@owner_of(Place { scope, row }) == run.owner)
+      @owner_of(Place { scope, row }) is some(owner)
+        and (row < run.start) == (owner.row < run.owner.row)
+        and (row < run.end) == (owner.row <= run.owner.row)
     }
 }
 
@@ -144,6 +147,10 @@ pub spec fn Values.is_run(self, scope: Size, run: Run) -> Bool {
 // empty.
 pub fn Values.runs(self, scope: Size) -> List<Run> {
   claim every run in result { @is_run(scope, run) }
+  claim every run: Run {
+    if @is_run(scope, run) { run.owner.row < result.size and result[run.owner.row] == run }
+  }
+
   claim every owner: Place {
     if @can_own(owner, scope) { owner.row < result.size and result[owner.row].owner == owner }
   }
@@ -154,6 +161,10 @@ pub fn Values.runs(self, scope: Size) -> List<Run> {
     start: owners.partition_point(owner => owner < row),
     end: owners.partition_point(owner => owner <= row),
   })
+}
+
+pub fn Values.in_run(self, field: Size, run: Run) -> [Whole] {
+  @columns[field].numbers[run.start..run.end]
 }
 
 // It's none for a division by zero, and for a power that can't be worked out.

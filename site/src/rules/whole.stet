@@ -56,6 +56,7 @@ pub fn Whole.parse(text: Str) -> Whole? {
 
 pub fn Whole.to_int(self) -> Int? {
   claim if result is some(number) { number == @value() }
+  claim if Int.min_value() <= @value() <= Int.max_value() { result is not none }
 
   if self is :small(number) { number } else { none }
 }
