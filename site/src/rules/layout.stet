@@ -37,8 +37,17 @@ pub data Edges {
 pub data Layout { names: Names = Names {}, parts: List<Part> = [], edges: Edges? = none }
 
 type Parser { lines: Deque<Line>, layout: Layout = Layout {} }
+  claim @layout.knows_its_vertices()
+
+// The ends of the edges count as vertices, so the graph's range applies to them.
+spec fn Layout.knows_its_vertices(self) -> Bool {
+  edges = @edges else return true
+  @names.fields.get(edges.from)?.kind == :vertex and @names.fields.get(edges.to)?.kind == :vertex
+}
 
 pub fn parse(text: Str) -> Layout fails Mistake {
+  claim if succeeds { result.knows_its_vertices() }
+
   var parser = Parser { lines: Deque() }
   for line in take syntax.split(text) { parser.lines.push_back(line) }
   if parser.lines.is_empty() {

@@ -5,6 +5,9 @@
 //     connected
 import ./expression { Expression, Term }
 import ./layout { Layout }
+import ./meaning
+import ./reading { Reading }
+import ./values { Values }
 import ./names { Names, whole_test }
 import ./syntax { Line, Mistake }
 import ./whole { Whole }
@@ -89,12 +92,24 @@ pub proof fn mirroring_keeps_the_meaning(relation: Relation, a: Whole, b: Whole)
 
 // The limit that a layout sets by itself, which is that each vertex is in the graph's range.
 pub fn implied_by(layout: Layout) -> List<Limit> {
+  claim every reading: Reading {
+    (every limit in result { meaning.is_kept(reading, layout, limit) })
+      == meaning.has_vertices_in_range(reading.values, layout)
+  }
+
   edges = layout.edges else return []
   first = Side { expression: edges.first, text: "the first vertex" }
   last = Side { expression: edges.last, text: "the last vertex" }
   var comparisons = List<Comparison>()
-  for index in layout.fields_of(:vertex) {
-    field = layout.names.fields[index]
+  for index, field in layout.names.fields {
+    invariant every values: Values {
+      (every comparison in comparisons { meaning.compares(values, comparison) })
+        == every done, earlier in layout.names.fields[..index] {
+          if earlier.kind == :vertex { meaning.is_in_range(values, edges, done, earlier.scope) }
+        }
+    }
+
+    if field.kind != :vertex { continue }
     subject = Side { expression: :field(index), text: field.name }
     comparisons.push(Comparison {
       subject,

@@ -30,6 +30,24 @@ pub spec fn is_kept(reading: Reading, layout: Layout, limit: Limit) -> Bool {
   }
 }
 
+// Each value of a field that names a vertex is in the range that the layout gives its graph.
+pub spec fn has_vertices_in_range(values: Values, layout: Layout) -> Bool {
+  edges = layout.edges else return true
+  every index, field in layout.names.fields {
+    if field.kind == :vertex { is_in_range(values, edges, index, field.scope) }
+  }
+}
+
+pub spec fn is_in_range(values: Values, edges: Edges, field: Size, scope: Size) -> Bool {
+  every row in 0..values.rows(scope) {
+    place = Place { scope, row }
+    values.on_paper(:field(field), place) is some(vertex)
+      and values.on_paper(edges.first, place) is some(first)
+      and values.on_paper(edges.last, place) is some(last)
+      and first <= vertex <= last
+  }
+}
+
 // A power may be too large to work out, and then a test is refused though it keeps the limit.
 pub spec fn needs_power(layout: Layout, limit: Limit) -> Bool {
   match limit.rule {

@@ -2,6 +2,8 @@
 import json { Json }
 import ./layout { Layout }
 import ./limits { Limit }
+import ./meaning
+import ./reading { Reading }
 import ./syntax { Mistake }
 
 pub type Points = Int where 0 <= it <= 1_000_000, "Give a whole number of points."
@@ -20,12 +22,18 @@ pub data Problem is Json {
 }
 
 // A subtask's tests have to satisfy the general limits as well as its own.
-pub data Rules {
-  layout: Layout,
-  general: List<Limit>,
-  subtasks: List<List<Limit>>,
-  may_renumber: Bool,
+pub type Rules {
+  pub readonly layout: Layout,
+  pub readonly general: List<Limit>,
+  pub readonly subtasks: List<List<Limit>>,
+  pub readonly may_renumber: Bool,
 }
+  // The general limits cover the range of vertices, though the coach doesn't write that among them.
+  claim every reading: Reading {
+    if every limit in @general { meaning.is_kept(reading, @layout, limit) } {
+      meaning.has_vertices_in_range(reading.values, @layout)
+    }
+  }
 
 pub type Source = layout | general | subtask(id: Int)
 pub data Flaw { source: Source, mistake: Mistake }
@@ -35,6 +43,15 @@ pub type Compiled = ready(Rules) | flawed(List<Flaw>)
 // Finds the first mistake in each of the texts, though limits can't be read without a layout.
 pub fn Problem.compile(self) -> Compiled {
   claim if result is :ready(rules) { rules.subtasks.size == @subtasks.size }
+
+  // No limit that the coach wrote is dropped, or goes to another subtask.
+  claim if result is :ready(rules) {
+    layout.parse(@layout) == rules.layout
+      and rules.general == limits.implied_by(rules.layout) + limits.parse(@limits, rules.layout)
+      and every i, subtask in @subtasks {
+        rules.subtasks[i] == limits.parse(subtask.limits, rules.layout)
+      }
+  }
 
   shape = layout.parse(@layout) catch mistake {
     return :flawed([Flaw { source: :layout, mistake }])
