@@ -19,6 +19,7 @@ pub data Entry { file: Text, subtask: Size, input: Text, answer: Text? }
 spec fn is_within_limits(rules: Rules, subtask: Size, input: Str) -> Bool {
   subtask < rules.subtasks.size
     and reading.read(rules.layout, input) returns found
+    and reading.are_filed(found.values, rules.layout, words_of(input))
     and meaning.has_vertices_in_range(found.values, rules.layout)
     and (every limit in rules.general { meaning.is_kept(found, rules.layout, limit) })
     and (every limit in rules.subtasks[subtask] { meaning.is_kept(found, rules.layout, limit) })

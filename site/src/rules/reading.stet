@@ -25,6 +25,26 @@ pub type Reading {
   claim @slots.size == @words.size
   claim every word in @words { words.is_word(word) }
 
+// The number that limits see in a word of this kind.
+spec fn value_on_paper(word: Str, kind: Kind) -> Int? {
+  if kind == :word { word.char_count() } else { parsed_int(word) }
+}
+
+// The values are those of the words, to the last digit, and every word is filed under some name.
+pub spec fn are_filed(values: Values, layout: Layout, words: [Text]) -> Bool {
+  values.columns.size == layout.names.fields.size
+    and (every index, column in values.columns {
+      field = layout.names.fields[index]
+      column.scope == field.scope and every row, position in column.positions {
+        position < words.size
+          and value_on_paper(words[position], field.kind) == column.numbers[row].value()
+      }
+    })
+    and every position in 0..words.size {
+      any column in values.columns { column.positions.has(position) }
+    }
+}
+
 // How many words each of the layout's lines has, leaving out the blank ones.
 pub fn Reading.line_widths(self) -> List<Size> {
   var widths = List<Size>(), width: Size = 0
@@ -48,9 +68,11 @@ type Reader {
   values: Values,
   empty_rows: Size = 0,
 }
+  claim @slots.size <= @words.size and are_filed(@values, @layout, @words[..@slots.size])
 
 pub fn read(layout: Layout, text: Str) -> Reading fails Unreadable {
   claim if succeeds { result.words == words.words_of(text) }
+  claim if succeeds { are_filed(result.values, layout, result.words) }
 
   all = words.words_of(text)
   var reader = Reader { layout, words: all, values: Values(layout.names) }
@@ -65,6 +87,8 @@ pub fn read(layout: Layout, text: Str) -> Reading fails Unreadable {
 }
 
 fn Reader.read_parts(edit self, parts: [Part], place: Place) fails Unreadable {
+  claim @layout == old @layout and @words == old @words
+
   for part in parts {
     match part {
       :line(items) => {

@@ -26,6 +26,10 @@ pub type Values { pub readonly columns: List<Column>, scopes: List<Scope> }
         and every earlier in 0..row { scope.owners[earlier] <= owner }
     }
   }
+  // Every value is in a row, so a limit that holds in every row has skipped none.
+  claim every column in @columns {
+    column.numbers.size == column.positions.size and column.numbers.size <= @rows(column.scope)
+  }
 
 // The place that a row is in, such as the case that an edge belongs to.
 pub spec fn Values.owner_of(self, place: Place) -> Place? {
@@ -88,6 +92,8 @@ pub fn Values.add_row(edit self, scope: Size, owner: Place) -> Place {
 }
 
 pub fn Values.record(edit self, field: Size, number: Whole, position: Size) {
+  require @columns[field].numbers.size == @row_count(@columns[field].scope) - 1
+
   @columns[field].numbers.push(number)
   @columns[field].positions.push(position)
 }
