@@ -25,10 +25,10 @@ spec fn is_within_limits(rules: Rules, subtask: Size, input: Str) -> Bool {
     and (every limit in rules.subtasks[subtask] { meaning.is_kept(found, rules.layout, limit) })
 }
 
-// The input's line breaks stay where they are, or else no other counts fit its lines.
-spec fn has_one_reading(rules: Rules, input: Str) -> Bool {
-  reading.read(rules.layout, input) returns found
-    and miscounts.doubt_about(rules.layout, input, found) is none
+// The lines that are exported are the ones that were typed, or else no other counts fit those.
+spec fn has_one_reading(rules: Rules, typed: Str, exported: Str) -> Bool {
+  words.widths_of(exported) == words.typed_widths(typed)
+    or miscounts.no_counts_fit(rules.layout, typed)
 }
 
 // The entry has the row's name and subtask, the values that the coach has pasted or approved, and
@@ -53,7 +53,9 @@ pub fn entries(board: Board) -> List<Entry> fails Rejected {
   }
 
   claim if succeeds {
-    every row in placed { has_one_reading(board.rules, row.submission.input) }
+    every i, entry in result {
+      has_one_reading(board.rules, placed[i].submission.input, entry.input)
+    }
   }
 
   var found = List<Entry>()
@@ -67,7 +69,7 @@ pub fn entries(board: Board) -> List<Entry> fails Rejected {
 fn certify(rules: Rules, row: Row) -> Entry? {
   claim if result is some(entry) { is_within_limits(rules, entry.subtask, entry.input) }
   claim if result is some(entry) { is_made_from(entry, row) }
-  claim if result is not none { has_one_reading(rules, row.submission.input) }
+  claim if result is some(entry) { has_one_reading(rules, row.submission.input, entry.input) }
 
   :placed(subtask) = row.fate else return none
   own = try rules.subtasks.get(subtask)

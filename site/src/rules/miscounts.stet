@@ -10,8 +10,18 @@ import ./words
 // the search for them gave up.
 pub data Doubt { position: Size, message: Text, corrections: List<Correction> }
 
-// It's none if no line break would move, or if no other counts make the lines fit as they are.
+// The search has run to its end on these very words and lines, and found no counts that fit them.
+pub spec fn no_counts_fit(layout: Layout, text: Str) -> Bool {
+  fitting.search(layout, words.words_of(text), words.line_widths(text)) == :cannot_fit
+}
+
 pub fn doubt_about(layout: Layout, text: Str, found: Reading) -> Doubt? {
+  proved require found.words == words.words_of(text)
+
+  // There's a doubt unless no line break would move, or other counts have been ruled out.
+  claim (result is none)
+    == (words.typed_widths(text) == reading.due_widths(found.slots) or no_counts_fit(layout, text))
+
   (typed, due) = (words.line_widths(text), found.line_widths())
   if typed == due { return none }
   line = typed.common_prefix(due).size

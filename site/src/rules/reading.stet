@@ -24,6 +24,7 @@ pub type Reading {
 }
   claim @slots.size == @words.size
   claim every word in @words { words.is_word(word) }
+  claim unfinished(@slots) == 0
 
 // The number that limits see in a word of this kind.
 spec fn value_on_paper(word: Str, kind: Kind) -> Int? {
@@ -45,10 +46,33 @@ pub spec fn are_filed(values: Values, layout: Layout, words: [Text]) -> Bool {
     }
 }
 
+// How many words come after the last line that these slots end.
+pub spec fn unfinished(slots: [Slot]) -> Int {
+  claim result >= 0
+
+  last = slots.last() else return 0
+  if last.line_ends > 0 { 0 } else { unfinished(slots[..slots.size - 1]) + 1 }
+}
+
 // How many words each of the layout's lines has, leaving out the blank ones.
+pub spec fn due_widths(slots: [Slot]) -> [Int] {
+  last = slots.last() else return []
+  earlier = slots[..slots.size - 1]
+  if last.line_ends > 0 {
+    due_widths(earlier) + [unfinished(earlier) + 1]
+  } else {
+    due_widths(earlier)
+  }
+}
+
 pub fn Reading.line_widths(self) -> List<Size> {
+  claim result.map(width => Int(width)) == due_widths(@slots)
+
   var widths = List<Size>(), width: Size = 0
-  for slot in @slots {
+  for at, slot in @slots {
+    invariant widths.map(it => Int(it)) == due_widths(@slots[..at])
+      and width == unfinished(@slots[..at])
+
     width += 1
     if slot.line_ends > 0 { widths.push(replace(edit width, 0)) }
   }
@@ -88,6 +112,7 @@ pub fn read(layout: Layout, text: Str) -> Reading fails Unreadable {
 
 fn Reader.read_parts(edit self, parts: [Part], place: Place) fails Unreadable {
   claim @layout == old @layout and @words == old @words
+  claim if succeeds and unfinished(old @slots) == 0 { unfinished(@slots) == 0 }
 
   for part in parts {
     match part {

@@ -1,8 +1,8 @@
 // Writes a test out as a judge wants it: the layout's lines, single spaces and plain numbers. No
 // value changes, so none of this needs approval.
-import ./reading { Reading }
+import ./reading { Reading, due_widths, unfinished }
 import ./whole { Whole }
-import ./words { has_values, have_same_value, is_word }
+import ./words { has_values, have_same_value, is_word, widths_of }
 
 pub table Fix  | label: Str {
   line_endings | "Windows line endings"
@@ -16,20 +16,48 @@ pub table Fix  | label: Str {
 
 pub fn write(reading: Reading) -> Text {
   claim has_values(result, reading.words)
+  claim widths_of(result) == due_widths(reading.slots)
 
   var text = ""
+  spec var finished: [u8] = []
+  spec var line: [u8] = []
   for i, word in reading.words {
     invariant text.size == 0 or text[text.size - 1].is_space()
     invariant has_values(text, reading.words[..i])
+    invariant text == finished + line
+      and not line.has('\n')
+      and (line.size == 0 or line[line.size - 1] == ' ')
+    invariant finished.size == 0 or finished[finished.size - 1] == '\n'
+    invariant widths_of(finished) == due_widths(reading.slots[..i])
+    invariant line.word_list().size == unfinished(reading.slots[..i])
+    invariant (line.size == 0) == (unfinished(reading.slots[..i]) == 0)
 
     slot = reading.slots[i]
     spelled: Text = if slot.is_number { plainly(word) } else { word }
     blanks = slot.blanks()
     text.add(spelled)
     text.add(blanks)
+    proof if slot.line_ends > 0 { ending_a_line(finished, line + spelled, slot.line_ends) }
+    spec finished = if slot.line_ends > 0 { text.bytes } else { finished }
+    spec line = if slot.line_ends > 0 { [] } else { line + spelled + " " }
   }
 
   text
+}
+
+proof fn ending_a_line(finished: [u8], line: [u8], breaks: Int) {
+  require finished.size == 0 or finished[finished.size - 1] == '\n'
+  require breaks > 0, not line.has('\n'), line.word_list().size > 0
+  claim widths_of(finished + line + repeated_byte('\n', breaks))
+    == widths_of(finished) + [line.word_list().size]
+
+  words.widths_of_joined(finished + line + repeated_byte('\n', breaks - 1), [])
+  if breaks > 1 {
+    ending_a_line(finished, line, breaks - 1)
+  } else if finished.size > 0 {
+    words.widths_of_joined(finished[..finished.size - 1], line)
+    words.widths_of_joined(finished[..finished.size - 1], [])
+  }
 }
 
 // Drops a number's plus sign and leading zeros. Any other number is copied, digit for digit.

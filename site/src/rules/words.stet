@@ -42,11 +42,36 @@ pub fn lines_of(text: Str) -> List<List<Text>> {
 }
 
 // How many words each line has, leaving out the blank lines.
+pub spec fn widths_of(text: [u8]) -> [Int] { filled_widths(text.parts('\n')) }
+
+spec fn filled_widths(lines: [List<u8>]) -> [Int] {
+  lines.map(line => line.word_list().size).filter(width => width > 0)
+}
+
+// The widths as the coach sees them, to whom an invisible character is a blank.
+pub spec fn typed_widths(text: Str) -> [Int] { widths_of(with_plain_blanks(text)) }
+
+pub proof fn widths_of_joined(first: [u8], rest: [u8]) {
+  claim widths_of(first + "\n" + rest) == widths_of(first) + widths_of(rest)
+
+  parts_join(first, '\n', rest)
+}
+
 pub fn line_widths(text: Str) -> List<Size> {
+  claim result.map(width => Int(width)) == typed_widths(text)
+
+  plain = with_plain_blanks(text)
   var widths = List<Size>()
-  for line in with_plain_blanks(text).split('\n') {
+  for line in plain.split('\n') {
+    invariant widths.map(width => Int(width)) + filled_widths(_rest.remaining()) == widths_of(plain)
+
     var width: Size = 0
-    for _ in line.words() { width += 1 }
+    for _ in line.words() {
+      invariant width + _rest.remaining().size == line.word_list().size
+
+      width += 1
+    }
+
     if width > 0 { widths.push(width) }
   }
 
