@@ -98,7 +98,21 @@ pub fn read(layout: Layout, text: Str) -> Reading fails Unreadable {
   claim if succeeds { result.words == words.words_of(text) }
   claim if succeeds { are_filed(result.values, layout, result.words) }
 
+  read_words(layout, words.words_of(text))
+}
+
+// Reads a text that's likely to have the words of an earlier one, and saves the work if it does.
+pub fn read_again(layout: Layout, text: Str, take earlier: Reading) -> Reading fails Unreadable {
   all = words.words_of(text)
+  if all == earlier.words { earlier } else { read_words(layout, all) }
+}
+
+fn read_words(layout: Layout, take all: List<Text>) -> Reading fails Unreadable {
+  proved require every word in all { words.is_word(word) }
+  claim if succeeds {
+    result.words == old all and are_filed(result.values, layout, result.words)
+  }
+
   var reader = Reader { layout, words: all, values: Values(layout.names) }
   reader.read_parts(layout.parts, top)
   if reader.slots.size != all.size {

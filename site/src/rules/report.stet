@@ -1,5 +1,6 @@
 // Runs one test through the pipeline: parse, tidy, renumber and check.
 import ./checks
+import ./layout { Layout }
 import ./limits { Comparison, Limit }
 import ./miscounts
 import ./names { whole_test }
@@ -46,30 +47,56 @@ pub fn Report.checked(self) -> read Checked? {
   if @finding is :checked(checked) { checked } else { none }
 }
 
+// The test has no doubtful counts, and its verdicts are about the very text that it's tidied to.
+pub spec fn Checked.is_true_of(self, rules: Rules, input: Str) -> Bool {
+  reading.read(rules.layout, input) returns typed
+    and miscounts.doubt_about(rules.layout, input, typed) is none
+    and @tidied == tidy.write(typed)
+    and reading.read(rules.layout, @tidied) returns found
+    and are_verdicts(@general, found, rules.layout, rules.general)
+    and @subtasks.size == rules.subtasks.size
+    and every i, own in rules.subtasks { are_verdicts(@subtasks[i], found, rules.layout, own) }
+}
+
+spec fn are_verdicts(verdicts: [Verdict], found: Reading, layout: Layout, limits: [Limit]) -> Bool {
+  verdicts.size == limits.size and every i, limit in limits {
+    (verdicts[i].breach is none) == checks.satisfies(found, layout, limit)
+  }
+}
+
+pub spec fn Report.is_true_of(self, rules: Rules, input: Str) -> Bool {
+  if @finding is :checked(checked) { checked.is_true_of(rules, input) } else { true }
+}
+
 pub fn examine(rules: Rules, input: Str) -> Report {
-  found = reading.read(rules.layout, input) catch why {
+  claim result.is_true_of(rules, input)
+
+  typed = reading.read(rules.layout, input) catch why {
     return Report {
       finding: :unreadable(words.line_of(input, why.position), why.message),
       repairs: repairs.for_unreadable(rules.layout, input, why),
     }
   }
 
-  tidied = tidy.write(found)
-  fixes = tidy.fixes(input, tidied)
-  if fixes.has(:line_breaks) and miscounts.doubt_about(rules.layout, input, found) is some(doubt) {
+  if miscounts.doubt_about(rules.layout, input, typed) is some(doubt) {
     return Report {
       finding: :unreadable(words.line_of(input, doubt.position), doubt.message),
-      repairs: repairs.for_doubtful(rules.layout, input, found, doubt),
+      repairs: repairs.for_doubtful(rules.layout, input, typed, doubt),
     }
   }
 
+  tidied = tidy.write(typed)
+  found = reading.read_again(rules.layout, tidied, typed) catch _ {
+    panic("a tidied test can't be read")
+  }
+
   checked = Checked {
-    fixes,
+    fixes: tidy.fixes(input, tidied),
     tidied,
     summary: summary_of(rules, found),
     picture: picture.of(rules.layout, found),
-    general: rules.general.map(limit => judge(rules, found, limit)),
-    subtasks: rules.subtasks.map(own => own.map(limit => judge(rules, found, limit))),
+    general: judge_all(found, rules.layout, rules.general),
+    subtasks: rules.subtasks.map(own => judge_all(found, rules.layout, own)),
   }
 
   Report {
@@ -78,8 +105,14 @@ pub fn examine(rules: Rules, input: Str) -> Report {
   }
 }
 
-fn judge(rules: Rules, found: Reading, limit: Limit) -> Verdict {
-  if checks.find_breach(found, rules.layout, limit) is some(breach) {
+fn judge_all(found: Reading, layout: Layout, limits: [Limit]) -> List<Verdict> {
+  claim are_verdicts(result, found, layout, limits)
+
+  limits.map(limit => judge(found, layout, limit))
+}
+
+fn judge(found: Reading, layout: Layout, limit: Limit) -> Verdict {
+  if checks.find_breach(found, layout, limit) is some(breach) {
     line = breach.position.map(
       position => Size(1 + found.slots[..position].sum(it => Int(it.line_ends)))
     )

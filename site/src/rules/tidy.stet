@@ -75,25 +75,21 @@ fn has_needless_start(word: Str) -> Bool {
 
 // Lists the ways in which `tidied` differs from `text`.
 pub fn fixes(text: Str, tidied: Str) -> List<Fix> {
+  claim result.has(:line_breaks) == (words.typed_widths(text) != words.typed_widths(tidied))
+
   if text == tidied { return [] }
-  (before, after) = (words.lines_of(text), words.lines_of(tidied))
+  (before, after) = (words.line_widths(text), words.line_widths(tidied))
   Fix.all.filter(fix => match fix {
     :line_endings => text.has('\r')
     :invisibles => words.invisible.any(mark => text.contains(mark))
     :spaces => text.lines().any(line => has_stray_spaces(line))
-    :blank_lines => blank_count(before) != blank_count(after)
-    :line_breaks => widths(before) != widths(after)
-    :spelling => before.flatten() != after.flatten()
+    :blank_lines => words.line_count(text) - before.size != words.line_count(tidied) - after.size
+    :line_breaks => before != after
+    :spelling => words.words_of(text) != words.words_of(tidied)
     :last_newline => not text.ends_with("\n")
   })
 }
 
 fn has_stray_spaces(line: Str) -> Bool {
   line.trim().size != line.size or line.contains("  ") or line.has('\t') or line.has('\u{c}')
-}
-
-fn blank_count(lines: [List<Text>]) -> Int { lines.count(line => line.is_empty()) }
-
-fn widths(lines: [List<Text>]) -> List<Int> {
-  lines.map(line => Int(line.size)).filter(width => width > 0)
 }

@@ -78,6 +78,8 @@ pub fn line_widths(text: Str) -> List<Size> {
   widths
 }
 
+pub fn line_count(text: Str) -> Int { with_plain_blanks(text).lines().size }
+
 pub fn join_lines(lines: [List<Text>]) -> Text {
   lines.map(words => words.join(" ") + "\n").join("")
 }
