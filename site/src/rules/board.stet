@@ -1,4 +1,5 @@
 // All the tests once they've been through the pipeline, as the page shows them.
+import ./naming { Namer }
 import ./problem { Problem, Rules }
 import ./report { Checked, Report, all_met }
 import ./sorting { Candidate, Fate }
@@ -17,7 +18,23 @@ pub table Status | label: Str {
 // `file` is what the test is called in the package, such as "dro2b", if it's in it.
 pub data Row { submission: Submission, report: Report, fate: Fate, file: Text? = none }
 
-pub data Board { problem: Problem, rules: Rules, rows: List<Row> }
+pub type Board {
+  pub readonly problem: Problem,
+  pub readonly rules: Rules,
+  pub readonly rows: List<Row>,
+}
+  // Just the tests that are placed have a file, and it's named for their subtask.
+  claim every row in @rows {
+    if row.fate is :placed(subtask) {
+      row.file is some(file) and naming.is_name_in(file, @problem.file_prefix(), subtask)
+    } else {
+      row.file is none
+    }
+  }
+  // No two tests have the same file.
+  claim every later, row in @rows {
+    every earlier in 0..later { row.file is none or row.file != @rows[earlier].file }
+  }
 
 // Each report has to be the one that these rules give for its submission.
 pub fn Board.new(
@@ -26,14 +43,14 @@ pub fn Board.new(
   take examined: List<(Submission, Report)>,
 ) -> Board {
   fates = sorting.sort(examined.map(((sent, found)) => candidate(problem, sent, found)))
-  var rows = List<Row>(), counts = List.filled(rules.subtasks.size, Size(0))
+  var rows = List<Row>(), namer = Namer(problem.file_prefix(), rules.subtasks.size)
   for index, (submission, report) in take examined {
-    var file: Text? = none
-    if fates[index] is :placed(subtask) {
-      file = "{problem.file_prefix()}{subtask + 1}{letters(counts[subtask])}"
-      counts[subtask] += 1
+    invariant namer.prefix == problem.file_prefix()
+    invariant every row in rows {
+      if row.file is some(name) { namer.has_given(name) }
     }
 
+    file: Text? = if fates[index] is :placed(subtask) { namer.next(subtask) } else { none }
     rows.push(Row { submission, report, fate: fates[index], file })
   }
 
@@ -58,12 +75,6 @@ pub fn fitting_subtasks(checked: Checked) -> List<Size> {
   }
 
   fits
-}
-
-// Counts a, b, …, z, aa, ab and so on.
-fn letters(index: Size) -> Text {
-  last = "{Char(u8(Int('a') + index % 26))}"
-  if index < 26 { last } else { letters(index / 26 - 1) + last }
 }
 
 pub fn Row.status(self) -> Status {

@@ -35,9 +35,6 @@ test "copies disagree only if their answers have different values" {
   expect not answers_disagree(rows[0], rows[1]) and answers_disagree(rows[0], rows[2])
 }
 
-expect [letters(0), letters(25), letters(26), letters(701), letters(702)]
-  == ["a", "z", "aa", "zz", "aaa"]
-
 test "a copy with a fresh answer is kept over one whose answer is stale, and they don't disagree" {
   var sent = [Submission(0, "ola", "1 6", answer: "6"), Submission(1, "iga", "1 7", answer: "7")]
   sent[0].rewrite("1 7")

@@ -1,4 +1,4 @@
-import ./helpers { board_of, list_problem, submissions }
+import ./helpers { board_of, list_problem, misled_board }
 import ./submission { Submission }
 
 fn files_of(sorted: Board) -> List<(Text, Text)> {
@@ -35,8 +35,8 @@ test "a package has the tidied inputs, the fresh answers, the scores and a repor
 }
 
 test "a test that the board has misplaced stops the export" {
-  var sorted = board_of(list_problem(), submissions(["3 1 2 3"]))
-  sorted.rows[0].fate = :placed(0)
+  sorted = misled_board(list_problem(), "3 1 2 3", "2 1 2")
+  expect sorted.rows[0].fate == :placed(0)
   expect entries(sorted) fails Rejected { name: "0" }
 }
 

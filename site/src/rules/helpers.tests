@@ -34,6 +34,12 @@ pub fn board_of(task: Problem, sent: [Submission]) -> Board {
   Board(task, rules, sent.map(it => (copy it, report.examine(rules, it.input))))
 }
 
+// What a mistake in the cache would give: a board whose one test has the report of another input.
+pub fn misled_board(task: Problem, input: Str, reported: Str) -> Board {
+  rules = rules_of(task)
+  Board(task, rules, [(Submission(0, "0", input), report.examine(rules, reported))])
+}
+
 // Reads an archive as an unzipper does, by following the directory at its end.
 pub fn unzip(archive: [u8]) -> Map<Text, Text> {
   end = archive.size - 22

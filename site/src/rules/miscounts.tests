@@ -1,7 +1,7 @@
 // Tests that can be read as they are, but whose lines fit the layout only with other counts.
 import ./board { Board }
 import ./bundle
-import ./helpers { board_of }
+import ./helpers { board_of, misled_board }
 import ./problem { Problem }
 import ./submission { Submission }
 import ./warnings
@@ -34,10 +34,10 @@ test "a wrong count isn't exported as tidying, whatever the blanks" {
 }
 
 test "one that the board has placed all the same stops the export" {
-  var board = sorted(cases, ["2 / 4 / 1 2 3 2 / 1 / 5"])
+  board = sorted(cases, ["2 / 4 / 1 2 3 2 / 1 / 5"])
   expect exported(board).size == 1
-  board.rows[0].submission.rewrite("2\n4\n1 2 3\n2\n1 5")
-  expect bundle.entries(board) fails bundle.Rejected { name: "0" }
+  misled = misled_board(board.problem, "2\n4\n1 2 3\n2\n1 5", board.rows[0].submission.input)
+  expect bundle.entries(misled) fails bundle.Rejected { name: "0" }
 }
 
 fn repairs_for(board: Board) -> List<Text> {

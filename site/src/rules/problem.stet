@@ -3,6 +3,7 @@ import json { Json }
 import ./layout { Layout }
 import ./limits { Limit }
 import ./meaning
+import ./naming
 import ./reading { Reading }
 import ./syntax { Mistake }
 
@@ -87,6 +88,8 @@ pub fn Problem.position_of(self, subtask_id: Int) -> Size? {
 
 // A judge finds a test's subtask by the first digit in its name, so the code can only have letters.
 pub fn Problem.file_prefix(self) -> Text {
+  claim naming.is_letters(result) and result.size > 0
+
   var prefix = ""
   for letter in @code.lower_ascii().bytes {
     if letter is 'a'..='z' { prefix.push(letter) }
