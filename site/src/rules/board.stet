@@ -23,6 +23,26 @@ pub type Board {
   pub readonly rules: Rules,
   pub readonly rows: List<Row>,
 }
+  claim @problem.compile() == :ready(@rules)
+  claim every row in @rows { row.report.is_true_of(@rules, row.submission.input) }
+  // A test is placed only where it fits, and one that fits anywhere is placed, or its copy is.
+  claim every row in @rows {
+    match row.fate {
+      :placed(subtask) => row.report.fits(subtask)
+      :left_out => every subtask: Size { not row.report.fits(subtask) }
+      :duplicate(kept) => kept < @rows.size
+        and @rows[kept].fate is :placed(_)
+        and @rows[kept].report.tidied() == row.report.tidied()
+    }
+  }
+  // No test is placed twice.
+  claim every later, row in @rows {
+    every other in @rows[..later] {
+      if row.fate is :placed(_) and other.fate is :placed(_) {
+        row.report.tidied() != other.report.tidied()
+      }
+    }
+  }
   // Just the tests that are placed have a file, and it's named for their subtask.
   claim every row in @rows {
     if row.fate is :placed(subtask) {
@@ -36,15 +56,38 @@ pub type Board {
     every earlier in 0..later { row.file is none or row.file != @rows[earlier].file }
   }
 
-// Each report has to be the one that these rules give for its submission.
 pub fn Board.new(
   problem: Problem,
   rules: Rules,
   take examined: List<(Submission, Report)>,
 ) -> Board {
+  proved require problem.compile() == :ready(rules)
+  proved require every (sent, found) in examined { found.is_true_of(rules, sent.input) }
+  claim result.problem == problem
+    and result.rules == rules
+    and result.rows.size == (old examined).size
+  claim every i, row in result.rows { identical((row.submission, row.report), (old examined)[i]) }
+
+  // A test goes where the coach has moved it, if it fits there, or else in the first that it fits.
+  claim every row in result.rows {
+    if row.fate is :placed(subtask) {
+      if row.submission.pinned_to is some(id)
+          and problem.position_of(id) is some(pin)
+          and row.report.fits(pin) {
+        subtask == pin
+      } else {
+        every earlier in 0..subtask { not row.report.fits(earlier) }
+      }
+    }
+  }
+
   fates = sorting.sort(examined.map(((sent, found)) => candidate(problem, sent, found)))
   var rows = List<Row>(), namer = Namer(problem.file_prefix(), rules.subtasks.size)
   for index, (submission, report) in take examined {
+    invariant rows.size == index and every i, row in rows {
+      identical((row.submission, row.report), (old examined)[i]) and row.fate == fates[i]
+    }
+
     invariant namer.prefix == problem.file_prefix()
     invariant every row in rows {
       if row.file is some(name) { namer.has_given(name) }
@@ -58,6 +101,10 @@ pub fn Board.new(
 }
 
 fn candidate(problem: Problem, submission: Submission, report: Report) -> Candidate {
+  claim result.text == report.tidied()
+  claim every subtask: Size { result.fits.has(subtask) == report.fits(subtask) }
+  claim every subtask in result.fits { result.fits[0] <= subtask }
+
   checked = report.checked() else return Candidate { text: "", fits: [] }
   Candidate {
     text: checked.tidied,

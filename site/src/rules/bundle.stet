@@ -40,10 +40,14 @@ spec fn is_made_from(entry: Entry, row: Row) -> Bool {
     and entry.answer == if row.submission.answer is :fresh(text) { some(text) } else { none }
 }
 
-// The board's reports are a cache, so they aren't trusted here. Each test is tidied afresh, and the
-// text that comes out is read and checked again.
+// The board's reports are proved to be true, but this is the last chance to catch a fault, so they
+// aren't used here. Each test is tidied afresh, and the text that comes out is checked again.
 pub fn entries(board: Board) -> List<Entry> fails Rejected {
   spec placed = board.rows.filter(row => row.fate is :placed(_))
+
+  // No test that the board shows as sorted can stop the export.
+  claim never fails
+
   claim if succeeds {
     every entry in result { is_within_limits(board.rules, entry.subtask, entry.input) }
   }
@@ -60,6 +64,9 @@ pub fn entries(board: Board) -> List<Entry> fails Rejected {
 
   var found = List<Entry>()
   for row in board.rows.filter(row => row.fate is :placed(_)) {
+    // The board's own claims say that the row will pass.
+    prove row.report.is_true_of(board.rules, row.submission.input)
+    prove row.fate is :placed(subtask) and row.report.fits(subtask) and row.file is not none
     found.push(certify(board.rules, row) else fail Rejected { name: row.submission.name })
   }
 

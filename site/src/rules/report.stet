@@ -43,6 +43,18 @@ pub data Report { finding: Finding, repairs: List<Repair> }
 
 pub fn all_met(verdicts: [Verdict]) -> Bool { verdicts.all(verdict => verdict.breach is none) }
 
+// The test was checked, and broke none of the general limits or the subtask's own.
+pub spec fn Report.fits(self, subtask: Int) -> Bool {
+  @finding is :checked(checked)
+    and checked.subtasks.get(subtask) is some(own)
+    and (every verdict in checked.general { verdict.breach is none })
+    and every verdict in own { verdict.breach is none }
+}
+
+pub spec fn Report.tidied(self) -> Str {
+  if @finding is :checked(checked) { checked.tidied } else { "" }
+}
+
 pub fn Report.checked(self) -> read Checked? {
   if @finding is :checked(checked) { checked } else { none }
 }
@@ -64,8 +76,14 @@ spec fn are_verdicts(verdicts: [Verdict], found: Reading, layout: Layout, limits
   }
 }
 
+// A test goes unchecked only if it can't be read, or its counts are in doubt.
 pub spec fn Report.is_true_of(self, rules: Rules, input: Str) -> Bool {
-  if @finding is :checked(checked) { checked.is_true_of(rules, input) } else { true }
+  if @finding is :checked(checked) { return checked.is_true_of(rules, input) }
+  if reading.read(rules.layout, input) returns typed {
+    miscounts.doubt_about(rules.layout, input, typed) is not none
+  } else {
+    true
+  }
 }
 
 pub fn examine(rules: Rules, input: Str) -> Report {
