@@ -10,18 +10,72 @@ const date = 0x0021
 
 pub data Member { path: Text, contents: Text }
 
+// What an unzipper finds, starting from the record at the end: a directory of just these members.
+pub spec fn has_just(archive: [u8], members: [Member]) -> Bool {
+  end = archive.size - 22
+  archive.le32(end) == 0x06054b50
+    and archive.le16(end + 8) == members.size
+    and archive.le16(end + 10) == members.size
+    and archive.le32(end + 12) == directory_size(members)
+    and archive.le32(end + 16) is some(start)
+    and start + directory_size(members) == end
+    and lists(archive[start..end], members, archive[..start])
+}
+
+spec fn directory_size(members: [Member]) -> Int { members.sum(member => 46 + member.path.size) }
+
+// Each member has its entry in the directory, which points to its file.
+spec fn lists(directory: [u8], members: [Member], files: [u8]) -> Bool {
+  every i, member in members {
+    points_to(directory, directory_size(members[..i]), member, files)
+  }
+}
+
+spec fn points_to(directory: [u8], at: Int, member: Member, files: [u8]) -> Bool {
+  directory.slice(at, at + 46 + member.path.size) is some(entry)
+    and is_entry(entry, member)
+    and entry.le32(42) is some(start)
+    and files.slice(start, start + 30 + member.path.size + member.contents.size) is some(file)
+    and is_file(file, member)
+}
+
+spec fn is_entry(entry: [u8], member: Member) -> Bool {
+  entry.size >= 46
+    and entry.le32(0) == 0x02014b50
+    and describes(entry[6..32], member)
+    and entry.le16(32) == 0
+    and entry[46..] == member.path
+}
+
+spec fn is_file(file: [u8], member: Member) -> Bool {
+  file.size >= 30
+    and file.le32(0) == 0x04034b50
+    and describes(file[4..30], member)
+    and file[30..] == member.path + member.contents
+}
+
+// The file isn't compressed, and has its checksum, its sizes and no extra field.
+spec fn describes(details: [u8], member: Member) -> Bool {
+  details.size == 26
+    and details.le16(4) == 0
+    and details.le32(10) == crc.crc32(0, member.contents)
+    and details.le32(14) == member.contents.size
+    and details.le32(18) == member.contents.size
+    and details.le16(22) == member.path.size
+    and details.le16(24) == 0
+}
+
 // It's none if there are too many files, or they're too large, for a plain ZIP.
 pub fn write(members: [Member]) -> List<u8>? {
-  var archive = List<u8>(), directory = List<u8>()
-  for member in members {
-    details = try details_of(member)
+  claim if result is some(archive) { has_just(archive, members) }
 
-    directory.put_le32(0x02014b50)
-    directory.put_le16(format_version)
-    directory.extend(details)
-    directory.grow_by(10, 0)  // There's no comment, disk number or attributes.
-    directory.put_le32(try u32.of(archive.size))
-    directory.extend(member.path)
+  var archive = List<u8>(), directory = List<u8>()
+  for at, member in members {
+    invariant directory.size == directory_size(members[..at])
+      and lists(directory, members[..at], archive)
+
+    details = try details_of(member)
+    directory.extend(entry_for(member, details, try u32.of(archive.size)))
 
     archive.put_le32(0x04034b50)
     archive.extend(details)
@@ -41,8 +95,25 @@ pub fn write(members: [Member]) -> List<u8>? {
   archive
 }
 
+// `start` is where in the archive the member's file is.
+fn entry_for(member: Member, details: [u8], start: u32) -> List<u8> {
+  proved require describes(details, member)
+  claim is_entry(result, member) and result.le32(42) == start
+
+  var entry = List<u8>()
+  entry.put_le32(0x02014b50)
+  entry.put_le16(format_version)
+  entry.extend(details)
+  entry.grow_by(10, 0)  // There's no comment, disk number or attributes.
+  entry.put_le32(start)
+  entry.extend(member.path)
+  entry
+}
+
 // The fields that a file's own header shares with its entry in the directory.
 fn details_of(member: Member) -> List<u8>? {
+  claim if result is some(details) { describes(details, member) }
+
   size = try u32.of(member.contents.size)
   var details = List<u8>()
   details.put_le16(format_version)
