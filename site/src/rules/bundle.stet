@@ -4,6 +4,7 @@ import ./board { Board, Row }
 import ./checks
 import ./meaning
 import ./miscounts
+import ./naming
 import ./problem { Rules }
 import ./reading
 import ./tidy
@@ -62,6 +63,12 @@ pub fn entries(board: Board) -> List<Entry> fails Rejected {
     }
   }
 
+  claim if succeeds {
+    result.all_distinct(entry => entry.file) and every entry in result {
+      naming.is_name_in(entry.file, board.problem.file_prefix(), entry.subtask)
+    }
+  }
+
   var found = List<Entry>()
   for row in board.rows.filter(row => row.fate is :placed(_)) {
     // The board's own claims say that the row will pass.
@@ -92,19 +99,66 @@ fn certify(rules: Rules, row: Row) -> Entry? {
 
 pub type Archive = bytes(List<u8>) | rejected(name: Text) | too_large
 
+// The member is the entry's input, or the answer to that input, under the entry's own name.
+spec fn is_input_of(member: Member, folder: Str, entry: Entry) -> Bool {
+  member.path == folder + "/in/" + entry.file + ".in" and member.contents == entry.input
+}
+
+spec fn is_answer_of(member: Member, folder: Str, entry: Entry) -> Bool {
+  member.path == folder + "/out/" + entry.file + ".out" and entry.answer == member.contents
+}
+
+// After the scores and the report come all the entries' inputs and answers, and nothing else.
+spec fn are_files_of(all: [Member], folder: Str, tests: [Entry]) -> Bool {
+  all.size >= 2
+    and all[0].path == folder + "/config.yml"
+    and all[1].path == folder + "/report.txt"
+    and (every entry in tests {
+      any member in all { is_input_of(member, folder, entry) }
+    })
+    and (every entry in tests {
+      entry.answer is none or any member in all { is_answer_of(member, folder, entry) }
+    })
+    and every member in all[2..] {
+      any entry in tests {
+        is_input_of(member, folder, entry) or is_answer_of(member, folder, entry)
+      }
+    }
+}
+
 pub fn archive(board: Board) -> Archive {
+  claim result is not :rejected(_)
+  claim if result is :bytes(bytes) {
+    entries(board) returns tests
+      and members(board) returns all
+      and zip.has_just(bytes, all)
+      and are_files_of(all, board.problem.file_prefix(), tests)
+      and all.all_distinct(member => member.path)
+  }
+
   files = members(board) catch rejected { return :rejected(rejected.name) }
   :bytes(zip.write(files) else return :too_large)
 }
 
 fn members(board: Board) -> List<Member> fails Rejected {
+  claim never fails
+  claim if succeeds {
+    entries(board) returns tests and are_files_of(result, board.problem.file_prefix(), tests)
+  }
+
+  // No file is overwritten by another when the package is unpacked.
+  claim if succeeds { result.all_distinct(member => member.path) }
+
   folder = board.problem.file_prefix()
   var all: List<Member> = [
     Member { path: "{folder}/config.yml", contents: config(board) },
     Member { path: "{folder}/report.txt", contents: summary(board) },
   ]
 
-  for entry in take entries(board) {
+  tests = entries(board)
+  for at, entry in tests {
+    invariant are_files_of(all, folder, tests[..at]) and all.all_distinct(member => member.path)
+
     all.push(Member { path: "{folder}/in/{entry.file}.in", contents: entry.input })
     if entry.answer is some(answer) {
       all.push(Member { path: "{folder}/out/{entry.file}.out", contents: answer })
