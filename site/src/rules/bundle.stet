@@ -63,6 +63,11 @@ pub fn entries(board: Board) -> List<Entry> fails Rejected {
     }
   }
 
+  // Each input is the text that the page showed, and looked in for unreached limits.
+  claim if succeeds {
+    every i, entry in result { entry.input == placed[i].report.tidied() }
+  }
+
   claim if succeeds {
     result.all_distinct(entry => entry.file) and every entry in result {
       naming.is_name_in(entry.file, board.problem.file_prefix(), entry.subtask)

@@ -63,7 +63,7 @@ fn runs_of(reading: Reading, field: Size) -> List<Run> {
   reading.values.runs(reading.values.columns[field].scope)
 }
 
-fn holds_in_row(values: Values, comparison: Comparison, row: Size) -> Bool {
+pub fn holds_in_row(values: Values, comparison: Comparison, row: Size) -> Bool {
   place = Place { scope: comparison.scope, row }
   values.evaluate(comparison.subject.expression, place) is some(subject)
     and values.evaluate(comparison.bound.expression, place) is some(bound)

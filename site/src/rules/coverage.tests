@@ -1,4 +1,5 @@
 import ./helpers { board_of, list_problem, submissions }
+import ./problem { Problem }
 
 fn told(found: [Reach]) -> List<Text> { found.map(reach => "{reach.limit}: {reach.describe()}") }
 
@@ -40,4 +41,21 @@ test "a strict lower bound is reached by the next number, and = and ≠ have not
   task.limits = "a > 6; n = 1; a != 9"
   expect told(of_general_limits(board_of(task, submissions(["1 7"]))))
     == ["a > 6: reached by sum1a"]
+}
+
+test "a bound that depends on the case is reached only within one case" {
+  var task = Problem { layout: "t\nt cases:\n  n\n  a[n]", limits: "a < n; sum(n) <= 5" }
+  task.add_subtask()
+  expect told(of_general_limits(board_of(task, submissions(["2\n1\n-5\n3\n0 1 0"]))))
+    == ["a < n: unreached: task1a gets to 1", "sum(n) ≤ 5: unreached: task1a gets to 4"]
+  expect told(of_general_limits(board_of(task, submissions(["2\n1\n0\n4\n0 1 0 1"]))))
+    == ["a < n: reached by task1a", "sum(n) ≤ 5: reached by task1a"]
+}
+
+test "a test that's moved to another subtask takes its reach with it" {
+  var sent = submissions(["2 50 50"])
+  sent[0].pinned_to = 3
+  sorted = board_of(list_problem(), sent)
+  expect told(of_subtask(sorted, 0)) == ["n < 3: unreached: no test tries it"]
+  expect told(of_subtask(sorted, 2)) == ["a ≤ 50: reached by sum3a"]
 }

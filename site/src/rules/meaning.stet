@@ -72,6 +72,25 @@ pub spec fn compares(values: Values, comparison: Comparison) -> Bool {
   }
 }
 
+// An equation has no bound to reach, and nor has a property.
+pub spec fn is_bound(limit: Limit) -> Bool {
+  limit.rule is :compare(comparison) and comparison.relation is not :equal | :different
+}
+
+// Some row keeps the limit, and would break it if it were off by one.
+pub spec fn meets_exactly(values: Values, limit: Limit) -> Bool {
+  limit.rule is :compare(comparison)
+    and any row in 0..values.rows(comparison.scope) { is_at_the_edge(values, comparison, row) }
+}
+
+pub spec fn is_at_the_edge(values: Values, comparison: Comparison, row: Size) -> Bool {
+  (place, relation) = (Place { scope: comparison.scope, row }, comparison.relation)
+  values.on_paper(comparison.subject.expression, place) is some(subject)
+    and values.on_paper(comparison.bound.expression, place) is some(bound)
+    and relation.on_paper(subject, bound)
+    and not (relation.on_paper(subject - 1, bound) and relation.on_paper(subject + 1, bound))
+}
+
 pub spec fn is_list(values: Values, field: Size, run: Run) -> Bool {
   values.columns.get(field) is some(column) and values.is_run(column.scope, run)
 }

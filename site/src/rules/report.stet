@@ -2,6 +2,7 @@
 import ./checks
 import ./layout { Layout }
 import ./limits { Comparison, Limit }
+import ./meaning
 import ./miscounts
 import ./names { whole_test }
 import ./picture { Picture }
@@ -17,7 +18,7 @@ import ./words
 
 // How near a test comes to a limit such as n ≤ 1000. There `extreme` is 1000, `value` is the test's
 // largest n, and `gap` is the difference.
-pub data Approach { value: Whole, extreme: Whole, gap: Whole }
+pub data Approach { value: Whole, extreme: Whole, gap: Whole } where not gap.is_below(:small(0))
 
 // `line` is where in the tidied test the breach is.
 pub data Verdict {
@@ -71,10 +72,18 @@ pub spec fn Checked.is_true_of(self, rules: Rules, input: Str) -> Bool {
 }
 
 spec fn are_verdicts(verdicts: [Verdict], found: Reading, layout: Layout, limits: [Limit]) -> Bool {
-  verdicts.size == limits.size and every i, limit in limits {
-    (verdicts[i].breach is none) == checks.satisfies(found, layout, limit)
-  }
+  verdicts.size == limits.size
+    and every i, limit in limits { is_verdict(verdicts[i], found, layout, limit) }
 }
+
+spec fn is_verdict(verdict: Verdict, found: Reading, layout: Layout, limit: Limit) -> Bool {
+  (verdict.breach is none) == checks.satisfies(found, layout, limit)
+    and if verdict.breach is none and meaning.is_bound(limit) {
+      has_no_gap(verdict.approach) == meaning.meets_exactly(found.values, limit)
+    }
+}
+
+pub spec fn has_no_gap(approach: Approach?) -> Bool { approach is some(it) and it.gap.value() == 0 }
 
 // A test goes unchecked only if it can't be read, or its counts are in doubt.
 pub spec fn Report.is_true_of(self, rules: Rules, input: Str) -> Bool {
@@ -130,6 +139,8 @@ fn judge_all(found: Reading, layout: Layout, limits: [Limit]) -> List<Verdict> {
 }
 
 fn judge(found: Reading, layout: Layout, limit: Limit) -> Verdict {
+  claim is_verdict(result, found, layout, limit)
+
   if checks.find_breach(found, layout, limit) is some(breach) {
     line = breach.position.map(
       position => Size(1 + found.slots[..position].sum(it => Int(it.line_ends)))
@@ -142,9 +153,21 @@ fn judge(found: Reading, layout: Layout, limit: Limit) -> Verdict {
 }
 
 fn nearest_approach(values: Values, comparison: Comparison) -> Approach? {
+  claim if comparison.relation is not :equal | :different
+      and every row in 0..values.rows(comparison.scope) {
+        checks.holds_in_row(values, comparison, row)
+      } {
+    has_no_gap(result) == any row in 0..values.rows(comparison.scope) {
+      meaning.is_at_the_edge(values, comparison, row)
+    }
+  }
+
   step = try comparison.relation.step_to_extreme()
   var nearest: Approach? = none
   for row in 0..values.row_count(comparison.scope) {
+    invariant has_no_gap(nearest)
+      == any done in 0..row { meaning.is_at_the_edge(values, comparison, done) }
+
     place = Place { scope: comparison.scope, row }
     value = try values.evaluate(comparison.subject.expression, place)
     extreme = (try values.evaluate(comparison.bound.expression, place)).plus(:small(step))
