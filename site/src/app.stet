@@ -4,15 +4,34 @@ import uploads
 import widgets/dialog
 import widgets/toasts
 import ./pipeline
+import ./rules/submission { Submission }
 import ./selection
 import ./views/adding
+import ./views/contents
 import ./views/description { Description }
 import ./views/exporting { ExportButton }
 import ./views/inspector { Inspector }
 import ./views/results { Results }
 import ./views/starting { StartMenu }
+import ./views/suggestions
+import ./workspace
 
 const config = site.Config { base: "./" }
+
+// A repair is applied only by its Approve button.
+claim never uses Submission.approve except [suggestions.ApproveButton]
+
+// Nor can its text get in another way. An input is otherwise only typed, pasted or dropped, or put
+// back as it was by Restore or Undo.
+claim never uses Submission.rewrite except [contents.InputEditor]
+claim never uses Submission.new except [adding.add_pasted, adding.add_files, workspace.start]
+claim never uses Submission.restore except [workspace.restore]
+
+// Only the coach can say that an answer is right for a changed input.
+claim never uses Submission.give_answer except [contents.ExpectedAnswer]
+
+// Nothing is downloaded but a package that bundle.stet has made.
+claim never uses Files.download except [exporting.save]
 
 view Page() {
   <uploads.DropZone class="app" on.files={adding.add_files(value)}>

@@ -28,6 +28,20 @@ test "a wrong count is repaired only once it's approved, and the answer goes sta
   expect tab.texts(css(".attention .badge")).last() == "Stale answer"
 }
 
+test "nothing but a press applies a repair: not time, a key, the pointer or a reload" {
+  tab = open_roads()
+  tab.click("Review antek-square")
+  tab.hover("Approve: Change m from 5 to 4")
+  wait(2s)
+  tab.press("enter")
+  settle()
+  tab.reload()
+  settle()
+  tab.click("Review antek-square")
+  expect tab.is_visible("Approve: Change m from 5 to 4")
+  expect not tab.is_visible("Restore the original")
+}
+
 test "a repair that two tabs approve is made once" {
   set_time_limit(120s)
   tabs = [open_roads(), open_roads()]

@@ -102,7 +102,10 @@ fn certify(rules: Rules, row: Row) -> Entry? {
   Entry { file: try row.file, subtask, input, answer }
 }
 
-pub type Archive = bytes(List<u8>) | rejected(name: Text) | too_large
+// No other module can make one of these.
+pub type Package { pub readonly name: Text, pub readonly bytes: List<u8> }
+
+pub type Archive = ready(Package) | rejected(name: Text) | too_large
 
 // The member is the entry's input, or the answer to that input, under the entry's own name.
 spec fn is_input_of(member: Member, folder: Str, entry: Entry) -> Bool {
@@ -133,16 +136,17 @@ spec fn are_files_of(all: [Member], folder: Str, tests: [Entry]) -> Bool {
 
 pub fn archive(board: Board) -> Archive {
   claim result is not :rejected(_)
-  claim if result is :bytes(bytes) {
+  claim if result is :ready(package) {
     entries(board) returns tests
       and members(board) returns all
-      and zip.has_just(bytes, all)
+      and zip.has_just(package.bytes, all)
       and are_files_of(all, board.problem.file_prefix(), tests)
       and all.all_distinct(member => member.path)
   }
 
   files = members(board) catch rejected { return :rejected(rejected.name) }
-  :bytes(zip.write(files) else return :too_large)
+  bytes = zip.write(files) else return :too_large
+  :ready(Package { name: "{board.problem.file_prefix()}.zip", bytes })
 }
 
 fn members(board: Board) -> List<Member> fails Rejected {

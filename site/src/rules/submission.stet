@@ -22,6 +22,7 @@ pub type Submission {
   // The id of the subtask that the coach wants it in, if that isn't just the first that it fits.
   pub pinned_to: Int? = none,
 }
+  claim every method except [approve, rewrite, restore, replace_input] { @input == old @input }
   // Whatever changes a value leaves no fresh answer behind, including a method that's added later.
   claim every method except [restore] {
     words_of(@input) == words_of(old @input) or @answer is not :fresh(_)

@@ -58,15 +58,19 @@ pub view Input(row: Row) {
       }
     }
     if @is_editing {
-      <Editor
-        title="Edit the input"
-        hint="If you change a value, the expected answer is marked as stale."
-        text={row.submission.input}
-        on.save={workspace.rewrite(row.submission.id, value)}
-        on.close={@is_editing = false}
-      />
+      <InputEditor sent={row.submission} on.close={@is_editing = false}/>
     }
   </section>
+}
+
+view InputEditor(sent: Submission, on.close) {
+  <Editor
+    title="Edit the input"
+    hint="If you change a value, the expected answer is marked as stale."
+    text={sent.input}
+    on.save={workspace.rewrite(sent.id, value)}
+    on.close={on.close()}
+  />
 }
 
 pub view ExpectedAnswer(sent: Submission) {

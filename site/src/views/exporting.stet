@@ -5,7 +5,7 @@ import widgets/dialog
 import widgets/toasts
 import ../pipeline
 import ../rules/board { Board }
-import ../rules/bundle
+import ../rules/bundle { Package }
 import ../rules/warnings
 import ./badges { Numeral }
 
@@ -19,10 +19,8 @@ action download(board: Board) {
 
   archive = await worker.run(() => bundle.archive(board)) else bundle.archive(board)
   match archive {
-    :bytes(bytes) => {
-      Files.download(
-        Files.from_bytes("{board.problem.file_prefix()}.zip", "application/zip", bytes)
-      )
+    :ready(package) => {
+      save(package)
       @is_open = false
     }
     :rejected(name) => toasts.show(
@@ -32,6 +30,10 @@ action download(board: Board) {
     )
     :too_large => toasts.show("There’s too much here for one ZIP file.", kind: :error, duration: 0s)
   }
+}
+
+fn save(package: Package) {
+  Files.download(Files.from_bytes(package.name, "application/zip", package.bytes))
 }
 
 pub view ExportButton() {

@@ -31,17 +31,21 @@ view Suggestion(sent: Submission, repair: Repair) {
           if sent.answer is :fresh(_) { " Approving marks the expected answer as stale." }
         </p>
       </div>
-      <button
-        class="primary"
-        aria-label="Approve: {repair.title}"
-        disabled={approve.running}
-        on.click={approve(sent.id, repair)}
-      >
-        <Icon name={icons.check}/>"Approve"
-      </button>
+      <ApproveButton id={sent.id} repair={repair}/>
     </header>
     <ChangedLines change={excerpt.change_in(repair)}/>
   </section>
+}
+
+view ApproveButton(id: Int, repair: Repair) {
+  <button
+    class="primary"
+    aria-label="Approve: {repair.title}"
+    disabled={approve.running}
+    on.click={approve(id, repair)}
+  >
+    <Icon name={icons.check}/>"Approve"
+  </button>
 }
 
 view ChangedLines(change: Change) {
