@@ -1,5 +1,6 @@
 // Breaks small tests into lines in every possible way, and compares what becomes of each with a
-// slow model, which tries every value for every count.
+// slow model, which tries every value for every count. Larger ones are written by their layout, and
+// then have their counts spoiled.
 import random
 import ./board { Board }
 import ./bundle
@@ -228,4 +229,87 @@ test "a test is exported unless its lines fit the layout only with other counts"
   }
 
   expect held == miscounted
+}
+
+// Writes a test that fits its layout line for line. `counted` has the positions of its counts, and
+// `columns` each field's values.
+data Writer {
+  layout: Layout,
+  rng: random.Rng,
+  words: List<Text> = [],
+  widths: List<Int> = [],
+  counted: List<Int> = [],
+  columns: List<List<Int>>,
+}
+
+// It's none if a count comes out negative.
+fn Writer.write(edit self, parts: [Part]) -> ()? {
+  for part in parts {
+    match part {
+      :repeat(count, body) => for _ in 0..try @size_of(count) { try @write(body) }
+      :line(items) => {
+        start = @words.size
+        for item in items {
+          size = if item.count is some(count) { try @size_of(count) } else { 1 }
+          for _ in 0..size { @write_value(item.field) }
+        }
+
+        if @words.size > start { @widths.push(@words.size - start) }
+      }
+    }
+  }
+
+  some(())
+}
+
+fn Writer.size_of(self, count: Count) -> Size? {
+  rows_of(count, Way { numbers: @columns.map(column => column.last() else 0) })
+}
+
+fn Writer.write_value(edit self, field: Size) {
+  is_count = counts_in(@layout.parts).has(field)
+  is_word = @layout.names.fields[field].kind == :word
+  number = @rng.between(if is_word { 1 } else { 0 }, if is_count { 6 } else { 3 })
+  if is_count and not is_word { @counted.push(@words.size) }
+  @words.push(if is_word { "1".repeat(number) } else { "{number}" })
+  @columns[field].push(number)
+}
+
+fn written(shape: Layout, seed: Int) -> Writer {
+  var seeds = random.new(seed)
+  loop {
+    columns: List<List<Int>> = shape.names.fields.map(_ => [])
+    var writer = Writer { layout: shape, rng: random.new(seeds.next()), columns }
+    if writer.write(shape.parts) is not none { return writer }
+  }
+}
+
+test "a test that's written by its layout is read back under the same names" (seed: Int) {
+  shape = layout.parse(layouts[each(0..layouts.size)])
+  sound = written(shape, seed)
+  found = reading.read(shape, sound.words.join(" "))
+  expect found.line_widths().map(width => Int(width)) == sound.widths
+  expect found.values.columns.map(column => column.numbers.map(it => it.to_int() else -1))
+    == sound.columns
+}
+
+test "a larger test with spoiled counts is never exported with other lines" (seed: Int) {
+  set_time_limit(3m)
+  text = layouts[each(0..layouts.size)]
+  var task = Problem { layout: text }
+  task.add_subtask()
+  shape = layout.parse(text)
+  var sound = written(shape, seed)
+  for _ in 0..40 {
+    var words = copy sound.words
+    for position in sound.rng.sample(sound.counted, min(sound.counted.size, 2)) {
+      words[position] = "{sound.rng.between(0, 9)}"
+    }
+
+    input = in_lines(words, sound.widths)
+    found = reading.read(shape, input) catch _ { continue }
+    is_as_typed = found.line_widths().map(width => Int(width)) == sound.widths
+    row = board_of(task, [Submission(0, "", input)]).rows[0]
+    expect row.status() == if is_as_typed { :sorted } else { :needs_approval }
+  }
 }
