@@ -1,4 +1,4 @@
-import ./helpers { board_of, list_problem, misled_board }
+import ./helpers { board_of, list_problem, misled_board, submissions, unzip }
 import ./submission { Submission }
 
 fn files_of(sorted: Board) -> List<(Text, Text)> {
@@ -65,4 +65,13 @@ test "exactly the valid, different tests are exported, each in its subtask" (
   exported = entries(board_of(list_problem(), sent))
   expect exported.map(entry => (entry.subtask, copy entry.input)) == expected
   expect Set.of(exported.map(entry => copy entry.file)).size == exported.size
+}
+
+test "once subtasks are reordered, their points and their files are renumbered together" {
+  var task = list_problem()
+  task.subtasks.swap(0, 2)
+  :ready(package) = archive(board_of(task, submissions(["1 7", "1 99"]))) else panic("no package")
+  files = unzip(package.bytes)
+  expect files.get("sum/config.yml") == "title: \"Sums\"\nscores:\n  1: 50\n  2: 30\n  3: 20\n"
+  expect files.get("sum/in/sum1a.in") == "1\n7\n" and files.get("sum/in/sum2a.in") == "1\n99\n"
 }

@@ -49,7 +49,7 @@ test "mistakes are explained" {
   expect complaint("n + x") == "Nothing called x has been read."
   expect complaint("s + 1") == "s is a word. For its length, write |s|."
   expect complaint("a + b") == "These come from different lists, so they can't be paired up."
-  expect complaint("sum(a) - a").starts_with("A sum covers the whole test")
+  expect complaint(each("sum(a) - a", "a - sum(a)")).starts_with("A sum covers the whole test")
   expect complaint("(n + 1") == "Expected “)” here."
   expect complaint("n +") == "Expected a number or a name here."
   expect complaint(each("1 / 0", "10^10^10")).starts_with("This divides by zero")

@@ -32,6 +32,8 @@ test "mistakes are explained, with their line" {
   expect complaint("n\nn lines:") == "2: Say what repeats, after the colon or indented below."
   expect complaint("n a[n]\na lines: x")
     == "2: This has to be a single number that was read earlier."
+  expect complaint("n a[n]\nb[sum(a)]")
+    == "2: This has to be a single number that was read earlier."
   expect complaint("n\nn edges: u v") == "2: Say what the vertices are, as in: edges on 1..n"
   expect complaint("n\nn edges on 1..n: u") == "2: An edge begins with its two ends, as in: u v"
   expect complaint("n vertex(s)").starts_with("1: s is a vertex")

@@ -99,7 +99,7 @@ test "an edge that would swallow the count of queries is noticed" {
 }
 
 test "line breaks that no other counts explain are moved unasked, and named" {
-  board = sorted("n\na[n]", [each("3 7 8 9", "3 / 7 / 8 / 9", "3 / 7 8 / 9")])
+  board = sorted("n\na[n]", [each("3 7 8 9", "3 / 7 / 8 / 9", "3 / 7 8 / 9", "+3\t7 8 9\r\n")])
   expect exported(board) == [("3 / 7 8 9", true)]
   expect warnings.about(board).any(warning => warning.starts_with("Line breaks were moved in 0."))
 }

@@ -196,6 +196,7 @@ const layouts: List<Text> = [
   "n m\nn lines: word(w) x\nm lines: y",
   "n m\nword(w)[n]\na[m]",
   "word(s) k\n|s| lines: a[k]\nj b[j]",
+  "n m\nword(w)[n] word(s) word(v)[m]\na[|s|]",
 ]
 
 test "a search that's large from the start still finds a fit just when there is one" (seed: Int) {

@@ -52,3 +52,13 @@ test "renumbering never merges, splits or reorders vertices" (edges: List<(Label
     }
   }
 }
+
+test "renumbering keeps every digit of a large label" {
+  zeros = "0".repeat(400)
+  expect suggested("n\n1 edges on 1..n: u v", "1{zeros}1\n0 1{zeros}0")[0]
+    == "Add 1 to every vertex: 1{zeros}1/1 1{zeros}1"
+  expect suggested("k\n1 edges on k..k+1: u v", "1{zeros}0\n7 5")[0]
+    == "Renumber the vertices: 1{zeros}0/1{zeros}1 1{zeros}0"
+  expect suggested("n\n1 edges on 1..n: u v", "2\n1 1{zeros}7", may_renumber: false)
+    == ["Change n from 2 to a number of over 300 digits: 1{zeros}7/1 1{zeros}7"]
+}

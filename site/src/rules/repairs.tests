@@ -74,3 +74,8 @@ test "any lines of numbers get only suggestions that can be read" (lines: List<L
     }
   }
 }
+
+test "a corrected count is written in plain digits" {
+  values = "7 ".repeat(12_000).trim_end()
+  expect suggested(list, "12001\n{values}") == ["Change n from 12,001 to 12,000: 12000/{values}/"]
+}

@@ -11,6 +11,10 @@ test "a test gets the layout's lines, single spaces and plain numbers" {
   expect tidied("a[4]", "-0 -007 0 000") == "0 -7 0 0\n"
 }
 
+test "an invisible character parts two values, and never joins them" {
+  expect tidied("a b", "1{each("\u{a0}", "\u{200b}", "\u{feff}")}2") == "1 2\n"
+}
+
 test "a word keeps its leading zeros" { expect tidied("word(s) n", "007 007") == "007 7\n" }
 
 test "an empty list keeps its line" { expect tidied("n\na[n]\nq", "0 5") == "0\n\n5\n" }
