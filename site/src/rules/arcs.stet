@@ -42,13 +42,11 @@ fn upward(arc: Arc) -> Arc {
   if arc.1.is_below(arc.0) { (arc.1, arc.0) } else { arc }
 }
 
+// Two arcs are the same once they point upward just when they join the same vertices.
 proof fn same_ends(a: Arc, b: Arc) {
   claim (upward(a) == upward(b)) == (a == b or a == (b.1, b.0))
 
   a.0.equals_by_value(b.0)
-  a.0.equals_by_value(b.1)
-  a.1.equals_by_value(b.0)
-  a.1.equals_by_value(b.1)
 }
 
 // Removes vertices that no arc points to, for as long as there are any. Only a cycle can keep an

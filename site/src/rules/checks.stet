@@ -118,12 +118,6 @@ fn check_order(values: Values, order: Order, field: Size, run: Run) -> Breach? {
     return Breach { message, position: positions[at] }
   }
 
-  prove every a in numbers {
-    every b in numbers { (a == b) == (a.value() == b.value()) }
-  } by {
-    a.equals_by_value(b)
-  }
-
   at = try lists.find_repeat(numbers)
   repeated(numbers[at].digits(), positions[at])
 }

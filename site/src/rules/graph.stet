@@ -67,6 +67,7 @@ pub fn Graph.find_stranded(self) -> Size? {
   var parents: List<Size> = List.filled_by(@size, vertex => vertex)
   spec var roots = parents[..]
   for at, edge in @edges {
+    // Vertices share a root just when the edges so far join them.
     invariant @is_forest(parents) and are_roots(roots, parents)
     invariant every done in @edges[..at] { roots[done.0] == roots[done.1] }
 

@@ -39,13 +39,6 @@ pub fn Namer.next(edit self, subtask: Size) -> Text {
   }
 
   name = "{@prefix}{subtask + 1}{letters(@counts[subtask])}"
-  prove is_name_in(name, @prefix, subtask)
-  prove every other: Size {
-    if is_name_in(name, @prefix, other) { other == subtask }
-  } by {
-    names_one_subtask(name, @prefix, subtask, other)
-  }
-
   @counts[subtask] += 1
   name
 }
@@ -54,9 +47,6 @@ pub fn Namer.next(edit self, subtask: Size) -> Text {
 pub proof fn names_one_subtask(name: [u8], prefix: [u8], a: Size, b: Size) {
   require is_name_in(name, prefix, a), is_name_in(name, prefix, b)
   claim a == b
-
-  number_reads_back_at(name, prefix.size, a + 1)
-  number_reads_back_at(name, prefix.size, b + 1)
 }
 
 // Counts a, b, …, z, aa, ab and so on.

@@ -38,7 +38,6 @@ fn key_of(reading: Reading, layout: Layout, fields: [Size], row: Size) -> Text {
   claim are_spelled(reading, layout, fields, row)
 
   parts = fields.map(field => spelled(reading, layout, field, row))
-  prove parts.map(part => part.bytes) == spellings(reading, layout, fields, row)
   parts.join(" ")
 }
 
@@ -84,6 +83,5 @@ proof fn splits_back(parts: [[u8]]) {
   require parts.size > 0, every part in parts { not part.has(' ') }
   claim parts.join(" ").parts(' ') == parts
 
-  parts_join(parts[..parts.size - 1].join(" "), ' ', parts[parts.size - 1])
   if parts.size > 1 { splits_back(parts[..parts.size - 1]) }
 }
