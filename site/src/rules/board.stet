@@ -25,7 +25,8 @@ pub type Board {
 }
   claim @problem.compile() == :ready(@rules)
   claim every row in @rows { row.report.is_true_of(@rules, row.submission.input) }
-  // A test is placed only where it fits, and one that fits anywhere is placed, or its copy is.
+  // A test is placed only where it fits, and one that fits anywhere is placed, or its copy is. A
+  // copy with a fresh answer is never dropped for one without.
   claim every row in @rows {
     match row.fate {
       :placed(subtask) => row.report.fits(subtask)
@@ -33,6 +34,8 @@ pub type Board {
       :duplicate(kept) => kept < @rows.size
         and @rows[kept].fate is :placed(_)
         and @rows[kept].report.tidied() == row.report.tidied()
+        and (any subtask: Size { row.report.fits(subtask) })
+        and (@rows[kept].submission.answer is :fresh(_) or row.submission.answer is not :fresh(_))
     }
   }
   // No test is placed twice.
@@ -102,6 +105,7 @@ pub fn Board.new(
 
 fn candidate(problem: Problem, submission: Submission, report: Report) -> Candidate {
   claim result.text == report.tidied()
+  claim result.fits.is_empty() or result.has_answer == (submission.answer is :fresh(_))
   claim every subtask: Size { result.fits.has(subtask) == report.fits(subtask) }
   claim every subtask in result.fits { result.fits[0] <= subtask }
 

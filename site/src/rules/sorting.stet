@@ -28,7 +28,8 @@ pub fn sort(candidates: [Candidate]) -> List<Fate> {
     }
   }
 
-  // No test that fits is lost: it's placed, or else a test with the same text is.
+  // No test that fits is lost: it's placed, or else a test with the same text is. Nor is the
+  // only answer among the copies.
   claim every i, candidate in candidates {
     match result[i] {
       :placed(_) => true
@@ -36,6 +37,8 @@ pub fn sort(candidates: [Candidate]) -> List<Fate> {
       :duplicate(kept) => kept < result.size
         and result[kept] is :placed(_)
         and candidates[kept].text == candidate.text
+        and not candidate.fits.is_empty()
+        and (candidates[kept].has_answer or not candidate.has_answer)
     }
   }
 
@@ -72,6 +75,12 @@ fn copies_to_keep(candidates: [Candidate]) -> Map<Text, Size> {
   claim every candidate in candidates { candidate.fits.is_empty() or result.has(candidate.text) }
   claim every text, i in result {
     i < candidates.size and candidates[i].text == text and not candidates[i].fits.is_empty()
+  }
+
+  claim every candidate in candidates {
+    if candidate.has_answer and not candidate.fits.is_empty() {
+      result.get(candidate.text) is some(i) and candidates[i].has_answer
+    }
   }
 
   var kept = Map<Text, Size>()

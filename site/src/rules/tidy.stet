@@ -19,6 +19,8 @@ pub fn write(reading: Reading) -> Text {
   claim widths_of(result) == due_widths(reading.slots)
 
   var text = ""
+
+  // The proof keeps the text as its finished lines, and the one that's being written.
   spec var finished: [u8] = []
   spec var line: [u8] = []
   for i, word in reading.words {

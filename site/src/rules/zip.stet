@@ -24,6 +24,10 @@ pub spec fn has_just(archive: [u8], members: [Member]) -> Bool {
 
 spec fn directory_size(members: [Member]) -> Int { members.sum(member => 46 + member.path.size) }
 
+spec fn files_size(members: [Member]) -> Int {
+  members.sum(member => 30 + member.path.size + member.contents.size)
+}
+
 // Each member has its entry in the directory, which points to its file.
 spec fn lists(directory: [u8], members: [Member], files: [u8]) -> Bool {
   every i, member in members {
@@ -68,11 +72,17 @@ spec fn describes(details: [u8], member: Member) -> Bool {
 // It's none if there are too many files, or they're too large, for a plain ZIP.
 pub fn write(members: [Member]) -> List<u8>? {
   claim if result is some(archive) { has_just(archive, members) }
+  claim if members.size < 1 << 16
+      and (every member in members { member.path.size < 1 << 16 })
+      and files_size(members) + directory_size(members) < 1 << 32 {
+    result is not none
+  }
 
   var archive = List<u8>(), directory = List<u8>()
   for at, member in members {
     invariant directory.size == directory_size(members[..at])
       and lists(directory, members[..at], archive)
+    invariant archive.size == files_size(members[..at])
 
     details = try details_of(member)
     directory.extend(entry_for(member, details, try u32.of(archive.size)))
