@@ -85,3 +85,35 @@ test "in a long test that can't be read, the line at fault is in view" {
   expect tab.is_visible("Line 9002: a has to be an integer, but is “oops”.")
   expect tab.has_text(css("[aria-label=Input] .listing"), "oops")
 }
+
+test "an answer that's typed while another tab changes the input is kept, but stale" {
+  set_time_limit(120s)
+  (tab, other) = (open_roads(), open_roads())
+  for it in [tab, other] { it.click("ola-triangle") }
+  tab.click("Edit answer")
+  tab.type("Text", "99")
+  save(other, "Edit input", "2 1\n1 2 7")
+  tab.click("Save")
+  settle()
+  expect tab.is_visible(stale)
+  expect tab.has_text(css("[aria-label='Expected answer'] .listing"), "99")
+}
+
+// Large tests hold the board up for a while. Here a mistake that another tab makes does.
+test "while the board is behind, a test's sheet has its input and answer as they're saved" {
+  set_time_limit(120s)
+  (tab, other) = (open_roads(), open_roads())
+  tab.click("Review antek-square")
+  other.type("General limits", "n <=")
+  settle()
+  save(tab, "Edit input", "2 1\n1 2 777")
+  expect tab.has_text(css("[aria-label=Input] .listing"), "777") and tab.is_visible(stale)
+  expect tab.count(css(".suggestion")) == 0 and tab.texts(css(".remark")) == ["Not checked yet."]
+  tab.click("Edit input")
+  expect tab.value("Text") == "2 1\n1 2 777"
+  tab.click("Cancel")
+  save(tab, "Edit answer", "777")
+  other.type("General limits", "")
+  settle()
+  expect tab.is_visible("Will be exported as dro1e, with its answer.")
+}
