@@ -93,8 +93,8 @@ pub fn pin(id: Int, subtask_id: Int?) {
 
 pub fn rewrite(id: Int, input: Str) { @saved_tests.change("{id}", sent => sent.rewrite(input)) }
 
-pub fn give_answer(id: Int, answer: Str) {
-  @saved_tests.change("{id}", sent => sent.give_answer(answer))
+pub fn give_answer(id: Int, answer: Str, seen: Str) {
+  @saved_tests.change("{id}", sent => sent.give_answer(answer, seen))
 }
 
 pub action restore(id: Int) {

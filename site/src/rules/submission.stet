@@ -83,9 +83,11 @@ fn Submission.replace_input(edit self, input: Str, change: Str, changes_values: 
   @changes.push(change)
 }
 
-// The coach says that this is the answer to the input as it now stands.
-pub fn Submission.give_answer(edit self, text: Str) {
+// The coach says that this is the answer to the input `seen`, which may have changed since.
+pub fn Submission.give_answer(edit self, text: Str, seen: Str) {
   claim @input == old @input
+  claim text.is_blank() or @answer.text() == text
+  claim (@answer is :fresh(_)) == (not text.is_blank() and words_of(seen) == words_of(@input))
 
   @answer = answer_from(text)
 }

@@ -26,7 +26,7 @@ test "an edit makes the answer stale only if it changes a value" {
 test "restoring brings back the first answer, and not one for a later input" {
   var sent = sample()
   _ = sent.approve(recount)
-  sent.give_answer("12")
+  sent.give_answer("12", recount.after)
   sent.rewrite("1 5")
   sent.restore()
   expect sent == sample()

@@ -80,7 +80,7 @@ pub view ExpectedAnswer(sent: Submission) {
     <header>
       <h3>"Expected answer"</h3>
       if sent.answer is :stale(text) {
-        <button class="ghost small" on.click={workspace.give_answer(sent.id, text)}>
+        <button class="ghost small" on.click={workspace.give_answer(sent.id, text, sent.input)}>
           <Icon name={icons.check}/>"It’s still right"
         </button>
       }
@@ -97,15 +97,22 @@ pub view ExpectedAnswer(sent: Submission) {
       <Listing text={sent.answer.text()}/>
     }
     if @is_editing {
-      <Editor
-        title="Edit the expected answer"
-        hint="This is taken to be the answer to the input as it now stands."
-        text={sent.answer.text()}
-        on.save={workspace.give_answer(sent.id, value)}
-        on.close={@is_editing = false}
-      />
+      <AnswerEditor key={sent.id} sent={sent} on.close={@is_editing = false}/>
     }
   </section>
+}
+
+view AnswerEditor(sent: Submission, on.close) {
+  // Another tab may change the input while the answer is being typed.
+  var seen = sent.input
+
+  <Editor
+    title="Edit the expected answer"
+    hint="This is taken to be the answer to the input as it now stands."
+    text={sent.answer.text()}
+    on.save={workspace.give_answer(sent.id, value, @seen)}
+    on.close={on.close()}
+  />
 }
 
 // `fault` is a line to mark.
