@@ -17,6 +17,8 @@ pub live is_loading = @saved_tests.is_loading
 pub live description = @saved_problem.value
 pub live submissions = @saved_tests.all.values().sorted_by(sent => sent.id)
 
+pub fn submission(id: Int) -> Submission? { @saved_tests.all.get("{id}") }
+
 // A first visit starts with an example, to show what the page does.
 task welcome {
   run while not @is_loading
@@ -100,7 +102,7 @@ pub fn give_answer(id: Int, answer: Str, seen: Str) {
 pub action restore(id: Int) {
   overlap if running
 
-  changed = copy @submissions.first_where(sent => sent.id == id) else return
+  changed = submission(id) else return
   @saved_tests.change("{id}", sent => sent.restore())
   if await is_undone("Restored {changed.name}.") {
     @saved_tests.change("{id}", sent => sent = copy changed)

@@ -90,6 +90,7 @@ pub fn Submission.give_answer(edit self, text: Str, seen: Str) {
   claim (@answer is :fresh(_)) == (not text.is_blank() and words_of(seen) == words_of(@input))
 
   @answer = answer_from(text)
+  if words_of(seen) != words_of(@input) { @answer = @answer.outdated() }
 }
 
 // Brings back the first input, along with the answer that belonged to it.

@@ -2,8 +2,8 @@
 import icons { Icon }
 import extra/code_view
 import widgets/tabs
-import ../rules/board { Row }
 import ../rules/excerpt
+import ../rules/report { Finding }
 import ../rules/submission { Submission }
 import ../workspace
 import ./editor { Editor }
@@ -13,15 +13,16 @@ table Form | label: Str {
   untidied | "Before tidying"
 }
 
-pub view Input(row: Row) {
+// There's no finding until this input has been checked.
+pub view Input(sent: Submission, finding: Finding?) {
   var form = Form.tidied
   var is_editing = false
 
   <section class="stack" aria-label="Input">
     <header>
       <h3>"Input"</h3>
-      if row.submission.original is not none {
-        <button class="ghost small" on.click={workspace.restore(row.submission.id)}>
+      if sent.original is not none {
+        <button class="ghost small" on.click={workspace.restore(sent.id)}>
           <Icon name={icons.undo_2}/>"Restore the original"
         </button>
       }
@@ -29,12 +30,13 @@ pub view Input(row: Row) {
         <Icon name={icons.pencil}/>"Edit input"
       </button>
     </header>
-    if not row.submission.changes.is_empty() {
-      <p class="note">"Changed since it came: {row.submission.changes.join("; ")}."</p>
+    if not sent.changes.is_empty() {
+      <p class="note">"Changed since it came: {sent.changes.join("; ")}."</p>
     }
-    match row.report.finding {
-      :unreadable(line, _) => <Listing text={row.submission.input} fault={line}/>
-      :checked(checked) => if checked.fixes.is_empty() {
+    match finding {
+      none => <Listing text={sent.input}/>
+      some(:unreadable(line, _)) => <Listing text={sent.input} fault={line}/>
+      some(:checked(checked)) => if checked.fixes.is_empty() {
         <Listing text={checked.tidied}/>
       } else {
         <p class="note">
@@ -52,13 +54,13 @@ pub view Input(row: Row) {
         <tabs.Panel id="forms">
           match @form {
             :tidied => <Listing text={checked.tidied}/>
-            :untidied => <Listing text={row.submission.input} shows_blanks={true}/>
+            :untidied => <Listing text={sent.input} shows_blanks={true}/>
           }
         </tabs.Panel>
       }
     }
     if @is_editing {
-      <InputEditor sent={row.submission} on.close={@is_editing = false}/>
+      <InputEditor sent={sent} on.close={@is_editing = false}/>
     }
   </section>
 }

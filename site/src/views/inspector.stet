@@ -14,6 +14,10 @@ import ./verdicts { Verdicts }
 pub view Inspector(board: Board, row: Row) {
   var name = row.submission.name
 
+  // The board can be a minute behind, so what the coach edits comes from the workspace.
+  live sent = workspace.submission(row.submission.id) else copy row.submission
+  live is_checked = @sent.input == row.submission.input
+
   fn remove() {
     workspace.remove_tests([row.submission.id])
     selection.close()
@@ -37,18 +41,24 @@ pub view Inspector(board: Board, row: Row) {
           <Icon name={icons.x}/>
         </button>
       </header>
-      <p class="remark"><StatusBadge status={row.status()}/> <span>{board.remark_on(row)}</span></p>
-      <Suggestions row={row}/>
+      if @is_checked {
+        <p class="remark">
+          <StatusBadge status={row.status()}/> <span>{board.remark_on(row)}</span>
+        </p>
+        <Suggestions row={row}/>
+      } else {
+        <p class="remark">"Not checked yet."</p>
+      }
       <div class="pair">
-        <Input row={row}/>
-        if row.report.checked()?.picture is some(picture) {
+        <Input sent={@sent} finding={if @is_checked { row.report.finding } else { none }}/>
+        if @is_checked and row.report.checked()?.picture is some(picture) {
           <figure>
             <Sketch picture={picture} is_large={true}/><figcaption>{picture.caption}</figcaption>
           </figure>
         }
       </div>
-      <ExpectedAnswer sent={row.submission}/>
-      if row.report.checked() is some(checked) {
+      <ExpectedAnswer sent={@sent}/>
+      if @is_checked and row.report.checked() is some(checked) {
         <Verdicts board={board} row={row} checked={checked}/>
       }
     </div>
