@@ -87,3 +87,21 @@ test "tests that two tabs add are all kept" {
   settle()
   expect names_in(first, 1).sorted() == ["a", "b", "c", "d"]
 }
+
+test "a test whose marker has a no-break space isn't taken for part of the answer above" {
+  set_time_limit(120s)
+  tab = open_blank()
+  paste_tests(tab, "=== ola\n1 5\n--- answer\n5\n===\u{a0}kuba\n1 6\n--- answer\n6\n")
+  expect names_in(tab, 1) == ["ola", "kuba"]
+}
+
+test "a paste whose marker is missing waits until that's put right" {
+  set_time_limit(120s)
+  tab = open_blank()
+  tab.click("Add tests")
+  tab.type("Tests to add", "1 5\n--- answer\n5\n1 6\n--- answer\n6\n")
+  expect tab.is_disabled(css("dialog button.primary"))
+  expect tab.is_visible("Line 5: This is the test’s second answer. Is a “===” line missing?")
+  tab.type("Tests to add", "1 5\n--- answer\n5\n===\n1 6\n--- answer\n6\n")
+  expect tab.is_enabled("Add 2 tests and 2 answers")
+}
