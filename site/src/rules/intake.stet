@@ -7,8 +7,11 @@ const answer_endings: List<Text> = ["out", "ans", "ok"]
 // The name is empty if none was given.
 pub data Arrival { name: Text = "", input: Text = "", answer: Text = "" }
 
+// A paste that can't safely be split, because of this line. Lines count from 1.
+pub data Unclear { line: Size, message: Text }
+
 // A line such as "=== ola" begins a test, and the line "--- answer" begins its answer.
-pub fn from_paste(text: Str) -> List<Arrival> {
+pub fn from_paste(text: Str) -> List<Arrival> fails Unclear {
   var arrivals: List<Arrival> = [Arrival {}], is_in_answer = false
   for line in text.split_inclusive('\n') {
     if name_after_marker(line) is some(name) {

@@ -33,3 +33,37 @@ test "an answer isn't guessed at when names clash" {
   expect dropped(["a.in", "a.txt", "a.out"]).unpaired == ["a.out"]
   expect dropped(["a.in", "a.out", "a.ans"]).unpaired == ["a.out", "a.ans"]
 }
+
+// A marker's blanks may be of any kind. Any other slip in one leaves a test inside an answer.
+table Marker  | line: Str            | is_sound: Bool {
+  plain       | "=== t\n"            | true
+  tab         | "===\tt\r\n"         | true
+  unbreakable | "===\u{a0}t\u{a0}\n" | true
+  joined_file | "\u{feff}=== t\n"    | true
+  unspaced    | "===t\n"             | false
+  long        | "===== t =====\n"    | false
+  forgotten   | ""                   | false
+}
+
+table Divider | line: Str {
+  plain       | "--- answer\n"
+  spaced      | " ---  ANSWER \r\n"
+  unbreakable | "---\u{a0}answer\u{200b}\n"
+}
+
+test "each pasted answer goes to its own input, or the paste is refused" (
+  tests: List<(Marker, Divider)>,
+) {
+  var text = "", meant = List<Arrival>()
+  for number, (marker, divider) in tests {
+    text.add("{if number == 0 { Marker.plain.line } else { marker.line }}{number}\n")
+    text.add("{divider.line}-{number}\n")
+    meant.push(Arrival { name: "t", input: "{number}\n", answer: "-{number}\n" })
+  }
+
+  if tests.is_empty() or tests[1..].all(((marker, _)) => marker.is_sound) {
+    expect from_paste(text) == meant
+  } else {
+    expect from_paste(text) fails Unclear { .. }
+  }
+}

@@ -3,7 +3,7 @@ import icons { Icon }
 import uploads
 import widgets/dialog
 import widgets/toasts
-import ../rules/intake { Arrival, Dropped }
+import ../rules/intake { Arrival, Dropped, Unclear }
 import ../workspace
 
 const sample = "=== ola\n3\n4 1 5\n--- answer\n10\n\n=== kuba\n1\n7"
@@ -13,10 +13,15 @@ pub var is_open = false
 // This outlasts the dialog, so that a stray Escape doesn't lose what was pasted.
 var pasted = ""
 
+type Split = clear(List<Arrival>) | unclear(Unclear)
+
+live split: Split = :clear(intake.from_paste(@pasted)) catch why { :unclear(why) }
+
 pub fn open() { @is_open = true }
 
 fn add_pasted() {
-  add(intake.from_paste(@pasted))
+  :clear(arrivals) = copy @split else return
+  add(arrivals)
   @pasted = ""
 }
 
@@ -58,7 +63,7 @@ pub action add_files(files: List<File>) {
 }
 
 pub view AddDialog() {
-  live arrivals = intake.from_paste(@pasted)
+  live arrivals: List<Arrival> = if @split is :clear(found) { found } else { [] }
 
   <dialog.Dialog class="roomy" aria-label="Adding tests" on.close={@is_open = false}>
     <form on.submit={add_pasted()}>
@@ -78,6 +83,9 @@ pub view AddDialog() {
         placeholder={sample}
         value={edit @pasted}
       ></textarea>
+      if @split is :unclear(why) {
+        <p class="danger" role="status">"Line {why.line}: {why.message}"</p>
+      }
       <footer>
         <uploads.FileButton on.files={add_files(value)}>
           <Icon name={icons.folder_open}/>"Choose .in and .out files"
