@@ -1,7 +1,6 @@
 // Splits what a coach pastes or drops into tests. Their text is kept exactly as it came.
+import ./words { words_of }
 
-const test_marker = "==="
-const answer_marker = "--- answer"
 const answer_endings: List<Text> = ["out", "ans", "ok"]
 
 // The name is empty if none was given.
@@ -10,27 +9,49 @@ pub data Arrival { name: Text = "", input: Text = "", answer: Text = "" }
 // A paste that can't safely be split, because of this line. Lines count from 1.
 pub data Unclear { line: Size, message: Text }
 
-// A line such as "=== ola" begins a test, and the line "--- answer" begins its answer.
+// A line such as "=== ola" begins a test, and the line "--- answer" begins its answer. Nothing
+// checks an answer later, so one that seems to run on into the next test is refused here.
 pub fn from_paste(text: Str) -> List<Arrival> fails Unclear {
-  var arrivals: List<Arrival> = [Arrival {}], is_in_answer = false
-  for line in text.split_inclusive('\n') {
-    if name_after_marker(line) is some(name) {
-      arrivals.push(Arrival { name })
-      is_in_answer = false
-    } else if line.trim().equals_no_case_ascii(answer_marker) {
-      is_in_answer = true
-    } else if edit arrivals.last() is some(arrival) {
-      if is_in_answer { arrival.answer.add(line) } else { arrival.input.add(line) }
+  var arrivals = List<Arrival>(), current = Arrival {}, is_in_answer = false
+  for index, line in text.split_inclusive('\n').list() {
+    match marker_in(line) {
+      :test(name) => {
+        arrivals.push(replace(edit current, Arrival { name }))
+        is_in_answer = false
+      }
+      :answer if is_in_answer => fail Unclear {
+        line: index + 1,
+        message: "This is the test’s second answer. Is a “===” line missing?",
+      }
+      :answer if current.input.is_blank() => fail Unclear {
+        line: index + 1,
+        message: "This answer has no input above it.",
+      }
+      :answer => is_in_answer = true
+      :nearly_test if is_in_answer => fail Unclear {
+        line: index + 1,
+        message: "To begin a test, write “=== name”. If this is part of an answer, add it as a file.",
+      }
+      else => if is_in_answer { current.answer.add(line) } else { current.input.add(line) }
     }
   }
 
+  arrivals.push(current)
   arrivals.filter(arrival => not arrival.input.is_blank())
 }
 
-// A grid's row such as "===#" is data, so the marker has to be a word by itself.
-fn name_after_marker(line: Str) -> Str? {
-  rest = try line.trim().strip_prefix(test_marker)
-  if rest.is_empty() or rest.starts_with(" ") { rest.trim() } else { none }
+type Marker = test(name: Text) | answer | nearly_test | absent
+
+// A grid's row such as "===#" is data, so a marker has to be a word by itself.
+fn marker_in(line: Str) -> Marker {
+  if not line.contains("===") and not line.contains("---") { return :absent }
+  parts = words_of(line)
+  match parts {
+    ["===", ..] => :test(parts[1..].join(" "))
+    ["---", word] if word.equals_no_case_ascii("answer") => :answer
+    [first, ..] if first.starts_with("===") => :nearly_test
+    else => :absent
+  }
 }
 
 pub data Dropped { name: Text, contents: Text }

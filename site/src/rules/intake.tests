@@ -15,6 +15,11 @@ test "a grid's rows aren't taken for markers" {
   expect from_paste("===#\n---\n====\n") == [Arrival { input: "===#\n---\n====\n" }]
 }
 
+test "an answer isn't dropped for lack of an input, or run on into a mistyped marker" {
+  expect from_paste("=== ola\n\n--- answer\n5") fails Unclear { line: 3, .. }
+  expect from_paste("1 5\n--- answer\n5\n===kuba\n1 6") fails Unclear { line: 4, .. }
+}
+
 fn dropped(names: [Str]) -> Paired {
   from_files(names.map(name => Dropped { name, contents: name }))
 }
@@ -35,7 +40,7 @@ test "an answer isn't guessed at when names clash" {
 }
 
 // A marker's blanks may be of any kind. Any other slip in one leaves a test inside an answer.
-table Marker  | line: Str            | is_sound: Bool {
+table Opening | line: Str            | is_sound: Bool {
   plain       | "=== t\n"            | true
   tab         | "===\tt\r\n"         | true
   unbreakable | "===\u{a0}t\u{a0}\n" | true
@@ -52,11 +57,11 @@ table Divider | line: Str {
 }
 
 test "each pasted answer goes to its own input, or the paste is refused" (
-  tests: List<(Marker, Divider)>,
+  tests: List<(Opening, Divider)>,
 ) {
   var text = "", meant = List<Arrival>()
   for number, (marker, divider) in tests {
-    text.add("{if number == 0 { Marker.plain.line } else { marker.line }}{number}\n")
+    text.add("{if number == 0 { Opening.plain.line } else { marker.line }}{number}\n")
     text.add("{divider.line}-{number}\n")
     meant.push(Arrival { name: "t", input: "{number}\n", answer: "-{number}\n" })
   }
