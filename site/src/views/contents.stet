@@ -14,7 +14,7 @@ table Form | label: Str {
 }
 
 // There's no finding until this input has been checked.
-pub view Input(sent: Submission, finding: Finding?) {
+pub view Input(sent: Submission, finding: read Finding?) {
   var form = Form.tidied
   var is_editing = false
 
