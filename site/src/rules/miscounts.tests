@@ -121,3 +121,9 @@ test "if the search gives up, the test is held back, and can be kept as it's cou
   expect board.remark_on(board.rows[0]).ends_with("there are too many to try.")
   expect approved(board, 0).rows[0].status() == :sorted
 }
+
+test "a wrong count is noticed in a file whose lines end with a bare carriage return" {
+  board = sorted(cases, ["2\r4\r1 2 3\r2\r1 5\r"])
+  expect exported(board) == []
+  expect board.remark_on(board.rows[0]).starts_with("Line 3: ")
+}

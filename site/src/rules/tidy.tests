@@ -15,6 +15,11 @@ test "an invisible character parts two values, and never joins them" {
   expect tidied("a b", "1{each("\u{a0}", "\u{200b}", "\u{feff}")}2") == "1 2\n"
 }
 
+test "a narrow space or a vertical tab isn't exported as part of a word" {
+  expect tidied("word(s)", "abc\u{202f}\n") == "abc\n"
+  expect tidied("word(s) word(t)", "abc\u{b}def") == "abc def\n"
+}
+
 test "a word keeps its leading zeros" { expect tidied("word(s) n", "007 007") == "007 7\n" }
 
 test "an empty list keeps its line" { expect tidied("n\na[n]\nq", "0 5") == "0\n\n5\n" }
