@@ -13,16 +13,17 @@ pub data Excerpt { text: Text, first_line: Size, is_whole: Bool }
 // Begins just far enough down for a line to be in view. Lines count from 1.
 pub fn showing(text: Str, line: Size) -> Excerpt {
   first_line = max(line - lines_above, 1)
-  var rest = text
+  ended = words.with_newlines(text)
+  var rest = ended[..]
   for _ in 1..first_line { rest = rest.cut('\n').1 else "" }
   shown = rest.first_bytes(max_bytes)
-  Excerpt { text: shown, first_line, is_whole: shown.size == text.size }
+  Excerpt { text: shown, first_line, is_whole: shown.size == ended.size }
 }
 
 // Puts a mark in place of each blank that a judge could object to.
 pub fn with_blanks_shown(text: Str) -> Text {
   var shown = text.replace("\r", "\\r").replace("\t", "→")
-  for mark in words.invisible { shown = shown.replace(mark, "°") }
+  for mark in words.invisibles_in(text) { shown = shown.replace(mark, "°") }
   shown.replace(" ", "·")
 }
 

@@ -6,6 +6,7 @@ import ./words { has_values, have_same_value, is_word, widths_of }
 
 pub table Fix  | label: Str {
   line_endings | "Windows line endings"
+  bare_returns | "old Mac line endings"
   invisibles   | "invisible characters"
   spaces       | "stray spaces or tabs"
   blank_lines  | "stray blank lines"
@@ -81,14 +82,16 @@ pub fn fixes(text: Str, tidied: Str) -> List<Fix> {
 
   if text == tidied { return [] }
   (before, after) = (words.line_widths(text), words.line_widths(tidied))
+  ended = words.with_newlines(text)
   Fix.all.filter(fix => match fix {
-    :line_endings => text.has('\r')
-    :invisibles => words.invisible.any(mark => text.contains(mark))
-    :spaces => text.lines().any(line => has_stray_spaces(line))
+    :line_endings => text.contains("\r\n")
+    :bare_returns => text.replace("\r\n", "").has('\r')
+    :invisibles => not words.invisibles_in(text).is_empty()
+    :spaces => ended.lines().any(line => has_stray_spaces(line))
     :blank_lines => words.line_count(text) - before.size != words.line_count(tidied) - after.size
     :line_breaks => before != after
     :spelling => words.words_of(text) != words.words_of(tidied)
-    :last_newline => not text.ends_with("\n")
+    :last_newline => not ended.ends_with("\n")
   })
 }
 

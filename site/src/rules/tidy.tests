@@ -33,7 +33,8 @@ test "each kind of fix is named, and only if it was made" {
   expect fixes_in("2\n5 6\n") == []
   expect fixes_in("0\n\n") == []
   expect fixes_in("2\r\n5 6\r\n") == [:line_endings]
-  expect fixes_in("2\n5\u{a0}6\n") == [:invisibles]
+  expect fixes_in("2\r5 6\r") == [:bare_returns]
+  expect fixes_in(each("2\n5\u{a0}6\n", "2\u{2028}5 6\u{b}")) == [:invisibles]
   expect fixes_in(each("2 \n5 6\n", "2\n5  6\n", "2\n5\t6\n")) == [:spaces]
   expect fixes_in("2\n\n5 6\n") == [:blank_lines]
   expect fixes_in("2 5\n6\n") == [:line_breaks]

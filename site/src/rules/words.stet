@@ -1,10 +1,35 @@
 // A test is a run of words with blanks between them, which is how a solution's `cin` sees it.
 
+// Word processors end lines with these.
+const odd_line_ends: List<Text> = ["\u{b}", "\u{85}", "\u{2028}", "\u{2029}"]
+
 // Copying from a web page or an editor brings these along, and they look like blanks or nothing.
-pub const invisible: List<Text> = ["\u{a0}", "\u{200b}", "\u{feff}"]
+const odd_spaces: List<Text> = [
+  "\u{a0}", "\u{1680}", "\u{2000}", "\u{2001}", "\u{2002}", "\u{2003}", "\u{2004}", "\u{2005}",
+  "\u{2006}", "\u{2007}", "\u{2008}", "\u{2009}", "\u{200a}", "\u{200b}", "\u{200c}", "\u{200d}",
+  "\u{202f}", "\u{205f}", "\u{2060}", "\u{3000}", "\u{feff}",
+]
+
+// Those of the odd spaces and line ends that the text has. Nearly every test is ASCII, and long.
+pub fn invisibles_in(text: Str) -> List<Text> {
+  if text.bytes.is_ascii() and not text.has('\u{b}') { return [] }
+  (odd_line_ends + odd_spaces).filter(mark => text.contains(mark))
+}
+
+// Adds a newline wherever a line ends without one, as after a bare carriage return.
+pub fn with_newlines(text: Str) -> Text {
+  var ended = text.replace("\r", "\r\n").replace("\r\n\n", "\r\n")
+  for mark in invisibles_in(text) {
+    if odd_line_ends.has(mark) { ended = ended.replace(mark, "{mark}\n") }
+  }
+
+  ended
+}
 
 fn with_plain_blanks(text: Str) -> Text {
-  text.replace(invisible[0], " ").replace(invisible[1], " ").replace(invisible[2], " ")
+  var plain = with_newlines(text)
+  for mark in invisibles_in(text) { plain = plain.replace(mark, " ") }
+  plain
 }
 
 pub spec fn is_word(word: [u8]) -> Bool {
