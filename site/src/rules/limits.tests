@@ -64,3 +64,8 @@ test "a half-typed limit is a mistake, and never a panic" (pieces: List<Piece>, 
   _ = complaint(text)
   _ = complaint(text + noise)
 }
+
+test "a dash between two signs doesn't quietly let in all that ASCII has between them" {
+  expect complaint("s in \"+-?\"")
+    == "“+-?” isn't a range like a-z, A-Z or 0-9. If the dash is one of the letters, put it last."
+}
