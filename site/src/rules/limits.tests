@@ -69,3 +69,21 @@ test "a dash between two signs doesn't quietly let in all that ASCII has between
   expect complaint("s in \"+-?\"")
     == "“+-?” isn't a range like a-z, A-Z or 0-9. If the dash is one of the letters, put it last."
 }
+
+test "a set allows just the signs that it shows, and letters or digits between two of a kind" {
+  known = layout.parse(shape)
+  alphabets = ["abcdefghijklmnopqrstuvwxyz", "ABCDEFGHIJKLMNOPQRSTUVWXYZ", "0123456789"]
+  for first in 35..127 {
+    for last in 35..127 {
+      (from, to) = (Char(u8(first)), Char(u8(last)))
+      is_range = from <= to and alphabets.any(it => it.chars.has(from) and it.chars.has(to))
+      found = parse("s in \"{from}-{to}\"", known) catch _ {
+        expect not is_range
+        continue
+      }
+
+      range = alphabets.join("").char_list().filter(letter => from <= letter <= to)
+      expect found[0].rule == :letters(5, if is_range { range } else { [from, '-', to] })
+    }
+  }
+}
