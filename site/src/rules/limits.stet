@@ -201,7 +201,24 @@ fn parse_letters(edit line: Line, names: Names) -> Rule fails Mistake {
 
   line.demand("in")
   set = line.eat_kind(:quoted) else fail line.mistake("Put the letters in quotes, as in \"a-z\".")
-  :letters(field, spelled_out(set.char_list()))
+  letters = spelled_out(set.char_list()) catch odd {
+    fail line.mistake_since(
+      start,
+      "“{odd.text}” isn't a range like a-z, A-Z or 0-9. If the dash is one of the letters, put it last.",
+    )
+  }
+
+  :letters(field, letters)
+}
+
+// Something like +-?, which could be three signs or all that ASCII has from one to the other.
+data OddRange { text: Text }
+
+table is_plain_range(first: Char, last: Char) -> Bool {
+  'a'..='z' | 'a'..='z' => true
+  'A'..='Z' | 'A'..='Z' => true
+  '0'..='9' | '0'..='9' => true
+  _         | _         => false
 }
 
 // Expands ranges such as a-z. Only ASCII has ranges, so any other dash stands for itself.
@@ -209,6 +226,7 @@ fn spelled_out(set: [Char]) -> List<Char> {
   var letters = List<Char>(), rest = set
   while rest.first() is some(letter) {
     if rest is [first, '-', last, ..] and first <= last <= '~' {
+      if not is_plain_range(first, last) { fail OddRange { text: "{first}-{last}" } }
       for code in Int(first)..=Int(last) { letters.push(Char(u8(code))) }
       rest = rest[3..]
     } else {
