@@ -127,3 +127,10 @@ test "a wrong count is noticed in a file whose lines end with a bare carriage re
   expect exported(board) == []
   expect board.remark_on(board.rows[0]).starts_with("Line 3: ")
 }
+
+test "wrong counts aren't exported just because the right ones are larger than the test" {
+  expect exported(sorted("n k\na[n / k]\nb[k]", ["10 5 / 1 2 3 4 / 5 6 7"])) == []
+  expect exported(sorted("n m\na[n - 2 * m]\nb[m]", ["7 2 / 1 2 / 3 4 5"])) == []
+  expect exported(sorted("n\na[n % 2]\nb[n / 2]", ["6 / 7 / 8 9"])) == []
+  expect exported(sorted("n m\na[(n - 100) / 2]\nb[m]", ["104 2 / 1 2 3 / 4"])) == []
+}
