@@ -1,3 +1,4 @@
+import random
 import ./words
 
 // The test with its counts corrected. A slash is a line break.
@@ -76,4 +77,37 @@ test "a search that would take too long is undecided" {
   set_time_limit(120s)
   expect fitted("x y z\na[x * y * z]\nb[x * y * z]", "1 1 1/" + "7 ".repeat(999) + "/7")
     == "undecided"
+}
+
+fn drawn_formula(edit rng: random.Rng, depth: Int) -> Text {
+  if depth == 0 or rng.below(4) == 0 {
+    return ["n", "n", "m", "m", "1", "2", "3", "20"][rng.below(8)]
+  }
+
+  (left, right) = (drawn_formula(edit rng, depth - 1), drawn_formula(edit rng, depth - 1))
+  if rng.below(8) == 0 { return "|({left} - {right})|" }
+  "({left} {["+", "-", "*", "/", "%", "^"][rng.below(6)]} {right})"
+}
+
+// The lines are made to fit drawn counts, so no model has to guess how large those could be.
+test "lines that some counts fit are never ruled out, whatever the formulas" (seed: Int) {
+  set_time_limit(3m)
+  var rng = random.new(seed)
+  text = "n m\na[{drawn_formula(edit rng, 2)}]\nb[{drawn_formula(edit rng, 2)}]"
+  shape = layout.parse(text) catch _ { return }
+  [_, :line([a]), :line([b])] = shape.parts else panic("not two lists")
+  for _ in 0..30 {
+    numbers = [
+      Whole.small(rng.below(60)),
+      Whole.small(rng.below(if rng.below(2) == 0 { 6 } else { 60 })),
+    ]
+    sizes = [a, b].filter_map(item => {
+      size = try (try solving.value_of((try item.count).expression, numbers)).to_int()
+      if size <= 12 { Size.of(size) } else { none }
+    })
+
+    if sizes.size < 2 { continue }
+    widths: List<Size> = [Size(2)] + sizes.filter(size => size > 0)
+    expect search(shape, List.filled(widths.sum(), "1"), widths) != :cannot_fit
+  }
 }
