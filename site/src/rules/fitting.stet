@@ -55,6 +55,8 @@ type Search {
   history: List<(Correction, Size?)> = [],
   tries_left: Int,
   large_from: Int,
+  // This is false once some values have gone untried, and then finding no fit settles nothing.
+  is_exhaustive: Bool = true,
 }
 
 // `widths` has the number of words in each line that isn't blank. Attempts that change fewer counts
@@ -131,7 +133,7 @@ fn Search.run(edit self) -> Fit {
     }
   }
 
-  :cannot_fit
+  if @is_exhaustive { :cannot_fit } else { :undecided }
 }
 
 fn Search.offer(edit self, take attempt: Attempt) {
@@ -302,9 +304,11 @@ fn Search.settle(edit self, attempt: Attempt, count: Count, size: Int) -> List<A
     }
   }
 
-  // The value that was typed is tried, and then each one that a test of this size could have.
+  // The value that was typed is tried, and then each one up to what the formula allows.
+  limit = solving.upper_limit(count.expression, field, @words.size, size == 0)
+  if limit is none { @is_exhaustive = false }
   var ways = @settle(@settled_at(copy attempt, field, attempt.numbers[field]), count, size)
-  largest = solving.largest_to_try(count.expression, field, @words.size) else fail OutOfTries {}
+  largest = limit else solving.largest_to_try(count.expression, field, @words.size)
   for number in 0..=largest {
     ways.append(@settle(@settled_at(copy attempt, field, :small(number)), count, size))
   }

@@ -62,10 +62,53 @@ fn is_straight(formula: Expression, field: Size) -> Bool {
   }
 }
 
-// The largest value that's worth trying for a field, if a formula can't come to more than `most`.
-pub fn largest_to_try(formula: Expression, field: Size, most: Int) -> Int? {
-  bound = if is_in_exponent(formula, field) { min(most, max_exponent) } else { most }
-  shrinkage(formula).times(:small(bound)).to_int()
+// The most that a field can be, if no field is negative and the formula is within `most` of 0. It's
+// none if the formula sets no such limit, as with `n % 2`, `n - m`, or an `n * m` that may be 0.
+pub fn upper_limit(formula: Expression, field: Size, most: Int, may_be_zero: Bool) -> Int? {
+  match formula {
+    :field(other) if other == field => most
+    :absolute(inner) => upper_limit(inner, field, most, may_be_zero)
+    :operation(:add | :subtract, inner, :number(shift))
+        | :operation(:add | :subtract, :number(shift), inner) => {
+      upper_limit(inner, field, try shift.abs().plus(:small(most)).to_int(), true)
+    }
+    :operation(:add, left, right) if is_never_negative(left) and is_never_negative(right) => {
+      upper_limit(left, field, most, true) else upper_limit(right, field, most, true)
+    }
+    :operation(:multiply, inner, :number(factor))
+        | :operation(:multiply, :number(factor), inner) => {
+      if factor == :small(0) { none } else { upper_limit(inner, field, most, may_be_zero) }
+    }
+    :operation(:multiply, left, right) if not may_be_zero => {
+      upper_limit(left, field, most, false) else upper_limit(right, field, most, false)
+    }
+    :operation(:divide, inner, :number(divisor)) => {
+      dividend = divisor.abs().times(Whole.small(most).plus(:small(1)))
+      upper_limit(inner, field, try dividend.to_int(), may_be_zero)
+    }
+    :operation(:power, inner, :number(exponent)) if Whole.small(0).is_below(exponent) => {
+      upper_limit(inner, field, most, may_be_zero)
+    }
+    :operation(:power, :number(base), inner) if Whole.small(1).is_below(base) => {
+      upper_limit(inner, field, min(most, max_exponent), true)
+    }
+    else => none
+  }
+}
+
+fn is_never_negative(formula: Expression) -> Bool {
+  match formula {
+    :number(number) => not number.is_below(:small(0))
+    :operation(operator, left, right) => {
+      operator != :subtract and is_never_negative(left) and is_never_negative(right)
+    }
+    else => true
+  }
+}
+
+// How far it's worth trying a field that has no upper limit, in a test of `most` words.
+pub fn largest_to_try(formula: Expression, field: Size, most: Int) -> Int {
+  if is_in_exponent(formula, field) { min(most, max_exponent) } else { most }
 }
 
 fn is_in_exponent(formula: Expression, field: Size) -> Bool {
@@ -73,13 +116,4 @@ fn is_in_exponent(formula: Expression, field: Size) -> Bool {
   (operator == :power and right.fields().has(field))
     or is_in_exponent(left, field)
     or is_in_exponent(right, field)
-}
-
-// How many times smaller than its fields a formula's constant divisors can make it, as in `n / 8`.
-fn shrinkage(formula: Expression) -> Whole {
-  match formula {
-    :operation(:divide, left, :number(divisor)) => shrinkage(left).times(divisor.abs())
-    :operation(_, left, right) => shrinkage(left).times(shrinkage(right))
-    else => :small(1)
-  }
 }

@@ -25,7 +25,25 @@ test solved {
 
 expect followed_field(formula_of(each("m", "m - 1", "m + 2 - 1"))) == 1
 expect followed_field(formula_of(each("3", "2 * m", "n + m"))) is none
-expect largest_to_try(formula_of("(n + 7) / 8 * (m / 2)"), 0, 1000) == 16_000
+
+// The most that n can be, if the formula is at most 1000.
+fn limit_of(text: Str, may_be_zero: Bool) -> Int? {
+  upper_limit(formula_of(text), 0, 1000, may_be_zero)
+}
+
+test limit_of {
+  "(n + 7) / 8 * (m / 2)", false => some(8015)
+  "n * (n - 1) / 2", false       => some(2002)
+  "(n - 100) / 2", true          => some(2102)
+  "2 * n + m ^ 2", true          => some(1000)
+  "m + n ^ 2", true              => some(1000)
+  "2 ^ n - 1", true              => some(64)
+  "n * m", true                  => none
+  "n * m + 1", false             => none
+  "n - m", false                 => none
+  "n / m", false                 => none
+  "n % 2", false                 => none
+}
 
 expect [0, 1].map(field => largest_to_try(formula_of("m * 2 ^ n - 1"), Size(field), 1000))
-  == [some(64), some(1000)]
+  == [64, 1000]
