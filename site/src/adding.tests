@@ -63,6 +63,15 @@ test "Undo doesn't bring an old subtask into a new task" {
   expect tab.count(css(".subtask")) == 1
 }
 
+test "nor does it if another tab has started the new task" {
+  set_time_limit(120s)
+  (tab, other) = (open_roads(), open_roads())
+  tab.click("Remove subtask 2")
+  start_over(other, "A blank task")
+  tab.click("Undo")
+  expect tab.count(css(".subtask")) == 1
+}
+
 test "the other examples sort as they're meant to" {
   set_time_limit(120s)
   tab = open_roads()

@@ -117,3 +117,24 @@ test "while the board is behind, a test's sheet has its input and answer as they
   settle()
   expect tab.is_visible("Will be exported as dro1e, with its answer.")
 }
+
+test "undoing a restore doesn't wipe out an answer or a name that has been given since" {
+  set_time_limit(120s)
+  tab = open_roads()
+  tab.click("Review antek-square")
+  tab.click("Approve: Change m from 5 to 4")
+  settle()
+  tab.click("Restore the original")
+  tab.type("Name", "kwadrat")
+  tab.click("Undo")
+  settle()
+  expect tab.is_visible(stale) and tab.attribute(css("dialog"), "aria-label") == "Test kwadrat"
+
+  tab.click("Restore the original")
+  settle()
+  save(tab, "Edit answer", "777")
+  tab.click("Undo")
+  settle()
+  expect tab.has_text(css("[aria-label='Expected answer'] .listing"), "777")
+  expect tab.is_visible("That can’t be undone, as the test has changed since.")
+}
