@@ -26,6 +26,7 @@ claim never uses Submission.approve except [suggestions.ApproveButton]
 claim never uses Submission.rewrite except [contents.InputEditor]
 claim never uses Submission.new except [adding.add_pasted, adding.add_files, workspace.start]
 claim never uses Submission.restore except [workspace.restore]
+claim never uses submission.unrestored except [workspace.restore]
 
 // Only the coach can say that an answer is right for a changed input.
 claim never uses Submission.give_answer except [contents.ExpectedAnswer]

@@ -17,7 +17,7 @@ pub live is_loading = @saved_tests.is_loading
 pub live description = @saved_problem.value
 pub live submissions = @saved_tests.all.values().sorted_by(sent => sent.id)
 
-pub fn submission(id: Int) -> Submission? { @saved_tests.all.get("{id}") }
+pub fn find(id: Int) -> Submission? { @saved_tests.all.get("{id}") }
 
 // A first visit starts with an example, to show what the page does.
 task welcome {
@@ -102,10 +102,12 @@ pub fn give_answer(id: Int, answer: Str, seen: Str) {
 pub action restore(id: Int) {
   overlap if running
 
-  changed = submission(id) else return
+  changed = find(id) else return
   @saved_tests.change("{id}", sent => sent.restore())
   if await is_undone("Restored {changed.name}.") {
-    @saved_tests.change("{id}", sent => sent = copy changed)
+    @saved_tests.change("{id}", sent => if submission.unrestored(sent, changed) is some(undone) {
+      sent = undone
+    })
   }
 }
 

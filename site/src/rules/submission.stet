@@ -104,3 +104,14 @@ pub fn Submission.restore(edit self) {
   first = @original.take() else return
   (@input, @answer, @changes) = (first.input, first.answer, [])
 }
+
+// Undoes `restore`, given the test as it was before that. It's none if that would wipe out an input
+// or an answer that has been given since.
+pub fn unrestored(now: Submission, before: Submission) -> Submission? {
+  claim (result is none) == (before.original != Version { input: now.input, answer: now.answer })
+  claim if result is some(undone) {
+    undone == Submission { ..before, name: now.name, pinned_to: now.pinned_to }
+  }
+
+  before
+}

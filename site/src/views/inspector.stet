@@ -15,7 +15,7 @@ pub view Inspector(board: Board, row: Row) {
   var name = row.submission.name
 
   // The board can be a minute behind, so what the coach edits comes from the workspace.
-  live sent = workspace.submission(row.submission.id) else copy row.submission
+  live sent = workspace.find(row.submission.id) else copy row.submission
   live is_checked = @sent.input == row.submission.input
 
   fn remove() {
