@@ -10,8 +10,8 @@ import ./rules/submission { Repair, Submission }
 live saved_problem = storage.slot("problem", Problem {})
 live saved_tests = storage.records<Submission>("tests")
 
-// This goes up whenever the task is replaced, so that a late Undo can't reach into the new one.
-var generation = 0
+// This goes up whenever any tab replaces the task, so that a late Undo can't reach into the new one.
+live generation = storage.slot("generation", 0)
 
 pub live is_loading = @saved_tests.is_loading
 pub live description = @saved_problem.value
@@ -30,7 +30,7 @@ task welcome {
 
 // Replaces the task and all of its tests.
 pub fn start(task: Problem, arrivals: [Arrival]) {
-  @generation += 1
+  @generation.change(count => count += 1)
   for id in @submissions.map(sent => sent.id) { @saved_tests.remove("{id}") }
   @saved_problem.set(task)
   add(arrivals)
@@ -58,8 +58,8 @@ pub action remove_subtask(id: Int) {
 
 // Offers Undo, and waits to see whether it's taken.
 fn is_undone(message: Str) -> Bool {
-  offered_in = @generation
-  await toasts.show_with_button(message, "Undo") and offered_in == @generation
+  offered_in = @generation.value
+  await toasts.show_with_button(message, "Undo") and offered_in == @generation.value
 }
 
 // Ids come from the clock, so that a new test doesn't take the id of one that was just removed.
@@ -104,10 +104,11 @@ pub action restore(id: Int) {
 
   changed = find(id) else return
   @saved_tests.change("{id}", sent => sent.restore())
-  if await is_undone("Restored {changed.name}.") {
-    @saved_tests.change("{id}", sent => if submission.unrestored(sent, changed) is some(undone) {
-      sent = undone
-    })
+  if not await is_undone("Restored {changed.name}.") { return }
+  if find(id) is some(now) and submission.unrestored(now, changed) is some(undone) {
+    @saved_tests.set("{id}", undone)
+  } else {
+    toasts.show("That can’t be undone, as the test has changed since.", kind: :warning)
   }
 }
 

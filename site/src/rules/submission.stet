@@ -113,5 +113,7 @@ pub fn unrestored(now: Submission, before: Submission) -> Submission? {
     undone == Submission { ..before, name: now.name, pinned_to: now.pinned_to }
   }
 
-  before
+  first = try before.original
+  if first.input != now.input or first.answer != now.answer { return none }
+  Submission { ..before, name: now.name, pinned_to: now.pinned_to }
 }
