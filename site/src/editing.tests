@@ -54,6 +54,42 @@ test "Escape doesn't lose typing, and Cancel doesn't save it" {
   expect tab.value("Text").starts_with("3 3") and tab.is_disabled("Save")
 }
 
+test "nor does pressing Escape again and again" {
+  tab = open_roads()
+  tab.click("ola-triangle")
+  tab.click(each("Edit input", "Edit answer"))
+  tab.type("Text", "nonsense")
+  for _ in 0..8 { tab.press("escape") }
+  expect tab.value("Text") == "nonsense"
+  tab.click("Cancel")
+  tab.click("Edit input")
+  tab.press("escape")
+  expect not tab.is_visible("Save") and tab.is_visible("Edit input")
+}
+
+test "the browser asks before a reload, just when there's an edit or a paste to lose" {
+  set_time_limit(120s)
+  tab = open_roads()
+  tab.click("ola-triangle")
+  tab.click("Edit input")
+  tab.reload()
+  settle()
+  expect tab.browser_messages() == []
+
+  tab.click("ola-triangle")
+  tab.click("Edit input")
+  tab.type("Text", "nonsense")
+  tab.reload()
+  settle()
+  expect tab.browser_messages() == ["Leave site?"]
+
+  tab.click("Add tests")
+  tab.type("Tests to add", "1 5")
+  tab.press("escape")
+  tab.reload()
+  expect tab.browser_messages() == ["Leave site?", "Leave site?"]
+}
+
 test "removing a test promotes its duplicate, until that's undone" {
   tab = open_roads()
   tab.click("ola-triangle")
