@@ -1,5 +1,6 @@
 // Adding tests, by pasting them or from files.
 import icons { Icon }
+import router
 import uploads
 import widgets/dialog
 import widgets/toasts
@@ -12,6 +13,12 @@ pub var is_open = false
 
 // This outlasts the dialog, so that a stray Escape doesn't lose what was pasted.
 var pasted = ""
+
+task guard_paste {
+  run while not @pasted.is_blank()
+
+  await router.ask_before_leaving("Leave without adding the tests that you pasted?")
+}
 
 type Split = clear(List<Arrival>) | unclear(Unclear)
 

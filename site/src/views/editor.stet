@@ -1,15 +1,27 @@
 import extra/code_view
+import router
 import widgets/dialog
 
 // A CodeField draws every line as it's typed in, so a longer text gets a plain textarea.
 const max_numbered_bytes = 50_000
 
 // Edits an input or an answer. Only Cancel throws typing away, so Escape does nothing once there is
-// some.
+// some. The key itself is stopped, as a browser closes every dialog if it's refused a few times.
 pub view Editor(title: Str, hint: Str, text: Text, on.save: Text, on.close) {
   var draft = text
 
-  <dialog.AlertDialog class="roomy" aria-label="Editor" on.close={if @draft == text { on.close() }}>
+  task guard_typing {
+    run while @draft != text
+
+    await router.ask_before_leaving("Leave without saving this edit?")
+  }
+
+  <dialog.AlertDialog
+    class="roomy"
+    aria-label="Editor"
+    on.keydown={if event.key == "Escape" and @draft != text { event.prevent_default() }}
+    on.close={if @draft == text { on.close() }}
+  >
     <form
       on.submit={
         on.save(@draft)
