@@ -62,3 +62,8 @@ test "renumbering keeps every digit of a large label" {
   expect suggested("n\n1 edges on 1..n: u v", "2\n1 1{zeros}7", may_renumber: false)
     == ["Change n from 2 to a number of over 300 digits: 1{zeros}7/1 1{zeros}7"]
 }
+
+test "a count that the cases share is raised to the largest label in any of them" {
+  expect suggested("n t\nt cases:\n  1 edges on 1..n: u v", "2 2\n1 9\n1 5", may_renumber: false)
+    == ["Change n from 2 to 9: 9 2/1 9/1 5"]
+}
