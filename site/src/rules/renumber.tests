@@ -67,3 +67,19 @@ test "a count that the cases share is raised to the largest label in any of them
   expect suggested("n t\nt cases:\n  1 edges on 1..n: u v", "2 2\n1 9\n1 5", may_renumber: false)
     == ["Change n from 2 to 9: 9 2/1 9/1 5"]
 }
+
+test "every suggestion brings every case into range" (cases: List<(Label, Label, Label)>) {
+  (layout_text, is_shared) = each(
+    ("t n\nt cases:\n  k\n  1 edges on 1..n: u v", true),
+    ("t k\nt cases:\n  n\n  1 edges on 1..n: u v", false),
+  )
+
+  text = "{cases.size} 3\n" + cases.map(((n, u, v)) => "{n}\n{u} {v}\n").join("")
+  for repair in repairs_of(layout_text, text) {
+    numbers = words.words_of(repair.after).filter_map(word => word.to_int())
+    for case in numbers[2..].chunks(3) {
+      last = if is_shared { numbers[1] } else { case[0] }
+      expect case[1..].all(vertex => 1 <= vertex <= last)
+    }
+  }
+}
