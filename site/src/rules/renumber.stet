@@ -112,14 +112,19 @@ fn widening(
   reading: Reading,
   graphs: [Numbering],
 ) -> Repair? {
-  var values = copy reading.values, corrections = List<Correction>()
+  var values = copy reading.values, corrections = Map<Size, Correction>()
   for graph in graphs {
     if graph.fits() { continue }
     labels = graph.labels()
     if (try labels.first()).is_below(graph.first) { return none }
-    field = try values.solve(edges.last, graph.place, try labels.last())
-    corrections.push(try recount.correction(layout, values, field, graph.place))
+
+    // Cases may share a count, and then an earlier one may have raised it far enough.
+    highest = try labels.last()
+    if not (try values.evaluate(edges.last, graph.place)).is_below(highest) { continue }
+    field = try values.solve(edges.last, graph.place, highest)
+    correction = try recount.correction(layout, values, field, graph.place)
+    corrections[correction.position] = correction
   }
 
-  repairs.correcting(layout, text, corrections)
+  repairs.correcting(layout, text, corrections.values())
 }
