@@ -75,6 +75,15 @@ test "any lines of numbers get only suggestions that can be read" (lines: List<L
   }
 }
 
+test "whatever its counts are, a test's repairs have different titles" (k: Few, m: Few, q: Few) {
+  shape = layout.parse("k m q\na[k]\nm lines: u v\nq lines: x y")
+  text = "{k} {m} {q}\n7 8 9\n" + "1 2\n".repeat(each(0..5))
+  _ = reading.read(shape, text) catch why {
+    titles = for_unreadable(shape, text, why).map(repair => copy repair.title)
+    expect Set.of(titles).size == titles.size
+  }
+}
+
 test "a corrected count is written in plain digits" {
   values = "7 ".repeat(12_000).trim_end()
   expect suggested(list, "12001\n{values}") == ["Change n from 12,001 to 12,000: 12000/{values}/"]
