@@ -17,8 +17,10 @@ pub fn for_unreadable(layout: Layout, text: Str, why: Unreadable) -> List<Repair
   var repairs = List<Repair>()
   for trust in Trust.all {
     corrections = recount.corrections(layout, text, trust) else continue
-    repair = correcting(layout, text, corrections) else continue
-    if not repairs.has(repair) { repairs.push(repair) }
+    var repair = correcting(layout, text, corrections) else continue
+    if repairs.has(repair) { continue }
+    if repairs.any(other => other.title == repair.title) { repair.title.add(" another way") }
+    repairs.push(repair)
   }
 
   if why.cause == :too_many and cutting(layout, text, why.position) is some(repair) {
