@@ -174,3 +174,11 @@ test "undoing a restore doesn't wipe out an answer or a name that has been given
   expect tab.has_text(css("[aria-label='Expected answer'] .listing"), "777")
   expect tab.is_visible("That can’t be undone, as the test has changed since.")
 }
+
+test "the line at fault is in view even below a very long one" {
+  tab = open_blank()
+  tab.type("Layout", "n\na[n]\nk")
+  paste_tests(tab, "=== long\n9000\n" + "7 ".repeat(9000) + "\noops\n")
+  tab.click("Review long")
+  expect tab.has_text(css("[aria-label=Input] .listing"), "oops")
+}
