@@ -36,3 +36,11 @@ expect not showing("1".repeat(12_001), 1).is_whole and showing("1\n".repeat(9), 
 
 expect showing("1\n".repeat(99) + "x", 100)
   == Excerpt { text: "1\n".repeat(8) + "x", first_line: 92, is_whole: false }
+
+type Thousands = Int where 0 <= it <= 15
+
+test "a line is in view under its own number, however long those above" (above: List<Thousands>) {
+  text = above.map(size => "7".repeat(size * 1000) + "\n").join("") + "oops\n"
+  part = showing(text, above.size + 1)
+  expect part.text.lines().get(above.size + 1 - part.first_line) == "oops"
+}
