@@ -12,11 +12,20 @@ pub data Excerpt { text: Text, first_line: Size, is_whole: Bool }
 
 // Begins just far enough down for a line to be in view. Lines count from 1.
 pub fn showing(text: Str, line: Size) -> Excerpt {
-  first_line = max(line - lines_above, 1)
   ended = words.with_newlines(text)
   var rest = ended[..]
-  for _ in 1..first_line { rest = rest.cut('\n').1 else "" }
-  shown = rest.first_bytes(max_bytes)
+  for _ in 1..line { rest = rest.cut('\n').1 else "" }
+
+  // The lines above get at most half of the room.
+  above = ended[..ended.size - rest.size]
+  var first_line = line, size_above = 0
+  for earlier in reverse above.split_inclusive('\n').list().last_items(lines_above) {
+    if size_above + earlier.size > max_bytes / 2 { break }
+    first_line -= 1
+    size_above += earlier.size
+  }
+
+  shown = ended[above.size - size_above..].first_bytes(max_bytes)
   Excerpt { text: shown, first_line, is_whole: shown.size == ended.size }
 }
 
