@@ -10,7 +10,8 @@ import ./rules/submission { Repair, Submission }
 live saved_problem = storage.slot("problem", Problem {})
 live saved_tests = storage.records<Submission>("tests")
 
-// This goes up whenever any tab replaces the task, so that a late Undo can't reach into the new one.
+// This goes up whenever any tab replaces the task, so that a late Undo can't reach into the new
+// one.
 live generation = storage.slot("generation", 0)
 
 pub live is_loading = @saved_tests.is_loading

@@ -136,6 +136,7 @@ spec fn are_files_of(all: [Member], folder: Str, tests: [Entry]) -> Bool {
 
 pub fn archive(board: Board) -> Archive {
   claim result is not :rejected(_)
+  claim if result is :too_large { members(board) returns all and not zip.has_room_for(all) }
   claim if result is :ready(package) {
     entries(board) returns tests
       and members(board) returns all

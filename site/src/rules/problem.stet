@@ -83,6 +83,12 @@ pub fn Problem.add_subtask(edit self, name: Str = "", points: Points = 0, limits
 pub fn Problem.total_points(self) -> Int { @subtasks.sum(subtask => Int(subtask.points)) }
 
 pub fn Problem.position_of(self, subtask_id: Int) -> Size? {
+  claim if result is some(at) {
+    @subtasks.get(at)?.id == subtask_id
+  } else {
+    every subtask in @subtasks { subtask.id != subtask_id }
+  }
+
   Size(try @subtasks.find_where(subtask => subtask.id == subtask_id))
 }
 

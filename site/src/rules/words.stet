@@ -48,6 +48,8 @@ pub spec fn has_values(text: [u8], values: [Text]) -> Bool {
 }
 
 pub fn words_of(text: Str) -> List<Text> {
+  spec typed = with_plain_blanks(text).word_list()
+  claim result.size == typed.size and every i, word in result { word == typed[i] }
   claim every word in result { is_word(word) }
 
   plain_words(with_plain_blanks(text))

@@ -69,14 +69,16 @@ spec fn describes(details: [u8], member: Member) -> Bool {
     and details.le16(24) == 0
 }
 
-// It's none if there are too many files, or they're too large, for a plain ZIP.
+// A plain ZIP counts its files in 16 bits, and their bytes in 32.
+pub spec fn has_room_for(members: [Member]) -> Bool {
+  members.size < 1 << 16
+    and (every member in members { member.path.size < 1 << 16 })
+    and files_size(members) + directory_size(members) < 1 << 32
+}
+
 pub fn write(members: [Member]) -> List<u8>? {
   claim if result is some(archive) { has_just(archive, members) }
-  claim if members.size < 1 << 16
-      and (every member in members { member.path.size < 1 << 16 })
-      and files_size(members) + directory_size(members) < 1 << 32 {
-    result is not none
-  }
+  claim if has_room_for(members) { result is not none }
 
   var archive = List<u8>(), directory = List<u8>()
   for at, member in members {

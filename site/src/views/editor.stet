@@ -1,5 +1,5 @@
-import extra/code_view
 import router
+import extra/code_view
 import widgets/dialog
 
 // A CodeField draws every line as it's typed in, so a longer text gets a plain textarea.
