@@ -25,7 +25,7 @@ const limit_entries: List<Entry> = [
     "sorted a\nincreasing a\npermutation a",
     "Never falling; always rising; each of 1, 2, 3… once.",
   ),
-  entry("s in \"a-z\"", "The letters that a word may use."),
+  entry("s in \"a-z\"", "The letters that a word may use. If a dash is one of them, put it last."),
   entry("connected\ntree\npath", "The graph’s shape, whichever way its edges point."),
   entry("simple", "No loops, and at most one edge between two vertices."),
   entry("acyclic", "No cycle, going along each edge from its first end to its second."),
