@@ -11,6 +11,14 @@ test "markers separate tests and their answers" {
   ]
 }
 
+test "a marker's line may end in any way that a test's can" {
+  end = each("\u{b}", "\u{85}", "\u{2028}", "\u{2029}")
+  expect from_paste("=== ola\n1\n=== kuba\n2\n--- answer\n7".replace("\n", end)) == [
+    Arrival { name: "ola", input: "1{end}" },
+    Arrival { name: "kuba", input: "2{end}", answer: "7" },
+  ]
+}
+
 test "a grid's rows aren't taken for markers" {
   expect from_paste("===#\n---\n====\n") == [Arrival { input: "===#\n---\n====\n" }]
 }
