@@ -1,5 +1,5 @@
 // Splits what a coach pastes or drops into tests. Their text is kept exactly as it came.
-import ./words { words_of }
+import ./words { ended_lines, words_of }
 
 const answer_endings: List<Text> = ["out", "ans", "ok"]
 
@@ -13,7 +13,7 @@ pub data Unclear { line: Size, message: Text }
 // checks an answer later, so one that seems to run on into the next test is refused here.
 pub fn from_paste(text: Str) -> List<Arrival> fails Unclear {
   var arrivals = List<Arrival>(), current = Arrival {}, is_in_answer = false
-  for index, line in text.split_inclusive('\n').list() {
+  for index, line in ended_lines(text) {
     match marker_in(line) {
       :test(name) => {
         arrivals.push(replace(edit current, Arrival { name }))

@@ -26,6 +26,14 @@ pub fn with_newlines(text: Str) -> Text {
   ended
 }
 
+// Each line with its own ending, except that a bare carriage return gains a newline.
+pub fn ended_lines(text: Str) -> List<Text> {
+  with_newlines(text).split_inclusive('\n').list().map(line => {
+    bare = line.trim_suffix("\n")
+    Text(if odd_line_ends.any(mark => bare.ends_with(mark)) { bare } else { line })
+  })
+}
+
 fn with_plain_blanks(text: Str) -> Text {
   var plain = with_newlines(text)
   for mark in invisibles_in(text) { plain = plain.replace(mark, " ") }
