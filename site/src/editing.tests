@@ -1,16 +1,9 @@
-import test_tabs { BrowserTab, css }
-import ./helpers { names_in, open_blank, open_roads, paste_tests, settle }
+import test_tabs { css }
+import ./helpers { names_in, open_blank, open_roads, paste_tests, save, settle }
 
 with test_tabs
 
 const stale = "Stale: it was worked out before the input’s values changed."
-
-fn save(tab: BrowserTab, button: Str, text: Str) {
-  tab.click(button)
-  tab.type("Text", text)
-  tab.click("Save")
-  settle()
-}
 
 test "an edit makes the answer stale only if it changes a value, and a new answer is fresh" {
   tab = open_roads()

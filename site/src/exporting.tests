@@ -1,5 +1,5 @@
 import test_tabs { BrowserTab, css }
-import ./helpers { open_blank, open_roads, paste_tests, settle }
+import ./helpers { open_blank, open_roads, paste_tests, save, settle }
 import ./rules/helpers as archives
 
 with test_tabs
@@ -142,4 +142,59 @@ test "moved line breaks stay approved after a reload, until the original is rest
     css(".suggestion:first-of-type"),
     "Approving marks the expected answer as stale.",
   )
+}
+
+const mailed_answer = "1\u{a0}2 \r\n\r\n  007\t0.50"
+const tidied_answer = "1 2\n\n  007 0.50\n"
+
+fn drop_answered(tab: BrowserTab, answer: Str) {
+  tab.add_file("ola.in", "text/plain", "2\n1 2\n")
+  tab.add_file("ola.out", "text/plain", answer)
+  tab.drop_files(css("main"), ["ola.in", "ola.out"])
+  settle()
+}
+
+fn exported_answer(tab: BrowserTab) -> Text? {
+  download(tab, "task.zip").get("task/out/task1a.out")
+}
+
+type Way = file | paste | editor
+
+test "an answer's blanks are tidied, however it was given" {
+  set_time_limit(120s)
+  tab = open_blank()
+  match each(Way.file, Way.paste, Way.editor) {
+    :file => drop_answered(tab, mailed_answer)
+    :paste => paste_tests(tab, "2\n1 2\n--- answer\n{mailed_answer}")
+    :editor => {
+      paste_tests(tab, "=== ola\n2\n1 2\n")
+      tab.click("ola")
+      save(tab, "Edit answer", mailed_answer)
+      tab.click("Close")
+    }
+  }
+
+  expect exported_answer(tab) == tidied_answer
+}
+
+test "a stale answer isn't exported, tidied or not, until the coach vouches for it" {
+  set_time_limit(120s)
+  tab = open_blank()
+  drop_answered(tab, mailed_answer)
+  tab.click("ola")
+  save(tab, "Edit input", "2\n1 3\n")
+  tab.click("Close")
+  expect exported_answer(tab) is none
+  tab.click("Review ola")
+  tab.click("It’s still right")
+  tab.click("Close")
+  settle()
+  expect exported_answer(tab) == tidied_answer
+}
+
+test "an answer that's a drawing is exported byte for byte" {
+  set_time_limit(120s)
+  tab = open_blank()
+  drop_answered(tab, "YES\n #  #\n\n")
+  expect exported_answer(tab) == "YES\n #  #\n\n"
 }

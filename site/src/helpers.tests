@@ -36,3 +36,11 @@ pub fn paste_tests(tab: BrowserTab, text: Str) {
   tab.click(css("dialog button.primary"))
   settle()
 }
+
+// Types into one of the editors of the test whose sheet is open.
+pub fn save(tab: BrowserTab, button: Str, text: Str) {
+  tab.click(button)
+  tab.type("Text", text)
+  tab.click("Save")
+  settle()
+}

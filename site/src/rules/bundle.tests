@@ -1,3 +1,4 @@
+import json
 import ./helpers { board_of, list_problem, misled_board, submissions, unzip }
 import ./submission { Submission }
 
@@ -74,4 +75,11 @@ test "once subtasks are reordered, their points and their files are renumbered t
   files = unzip(package.bytes)
   expect files.get("sum/config.yml") == "title: \"Sums\"\nscores:\n  1: 50\n  2: 30\n  3: 20\n"
   expect files.get("sum/in/sum1a.in") == "1\n7\n" and files.get("sum/in/sum2a.in") == "1\n99\n"
+}
+
+test "an answer that was saved untidied is exported tidied" {
+  saved =
+    `{"id":1,"name":"ola","input":"2\n1 2\n","answer":{"fresh":"1\u00a02 \r\n\r\n  007\t0.50"}}`
+  exported = entries(board_of(list_problem(), [json.decode<Submission>(saved)]))
+  expect exported[0].answer == "1 2\n\n  007 0.50\n"
 }
