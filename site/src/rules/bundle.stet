@@ -1,5 +1,6 @@
 // Makes the package that goes to the judge, with folders and names in the style of SIO2.
 import json
+import ./answers
 import ./board { Board, Row }
 import ./checks
 import ./meaning
@@ -33,12 +34,16 @@ spec fn has_one_reading(rules: Rules, typed: Str, exported: Str) -> Bool {
 }
 
 // The entry has the row's name and subtask, the values that the coach has pasted or approved, and
-// the answer if that's fresh.
+// the answer, tidied, if that's fresh.
 spec fn is_made_from(entry: Entry, row: Row) -> Bool {
   row.fate == :placed(entry.subtask)
     and row.file == entry.file
     and has_values(entry.input, words_of(row.submission.input))
-    and entry.answer == if row.submission.answer is :fresh(text) { some(text) } else { none }
+    and if row.submission.answer is :fresh(given) {
+      entry.answer is some(answer) and answers.is_tidied_from(answer, given)
+    } else {
+      entry.answer is none
+    }
 }
 
 // The board's reports are proved to be true, but this is the last chance to catch a fault, so they

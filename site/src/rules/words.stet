@@ -34,7 +34,8 @@ pub fn ended_lines(text: Str) -> List<Text> {
   })
 }
 
-fn with_plain_blanks(text: Str) -> Text {
+// Leaves only ASCII's blanks, and a newline at the end of each line that has an ending.
+pub fn with_plain_blanks(text: Str) -> Text {
   var plain = with_newlines(text)
   for mark in invisibles_in(text) { plain = plain.replace(mark, " ") }
   plain
