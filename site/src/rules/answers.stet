@@ -4,7 +4,7 @@ import ./words
 
 // Each line that was given is there, tidied, and ends in a newline.
 pub spec fn is_tidied_from(exported: [u8], given: Str) -> Bool {
-  (lines, typed) = (exported.parts('\n'), words.with_plain_blanks(given).line_list())
+  (lines, typed) = (exported.parts('\n'), words.with_plain_blanks(given).lines())
   lines.size == typed.size + 1 and lines[typed.size].size == 0 and every i in 0..typed.size {
     is_tidied_line(lines[i], typed[i]) and reads_as(lines[i], typed[i])
   }
@@ -25,4 +25,81 @@ spec fn is_tidied_line(line: [u8], typed: [u8]) -> Bool {
 // A solution that prints the coach's words isn't failed for a blank that it can't see.
 spec fn reads_as(line: [u8], typed: [u8]) -> Bool {
   line.word_list() == typed.word_list() and every c in line { c == ' ' or not c.is_space() }
+}
+
+pub fn tidied(given: Str) -> Text {
+  claim is_tidied_from(result, given)
+
+  plain = words.with_plain_blanks(given)
+  typed = plain.lines()
+  var text = ""
+  for at, untidy in typed {
+    invariant text.parts('\n').size == at + 1 and text.parts('\n')[at].size == 0
+    invariant every i, line in text.parts('\n')[..at] {
+      is_tidied_line(line, typed[i]) and reads_as(line, typed[i])
+    }
+
+    line = tidied_line(untidy)
+    proof adding_a_line(text, line)
+    text.add("{line}\n")
+  }
+
+  text
+}
+
+proof fn adding_a_line(text: [u8], line: [u8]) {
+  spec lines = text.parts('\n')
+
+  require lines[lines.size - 1].size == 0, not line.has('\n')
+
+  claim (text + line + "\n").parts('\n') == lines[..lines.size - 1] + [line, []]
+
+  parts_join(text + line, '\n', [])
+  if text.size > 0 {
+    prove text[text.size - 1] == '\n'
+    parts_join(text[..text.size - 1], '\n', line)
+    parts_join(text[..text.size - 1], '\n', [])
+  }
+}
+
+fn tidied_line(typed: Str) -> Text {
+  proved require not typed.has('\n')
+  claim is_tidied_line(result, typed) and reads_as(result, typed)
+
+  line = spaced(spaced(spaced(typed.trim_end(), "\t"), "\u{c}"), "\r")
+  proof has_the_same_words(line, typed)
+  line
+}
+
+fn spaced(text: Str, blank: Str) -> Text {
+  proved require blank.size == 1
+  claim result.size == text.size and every at in 0..text.size {
+    result[at] == if text[at] == blank[0] { ' ' } else { text[at] }
+  }
+
+  proof replacing(text, blank)
+  text.replace(blank, " ")
+}
+
+proof fn replacing(text: [u8], blank: [u8]) {
+  require blank.size == 1
+  claim text.replace(blank, " ") == text.map(c => if c == blank[0] { u8(' ') } else { c })
+  decreases text.size
+
+  if text.find_bytes(blank) is some(at) { replacing(text[at + 1..], blank) }
+}
+
+proof fn has_the_same_words(line: [u8], typed: [u8]) {
+  require is_tidied_line(line, typed)
+  claim line.word_list() == typed.word_list()
+  decreases line.size
+
+  spec start = line.word_start(0)
+  if start < line.size {
+    spec end = line.word_end(start + 1)
+    prove typed.word_start(0) == start
+    prove typed.word_end(start + 1) == end
+    prove line[start..end] == typed[start..end]
+    has_the_same_words(line[end..], typed[end..])
+  }
 }

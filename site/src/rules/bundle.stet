@@ -103,7 +103,7 @@ fn certify(rules: Rules, row: Row) -> Entry? {
   found = reading.read_again(rules.layout, input, typed) catch _ { return none }
   if not rules.general.all(limit => checks.satisfies(found, rules.layout, limit)) { return none }
   if not own.all(limit => checks.satisfies(found, rules.layout, limit)) { return none }
-  answer: Text? = if row.submission.answer is :fresh(text) { text } else { none }
+  answer: Text? = if row.submission.answer is :fresh(text) { answers.tidied(text) } else { none }
   Entry { file: try row.file, subtask, input, answer }
 }
 
