@@ -59,3 +59,13 @@ test "a test that's moved to another subtask takes its reach with it" {
   expect told(of_subtask(sorted, 0)) == ["n < 3: unreached: no test tries it"]
   expect told(of_subtask(sorted, 2)) == ["a ≤ 50: reached by sum3a"]
 }
+
+test "both ends of a symmetric bound are reached, at the same distance from 0" {
+  var task = Problem { layout: "n x", limits: "-n / 2 <= x <= n / 2" }
+  task.add_subtask()
+  sorted = board_of(task, submissions(["5 -2", "5 2", "5 -3", "5 3"]))
+  expect sorted.rows.map(row => row.status())
+    == [:sorted, :sorted, :outside_limits, :outside_limits]
+  expect told(of_general_limits(sorted))
+    == ["x ≥ -n / 2: reached by task1a", "x ≤ n / 2: reached by task1b"]
+}

@@ -33,6 +33,28 @@ test "a chain means each of its links, whichever way round they're written" {
   }
 }
 
+test "a symmetric bound is the same on both sides" {
+  x = each(-3, -2, 2, 3)
+  expect is_exported("n x", "-n / 2 <= x <= n / 2", "5 {x}") == (x.abs() == 2)
+  expect is_exported("n x", "(-n) / 2 <= x", "5 {x}")
+}
+
+test "a minus sign applies to the whole quotient or remainder after it" {
+  expect is_exported("n x", "x = -n % 3", "5 -2") and not is_exported("n x", "x = -n % 3", "5 1")
+  expect is_exported("n x", "x = 1 + -n / 2", "5 -1")
+  expect not is_exported("n x", "x = 1 + -n / 2", "5 -2")
+  expect is_exported("n\n1 edges on -n / 2..n / 2: u v", "", "5\n-2 2")
+  expect not is_exported("n\n1 edges on -n / 2..n / 2: u v", "", "5\n-3 2")
+}
+
+test "straight after another operator it applies only to one value, and division rounds down" {
+  expect is_exported("n x", "x = n / -2", "5 -3")
+  expect is_exported("n x", "x = -2 ^ 2", "5 -4")
+  expect is_exported("n x", "x >= n / 2", "5 2")
+  expect is_exported("n x", "x = 1 * -n / 2", "5 -3")
+  expect is_exported("n x", "x = 2 ^ -n * 3", "-2 12")
+}
+
 // A formula with no more brackets than it needs. `binding` is 0 for a sum, 1 for a product and 2
 // for the rest.
 data Formula { text: Text, value: Int, binding: Int = 2 }
