@@ -55,12 +55,24 @@ test "straight after another operator it applies only to one value, and division
   expect is_exported("n x", "x = 2 ^ -n * 3", "-2 12")
 }
 
-// A formula with no more brackets than it needs. `binding` is 0 for a sum, 1 for a product and 2
-// for the rest.
-data Formula { text: Text, value: Int, binding: Int = 2 }
+// From the loosest to the tightest.
+type Binding = sum | negation | product | value
 
-fn Formula.inside(self, binding: Int) -> Text {
-  if @binding < binding { "({@text})" } else { @text }
+// A formula with no more brackets than it needs.
+data Formula { text: Text, value: Int, binding: Binding = :value }
+
+fn Formula.inside(self, binding: Binding) -> Text {
+  if Int(@binding) < Int(binding) { "({@text})" } else { @text }
+}
+
+// What follows *, / or %, where a minus sign applies to just one value.
+fn Formula.as_factor(self, is_negated: Bool) -> Formula {
+  text = @inside(:value)
+  if is_negated {
+    Formula { text: "-{text}", value: -@value }
+  } else {
+    Formula { text, value: @value }
+  }
 }
 
 fn formula(edit rng: random.Rng, x: Int, depth: Int) -> Formula {
@@ -74,14 +86,16 @@ fn formula(edit rng: random.Rng, x: Int, depth: Int) -> Formula {
   }
 
   (a, b) = (formula(edit rng, x, depth - 1), formula(edit rng, x, rng.below(depth)))
-  (text, value, binding) = match rng.below(7) {
-    0 => ("{a.text} + {b.inside(1)}", a.value + b.value, 0)
-    1 => ("{a.text} - {b.inside(1)}", a.value - b.value, 0)
-    2 => ("{a.inside(1)} * {b.inside(2)}", a.value * b.value, 1)
-    3 if b.value != 0 => ("{a.inside(1)} / {b.inside(2)}", a.value.floor_div(b.value), 1)
-    4 if b.value != 0 => ("{a.inside(1)} % {b.inside(2)}", a.value.floor_mod(b.value), 1)
-    5 => ("-({a.text})^2", -a.value * a.value, 2)
-    else => ("|{a.text}|", a.value.abs(), 2)
+  (left, right) = (a.inside(:product), b.as_factor(rng.chance(0.3)))
+  (text, value, binding) = match rng.below(9) {
+    0 => ("{a.text} + {b.inside(:negation)}", a.value + b.value, Binding.sum)
+    1 => ("{a.text} - {b.inside(:negation)}", a.value - b.value, Binding.sum)
+    2 => ("{left} * {right.text}", a.value * right.value, Binding.product)
+    3 if b.value != 0 => ("{left} / {right.text}", a.value.floor_div(right.value), Binding.product)
+    4 if b.value != 0 => ("{left} % {right.text}", a.value.floor_mod(right.value), Binding.product)
+    5 | 6 => ("-{a.inside(:negation)}", -a.value, Binding.negation)
+    7 => ("({a.text})^2", a.value * a.value, Binding.value)
+    else => ("|{a.text}|", a.value.abs(), Binding.value)
   }
 
   Formula { text, value, binding }
@@ -93,6 +107,16 @@ test "a formula is read as it would be on paper" (seed: Int) {
   drawn = formula(edit rng, x, 3)
   for off in -1..=1 {
     expect is_exported("x y", "y = {drawn.text}", "{x} {drawn.value + off}") == (off == 0)
+  }
+}
+
+test "a bound with a minus sign before it is the mirror image of the bound" (seed: Int) {
+  var rng = random.new(seed)
+  x = rng.between(-9, 9)
+  drawn = formula(edit rng, x, 2)
+  limit = "-{drawn.inside(:negation)} <= y <= {drawn.text}"
+  for y in drawn.value - 1..=drawn.value + 1 {
+    expect is_exported("x y", limit, "{x} {-y}") == is_exported("x y", limit, "{x} {y}")
   }
 }
 
