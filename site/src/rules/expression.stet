@@ -85,8 +85,14 @@ pub fn parse(edit line: Line, names: Names) -> Term fails Mistake {
   term
 }
 
+// A minus sign at its start applies to all of it, so -n / 2 is the opposite of n / 2.
 fn parse_product(edit line: Line, names: Names) -> Term fails Mistake {
   start = line.position
+  if line.eat("-") {
+    negated = parse_product(edit line, names)
+    return combine(:subtract, constant(:small(0)), negated, line, start, names)
+  }
+
   var term = parse_power(edit line, names)
   while eat_product_operator(edit line) is some(operator) {
     right = parse_power(edit line, names)
@@ -102,7 +108,7 @@ fn eat_product_operator(edit line: Line) -> Operator? {
   if line.eat("%") { :remainder } else { none }
 }
 
-// A minus sign applies to the whole power, so -10^2 is -100.
+// Straight after *, /, % or ^, a minus sign applies to just one power, so 3 * -10^2 is -300.
 fn parse_power(edit line: Line, names: Names) -> Term fails Mistake {
   start = line.position
   if line.eat("-") {

@@ -18,6 +18,8 @@ const layout_entries: List<Entry> = [
 const limit_entries: List<Entry> = [
   entry("1 <= x, y <= 10^18", "Bounds for every x and y. You can also use <, =, != and ≤."),
   entry("m <= n * (n - 1) / 2", "Exact arithmetic, with + - * / % and ^. Division rounds down."),
+  entry("2 * x >= n", "At least half. With n = 5, x >= n / 2 would let in 2."),
+  entry("-n / 2 <= y <= n / 2", "A minus sign applies to the whole product or quotient after it."),
   entry("|a| <= 2e9; |s| = n", "A number without its sign, and the length of a word."),
   entry("sum(p) <= 200 000", "A total over the whole test, across all of its cases."),
   entry("distinct a\ndistinct (x, y)", "No value, or no pair, comes twice in its list."),
