@@ -37,6 +37,7 @@ test "an approved repair is exported without its stale answer, and the dialog sa
     "1 duplicate has a different answer from the copy that’s kept.",
     "1 stale answer is left out.",
     "2 limits aren’t reached by any test.",
+    "Leading zeros were dropped in kuba-bowtie. In the layout, word(…) keeps them.",
   ]
 
   tab.click("Cancel")
@@ -197,4 +198,28 @@ test "an answer that's a drawing is exported byte for byte" {
   tab = open_blank()
   drop_answered(tab, "YES\n #  #\n\n")
   expect exported_answer(tab) == "YES\n #  #\n\n"
+}
+
+test "a test that loses leading zeros is named before the export, until the layout keeps them" {
+  set_time_limit(120s)
+  tab = open_blank()
+  tab.type("Layout", "n\nn lines: s")
+  paste_tests(tab, "=== ola\n2\n0011\n1100\n--- answer\n4\n=== jan\n2\n+5\n0\n")
+  tab.click("Export")
+  expect tab.texts(css(".warnings li")) == [
+    "1 test has no answer.",
+    "Leading zeros were dropped in ola. In the layout, word(…) keeps them.",
+  ]
+
+  tab.click("Cancel")
+  files = download(tab, "task.zip")
+  expect files.get("task/in/task1a.in") == "2\n11\n1100\n"
+  expect files.get("task/out/task1a.out") == "4\n"
+
+  tab.type("Layout", "n\nn lines: word(s)")
+  settle()
+  tab.click("Export")
+  expect tab.texts(css(".warnings li")) == ["1 test has no answer."]
+  tab.click("Cancel")
+  expect download(tab, "task.zip").get("task/in/task1a.in") == "2\n0011\n1100\n"
 }

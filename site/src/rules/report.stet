@@ -31,6 +31,7 @@ pub data Verdict {
 pub data Checked {
   tidied: Text,
   fixes: List<Fix>,
+  has_lost_zeros: Bool,
   summary: Text,
   picture: Picture?,
   general: List<Verdict>,
@@ -119,6 +120,7 @@ pub fn examine(rules: Rules, input: Str) -> Report {
 
   checked = Checked {
     fixes: tidy.fixes(input, tidied),
+    has_lost_zeros: tidy.drops_zeros(input, tidied),
     tidied,
     summary: summary_of(rules, found),
     picture: picture.of(rules.layout, found),

@@ -95,6 +95,11 @@ pub fn fixes(text: Str, tidied: Str) -> List<Fix> {
   })
 }
 
+// Tidying adds no digit, and drops none but a number's leading zeros.
+pub fn drops_zeros(text: Str, tidied: Str) -> Bool {
+  text != tidied and text.count("0") != tidied.count("0")
+}
+
 fn has_stray_spaces(line: Str) -> Bool {
   line.trim().size != line.size or line.contains("  ") or line.has('\t') or line.has('\u{c}')
 }

@@ -1,6 +1,7 @@
 // What a coach should know before sending a package to the judge. None of it stops the export.
-import ./board { Board }
+import ./board { Board, Row }
 import ./coverage
+import ./report { Checked }
 
 pub fn about(board: Board) -> List<Text> {
   exported = board.rows.filter(row => row.file is not none)
@@ -35,11 +36,13 @@ pub fn about(board: Board) -> List<Text> {
   }
 
   // A line that lacks a value looks just like a line break in the wrong place.
-  rewrapped =
-    exported.filter(row => row.report.checked() is some(it) and it.fixes.has(:line_breaks))
-  if not rewrapped.is_empty() {
-    names = rewrapped.map(row => copy row.submission.name).join(", ")
+  if names_of(exported, it => it.fixes.has(:line_breaks)) is some(names) {
     warnings.push("Line breaks were moved in {names}. Check that the values are read as was meant.")
+  }
+
+  // A string of bits looks just like a number.
+  if names_of(exported, it => it.has_lost_zeros) is some(names) {
+    warnings.push("Leading zeros were dropped in {names}. In the layout, word(…) keeps them.")
   }
 
   points = board.problem.total_points()
@@ -48,6 +51,12 @@ pub fn about(board: Board) -> List<Text> {
   }
 
   warnings
+}
+
+// It's none if there's no such test.
+fn names_of(rows: [Row], is_meant: fn(Checked) -> Bool) -> Text? {
+  meant = rows.filter(row => row.report.checked() is some(it) and is_meant(it))
+  if meant.is_empty() { none } else { meant.map(row => copy row.submission.name).join(", ") }
 }
 
 fn empty_subtasks(board: Board) -> Int {
