@@ -2,6 +2,9 @@
 import ./lists
 import ./whole { Whole }
 
+// Two labels below this fit in a number that JavaScript holds exactly.
+const packed_labels = 1 << 26
+
 // An edge as the test has it, from one label to another.
 pub type Arc = (Whole, Whole)
 
@@ -35,7 +38,16 @@ pub fn find_extra(arcs: [Arc]) -> Size? {
   }
 
   if arcs.find_where(arc => arc.0 == arc.1) is some(at) { return at }
+  keys = arcs.filter_map(arc => packed(arc))
+  if keys.size == arcs.size { return lists.find_repeat(keys) }
   lists.find_repeat(arcs.map(arc => upward(arc)))
+}
+
+// Both ends as one number, if they're small. That's much quicker to look up than a pair.
+fn packed(arc: Arc) -> Int? {
+  (:small(from), :small(to)) = arc else return none
+  (low, high) = (min(from, to), max(from, to))
+  if 0 <= low and high < packed_labels { low * packed_labels + high } else { none }
 }
 
 fn upward(arc: Arc) -> Arc {

@@ -100,7 +100,10 @@ fn certify(rules: Rules, row: Row) -> Entry? {
   typed = reading.read(rules.layout, row.submission.input) catch _ { return none }
   if miscounts.doubt_about(rules.layout, row.submission.input, typed) is not none { return none }
   input = tidy.write(typed)
-  found = reading.read_again(rules.layout, input, typed) catch _ { return none }
+  found = reading.read_again(rules.layout, input, row.submission.input, typed) catch _ {
+    return none
+  }
+
   if not rules.general.all(limit => checks.satisfies(found, rules.layout, limit)) { return none }
   if not own.all(limit => checks.satisfies(found, rules.layout, limit)) { return none }
   answer: Text? = if row.submission.answer is :fresh(text) { answers.tidied(text) } else { none }

@@ -1,4 +1,5 @@
 import ./arcs { Arc }
+import ./whole { Whole }
 
 type Vertex = Int where 0 <= it < 5
 
@@ -33,6 +34,17 @@ test "properties match their slow definitions" (drawn: List<(Vertex, Vertex)>) {
   expect (arcs.find_extra(as_arcs(edges)) is none) == (Set.of(both_ways).size == both_ways.size)
   if five.has_enough_edges() {
     expect five.find_stranded() == vertices[1..].first_where(v => not walks(both_ways).has((0, v)))
+  }
+}
+
+test "an extra edge is found in the same place, however large the labels are" (
+  drawn: List<(Vertex, Vertex)>,
+) {
+  edges: List<Edge> = drawn.map(((a, b)) => (Size(a), Size(b)))
+  for first in [-2, (1 << 26) - 5, (1 << 26) - 2, Int.max_value() - 2] {
+    start = Whole.small(first)
+    moved = as_arcs(edges).map(((from, to)) => (from.plus(start), to.plus(start)))
+    expect arcs.find_extra(moved) == arcs.find_extra(as_arcs(edges))
   }
 }
 

@@ -11,8 +11,7 @@ pub fn find_repeat<T: Key + Copy>(items: [T]) -> Size? {
 
   var seen = Set<T>()
   for at, item in items {
-    if seen.has(item) { return at }
-    seen.add(item)
+    if not seen.add(item) { return at }
   }
 
   none

@@ -101,8 +101,10 @@ pub fn read(layout: Layout, text: Str) -> Reading fails Unreadable {
   read_words(layout, words.words_of(text))
 }
 
-// Reads a text that's likely to have the words of an earlier one, and saves the work if it does.
-pub fn read_again(layout: Layout, text: Str, take earlier: Reading) -> Reading fails Unreadable {
+// Reads a text that's likely to be an earlier one, or to have its words, and saves the work if so.
+pub fn read_again(layout: Layout, text: Str, earlier_text: Str, take earlier: Reading) -> Reading
+    fails Unreadable {
+  if text == earlier_text { return earlier }
   all = words.words_of(text)
   if all == earlier.words { earlier } else { read_words(layout, all) }
 }

@@ -106,15 +106,17 @@ pub fn examine(rules: Rules, input: Str) -> Report {
     }
   }
 
-  if miscounts.doubt_about(rules.layout, input, typed) is some(doubt) {
+  // Most long tests are tidy already, and then no line break would move.
+  tidied = tidy.write(typed)
+  if words.with_plain_blanks(input) != tidied
+      and miscounts.doubt_about(rules.layout, input, typed) is some(doubt) {
     return Report {
       finding: :unreadable(words.line_of(input, doubt.position), doubt.message),
       repairs: repairs.for_doubtful(rules.layout, input, typed, doubt),
     }
   }
 
-  tidied = tidy.write(typed)
-  found = reading.read_again(rules.layout, tidied, typed) catch _ {
+  found = reading.read_again(rules.layout, tidied, input, typed) catch _ {
     panic("a tidied test can't be read")
   }
 
@@ -128,6 +130,8 @@ pub fn examine(rules: Rules, input: Str) -> Report {
     subtasks: rules.subtasks.map(own => judge_all(found, rules.layout, own)),
   }
 
+  // The general limits include the range of vertices, so there's nothing to renumber.
+  if all_met(checked.general) { return Report { finding: :checked(checked), repairs: [] } }
   Report {
     finding: :checked(checked),
     repairs: renumber.suggestions(rules.layout, input, found, rules.may_renumber),

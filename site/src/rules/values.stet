@@ -123,7 +123,8 @@ pub fn Values.row_around(self, place: Place, outer: Size) -> Size {
   row
 }
 
-pub fn Values.number_at(self, field: Size, place: Place) -> Whole {
+// It's borrowed because, in JavaScript, a copy made here takes most of a comparison's time.
+pub fn Values.number_at(self, field: Size, place: Place) -> read Whole {
   claim @value_at(field, place) == result.value()
 
   @columns[field].numbers[@row_of(field, place)]

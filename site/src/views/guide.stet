@@ -8,7 +8,10 @@ fn entry(sample: Str, meaning: Str) -> Entry { Entry { sample, meaning } }
 const layout_entries: List<Entry> = [
   entry("n m k", "One line with three integers."),
   entry("a[n]", "One line with n integers. It can follow its count, as in k b[k]."),
-  entry("word(s)", "Letters with no spaces between them. Unlike an integer, it keeps leading zeros."),
+  entry(
+    "word(s)",
+    "Letters with no spaces between them. Unlike an integer, it keeps leading zeros.",
+  ),
   entry("n lines: x y", "n lines of two integers each."),
   entry("m edges on 1..n: u v w", "A graph. The first two values of each line are an edge’s ends."),
   entry("vertex(start)", "Another mention of a vertex, which is renumbered along with the edges."),
