@@ -223,3 +223,16 @@ test "a test that loses leading zeros is named before the export, until the layo
   tab.click("Cancel")
   expect download(tab, "task.zip").get("task/in/task1a.in") == "2\n0011\n1100\n"
 }
+
+test "a subtask for forests takes no test with a cycle, and the sheet says where one closes" {
+  set_time_limit(120s)
+  tab = open_blank()
+  tab.type("Layout", "n m\nm edges on 1..n: u v")
+  tab.type("Limits of subtask 1", "forest")
+  paste_tests(tab, "=== jan\n5 3\n1 2\n2 3\n1 3\n=== ola\n5 3\n1 2\n3 2\n4 5\n")
+  files = download(tab, "task.zip")
+  expect files.keys().filter(path => path.ends_with(".in")) == ["task/in/task1a.in"]
+  expect files.get("task/in/task1a.in") == "5 3\n1 2\n3 2\n4 5\n"
+  tab.click("Review jan")
+  expect tab.texts(css(".breach")) == ["it has a cycle, on line 4"]
+}

@@ -1,4 +1,5 @@
 // The properties of a graph that its edges decide by themselves, whatever its range of vertices.
+import ./graph { Edge, Graph }
 import ./lists
 import ./whole { Whole }
 
@@ -25,6 +26,23 @@ spec fn goes_round(arcs: [Arc], chosen: [Arc]) -> Bool {
 
 pub spec fn is_acyclic(arcs: [Arc]) -> Bool {
   every chosen: List<Arc> { not goes_round(arcs, chosen) }
+}
+
+// No arc has just one of its ends among these vertices.
+spec fn is_closed(side: [Whole], arcs: [Arc]) -> Bool {
+  every arc in arcs { side.has(arc.0) == side.has(arc.1) }
+}
+
+// The vertices can't be split into two sides, with no arc between them, that part these two.
+spec fn are_joined(arcs: [Arc], a: Whole, b: Whole) -> Bool {
+  every side: List<Whole> {
+    if is_closed(side, arcs) { side.has(a) == side.has(b) }
+  }
+}
+
+// Whichever way its arcs point, a cycle has a last one, whose ends the earlier ones already join.
+pub spec fn is_forest(arcs: [Arc]) -> Bool {
+  every at, arc in arcs { not are_joined(arcs[..at], arc.0, arc.1) }
 }
 
 // Finds an arc that's a loop, or that joins the same two vertices as an earlier one.
@@ -59,6 +77,64 @@ proof fn same_ends(a: Arc, b: Arc) {
   claim (upward(a) == upward(b)) == (a == b or a == (b.1, b.0))
 
   a.0.equals_by_value(b.0)
+}
+
+// Finds an arc that closes a cycle, whichever way the arcs point. Only the labels that are in use
+// become vertices, however wide their range is.
+pub fn find_closing(arcs: [Arc]) -> Size? {
+  claim (result is none) == is_forest(arcs)
+
+  // A label's vertex is its position among the keys.
+  var labels = Map<Whole, Bool>(), edges = List<Edge>()
+  for at, arc in arcs {
+    invariant are_numbered(arcs[..at], edges, labels.keys())
+
+    from = labels.position_or_insert(arc.0, true)
+    to = labels.position_or_insert(arc.1, true)
+    edges.push((Size(from), Size(to)))
+  }
+
+  graph = Graph.of(labels.size, edges) else panic("a label has no vertex")
+  prove every at, arc in arcs {
+    graph.closes_cycle(at) == are_joined(arcs[..at], arc.0, arc.1)
+  } by {
+    numbering_keeps_cycles(arcs, graph, labels.keys(), at)
+  }
+
+  graph.find_closing_edge()
+}
+
+// The edges are the arcs, with each label replaced by its position among the labels.
+spec fn are_numbered(arcs: [Arc], edges: [Edge], labels: [Whole]) -> Bool {
+  edges.size == arcs.size and every at, edge in edges {
+    labels.get(edge.0) == arcs[at].0 and labels.get(edge.1) == arcs[at].1
+  }
+}
+
+// Each side of the labels is a coloring of the vertices, and the other way round.
+proof fn numbering_keeps_cycles(arcs: [Arc], graph: Graph, labels: List<Whole>, at: Int) {
+  require are_numbered(arcs, graph.edges, labels), graph.size == labels.size
+  require labels.all_distinct(label => label), 0 <= at < arcs.size
+  claim graph.closes_cycle(at) == are_joined(arcs[..at], arcs[at].0, arcs[at].1)
+
+  if graph.closes_cycle(at) {
+    prove every side: List<Whole> {
+      if is_closed(side, arcs[..at]) { side.has(arcs[at].0) == side.has(arcs[at].1) }
+    } by {
+      prove graph.agrees_before(at, labels.map(label => side.has(label)))
+    }
+  }
+
+  if are_joined(arcs[..at], arcs[at].0, arcs[at].1) {
+    prove every colors: List<Bool> {
+      if graph.agrees_before(at, colors) { colors[graph.edges[at].0] == colors[graph.edges[at].1] }
+    } by {
+      spec side = labels.filter(label => colors[labels.find(label) else 0])
+      prove every vertex, label in labels { labels.find(label) == vertex }
+      prove every vertex, label in labels { side.has(label) == colors[vertex] }
+      prove is_closed(side, arcs[..at])
+    }
+  }
 }
 
 // Removes vertices that no arc points to, for as long as there are any. Only a cycle can keep an

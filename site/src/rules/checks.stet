@@ -154,6 +154,13 @@ fn check_graph(values: Values, edges: Edges, shape: Shape, run: Run) -> Breach? 
     } else {
       none
     }
+    :forest => {
+      at = try arcs.find_closing(arcs_in(values, edges, run))
+      Breach {
+        message: "it has a cycle",
+        position: values.columns[edges.from].positions[run.start + at],
+      }
+    }
     :connected | :tree | :path => {
       (graph, first) = graph_in(values, edges, run)
         else return Breach { message: "its vertices don't fit {edges.range}" }

@@ -82,9 +82,40 @@ test "shapes of a graph" {
   expect verdict(roads, "acyclic", "3 3  1 2  2 3  3 1") == "acyclic: it has a cycle"
 }
 
+test "a forest may be in pieces, and its range may be vast" {
+  vast = "1000000000000000000 1  1 1000000000000000000"
+  expect verdict(roads, "forest", each("5 3  1 2  3 2  4 5", "3 0", vast)) == "ok"
+}
+
+test "a forest has no cycle, even one that acyclic allows for its direction" {
+  (text, is_acyclic) = each(
+    ("5 3  1 2  2 3  1 3", true),
+    ("2 1  1 1", false),
+    ("2 2  1 2  2 1", false),
+    ("2 2  1 2  1 2", true),
+  )
+  expect verdict(roads, "forest", text) == "forest: it has a cycle"
+  expect (verdict(roads, "acyclic", text) == "ok") == is_acyclic
+}
+
+test "each case is a forest by itself" {
+  graphs = "t\nt cases:\n  n m\n  m edges on 1..n: u v"
+  expect verdict(graphs, "forest", "2  2 1  1 2  2 1  2 1") == "ok"
+  expect verdict(graphs, "forest", "2  2 1  1 2  3 3  1 2  2 3  1 3") == "forest: it has a cycle"
+}
+
+test "a task that has a field called forest means what it did, and can have the limit too" {
+  expect verdict("n\nn lines: word(forest)", "forest in \"T.\"; |forest| = n", "2 T. ..") == "ok"
+  named = "forest m\nm edges on 1..forest: u v"
+  expect verdict(named, "forest <= 2", "3 0") == "forest ≤ 2: forest is 3"
+  expect verdict(named, each("forest", "forest; forest <= 2"), "2 1  1 1")
+    == "forest: it has a cycle"
+}
+
 test "a graph's vertices may be very large integers" {
   (sparse, far) = ("m\nm edges on 1..10^20: u v", "9".repeat(20))
-  expect verdict(sparse, "simple; acyclic", "2  1 {far}  {far} 2") == "ok"
+  expect verdict(sparse, "simple; acyclic; forest", "2  1 {far}  {far} 2") == "ok"
+  expect verdict(sparse, "forest", "2  1 {far}  1 {far}") == "forest: it has a cycle"
   expect verdict(sparse, "acyclic", "2  1 {far}  {far} 1") == "acyclic: it has a cycle"
   expect verdict(sparse, "simple", "2  1 {far}  {far} 1").ends_with("999–1 appears twice")
   expect verdict(sparse, each("connected", "tree", "path"), "1  1 {far}") != "ok"

@@ -1,4 +1,4 @@
-// Whether a graph is in one piece, and whether it forks. Neither cares which way an edge points.
+// Whether a graph is in one piece, has a cycle or forks, whichever way its edges point.
 
 pub type Edge = (Size, Size)
 
@@ -90,6 +90,52 @@ pub fn Graph.find_stranded(self) -> Size? {
       prove @agrees_with(sides) and sides[vertex] != sides[0]
       return vertex
     }
+  }
+
+  none
+}
+
+// These colors give both ends of each edge before this one the same color.
+pub spec fn Graph.agrees_before(self, at: Int, colors: [Bool]) -> Bool {
+  colors.size == @size and every done in 0..at { colors[@edges[done].0] == colors[@edges[done].1] }
+}
+
+// The edges before this one already join its ends, so no such colors tell those apart.
+pub spec fn Graph.closes_cycle(self, at: Int) -> Bool {
+  every colors: List<Bool> {
+    if @agrees_before(at, colors) { colors[@edges[at].0] == colors[@edges[at].1] }
+  }
+}
+
+pub fn Graph.find_closing_edge(self) -> Size? {
+  claim if result is some(at) {
+    at < @edges.size and @closes_cycle(at)
+  } else {
+    every at in 0..@edges.size { not @closes_cycle(at) }
+  }
+
+  var parents: List<Size> = List.filled_by(@size, vertex => vertex)
+  spec var roots = parents[..]
+  for at, edge in @edges {
+    invariant @is_forest(parents) and are_roots(roots, parents)
+    invariant every done in @edges[..at] { roots[done.0] == roots[done.1] }
+    invariant every colors: List<Bool> {
+      if @agrees_before(at, colors) {
+        every vertex in 0..@size {
+          roots[vertex] < @size and colors[roots[vertex]] == colors[vertex]
+        }
+      }
+    }
+
+    invariant every done in 0..at { not @closes_cycle(done) }
+
+    a = @root_of(edit parents, edge.0, proof_only(roots))
+    b = @root_of(edit parents, edge.1, proof_only(roots))
+    if a == b { return at }
+    spec sides = roots.map(root => root == a)
+    prove @agrees_before(at, sides) and sides[edge.0] != sides[edge.1]
+    parents[max(a, b)] = min(a, b)
+    spec roots = roots.map(root => if root == max(a, b) { min(a, b) } else { root })
   }
 
   none

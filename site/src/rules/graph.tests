@@ -23,6 +23,16 @@ fn walks(edges: [Edge]) -> Set<Edge> {
   found
 }
 
+// The first edge that's a loop, or between whose ends the earlier ones have a walk.
+fn first_closing(edges: [Edge]) -> Size? {
+  for at, edge in edges {
+    earlier = edges[..at].flat_map(((a, b)) => [(a, b), (b, a)])
+    if edge.0 == edge.1 or walks(earlier).has(edge) { return at }
+  }
+
+  none
+}
+
 test "properties match their slow definitions" (drawn: List<(Vertex, Vertex)>) {
   edges: List<Edge> = drawn.map(((a, b)) => (Size(a), Size(b)))
   both_ways = edges + edges.map(((a, b)) => (b, a))
@@ -32,6 +42,7 @@ test "properties match their slow definitions" (drawn: List<(Vertex, Vertex)>) {
   expect arcs.has_cycle(as_arcs(edges)) == vertices.any(v => walks(edges).has((v, v)))
   expect (five.find_fork() is none) == vertices.all(v => both_ways.count(e => e.0 == v) <= 2)
   expect (arcs.find_extra(as_arcs(edges)) is none) == (Set.of(both_ways).size == both_ways.size)
+  expect arcs.find_closing(as_arcs(edges)) == first_closing(edges)
   if five.has_enough_edges() {
     expect five.find_stranded() == vertices[1..].first_where(v => not walks(both_ways).has((0, v)))
   }

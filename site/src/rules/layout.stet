@@ -10,7 +10,8 @@ import ./syntax { Line, Mistake }
 const max_nesting = 4
 const repeat_words: List<Text> = ["lines", "line", "cases", "times"]
 
-// These words begin a limit or an item, so a field can't be named after one.
+// These words begin a limit or an item, so a field can't be named after one. Saved tasks may have
+// a field called forest, so that's allowed.
 const reserved: List<Text> = [
   "word", "vertex", "in", "distinct", "sorted", "increasing", "permutation",
   "connected", "tree", "path", "simple", "acyclic",

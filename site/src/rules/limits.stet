@@ -28,7 +28,7 @@ pub data Side { expression: Expression, text: Text }
 pub data Comparison { subject: Side, relation: Relation, bound: Side, scope: Size }
 
 pub type Order = sorted | increasing | permutation
-pub type Shape = connected | tree | path | simple | acyclic
+pub type Shape = connected | tree | path | simple | acyclic | forest
 
 pub type Rule =
   | compare(Comparison)
@@ -150,7 +150,7 @@ fn parse_limit(edit line: Line, layout: Layout) -> List<Limit> fails Mistake {
 
 fn parse_property(edit line: Line, layout: Layout) -> Rule? fails Mistake {
   start = line.position
-  if Shape.all.first_where(shape => line.eat(shape.name)) is some(shape) {
+  if eat_shape(edit line, layout.names) is some(shape) {
     if layout.edges is none { fail line.mistake_since(start, "The layout has no edges.") }
     return :graph(shape)
   }
@@ -166,6 +166,13 @@ fn parse_property(edit line: Line, layout: Layout) -> Rule? fails Mistake {
 
   if line.eat("distinct") { return :distinct(parse_tuple(edit line, layout.names)) }
   if line.peek(ahead: 1)?.text == "in" { parse_letters(edit line, layout.names) } else { none }
+}
+
+// A layout may have a field called forest, and then only the word by itself is the shape.
+fn eat_shape(edit line: Line, names: Names) -> Shape? {
+  is_alone = (line.peek(ahead: 1)?.text else ";") == ";"
+  if not is_alone and names.find((try line.peek()).text) is not none { return none }
+  Shape.all.first_where(shape => line.eat(shape.name))
 }
 
 fn parse_list_field(edit line: Line, names: Names) -> Size fails Mistake {

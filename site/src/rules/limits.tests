@@ -38,7 +38,10 @@ test "other mistakes are explained" {
   expect complaint("distinct (a, u)").starts_with("These come from different lists")
   expect complaint("s in abc") == "Put the letters in quotes, as in \"a-z\"."
   expect complaint("n in \"0-9\"").starts_with("“in” is for a word's letters")
-  expect parse("tree", layout.parse("n")) fails Mistake { message: "The layout has no edges.", .. }
+  expect parse(each("tree", "forest"), layout.parse("n")) fails Mistake {
+    message: "The layout has no edges.",
+    ..,
+  }
 }
 
 table Piece | text: Str {

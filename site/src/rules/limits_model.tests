@@ -158,6 +158,8 @@ fn Case.verdicts(self) -> List<(Text, Bool)> {
   is_distinct = Set.of(@a).size == @n
   is_connected = reached_from(0, both_ways).count(vertex => vertex != 0) == @n - 1
   is_tree = is_connected and @edges.size == @n - 1
+  pieces =
+    List.filled_by(@n, v => v).count(v => reached_from(v, both_ways).all(other => other >= v))
   [
     ("", true),
     ("a <= n", @a.all(it => it <= @n)),
@@ -176,6 +178,7 @@ fn Case.verdicts(self) -> List<(Text, Bool)> {
     ("path", is_tree and both_ways.all(a => both_ways.count(b => a.0 == b.0) <= 2)),
     ("simple", Set.of(both_ways).size == both_ways.size),
     ("acyclic", @edges.all(((u, _)) => not reached_from(u, @edges).has(u))),
+    ("forest", @edges.size == @n - pieces),
   ]
 }
 

@@ -144,6 +144,7 @@ pub spec fn has_shape(values: Values, edges: Edges, run: Run, shape: Shape) -> B
   match shape {
     :simple => arcs.is_simple(written)
     :acyclic => arcs.is_acyclic(written)
+    :forest => arcs.is_forest(written)
     :connected | :tree | :path => any graph: Graph {
       is_numbered_from_zero(graph, written, values, edges, run.owner)
         and is_in_one_piece(graph, shape)

@@ -33,7 +33,14 @@ const limit_entries: List<Entry> = [
   entry("s in \"a-z\"", "The letters that a word may use. If a dash is one of them, put it last."),
   entry("connected\ntree\npath", "The graph’s shape, whichever way its edges point."),
   entry("simple", "No loops, and at most one edge between two vertices."),
-  entry("acyclic", "No cycle, going along each edge from its first end to its second."),
+  entry(
+    "acyclic",
+    "No cycle, going along each edge from its first end to its second. To ignore direction, use forest.",
+  ),
+  entry(
+    "forest",
+    "No cycle, whichever way the edges point, so no loop or doubled edge. It needn’t be connected.",
+  ),
 ]
 
 pub view Guide(on.close) {
