@@ -54,39 +54,16 @@ proof fn adding_a_line(text: [u8], line: [u8]) {
 
   claim (text + line + "\n").parts('\n') == lines[..lines.size - 1] + [line, []]
 
-  parts_join(text + line, '\n', [])
-  if text.size > 0 {
-    prove text[text.size - 1] == '\n'
-    parts_join(text[..text.size - 1], '\n', line)
-    parts_join(text[..text.size - 1], '\n', [])
-  }
+  if text.size > 0 { parts_join(text[..text.size - 1], '\n', []) }
 }
 
 fn tidied_line(typed: Str) -> Text {
   proved require not typed.has('\n')
   claim is_tidied_line(result, typed) and reads_as(result, typed)
 
-  line = spaced(spaced(spaced(typed.trim_end(), "\t"), "\u{c}"), "\r")
+  line = typed.trim_end().replace("\t", " ").replace("\u{c}", " ").replace("\r", " ")
   proof has_the_same_words(line, typed)
   line
-}
-
-fn spaced(text: Str, blank: Str) -> Text {
-  proved require blank.size == 1
-  claim result.size == text.size and every at in 0..text.size {
-    result[at] == if text[at] == blank[0] { ' ' } else { text[at] }
-  }
-
-  proof replacing(text, blank)
-  text.replace(blank, " ")
-}
-
-proof fn replacing(text: [u8], blank: [u8]) {
-  require blank.size == 1
-  claim text.replace(blank, " ") == text.map(c => if c == blank[0] { u8(' ') } else { c })
-  decreases text.size
-
-  if text.find_bytes(blank) is some(at) { replacing(text[at + 1..], blank) }
 }
 
 proof fn has_the_same_words(line: [u8], typed: [u8]) {
@@ -97,9 +74,6 @@ proof fn has_the_same_words(line: [u8], typed: [u8]) {
   spec start = line.word_start(0)
   if start < line.size {
     spec end = line.word_end(start + 1)
-    prove typed.word_start(0) == start
-    prove typed.word_end(start + 1) == end
-    prove line[start..end] == typed[start..end]
     has_the_same_words(line[end..], typed[end..])
   }
 }

@@ -107,6 +107,7 @@ pub spec fn Graph.closes_cycle(self, at: Int) -> Bool {
   }
 }
 
+// Finds an edge that closes a cycle.
 pub fn Graph.find_closing_edge(self) -> Size? {
   claim if result is some(at) {
     at < @edges.size and @closes_cycle(at)
@@ -117,7 +118,7 @@ pub fn Graph.find_closing_edge(self) -> Size? {
   var parents: List<Size> = List.filled_by(@size, vertex => vertex)
   spec var roots = parents[..]
   for at, edge in @edges {
-    invariant @is_forest(parents) and are_roots(roots, parents)
+    // Vertices share a root just when the edges so far join them.
     invariant every done in @edges[..at] { roots[done.0] == roots[done.1] }
     invariant every colors: List<Bool> {
       if @agrees_before(at, colors) {
@@ -126,8 +127,6 @@ pub fn Graph.find_closing_edge(self) -> Size? {
         }
       }
     }
-
-    invariant every done in 0..at { not @closes_cycle(done) }
 
     a = @root_of(edit parents, edge.0, proof_only(roots))
     b = @root_of(edit parents, edge.1, proof_only(roots))
