@@ -28,7 +28,7 @@ PROBLEM = {
     "layout": "n m\nm edges on 1..n: u v w",
     "limits": "1 <= n, m <= 200 000\nw >= 1\nconnected\nsimple",
     "subtasks": [
-        {"id": 1, "points": 40, "limits": "tree\nw <= 10^18"},
+        {"id": 1, "points": 40, "limits": "tree\nforest\nw <= 10^18"},
         {"id": 2, "points": 60},
     ],
 }
@@ -152,7 +152,7 @@ def check_trees(browser, address, folder):
     huge = "2 1\n1 2 " + "1234567890" * 10_000 + "\n"
     files = {
         "messy.in": messy.replace("\n", " \r\n"),
-        "messy.out": "1\n",
+        "messy.out": "1\u00a0007 \r\n" * TOWNS + "\t" * TOWNS + "#",
         "miscounted.in": miscounted.replace(f" {TOWNS - 1}\n", f" {TOWNS}\n", 1),
         "miscounted.out": "2\n",
         "huge.in": huge,
@@ -162,7 +162,7 @@ def check_trees(browser, address, folder):
     found = exported_tests(browser, folder)
     assert found == {
         "big/in/big1a.in": messy,
-        "big/out/big1a.out": "1\n",
+        "big/out/big1a.out": "1 007\n" * TOWNS + " " * TOWNS + "#\n",
         "big/in/big1b.in": miscounted,
         "big/in/big2a.in": huge,
     }, list(found)
