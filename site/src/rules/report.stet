@@ -14,6 +14,7 @@ import ./submission { Repair }
 import ./tidy { Fix }
 import ./values { Place, Values }
 import ./whole { Whole }
+import ./wording { Wording }
 import ./words
 
 // How near a test comes to a limit such as n ≤ 1000. There `extreme` is 1000, `value` is the test's
@@ -30,6 +31,7 @@ pub data Verdict {
 
 pub data Checked {
   tidied: Text,
+  wording: Wording,
   fixes: List<Fix>,
   has_lost_zeros: Bool,
   summary: Text,
@@ -61,11 +63,15 @@ pub fn Report.checked(self) -> read Checked? {
   if @finding is :checked(checked) { checked } else { none }
 }
 
+// It's none if the test can't be exported under any limits.
+pub fn Report.wording(self) -> read Wording? { (try @checked()).wording }
+
 // The test has no doubtful counts, and its verdicts are about the very text that it's tidied to.
 pub spec fn Checked.is_true_of(self, rules: Rules, input: Str) -> Bool {
   reading.read(rules.layout, input) returns typed
     and miscounts.doubt_about(rules.layout, input, typed) is none
     and @tidied == tidy.write(typed)
+    and @wording.is_of(input, @tidied)
     and reading.read(rules.layout, @tidied) returns found
     and are_verdicts(@general, found, rules.layout, rules.general)
     and @subtasks.size == rules.subtasks.size
@@ -120,8 +126,10 @@ pub fn examine(rules: Rules, input: Str) -> Report {
     panic("a tidied test can't be read")
   }
 
+  fixes = tidy.fixes(input, tidied)
   checked = Checked {
-    fixes: tidy.fixes(input, tidied),
+    wording: if fixes.has(:spelling) { :respelled(found.words.join(" ")) } else { :as_typed },
+    fixes,
     has_lost_zeros: tidy.drops_zeros(input, tidied),
     tidied,
     summary: summary_of(rules, found),

@@ -55,7 +55,7 @@ test "whatever a student sends gets a report, and tidying it again changes nothi
     for repair in found.repairs { expect words.words_of(repair.after) != words.words_of(input) }
     first = found.checked() else continue
     again = examine(rules, first.tidied).checked() else panic("the tidied test can't be read")
-    expect again == Checked { ..first, fixes: [], has_lost_zeros: false }
+    expect again == Checked { ..first, wording: :as_typed, fixes: [], has_lost_zeros: false }
   }
 }
 

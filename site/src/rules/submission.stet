@@ -1,6 +1,7 @@
 // A student's test, with its expected answer. The pipeline only ever reads one. Its input changes
 // when the coach approves a repair or edits it, and only by the methods here.
 import json { Json }
+import ./wording { Wording }
 import ./words { words_of }
 
 // A stale answer was worked out for other values than the input now has.
@@ -9,13 +10,30 @@ pub type Answer = missing | fresh(Text) | stale(Text)
 // A change to a test's values that the pipeline suggests. `before` is the input that it's for.
 pub data Repair { title: Text, reason: Text, before: Text, after: Text }
 
-pub data Version { input: Text, answer: Answer }
+// What the model solution has said of a fresh answer.
+pub data Backing {
+  // The words that it read, if the answer is its own. This outlasts the confirmation.
+  worked_out_for: Wording? = none,
+  // Each wording of the input to which it gave this answer.
+  confirmed_for: List<Wording> = [],
+}
+
+// What an answer counts as under the layout of the day. Just the fresh ones are exported.
+pub table Standing | label: Str  | is_fresh: Bool {
+  missing          | "Missing"   | false
+  stale            | "Stale"     | false
+  given            | "Given"     | true
+  confirmed        | "Confirmed" | true
+}
+
+pub data Version { input: Text, answer: Answer, backing: Backing = Backing {} }
 
 pub type Submission {
   pub readonly key id: Int,
   pub name: Text,
   pub readonly input: Text,
   pub readonly answer: Answer,
+  pub readonly backing: Backing = Backing {},
   // What was first added, once the input has been changed, and the changes since.
   pub readonly original: Version? = none,
   pub readonly changes: List<Text> = [],
@@ -27,10 +45,18 @@ pub type Submission {
   claim every method except [restore] {
     words_of(@input) == words_of(old @input) or @answer is not :fresh(_)
   }
+  // Nor does the solution's word pass to other values, or to another answer.
+  claim every method except [restore, take_answer] {
+    @backing == Backing {}
+      or (words_of(@input) == words_of(old @input)
+        and words_of(@answer.text()) == words_of((old @answer).text()))
+  }
   // What `restore` brings back is an input and an answer that the test really had together.
   claim every method except [restore] {
     @original == old @original
-      or (old @original is none and @original == Version { input: old @input, answer: old @answer })
+      or (old @original is none
+        and @original == Version { input: old @input, answer: old @answer, backing: old @backing })
+      or (old @original is some(first) and @original == first.unconfirmed())
   }
 
 pub Submission is Json
@@ -54,6 +80,26 @@ fn Answer.outdated(self) -> Answer {
   if self is :fresh(text) { :stale(text) } else { self }
 }
 
+fn Version.unconfirmed(self) -> Version {
+  Version { ..self, backing: Backing { worked_out_for: @backing.worked_out_for } }
+}
+
+pub fn Submission.version(self) -> Version {
+  Version { input: @input, answer: @answer, backing: @backing }
+}
+
+// `exported` is none if the layout can't read the test, and then it has no other words either.
+pub fn Submission.standing(self, exported: read Wording?) -> Standing {
+  if @answer is not :fresh(_) {
+    return if @answer == :missing { :missing } else { :stale }
+  }
+
+  wording = exported else return if @backing.confirmed_for.is_empty() { :given } else { :confirmed }
+
+  if @backing.worked_out_for is some(solved) and solved != wording { return :stale }
+  if @backing.confirmed_for.has(wording) { :confirmed } else { :given }
+}
+
 // Returns false if the input has changed since the repair was suggested, as after a second click.
 pub fn Submission.approve(edit self, repair: Repair) -> Bool {
   claim result == (old @input == repair.before)
@@ -68,7 +114,9 @@ pub fn Submission.approve(edit self, repair: Repair) -> Bool {
 // An edit that only moves blanks leaves the answer as it was.
 pub fn Submission.rewrite(edit self, input: Str) {
   claim @input == input
-  claim if words_of(input) == words_of(old @input) { @answer == old @answer }
+  claim if words_of(input) == words_of(old @input) {
+    @answer == old @answer and @backing == old @backing
+  }
 
   if input == @input { return }
   @replace_input(input, "Edited by hand", changes_values: words_of(input) != words_of(@input))
@@ -77,43 +125,87 @@ pub fn Submission.rewrite(edit self, input: Str) {
 fn Submission.replace_input(edit self, input: Str, change: Str, changes_values: Bool = true) {
   proved require changes_values or words_of(input) == words_of(@input)
 
-  if @original is none { @original = Version { input: @input, answer: @answer } }
-  if changes_values { @answer = @answer.outdated() }
+  if @original is none { @original = @version() }
+  if changes_values { (@answer, @backing) = (@answer.outdated(), Backing {}) }
   @input = input
   @changes.push(change)
 }
 
 // The coach says that this is the answer to the input `seen`, which may have changed since.
-pub fn Submission.give_answer(edit self, text: Str, seen: Str) {
+// Giving one that was shown as stale vouches for it, whatever words the solution read.
+pub fn Submission.give_answer(edit self, text: Str, seen: Str, was_stale: Bool = false) {
   claim @input == old @input
   claim text.is_blank() or @answer.text() == text
   claim (@answer is :fresh(_)) == (not text.is_blank() and words_of(seen) == words_of(@input))
 
-  @answer = answer_from(text)
+  // The coach's word confirms nothing, and takes nothing from an answer whose words are the same.
+  claim if @answer is :fresh(_) and words_of(text) == words_of((old @answer).text()) {
+    @backing.confirmed_for == old @backing.confirmed_for
+      and @backing.worked_out_for == if was_stale { none } else { old @backing.worked_out_for }
+  } else {
+    @backing == Backing {}
+  }
+
+  before = replace(edit @answer, answer_from(text))
   if words_of(seen) != words_of(@input) { @answer = @answer.outdated() }
+  if @answer is not :fresh(_) or words_of(text) != words_of(before.text()) { @backing = Backing {} }
+  if was_stale { @backing.worked_out_for = none }
+}
+
+// The solution gave this output when it read the input in this wording.
+pub fn Submission.take_answer(edit self, output: Str, wording: Wording) {
+  @answer = :fresh(output)
+  @backing = Backing { worked_out_for: wording, confirmed_for: [copy wording] }
+}
+
+// The solution's output agreed with the answer.
+pub fn Submission.confirm(edit self, wording: Wording) {
+  if not @backing.confirmed_for.has(wording) { @backing.confirmed_for.push(wording) }
+}
+
+// The solution's output disagreed. The original may have the very same answer, so it loses its
+// confirmation too.
+pub fn Submission.dispute(edit self) {
+  @backing.confirmed_for.clear()
+  if @original is some(first) { @original = first.unconfirmed() }
 }
 
 // Brings back the first input, along with the answer that belonged to it.
 pub fn Submission.restore(edit self) {
   claim if old @original is some(first) {
-    @input == first.input and @answer == first.answer
+    @input == first.input and @answer == first.answer and (old self).restored() == @version()
   } else {
     identical(self, old self)
   }
 
-  first = @original.take() else return
-  (@input, @answer, @changes) = (first.input, first.answer, [])
+  first = @restored() else return
+  (@input, @answer, @backing) = (first.input, first.answer, first.backing)
+  (@original, @changes) = (none, [])
+}
+
+// If only blanks have changed, what the solution has said since holds for the original too.
+fn Submission.restored(self) -> Version? {
+  first = try @original
+  has_same_words = first.answer is :fresh(before)
+    and @answer is :fresh(now)
+    and words_of(before) == words_of(now)
+    and words_of(first.input) == words_of(@input)
+
+  if has_same_words { Version { ..first, backing: @backing } } else { first }
 }
 
 // Undoes `restore`, given the test as it was before that. It's none if that would wipe out an input
-// or an answer that has been given since.
+// or an answer that has been given since, or what the solution has said of them.
 pub fn unrestored(now: Submission, before: Submission) -> Submission? {
-  claim (result is none) == (before.original != Version { input: now.input, answer: now.answer })
+  claim (result is none) == (before.restored() != now.version())
+  claim if result is not none {
+    before.original is some(first) and first.input == now.input and first.answer == now.answer
+  }
+
   claim if result is some(undone) {
     undone == Submission { ..before, name: now.name, pinned_to: now.pinned_to }
   }
 
-  first = try before.original
-  if first.input != now.input or first.answer != now.answer { return none }
+  if before.restored() != now.version() { return none }
   Submission { ..before, name: now.name, pinned_to: now.pinned_to }
 }

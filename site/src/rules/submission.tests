@@ -39,3 +39,101 @@ test "a stale answer is still stale after being saved" {
 }
 
 expect Submission(1, "ola", "1", answer: " \n").answer == :missing
+
+const without_zeros = Wording.respelled("1 7")
+
+fn solved() -> Submission {
+  var sent = Submission(1, "ola", "1\n007")
+  sent.take_answer("7\n", without_zeros)
+  sent
+}
+
+// Under a layout that drops the zeros, and under one that keeps them.
+fn standings(sent: Submission) -> (Standing, Standing) {
+  (sent.standing(without_zeros), sent.standing(Wording.as_typed))
+}
+
+test "the solution's answer is stale beside other words, and one that only agreed is unconfirmed" {
+  expect standings(solved()) == (:confirmed, :stale) and solved().standing(none) == :confirmed
+  var sent = Submission(1, "ola", "1\n007", answer: "7")
+  expect standings(sent) == (:given, :given) and sent.standing(none) == :given
+  sent.confirm(without_zeros)
+  expect standings(sent) == (:confirmed, :given)
+  sent.confirm(:as_typed)
+  expect standings(sent) == (:confirmed, :confirmed)
+}
+
+test "other blanks change nothing about the solution's answer, but other words make it the coach's" {
+  var sent = solved()
+  sent.rewrite("1  007\n")
+  sent.give_answer(" 7", sent.input)
+  expect standings(sent) == (:confirmed, :stale)
+  sent.give_answer("07", sent.input)
+  expect standings(sent) == (:given, :given)
+}
+
+test "the solution's answer is still only for the words that it read, once it's disputed" {
+  var sent = solved()
+  sent.dispute()
+  expect standings(sent) == (:given, :stale)
+}
+
+test "vouching makes an answer fresh, and doesn't confirm it" {
+  var sent = solved()
+  sent.give_answer("7\n", sent.input, was_stale: true)
+  expect standings(sent) == (:confirmed, :given)
+  sent.rewrite("1\n008")
+  sent.rewrite("1\n007")
+  expect standings(sent) == (:stale, :stale)
+  sent.give_answer("7\n", sent.input, was_stale: true)
+  expect standings(sent) == (:given, :given)
+}
+
+test "restoring brings back what the solution said of the first answer, and not of a later one" {
+  var sent = solved(), other = sample()
+  sent.rewrite("1 8")
+  sent.take_answer("8", :as_typed)
+  sent.restore()
+  expect sent == solved()
+  _ = other.approve(recount)
+  other.take_answer("11", :as_typed)
+  other.restore()
+  expect other == sample()
+}
+
+test "restoring only blanks keeps a later confirmation" {
+  var sent = sample()
+  sent.rewrite("3  5 6")
+  sent.confirm(:as_typed)
+  sent.restore()
+  expect sent.standing(Wording.as_typed) == :confirmed
+}
+
+test "restoring doesn't confirm an answer that the solution has disputed since" {
+  var sent = solved()
+  sent.rewrite("1  007")
+  sent.dispute()
+  if each(false, true) { sent.take_answer("8", without_zeros) }
+  sent.restore()
+  expect sent.answer == :fresh("7\n") and standings(sent) == (:given, :stale)
+}
+
+test "undoing a restore doesn't wipe out what the solution has said since" {
+  var before = solved()
+  before.rewrite("1  007")
+  var now = copy before
+  now.restore()
+  expect unrestored(now, before) == before
+  now.dispute()
+  expect unrestored(now, before) is none
+}
+
+test "a confirmation is saved, and an answer that was saved before there were any has none" {
+  expect json.decode<Submission>(json.encode(solved())) == solved()
+  first = `{"input":"1 5","answer":{"fresh":"5"}}`
+  saved = `{"id":1,"name":"ola","input":"1 6","answer":{"fresh":"6"},"original":` + first + "}"
+  var sent = json.decode<Submission>(saved)
+  expect sent.answer == :fresh("6") and standings(sent) == (:given, :given)
+  sent.restore()
+  expect sent.answer == :fresh("5") and standings(sent) == (:given, :given)
+}

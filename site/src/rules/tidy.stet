@@ -79,6 +79,7 @@ fn has_needless_start(word: Str) -> Bool {
 // Lists the ways in which `tidied` differs from `text`.
 pub fn fixes(text: Str, tidied: Str) -> List<Fix> {
   claim result.has(:line_breaks) == (words.typed_widths(text) != words.typed_widths(tidied))
+  claim result.has(:spelling) == (words.words_of(text) != words.words_of(tidied))
 
   if text == tidied { return [] }
   (before, after) = (words.line_widths(text), words.line_widths(tidied))

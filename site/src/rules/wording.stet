@@ -1,0 +1,18 @@
+// Tidying respells some numbers, and which ones depends on the layout. So an input may be exported
+// with other words tomorrow than a solution read today.
+import ./words { words_of }
+
+// The words that an input is exported with. Nearly always they're the ones that were typed, and
+// then a long test needs no second copy of them.
+pub type Wording = as_typed | respelled(Text)
+
+// A text's words, one space apart.
+pub fn spelled_out(text: Str) -> Text { words_of(text).join(" ") }
+
+// This wording of the input `typed` has just the words of `text`.
+pub spec fn Wording.is_of(self, typed: Str, text: Str) -> Bool {
+  match self {
+    :as_typed => spelled_out(text) == spelled_out(typed)
+    :respelled(spelled) => spelled_out(text) == spelled
+  }
+}
