@@ -36,6 +36,7 @@ test "an approved repair is exported without its stale answer, and the dialog sa
     "4 tests are left out.",
     "1 duplicate has a different answer from the copy that’s kept.",
     "1 stale answer is left out.",
+    "10 exported answers are unconfirmed.",
     "2 limits aren’t reached by any test.",
     "Leading zeros were dropped in kuba-bowtie. In the layout, word(…) keeps them.",
   ]
@@ -208,6 +209,7 @@ test "a test that loses leading zeros is named before the export, until the layo
   tab.click("Export")
   expect tab.texts(css(".warnings li")) == [
     "1 test has no answer.",
+    "1 exported answer is unconfirmed.",
     "Leading zeros were dropped in ola. In the layout, word(…) keeps them.",
   ]
 
@@ -219,7 +221,8 @@ test "a test that loses leading zeros is named before the export, until the layo
   tab.type("Layout", "n\nn lines: word(s)")
   settle()
   tab.click("Export")
-  expect tab.texts(css(".warnings li")) == ["1 test has no answer."]
+  expect tab.texts(css(".warnings li"))
+    == ["1 test has no answer.", "1 exported answer is unconfirmed."]
   tab.click("Cancel")
   expect download(tab, "task.zip").get("task/in/task1a.in") == "2\n0011\n1100\n"
 }

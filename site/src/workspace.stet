@@ -96,8 +96,8 @@ pub fn pin(id: Int, subtask_id: Int?) {
 
 pub fn rewrite(id: Int, input: Str) { @saved_tests.change("{id}", sent => sent.rewrite(input)) }
 
-pub fn give_answer(id: Int, answer: Str, seen: Str) {
-  @saved_tests.change("{id}", sent => sent.give_answer(answer, seen))
+pub fn give_answer(id: Int, answer: Str, seen: Str, was_stale: Bool) {
+  @saved_tests.change("{id}", sent => sent.give_answer(answer, seen, was_stale: was_stale))
 }
 
 pub action restore(id: Int) {

@@ -3,7 +3,7 @@ import ./naming { Namer }
 import ./problem { Problem, Rules }
 import ./report { Checked, Report, all_met }
 import ./sorting { Candidate, Fate }
-import ./submission { Submission }
+import ./submission { Standing, Submission }
 import ./words
 
 pub table Status | label: Str {
@@ -18,6 +18,8 @@ pub table Status | label: Str {
 // `file` is what the test is called in the package, such as "dro2b", if it's in it.
 pub data Row { submission: Submission, report: Report, fate: Fate, file: Text? = none }
 
+pub fn Row.standing(self) -> Standing { @submission.standing(@report.wording()) }
+
 pub type Board {
   pub readonly problem: Problem,
   pub readonly rules: Rules,
@@ -26,8 +28,9 @@ pub type Board {
   claim @problem.compile() == :ready(@rules)
   claim every row in @rows { row.report.is_true_of(@rules, row.submission.input) }
   // A test is placed only where it fits, and one that fits anywhere is placed, or its copy is. A
-  // copy with a fresh answer is never dropped for one without.
-  claim every row in @rows {
+  // copy with a fresh answer is never dropped for one without, nor a confirmed one for one that
+  // isn't, or for a later one.
+  claim every at, row in @rows {
     match row.fate {
       :placed(subtask) => row.report.fits(subtask)
       :left_out => every subtask: Size { not row.report.fits(subtask) }
@@ -35,7 +38,8 @@ pub type Board {
         and @rows[kept].fate is :placed(_)
         and @rows[kept].report.tidied() == row.report.tidied()
         and (any subtask: Size { row.report.fits(subtask) })
-        and (@rows[kept].submission.answer is :fresh(_) or row.submission.answer is not :fresh(_))
+        and (@rows[kept].standing().is_fresh or not row.standing().is_fresh)
+        and (row.standing() != :confirmed or (@rows[kept].standing() == :confirmed and kept < at))
     }
   }
   // No test is placed twice.
@@ -105,16 +109,22 @@ pub fn Board.new(
 
 fn candidate(problem: Problem, submission: Submission, report: Report) -> Candidate {
   claim result.text == report.tidied()
-  claim result.fits.is_empty() or result.has_answer == (submission.answer is :fresh(_))
+  claim if not result.fits.is_empty() {
+    result.has_answer == submission.standing(report.wording()).is_fresh
+      and result.is_confirmed == (submission.standing(report.wording()) == :confirmed)
+  }
+
   claim every subtask: Size { result.fits.has(subtask) == report.fits(subtask) }
   claim every subtask in result.fits { result.fits[0] <= subtask }
 
   checked = report.checked() else return Candidate { text: "", fits: [] }
+  standing = submission.standing(report.wording())
   Candidate {
     text: checked.tidied,
     fits: fitting_subtasks(checked),
     pinned_to: if submission.pinned_to is some(id) { problem.position_of(id) } else { none },
-    has_answer: submission.answer is :fresh(_),
+    has_answer: standing.is_fresh,
+    is_confirmed: standing == :confirmed,
   }
 }
 
@@ -169,7 +179,7 @@ fn Board.kept_for(self, row: Row) -> read Row? {
 // The tests that are left out, with the ones that are quickest to deal with first, and then those
 // whose answer is stale.
 pub fn Board.needing_attention(self) -> List<Row> {
-  found = @rows.filter(row => row.status() != :sorted or row.submission.answer is :stale(_))
+  found = @rows.filter(row => row.status() != :sorted or row.standing() == :stale)
   found.sorted_by(row => Int(row.status()))
 }
 
@@ -181,9 +191,9 @@ pub fn Board.remark_on(self, row: Row) -> Text {
   }
 
   file = row.file else return row.trouble()
-  match row.submission.answer {
-    :fresh(_) => "Will be exported as {file}, with its answer."
-    :stale(_) => "Will be exported as {file}, but without its answer, which was for other values."
+  match row.standing() {
+    :given | :confirmed => "Will be exported as {file}, with its answer."
+    :stale => "Will be exported as {file}, but without its answer, which was for other values."
     :missing => "Will be exported as {file}. It has no answer."
   }
 }
@@ -194,7 +204,7 @@ pub fn Board.has_disputed_answer(self, row: Row) -> Bool {
 
 // If two copies of a test come with different answers, somebody's solution is wrong.
 fn answers_disagree(a: Row, b: Row) -> Bool {
-  a.submission.answer is :fresh(first)
-    and b.submission.answer is :fresh(second)
-    and words.words_of(first) != words.words_of(second)
+  a.standing().is_fresh
+    and b.standing().is_fresh
+    and words.words_of(a.submission.answer.text()) != words.words_of(b.submission.answer.text())
 }

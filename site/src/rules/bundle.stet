@@ -39,8 +39,10 @@ spec fn is_made_from(entry: Entry, row: Row) -> Bool {
   row.fate == :placed(entry.subtask)
     and row.file == entry.file
     and has_values(entry.input, words_of(row.submission.input))
-    and if row.submission.answer is :fresh(given) {
-      entry.answer is some(answer) and answers.is_tidied_from(answer, given)
+    and if row.standing().is_fresh {
+      row.submission.answer is :fresh(given)
+        and entry.answer is some(answer)
+        and answers.is_tidied_from(answer, given)
     } else {
       entry.answer is none
     }
@@ -65,6 +67,16 @@ pub fn entries(board: Board) -> List<Entry> fails Rejected {
   claim if succeeds {
     every i, entry in result {
       has_one_reading(board.rules, placed[i].submission.input, entry.input)
+    }
+  }
+
+  // An answer that's the solution's goes only beside the words that the solution read.
+  claim if succeeds {
+    every i, entry in result {
+      sent = placed[i].submission
+      if entry.answer is not none and sent.backing.worked_out_for is some(solved) {
+        solved.is_of(sent.input, entry.input)
+      }
     }
   }
 
@@ -106,7 +118,8 @@ fn certify(rules: Rules, row: Row) -> Entry? {
 
   if not rules.general.all(limit => checks.satisfies(found, rules.layout, limit)) { return none }
   if not own.all(limit => checks.satisfies(found, rules.layout, limit)) { return none }
-  answer: Text? = if row.submission.answer is :fresh(text) { answers.tidied(text) } else { none }
+  given = row.submission.answer.text()
+  answer: Text? = if row.standing().is_fresh { answers.tidied(given) } else { none }
   Entry { file: try row.file, subtask, input, answer }
 }
 
@@ -201,7 +214,8 @@ fn summary(board: Board) -> Text {
     if row.file is some(file) {
       exported.push("{file}: {name}{remarks(row)}\n")
     } else {
-      left_out.push("{name}: {board.remark_on(row)}\n")
+      confirmation = if row.standing() == :confirmed { " Its answer is confirmed." } else { "" }
+      left_out.push("{name}: {board.remark_on(row)}{confirmation}\n")
     }
   }
 
@@ -210,9 +224,10 @@ fn summary(board: Board) -> Text {
 
 fn remarks(row: Row) -> Text {
   changes = row.submission.changes.map(change => "; {change}").join("")
-  match row.submission.answer {
-    :fresh(_) => changes
-    :stale(_) => changes + "; STALE ANSWER, left out"
+  match row.standing() {
+    :confirmed => changes + "; answer confirmed"
+    :given => changes
+    :stale => changes + "; STALE ANSWER, left out"
     :missing => changes + "; no answer"
   }
 }

@@ -1,5 +1,6 @@
 import json
 import ./helpers { board_of, list_problem, misled_board, submissions, unzip }
+import ./problem { Problem }
 import ./submission { Submission }
 
 fn files_of(sorted: Board) -> List<(Text, Text)> {
@@ -82,4 +83,26 @@ test "an answer that was saved untidied is exported tidied" {
     `{"id":1,"name":"ola","input":"2\n1 2\n","answer":{"fresh":"1\u00a02 \r\n\r\n  007\t0.50"}}`
   exported = entries(board_of(list_problem(), [json.decode<Submission>(saved)]))
   expect exported[0].answer == "1 2\n\n  007 0.50\n"
+}
+
+test "the report says which answers are confirmed, and a layout can hold the solution's back" {
+  var task = Problem { code: "sum", layout: "n\na" }
+  task.add_subtask()
+  var sent = submissions(["1\n07\n", "1\n7\n", "1\n8\n"])
+  sent[0].take_answer("7", :respelled("1 7"))
+  sent[1].take_answer("7", :as_typed)
+  sent[2].give_answer("8", "1 8")
+  expect summary(board_of(task, sent)).lines() == [
+    "Exported",
+    "sum1a: 0; answer confirmed",
+    "sum1b: 2",
+    "",
+    "Left out",
+    "1: The same as 0, once tidied. Its answer is confirmed.",
+  ]
+
+  task.layout = "n\nword(a)"
+  exported = entries(board_of(task, sent))
+  expect exported.map(entry => entry.answer else "none") == ["none", "7\n", "8\n"]
+  expect summary(board_of(task, sent)).lines()[1] == "sum1a: 0; STALE ANSWER, left out"
 }

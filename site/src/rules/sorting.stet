@@ -6,6 +6,12 @@ pub data Candidate {
   fits: List<Size>,
   pinned_to: Size? = none,
   has_answer: Bool = false,
+  is_confirmed: Bool = false,
+}
+
+// Of several copies, the first with the highest rank is kept.
+pub fn Candidate.rank(self) -> Int {
+  if @is_confirmed { 2 } else if @has_answer { 1 } else { 0 }
 }
 
 // A duplicate has the position of the copy that's kept.
@@ -29,7 +35,7 @@ pub fn sort(candidates: [Candidate]) -> List<Fate> {
   }
 
   // No test that fits is lost: it's placed, or else a test with the same text is. Nor is the
-  // only answer among the copies.
+  // best answer among the copies.
   claim every i, candidate in candidates {
     match result[i] {
       :placed(_) => true
@@ -38,7 +44,8 @@ pub fn sort(candidates: [Candidate]) -> List<Fate> {
         and result[kept] is :placed(_)
         and candidates[kept].text == candidate.text
         and not candidate.fits.is_empty()
-        and (candidates[kept].has_answer or not candidate.has_answer)
+        and candidates[kept].rank() >= candidate.rank()
+        and (kept < i or candidates[kept].rank() > candidate.rank())
     }
   }
 
@@ -70,16 +77,18 @@ fn fate_of(candidate: Candidate, position: Size, kept: Map<Text, Size>) -> Fate 
   }
 }
 
-// Of the tests with one text, this picks the first that has an answer, or else the first.
+// Picks one of the tests with each text.
 fn copies_to_keep(candidates: [Candidate]) -> Map<Text, Size> {
   claim every candidate in candidates { candidate.fits.is_empty() or result.has(candidate.text) }
   claim every text, i in result {
     i < candidates.size and candidates[i].text == text and not candidates[i].fits.is_empty()
   }
 
-  claim every candidate in candidates {
-    if candidate.has_answer and not candidate.fits.is_empty() {
-      result.get(candidate.text) is some(i) and candidates[i].has_answer
+  claim every at, candidate in candidates {
+    if not candidate.fits.is_empty() {
+      result.get(candidate.text) is some(i)
+        and candidates[i].rank() >= candidate.rank()
+        and (i <= at or candidates[i].rank() > candidate.rank())
     }
   }
 
@@ -87,7 +96,7 @@ fn copies_to_keep(candidates: [Candidate]) -> Map<Text, Size> {
   for i, candidate in candidates {
     if candidate.fits.is_empty() { continue }
     if kept.get(candidate.text) is some(earlier) {
-      if candidates[earlier].has_answer or not candidate.has_answer { continue }
+      if candidates[earlier].rank() >= candidate.rank() { continue }
     }
 
     kept[candidate.text] = i

@@ -16,4 +16,10 @@ test "of several copies, the first with an answer is kept" {
   expect sort([plain, answered, answered]) == [:duplicate(1), :placed(0), :duplicate(1)]
 }
 
+test "the first confirmed copy is kept over any other" {
+  answered = Candidate { text: "a", fits: [0], has_answer: true }
+  confirmed = Candidate { ..answered, is_confirmed: true }
+  expect sort([answered, confirmed, confirmed]) == [:duplicate(1), :placed(0), :duplicate(1)]
+}
+
 expect sort([]) == []

@@ -13,14 +13,19 @@ pub fn about(board: Board) -> List<Text> {
       "duplicates have different answers from the copies that are kept.",
     ),
     (
-      exported.count(row => row.submission.answer is :stale(_)),
+      exported.count(row => row.standing() == :stale),
       "stale answer is left out.",
       "stale answers are left out.",
     ),
     (
-      exported.count(row => row.submission.answer == :missing),
+      exported.count(row => row.standing() == :missing),
       "test has no answer.",
       "tests have no answer.",
+    ),
+    (
+      exported.count(row => row.standing() == :given),
+      "exported answer is unconfirmed.",
+      "exported answers are unconfirmed.",
     ),
     (empty_subtasks(board), "subtask has no tests.", "subtasks have no tests."),
     (

@@ -3,19 +3,12 @@ import fields
 import icons { Icon }
 import extra/data_table { DataTable }
 import ../rules/board { Board, Row, fitting_subtasks }
-import ../rules/submission { Answer }
 import ../selection
 import ../workspace
 import ./badges { Numeral, StatusBadge }
 
 data Listed { id: Int, name: Text, status: Text, file: Text, fits: Text, answer: Text, bytes: Int }
 Listed is fields.Fields
-
-table answer_label(answer: Answer) -> Str {
-  :fresh(_) => "Given"
-  :stale(_) => "Stale"
-  :missing  => "Missing"
-}
 
 fn fits_of(row: Row) -> List<Size> { fitting_subtasks(row.report.checked() else return []) }
 
@@ -26,7 +19,7 @@ fn listed(row: Row) -> Listed {
     status: row.status().label,
     file: row.file else "",
     fits: fits_of(row).map(subtask => "{subtask + 1}").join(" "),
-    answer: answer_label(row.submission.answer),
+    answer: row.standing().label,
     bytes: row.submission.input.size,
   }
 }

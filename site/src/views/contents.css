@@ -4,6 +4,7 @@ h3 { margin-right: auto }
 
 .note { margin: 0; color: var(--muted-foreground); font-size: 0.875rem }
 .note.warning { color: var(--warning) }
+.note.success { color: var(--success) }
 
 .listing {
   --code-max-height: 15rem;

@@ -4,7 +4,7 @@ import extra/code_view
 import widgets/tabs
 import ../rules/excerpt
 import ../rules/report { Finding }
-import ../rules/submission { Submission }
+import ../rules/submission { Standing, Submission }
 import ../workspace
 import ./editor { Editor }
 
@@ -75,14 +75,17 @@ view InputEditor(sent: Submission, on.close) {
   />
 }
 
-pub view ExpectedAnswer(sent: Submission) {
+pub view ExpectedAnswer(sent: Submission, standing: Standing) {
   var is_editing = false
 
   <section class="stack" aria-label="Expected answer">
     <header>
       <h3>"Expected answer"</h3>
-      if sent.answer is :stale(text) {
-        <button class="ghost small" on.click={workspace.give_answer(sent.id, text, sent.input)}>
+      if standing == :stale {
+        <button
+          class="ghost small"
+          on.click={workspace.give_answer(sent.id, sent.answer.text(), sent.input, true)}
+        >
           <Icon name={icons.check}/>"It’s still right"
         </button>
       }
@@ -90,29 +93,35 @@ pub view ExpectedAnswer(sent: Submission) {
         <Icon name={icons.pencil}/>"Edit answer"
       </button>
     </header>
-    if sent.answer is :stale(_) {
-      <p class="note warning">"Stale: it was worked out before the input’s values changed."</p>
+    match standing {
+      :missing => <p class="note">"There isn’t one."</p>
+      :stale => <p class="note warning">
+        if sent.answer is :stale(_) {
+          "Stale: it was worked out before the input’s values changed."
+        } else {
+          "Stale: this layout exports the input with other words than the solution read."
+        }
+      </p>
+      :given => <p class="note">"Not confirmed by the solution."</p>
+      :confirmed => <p class="note success">"Confirmed by the solution."</p>
     }
-    if sent.answer == :missing {
-      <p class="note">"There isn’t one."</p>
-    } else {
-      <Listing text={sent.answer.text()}/>
-    }
+    if standing != :missing { <Listing text={sent.answer.text()}/> }
     if @is_editing {
-      <AnswerEditor key={sent.id} sent={sent} on.close={@is_editing = false}/>
+      <AnswerEditor key={sent.id} sent={sent} is_stale={standing == :stale} on.close={@is_editing = false}/>
     }
   </section>
 }
 
-view AnswerEditor(sent: Submission, on.close) {
-  // Another tab may change the input while the answer is being typed.
+view AnswerEditor(sent: Submission, is_stale: Bool, on.close) {
+  // Another tab may change the input or the layout while the answer is being typed.
   var seen = sent.input
+  var was_stale = is_stale
 
   <Editor
     title="Edit the expected answer"
     hint="This is taken to be the answer to the input as it now stands."
     text={sent.answer.text()}
-    on.save={workspace.give_answer(sent.id, value, @seen)}
+    on.save={workspace.give_answer(sent.id, value, @seen, @was_stale)}
     on.close={on.close()}
   />
 }

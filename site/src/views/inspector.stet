@@ -17,6 +17,7 @@ pub view Inspector(board: Board, row: Row) {
   // The board can be a minute behind, so what the coach edits comes from the workspace.
   live sent = workspace.find(row.submission.id) else copy row.submission
   live is_checked = @sent.input == row.submission.input
+  live standing = @sent.standing(if @is_checked { row.report.wording() } else { none })
 
   fn remove() {
     workspace.remove_tests([row.submission.id])
@@ -57,7 +58,7 @@ pub view Inspector(board: Board, row: Row) {
           </figure>
         }
       </div>
-      <ExpectedAnswer sent={@sent}/>
+      <ExpectedAnswer sent={@sent} standing={@standing}/>
       if @is_checked and row.report.checked() is some(checked) {
         <Verdicts board={board} row={row} checked={checked}/>
       }

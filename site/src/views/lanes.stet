@@ -56,6 +56,6 @@ view Tile(row: Row) {
       {row.submission.name}
     </button>
     <small>{row.report.checked()?.summary else ""}</small>
-    if row.submission.answer is :stale(_) { <span class="badge warning">"Stale answer"</span> }
+    if row.standing() == :stale { <span class="badge warning">"Stale answer"</span> }
   </li>
 }
