@@ -80,8 +80,8 @@ pub fn from_files(files: [Dropped]) -> Paired {
   Paired { arrivals, unpaired }
 }
 
-fn stem(name: Str) -> Str { name.cut_last('.').0 }
+pub fn stem(name: Str) -> Str { name.cut_last('.').0 }
 
-fn is_answer(name: Str) -> Bool {
+pub fn is_answer(name: Str) -> Bool {
   answer_endings.has((name.cut_last('.').1 else "").lower_ascii())
 }
