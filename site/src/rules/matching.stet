@@ -1,0 +1,141 @@
+// Finds the tests that the model solution's outputs belong to, and gives them those answers.
+import ./board { Board, Row }
+import ./difference { Spot }
+import ./intake { Dropped }
+import ./pairing { Pair, Unused }
+import ./submission { Submission, Version }
+import ./wording { Wording, spelled_out }
+import ./words { words_of }
+
+pub type Outcome = unanswered | agrees | disagrees(own: Spot, solved: Spot)
+
+// A test as it was seen, and what the solution gave when it read that input in this wording.
+pub type Match {
+  pub readonly key id: Int,
+  pub readonly name: Text,
+  pub readonly seen: Version,
+  pub readonly wording: Wording,
+  pub readonly output: Text,
+  pub readonly outcome: Outcome,
+}
+
+// `unmatched` names the sorted tests that no usable pair belongs to.
+pub data Plan { matches: List<Match> = [], unused: List<Unused> = [], unmatched: List<Text> = [] }
+
+// The test would be exported with just the words of the pair's input, if the limits let it be.
+spec fn belongs_to(pair: Pair, row: Row) -> Bool {
+  row.report.finding is :checked(checked) and spelled_out(checked.tidied) == pair.input
+}
+
+spec fn Match.is_of(self, row: Row, pair: Pair) -> Bool {
+  belongs_to(pair, row)
+    and @id == row.submission.id
+    and @seen == row.submission.version()
+    and row.report.wording() == @wording
+    and @output == pair.output
+    and match @outcome {
+      :unanswered => not row.standing().is_fresh
+      :agrees => row.standing().is_fresh and words_of(@seen.answer.text()) == words_of(@output)
+      :disagrees(_, _) =>
+        row.standing().is_fresh and words_of(@seen.answer.text()) != words_of(@output)
+    }
+}
+
+pub fn Plan.new(board: Board, files: [Dropped], not_text: [Text]) -> Plan {
+  spec pairs = pairing.pair_up(files, not_text).pairs
+  claim every found in result.matches {
+    any row in board.rows {
+      any pair in pairs { found.is_of(row, pair) }
+    }
+  }
+
+  claim every row in board.rows {
+    every pair in pairs {
+      if belongs_to(pair, row) {
+        any found in result.matches { found.id == row.submission.id }
+      }
+    }
+  }
+
+  paired = pairing.pair_up(files, not_text)
+  var plan = Plan { unused: paired.unused }, exported = Set<Text>()
+  for row in board.rows {
+    checked = row.report.checked() else continue
+    input = spelled_out(checked.tidied)
+    if paired.pairs.first_where(pair => pair.input == input) is some(pair) {
+      plan.matches.push(match_of(row, checked.wording, pair.output))
+      _ = exported.add(input)
+    } else if row.fate is :placed(_) {
+      plan.unmatched.push(row.submission.name)
+    }
+  }
+
+  for pair in paired.pairs {
+    if not exported.has(pair.input) {
+      plan.unused.push(Unused { files: pair.files, reason: :no_test })
+    }
+  }
+
+  plan
+}
+
+fn match_of(row: Row, wording: Wording, output: Str) -> Match {
+  sent = row.submission
+  outcome: Outcome = if not row.standing().is_fresh {
+    :unanswered
+  } else if words_of(sent.answer.text()) == words_of(output) {
+    :agrees
+  } else {
+    (own, solved) = difference.first_between(sent.answer.text(), output)
+      else panic("answers that disagree have no difference")
+
+    :disagrees(own, solved)
+  }
+
+  Match { id: sent.id, name: sent.name, seen: sent.version(), wording, output, outcome }
+}
+
+// Returns the test with the solution's answer taken in, or none if it's no longer as it was seen.
+pub fn Match.applied_to(self, sent: Submission, is_ticked: Bool) -> Submission? {
+  claim (result is none) == (sent.version() != @seen)
+  claim if result is some(after) { after.id == sent.id and after.input == sent.input }
+  claim if result is some(after) {
+    if @outcome == :unanswered or (@outcome != :agrees and is_ticked) {
+      after.answer == :fresh(@output)
+        and after.backing.worked_out_for == @wording
+        and after.standing(@wording) == :confirmed
+    } else {
+      after.answer == sent.answer
+        and after.backing.worked_out_for == sent.backing.worked_out_for
+        and after.backing.confirmed_for.has(@wording) == (@outcome == :agrees)
+    }
+  }
+
+  if sent.version() != @seen { return none }
+  var after = sent
+  match @outcome {
+    :unanswered => after.take_answer(@output, @wording)
+    :agrees => after.confirm(@wording)
+    :disagrees(_, _) => {
+      after.dispute()
+      if is_ticked { after.take_answer(@output, @wording) }
+    }
+  }
+
+  after
+}
+
+// Undoes the change from `before` to `after`. It's none if the test has changed since, in more than
+// its name or its subtask.
+pub fn undone(now: Submission, before: Submission, after: Submission) -> Submission? {
+  claim if result is some(back) {
+    now.version() == after.version() and back.version() == before.version()
+  }
+
+  claim if now == after { result is not none }
+
+  if now.version() != after.version() or now.original != after.original { return none }
+  var back = before
+  (back.name, back.pinned_to) = (now.name, now.pinned_to)
+  back
+}
