@@ -4,9 +4,11 @@ import uploads
 import widgets/dialog
 import widgets/toasts
 import ./pipeline
+import ./rules/matching { Match }
 import ./rules/submission { Submission }
 import ./selection
 import ./views/adding
+import ./views/answering
 import ./views/contents
 import ./views/description { Description }
 import ./views/exporting { ExportButton }
@@ -31,11 +33,19 @@ claim never uses submission.unrestored except [workspace.restore]
 // Only the coach can say that an answer is right for a changed input.
 claim never uses Submission.give_answer except [contents.ExpectedAnswer]
 
+// The solution's word comes in only by the Apply button of Add answers.
+claim never uses Submission.take_answer except [Match.applied_to]
+claim never uses Submission.confirm except [Match.applied_to]
+claim never uses Match.applied_to except [answering.apply]
+
 // Nothing is downloaded but a package that bundle.stet has made.
 claim never uses Files.download except [exporting.save]
 
 view Page() {
-  <uploads.DropZone class="app" on.files={adding.add_files(value)}>
+  <uploads.DropZone
+    class="app"
+    on.files={if answering.is_open { answering.add_files(value) } else { adding.add_files(value) }}
+  >
     <header class="top">
       <h1><Icon name={icons.funnel}/>"Sito"</h1>
       <p class="muted">
@@ -44,6 +54,7 @@ view Page() {
       <div class="row end">
         <StartMenu/>
         <button on.click={adding.open()}><Icon name={icons.clipboard_paste}/>"Add tests"</button>
+        <button on.click={answering.open()}><Icon name={icons.file_check}/>"Add answers"</button>
         <ExportButton/>
       </div>
     </header>
@@ -55,6 +66,7 @@ view Page() {
       <Inspector key={id} board={board} row={row}/>
     }
     if adding.is_open { <adding.AddDialog/> }
+    if answering.is_open { <answering.AnswersDialog/> }
     <dialog.ConfirmDialog/>
     <toasts.ToastList/>
   </uploads.DropZone>

@@ -1,17 +1,7 @@
 import test_tabs { BrowserTab, css }
-import ./helpers { open_blank, open_roads, paste_tests, save, settle }
-import ./rules/helpers as archives
+import ./helpers { download, open_blank, open_roads, paste_tests, save, settle }
 
 with test_tabs
-
-fn download(tab: BrowserTab, name: Str) -> Map<Text, Text> {
-  tab.click("Export")
-  tab.click("Download {name}")
-  settle()
-  file = tab.downloads().last() else panic("nothing was downloaded")
-  expect file.name == name
-  archives.unzip(file.body)
-}
 
 test "the package has the sorted tests, tidied, and nothing that's unapproved" {
   files = download(open_roads(), "dro.zip")

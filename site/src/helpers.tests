@@ -1,4 +1,5 @@
 import test_tabs { BrowserTab, css, open_tab, wait }
+import ./rules/helpers as archives
 
 // Lets the pipeline catch up.
 pub fn settle() { wait(300ms) }
@@ -43,4 +44,13 @@ pub fn save(tab: BrowserTab, button: Str, text: Str) {
   tab.type("Text", text)
   tab.click("Save")
   settle()
+}
+
+pub fn download(tab: BrowserTab, name: Str) -> Map<Text, Text> {
+  tab.click("Export")
+  tab.click("Download {name}")
+  settle()
+  file = tab.downloads().last() else panic("nothing was downloaded")
+  expect file.name == name
+  archives.unzip(file.body)
 }

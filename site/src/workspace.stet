@@ -4,6 +4,7 @@ import storage
 import widgets/toasts
 import ./examples { Example }
 import ./rules/intake { Arrival }
+import ./rules/matching { Match }
 import ./rules/problem { Problem, Subtask }
 import ./rules/submission { Repair, Submission }
 
@@ -58,9 +59,9 @@ pub action remove_subtask(id: Int) {
 }
 
 // Offers Undo, and waits to see whether it's taken.
-fn is_undone(message: Str) -> Bool {
+fn is_undone(message: Str, duration: Duration = 10s) -> Bool {
   offered_in = @generation.value
-  await toasts.show_with_button(message, "Undo") and offered_in == @generation.value
+  await toasts.show_with_button(message, "Undo", duration: duration) and offered_in == @generation.value
 }
 
 // Ids come from the clock, so that a new test doesn't take the id of one that was just removed.
@@ -98,6 +99,38 @@ pub fn rewrite(id: Int, input: Str) { @saved_tests.change("{id}", sent => sent.r
 
 pub fn give_answer(id: Int, answer: Str, seen: Str, was_stale: Bool) {
   @saved_tests.change("{id}", sent => sent.give_answer(answer, seen, was_stale: was_stale))
+}
+
+// Only the latest of these can be undone. Looking through the answers takes a while, so the offer
+// stays until it's dismissed.
+pub action apply_answers(matches: List<Match>, ticked: List<Match>) {
+  restart if running
+
+  var changed = List<(Submission, Submission)>()
+  for found in matches {
+    before = find(found.id) else continue
+    after = found.applied_to(before, ticked.has(found)) else continue
+    @saved_tests.set("{found.id}", copy after)
+    changed.push((before, after))
+  }
+
+  count = changed.size.with_noun("test", "tests")
+  if not await is_undone("Applied the solution’s answers to {count}.", duration: 0s) { return }
+  var left = 0
+  for (before, after) in changed {
+    if find(after.id) is some(now) and matching.undone(now, before, after) is some(undone) {
+      @saved_tests.set("{after.id}", undone)
+    } else {
+      left += 1
+    }
+  }
+
+  if left > 0 {
+    toasts.show(
+      "Undone, except for {left.with_noun("test that has", "tests that have")} changed since.",
+      kind: :warning,
+    )
+  }
 }
 
 pub action restore(id: Int) {

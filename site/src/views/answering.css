@@ -1,0 +1,31 @@
+.working { display: flex; align-items: center; gap: 0.6rem }
+
+.findings { display: grid; grid-template-columns: minmax(0, 1fr); gap: 1.1rem; overflow-wrap: anywhere }
+@media screen { .findings { max-height: 55dvh; overflow-y: auto } }
+
+header { display: flex; flex-wrap: wrap; align-items: center; justify-content: space-between; gap: 0.5rem }
+section p { margin: 0.1rem 0 0; font-size: 0.875rem }
+ul { display: grid; gap: 0.4rem; margin: 0.5rem 0 0; padding: 0; list-style: none }
+li, label { margin: 0 }
+
+.names { display: flex; flex-wrap: wrap }
+.names li { padding: 0.1rem 0.5rem; border: 1px solid var(--border); border-radius: var(--radius) }
+.unused { font-size: 0.875rem }
+
+.disagreements li {
+  display: grid;
+  grid-template-columns: 9rem repeat(2, minmax(0, 1fr));
+  align-items: start;
+  gap: 0.3rem 0.8rem;
+  padding: 0.6rem 0.8rem;
+  background: var(--warning-soft);
+  border-radius: var(--radius);
+}
+
+.place { display: grid }
+small, em { color: var(--muted-foreground); font-family: var(--font-sans) }
+samp { font: 0.85rem/1.6 var(--font-mono); white-space: pre-wrap }
+
+@media (width < 44rem) {
+  .disagreements li { grid-template-columns: minmax(0, 1fr) }
+}
