@@ -139,3 +139,175 @@ test "Undo puts back each answer and its confirmation, except where the test has
   tab.click("Review kuba")
   expect tab.has_text(css("[aria-label='Expected answer'] .listing"), "99")
 }
+
+fn pair(name: Str, input: Str, output: Str) -> List<(Text, Text)> {
+  [("{name}.in", input), ("{name}.out", output)]
+}
+
+test "a pair finds its test after the exported names have shifted" {
+  set_time_limit(120s)
+  tab = open_four_tests()
+  tab.click("ola")
+  tab.click("Remove")
+  settle()
+  change(tab, "ewa", "Edit input", "1\n6")
+  give(tab, inputs + outputs)
+  expect groups(tab) == ["kuba", "jan", "", "ewa"]
+  expect unused(tab) == [
+    "sum1a.in, sum1a.out No test would be exported with the words of this input.",
+    "sum1b.in, sum1b.out No test would be exported with the words of this input.",
+  ]
+
+  apply(tab)
+  expect exported_answers(tab) == "2a=6 1b=15"
+}
+
+test "the files that can't be used are listed with the reason, and don't hold up the rest" {
+  set_time_limit(120s)
+  tab = open_four_tests()
+  give(tab, pair("c", "2\n1 2", "") + pair("d", "1\n5", "5") + pair("e", "1\n5", "6"))
+  drop(tab, pair("f", "2\n7 8", "15") + pair("g", "3\n1 2 3", "6"))
+  drop(tab, [("a.out", "1"), ("b.in", "1\n1"), ("f.out", "16")])
+  drop(tab, pair("g", "3\n1 2 3", "6"))
+  tab.add_file("h.zip", "application/zip", [0xff, 0xfe])
+  tab.type(css("dialog input[type=file]"), "h.zip")
+  settle()
+  expect groups(tab) == ["", "jan", "", "ola ewa kuba"]
+  expect unused(tab) == [
+    "h.zip It can’t be read as UTF-8 text.",
+    "c.in, c.out The output is blank.",
+    "f.in, f.out The name was given twice, with different contents.",
+    "a.out There’s no input of the same name.",
+    "b.in There’s no output of the same name.",
+    "d.in, d.out Another pair has the same input, and an output that disagrees.",
+    "e.in, e.out Another pair has the same input, and an output that disagrees.",
+  ]
+
+  apply(tab)
+  expect standings(tab) == ["Missing", "Confirmed", "Given", "Stale"]
+}
+
+const other_words = "Stale: this layout exports the input with other words than the solution read."
+
+fn set_layout(tab: BrowserTab, layout: Str) {
+  tab.type("Layout", layout)
+  settle()
+}
+
+fn open_solved_bits(answer: Str) -> BrowserTab {
+  tab = open_sums()
+  set_layout(tab, "n\nn lines: s")
+  paste_tests(tab, "=== ola\n2\n0011\n1100\n--- answer\n{answer}")
+  give(tab, pair("a", "2\n0011\n1100", "1111") + pair("b", "2\n11\n1100", "1111"))
+  expect unused(tab) == ["a.in, a.out No test would be exported with the words of this input."]
+  apply(tab)
+  tab
+}
+
+test "beside other words the solution's answer is stale, and one that agreed is unconfirmed" {
+  set_time_limit(120s)
+  (own, standing, exported) = each(("", "Stale", ""), ("1111", "Given", "1a=1111"))
+  tab = open_solved_bits(own)
+  set_layout(tab, "n\nn lines: word(s)")
+  expect standings(tab) == [standing] and exported_answers(tab) == exported
+  set_layout(tab, "n\nn lines: s")
+  expect standings(tab) == ["Confirmed"] and exported_answers(tab) == "1a=1111"
+}
+
+test "the coach can vouch for an answer that the layout has made stale, or give it again" {
+  set_time_limit(120s)
+  tab = open_solved_bits("")
+  set_layout(tab, "n\nn lines: word(s)")
+  expect tab.texts(css(".attention .badge, .tile .badge")) == ["Stale answer", "Stale answer"]
+  tab.click("Review ola")
+  expect tab.is_visible(other_words)
+  if each(true, false) { tab.click("It’s still right") } else { save(tab, "Edit answer", "1111 ") }
+  settle()
+  expect tab.is_visible("Not confirmed by the solution.") and not tab.is_visible(other_words)
+  tab.click("Close")
+  expect exported_answers(tab) == "1a=1111"
+}
+
+test "an answer stays confirmed through an edit of blanks, and through nothing else" {
+  set_time_limit(120s)
+  tab = open_four_tests()
+  give(tab, inputs + outputs)
+  tab.click("Replace the answer of ewa")
+  apply(tab)
+  tab.click("jan")
+  save(tab, "Edit input", "3\n1  2 3\n")
+  expect tab.is_visible("Confirmed by the solution.")
+  tab.click("Close")
+  tab.click("ola")
+  save(tab, "Edit input", "2\n1 3\n")
+  tab.click("It’s still right")
+  tab.click("Close")
+  change(tab, "kuba", "Edit answer", "16")
+  give(tab, pair("a", "1\n5", "7"))
+  apply(tab)
+  expect tab.count(css(".toast button", text: "Undo")) == 1
+  expect exported_answers(tab) == "1a=3 2a=6 1b=5 1c=16"
+  expect unconfirmed(tab) == ["3 exported answers are unconfirmed."]
+  expect standings(tab) == ["Given", "Confirmed", "Given", "Given"]
+}
+
+test "the dialog follows what another tab does to a test" {
+  set_time_limit(120s)
+  (tab, other) = (open_four_tests(), open_roads())
+  (button, text, shown, exported) = each(
+    ("Edit input", "2\n1 3", ["kuba", "jan", "ewa", "ola"], "2a=6 1b=4 1c=15"),
+    ("Edit answer", "8", ["kuba", "jan", "ola ewa", ""], "1a=8 2a=6 1b=4 1c=15"),
+  )
+
+  give(tab, inputs + outputs)
+  change(other, "ola", button, text)
+  settle()
+  expect groups(tab).join("/") == shown.join("/")
+  apply(tab)
+  expect exported_answers(tab) == exported
+}
+
+test "a tick outlasts more files, but not another tab's change to the answer that it was for" {
+  set_time_limit(120s)
+  (tab, other) = (open_four_tests(), open_roads())
+  give(tab, pair("a", "1\n5", "5"))
+  tab.click("Replace the answer of ewa")
+  drop(tab, inputs + outputs)
+  expect tab.is_checked("Replace the answer of ewa")
+  change(other, "ewa", "Edit answer", "8")
+  settle()
+  expect tab.texts(css(".place samp")) == ["8", "5"]
+  expect not tab.is_checked("Replace the answer of ewa")
+  apply(tab)
+  expect exported_answers(tab) == "1a=3 2a=6 1b=8 1c=15"
+}
+
+test "nothing can be applied while the description has a mistake" {
+  set_time_limit(120s)
+  (tab, other) = (open_four_tests(), open_roads())
+  give(tab, inputs + outputs)
+  set_layout(other, "n\na[")
+  expect tab.is_disabled("Apply")
+  expect tab.is_visible("No test can be matched until the task’s description can be understood.")
+  set_layout(other, "n\na[n]")
+  expect tab.is_enabled("Apply")
+}
+
+test "all that disagree are ticked at once, and the dialog fits a phone" {
+  set_time_limit(120s)
+  tab = open_four_tests()
+  tab.resize(360, 740)
+  give(tab, pair("a", "1\n5", "4 5") + pair("b", "3\n1 2 3", "\n" + "6".repeat(500)))
+  expect tab.texts(css(".place small"))[..2] == ["Its answer, line 1", "The solution’s, line 2"]
+  expect tab.texts(css(".place samp"))[2..] == ["4 ends here", "4 5"]
+  expect not tab.overflows_horizontally(css("dialog"))
+    and not tab.overflows_horizontally(css(".findings"))
+  for is_ticked in [true, false] {
+    tab.click("Replace all")
+    for name in ["jan", "ewa"] {
+      expect tab.is_checked("Replace the answer of {name}") == is_ticked
+    }
+
+    settle()
+  }
+}
