@@ -5,6 +5,9 @@ import ./helpers {
 
 with test_tabs
 
+const advice = "An answer has to come with one input of the same name. "
+  + "For tests that are already here, use Add answers."
+
 test "pasted tests are named, counted and sorted" {
   set_time_limit(120s)
   tab = open_blank()
@@ -37,7 +40,17 @@ test "dropped files are paired with their answers, and the rest are reported" {
   expect names_in(tab, 1) == ["a"]
   expect tab.is_visible("Added 1 test and 1 answer.")
   expect tab.is_visible("c.in wasn’t added, as it isn’t UTF-8 text.")
-  expect tab.is_visible("Skipped b.out. An answer has to come with one input of the same name.")
+  expect tab.is_visible("Skipped b.out. {advice}")
+}
+
+test "three skipped answers are named at most, and the rest are counted" {
+  set_time_limit(120s)
+  (tab, (count, rest)) = (open_blank(), each((3, ""), (4, " and 1 more"), (40, " and 37 more")))
+  names = List.filled_by(count, number => "{number}.out")
+  for name in names { tab.add_file(name, "text/plain", "5") }
+  tab.drop_files(css("main"), names.map(name => name[..]))
+  settle()
+  expect tab.is_visible("Skipped 0.out, 1.out, 2.out{rest}. {advice}")
 }
 
 test "a task is replaced only if the coach agrees, and a blank one stays blank" {

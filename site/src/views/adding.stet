@@ -7,6 +7,7 @@ import widgets/toasts
 import ../rules/intake { Arrival, Dropped, Unclear }
 import ../workspace
 
+const max_named = 3
 const sample = "=== ola\n3\n4 1 5\n--- answer\n10\n\n=== kuba\n1\n7"
 
 pub var is_open = false
@@ -60,13 +61,18 @@ pub action add_files(files: List<File>) {
   paired = intake.from_files(dropped)
   add(paired.arrivals)
   if not paired.unpaired.is_empty() {
-    names = paired.unpaired.join(", ")
     toasts.show(
-      "Skipped {names}. An answer has to come with one input of the same name.",
+      "Skipped {first_few(paired.unpaired)}. An answer has to come with one input of the same name. "
+        + "For tests that are already here, use Add answers.",
       kind: :warning,
       duration: 10s,
     )
   }
+}
+
+fn first_few(names: [Text]) -> Text {
+  if names.size <= max_named { return names.join(", ") }
+  "{names[..max_named].join(", ")} and {names.size - max_named} more"
 }
 
 pub view AddDialog() {
