@@ -113,26 +113,34 @@ def random_tree(seed):
     return f"{TOWNS} {TOWNS - 1}\n" + "".join(edges)
 
 
-def add_tests(browser, address, folder, problem, files):
+def choose_files(browser, folder, files):
     for name, text in files.items():
         (folder / name).write_bytes(text.encode())
 
-    saved = json.dumps(json.dumps(problem))
-    browser.call("Page.enable")
-    browser.call("Page.addScriptToEvaluateOnNewDocument", source=f"localStorage.problem = {saved}")
-    browser.call("Page.setDownloadBehavior", behavior="allow", downloadPath=str(folder))
-    browser.call("Page.navigate", url=address)
-    browser.click("Paste the first ones")
     chooser = "document.querySelector('input[type=file]')"
     wait_for("the dialog", lambda: browser.is_true(f"{chooser} != null"))
     paths = [str(folder / name) for name in files]
     browser.call("DOM.setFileInputFiles", files=paths, objectId=browser.run(chooser)["objectId"])
 
 
+def wait_to_see(browser, text):
+    wait_for(text, lambda: browser.is_true(f"document.body.innerText.includes({json.dumps(text)})"))
+
+
+def add_tests(browser, address, folder, problem, files):
+    saved = json.dumps(json.dumps(problem))
+    browser.call("Page.enable")
+    browser.call("Page.addScriptToEvaluateOnNewDocument", source=f"localStorage.problem = {saved}")
+    browser.call("Page.setDownloadBehavior", behavior="allow", downloadPath=str(folder))
+    browser.call("Page.navigate", url=address)
+    browser.click("Paste the first ones")
+    choose_files(browser, folder, files)
+
+
 def approve(browser, name, repair, file):
     browser.click(f"Review {name}")
     browser.click(f"Approve: {repair}")
-    wait_for("the repair", lambda: browser.is_true(f"document.body.innerText.includes('{file}')"))
+    wait_to_see(browser, file)
     browser.click("Close")
 
 
@@ -189,6 +197,38 @@ def check_cases(browser, address, folder):
     }, list(found)
 
 
+def check_answers(browser, address, folder):
+    """The second tree's answer is wrong in one line. The first try is cancelled as it works."""
+    first, second = random_tree(4), random_tree(5)
+    output = "".join(f"{line}\n" for line in range(1, TOWNS + 1))
+    wrong = output.replace("\n150000\n", "\n0\n")
+    files = {"ola.in": "+" + first, "jan.in": second, "jan.out": wrong}
+    add_tests(browser, address, folder, PROBLEM, files)
+    wait_to_see(browser, "big1b")
+
+    pairs = {"a.in": second, "a.out": output, "b.in": first, "b.out": "7 \r\n" * TOWNS}
+    browser.click("Add answers")
+    choose_files(browser, folder, pairs)
+    wait_to_see(browser, "Working through the files")
+    browser.click("Cancel")
+    browser.click("Add answers")
+    assert not browser.is_true("document.body.innerText.includes('Working')")
+
+    choose_files(browser, folder, pairs)
+    wait_to_see(browser, "line 150,000")
+    shown = browser.run("[...document.querySelectorAll('.place')].map(it => it.innerText).join('|')")
+    assert shown["value"] == "Its answer, line 150,000\n0|The solution’s, line 150,000\n150000", shown
+    browser.run("document.querySelector('dialog input[type=checkbox]').click()")
+    browser.click("Apply")
+    found = exported_tests(browser, folder)
+    assert found == {
+        "big/in/big1a.in": first,
+        "big/out/big1a.out": "7\n" * TOWNS,
+        "big/in/big1b.in": second,
+        "big/out/big1b.out": output,
+    }, list(found)
+
+
 def main():
     program = os.environ.get("CHROME_PATH") or shutil.which("chromium")
     if not program:
@@ -198,7 +238,7 @@ def main():
     handler = functools.partial(QuietHandler, directory=os.environ["SITE"])
     server = http.server.ThreadingHTTPServer(("127.0.0.1", 0), handler)
     threading.Thread(target=server.serve_forever, daemon=True).start()
-    for check in check_trees, check_cases:
+    for check in check_trees, check_cases, check_answers:
         with tempfile.TemporaryDirectory(ignore_cleanup_errors=True) as folder:
             browser = Browser(program, Path(folder, "profile"))
             try:
