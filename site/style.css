@@ -45,6 +45,8 @@ h1, h2, h3 { margin: 0 }
 }
 
 dialog.roomy { width: min(48rem, 100% - 1.5rem); max-width: none }
+/* A toast that stays would otherwise cover a tall dialog's buttons. */
+:root:has(dialog.roomy) .toasts { --toasts-inset: 1rem 1rem auto auto }
 .dialog-top { display: flex; align-items: center; justify-content: space-between; gap: 0.75rem }
 
 textarea.data { width: 100%; height: 16rem; field-sizing: fixed; font: 0.85rem/1.5 var(--font-mono) }
@@ -58,6 +60,12 @@ textarea.data { width: 100%; height: 16rem; field-sizing: fixed; font: 0.85rem/1
   .app { grid-template: auto auto 1fr / minmax(0, 1fr) }
   .app > aside { order: 1 }
   .top p { display: none }
+}
+
+/* The header's buttons fit one row of a phone without their pictures. */
+@media (width < 30rem) {
+  .top { padding-inline: 0.75rem }
+  .top > .row > button:not(.ghost) svg { display: none }
 }
 
 /* A subtask's number has the same color wherever it's shown. */

@@ -311,3 +311,14 @@ test "all that disagree are ticked at once, and the dialog fits a phone" {
     settle()
   }
 }
+
+test "on a phone, the offer of Undo doesn't cover the next Apply" {
+  set_time_limit(120s)
+  tab = open_four_tests()
+  tab.resize(360, 740)
+  for _ in 0..2 {
+    give(tab, inputs + outputs)
+    apply(tab)
+    expect tab.is_visible("Applied the solution’s answers to 4 tests.")
+  }
+}

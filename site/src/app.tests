@@ -56,6 +56,7 @@ test "the board and a test's sheet fit a phone" {
   tab = open_roads()
   tab.resize(360, 740)
   expect not tab.overflows_horizontally(css("html"))
+  expect tab.bounding_box("Export").y == tab.bounding_box("Add tests").y
   tab.click("Review lena-kite")
   expect not tab.overflows_horizontally(css("dialog"))
 }

@@ -1,12 +1,13 @@
 .working { display: flex; align-items: center; gap: 0.6rem }
 
 .findings { display: grid; grid-template-columns: minmax(0, 1fr); gap: 1.1rem; overflow-wrap: anywhere }
-@media screen { .findings { max-height: 55dvh; overflow-y: auto } }
 
 header { display: flex; flex-wrap: wrap; align-items: center; justify-content: space-between; gap: 0.5rem }
 section p { margin: 0.1rem 0 0; font-size: 0.875rem }
 ul { display: grid; gap: 0.4rem; margin: 0.5rem 0 0; padding: 0; list-style: none }
-li, label { margin: 0 }
+li { margin: 0 }
+label { display: flex; align-items: center; gap: 0.5rem; margin: 0 }
+label input { flex: none }
 
 .names { display: flex; flex-wrap: wrap }
 .names li { padding: 0.1rem 0.5rem; border: 1px solid var(--border); border-radius: var(--radius) }
@@ -25,6 +26,7 @@ li, label { margin: 0 }
 .place { display: grid }
 small, em { color: var(--muted-foreground); font-family: var(--font-sans) }
 samp { font: 0.85rem/1.6 var(--font-mono); white-space: pre-wrap }
+mark { padding: 0 0.15rem; border-radius: 0.2rem; background: var(--card); color: var(--destructive); font-weight: 700 }
 
 @media (width < 44rem) {
   .disagreements li { grid-template-columns: minmax(0, 1fr) }
