@@ -61,7 +61,8 @@ pub action remove_subtask(id: Int) {
 // Offers Undo, and waits to see whether it's taken.
 fn is_undone(message: Str, duration: Duration = 10s) -> Bool {
   offered_in = @generation.value
-  await toasts.show_with_button(message, "Undo", duration: duration) and offered_in == @generation.value
+  await toasts.show_with_button(message, "Undo", duration: duration)
+    and offered_in == @generation.value
 }
 
 // Ids come from the clock, so that a new test doesn't take the id of one that was just removed.

@@ -3,6 +3,7 @@ import ./board { Board, Row }
 import ./difference { Spot }
 import ./intake { Dropped }
 import ./pairing { Pair, Unused }
+import ./problem { Rules }
 import ./submission { Submission, Version }
 import ./wording { Wording, spelled_out }
 import ./words { words_of }
@@ -123,6 +124,38 @@ pub fn Match.applied_to(self, sent: Submission, is_ticked: Bool) -> Submission? 
   }
 
   after
+}
+
+// What a plan's match can do to its test, whatever has become of that since.
+pub proof fn applying_does_no_harm(
+  rules: Rules,
+  row: Row,
+  pair: Pair,
+  found: Match,
+  sent: Submission,
+  is_ticked: Bool,
+) {
+  require row.report.is_true_of(rules, row.submission.input), found.is_of(row, pair)
+
+  // No fresh answer is replaced unless it's ticked.
+  claim if found.applied_to(sent, is_ticked) is some(after) and after.answer != sent.answer {
+    is_ticked or not sent.standing(row.report.wording()).is_fresh
+  }
+
+  // A new answer is the pair's output, and is tied to just the words of the pair's input.
+  claim if found.applied_to(sent, is_ticked) is some(after) and after.answer != sent.answer {
+    after.answer == :fresh(pair.output)
+      and after.backing.worked_out_for is some(solved)
+      and every text: Text {
+        solved.is_of(after.input, text) == (spelled_out(text) == pair.input)
+      }
+  }
+
+  // The answer ends up confirmed just when it has the output's words.
+  claim if found.applied_to(sent, is_ticked) is some(after) {
+    (after.standing(row.report.wording()) == :confirmed)
+      == (words_of(after.answer.text()) == words_of(pair.output))
+  }
 }
 
 // Undoes the change from `before` to `after`. It's none if the test has changed since, in more than

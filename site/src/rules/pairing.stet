@@ -43,6 +43,8 @@ pub fn pair_up(files: [Dropped], not_text: [Text]) -> Pairing {
   var found = List<Pair>()
   var unused = distinct(not_text).map(name => Unused { files: [copy name], reason: :not_text })
   for name in distinct(files.map(file => Text(stem(file.name)))) {
+    invariant every pair in found { pair.is_among(files) and spelled_out(pair.output) != "" }
+
     pair = pair_named(name, files, not_text) catch why {
       unused.push(why)
       continue
@@ -53,6 +55,12 @@ pub fn pair_up(files: [Dropped], not_text: [Text]) -> Pairing {
 
   var pairs = List<Pair>()
   for pair in found {
+    invariant every kept in pairs {
+      found.has(kept) and every other in found {
+        other.input != kept.input or agree(other.output, kept.output)
+      }
+    }
+
     if found.any(other => other.input == pair.input and not agree(other.output, pair.output)) {
       unused.push(Unused { files: pair.files, reason: :disputed })
     } else {

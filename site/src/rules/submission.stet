@@ -51,6 +51,10 @@ pub type Submission {
       or (words_of(@input) == words_of(old @input)
         and words_of(@answer.text()) == words_of((old @answer).text()))
   }
+  // And while the answer is the solution's own, only the coach can untie it from those values.
+  claim every method except [restore, take_answer, give_answer] {
+    @answer is not :fresh(_) or @backing.worked_out_for == old @backing.worked_out_for
+  }
   // What `restore` brings back is an input and an answer that the test really had together.
   claim every method except [restore] {
     @original == old @original
@@ -90,6 +94,12 @@ pub fn Submission.version(self) -> Version {
 
 // `exported` is none if the layout can't read the test, and then it has no other words either.
 pub fn Submission.standing(self, exported: read Wording?) -> Standing {
+  claim if result.is_fresh { @answer is :fresh(_) }
+  claim if exported is some(it) and @answer is :fresh(_) {
+    result.is_fresh == (@backing.worked_out_for is none or @backing.worked_out_for == it)
+      and (result == :confirmed) == (result.is_fresh and @backing.confirmed_for.has(it))
+  }
+
   if @answer is not :fresh(_) {
     return if @answer == :missing { :missing } else { :stale }
   }

@@ -9,6 +9,24 @@ pub type Wording = as_typed | respelled(Text)
 // A text's words, one space apart.
 pub fn spelled_out(text: Str) -> Text { words_of(text).join(" ") }
 
+// So comparing two texts that are spelled out is comparing their words.
+pub proof fn spelling_out_keeps_words_apart(a: Str, b: Str) {
+  claim (spelled_out(a) == spelled_out(b)) == (words_of(a) == words_of(b))
+
+  reads_back(words_of(a))
+  reads_back(words_of(b))
+}
+
+proof fn reads_back(all: [Text]) {
+  spec found = all.join(" ").word_list()
+
+  require every word in all { words.is_word(word) }
+
+  claim found.size == all.size and every i, word in all { found[i] == word }
+
+  if all.size > 0 { reads_back(all[..all.size - 1]) }
+}
+
 // This wording of the input `typed` has just the words of `text`.
 pub spec fn Wording.is_of(self, typed: Str, text: Str) -> Bool {
   match self {

@@ -86,7 +86,9 @@ pub view AnswersDialog() {
       } else if @plan is some(ready) {
         <Findings found={ready}/>
       } else if @has_files or add_files.running {
-        <p class="working" role="status"><span class="spinner"></span>"Working through the files…"</p>
+        <p class="working" role="status">
+          <span class="spinner"></span>"Working through the files…"
+        </p>
       }
       <footer>
         <uploads.FileButton on.files={add_files(value)}>
@@ -119,12 +121,18 @@ view Findings(found: Plan) {
         <Heading title="Not used" count={found.unused.size}/>
         <ul class="unused">
           for index, it in found.unused key index {
-            <li><code>{it.files.join(", ")}</code> " " <span class="muted">{it.reason.label}</span></li>
+            <li>
+              <code>{it.files.join(", ")}</code> " " <span class="muted">{it.reason.label}</span>
+            </li>
           }
         </ul>
       </section>
     }
-    <Names title="Unmatched" note="It’s sorted, but no usable pair is for it." names={found.unmatched}/>
+    <Names
+      title="Unmatched"
+      note="It’s sorted, but no usable pair is for it."
+      names={found.unmatched}
+    />
   </div>
 }
 

@@ -107,7 +107,12 @@ pub view ExpectedAnswer(sent: Submission, standing: Standing) {
     }
     if standing != :missing { <Listing text={sent.answer.text()}/> }
     if @is_editing {
-      <AnswerEditor key={sent.id} sent={sent} is_stale={standing == :stale} on.close={@is_editing = false}/>
+      <AnswerEditor
+        key={sent.id}
+        sent={sent}
+        is_stale={standing == :stale}
+        on.close={@is_editing = false}
+      />
     }
   </section>
 }
