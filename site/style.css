@@ -46,7 +46,7 @@ h1, h2, h3 { margin: 0 }
 
 dialog.roomy { width: min(48rem, 100% - 1.5rem); max-width: none }
 /* A toast that stays would otherwise cover a tall dialog's buttons. */
-:root:has(dialog.roomy) .toasts { --toasts-inset: 1rem 1rem auto auto }
+dialog.roomy .toasts { --toasts-inset: 1rem 1rem auto auto }
 .dialog-top { display: flex; align-items: center; justify-content: space-between; gap: 0.75rem }
 
 textarea.data { width: 100%; height: 16rem; field-sizing: fixed; font: 0.85rem/1.5 var(--font-mono) }
