@@ -100,6 +100,7 @@ fn match_of(row: Row, wording: Wording, output: Str) -> Match {
 pub fn Match.applied_to(self, sent: Submission, is_ticked: Bool) -> Submission? {
   claim (result is none) == (sent.version() != @seen)
   claim if result is some(after) { after.id == sent.id and after.input == sent.input }
+  claim if result is some(after) { after.is_sample == sent.is_sample }
   claim if result is some(after) {
     if @outcome == :unanswered or (@outcome != :agrees and is_ticked) {
       after.answer == :fresh(@output)
@@ -159,16 +160,18 @@ pub proof fn applying_does_no_harm(
 }
 
 // Undoes the change from `before` to `after`. It's none if the test has changed since, in more than
-// its name or its subtask.
+// its name, its subtask or being a sample.
 pub fn undone(now: Submission, before: Submission, after: Submission) -> Submission? {
   claim if result is some(back) {
     now.version() == after.version() and back.version() == before.version()
   }
 
+  claim if result is some(back) { back.is_sample == now.is_sample }
   claim if now == after { result is not none }
 
   if now.version() != after.version() or now.original != after.original { return none }
   var back = before
   (back.name, back.pinned_to) = (now.name, now.pinned_to)
+  back.set_sample(now.is_sample)
   back
 }

@@ -106,6 +106,17 @@ test "a match is dropped if the test has changed, and Undo is if it changes afte
   expect undone(now, sent, after) is none and found.applied_to(now, true) is none
 }
 
+test "a tick on Sample holds up neither a match nor its Undo, and they leave it alone" {
+  var sent = Submission(0, "ola", "1\n5")
+  found = plan_for(sums(), [sent], [("1\n5", "5")]).matches[0]
+  sent.set_sample(true)
+  after = found.applied_to(sent, false) else panic("it wasn't applied")
+  expect after.is_sample
+  var now = copy after
+  now.set_sample(false)
+  expect undone(now, sent, after) == Submission(0, "ola", "1\n5")
+}
+
 table Typed | input: Str {
   plain     | "1\n7\n"
   spaced    | "1\n 7\n"

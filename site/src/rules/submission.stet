@@ -39,7 +39,10 @@ pub type Submission {
   pub readonly changes: List<Text> = [],
   // The id of the subtask that the coach wants it in, if that isn't just the first that it fits.
   pub pinned_to: Int? = none,
+  // Whether the coach has ticked it as one of the statement's samples.
+  pub readonly is_sample: Bool = false,
 }
+  claim every method except [set_sample] { @is_sample == old @is_sample }
   claim every method except [approve, rewrite, restore, replace_input] { @input == old @input }
   // Whatever changes a value leaves no fresh answer behind, including a method that's added later.
   claim every method except [restore] {
@@ -108,6 +111,13 @@ pub fn Submission.standing(self, exported: read Wording?) -> Standing {
 
   if @backing.worked_out_for is some(solved) and solved != wording { return :stale }
   if @backing.confirmed_for.has(wording) { :confirmed } else { :given }
+}
+
+// The pin stays, so a test that's unticked goes back to the subtask that it was moved to.
+pub fn Submission.set_sample(edit self, is_sample: Bool) {
+  claim identical(self, Submission { ..old self, is_sample })
+
+  @is_sample = is_sample
 }
 
 // Returns false if the input has changed since the repair was suggested, as after a second click.
@@ -213,9 +223,10 @@ pub fn unrestored(now: Submission, before: Submission) -> Submission? {
   }
 
   claim if result is some(undone) {
-    undone == Submission { ..before, name: now.name, pinned_to: now.pinned_to }
+    undone
+      == Submission { ..before, name: now.name, pinned_to: now.pinned_to, is_sample: now.is_sample }
   }
 
   if before.restored() != now.version() { return none }
-  Submission { ..before, name: now.name, pinned_to: now.pinned_to }
+  Submission { ..before, name: now.name, pinned_to: now.pinned_to, is_sample: now.is_sample }
 }

@@ -137,3 +137,27 @@ test "a confirmation is saved, and an answer that was saved before there were an
   sent.restore()
   expect sent.answer == :fresh("5") and standings(sent) == (:given, :given)
 }
+
+test "a sample stays one through a repair, an edit, a restore and being saved" {
+  var sent = sample()
+  sent.set_sample(true)
+  _ = sent.approve(recount)
+  sent.rewrite("1 5")
+  sent.give_answer("5", sent.input)
+  sent.restore()
+  expect json.decode<Submission>(json.encode(sent)).is_sample
+  expect sent.version() == sample().version()
+}
+
+test "undoing a restore leaves the tick as it is now" (was_ticked: Bool, is_ticked: Bool) {
+  var before = sample()
+  before.set_sample(was_ticked)
+  before.rewrite("1 5")
+  var now = copy before
+  now.restore()
+  now.set_sample(is_ticked)
+  undone = unrestored(now, before) else panic("it wasn't undone")
+  expect undone.input == "1 5" and undone.is_sample == is_ticked
+}
+
+expect not json.decode<Submission>(`{"id":1,"name":"a","input":"","answer":"missing"}`).is_sample
