@@ -1,4 +1,5 @@
 // All the tests once they've been through the pipeline, as the page shows them.
+import ./groups { Group }
 import ./naming { Namer }
 import ./problem { Problem, Rules }
 import ./report { Checked, Report, all_met }
@@ -32,12 +33,13 @@ pub type Board {
   // isn't, or for a later one.
   claim every at, row in @rows {
     match row.fate {
-      :placed(subtask) => row.report.fits(subtask)
-      :left_out => every subtask: Size { not row.report.fits(subtask) }
+      :placed(group) => row.report.fits(group) and (group == :samples) == row.submission.is_sample
+      :left_out => (every subtask: Size { not row.report.fits(:subtask(subtask)) })
+        and not (row.submission.is_sample and row.report.fits(:samples))
       :duplicate(kept) => kept < @rows.size
         and @rows[kept].fate is :placed(_)
         and @rows[kept].report.tidied() == row.report.tidied()
-        and (any subtask: Size { row.report.fits(subtask) })
+        and (row.submission.is_sample or any subtask: Size { row.report.fits(:subtask(subtask)) })
         and (@rows[kept].standing().is_fresh or not row.standing().is_fresh)
         and (row.standing() != :confirmed or (@rows[kept].standing() == :confirmed and kept < at))
     }
@@ -50,10 +52,10 @@ pub type Board {
       }
     }
   }
-  // Just the tests that are placed have a file, and it's named for their subtask.
+  // Just the tests that are placed have a file, and it's named for their group.
   claim every row in @rows {
-    if row.fate is :placed(subtask) {
-      row.file is some(file) and naming.is_name_in(file, @problem.file_prefix(), subtask)
+    if row.fate is :placed(group) {
+      row.file is some(file) and naming.is_name_in(file, @problem.file_prefix(), group)
     } else {
       row.file is none
     }
@@ -77,13 +79,13 @@ pub fn Board.new(
 
   // A test goes where the coach has moved it, if it fits there, or else in the first that it fits.
   claim every row in result.rows {
-    if row.fate is :placed(subtask) {
+    if row.fate is :placed(:subtask(subtask)) {
       if row.submission.pinned_to is some(id)
           and problem.position_of(id) is some(pin)
-          and row.report.fits(pin) {
+          and row.report.fits(:subtask(pin)) {
         subtask == pin
       } else {
-        every earlier in 0..subtask { not row.report.fits(earlier) }
+        every earlier in 0..subtask { not row.report.fits(:subtask(earlier)) }
       }
     }
   }
@@ -100,7 +102,7 @@ pub fn Board.new(
       if row.file is some(name) { namer.has_given(name) }
     }
 
-    file: Text? = if fates[index] is :placed(subtask) { namer.next(subtask) } else { none }
+    file: Text? = if fates[index] is :placed(group) { namer.next(group) } else { none }
     rows.push(Row { submission, report, fate: fates[index], file })
   }
 
@@ -114,18 +116,30 @@ fn candidate(problem: Problem, submission: Submission, report: Report) -> Candid
       and result.is_confirmed == (submission.standing(report.wording()) == :confirmed)
   }
 
-  claim every subtask: Size { result.fits.has(subtask) == report.fits(subtask) }
-  claim every subtask in result.fits { result.fits[0] <= subtask }
+  claim every group: Group {
+    result.fits.has(group) == (report.fits(group) and (group == :samples) == submission.is_sample)
+  }
+
+  claim every group in result.fits { result.fits[0].number() <= group.number() }
 
   checked = report.checked() else return Candidate { text: "", fits: [] }
   standing = submission.standing(report.wording())
+  pin = if submission.pinned_to is some(id) { problem.position_of(id) } else { none }
   Candidate {
     text: checked.tidied,
-    fits: fitting_subtasks(checked),
-    pinned_to: if submission.pinned_to is some(id) { problem.position_of(id) } else { none },
+    fits: open_groups(checked, submission.is_sample),
+    pinned_to: pin.map(subtask => Group.subtask(subtask)),
     has_answer: standing.is_fresh,
     is_confirmed: standing == :confirmed,
   }
+}
+
+fn open_groups(checked: Checked, is_sample: Bool) -> List<Group> {
+  if not is_sample {
+    return fitting_subtasks(checked).map(subtask => Group.subtask(subtask))
+  }
+
+  if all_met(checked.general) { [:samples] } else { [] }
 }
 
 pub fn fitting_subtasks(checked: Checked) -> List<Size> {
@@ -165,8 +179,8 @@ fn Row.trouble(self) -> Text {
 
 pub fn Board.row(self, id: Int) -> read Row? { @rows.first_where(row => row.submission.id == id) }
 
-pub fn Board.rows_in(self, subtask: Size) -> List<Row> {
-  @rows.filter(row => row.fate == :placed(subtask))
+pub fn Board.rows_in(self, group: Group) -> List<Row> {
+  @rows.filter(row => row.fate == :placed(group))
 }
 
 pub fn Board.count(self, status: Status) -> Int { @rows.count(row => row.status() == status) }

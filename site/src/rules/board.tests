@@ -42,3 +42,11 @@ test "a copy with a fresh answer is kept over one whose answer is stale, and the
   expect sorted.rows.map(row => sorted.remark_on(row))
     == ["The same as iga, once tidied.", "Will be exported as sum1a, with its answer."]
 }
+
+test "a sample needn't fit a subtask, but has to be readable and keep the general limits" {
+  var sent = submissions(["3 99 8 7", "1 101", "1 x", "2\n5", "1 7"])
+  for edit it in sent { it.set_sample(true) }
+  sent[4].pinned_to = 3
+  expect board_of(list_problem(), sent).rows.map(row => Text(row.file else row.status().label))
+    == ["sum0a", "Breaks a limit", "Unreadable", "Needs approval", "sum0b"]
+}

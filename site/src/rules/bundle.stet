@@ -3,6 +3,7 @@ import json
 import ./answers
 import ./board { Board, Row }
 import ./checks
+import ./groups { Group }
 import ./meaning
 import ./miscounts
 import ./naming
@@ -15,16 +16,18 @@ import ./zip { Member }
 // The board has placed this test wrongly, which would be a bug.
 pub data Rejected { name: Text }
 
-pub data Entry { file: Text, subtask: Size, input: Text, answer: Text? }
+pub data Entry { file: Text, group: Group, input: Text, answer: Text? }
 
-// This very text can be read, and satisfies the general limits and those of its subtask.
-spec fn is_within_limits(rules: Rules, subtask: Size, input: Str) -> Bool {
-  subtask < rules.subtasks.size
-    and reading.read(rules.layout, input) returns found
+// This very text can be read, and satisfies the general limits and those of its subtask, if any.
+spec fn is_within_limits(rules: Rules, group: Group, input: Str) -> Bool {
+  reading.read(rules.layout, input) returns found
     and reading.are_filed(found.values, rules.layout, words_of(input))
     and meaning.has_vertices_in_range(found.values, rules.layout)
     and (every limit in rules.general { meaning.is_kept(found, rules.layout, limit) })
-    and (every limit in rules.subtasks[subtask] { meaning.is_kept(found, rules.layout, limit) })
+    and if group is :subtask(subtask) {
+      subtask < rules.subtasks.size
+        and every limit in rules.subtasks[subtask] { meaning.is_kept(found, rules.layout, limit) }
+    }
 }
 
 // The lines that are exported are the ones that were typed, or else no other counts fit those.
@@ -33,10 +36,10 @@ spec fn has_one_reading(rules: Rules, typed: Str, exported: Str) -> Bool {
     or miscounts.no_counts_fit(rules.layout, typed)
 }
 
-// The entry has the row's name and subtask, the values that the coach has pasted or approved, and
+// The entry has the row's name and group, the values that the coach has pasted or approved, and
 // the answer, tidied, if that's fresh.
 spec fn is_made_from(entry: Entry, row: Row) -> Bool {
-  row.fate == :placed(entry.subtask)
+  row.fate == :placed(entry.group)
     and row.file == entry.file
     and has_values(entry.input, words_of(row.submission.input))
     and if row.standing().is_fresh {
@@ -57,7 +60,7 @@ pub fn entries(board: Board) -> List<Entry> fails Rejected {
   claim never fails
 
   claim if succeeds {
-    every entry in result { is_within_limits(board.rules, entry.subtask, entry.input) }
+    every entry in result { is_within_limits(board.rules, entry.group, entry.input) }
   }
 
   claim if succeeds {
@@ -87,7 +90,7 @@ pub fn entries(board: Board) -> List<Entry> fails Rejected {
 
   claim if succeeds {
     result.all_distinct(entry => entry.file) and every entry in result {
-      naming.is_name_in(entry.file, board.problem.file_prefix(), entry.subtask)
+      naming.is_name_in(entry.file, board.problem.file_prefix(), entry.group)
     }
   }
 
@@ -95,7 +98,7 @@ pub fn entries(board: Board) -> List<Entry> fails Rejected {
   for row in board.rows.filter(row => row.fate is :placed(_)) {
     // The board's own claims say that the row will pass.
     prove row.report.is_true_of(board.rules, row.submission.input)
-    prove row.fate is :placed(subtask) and row.report.fits(subtask) and row.file is not none
+    prove row.fate is :placed(group) and row.report.fits(group) and row.file is not none
     found.push(certify(board.rules, row) else fail Rejected { name: row.submission.name })
   }
 
@@ -103,12 +106,11 @@ pub fn entries(board: Board) -> List<Entry> fails Rejected {
 }
 
 fn certify(rules: Rules, row: Row) -> Entry? {
-  claim if result is some(entry) { is_within_limits(rules, entry.subtask, entry.input) }
+  claim if result is some(entry) { is_within_limits(rules, entry.group, entry.input) }
   claim if result is some(entry) { is_made_from(entry, row) }
   claim if result is some(entry) { has_one_reading(rules, row.submission.input, entry.input) }
 
-  :placed(subtask) = row.fate else return none
-  own = try rules.subtasks.get(subtask)
+  :placed(group) = row.fate else return none
   typed = reading.read(rules.layout, row.submission.input) catch _ { return none }
   if miscounts.doubt_about(rules.layout, row.submission.input, typed) is not none { return none }
   input = tidy.write(typed)
@@ -117,10 +119,14 @@ fn certify(rules: Rules, row: Row) -> Entry? {
   }
 
   if not rules.general.all(limit => checks.satisfies(found, rules.layout, limit)) { return none }
-  if not own.all(limit => checks.satisfies(found, rules.layout, limit)) { return none }
+  if group is :subtask(subtask) {
+    own = try rules.subtasks.get(subtask)
+    if not own.all(limit => checks.satisfies(found, rules.layout, limit)) { return none }
+  }
+
   given = row.submission.answer.text()
   answer: Text? = if row.standing().is_fresh { answers.tidied(given) } else { none }
-  Entry { file: try row.file, subtask, input, answer }
+  Entry { file: try row.file, group, input, answer }
 }
 
 // No other module can make one of these.

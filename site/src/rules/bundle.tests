@@ -38,7 +38,7 @@ test "a package has the tidied inputs, the fresh answers, the scores and a repor
 
 test "a test that the board has misplaced stops the export" {
   sorted = misled_board(list_problem(), "3 1 2 3", "2 1 2")
-  expect sorted.rows[0].fate == :placed(0)
+  expect sorted.rows[0].fate == :placed(:subtask(0))
   expect entries(sorted) fails Rejected { name: "0" }
 }
 
@@ -55,17 +55,17 @@ fn first_subtask_for(list: [Int]) -> Size? {
 test "exactly the valid, different tests are exported, each in its subtask" (
   lists: List<List<Value>>,
 ) {
-  var sent = List<Submission>(), expected = List<(Size, Text)>()
+  var sent = List<Submission>(), expected = List<(Group, Text)>()
   for id, list in lists {
     numbers = list.map(a => "{a}")
     sent.push(Submission(id, "", " {list.size} {numbers.join("\r\n")}"))
     subtask = first_subtask_for(list.map(a => Int(a))) else continue
-    entry = (subtask, "{list.size}\n{numbers.join(" ")}\n")
+    entry = (Group.subtask(subtask), "{list.size}\n{numbers.join(" ")}\n")
     if not expected.has(entry) { expected.push(entry) }
   }
 
   exported = entries(board_of(list_problem(), sent))
-  expect exported.map(entry => (entry.subtask, copy entry.input)) == expected
+  expect exported.map(entry => (entry.group, copy entry.input)) == expected
   expect Set.of(exported.map(entry => copy entry.file)).size == exported.size
 }
 
@@ -105,4 +105,32 @@ test "the report says which answers are confirmed, and a layout can hold the sol
   exported = entries(board_of(task, sent))
   expect exported.map(entry => entry.answer else "none") == ["none", "7\n", "8\n"]
   expect summary(board_of(task, sent)).lines()[1] == "sum1a: 0; STALE ANSWER, left out"
+}
+
+test "samples are exported in group 0, which has no points, and their subtask closes up" {
+  var sent = [
+    Submission(0, "ola", "1\n5\n", answer: "5"),
+    Submission(1, "jan", "1\n6\n"),
+    Submission(2, "iga", "3\n99 8 7\n"),
+  ]
+
+  for id in [2, 0] { sent[id].set_sample(true) }
+  expect files_of(board_of(list_problem(), sent)) == [
+    ("sum/config.yml", "title: \"Sums\"\nscores:\n  1: 20\n  2: 30\n  3: 50\n"),
+    (
+      "sum/report.txt",
+      "Exported\nsum0a: ola\nsum0b: iga; no answer\nsum1a: jan; no answer\n\nLeft out\n",
+    ),
+    ("sum/in/sum0a.in", "1\n5\n"),
+    ("sum/out/sum0a.out", "5\n"),
+    ("sum/in/sum1a.in", "1\n6\n"),
+    ("sum/in/sum0b.in", "3\n99 8 7\n"),
+  ]
+}
+
+test "a task with no subtasks can export its samples" {
+  var sent = submissions(["1 7"])
+  sent[0].set_sample(true)
+  exported = entries(board_of(Problem { code: "sum", layout: "n\na[n]" }, sent))
+  expect exported.map(entry => copy entry.file) == ["sum0a"]
 }

@@ -25,8 +25,8 @@ pub fn Reach.percent(self) -> Int? {
 
 // The test is exported, and in this subtask if one is given, and its exported text meets the bound.
 spec fn reaches(board: Board, row: Row, subtask: Size?, limit: Limit) -> Bool {
-  row.fate is :placed(own)
-    and (subtask is none or subtask == own)
+  row.fate is :placed(group)
+    and (if subtask is some(own) { group == :subtask(own) })
     and reading.read(board.rules.layout, row.report.tidied()) returns found
     and meaning.meets_exactly(found.values, limit)
 }
@@ -50,7 +50,7 @@ spec fn reports_on(found: [Reach], board: Board, subtask: Size?, limits: [Limit]
     and every i, reach in found { is_true_of(reach, board, subtask, bounds[i]) }
 }
 
-// A general limit may be reached by a test in any subtask.
+// A general limit may be reached by any exported test, including a sample.
 pub fn of_general_limits(board: Board) -> List<Reach> {
   claim reports_on(result, board, none, board.rules.general)
 
@@ -136,10 +136,10 @@ fn nearest_to(board: Board, subtask: Size?, index: Size) -> Nearest? {
 
 // Only tests that will be exported count.
 fn approach_of(row: Row, subtask: Size?, index: Size) -> Approach? {
-  :placed(own) = row.fate else return none
+  :placed(group) = row.fate else return none
   checked = try row.report.checked()
-  if subtask is none { return checked.general[index].approach }
-  if subtask == own { checked.subtasks[own][index].approach } else { none }
+  own = subtask else return checked.general[index].approach
+  if group == :subtask(own) { checked.subtasks[own][index].approach } else { none }
 }
 
 pub fn Reach.describe(self) -> Text {

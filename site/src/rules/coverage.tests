@@ -69,3 +69,11 @@ test "both ends of a symmetric bound are reached, at the same distance from 0" {
   expect told(of_general_limits(sorted))
     == ["x ≥ -n / 2: reached by task1a", "x ≤ n / 2: reached by task1b"]
 }
+
+test "a sample can reach a general limit, but not a subtask's" {
+  var sent = submissions(["2 0 50"])
+  sent[0].set_sample(true)
+  sorted = board_of(list_problem(), sent)
+  expect told(of_general_limits(sorted))[2] == "a ≥ 0: reached by sum0a"
+  expect told(of_subtask(sorted, 0)) == ["n < 3: unreached: no test tries it"]
+}

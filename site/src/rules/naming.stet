@@ -1,19 +1,20 @@
-// Names the tests in a package, as in dro2b. A judge finds a test's subtask by that number alone.
+// Names the tests in a package, as in dro2b. A judge finds a test's group by that number alone.
+import ./groups { Group }
 
 pub spec fn is_letters(text: [u8]) -> Bool {
   every c in text { c is 'a'..='z' }
 }
 
-// The name is the prefix, then the subtask's number counting from 1, and then only letters.
-pub spec fn is_name_in(name: [u8], prefix: [u8], subtask: Size) -> Bool {
-  start = prefix + signed_decimal(subtask + 1)
+// The name is the prefix, then the group's number, and then only letters.
+pub spec fn is_name_in(name: [u8], prefix: [u8], group: Group) -> Bool {
+  start = prefix + signed_decimal(group.number())
   is_letters(prefix)
     and name.size > start.size
     and name[..start.size] == start
     and is_letters(name[start.size..])
 }
 
-// `counts` has how many names each subtask has been given.
+// `counts` has how many names each group has been given, by its number.
 pub type Namer { pub readonly prefix: Text, counts: List<Size> }
   claim is_letters(@prefix)
 
@@ -21,30 +22,31 @@ pub fn Namer.new(prefix: Str, subtasks: Size) -> Namer {
   proved require is_letters(prefix)
   claim result.prefix == prefix
 
-  Namer { prefix, counts: List.filled(subtasks, Size(0)) }
+  Namer { prefix, counts: List.filled(subtasks + 1, Size(0)) }
 }
 
 pub spec fn Namer.has_given(self, name: [u8]) -> Bool {
-  any subtask, count in @counts {
-    is_name_in(name, @prefix, subtask)
-      and rank(name[@prefix.size + signed_decimal(subtask + 1).size..]) <= count
+  any group: Group {
+    @counts.get(group.number()) is some(count)
+      and is_name_in(name, @prefix, group)
+      and rank(name[@prefix.size + signed_decimal(group.number()).size..]) <= count
   }
 }
 
-pub fn Namer.next(edit self, subtask: Size) -> Text {
-  claim is_name_in(result, @prefix, subtask) and @prefix == old @prefix
+pub fn Namer.next(edit self, group: Group) -> Text {
+  claim is_name_in(result, @prefix, group) and @prefix == old @prefix
   claim @has_given(result) and not (old self).has_given(result)
   claim every name: Text {
     if (old self).has_given(name) { @has_given(name) }
   }
 
-  name = "{@prefix}{subtask + 1}{letters(@counts[subtask])}"
-  @counts[subtask] += 1
+  name = "{@prefix}{group.number()}{letters(@counts[group.number()])}"
+  @counts[group.number()] += 1
   name
 }
 
 // The digits in a name can be read in only one way.
-pub proof fn names_one_subtask(name: [u8], prefix: [u8], a: Size, b: Size) {
+pub proof fn names_one_group(name: [u8], prefix: [u8], a: Group, b: Group) {
   require is_name_in(name, prefix, a), is_name_in(name, prefix, b)
   claim a == b
 }

@@ -1,7 +1,8 @@
 expect [letters(0), letters(25), letters(26), letters(701), letters(702)]
   == ["a", "z", "aa", "zz", "aaa"]
 
-test "each subtask counts its own names, and the eleventh's aren't the first's" {
+test "each group counts its own names, and the eleventh's aren't the first's" {
   var namer = Namer("dro", 11)
-  expect [namer.next(0), namer.next(10), namer.next(0)] == ["dro1a", "dro11a", "dro1b"]
+  order: List<Group> = [:subtask(0), :samples, :subtask(10), :subtask(0), :samples]
+  expect order.map(group => namer.next(group)) == ["dro1a", "dro0a", "dro11a", "dro1b", "dro0b"]
 }

@@ -1,5 +1,6 @@
 // Runs one test through the pipeline: parse, tidy, renumber and check.
 import ./checks
+import ./groups { Group }
 import ./layout { Layout }
 import ./limits { Comparison, Limit }
 import ./meaning
@@ -47,12 +48,14 @@ pub data Report { finding: Finding, repairs: List<Repair> }
 
 pub fn all_met(verdicts: [Verdict]) -> Bool { verdicts.all(verdict => verdict.breach is none) }
 
-// The test was checked, and broke none of the general limits or the subtask's own.
-pub spec fn Report.fits(self, subtask: Int) -> Bool {
+// The test was checked, and broke none of the general limits or a subtask's own. Samples have no
+// limits of their own.
+pub spec fn Report.fits(self, group: Group) -> Bool {
   @finding is :checked(checked)
-    and checked.subtasks.get(subtask) is some(own)
     and (every verdict in checked.general { verdict.breach is none })
-    and every verdict in own { verdict.breach is none }
+    and if group is :subtask(subtask) {
+      checked.subtasks.get(subtask) is some(own) and every verdict in own { verdict.breach is none }
+    }
 }
 
 pub spec fn Report.tidied(self) -> Str {

@@ -1,10 +1,11 @@
-// Decides which subtask each test goes in, and which tests are copies of others.
+// Decides which group each test goes in, and which tests are copies of others.
+import ./groups { Group }
 
-// `fits` has the positions of the subtasks whose limits the test satisfies, from the first on.
+// `fits` has the groups that the test may go in, from the first on.
 pub data Candidate {
   text: Text,
-  fits: List<Size>,
-  pinned_to: Size? = none,
+  fits: List<Group>,
+  pinned_to: Group? = none,
   has_answer: Bool = false,
   is_confirmed: Bool = false,
 }
@@ -15,17 +16,17 @@ pub fn Candidate.rank(self) -> Int {
 }
 
 // A duplicate has the position of the copy that's kept.
-pub type Fate = placed(subtask: Size) | duplicate(of: Size) | left_out
+pub type Fate = placed(Group) | duplicate(of: Size) | left_out
 
 pub fn sort(candidates: [Candidate]) -> List<Fate> {
   claim result.size == candidates.size
 
-  // A test goes where it's pinned, if it fits there, and otherwise in the first subtask that it
+  // A test goes where it's pinned, if it fits there, and otherwise in the first group that it
   // fits.
   claim every i, candidate in candidates {
-    if result[i] is :placed(subtask) {
-      candidate.fits.has(subtask)
-        and subtask
+    if result[i] is :placed(group) {
+      candidate.fits.has(group)
+        and group
           == if candidate.pinned_to is some(pin) and candidate.fits.has(pin) {
             pin
           } else {

@@ -1,25 +1,29 @@
+const first = Group.subtask(0)
+const second = Group.subtask(1)
+const third = Group.subtask(2)
+
 test "a test goes in the first subtask that it fits, unless it's pinned to another that it fits" {
   fates = sort([
-    Candidate { text: "a", fits: [1, 2] },
-    Candidate { text: "b", fits: [1, 2], pinned_to: 2 },
-    Candidate { text: "c", fits: [1, 2], pinned_to: 0 },
-    Candidate { text: "d", fits: [], pinned_to: 0 },
+    Candidate { text: "a", fits: [second, third] },
+    Candidate { text: "b", fits: [second, third], pinned_to: third },
+    Candidate { text: "c", fits: [second, third], pinned_to: first },
+    Candidate { text: "d", fits: [], pinned_to: first },
   ])
 
-  expect fates == [:placed(1), :placed(2), :placed(1), :left_out]
+  expect fates == [:placed(second), :placed(third), :placed(second), :left_out]
 }
 
 test "of several copies, the first with an answer is kept" {
-  plain = Candidate { text: "a", fits: [0] }
+  plain = Candidate { text: "a", fits: [first] }
   answered = Candidate { ..plain, has_answer: true }
-  expect sort([plain, plain]) == [:placed(0), :duplicate(0)]
-  expect sort([plain, answered, answered]) == [:duplicate(1), :placed(0), :duplicate(1)]
+  expect sort([plain, plain]) == [:placed(first), :duplicate(0)]
+  expect sort([plain, answered, answered]) == [:duplicate(1), :placed(first), :duplicate(1)]
 }
 
 test "the first confirmed copy is kept over any other" {
-  answered = Candidate { text: "a", fits: [0], has_answer: true }
+  answered = Candidate { text: "a", fits: [first], has_answer: true }
   confirmed = Candidate { ..answered, is_confirmed: true }
-  expect sort([answered, confirmed, confirmed]) == [:duplicate(1), :placed(0), :duplicate(1)]
+  expect sort([answered, confirmed, confirmed]) == [:duplicate(1), :placed(first), :duplicate(1)]
 }
 
 expect sort([]) == []

@@ -67,7 +67,7 @@ fn names_of(rows: [Row], is_meant: fn(Checked) -> Bool) -> Text? {
 fn empty_subtasks(board: Board) -> Int {
   var count = 0
   for subtask in 0..board.problem.subtasks.size {
-    if not board.rows.any(row => row.fate == :placed(subtask)) { count += 1 }
+    if not board.rows.any(row => row.fate == :placed(:subtask(subtask))) { count += 1 }
   }
 
   count

@@ -55,7 +55,7 @@ view ExportDialog(board: Board) {
       </p>
       <ul class="contents">
         for index, subtask in board.problem.subtasks {
-          files = board.rows_in(index).filter_map(row => copy row.file)
+          files = board.rows_in(:subtask(index)).filter_map(row => copy row.file)
           <li>
             <Numeral subtask={index}/> <span>
               if files.is_empty() { "no tests" } else { {files.join(" ")} }

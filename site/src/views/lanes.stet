@@ -16,7 +16,7 @@ pub view Lanes(board: Board) {
 }
 
 view Lane(board: Board, index: Size, subtask: Subtask) {
-  live rows = board.rows_in(index)
+  live rows = board.rows_in(:subtask(index))
 
   <section class="lane panel" aria-label="Subtask {index + 1}">
     <header>

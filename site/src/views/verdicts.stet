@@ -19,14 +19,14 @@ pub view Verdicts(board: Board, row: Row, checked: Checked) {
       <span class="title">"Every test"</span><Chips verdicts={checked.general}/>
     </div>
     for index, subtask in board.problem.subtasks {
-      <div class="group" class.here={row.fate == :placed(index)}>
+      <div class="group" class.here={row.fate == :placed(:subtask(index))}>
         <span class="title"><Numeral subtask={index}/> {subtask.name}</span>
         <Chips verdicts={checked.subtasks[index]}/>
-        if row.fate == :placed(index) {
+        if row.fate == :placed(:subtask(index)) {
           <span class="badge primary">
             if @fits.first() == index { "It’s here" } else { "Moved here" }
           </span>
-        } else if row.fate is :placed(_) and @fits.has(index) {
+        } else if row.fate is :placed(:subtask(_)) and @fits.has(index) {
           <button
             class="small"
             aria-label="Move to subtask {index + 1}"
