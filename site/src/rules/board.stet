@@ -21,6 +21,15 @@ pub data Row { submission: Submission, report: Report, fate: Fate, file: Text? =
 
 pub fn Row.standing(self) -> Standing { @submission.standing(@report.wording()) }
 
+// The coach has ticked this test as a sample, or a copy of it.
+pub spec fn is_sampled(report: Report, rows: [Row]) -> Bool {
+  any row in rows {
+    row.submission.is_sample
+      and row.report.finding is :checked(checked)
+      and checked.tidied == report.tidied()
+  }
+}
+
 pub type Board {
   pub readonly problem: Problem,
   pub readonly rules: Rules,
@@ -33,13 +42,15 @@ pub type Board {
   // isn't, or for a later one.
   claim every at, row in @rows {
     match row.fate {
-      :placed(group) => row.report.fits(group) and (group == :samples) == row.submission.is_sample
+      :placed(group) =>
+        row.report.fits(group) and (group == :samples) == is_sampled(row.report, @rows)
       :left_out => (every subtask: Size { not row.report.fits(:subtask(subtask)) })
-        and not (row.submission.is_sample and row.report.fits(:samples))
+        and not (is_sampled(row.report, @rows) and row.report.fits(:samples))
       :duplicate(kept) => kept < @rows.size
         and @rows[kept].fate is :placed(_)
         and @rows[kept].report.tidied() == row.report.tidied()
-        and (row.submission.is_sample or any subtask: Size { row.report.fits(:subtask(subtask)) })
+        and (is_sampled(row.report, @rows)
+          or any subtask: Size { row.report.fits(:subtask(subtask)) })
         and (@rows[kept].standing().is_fresh or not row.standing().is_fresh)
         and (row.standing() != :confirmed or (@rows[kept].standing() == :confirmed and kept < at))
     }
@@ -90,26 +101,59 @@ pub fn Board.new(
     }
   }
 
-  fates = sorting.sort(examined.map(((sent, found)) => candidate(problem, sent, found)))
-  var rows = List<Row>(), namer = Namer(problem.file_prefix(), rules.subtasks.size)
+  sampled = sampled_texts(examined)
+  candidates = examined.map(((sent, found)) => candidate(problem, sent, found, sampled))
+  fates = sorting.sort(candidates)
+  files = name_files(problem, candidates, fates)
+  var rows = List<Row>()
   for index, (submission, report) in take examined {
     invariant rows.size == index and every i, row in rows {
-      identical((row.submission, row.report), (old examined)[i]) and row.fate == fates[i]
+      identical((row.submission, row.report), (old examined)[i])
+        and row.fate == fates[i]
+        and row.file == files[i]
     }
 
-    invariant namer.prefix == problem.file_prefix()
-    invariant every row in rows {
-      if row.file is some(name) { namer.has_given(name) }
-    }
-
-    file: Text? = if fates[index] is :placed(group) { namer.next(group) } else { none }
-    rows.push(Row { submission, report, fate: fates[index], file })
+    rows.push(Row { submission, report, fate: fates[index], file: files[index] })
   }
 
   Board { problem, rules, rows }
 }
 
-fn candidate(problem: Problem, submission: Submission, report: Report) -> Candidate {
+// A sample's input is in the statement, so no copy of it may earn points either.
+fn sampled_texts(examined: [(Submission, Report)]) -> Set<Text> {
+  var texts = Set<Text>()
+  for (sent, found) in examined {
+    if sent.is_sample and found.checked() is some(checked) { _ = texts.add(checked.tidied) }
+  }
+
+  texts
+}
+
+// The samples are named in the order of the ticked tests, whichever copy of each is kept.
+fn name_files(problem: Problem, candidates: [Candidate], fates: [Fate]) -> List<Text?> {
+  var order = List<Size>()
+  for at, fate in fates {
+    if candidates[at].is_ticked {
+      order.push(if fate is :duplicate(kept) { kept } else { at })
+    }
+  }
+
+  for at in 0..fates.size { order.push(at) }
+  var files = List<Text?>.filled(fates.size, none)
+  var namer = Namer(problem.file_prefix(), problem.subtasks.size)
+  for at in order {
+    if fates[at] is :placed(group) and files[at] is none { files[at] = namer.next(group) }
+  }
+
+  files
+}
+
+fn candidate(
+  problem: Problem,
+  submission: Submission,
+  report: Report,
+  sampled: Set<Text>,
+) -> Candidate {
   claim result.text == report.tidied()
   claim if not result.fits.is_empty() {
     result.has_answer == submission.standing(report.wording()).is_fresh
@@ -117,7 +161,8 @@ fn candidate(problem: Problem, submission: Submission, report: Report) -> Candid
   }
 
   claim every group: Group {
-    result.fits.has(group) == (report.fits(group) and (group == :samples) == submission.is_sample)
+    result.fits.has(group)
+      == (report.fits(group) and (group == :samples) == sampled.has(report.tidied()))
   }
 
   claim every group in result.fits { result.fits[0].number() <= group.number() }
@@ -127,10 +172,11 @@ fn candidate(problem: Problem, submission: Submission, report: Report) -> Candid
   pin = if submission.pinned_to is some(id) { problem.position_of(id) } else { none }
   Candidate {
     text: checked.tidied,
-    fits: open_groups(checked, submission.is_sample),
+    fits: open_groups(checked, sampled.has(checked.tidied)),
     pinned_to: pin.map(subtask => Group.subtask(subtask)),
     has_answer: standing.is_fresh,
     is_confirmed: standing == :confirmed,
+    is_ticked: submission.is_sample,
   }
 }
 
@@ -179,8 +225,11 @@ fn Row.trouble(self) -> Text {
 
 pub fn Board.row(self, id: Int) -> read Row? { @rows.first_where(row => row.submission.id == id) }
 
+// They're in the order of their files, where z comes before aa.
 pub fn Board.rows_in(self, group: Group) -> List<Row> {
-  @rows.filter(row => row.fate == :placed(group))
+  var found = @rows.filter(row => row.fate == :placed(group))
+  found.sort_by(row => (row.file?.size else 0, row.file else ""))
+  found
 }
 
 pub fn Board.count(self, status: Status) -> Int { @rows.count(row => row.status() == status) }
@@ -188,6 +237,12 @@ pub fn Board.count(self, status: Status) -> Int { @rows.count(row => row.status(
 // The copy that's kept in place of a duplicate.
 fn Board.kept_for(self, row: Row) -> read Row? {
   if row.fate is :duplicate(kept) { @rows[kept] } else { none }
+}
+
+// The ticked copy that a test is exported in place of, if it isn't ticked itself.
+fn Board.stood_in_for(self, row: Row) -> read Row? {
+  if row.fate != :placed(:samples) or row.submission.is_sample { return none }
+  @rows.first_where(it => it.submission.is_sample and @kept_for(it)?.file == row.file)
 }
 
 // The tests that are left out, with the ones that are quickest to deal with first, and then those
@@ -201,15 +256,19 @@ pub fn Board.needing_attention(self) -> List<Row> {
 pub fn Board.remark_on(self, row: Row) -> Text {
   if @kept_for(row) is some(kept) {
     warning = if answers_disagree(row, kept) { " Their answers disagree!" } else { "" }
-    return "The same as {kept.submission.name}, once tidied.{warning}"
+    sample = if kept.fate == :placed(:samples) { "the sample " } else { "" }
+    return "The same as {sample}{kept.submission.name}, once tidied.{warning}"
   }
 
   file = row.file else return row.trouble()
-  match row.standing() {
+  remark = match row.standing() {
     :given | :confirmed => "Will be exported as {file}, with its answer."
     :stale => "Will be exported as {file}, but without its answer, which was for other values."
     :missing => "Will be exported as {file}. It has no answer."
   }
+
+  ticked = @stood_in_for(row) else return remark
+  "{remark} It’s a sample because its copy {ticked.submission.name} is ticked."
 }
 
 pub fn Board.has_disputed_answer(self, row: Row) -> Bool {

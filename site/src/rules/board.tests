@@ -50,3 +50,42 @@ test "a sample needn't fit a subtask, but has to be readable and keep the genera
   expect board_of(list_problem(), sent).rows.map(row => Text(row.file else row.status().label))
     == ["sum0a", "Breaks a limit", "Unreadable", "Needs approval", "sum0b"]
 }
+
+fn remarks(sent: [Submission]) -> List<Text> {
+  sorted = board_of(list_problem(), sent)
+  sorted.rows.map(row => sorted.remark_on(row))
+}
+
+test "a ticked copy is kept over an earlier one, which doesn't go in a subtask" {
+  var sent = [Submission(0, "ola", "1 7", answer: "8"), Submission(1, "iga", "1  7", answer: "7")]
+  sent[1].set_sample(true)
+  expect remarks(sent) == [
+    "The same as the sample iga, once tidied. Their answers disagree!",
+    "Will be exported as sum0a, with its answer.",
+  ]
+}
+
+test "a copy with a better answer takes the ticked one's name, even if it fits no subtask" {
+  input = each("1 7", "3 99 8 7")
+  var sent = [
+    Submission(0, "ola", input, answer: "7"),
+    Submission(1, "jan", "1 5", answer: "5"),
+    Submission(2, "iga", input),
+  ]
+
+  for id in [1, 2] { sent[id].set_sample(true) }
+  expect remarks(sent) == [
+    "Will be exported as sum0b, with its answer. It’s a sample because its copy iga is ticked.",
+    "Will be exported as sum0a, with its answer.",
+    "The same as the sample ola, once tidied.",
+  ]
+
+  expect board_of(list_problem(), sent).rows_in(:samples).map(row => row.submission.id) == [1, 0]
+}
+
+test "a group's tests are listed in order past z" {
+  var sent = List.filled_by(28, id => Submission(id, "", "1 {id}"))
+  for edit it in sent { it.set_sample(true) }
+  expect board_of(list_problem(), sent).rows_in(:samples)[25..].map(row => row.file else "")
+    == ["sum0z", "sum0aa", "sum0ab"]
+}

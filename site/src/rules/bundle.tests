@@ -134,3 +134,50 @@ test "a task with no subtasks can export its samples" {
   exported = entries(board_of(Problem { code: "sum", layout: "n\na[n]" }, sent))
   expect exported.map(entry => copy entry.file) == ["sum0a"]
 }
+
+// `subtask` is the first that it fits, or 0 if there's none.
+table Input | text: Str     | subtask: Int | is_valid: Bool {
+  short     | "1\n7\n"      | 1            | true
+  other     | "2\n9 8\n"    | 1            | true
+  rising    | "3\n1 2 3\n"  | 2            | true
+  homeless  | "3\n99 8 7\n" | 0            | true
+  too_large | "1\n101\n"    | 0            | false
+}
+
+type Backed = unanswered | given | confirmed
+data Drawn { input: Input, answer: Backed, is_ticked: Bool }
+
+// The position of the copy whose answer is exported, by the README's words.
+fn model_copy(drawn: [Drawn], input: Input) -> Int? {
+  drawn.find_where(it => it.input == input and it.answer == :confirmed)
+    else drawn.find_where(it => it.input == input and it.answer == :given and it.is_ticked)
+    else drawn.find_where(it => it.input == input and it.answer == :given)
+}
+
+test "whichever copies are ticked, each sample is exported once, in order, and in no subtask" (
+  drawn: List<Drawn>,
+) {
+  var sent = List<Submission>(), samples = List<Input>()
+  for id, it in drawn {
+    answer = if it.answer == :unanswered { "" } else { "{id}" }
+    sent.push(Submission(id, "", it.input.text, answer: answer))
+    if it.answer == :confirmed { sent[id].confirm(:as_typed) }
+    sent[id].set_sample(it.is_ticked)
+    if it.is_ticked and it.input.is_valid and not samples.has(it.input) { samples.push(it.input) }
+  }
+
+  exported = entries(board_of(list_problem(), sent))
+  for input in Input.all {
+    found = exported.filter(entry => entry.input == input.text)
+    if samples.find(input) is some(at) {
+      expect found.map(entry => copy entry.file) == ["sum0{"abcd"[at..at + 1]}"]
+    } else if input.subtask > 0 and drawn.any(it => it.input == input) {
+      expect found.map(entry => Text(entry.file[..4])) == ["sum{input.subtask}"]
+    } else {
+      expect found.is_empty()
+      continue
+    }
+
+    expect found[0].answer == model_copy(drawn, input).map(id => "{id}\n")
+  }
+}

@@ -8,11 +8,14 @@ pub data Candidate {
   pinned_to: Group? = none,
   has_answer: Bool = false,
   is_confirmed: Bool = false,
+  is_ticked: Bool = false,
 }
 
-// Of several copies, the first with the highest rank is kept.
+// Of several copies, the first with the highest rank is kept. Being ticked as a sample only
+// decides between copies that are unconfirmed, and never costs an answer.
 pub fn Candidate.rank(self) -> Int {
-  if @is_confirmed { 2 } else if @has_answer { 1 } else { 0 }
+  if @is_confirmed { return 4 }
+  (if @has_answer { 2 } else { 0 }) + (if @is_ticked { 1 } else { 0 })
 }
 
 // A duplicate has the position of the copy that's kept.
