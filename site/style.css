@@ -85,3 +85,4 @@ textarea.data { width: 100%; height: 16rem; field-sizing: fixed; font: 0.85rem/1
 .numeral.hue-4 { background: var(--tint-4); color: var(--ink-4) }
 .numeral.hue-5 { background: var(--tint-5); color: var(--ink-5) }
 .numeral.hue-6 { background: var(--tint-6); color: var(--ink-6) }
+.numeral.samples { background: var(--muted); color: var(--foreground) }

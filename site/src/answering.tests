@@ -1,5 +1,5 @@
 import test_tabs { BrowserTab, css }
-import ./helpers { download, names_in, open_blank, open_roads, paste_tests, save, settle }
+import ./helpers { apply, download, drop, give, names_in, open_blank, open_roads, paste_tests, save, settle }
 
 with test_tabs
 
@@ -33,22 +33,6 @@ fn open_four_tests() -> BrowserTab {
   tab.click("Close")
   settle()
   tab
-}
-
-fn drop(tab: BrowserTab, files: [(Text, Text)]) {
-  for (name, contents) in files { tab.add_file(name, "text/plain", contents) }
-  tab.drop_files(css("dialog form"), files.map(file => file.0[..]))
-  settle()
-}
-
-fn give(tab: BrowserTab, files: [(Text, Text)]) {
-  tab.click("Add answers")
-  drop(tab, files)
-}
-
-fn apply(tab: BrowserTab) {
-  tab.click("Apply")
-  settle()
 }
 
 fn change(tab: BrowserTab, name: Str, button: Str, text: Str) {

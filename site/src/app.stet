@@ -12,7 +12,7 @@ import ./views/answering
 import ./views/contents
 import ./views/description { Description }
 import ./views/exporting { ExportButton }
-import ./views/inspector { Inspector }
+import ./views/inspector { Inspector, SampleBox }
 import ./views/results { Results }
 import ./views/starting { StartMenu }
 import ./views/suggestions
@@ -37,6 +37,9 @@ claim never uses Submission.give_answer except [contents.ExpectedAnswer]
 claim never uses Submission.take_answer except [Match.applied_to]
 claim never uses Submission.confirm except [Match.applied_to]
 claim never uses Match.applied_to except [answering.apply]
+
+// Only its tick box makes a test a sample or not. Undoing answers carries the tick over.
+claim never uses Submission.set_sample except [SampleBox, matching.undone]
 
 // Nothing is downloaded but a package that bundle.stet has made.
 claim never uses Files.download except [exporting.save]

@@ -54,3 +54,20 @@ pub fn download(tab: BrowserTab, name: Str) -> Map<Text, Text> {
   expect file.name == name
   archives.unzip(file.body)
 }
+
+// Drops files on the dialog Add answers.
+pub fn drop(tab: BrowserTab, files: [(Text, Text)]) {
+  for (name, contents) in files { tab.add_file(name, "text/plain", contents) }
+  tab.drop_files(css("dialog form"), files.map(file => file.0[..]))
+  settle()
+}
+
+pub fn give(tab: BrowserTab, files: [(Text, Text)]) {
+  tab.click("Add answers")
+  drop(tab, files)
+}
+
+pub fn apply(tab: BrowserTab) {
+  tab.click("Apply")
+  settle()
+}

@@ -96,6 +96,10 @@ pub fn pin(id: Int, subtask_id: Int?) {
   @saved_tests.change("{id}", sent => sent.pinned_to = subtask_id)
 }
 
+pub fn set_sample(id: Int, is_sample: Bool) {
+  @saved_tests.change("{id}", sent => sent.set_sample(is_sample))
+}
+
 pub fn rewrite(id: Int, input: Str) { @saved_tests.change("{id}", sent => sent.rewrite(input)) }
 
 pub fn give_answer(id: Int, answer: Str, seen: Str, was_stale: Bool) {

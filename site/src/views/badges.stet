@@ -12,3 +12,5 @@ pub view StatusBadge(status: Status) { <span class="badge {tone(status)}">{statu
 pub view Numeral(subtask: Int) {
   <span class="numeral hue-{subtask % 6 + 1}">"{subtask + 1}"</span>
 }
+
+pub view SamplesNumeral() { <span class="numeral samples">"0"</span> }

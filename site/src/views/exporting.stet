@@ -7,7 +7,7 @@ import ../pipeline
 import ../rules/board { Board }
 import ../rules/bundle { Package }
 import ../rules/warnings
-import ./badges { Numeral }
+import ./badges { Numeral, SamplesNumeral }
 
 var is_open = false
 
@@ -45,15 +45,17 @@ pub view ExportButton() {
 
 view ExportDialog(board: Board) {
   live name = "{board.problem.file_prefix()}.zip"
+  live samples = board.rows_in(:samples).filter_map(row => copy row.file)
 
   <dialog.Dialog class="roomy" aria-label="Exporting" on.close={@is_open = false}>
     <form on.submit={download(board)}>
       <h2>"Export {board.count(:sorted).with_noun("test", "tests")}"</h2>
       <p class="muted">
         "{@name} has the inputs in in/, the answers in out/, the points in config.yml and a report. "
-        "Each input is checked against its subtask’s limits once more as it’s written."
+        "Each input is checked against its group’s limits once more as it’s written."
       </p>
       <ul class="contents">
+        if not @samples.is_empty() { <li><SamplesNumeral/> <span>{@samples.join(" ")}</span></li> }
         for index, subtask in board.problem.subtasks {
           files = board.rows_in(:subtask(index)).filter_map(row => copy row.file)
           <li>

@@ -7,6 +7,9 @@
 header input { flex: 1; min-width: 0; margin-left: -0.6rem; font-size: 1.3rem; font-weight: 600 }
 header input:not(:hover, :focus) { border-color: transparent; background: none; box-shadow: none }
 
+.sample { display: flex; flex-wrap: wrap; align-items: center; gap: 0.1rem 0.75rem; margin-top: -0.5rem }
+.sample label { margin: 0 }
+
 .remark { display: flex; flex-wrap: wrap; align-items: baseline; gap: 0.3rem 0.6rem; margin: -0.5rem 0 0 }
 .remark span { overflow-wrap: anywhere }
 

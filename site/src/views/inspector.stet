@@ -3,6 +3,7 @@ import icons { Icon }
 import widgets/dialog
 import ../pipeline
 import ../rules/board { Board, Row }
+import ../rules/submission { Submission }
 import ../selection
 import ../workspace
 import ./badges { StatusBadge }
@@ -42,6 +43,7 @@ pub view Inspector(board: Board, row: Row) {
           <Icon name={icons.x}/>
         </button>
       </header>
+      <SampleBox sent={@sent}/>
       if @is_checked {
         <p class="remark">
           <StatusBadge status={row.status()}/> <span>{board.remark_on(row)}</span>
@@ -64,4 +66,19 @@ pub view Inspector(board: Board, row: Row) {
       }
     </div>
   </dialog.Sheet>
+}
+
+pub view SampleBox(sent: Submission) {
+  <div class="sample">
+    <label>
+      <input
+        type="checkbox"
+        aria-describedby="about-samples"
+        checked={sent.is_sample}
+        on.change={workspace.set_sample(sent.id, checked)}
+      />
+      "Sample"
+    </label>
+    <small id="about-samples" class="muted">"Samples go in group 0, and earn no points."</small>
+  </div>
 }

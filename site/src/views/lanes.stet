@@ -1,18 +1,33 @@
-// The sorted tests, with a lane for each subtask.
+// The sorted tests, with a lane for each subtask, and one before them for any samples.
 import ../rules/board { Board, Row }
 import ../rules/coverage
 import ../rules/problem { Subtask }
 import ../selection
-import ./badges { Numeral }
+import ./badges { Numeral, SamplesNumeral }
 import ./reaches { Reaches }
 import ./sketch { Sketch }
 
 pub view Lanes(board: Board) {
+  live samples = board.rows_in(:samples)
+
+  if not @samples.is_empty() { <SamplesLane rows={@samples}/> }
   <div class="lanes">
     for index, subtask in board.problem.subtasks {
       <Lane board={board} index={index} subtask={subtask}/>
     }
   </div>
+}
+
+view SamplesLane(rows: List<Row>) {
+  <section class="lane panel" aria-label="Samples">
+    <header>
+      <h3><SamplesNumeral/> "Samples"</h3>
+      <p class="muted">"No points · {rows.size.with_noun("test", "tests")}"</p>
+    </header>
+    <ul class="tiles">
+      for row in rows key row.submission.id { <Tile row={row}/> }
+    </ul>
+  </section>
 }
 
 view Lane(board: Board, index: Size, subtask: Subtask) {

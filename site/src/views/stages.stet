@@ -7,6 +7,7 @@ pub view Stages(board: Board) {
   live checked = board.rows.filter_map(row => copy row.report.checked())
   live valid = @checked.count(it => all_met(it.general))
   live tidied = @checked.count(it => not it.fixes.is_empty())
+  live has_samples = board.rows.any(row => row.fate == :placed(:samples))
   live to_renumber =
     board.rows.count(row => row.report.checked() is not none and not row.report.repairs.is_empty())
 
@@ -23,7 +24,7 @@ pub view Stages(board: Board) {
     <Stage name="Check" figure={@valid} note="within limits">
       <Icon name={icons.shield_check}/>
     </Stage>
-    <Stage name="Sort" figure={board.count(:sorted)} note="in subtasks">
+    <Stage name="Sort" figure={board.count(:sorted)} note={if @has_samples { "in groups" } else { "in subtasks" }}>
       <Icon name={icons.layers}/>
     </Stage>
   </ol>
