@@ -1,5 +1,7 @@
 import test_tabs { BrowserTab, css }
-import ./helpers { apply, download, drop, give, names_in, open_blank, open_roads, paste_tests, save, settle }
+import ./helpers {
+  apply, download, drop, give, names_in, open_blank, open_roads, paste_tests, save, settle,
+}
 
 with test_tabs
 
@@ -49,7 +51,16 @@ fn groups(tab: BrowserTab) -> List<Text> {
   ].map(selector => tab.texts(css(selector)).join(" "))
 }
 
-fn unused(tab: BrowserTab) -> List<Text> { tab.texts(css("[aria-label='Not used'] li")) }
+// Each reason, and then its files.
+fn unused(tab: BrowserTab) -> List<Text> { tab.texts(css("[aria-label='Not used'] :is(p, li)")) }
+
+const no_output = "There’s no output of the same name."
+const no_input = "There’s no input of the same name."
+const no_test = "No test would be exported with the words of this input."
+
+fn listed(reason: Str, files: [(Text, Text)]) -> List<Text> {
+  [Text(reason)] + files.map(file => copy file.0)
+}
 
 // As All tests has them.
 fn standings(tab: BrowserTab) -> List<Text> {
@@ -75,7 +86,7 @@ test "the dialog shows what each test would get, and Cancel changes nothing" {
   set_time_limit(120s)
   tab = open_four_tests()
   give(tab, inputs)
-  expect unused(tab).size == 4 and tab.is_disabled("Apply")
+  expect unused(tab) == listed(no_output, inputs) and tab.is_disabled("Apply")
   drop(tab, outputs)
   expect groups(tab) == ["ola kuba", "jan", "ewa", ""] and unused(tab) == []
   expect tab.texts(css(".place samp")) == ["4", "5"]
@@ -86,7 +97,7 @@ test "the dialog shows what each test would get, and Cancel changes nothing" {
   expect standings(tab) == ["Missing", "Given", "Given", "Stale"]
   expect exported_answers(tab) == "2a=6 1b=4"
   give(tab, outputs)
-  expect unused(tab).size == 4
+  expect unused(tab) == listed(no_input, outputs)
   drop(tab, inputs)
   expect not tab.is_checked("Replace the answer of ewa")
 }
@@ -137,11 +148,7 @@ test "a pair finds its test after the exported names have shifted" {
   change(tab, "ewa", "Edit input", "1\n6")
   give(tab, inputs + outputs)
   expect groups(tab) == ["kuba", "jan", "", "ewa"]
-  expect unused(tab) == [
-    "sum1a.in, sum1a.out No test would be exported with the words of this input.",
-    "sum1b.in, sum1b.out No test would be exported with the words of this input.",
-  ]
-
+  expect unused(tab) == [no_test, "sum1a.in, sum1a.out", "sum1b.in, sum1b.out"]
   apply(tab)
   expect exported_answers(tab) == "2a=6 1b=15"
 }
@@ -158,13 +165,19 @@ test "the files that can't be used are listed with the reason, and don't hold up
   settle()
   expect groups(tab) == ["", "jan", "", "ola ewa kuba"]
   expect unused(tab) == [
-    "h.zip It can’t be read as UTF-8 text.",
-    "c.in, c.out The output is blank.",
-    "f.in, f.out The name was given twice, with different contents.",
-    "a.out There’s no input of the same name.",
-    "b.in There’s no output of the same name.",
-    "d.in, d.out Another pair has the same input, and an output that disagrees.",
-    "e.in, e.out Another pair has the same input, and an output that disagrees.",
+    "It can’t be read as UTF-8 text.",
+    "h.zip",
+    no_input,
+    "a.out",
+    no_output,
+    "b.in",
+    "The name was given twice, with different contents.",
+    "f.in, f.out",
+    "The output is blank.",
+    "c.in, c.out",
+    "Another pair has the same input, and an output that disagrees.",
+    "d.in, d.out",
+    "e.in, e.out",
   ]
 
   apply(tab)
@@ -183,7 +196,7 @@ fn open_solved_bits(answer: Str) -> BrowserTab {
   set_layout(tab, "n\nn lines: s")
   paste_tests(tab, "=== ola\n2\n0011\n1100\n--- answer\n{answer}")
   give(tab, pair("a", "2\n0011\n1100", "1111") + pair("b", "2\n11\n1100", "1111"))
-  expect unused(tab) == ["a.in, a.out No test would be exported with the words of this input."]
+  expect unused(tab) == [no_test, "a.in, a.out"]
   apply(tab)
   tab
 }

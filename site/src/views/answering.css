@@ -11,7 +11,8 @@ label input { flex: none }
 
 .names { display: flex; flex-wrap: wrap }
 .names li { padding: 0.1rem 0.5rem; border: 1px solid var(--border); border-radius: var(--radius) }
-.unused { font-size: 0.875rem }
+.reason + .reason { margin-top: 0.8rem }
+.reason code { padding: 0; border: 0; background: none }
 
 .disagreements li {
   display: grid;

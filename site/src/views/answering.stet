@@ -7,6 +7,7 @@ import ../pipeline
 import ../rules/difference { Spot }
 import ../rules/intake { Dropped }
 import ../rules/matching { Match, Plan }
+import ../rules/pairing { Reason, Unused }
 import ../workspace
 
 pub var is_open = false
@@ -116,18 +117,7 @@ view Findings(found: Plan) {
       names={found.matches.filter(it => it.outcome == :agrees).map(it => copy it.name)}
     />
     if not @disagreeing.is_empty() { <Disagreements matches={@disagreeing}/> }
-    if not found.unused.is_empty() {
-      <section aria-label="Not used">
-        <Heading title="Not used" count={found.unused.size}/>
-        <ul class="unused">
-          for index, it in found.unused key index {
-            <li>
-              <code>{it.files.join(", ")}</code> " " <span class="muted">{it.reason.label}</span>
-            </li>
-          }
-        </ul>
-      </section>
-    }
+    if not found.unused.is_empty() { <NotUsed unused={found.unused}/> }
     <Names
       title="Unmatched"
       note="It’s sorted, but no usable pair is for it."
@@ -148,6 +138,22 @@ view Names(title: Str, note: Str, names: List<Text>) {
       </ul>
     </section>
   }
+}
+
+view NotUsed(unused: List<Unused>) {
+  <section aria-label="Not used">
+    <Heading title="Not used" count={unused.size}/>
+    for reason in Reason.all {
+      names = unused.filter(it => it.reason == reason).map(it => it.files.join(", "))
+      if names.is_empty() { continue }
+      <div class="reason">
+        <p class="muted">{reason.label}</p>
+        <ul class="names">
+          for index, name in names key index { <li><code>{name}</code></li> }
+        </ul>
+      </div>
+    }
+  </section>
 }
 
 view Disagreements(matches: List<Match>) {
