@@ -319,3 +319,37 @@ test "on a phone, the offer of Undo doesn't cover the next Apply" {
     expect tab.is_visible("Applied the solution’s answers to 4 tests.")
   }
 }
+
+fn expect_buttons_in_view(tab: BrowserTab) {
+  (dialog, toasts) = (tab.bounding_box(css("dialog")), tab.bounding_boxes(css(".toast")))
+  for button in ["Choose .in and .out files", "Cancel", "Apply"] {
+    box = tab.bounding_box(button)
+    expect dialog.y <= box.y and box.y + box.height <= dialog.y + dialog.height
+    expect dialog.x <= box.x and box.x + box.width <= dialog.x + dialog.width
+    expect not toasts.any(toast => box.overlaps(toast))
+  }
+}
+
+test "40 inputs get their reason once, and the buttons stay in view and clear of a toast" {
+  set_time_limit(120s)
+  (tab, (width, height)) = (open_sums(), each((1366, 768), (390, 800), (740, 360)))
+  paste_tests(tab, "=== ola\n2\n1 2\n")
+  tab.resize(width, height)
+  give(tab, inputs + outputs)
+  apply(tab)
+
+  many = List.filled_by(40, at => ("a-test-with-a-long-name-{at}.in", "1\n{at}\n"))
+  give(tab, many)
+  expect unused(tab) == listed(no_output, many)
+  dialog = tab.bounding_box(css("dialog"))
+  expect dialog.y >= 0.0 and dialog.y + dialog.height <= F64(height)
+  expect dialog.x >= 0.0 and dialog.x + dialog.width <= F64(width)
+  expect_buttons_in_view(tab)
+
+  // The end of the list can be scrolled to, and isn't under the buttons.
+  tab.scroll_by(css(".scrolled"), 0.0, 5000.0)
+  settle()
+  last = tab.bounding_box(css("[aria-label=Unmatched] li"))
+  expect last.y + last.height <= tab.bounding_box(css("dialog footer")).y
+  expect_buttons_in_view(tab)
+}

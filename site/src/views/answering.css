@@ -1,3 +1,11 @@
+/* Only the middle scrolls, so that the buttons stay in view. */
+.answering[open], form { display: flex; flex-direction: column }
+form { min-height: 0 }
+
+/* The padding leaves room for a tick box's focus ring. */
+.scrolled { display: grid; grid-template-columns: minmax(0, 1fr); gap: 1.1rem; margin: -0.25rem; padding: 0.25rem; overflow-y: auto }
+.scrolled > p { margin: 0 }
+
 .working { display: flex; align-items: center; gap: 0.6rem }
 
 .findings { display: grid; grid-template-columns: minmax(0, 1fr); gap: 1.1rem; overflow-wrap: anywhere }

@@ -70,27 +70,29 @@ fn tick(matches: [Match], is_ticked: Bool) {
 }
 
 pub view AnswersDialog() {
-  <dialog.AlertDialog class="roomy" aria-label="Adding answers" on.close={close()}>
+  <dialog.AlertDialog class="roomy answering" aria-label="Adding answers" on.close={close()}>
     <form on.submit={apply()}>
       <h2>"Add answers"</h2>
-      <p class="muted">
-        "Export the tests, and run your model solution on each input, so that "
-        <code>"a.in"</code> " gives " <code>"a.out"</code>
-        ". Then choose or drop both the inputs and the outputs here, unzipped, in as many goes as "
-        "you like. Each pair finds its tests by the words of its input, and not by its name. "
-        "Nothing changes until you apply it."
-      </p>
-      if not pipeline.flaws.is_empty() {
-        <p class="danger" role="status">
-          "No test can be matched until the task’s description can be understood."
+      <div class="scrolled">
+        <p class="muted">
+          "Export the tests, and run your model solution on each input, so that "
+          <code>"a.in"</code> " gives " <code>"a.out"</code>
+          ". Then choose or drop both the inputs and the outputs here, unzipped, in as many goes as "
+          "you like. Each pair finds its tests by the words of its input, and not by its name. "
+          "Nothing changes until you apply it."
         </p>
-      } else if @plan is some(ready) {
-        <Findings found={ready}/>
-      } else if @has_files or add_files.running {
-        <p class="working" role="status">
-          <span class="spinner"></span>"Working through the files…"
-        </p>
-      }
+        if not pipeline.flaws.is_empty() {
+          <p class="danger" role="status">
+            "No test can be matched until the task’s description can be understood."
+          </p>
+        } else if @plan is some(ready) {
+          <Findings found={ready}/>
+        } else if @has_files or add_files.running {
+          <p class="working" role="status">
+            <span class="spinner"></span>"Working through the files…"
+          </p>
+        }
+      </div>
       <footer>
         <uploads.FileButton on.files={add_files(value)}>
           <Icon name={icons.folder_open}/>"Choose .in and .out files"
