@@ -101,6 +101,16 @@ pub fn Board.new(
     }
   }
 
+  // A ticked test gives way to an unticked copy only for the sake of that one's answer.
+  claim every row in result.rows {
+    if row.submission.is_sample and row.fate is :duplicate(kept) {
+      other = result.rows[kept]
+      other.submission.is_sample
+        or other.standing() == :confirmed
+        or (other.standing().is_fresh and not row.standing().is_fresh)
+    }
+  }
+
   sampled = sampled_texts(examined)
   candidates = examined.map(((sent, found)) => candidate(problem, sent, found, sampled))
   fates = sorting.sort(candidates)
@@ -121,6 +131,12 @@ pub fn Board.new(
 
 // A sample's input is in the statement, so no copy of it may earn points either.
 fn sampled_texts(examined: [(Submission, Report)]) -> Set<Text> {
+  claim every text: Text {
+    result.has(text) == any (sent, found) in examined {
+      sent.is_sample and found.finding is :checked(checked) and checked.tidied == text
+    }
+  }
+
   var texts = Set<Text>()
   for (sent, found) in examined {
     if sent.is_sample and found.checked() is some(checked) { _ = texts.add(checked.tidied) }
@@ -131,6 +147,18 @@ fn sampled_texts(examined: [(Submission, Report)]) -> Set<Text> {
 
 // The samples are named in the order of the ticked tests, whichever copy of each is kept.
 fn name_files(problem: Problem, candidates: [Candidate], fates: [Fate]) -> List<Text?> {
+  claim result.size == fates.size and every at, fate in fates {
+    if fate is :placed(group) {
+      result[at] is some(file) and naming.is_name_in(file, problem.file_prefix(), group)
+    } else {
+      result[at] is none
+    }
+  }
+
+  claim every later, file in result {
+    every earlier in 0..later { file is none or file != result[earlier] }
+  }
+
   var order = List<Size>()
   for at, fate in fates {
     if candidates[at].is_ticked {
@@ -138,10 +166,31 @@ fn name_files(problem: Problem, candidates: [Candidate], fates: [Fate]) -> List<
     }
   }
 
-  for at in 0..fates.size { order.push(at) }
+  spec ticked = order.size
+  for at in 0..fates.size {
+    invariant order.size == ticked + at and every i in 0..at { order[ticked + i] == i }
+
+    order.push(at)
+  }
+
   var files = List<Text?>.filled(fates.size, none)
   var namer = Namer(problem.file_prefix(), problem.subtasks.size)
-  for at in order {
+  for turn, at in order {
+    invariant files.size == fates.size and namer.prefix == problem.file_prefix()
+    invariant every i, fate in fates {
+      if files[i] is some(file) {
+        fate is :placed(group)
+          and naming.is_name_in(file, namer.prefix, group)
+          and namer.has_given(file)
+      } else {
+        fate is not :placed(_) or turn <= ticked + i
+      }
+    }
+
+    invariant every later, file in files {
+      every earlier in 0..later { file is none or file != files[earlier] }
+    }
+
     if fates[at] is :placed(group) and files[at] is none { files[at] = namer.next(group) }
   }
 
@@ -157,6 +206,7 @@ fn candidate(
   claim result.text == report.tidied()
   claim if not result.fits.is_empty() {
     result.has_answer == submission.standing(report.wording()).is_fresh
+      and result.is_ticked == submission.is_sample
       and result.is_confirmed == (submission.standing(report.wording()) == :confirmed)
   }
 
@@ -165,7 +215,13 @@ fn candidate(
       == (report.fits(group) and (group == :samples) == sampled.has(report.tidied()))
   }
 
-  claim every group in result.fits { result.fits[0].number() <= group.number() }
+  claim result.fits.is_empty()
+    or sampled.has(report.tidied())
+    or any subtask: Size { report.fits(:subtask(subtask)) }
+
+  claim if result.fits.first() is some(:subtask(first)) {
+    every earlier in 0..first { not report.fits(:subtask(earlier)) }
+  }
 
   checked = report.checked() else return Candidate { text: "", fits: [] }
   standing = submission.standing(report.wording())

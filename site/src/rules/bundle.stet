@@ -88,6 +88,34 @@ pub fn entries(board: Board) -> List<Entry> fails Rejected {
     every i, entry in result { entry.input == placed[i].report.tidied() }
   }
 
+  // A sample earns no points, whichever copy of it is exported.
+  claim if succeeds {
+    every row in board.rows {
+      if row.submission.is_sample and row.report.finding is :checked(checked) {
+        every entry in result { entry.input != checked.tidied or entry.group == :samples }
+      }
+    }
+  }
+
+  // Group 0 has each ticked test that keeps the general limits, and nothing that isn't ticked.
+  claim if succeeds {
+    every row in board.rows {
+      if row.submission.is_sample and row.report.fits(:samples) {
+        any entry in result {
+          entry.group == :samples and entry.input == row.report.tidied()
+        }
+      }
+    }
+  }
+
+  claim if succeeds {
+    every entry in result {
+      entry.group != :samples or any row in board.rows {
+        row.submission.is_sample and row.report.tidied() == entry.input
+      }
+    }
+  }
+
   claim if succeeds {
     result.all_distinct(entry => entry.file) and every entry in result {
       naming.is_name_in(entry.file, board.problem.file_prefix(), entry.group)

@@ -45,6 +45,12 @@ pub fn Namer.next(edit self, group: Group) -> Text {
   name
 }
 
+// So the judge takes a name for a sample's just when it is one.
+pub proof fn only_samples_have_zero(name: [u8], prefix: [u8], group: Group) {
+  require is_name_in(name, prefix, group)
+  claim (name[prefix.size] == '0') == (group == :samples)
+}
+
 // The digits in a name can be read in only one way.
 pub proof fn names_one_group(name: [u8], prefix: [u8], a: Group, b: Group) {
   require is_name_in(name, prefix, a), is_name_in(name, prefix, b)

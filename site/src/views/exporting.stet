@@ -55,7 +55,9 @@ view ExportDialog(board: Board) {
         "Each input is checked against its group’s limits once more as it’s written."
       </p>
       <ul class="contents">
-        if not @samples.is_empty() { <li><SamplesNumeral/> <span>{@samples.join(" ")}</span></li> }
+        if not @samples.is_empty() {
+          <li><SamplesNumeral/> <span>{@samples.join(" ")}</span></li>
+        }
         for index, subtask in board.problem.subtasks {
           files = board.rows_in(:subtask(index)).filter_map(row => copy row.file)
           <li>

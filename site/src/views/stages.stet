@@ -24,7 +24,11 @@ pub view Stages(board: Board) {
     <Stage name="Check" figure={@valid} note="within limits">
       <Icon name={icons.shield_check}/>
     </Stage>
-    <Stage name="Sort" figure={board.count(:sorted)} note={if @has_samples { "in groups" } else { "in subtasks" }}>
+    <Stage
+      name="Sort"
+      figure={board.count(:sorted)}
+      note={if @has_samples { "in groups" } else { "in subtasks" }}
+    >
       <Icon name={icons.layers}/>
     </Stage>
   </ol>
