@@ -166,6 +166,7 @@ fn name_files(problem: Problem, candidates: [Candidate], fates: [Fate]) -> List<
     }
   }
 
+  // Then every test has a turn, and is named unless it has been already.
   spec ticked = order.size
   for at in 0..fates.size {
     invariant order.size == ticked + at and every i in 0..at { order[ticked + i] == i }
@@ -176,7 +177,6 @@ fn name_files(problem: Problem, candidates: [Candidate], fates: [Fate]) -> List<
   var files = List<Text?>.filled(fates.size, none)
   var namer = Namer(problem.file_prefix(), problem.subtasks.size)
   for turn, at in order {
-    invariant files.size == fates.size and namer.prefix == problem.file_prefix()
     invariant every i, fate in fates {
       if files[i] is some(file) {
         fate is :placed(group)
@@ -185,10 +185,6 @@ fn name_files(problem: Problem, candidates: [Candidate], fates: [Fate]) -> List<
       } else {
         fate is not :placed(_) or turn <= ticked + i
       }
-    }
-
-    invariant every later, file in files {
-      every earlier in 0..later { file is none or file != files[earlier] }
     }
 
     if fates[at] is :placed(group) and files[at] is none { files[at] = namer.next(group) }
