@@ -144,6 +144,15 @@ def approve(browser, name, repair, file):
     browser.click("Close")
 
 
+def tick_sample(browser, name, file):
+    browser.click(name)
+    box = "document.querySelector('.sample input')"
+    wait_for("the sheet", lambda: browser.is_true(f"{box} != null"))
+    browser.run(f"{box}.click()")
+    wait_to_see(browser, file)
+    browser.click("Close")
+
+
 def exported_tests(browser, folder):
     browser.click("Export")
     browser.click("Download big.zip")
@@ -174,6 +183,15 @@ def check_trees(browser, address, folder):
         "big/in/big1b.in": miscounted,
         "big/in/big2a.in": huge,
     }, list(found)
+
+    (folder / "big.zip").unlink()
+    tick_sample(browser, "messy", "big0a")
+    assert exported_tests(browser, folder) == {
+        "big/in/big0a.in": messy,
+        "big/out/big0a.out": found["big/out/big1a.out"],
+        "big/in/big1a.in": miscounted,
+        "big/in/big2a.in": huge,
+    }
 
 
 def check_cases(browser, address, folder):
