@@ -5,9 +5,10 @@ pub spec fn is_letters(text: [u8]) -> Bool {
   every c in text { c is 'a'..='z' }
 }
 
-// The name is the prefix, then the group's number, and then only letters.
+// The name is the prefix, then 0 for a sample or the subtask's number from 1, and then only
+// letters.
 pub spec fn is_name_in(name: [u8], prefix: [u8], group: Group) -> Bool {
-  start = prefix + signed_decimal(group.number())
+  start = prefix + signed_decimal(if group is :subtask(position) { position + 1 } else { 0 })
   is_letters(prefix)
     and name.size > start.size
     and name[..start.size] == start
