@@ -41,3 +41,37 @@ I saw each of these. They look deliberate, but each can put something in a packa
 - **Should moving any line break need approval?** With `u v w` edges, `3 2 / 1 2 / 2 3 1 5` goes out as `3 2 / 1 2 2 / 3 1 5`, with its answer. The export dialog names it.
 - **Should `x <= n, y <= m` be refused?** It's read as one chain, which adds `x <= y` and `n <= m`, so a valid test is left out as breaking "y ≥ x".
 - **Should `a.out.txt` and `out1.txt` be taken for inputs?** With the layout `n`, each is exported as a test with no answer.
+
+## 2027-01-09, a second review, at be6b1dd
+
+The code is as it was for the review above, whose findings I didn't try again. I looked at changes during an export, the language of layouts and limits, the repairs, and larger inputs, all in the built page in Chromium. These went right:
+- Some 16,500 valid tests in over 600 drawn layouts, with nested repeats, words, graphs, and drawn limits on integers around 2^53, 2^63 and 10^30. Each was exported with the text and the subtask that a model in Python gave. Another 18,500 spoiled tests among them never stopped the page.
+- Twenty-three large inputs, most with wrong counts, wrapped lines or odd spellings, each checked in under 4 seconds. A tree of a million vertices took 2 seconds, and a matrix of 5,000 by 5,000 took 20.
+- A full disk, which gets a notice. Typing limits with a second tab open, pasting 200,000 lines into the answer's editor, limits in a statement's typography, and Polish letters and emoji in answers and titles.
+
+The cases are written as above.
+
+### Bugs
+
+**1. After you cancel a download and change something, Download gives the package from before the change.**
+- Input: let subtask 2 have no limits. Add ola, `2 / 1 2`, with `3`, and 20 tests of a million values up to 10^9, so that an export takes over 10 seconds. Press Export, Download, and then Cancel. Tick ola as a sample. Within those 10 seconds, press Export, whose dialog lists sum0a, and then Download.
+- Right: the ZIP has ola as sum0a, as the dialog says. The ticket requires that a sample is "in group 0, and in no subtask", and README.md says that the page "won't export while it's behind".
+- Seen: the button is already spinning, but is enabled. A few seconds after you press it, one ZIP arrives and the dialog closes, just as in a normal export. It has ola as sum1a, where it decides 40 points, and no sum0a. There's no warning, and no second ZIP follows.
+- The same happens if you change the points from 40 and 60 to 30 and 70. The page shows the new ones, and config.yml has the old.
+
+**2. One test with too large an exponent holds up the whole page for many minutes.**
+- Input: the layout is `n k / a[n]`, and the general limits are `k <= 30` and `0 <= a < 2^k`. Add `1 3 / 5`. Then add a test with 200,000 values up to 10^9, whose first line is `200000 200000`, as when a student's generator prints n twice.
+- Right: within seconds it's left out, as breaking "k ≤ 30". Catching such tests is what the page is for, and with k = 30 the same test takes 0.3 seconds.
+- Seen: "Checking, with 1 test to go" was still there when I gave up, after more than 8 minutes. With 1,000 values it takes 18 seconds and with 2,000 it takes 39, so this would be about an hour. With 200,000 values and k = 10,000, it takes 30 seconds.
+- Meanwhile Export is disabled, and the test is neither named nor listed, so you can't remove it. After a reload no test is shown at all. Deleting the second limit frees the page, but nothing suggests that.
+
+### For the owner to decide
+
+I saw each of these too.
+
+- **Should removing a duplicate be able to turn a sample into a test that earns points?** ola is ticked and has no answer, and its copy jan has one, so jan is sum0a. All tests lists ola as a Duplicate, with no sign of its tick. Remove it there, as you would in clearing out duplicates, and the statement's sample is exported as sum1a. The toast says only "Removed ola."
+- **Should the last subtask have to reach the general limits itself?** The general limit is `n <= 5`, subtask 1 is `sorted a`, and subtask 2 has no limits. With `5 / 1 2 3 4 5` and `2 / 2 1`, no limit is reported as unreached, though subtask 2's 60 points rest on n = 2.
+- **Should `distinct a` cover a whole matrix?** With `n m / n lines: a[m]`, it's checked a row at a time, so `2 2 / 1 2 / 1 2` is exported. The guide says "twice in its list", and gives no way to ask for more.
+- **Should a ragged matrix be offered a count that fits just one of its rows?** With that layout, `3 4 / 1 2 / 3 4 5 6 / 7 8 9` is offered "Correct 3 counts", which shows only m changing to 3. It's then exported as `3 3 / 1 2 3 / 4 5 6 / 7 8 9`, with the 3 in another row. The export dialog does say that line breaks were moved.
+- **Should points be saved as they're typed, like the task's other fields?** Type 33 over 40, and reload without leaving the field. It's 40 again.
+- **Should a dropped folder be opened?** The package unpacks into in/ and out/, but a folder that's dropped on the page or on Add answers is refused as not being UTF-8 text, which doesn't say what to do.
