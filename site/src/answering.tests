@@ -1,6 +1,7 @@
 import test_tabs { BrowserTab, css }
 import ./helpers {
   apply, download, drop, give, names_in, open_blank, open_roads, paste_tests, save, settle,
+  unconfirmed,
 }
 
 with test_tabs
@@ -73,13 +74,6 @@ fn standings(tab: BrowserTab) -> List<Text> {
 fn exported_answers(tab: BrowserTab) -> Text {
   files = download(tab, "sum.zip").filter((path, _) => path.ends_with(".out"))
   files.map((path, answer) => "{path[11..13]}={answer.trim()}").join(" ")
-}
-
-fn unconfirmed(tab: BrowserTab) -> List<Text> {
-  tab.click("Export")
-  found = tab.texts(css(".warnings li")).filter(it => it.contains("unconfirmed"))
-  tab.click("Cancel")
-  found
 }
 
 test "the dialog shows what each test would get, and Cancel changes nothing" {

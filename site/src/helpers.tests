@@ -1,4 +1,4 @@
-import test_tabs { BrowserTab, css, open_tab, wait }
+import test_tabs { BrowserTab, css, open_blank_tab, open_tab, wait }
 import ./rules/helpers as archives
 
 // Lets the pipeline catch up.
@@ -7,6 +7,20 @@ pub fn settle() { wait(300ms) }
 // A first visit, which shows the example about roads.
 pub fn open_roads() -> BrowserTab {
   tab = open_tab("/")
+  settle()
+  tab
+}
+
+const saved_task = `{"code":"sum","layout":"n\na[n]","next_subtask_id":3,"subtasks":[`
+  + `{"id":1,"points":40,"limits":"n <= 2"},{"id":2,"points":60,"limits":"n <= 4"}]}`
+
+// A task about sums and these tests, whose ids count from 1, as the first version saved them.
+pub fn open_saved(tests: [Text]) -> BrowserTab {
+  tab = open_blank_tab()
+  tab.store(:local, "problem", saved_task)
+  tab.visit("/")
+  for at, saved in tests { tab.store_file("tests/{at + 1}", saved.bytes) }
+  tab.reload()
   settle()
   tab
 }
@@ -53,6 +67,28 @@ pub fn download(tab: BrowserTab, name: Str) -> Map<Text, Text> {
   file = tab.downloads().last() else panic("nothing was downloaded")
   expect file.name == name
   archives.unzip(file.body)
+}
+
+// Each test of the package for sums, as its name, input and answer, with a slash for a line break.
+pub fn tests_in(files: Map<Text, Text>) -> List<Text> {
+  names = files.keys().filter_map(path => path.strip_prefix("sum/in/").map(it => Text(it)))
+  expect files.size == 2 + 2 * names.size
+  names.sorted().map(file => {
+    name = file.replace(".in", "")
+    input = files.get("sum/in/{name}.in") else "none"
+    answer = files.get("sum/out/{name}.out") else "none"
+    "{name} {input}{answer}".replace("\n", "/")
+  })
+}
+
+pub fn exported(tab: BrowserTab) -> List<Text> { tests_in(download(tab, "sum.zip")) }
+
+// What the export dialog says of unconfirmed answers.
+pub fn unconfirmed(tab: BrowserTab) -> List<Text> {
+  tab.click("Export")
+  found = tab.texts(css(".warnings li")).filter(it => it.contains("unconfirmed"))
+  tab.click("Cancel")
+  found
 }
 
 // Drops files on the dialog Add answers.

@@ -1,10 +1,10 @@
-import test_tabs { BrowserTab, css, open_blank_tab }
-import ./helpers { apply, download, give, names_in, paste_tests, save, settle, stage_figures }
+import test_tabs { BrowserTab, css }
+import ./helpers {
+  apply, download, exported, give, names_in, open_saved, paste_tests, save, settle, stage_figures,
+  tests_in,
+}
 
 with test_tabs
-
-const saved_task = `{"code":"sum","layout":"n\na[n]","next_subtask_id":3,"subtasks":[`
-  + `{"id":1,"points":40,"limits":"n <= 2"},{"id":2,"points":60,"limits":"n <= 4"}]}`
 
 const saved_tests: List<Text> = [
   `{"id":1,"name":"ola","input":"2\n1 2\n","answer":{"fresh":"3\n"}}`,
@@ -16,15 +16,7 @@ const saved_tests: List<Text> = [
 const scores = "title: \"\"\nscores:\n  1: 40\n  2: 60\n"
 
 // A task that was saved before there were samples.
-fn open_sums() -> BrowserTab {
-  tab = open_blank_tab()
-  tab.store(:local, "problem", saved_task)
-  tab.visit("/")
-  for at, saved in saved_tests { tab.store_file("tests/{at + 1}", saved.bytes) }
-  tab.reload()
-  settle()
-  tab
-}
+fn open_sums() -> BrowserTab { open_saved(saved_tests) }
 
 // Ticks or unticks Sample, for a test in a lane or, with "Review" before its name, one that isn't.
 fn toggle(tab: BrowserTab, button: Str) {
@@ -37,20 +29,6 @@ fn toggle(tab: BrowserTab, button: Str) {
 fn samples(tab: BrowserTab) -> List<Text> { tab.texts(css("[aria-label=Samples] .name")) }
 
 fn lanes(tab: BrowserTab) -> List<Text> { tab.texts(css(".lane h3")) }
-
-// Each exported test's name, input and answer, with a slash for each line break.
-fn tests_in(files: Map<Text, Text>) -> List<Text> {
-  names = files.keys().filter_map(path => path.strip_prefix("sum/in/").map(it => Text(it)))
-  expect files.size == 2 + 2 * names.size
-  names.sorted().map(file => {
-    name = file.replace(".in", "")
-    input = files.get("sum/in/{name}.in") else "none"
-    answer = files.get("sum/out/{name}.out") else "none"
-    "{name} {input}{answer}".replace("\n", "/")
-  })
-}
-
-fn exported(tab: BrowserTab) -> List<Text> { tests_in(download(tab, "sum.zip")) }
 
 // The export dialog's title, its groups and its warnings.
 fn offer(tab: BrowserTab) -> List<Text> {
