@@ -1,0 +1,123 @@
+// Drawn histories of one test, held to a log of the pairs that were applied to it.
+import ./board
+import ./helpers { board_of }
+import ./intake { Dropped }
+import ./matching { Plan }
+import ./problem { Problem }
+import ./submission { Submission }
+import ./words { words_of }
+
+// The first three are exported alike, unless the layout keeps zeros.
+table Typed | input: Str {
+  plain     | "1\n7\n"
+  spaced    | "1\n 7\n"
+  padded    | "1\n07\n"
+  other     | "1\n8\n"
+}
+
+type Said = yes | no
+
+// Each tab has its own offers of Undo, so they may be taken in any order.
+type Step =
+  | retype(Typed)
+  | answer(Said)
+  | switch_layout
+  | solve(Said, is_ticked: Bool)
+  | undo_solving(is_latest: Bool)
+  | restore
+  | undo_restoring(is_latest: Bool)
+
+data Applied { input: Text, output: Said, before: Submission, after: Submission }
+
+data History {
+  sent: Submission,
+  keeps_zeros: Bool = false,
+  // These have the pairs and the restores that haven't been undone.
+  applied: List<Applied> = [],
+  restored: List<Submission> = [],
+}
+
+fn History.board(self) -> board.Board {
+  var task = Problem { layout: if @keeps_zeros { "n\nword(a)" } else { "n\na" } }
+  task.add_subtask()
+  board_of(task, [copy @sent])
+}
+
+fn History.row(self) -> board.Row { @board().rows[0] }
+
+fn History.exported(self) -> Text {
+  @row().report.checked()?.tidied else panic("it's unreadable")
+}
+
+fn History.take_step(edit self, step: Step) {
+  before = copy @sent
+  match step {
+    :retype(typed) => @sent.rewrite(typed.input)
+    :answer(said) =>
+      @sent.give_answer(said.name, before.input, was_stale: @row().standing() == :stale)
+    :switch_layout => @keeps_zeros = not @keeps_zeros
+    :solve(output, is_ticked) => {
+      input = @exported()
+      files = [
+        Dropped { name: "a.in", contents: input },
+        Dropped { name: "a.out", contents: output.name },
+      ]
+
+      @sent = Plan(@board(), files, []).matches[0].applied_to(before, is_ticked)
+        else panic("it wasn't applied")
+      @applied.push(Applied { input, output, before, after: copy @sent })
+    }
+    :undo_solving(is_latest) => {
+      at = if is_latest { @applied.size - 1 } else { @applied.size - 2 }
+      pair = copy @applied.get(at) else return
+      @sent = matching.undone(before, pair.before, pair.after) else return
+      _ = @applied.remove(at)
+    }
+    :restore => if before.original is some(first) {
+      is_kept = @row().standing().is_fresh and words_of(first.input) == words_of(before.input)
+      @sent.restore()
+      expect @sent.input == first.input
+      expect @sent.answer == if is_kept { before.answer } else { first.answer }
+      if is_kept { expect @sent.backing == before.backing }
+      @restored.push(before)
+    }
+    :undo_restoring(is_latest) => {
+      at = if is_latest { @restored.size - 1 } else { @restored.size - 2 }
+      @sent = submission.unrestored(before, @restored.get(at) else return) else return
+      _ = @restored.remove(at)
+    }
+  }
+
+  if @row().standing() == :confirmed {
+    input = @exported()
+    expect @applied.last_where(pair => pair.input == input)?.output.name == @sent.answer.text()
+  }
+}
+
+fn play(first: Typed, steps: [Step]) {
+  var history = History { sent: Submission(0, "ola", first.input, answer: "yes") }
+  for step in steps { history.take_step(step) }
+}
+
+test "a confirmed answer is the latest pair's for its words, and restoring blanks keeps a fresh one" (
+  first: Typed,
+  steps: [Step; 60],
+) {
+  play(first, steps)
+}
+
+test "undoing a restore doesn't confirm an answer against a pair that was applied in between" {
+  play(:plain, [
+    :retype(:padded), :answer(:no), :solve(:no, false), :restore,
+    :solve(:yes, false), :undo_restoring(true),
+  ])
+
+  play(:plain, [
+    :retype(:other), :solve(:no, false), :restore,
+    :retype(:other), :solve(:yes, false), :restore, :undo_restoring(false),
+  ])
+}
+
+test "nor does undoing answers, when another tab has applied a later pair" {
+  play(:plain, [:solve(:yes, false), :solve(:no, false), :solve(:no, false), :undo_solving(false)])
+}
