@@ -58,3 +58,21 @@ test "restoring only blanks leaves the answer that has been given since" {
   tab.click("Edit input")
   expect tab.value("Text") == "2\n1  2\n"
 }
+
+test "an answer that the layout has made stale gives way to the first, until that's undone" {
+  set_time_limit(120s)
+  tab = open_saved([])
+  paste_tests(tab, "=== ola\n2\n1  02\n--- answer\n4\n")
+  retype(tab, "2\n1 02\n")
+  solve(tab, "3", is_ticked: true)
+  tab.reload()
+  settle()
+  tab.type("Layout", "n\nword(a)[n]")
+  settle()
+  restore(tab)
+  expect exported(tab) == ["sum1a 2/1 02/4/"]
+  tab.click("Undo")
+  tab.type("Layout", "n\na[n]")
+  settle()
+  expect exported(tab) == ["sum1a 2/1 2/3/"] and unconfirmed(tab) == []
+}

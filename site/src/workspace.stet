@@ -138,13 +138,14 @@ pub action apply_answers(matches: List<Match>, ticked: List<Match>) {
   }
 }
 
-pub action restore(id: Int) {
+pub action restore(id: Int, was_stale: Bool) {
   overlap if running
 
   changed = find(id) else return
-  @saved_tests.change("{id}", sent => sent.restore())
+  @saved_tests.change("{id}", sent => sent.restore(was_stale: was_stale))
   if not await is_undone("Restored {changed.name}.") { return }
-  if find(id) is some(now) and submission.unrestored(now, changed) is some(undone) {
+  if find(id) is some(now)
+      and submission.unrestored(now, changed, was_stale: was_stale) is some(undone) {
     @saved_tests.set("{id}", undone)
   } else {
     toasts.show("That can’t be undone, as the test has changed since.", kind: :warning)

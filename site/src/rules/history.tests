@@ -34,7 +34,7 @@ data History {
   keeps_zeros: Bool = false,
   // These have the pairs and the restores that haven't been undone.
   applied: List<Applied> = [],
-  restored: List<Submission> = [],
+  restored: List<(Submission, Bool)> = [],
 }
 
 fn History.board(self) -> board.Board {
@@ -50,11 +50,10 @@ fn History.exported(self) -> Text {
 }
 
 fn History.take_step(edit self, step: Step) {
-  before = copy @sent
+  (before, was_stale) = (copy @sent, @row().standing() == :stale)
   match step {
     :retype(typed) => @sent.rewrite(typed.input)
-    :answer(said) =>
-      @sent.give_answer(said.name, before.input, was_stale: @row().standing() == :stale)
+    :answer(said) => @sent.give_answer(said.name, before.input, was_stale: was_stale)
     :switch_layout => @keeps_zeros = not @keeps_zeros
     :solve(output, is_ticked) => {
       input = @exported()
@@ -75,15 +74,16 @@ fn History.take_step(edit self, step: Step) {
     }
     :restore => if before.original is some(first) {
       is_kept = @row().standing().is_fresh and words_of(first.input) == words_of(before.input)
-      @sent.restore()
+      @sent.restore(was_stale: was_stale)
       expect @sent.input == first.input
       expect @sent.answer == if is_kept { before.answer } else { first.answer }
       if is_kept { expect @sent.backing == before.backing }
-      @restored.push(before)
+      @restored.push((before, was_stale))
     }
     :undo_restoring(is_latest) => {
       at = if is_latest { @restored.size - 1 } else { @restored.size - 2 }
-      @sent = submission.unrestored(before, @restored.get(at) else return) else return
+      (earlier, earlier_was_stale) = copy @restored.get(at) else return
+      @sent = submission.unrestored(before, earlier, was_stale: earlier_was_stale) else return
       _ = @restored.remove(at)
     }
   }

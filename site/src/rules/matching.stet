@@ -113,8 +113,17 @@ pub fn Match.applied_to(self, sent: Submission, is_ticked: Bool) -> Submission? 
     }
   }
 
+  // Nor can Restore or an earlier Undo bring back a confirmation that the pair contradicts.
+  claim if result is some(after) {
+    after.pairs_applied == sent.pairs_applied + 1
+      and if after.original is some(first) {
+        not first.contradicts(@wording.of(sent.input), @output)
+      }
+  }
+
   if sent.version() != @seen { return none }
   var after = sent
+  after.note_pair(@output, @wording)
   match @outcome {
     :unanswered => after.take_answer(@output, @wording)
     :agrees => after.confirm(@wording)
@@ -160,16 +169,21 @@ pub proof fn applying_does_no_harm(
 }
 
 // Undoes the change from `before` to `after`. It's none if the test has changed since, in more than
-// its name, its subtask or being a sample.
+// its name, its subtask or being a sample, or if another pair has been applied to it.
 pub fn undone(now: Submission, before: Submission, after: Submission) -> Submission? {
   claim if result is some(back) {
     now.version() == after.version() and back.version() == before.version()
+  }
+
+  claim if result is some(back) {
+    now.pairs_applied == after.pairs_applied and back.pairs_applied == before.pairs_applied
   }
 
   claim if result is some(back) { back.is_sample == now.is_sample }
   claim if now == after { result is not none }
 
   if now.version() != after.version() or now.original != after.original { return none }
+  if now.pairs_applied != after.pairs_applied { return none }
   var back = before
   (back.name, back.pinned_to) = (now.name, now.pinned_to)
   back.set_sample(now.is_sample)

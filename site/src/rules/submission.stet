@@ -37,6 +37,8 @@ pub type Submission {
   // What was first added, once the input has been changed, and the changes since.
   pub readonly original: Version? = none,
   pub readonly changes: List<Text> = [],
+  // A pair may leave the answer looking as it did, so this is how an Undo knows that one has come.
+  pub readonly pairs_applied: Int = 0,
   // The id of the subtask that the coach wants it in, if that isn't just the first that it fits.
   pub pinned_to: Int? = none,
   // Whether the coach has ticked it as one of the statement's samples.
@@ -63,8 +65,9 @@ pub type Submission {
     @original == old @original
       or (old @original is none
         and @original == Version { input: old @input, answer: old @answer, backing: old @backing })
-      or (old @original is some(first) and @original == first.unconfirmed())
+      or (old @original is some(first) and @original is some(now) and now.is_at_most(first))
   }
+  claim every method except [note_pair] { @pairs_applied == old @pairs_applied }
 
 pub Submission is Json
 
@@ -89,6 +92,18 @@ fn Answer.outdated(self) -> Answer {
 
 fn Version.unconfirmed(self) -> Version {
   Version { ..self, backing: Backing { worked_out_for: @backing.worked_out_for } }
+}
+
+// It's the other version, though it may have lost confirmations.
+spec fn Version.is_at_most(self, other: Version) -> Bool {
+  @unconfirmed() == other.unconfirmed()
+    and every wording in @backing.confirmed_for { other.backing.confirmed_for.has(wording) }
+}
+
+// The answer is confirmed for the words `input`, which are spelled out, and isn't `output`.
+pub spec fn Version.contradicts(self, input: Str, output: Str) -> Bool {
+  words_of(@answer.text()) != words_of(output)
+    and any wording in @backing.confirmed_for { wording.of(@input) == input }
 }
 
 pub fn Submission.version(self) -> Version {
@@ -172,6 +187,18 @@ pub fn Submission.give_answer(edit self, text: Str, seen: Str, was_stale: Bool =
   if was_stale { @backing.worked_out_for = none }
 }
 
+// A pair is being applied, whatever it does to the answer. If the original was confirmed for the
+// same words with another answer, it no longer is.
+pub fn Submission.note_pair(edit self, output: Str, wording: Wording) {
+  @pairs_applied += 1
+  if edit @original is some(first)
+      and not first.backing.confirmed_for.is_empty()
+      and words_of(first.answer.text()) != words_of(output) {
+    solved = wording.of(@input)
+    first.backing.confirmed_for.retain(it => it.of(first.input) != solved)
+  }
+}
+
 // The solution gave this output when it read the input in this wording.
 pub fn Submission.take_answer(edit self, output: Str, wording: Wording) {
   @answer = :fresh(output)
@@ -190,36 +217,45 @@ pub fn Submission.dispute(edit self) {
   if @original is some(first) { @original = first.unconfirmed() }
 }
 
-// Brings back the first input, along with the answer that belonged to it.
-pub fn Submission.restore(edit self) {
+// Brings back the first input, along with the answer that belonged to it, unless no word changes
+// and the answer is fresh. `was_stale` says if it was shown as stale, as a layout can make it.
+pub fn Submission.restore(edit self, was_stale: Bool = false) {
   claim if old @original is some(first) {
-    @input == first.input and @answer == first.answer and (old self).restored() == @version()
+    @input == first.input
+      and if words_of(@input) == words_of(old @input)
+          and old @answer is :fresh(_)
+          and not was_stale {
+            @answer == old @answer and @backing == old @backing
+          } else {
+            @version() == first
+          }
   } else {
     identical(self, old self)
   }
 
-  first = @restored() else return
+  first = @restored(was_stale) else return
   (@input, @answer, @backing) = (first.input, first.answer, first.backing)
   (@original, @changes) = (none, [])
 }
 
-// If only blanks have changed, what the solution has said since holds for the original too.
-fn Submission.restored(self) -> Version? {
+fn Submission.restored(self, was_stale: Bool) -> Version? {
   first = try @original
-  has_same_words = first.answer is :fresh(before)
-    and @answer is :fresh(now)
-    and words_of(before) == words_of(now)
-    and words_of(first.input) == words_of(@input)
+  if @answer is :fresh(_) and not was_stale and words_of(first.input) == words_of(@input) {
+    return Version { ..@version(), input: first.input }
+  }
 
-  if has_same_words { Version { ..first, backing: @backing } } else { first }
+  first
 }
 
 // Undoes `restore`, given the test as it was before that. It's none if that would wipe out an input
-// or an answer that has been given since, or what the solution has said of them.
-pub fn unrestored(now: Submission, before: Submission) -> Submission? {
-  claim (result is none) == (before.restored() != now.version())
+// or an answer that has been given since, or a pair that has been applied.
+pub fn unrestored(now: Submission, before: Submission, was_stale: Bool = false) -> Submission? {
+  claim (result is none)
+    == (before.restored(was_stale) != now.version() or before.pairs_applied != now.pairs_applied)
   claim if result is not none {
-    before.original is some(first) and first.input == now.input and first.answer == now.answer
+    before.original is some(first)
+      and first.input == now.input
+      and (first.answer == now.answer or before.answer == now.answer)
   }
 
   claim if result is some(undone) {
@@ -227,6 +263,9 @@ pub fn unrestored(now: Submission, before: Submission) -> Submission? {
       == Submission { ..before, name: now.name, pinned_to: now.pinned_to, is_sample: now.is_sample }
   }
 
-  if before.restored() != now.version() { return none }
+  if before.restored(was_stale) != now.version() or before.pairs_applied != now.pairs_applied {
+    return none
+  }
+
   Submission { ..before, name: now.name, pinned_to: now.pinned_to, is_sample: now.is_sample }
 }

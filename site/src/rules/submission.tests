@@ -113,7 +113,11 @@ test "restoring doesn't confirm an answer that the solution has disputed since" 
   var sent = solved()
   sent.rewrite("1  007")
   sent.dispute()
-  if each(false, true) { sent.take_answer("8", without_zeros) }
+  if each(false, true) {
+    sent.take_answer("8", without_zeros)
+    sent.rewrite("1 8")
+  }
+
   sent.restore()
   expect sent.answer == :fresh("7\n") and standings(sent) == (:given, :stale)
 }

@@ -27,6 +27,13 @@ proof fn reads_back(all: [Text]) {
   if all.size > 0 { reads_back(all[..all.size - 1]) }
 }
 
+// The words of the input `typed` in this wording, spelled out.
+pub fn Wording.of(self, typed: Str) -> Text {
+  claim every text: Text { @is_of(typed, text) == (spelled_out(text) == result) }
+
+  if self is :respelled(spelled) { spelled } else { spelled_out(typed) }
+}
+
 // This wording of the input `typed` has just the words of `text`.
 pub spec fn Wording.is_of(self, typed: Str, text: Str) -> Bool {
   match self {

@@ -14,7 +14,7 @@ table Form | label: Str {
 }
 
 // There's no finding until this input has been checked.
-pub view Input(sent: Submission, finding: read Finding?) {
+pub view Input(sent: Submission, standing: Standing, finding: read Finding?) {
   var form = Form.tidied
   var is_editing = false
 
@@ -22,7 +22,7 @@ pub view Input(sent: Submission, finding: read Finding?) {
     <header>
       <h3>"Input"</h3>
       if sent.original is not none {
-        <button class="ghost small" on.click={workspace.restore(sent.id)}>
+        <button class="ghost small" on.click={workspace.restore(sent.id, standing == :stale)}>
           <Icon name={icons.undo_2}/>"Restore the original"
         </button>
       }

@@ -53,7 +53,11 @@ pub view Inspector(board: Board, row: Row) {
         <p class="remark">"Not checked yet."</p>
       }
       <div class="pair">
-        <Input sent={@sent} finding={if @is_checked { row.report.finding } else { none }}/>
+        <Input
+          sent={@sent}
+          standing={@standing}
+          finding={if @is_checked { row.report.finding } else { none }}
+        />
         if @is_checked and row.report.checked()?.picture is some(picture) {
           <figure>
             <Sketch picture={picture} is_large={true}/><figcaption>{picture.caption}</figcaption>
