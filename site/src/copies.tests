@@ -1,0 +1,75 @@
+import test_tabs { BrowserTab, css }
+import ./helpers { apply, exported, give, open_saved, paste_tests, settle }
+
+with test_tabs
+
+// Presses one control on a test's sheet, which `button` opens.
+fn press_on_sheet(tab: BrowserTab, button: Str, control: Str) {
+  tab.click(button)
+  tab.click(control)
+  if control != "Remove" { tab.click("Close") }
+  settle()
+}
+
+const jan_moved: List<Text> = ["sum2a 1/5/5/", "sum2b 3/1 2 3/6/"]
+
+// ewa was moved, and then jan took its place.
+fn open_replaced() -> BrowserTab {
+  tab = open_saved([])
+  paste_tests(
+    tab,
+    "=== jan\n1\n5\n=== ewa\n1\n5\n--- answer\n5\n=== ola\n3\n1 2 3\n--- answer\n6\n",
+  )
+
+  press_on_sheet(tab, "ewa", "Move to subtask 2")
+  give(tab, [("a.in", "1\n5\n"), ("a.out", "5\n")])
+  apply(tab)
+  expect tab.texts(css(".tile .name")) == ["jan", "ola"] and exported(tab) == jan_moved
+  tab.reload()
+  settle()
+  tab
+}
+
+test "a move holds when answers bring in another copy, and when the moved one is removed" {
+  set_time_limit(120s)
+  tab = open_replaced()
+  expect exported(tab) == jan_moved
+  press_on_sheet(tab, "Review ewa", "Remove")
+  expect exported(tab) == jan_moved
+}
+
+test "the latest move decides, even if it's back to the first subtask and that copy is removed" {
+  set_time_limit(120s)
+  tab = open_replaced()
+  press_on_sheet(tab, "jan", "Move to subtask 1")
+  press_on_sheet(tab, "jan", "Remove")
+  expect tab.texts(css(".tile .name")) == ["ewa", "ola"]
+  expect exported(tab) == ["sum1a 1/5/5/", "sum2a 3/1 2 3/6/"]
+}
+
+test "a move holds for a copy that's added later" {
+  set_time_limit(120s)
+  tab = open_saved([])
+  paste_tests(tab, "=== ewa\n1\n5\n")
+  press_on_sheet(tab, "ewa", "Move to subtask 2")
+  paste_tests(tab, "=== jan\n1\n5\n--- answer\n5\n")
+  expect exported(tab) == ["sum2a 1/5/5/"]
+}
+
+// ola was ticked, and was listed as a duplicate of jan.
+fn open_without_ticked() -> BrowserTab {
+  tab = open_saved([])
+  paste_tests(tab, "=== ola\n2\n1 2\n=== jan\n2\n1 2\n--- answer\n3\n")
+  press_on_sheet(tab, "Review ola", "Sample")
+  expect tab.texts(css(".attention .badge")) == ["Duplicate"]
+  press_on_sheet(tab, "Review ola", "Remove")
+  tab
+}
+
+test "a sample stays one when its ticked duplicate is removed, until it's unticked" {
+  set_time_limit(120s)
+  tab = open_without_ticked()
+  expect exported(tab) == ["sum0a 2/1 2/3/"]
+  press_on_sheet(tab, "jan", "Sample")
+  expect exported(tab) == ["sum1a 2/1 2/3/"]
+}
