@@ -38,8 +38,9 @@ claim never uses Submission.take_answer except [Match.applied_to]
 claim never uses Submission.confirm except [Match.applied_to]
 claim never uses Match.applied_to except [answering.apply]
 
-// Only its tick box makes a test a sample or not. Undoing answers carries the tick over.
-claim never uses Submission.set_sample except [SampleBox, matching.undone]
+// Only its tick box makes an input a sample or not. Undoing answers carries the tick over, and
+// removing a test hands it to a copy.
+claim never uses Submission.set_sample except [SampleBox, matching.undone, workspace.remove_tests]
 
 // Nothing is downloaded but a package that bundle.stet has made.
 claim never uses Files.download except [exporting.save]

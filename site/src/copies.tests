@@ -1,5 +1,5 @@
 import test_tabs { BrowserTab, css }
-import ./helpers { apply, exported, give, open_saved, paste_tests, settle }
+import ./helpers { apply, exported, give, names_in, open_saved, paste_tests, save, settle }
 
 with test_tabs
 
@@ -72,4 +72,32 @@ test "a sample stays one when its ticked duplicate is removed, until it's untick
   expect exported(tab) == ["sum0a 2/1 2/3/"]
   press_on_sheet(tab, "jan", "Sample")
   expect exported(tab) == ["sum1a 2/1 2/3/"]
+}
+
+test "undoing the removal takes the tick back from the copy" {
+  set_time_limit(120s)
+  tab = open_without_ticked()
+  tab.click("Undo")
+  settle()
+  expect exported(tab) == ["sum0a 2/1 2/3/"]
+  press_on_sheet(tab, "Review ola", "Sample")
+  expect exported(tab) == ["sum1a 2/1 2/3/"]
+}
+
+test "undoing a removal doesn't bring back a move over one that has been made since" {
+  set_time_limit(120s)
+  tab = open_replaced()
+  press_on_sheet(tab, "Review ewa", "Remove")
+  press_on_sheet(tab, "jan", "Move to subtask 1")
+  tab.click("Undo")
+  settle()
+  expect tab.is_visible("Review ewa") and exported(tab) == ["sum1a 1/5/5/", "sum2a 3/1 2 3/6/"]
+}
+
+test "when the moved copy is edited into another input, both are in its subtask" {
+  set_time_limit(120s)
+  tab = open_replaced()
+  tab.click("Review ewa")
+  save(tab, "Edit input", "1\n6\n")
+  expect names_in(tab, 2) == ["jan", "ewa", "ola"]
 }

@@ -3,10 +3,12 @@
 import storage
 import widgets/toasts
 import ./examples { Example }
+import ./pipeline
+import ./rules/copies { Handover }
 import ./rules/intake { Arrival }
 import ./rules/matching { Match }
 import ./rules/problem { Problem, Subtask }
-import ./rules/submission { Repair, Submission }
+import ./rules/submission { Move, Repair, Submission }
 
 live saved_problem = storage.slot("problem", Problem {})
 live saved_tests = storage.records<Submission>("tests")
@@ -89,18 +91,34 @@ fn free_name(wanted: Str) -> Text {
 
 // The test may have changed or gone since the repair was drawn, and then nothing happens.
 pub fn approve(id: Int, repair: Repair) {
+  leave_move(id)
   @saved_tests.change("{id}", sent => _ = sent.approve(repair))
 }
 
 pub fn pin(id: Int, subtask_id: Int?) {
-  @saved_tests.change("{id}", sent => sent.pinned_to = subtask_id)
+  at = Size(max(Clock.now().ms(), (@submissions.map(sent => sent.moved_at).max() else 0) + 1))
+  @saved_tests.change("{id}", sent => sent.set_move(Move { at, subtask_id }))
+}
+
+fn handover_from(going: Submission) -> Handover? {
+  copies.handover(try pipeline.latest, going, @submissions)
+}
+
+// This test's input is about to change, and any copies of it are to stay in their subtask.
+fn leave_move(id: Int) {
+  if find(id) is some(sent) and handover_from(sent) is some(handover) {
+    @saved_tests.change("{handover.heir_id}", heir => heir.set_move(handover.move))
+  }
 }
 
 pub fn set_sample(id: Int, is_sample: Bool) {
   @saved_tests.change("{id}", sent => sent.set_sample(is_sample))
 }
 
-pub fn rewrite(id: Int, input: Str) { @saved_tests.change("{id}", sent => sent.rewrite(input)) }
+pub fn rewrite(id: Int, input: Str) {
+  leave_move(id)
+  @saved_tests.change("{id}", sent => sent.rewrite(input))
+}
 
 pub fn give_answer(id: Int, answer: Str, seen: Str, was_stale: Bool) {
   @saved_tests.change("{id}", sent => sent.give_answer(answer, seen, was_stale: was_stale))
@@ -142,10 +160,12 @@ pub action restore(id: Int, was_stale: Bool) {
   overlap if running
 
   changed = find(id) else return
+  leave_move(id)
   @saved_tests.change("{id}", sent => sent.restore(was_stale: was_stale))
   if not await is_undone("Restored {changed.name}.") { return }
   if find(id) is some(now)
       and submission.unrestored(now, changed, was_stale: was_stale) is some(undone) {
+    leave_move(id)
     @saved_tests.set("{id}", undone)
   } else {
     toasts.show("That can’t be undone, as the test has changed since.", kind: :warning)
@@ -163,9 +183,19 @@ pub action remove_tests(ids: List<Int>) {
   removed = @submissions.filter(sent => ids.has(sent.id))
   first = copy removed.first() else return
   for sent in removed { @saved_tests.remove("{sent.id}") }
+  var handovers = List<Handover>()
+  for sent in removed {
+    handover = handover_from(sent) else continue
+    @saved_tests.change("{handover.heir_id}", heir => handover.apply(edit heir))
+    handovers.push(handover)
+  }
+
   if await is_undone(
     if removed.size == 1 { "Removed {first.name}." } else { "Removed {removed.size} tests." }
   ) {
     for sent in removed { @saved_tests.set("{sent.id}", copy sent) }
+    for _, handover in reverse handovers {
+      @saved_tests.change("{handover.heir_id}", heir => handover.take_back(edit heir))
+    }
   }
 }

@@ -4,7 +4,7 @@ import ./naming { Namer }
 import ./problem { Problem, Rules }
 import ./report { Checked, Report, all_met }
 import ./sorting { Candidate, Fate }
-import ./submission { Standing, Submission }
+import ./submission { Move, Standing, Submission }
 import ./words
 
 pub table Status | label: Str {
@@ -88,15 +88,20 @@ pub fn Board.new(
     and result.rows.size == (old examined).size
   claim every i, row in result.rows { identical((row.submission, row.report), (old examined)[i]) }
 
-  // A test goes where the coach has moved it, if it fits there, or else in the first that it fits.
+  // An input goes where the coach last moved any copy of it, if it fits there, or else in the first
+  // subtask that it fits. So it doesn't matter which copy is exported.
   claim every row in result.rows {
     if row.fate is :placed(:subtask(subtask)) {
-      if row.submission.pinned_to is some(id)
-          and problem.position_of(id) is some(pin)
-          and row.report.fits(:subtask(pin)) {
-        subtask == pin
-      } else {
-        every earlier in 0..subtask { not row.report.fits(:subtask(earlier)) }
+      every move: Move {
+        if is_latest_move(move, row.report.tidied(), old examined) {
+          if move.subtask_id is some(id)
+              and problem.position_of(id) is some(pin)
+              and row.report.fits(:subtask(pin)) {
+            subtask == pin
+          } else {
+            every earlier in 0..subtask { not row.report.fits(:subtask(earlier)) }
+          }
+        }
       }
     }
   }
@@ -111,8 +116,8 @@ pub fn Board.new(
     }
   }
 
-  sampled = sampled_texts(examined)
-  candidates = examined.map(((sent, found)) => candidate(problem, sent, found, sampled))
+  (sampled, moves) = (sampled_texts(examined), latest_moves(examined))
+  candidates = examined.map(((sent, found)) => candidate(problem, sent, found, sampled, moves))
   fates = sorting.sort(candidates)
   files = name_files(problem, candidates, fates)
   var rows = List<Row>()
@@ -143,6 +148,36 @@ fn sampled_texts(examined: [(Submission, Report)]) -> Set<Text> {
   }
 
   texts
+}
+
+// Some test that's tidied to this text has the move, and none has a later one.
+spec fn is_latest_move(move: Move, text: Str, examined: [(Submission, Report)]) -> Bool {
+  (any (sent, found) in examined {
+    found.finding is :checked(checked) and checked.tidied == text and sent.move() == move
+  })
+    and every (sent, found) in examined {
+      if found.finding is :checked(checked) and checked.tidied == text {
+        not sent.move().is_after(move)
+      }
+    }
+}
+
+// An input that has never been moved is left out.
+fn latest_moves(examined: [(Submission, Report)]) -> Map<Text, Move> {
+  claim every text, move in result { is_latest_move(move, text, examined) }
+  claim every (sent, found) in examined {
+    if found.finding is :checked(checked) { result.has(checked.tidied) or sent.move() == Move {} }
+  }
+
+  var moves = Map<Text, Move>()
+  for (sent, found) in examined {
+    checked = found.checked() else continue
+    if sent.move().is_after(moves.get(checked.tidied) else Move {}) {
+      moves[checked.tidied] = sent.move()
+    }
+  }
+
+  moves
 }
 
 // The samples are named in the order of the ticked tests, whichever copy of each is kept.
@@ -198,6 +233,7 @@ fn candidate(
   submission: Submission,
   report: Report,
   sampled: Set<Text>,
+  moves: Map<Text, Move>,
 ) -> Candidate {
   claim result.text == report.tidied()
   claim if not result.fits.is_empty() {
@@ -221,7 +257,12 @@ fn candidate(
 
   checked = report.checked() else return Candidate { text: "", fits: [] }
   standing = submission.standing(report.wording())
-  pin = if submission.pinned_to is some(id) { problem.position_of(id) } else { none }
+  pin = if moves.get(checked.tidied)?.subtask_id is some(id) {
+    problem.position_of(id)
+  } else {
+    none
+  }
+
   Candidate {
     text: checked.tidied,
     fits: open_groups(checked, sampled.has(checked.tidied)),

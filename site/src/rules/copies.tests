@@ -1,7 +1,5 @@
-import ./board { Board }
 import ./groups { Group }
 import ./helpers { board_of, list_problem }
-import ./submission { Submission }
 
 // `first` is the position of the first subtask that it fits, and it fits all those after.
 table Input | text: Str    | first: Size {
@@ -31,6 +29,39 @@ fn group_of(sorted: Board, input: Input) -> Group? {
   if (try row_of(sorted, input)).fate is :placed(group) { group } else { none }
 }
 
+fn with_id(tests: [Submission], id: Int) -> Size {
+  tests.find_where(it => it.id == id) else panic("there's no such test")
+}
+
+fn exported_ids(tests: [Submission]) -> List<Int> {
+  board_of(list_problem(), tests).rows
+    .filter(row => row.file is not none)
+    .map(it => it.submission.id)
+}
+
+// Handing over changes no exported copy, and can be taken back.
+fn remove(edit tests: List<Submission>, start: Int, end: Int) {
+  sorted = board_of(list_problem(), tests)
+  removed: List<Submission> = copy tests[start..end]
+  tests.remove_range(start, end)
+  staying = copy tests
+  var handovers = List<Handover>()
+  for sent in removed {
+    found = handover(sorted, sent, tests) else continue
+    heir = with_id(tests, found.heir_id)
+    found.apply(edit tests[heir])
+    handovers.push(found)
+  }
+
+  expect exported_ids(tests) == exported_ids(staying)
+  var undone = copy tests
+  for _, found in reverse handovers {
+    found.take_back(edit undone[with_id(staying, found.heir_id)])
+  }
+
+  expect undone == staying
+}
+
 test "an input is where it was last moved, and only a move or a tick changes its group" (
   steps: [Step; 40],
 ) {
@@ -47,13 +78,14 @@ test "an input is where it was last moved, and only a move or a tick changes its
         row = row_of(before, input) else continue
         if target < input.first or row.fate == :placed(:samples) { continue }
         edit sent = tests.first_where(it => it.id == row.submission.id) else panic("it's gone")
-        sent.pinned_to = if target == input.first { none } else { target + 1 }
+        subtask_id: Int? = if target == input.first { none } else { target + 1 }
+        sent.set_move(Move { at: time, subtask_id })
         moved[input] = target
       }
       :tick(at) => if at < tests.size { tests[at].set_sample(not tests[at].is_sample) }
       :remove(at, and_next) => {
         if at >= tests.size { continue }
-        tests.remove_range(at, min(tests.size, at + if and_next { 2 } else { 1 }))
+        remove(edit tests, at, min(tests.size, at + if and_next { 2 } else { 1 }))
       }
     }
 

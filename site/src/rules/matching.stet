@@ -100,7 +100,7 @@ fn match_of(row: Row, wording: Wording, output: Str) -> Match {
 pub fn Match.applied_to(self, sent: Submission, is_ticked: Bool) -> Submission? {
   claim (result is none) == (sent.version() != @seen)
   claim if result is some(after) { after.id == sent.id and after.input == sent.input }
-  claim if result is some(after) { after.is_sample == sent.is_sample }
+  claim if result is some(after) { after.is_sample == sent.is_sample and after.move() == sent.move() }
   claim if result is some(after) {
     if @outcome == :unanswered or (@outcome != :agrees and is_ticked) {
       after.answer == :fresh(@output)
@@ -179,13 +179,14 @@ pub fn undone(now: Submission, before: Submission, after: Submission) -> Submiss
     now.pairs_applied == after.pairs_applied and back.pairs_applied == before.pairs_applied
   }
 
-  claim if result is some(back) { back.is_sample == now.is_sample }
+  claim if result is some(back) { back.is_sample == now.is_sample and back.move() == now.move() }
   claim if now == after { result is not none }
 
   if now.version() != after.version() or now.original != after.original { return none }
   if now.pairs_applied != after.pairs_applied { return none }
   var back = before
-  (back.name, back.pinned_to) = (now.name, now.pinned_to)
+  back.name = now.name
+  back.set_move(now.move())
   back.set_sample(now.is_sample)
   back
 }

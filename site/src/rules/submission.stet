@@ -28,6 +28,16 @@ pub table Standing | label: Str  | is_fresh: Bool {
 
 pub data Version { input: Text, answer: Answer, backing: Backing = Backing {} }
 
+// The subtask that the coach chose for an input, and when. It has no subtask if that was just the
+// first that the input fits.
+pub data Move { at: Size = 0, subtask_id: Int? = none }
+
+// Even moves of the same time have an order, so which is the latest doesn't depend on who holds it.
+pub fn Move.is_after(self, other: Move) -> Bool {
+  if @at != other.at { return @at > other.at }
+  @subtask_id is some(id) and (if other.subtask_id is some(other_id) { id > other_id } else { true })
+}
+
 pub type Submission {
   pub readonly key id: Int,
   pub name: Text,
@@ -39,8 +49,9 @@ pub type Submission {
   pub readonly changes: List<Text> = [],
   // A pair may leave the answer looking as it did, so this is how an Undo knows that one has come.
   pub readonly pairs_applied: Int = 0,
-  // The id of the subtask that the coach wants it in, if that isn't just the first that it fits.
+  // These two are its Move. Of a test's copies, the one with the latest decides for them all.
   pub pinned_to: Int? = none,
+  pub moved_at: Size = 0,
   // Whether the coach has ticked it as one of the statement's samples.
   pub readonly is_sample: Bool = false,
 }
@@ -126,6 +137,12 @@ pub fn Submission.standing(self, exported: read Wording?) -> Standing {
 
   if @backing.worked_out_for is some(solved) and solved != wording { return :stale }
   if @backing.confirmed_for.has(wording) { :confirmed } else { :given }
+}
+
+pub fn Submission.move(self) -> Move { Move { at: @moved_at, subtask_id: @pinned_to } }
+
+pub fn Submission.set_move(edit self, move: Move) {
+  (@moved_at, @pinned_to) = (move.at, move.subtask_id)
 }
 
 // The pin stays, so a test that's unticked goes back to the subtask that it was moved to.
@@ -259,13 +276,20 @@ pub fn unrestored(now: Submission, before: Submission, was_stale: Bool = false) 
   }
 
   claim if result is some(undone) {
-    undone
-      == Submission { ..before, name: now.name, pinned_to: now.pinned_to, is_sample: now.is_sample }
+    undone == Submission {
+      ..before,
+      name: now.name,
+      pinned_to: now.pinned_to,
+      moved_at: now.moved_at,
+      is_sample: now.is_sample,
+    }
   }
 
   if before.restored(was_stale) != now.version() or before.pairs_applied != now.pairs_applied {
     return none
   }
 
-  Submission { ..before, name: now.name, pinned_to: now.pinned_to, is_sample: now.is_sample }
+  var back = Submission { ..before, name: now.name, is_sample: now.is_sample }
+  back.set_move(now.move())
+  back
 }
