@@ -101,3 +101,19 @@ test "when the moved copy is edited into another input, both are in its subtask"
   save(tab, "Edit input", "1\n6\n")
   expect names_in(tab, 2) == ["jan", "ewa", "ola"]
 }
+
+test "of moves that were saved with no date, the exported copy's counts as the latest" {
+  set_time_limit(120s)
+  (jan_pin, ewa_pin, file) = each(("1", "2", "sum2a"), ("2", "1", "sum1a"), ("2", "null", "sum2a"))
+  tab = open_saved([
+    `{"id":1,"name":"jan","input":"1 5","answer":"missing","pinned_to":` + jan_pin + "}",
+    `{"id":2,"name":"ewa","input":"1 5","answer":{"fresh":"5"},"pinned_to":` + ewa_pin + "}",
+  ])
+
+  expect tab.texts(css(".tile :is(.file, .name)")) == [file, "ewa"]
+  give(tab, [("a.in", "1\n5\n"), ("a.out", "5\n")])
+  apply(tab)
+  tab.reload()
+  settle()
+  expect tab.texts(css(".tile :is(.file, .name)")) == [file, "jan"]
+}

@@ -76,3 +76,16 @@ test "an answer that the layout has made stale gives way to the first, until tha
   settle()
   expect exported(tab) == ["sum1a 2/1 2/3/"] and unconfirmed(tab) == []
 }
+
+test "an original isn't confirmed if an earlier version saved it beside a later pair's answer" {
+  set_time_limit(120s)
+  solved = `"input":"2 1 2","backing":{"worked_out_for":"as_typed","confirmed_for":["as_typed"]}`
+  first = `{"answer":{"fresh":"4"},` + solved + "}"
+  tab = open_saved([
+    `{"id":1,"name":"ola","answer":{"fresh":"3"},"original":` + first + ",{solved}}",
+  ])
+  expect unconfirmed(tab) == []
+  retype(tab, "2\n1 7\n")
+  restore(tab)
+  expect exported(tab) == ["sum1a 2/1 2/4/"] and unconfirmed(tab) == one_unconfirmed
+}

@@ -32,6 +32,21 @@ task welcome {
   }
 }
 
+// Brings tests that an earlier version saved up to date.
+task upgrade {
+  run while not @is_loading
+
+  for index, sent in copies.with_undated_moves(@submissions) {
+    @saved_tests.change("{sent.id}", it => it.moved_at = index + 1)
+  }
+
+  for sent in @submissions.filter(it => it.has_unnoted_pairs()) {
+    for wording in sent.backing.confirmed_for {
+      @saved_tests.change("{sent.id}", it => it.note_pair(sent.answer.text(), wording))
+    }
+  }
+}
+
 // Replaces the task and all of its tests.
 pub fn start(task: Problem, arrivals: [Arrival]) {
   @generation.change(count => count += 1)

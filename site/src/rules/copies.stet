@@ -69,3 +69,10 @@ pub fn Handover.take_back(self, edit heir: Submission) {
   if heir.move() == @move { heir.set_move(@earlier) }
   if @gives_tick { heir.set_sample(false) }
 }
+
+// Earlier versions didn't date their moves, and went by the exported copy's. So this gives those
+// tests in the order in which their moves are to count as made, with the copy that's kept last.
+pub fn with_undated_moves(tests: [Submission]) -> List<Submission> {
+  undated = tests.filter(sent => sent.pinned_to is not none and sent.moved_at == 0)
+  undated.sorted_by(sent => (rank(sent, none), -sent.id))
+}

@@ -216,6 +216,11 @@ pub fn Submission.note_pair(edit self, output: Str, wording: Wording) {
   }
 }
 
+// Earlier versions didn't note their pairs, so the original may be confirmed against a later one.
+pub fn Submission.has_unnoted_pairs(self) -> Bool {
+  @pairs_applied == 0 and not @backing.confirmed_for.is_empty()
+}
+
 // The solution gave this output when it read the input in this wording.
 pub fn Submission.take_answer(edit self, output: Str, wording: Wording) {
   @answer = :fresh(output)
