@@ -1,0 +1,46 @@
+import test_tabs { BrowserTab, wait }
+import ./helpers { open_saved, tests_in }
+import ./rules/helpers as archives
+
+with test_tabs
+
+fn open_ola() -> BrowserTab {
+  open_saved([`{"id":1,"name":"ola","input":"2\n1 2\n","answer":{"fresh":"3\n"}}`])
+}
+
+// The page's clock stands still between steps, so the export goes on until the test waits.
+fn start_download(tab: BrowserTab) {
+  tab.click("Export")
+  tab.click("Download sum.zip")
+}
+
+fn close_dialog(tab: BrowserTab) {
+  if each(true, false) { tab.click("Cancel") } else { tab.press("escape") }
+}
+
+fn packages(tab: BrowserTab) -> List<Map<Text, Text>> {
+  tab.downloads().map(file => archives.unzip(file.body))
+}
+
+test "no ZIP arrives from an export whose dialog was closed" {
+  set_time_limit(120s)
+  tab = open_ola()
+  start_download(tab)
+  close_dialog(tab)
+  wait(1s)
+  expect packages(tab) == []
+}
+
+test "the next Download gives one ZIP, of the task as it then is" {
+  set_time_limit(120s)
+  tab = open_ola()
+  start_download(tab)
+  close_dialog(tab)
+  for control in ["ola", "Sample", "Close"] { tab.click(control) }
+  tab.type("Points for subtask 1", "30")
+  tab.press("enter")
+  start_download(tab)
+  wait(1s)
+  expect packages(tab).map(tests_in) == [["sum0a 2/1 2/3/"]]
+  expect packages(tab)[0].get("sum/config.yml") == "title: \"\"\nscores:\n  1: 30\n  2: 60\n"
+}
