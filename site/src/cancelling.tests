@@ -1,5 +1,6 @@
-import test_tabs { BrowserTab, wait }
-import ./helpers { open_saved, tests_in }
+import random
+import test_tabs { BrowserTab, css, wait }
+import ./helpers { open_roads, open_saved, tests_in }
 import ./rules/helpers as archives
 
 with test_tabs
@@ -43,4 +44,41 @@ test "the next Download gives one ZIP, of the task as it then is" {
   wait(1s)
   expect packages(tab).map(tests_in) == [["sum0a 2/1 2/3/"]]
   expect packages(tab)[0].get("sum/config.yml") == "title: \"\"\nscores:\n  1: 30\n  2: 60\n"
+}
+
+type Step = press | cancel | escape | click_outside | change_task | pause
+
+// Another tab changes the code, which every file's name begins with.
+test "a ZIP holds what was listed at the last press of Download, if its dialog stayed open" {
+  set_time_limit(120s)
+  (tab, other) = (open_ola(), open_roads())
+  var draw = random.new(1), expected = List<Text>(), requested: Text? = none
+  for turn in 0..120 {
+    if not tab.is_visible("Cancel") { tab.click("Export") }
+    step = Step.all[draw.below(Step.all.size)]
+    match step {
+      :press => {
+        requested = tab.texts(css(".contents li > :last-child"))[0]
+        tab.click(css("dialog button.primary"))
+      }
+      :cancel => tab.click("Cancel")
+      :escape => tab.press("escape")
+      :click_outside => {
+        tab.point_at(css("dialog"), -20.0, -20.0)
+        tab.pointer_down()
+        tab.pointer_up()
+      }
+      :change_task => other.type("Code", "abcdefghij"[turn % 10..][..1])
+      :pause => {
+        wait(2s)
+        if requested.take() is some(file) { expected.push(file) }
+      }
+    }
+
+    if step is :cancel | :escape | :click_outside { requested = none }
+    expect packages(tab).map(files => Text(files.keys()[2].cut_last('/').1 else ""))
+      == expected.map(file => "{file}.in")
+  }
+
+  expect expected.size >= 3
 }
