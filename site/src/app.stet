@@ -42,8 +42,9 @@ claim never uses Match.applied_to except [answering.apply]
 // removing a test hands it to a copy.
 claim never uses Submission.set_sample except [SampleBox, matching.undone, workspace.remove_tests]
 
-// Nothing is downloaded but a package that bundle.stet has made.
+// Nothing is downloaded but a package that bundle.stet has made, and only by the export dialog.
 claim never uses Files.download except [exporting.save]
+claim never uses exporting.save except [exporting.ExportDialog]
 
 view Page() {
   <uploads.DropZone

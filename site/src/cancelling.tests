@@ -48,6 +48,12 @@ test "the next Download gives one ZIP, of the task as it then is" {
 
 type Step = press | cancel | escape | click_outside | change_task | pause
 
+// The dialog has to stay open often enough for exports to end.
+const steps: List<Step> = [
+  :press, :press, :press, :change_task, :change_task, :pause, :pause,
+  :cancel, :escape, :click_outside,
+]
+
 // Another tab changes the code, which every file's name begins with.
 test "a ZIP holds what was listed at the last press of Download, if its dialog stayed open" {
   set_time_limit(120s)
@@ -55,7 +61,7 @@ test "a ZIP holds what was listed at the last press of Download, if its dialog s
   var draw = random.new(1), expected = List<Text>(), requested: Text? = none
   for turn in 0..120 {
     if not tab.is_visible("Cancel") { tab.click("Export") }
-    step = Step.all[draw.below(Step.all.size)]
+    step = steps[draw.below(steps.size)]
     match step {
       :press => {
         requested = tab.texts(css(".contents li > :last-child"))[0]

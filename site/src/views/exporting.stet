@@ -14,24 +14,6 @@ var is_open = false
 // A board that's behind the workspace would give a package that the coach didn't ask for.
 live is_ready = pipeline.is_current and (pipeline.latest?.count(:sorted) else 0) > 0
 
-action download(board: Board) {
-  skip if running
-
-  archive = await worker.run(() => bundle.archive(board)) else bundle.archive(board)
-  match archive {
-    :ready(package) => {
-      save(package)
-      @is_open = false
-    }
-    :rejected(name) => toasts.show(
-      "Nothing was exported, as {name} failed its last check.",
-      kind: :error,
-      duration: 0s,
-    )
-    :too_large => toasts.show("There’s too much here for one ZIP file.", kind: :error, duration: 0s)
-  }
-}
-
 fn save(package: Package) {
   Files.download(Files.from_bytes(package.name, "application/zip", package.bytes))
 }
@@ -47,8 +29,33 @@ view ExportDialog(board: Board) {
   live name = "{board.problem.file_prefix()}.zip"
   live samples = board.rows_in(:samples).filter_map(row => copy row.file)
 
+  // What was listed when Download was last pressed, until that export is over.
+  var requested: Board? = none
+
+  // A view's task stops when the view goes, so no export outlasts its dialog.
+  task download {
+    restart on @requested
+
+    listed = copy @requested else return
+    archive = await worker.run(() => bundle.archive(listed)) else bundle.archive(listed)
+    match archive {
+      :ready(package) => {
+        save(package)
+        @is_open = false
+      }
+      :rejected(culprit) => toasts.show(
+        "Nothing was exported, as {culprit} failed its last check.",
+        kind: :error,
+        duration: 0s,
+      )
+      :too_large => toasts.show("There’s too much here for one ZIP file.", kind: :error, duration: 0s)
+    }
+
+    @requested = none
+  }
+
   <dialog.Dialog class="roomy" aria-label="Exporting" on.close={@is_open = false}>
-    <form on.submit={download(board)}>
+    <form on.submit={@requested = board}>
       <h2>"Export {board.count(:sorted).with_noun("test", "tests")}"</h2>
       <p class="muted">
         "{@name} has the inputs in in/, the answers in out/, the points in config.yml and a report. "
@@ -74,7 +81,7 @@ view ExportDialog(board: Board) {
       </ul>
       <footer>
         <button type="button" class="ghost end" on.click={@is_open = false}>"Cancel"</button>
-        <button class="primary" disabled={not @is_ready} aria-busy={download.running}>
+        <button class="primary" disabled={not @is_ready} aria-busy={@requested is not none}>
           <Icon name={icons.download}/>"Download {@name}"
         </button>
       </footer>
