@@ -40,6 +40,14 @@ CASES_PROBLEM = {
 }
 
 
+POWER_PROBLEM = {
+    "code": "big",
+    "layout": "n k\na[n]",
+    "limits": "k <= 30\n0 <= a < 2^k",
+    "subtasks": [{"id": 1, "points": 100}],
+}
+
+
 class Browser:
     """Speaks the DevTools protocol, which Chromium reads from file 3 and writes to file 4."""
 
@@ -88,6 +96,12 @@ class Browser:
         wait_for(label, lambda: self.is_true(f"{button} != null"))
         self.run(f"{button}.click()")
 
+    def type(self, label, text):
+        field = f"document.querySelector('[aria-label={json.dumps(label)}]')"
+        wait_for(label, lambda: self.is_true(f"{field} != null"))
+        self.run(f"{field}.focus(); {field}.select()")
+        self.call("Input.insertText", text=text)
+
     def close(self):
         self.session = {}
         self.call("Browser.close")
@@ -99,10 +113,10 @@ class QuietHandler(http.server.SimpleHTTPRequestHandler):
         pass
 
 
-def wait_for(what, condition):
+def wait_for(what, condition, seconds=PATIENCE_SECONDS):
     start = time.monotonic()
     while not condition():
-        assert time.monotonic() - start < PATIENCE_SECONDS, f"gave up waiting for {what}"
+        assert time.monotonic() - start < seconds, f"gave up waiting for {what}"
         time.sleep(0.05)
     print(f"{time.monotonic() - start:5.1f} s for {what}")
 
@@ -123,8 +137,9 @@ def choose_files(browser, folder, files):
     browser.call("DOM.setFileInputFiles", files=paths, objectId=browser.run(chooser)["objectId"])
 
 
-def wait_to_see(browser, text):
-    wait_for(text, lambda: browser.is_true(f"document.body.innerText.includes({json.dumps(text)})"))
+def wait_to_see(browser, text, seconds=PATIENCE_SECONDS):
+    is_shown = f"document.body.innerText.includes({json.dumps(text)})"
+    wait_for(text, lambda: browser.is_true(is_shown), seconds)
 
 
 def add_tests(browser, address, folder, problem, files):
@@ -247,6 +262,24 @@ def check_answers(browser, address, folder):
     }, list(found)
 
 
+def printed_twice(count):
+    """A test whose generator printed n in place of k."""
+    draw = random.Random(6)
+    return f"{count} {count}\n" + " ".join(str(draw.randint(0, 10**9)) for _ in range(count)) + "\n"
+
+
+def check_power(browser, address, folder):
+    files = {"ok.in": "1 3\n5\n", "big.in": printed_twice(200_000)}
+    add_tests(browser, address, folder, POWER_PROBLEM, files)
+    wait_to_see(browser, "Breaks “k ≤ 30”", seconds=10)
+    assert exported_tests(browser, folder) == {"big/in/big1a.in": files["ok.in"]}
+
+    (folder / "big.zip").unlink()
+    browser.type("General limits", "0 <= a < 2^k")
+    wait_to_see(browser, "big1b", seconds=10)
+    assert exported_tests(browser, folder)["big/in/big1b.in"] == files["big.in"]
+
+
 def main():
     program = os.environ.get("CHROME_PATH") or shutil.which("chromium")
     if not program:
@@ -256,7 +289,7 @@ def main():
     handler = functools.partial(QuietHandler, directory=os.environ["SITE"])
     server = http.server.ThreadingHTTPServer(("127.0.0.1", 0), handler)
     threading.Thread(target=server.serve_forever, daemon=True).start()
-    for check in check_trees, check_cases, check_answers:
+    for check in check_trees, check_cases, check_answers, check_power:
         with tempfile.TemporaryDirectory(ignore_cleanup_errors=True) as folder:
             browser = Browser(program, Path(folder, "profile"))
             try:
