@@ -100,7 +100,10 @@ fn match_of(row: Row, wording: Wording, output: Str) -> Match {
 pub fn Match.applied_to(self, sent: Submission, is_ticked: Bool) -> Submission? {
   claim (result is none) == (sent.version() != @seen)
   claim if result is some(after) { after.id == sent.id and after.input == sent.input }
-  claim if result is some(after) { after.is_sample == sent.is_sample and after.move() == sent.move() }
+  claim if result is some(after) {
+    after.is_sample == sent.is_sample and after.move() == sent.move()
+  }
+
   claim if result is some(after) {
     if @outcome == :unanswered or (@outcome != :agrees and is_ticked) {
       after.answer == :fresh(@output)
@@ -179,7 +182,10 @@ pub fn undone(now: Submission, before: Submission, after: Submission) -> Submiss
     now.pairs_applied == after.pairs_applied and back.pairs_applied == before.pairs_applied
   }
 
-  claim if result is some(back) { back.is_sample == now.is_sample and back.move() == now.move() }
+  claim if result is some(back) {
+    back.is_sample == now.is_sample and back.move() == now.move()
+  }
+
   claim if now == after { result is not none }
 
   if now.version() != after.version() or now.original != after.original { return none }

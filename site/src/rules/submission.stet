@@ -35,7 +35,8 @@ pub data Move { at: Size = 0, subtask_id: Int? = none }
 // Even moves of the same time have an order, so which is the latest doesn't depend on who holds it.
 pub fn Move.is_after(self, other: Move) -> Bool {
   if @at != other.at { return @at > other.at }
-  @subtask_id is some(id) and (if other.subtask_id is some(other_id) { id > other_id } else { true })
+  @subtask_id is some(id)
+    and (if other.subtask_id is some(other_id) { id > other_id } else { true })
 }
 
 pub type Submission {

@@ -48,7 +48,8 @@ view ExportDialog(board: Board) {
         kind: :error,
         duration: 0s,
       )
-      :too_large => toasts.show("There’s too much here for one ZIP file.", kind: :error, duration: 0s)
+      :too_large =>
+        toasts.show("There’s too much here for one ZIP file.", kind: :error, duration: 0s)
     }
 
     @requested = none
