@@ -63,19 +63,35 @@ fn runs_of(reading: Reading, field: Size) -> List<Run> {
   reading.values.runs(reading.values.columns[field].scope)
 }
 
-pub fn holds_in_row(values: Values, comparison: Comparison, row: Size) -> Bool {
+pub spec fn holds_in_row(values: Values, comparison: Comparison, row: Size) -> Bool {
   place = Place { scope: comparison.scope, row }
-  values.evaluate(comparison.subject.expression, place) is some(subject)
-    and values.evaluate(comparison.bound.expression, place) is some(bound)
-    and comparison.relation.holds(subject, bound)
+  values.can_work_out(comparison.subject.expression, place)
+    and values.can_work_out(comparison.bound.expression, place)
+    and values.on_paper(comparison.subject.expression, place) is some(subject)
+    and values.on_paper(comparison.bound.expression, place) is some(bound)
+    and comparison.relation.on_paper(subject, bound)
 }
 
 fn check_comparison(values: Values, comparison: Comparison) -> Breach? {
   claim if result is none { meaning.compares(values, comparison) }
   claim if meaning.compares(values, comparison) { result is none or meaning.has_power(comparison) }
 
-  for row in 0..values.row_count(comparison.scope) {
-    if not holds_in_row(values, comparison, row) { return explain(values, comparison, row) }
+  var start = Place { scope: comparison.scope, row: 0 }
+  while start.row < values.row_count(comparison.scope) {
+    invariant start.scope == comparison.scope
+    invariant every row in 0..start.row { holds_in_row(values, comparison, row) }
+
+    end = values.steady_until(comparison.bound.expression, start)
+    bound = values.evaluate(comparison.bound.expression, start)
+      else return explain(values, comparison, start.row)
+
+    for row in start.row..end {
+      subject = values.evaluate(comparison.subject.expression, Place { ..start, row })
+      if subject is some(it) and comparison.relation.holds(it, bound) { continue }
+      return explain(values, comparison, row)
+    }
+
+    start.row = end
   }
 
   none

@@ -105,7 +105,7 @@ fn of_limits(board: Board, subtask: Size?) -> List<Reach> {
 
     :compare(comparison) = limit.rule else continue
     if comparison.relation.step_to_extreme() is none { continue }
-    is_upper = comparison.relation is :below | :at_most
+    is_upper = comparison.relation.is_upper()
     reach = Reach { limit: limit.text, is_upper, nearest: nearest_to(board, subtask, index) }
     prove is_true_of(reach, board, subtask, limit)
     found.push(reach)

@@ -67,6 +67,8 @@ pub fn Relation.holds(self, a: Whole, b: Whole) -> Bool {
   }
 }
 
+pub fn Relation.is_upper(self) -> Bool { self is :below | :at_most }
+
 // What to add to a bound to get the last value that it allows. = and ≠ have no such value to reach.
 pub fn Relation.step_to_extreme(self) -> Int? {
   match self {

@@ -180,20 +180,61 @@ fn nearest_approach(values: Values, comparison: Comparison) -> Approach? {
   }
 
   step = try comparison.relation.step_to_extreme()
-  var nearest: Approach? = none
-  for row in 0..values.row_count(comparison.scope) {
-    invariant has_no_gap(nearest)
-      == any done in 0..row { meaning.is_at_the_edge(values, comparison, done) }
+  var nearest: Approach? = none, start = Place { scope: comparison.scope, row: 0 }
+  while start.row < values.row_count(comparison.scope) {
+    invariant start.scope == comparison.scope and start.row <= values.rows(start.scope)
+    invariant if every row in 0..values.rows(start.scope) {
+      checks.holds_in_row(values, comparison, row)
+    } {
+      has_no_gap(nearest)
+        == any done in 0..start.row { meaning.is_at_the_edge(values, comparison, done) }
+    }
 
-    place = Place { scope: comparison.scope, row }
-    value = try values.evaluate(comparison.subject.expression, place)
-    extreme = (try values.evaluate(comparison.bound.expression, place)).plus(:small(step))
+    end = values.steady_until(comparison.bound.expression, start)
+    value = try furthest_value(values, comparison, start.row, end)
+    extreme = (try values.evaluate(comparison.bound.expression, start)).plus(:small(step))
     gap = extreme.minus(value).abs()
+    start.row = end
     if nearest is some(best) and not gap.is_below(best.gap) { continue }
     nearest = Approach { value, extreme, gap }
   }
 
   nearest
+}
+
+spec fn subject_in(values: Values, comparison: Comparison, row: Size) -> Int? {
+  values.on_paper(comparison.subject.expression, Place { scope: comparison.scope, row })
+}
+
+// The subject's highest value in these rows, or its lowest if the bound is a lower one.
+fn furthest_value(values: Values, comparison: Comparison, start: Size, end: Size) -> Whole? {
+  claim if start < end
+      and every row in start..end { checks.holds_in_row(values, comparison, row) } {
+    result is not none
+  }
+
+  claim if result is some(furthest) {
+    (any row in start..end { subject_in(values, comparison, row) == furthest.value() })
+      and every row in start..end {
+        subject_in(values, comparison, row) is some(value)
+          and if comparison.relation.is_upper() {
+            value <= furthest.value()
+          } else {
+            value >= furthest.value()
+          }
+      }
+  }
+
+  is_upper = comparison.relation.is_upper()
+  var furthest: Whole? = none
+  for row in start..end {
+    value =
+      try values.evaluate(comparison.subject.expression, Place { scope: comparison.scope, row })
+    if furthest is some(best) and best.is_below(value) != is_upper { continue }
+    furthest = value
+  }
+
+  furthest
 }
 
 // The first few values that a test has just one of, such as "n=5, m=4".

@@ -190,17 +190,69 @@ pub fn Values.evaluate(self, expression: Expression, place: Place) -> Whole? {
     :operation(operator, left, right) => {
       operator.apply(try @evaluate(left, place), try @evaluate(right, place))
     }
-    :total(scope, summed) => {
-      var total = Whole.small(0)
-      for row in 0..@row_count(scope) {
-        invariant @total_on_paper(summed, scope, row) == total.value()
-
-        total = total.plus(try @evaluate(summed, Place { scope, row }))
-      }
-
-      total
-    }
+    :total(scope, summed) => @total_of(summed, scope)
   }
+}
+
+fn Values.total_of(self, summed: Expression, scope: Size) -> Whole? {
+  spec exact = @total_on_paper(summed, scope, @rows(scope))
+  claim if result is some(number) {
+    exact == number.value()
+  } else {
+    exact is none or summed.has_power()
+  }
+
+  var total = Whole.small(0)
+  for row in 0..@row_count(scope) {
+    invariant @total_on_paper(summed, scope, row) == total.value()
+
+    total = total.plus(try @evaluate(summed, Place { scope, row }))
+  }
+
+  total
+}
+
+// It has no division by zero, and no power that's too large.
+pub spec fn Values.can_work_out(self, expression: Expression, place: Place) -> Bool {
+  if @evaluate(expression, place) returns found { found is not none }
+}
+
+// Whether each field of the expression has the same value in both places.
+fn Values.reads_alike(self, expression: Expression, a: Place, b: Place) -> Bool {
+  claim if result { @on_paper(expression, a) == @on_paper(expression, b) }
+  claim if @evaluate(expression, a) returns one {
+    if @evaluate(expression, b) returns other { one == other or not result }
+  }
+
+  match expression {
+    :number(_) | :total(_, _) => true
+    :field(field) =>
+      @row_of(field, a) == @row_of(field, b) or @number_at(field, a) == @number_at(field, b)
+    :absolute(inner) => @reads_alike(inner, a, b)
+    :operation(_, left, right) => @reads_alike(left, a, b) and @reads_alike(right, a, b)
+  }
+}
+
+// Returns the end of the rows, from `start` on, for which the expression only has to be worked out
+// once. That matters for one such as 2^k, which may have 100,000 digits.
+pub fn Values.steady_until(self, expression: Expression, start: Place) -> Size {
+  require start.row < @row_count(start.scope)
+
+  claim start.row < result <= @rows(start.scope)
+  claim every row in start.row..result {
+    @on_paper(expression, Place { ..start, row }) == @on_paper(expression, start)
+  }
+
+  claim if @evaluate(expression, start) returns first {
+    first is none
+      or every row in start.row..result { @can_work_out(expression, Place { ..start, row }) }
+  }
+
+  for row in start.row + 1..@row_count(start.scope) {
+    if not @reads_alike(expression, Place { ..start, row }, start) { return row }
+  }
+
+  @row_count(start.scope)
 }
 
 // Changes one field so that an expression such as `n - 1` or `2 * n` comes to `target`, and returns

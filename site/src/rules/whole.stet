@@ -64,8 +64,13 @@ pub fn Whole.to_int(self) -> Int? {
 pub fn Whole.is_below(self, other: Whole) -> Bool {
   claim result == (@value() < other.value())
 
-  if self is :small(a) and other is :small(b) { return a < b }
-  @widened().compare(other.widened()) < 0
+  // Widening would copy a large number, and a limit compares one with each of a test's values.
+  match (self, other) {
+    (:small(a), :small(b)) => a < b
+    (:small(_), :large(b)) => not b.negative
+    (:large(a), :small(_)) => a.negative
+    (:large(a), :large(b)) => a.compare(b) < 0
+  }
 }
 
 pub fn Whole.plus(self, other: Whole) -> Whole {
