@@ -280,6 +280,19 @@ def check_power(browser, address, folder):
     assert exported_tests(browser, folder)["big/in/big1b.in"] == files["big.in"]
 
 
+def check_slow(browser, address, folder):
+    """Each value has a huge power of its own, so the check would take hours."""
+    files = {"ok.in": "1 3\n5\n", "slow.in": printed_twice(10_000), "late.in": "1 2\n7\n"}
+    add_tests(browser, address, folder, {**POWER_PROBLEM, "limits": "a^k >= 0"}, files)
+    wait_to_see(browser, "Checking slow", seconds=10)
+    browser.call("Page.reload")
+    time.sleep(1)
+    wait_to_see(browser, "Checking slow", seconds=10)
+    browser.click("Remove slow")
+    found = exported_tests(browser, folder)
+    assert found == {"big/in/big1a.in": files["ok.in"], "big/in/big1b.in": files["late.in"]}, list(found)
+
+
 def main():
     program = os.environ.get("CHROME_PATH") or shutil.which("chromium")
     if not program:
@@ -289,7 +302,7 @@ def main():
     handler = functools.partial(QuietHandler, directory=os.environ["SITE"])
     server = http.server.ThreadingHTTPServer(("127.0.0.1", 0), handler)
     threading.Thread(target=server.serve_forever, daemon=True).start()
-    for check in check_trees, check_cases, check_answers, check_power:
+    for check in check_trees, check_cases, check_answers, check_power, check_slow:
         with tempfile.TemporaryDirectory(ignore_cleanup_errors=True) as folder:
             browser = Browser(program, Path(folder, "profile"))
             try:
