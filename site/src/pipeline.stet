@@ -22,8 +22,10 @@ pub fn mistake_in(source: Source) -> Mistake? {
   (try @flaws.first_where(flaw => flaw.source == source)).mistake
 }
 
-// How many tests are still to be examined.
-pub var waiting = 0
+// The test that's being examined, and how many are still to be, including that one.
+pub data Progress { id: Int, name: Text, waiting: Int }
+
+pub var progress: Progress? = none
 
 // These outlast a restart of the task, so that typing a title doesn't throw away what has been
 // examined so far.
@@ -38,11 +40,11 @@ task keep_up {
   @reports.keep_only(rules, submissions)
   pending = submissions.filter(sent => not @reports.has(sent.input))
   for index, sent in pending {
-    @waiting = pending.size - index
+    @progress = Progress { id: sent.id, name: sent.name, waiting: pending.size - index }
     examined = await worker.run(() => Examined(rules, sent.input))
     @reports.add(examined else Examined(rules, sent.input))
   }
 
-  @waiting = 0
+  @progress = none
   @latest = @reports.board(description, submissions) else panic("a test wasn't examined")
 }

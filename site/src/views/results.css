@@ -21,6 +21,9 @@ main { padding: 1rem 1.25rem 2rem }
   animation: appear 0.2s 0.3s backwards;
 }
 
+.notice span { overflow-wrap: anywhere }
+.notice button, .notice .spinner { flex: none }
+
 @keyframes appear {
   from { opacity: 0 }
 }

@@ -1,7 +1,7 @@
 // What the pipeline has made of the tests.
 import icons { Icon }
 import widgets/tabs
-import ../pipeline
+import ../pipeline { Progress }
 import ../rules/board { Board }
 import ../workspace
 import ./adding
@@ -26,10 +26,10 @@ pub view Results() {
       <p class="notice" role="status">
         "Sorting is paused until the task’s description can be understood."
       </p>
-    } else if pipeline.waiting > 0 {
+    } else if pipeline.progress is some(progress) {
       <p class="notice working" role="status">
         <span class="spinner"></span>
-        "Checking, with {pipeline.waiting.with_noun("test", "tests")} to go"
+        <Checking key={progress.id} progress={progress}/>
       </p>
     }
     if workspace.submissions.is_empty() and not workspace.is_loading {
@@ -40,6 +40,28 @@ pub view Results() {
       </div>
     }
   </main>
+}
+
+// The board waits for every test, so this is the only place to remove one that holds it up.
+view Checking(progress: Progress) {
+  var is_slow = false
+
+  // The button waits, so that a press can't land on a test that's only passing through.
+  task time_it {
+    await sleep(1s)
+    @is_slow = true
+  }
+
+  <span>"Checking {progress.name}, with {progress.waiting.with_noun("test", "tests")} to go"</span>
+  if @is_slow {
+    <button
+      class="small"
+      aria-label="Remove {progress.name}"
+      on.click={workspace.remove_tests([progress.id])}
+    >
+      <Icon name={icons.trash_2}/>"Remove"
+    </button>
+  }
 }
 
 view Sorted(board: Board) {
