@@ -11,6 +11,7 @@ import json
 import os
 import random
 import shutil
+import signal
 import subprocess
 import sys
 import tempfile
@@ -52,6 +53,10 @@ class Browser:
     """Speaks the DevTools protocol, which Chromium reads from file 3 and writes to file 4."""
 
     def __init__(self, program, profile):
+        self.program, self.profile = program, profile
+        self.start()
+
+    def start(self):
         commands, self.sending = os.pipe()
         self.receiving, replies = os.pipe()
 
@@ -60,9 +65,13 @@ class Browser:
             os.dup2(moved[0], 3)
             os.dup2(moved[1], 4)
 
-        flags = ["--headless", "--no-sandbox", "--remote-debugging-pipe", f"--user-data-dir={profile}"]
+        flags = ["--headless", "--no-sandbox", "--remote-debugging-pipe", f"--user-data-dir={self.profile}"]
         self.process = subprocess.Popen(
-            [program, *flags], preexec_fn=connect_pipes, close_fds=False, stderr=subprocess.DEVNULL
+            [self.program, *flags],
+            preexec_fn=connect_pipes,
+            close_fds=False,
+            stderr=subprocess.DEVNULL,
+            start_new_session=True,
         )
         os.close(commands)
         os.close(replies)
@@ -101,6 +110,13 @@ class Browser:
         wait_for(label, lambda: self.is_true(f"{field} != null"))
         self.run(f"{field}.focus(); {field}.select()")
         self.call("Input.insertText", text=text)
+
+    def crash_and_restart(self):
+        os.killpg(self.process.pid, signal.SIGKILL)
+        self.process.wait()
+        os.close(self.sending)
+        os.close(self.receiving)
+        self.start()
 
     def close(self):
         self.session = {}
@@ -142,12 +158,16 @@ def wait_to_see(browser, text, seconds=PATIENCE_SECONDS):
     wait_for(text, lambda: browser.is_true(is_shown), seconds)
 
 
-def add_tests(browser, address, folder, problem, files):
+def open_task(browser, address, folder, problem):
     saved = json.dumps(json.dumps(problem))
     browser.call("Page.enable")
     browser.call("Page.addScriptToEvaluateOnNewDocument", source=f"localStorage.problem = {saved}")
     browser.call("Page.setDownloadBehavior", behavior="allow", downloadPath=str(folder))
     browser.call("Page.navigate", url=address)
+
+
+def add_tests(browser, address, folder, problem, files):
+    open_task(browser, address, folder, problem)
     browser.click("Paste the first ones")
     choose_files(browser, folder, files)
 
@@ -294,6 +314,34 @@ def check_slow(browser, address, folder):
     assert found == {"big/in/big1a.in": files["ok.in"], "big/in/big1b.in": files["late.in"]}, list(found)
 
 
+def paste_tests(browser, text):
+    browser.click("Add tests")
+    browser.type("Tests to add", text)
+    add = "document.querySelector('dialog button.primary:enabled')"
+    wait_for("the paste", lambda: browser.is_true(f"{add} != null"))
+    browser.run(f"{add}.click()")
+
+
+def check_crash(browser, address, folder):
+    """Chromium writes localStorage out after 5 seconds, and is then slow to do so again."""
+    open_task(browser, address, folder, {"layout": "n\na[n]", "subtasks": [{"id": 1}]})
+    wait_to_see(browser, "No tests yet")
+    browser.type("General limits", "n <= 100")
+    paste_tests(browser, "".join(f"=== n{n}\n{n}\n{'1 ' * n}\n" for n in (1, 2, 3, 5)))
+    time.sleep(8)
+    browser.type("General limits", "n <= 2")
+    paste_tests(browser, "1\n9\n")
+    time.sleep(10)
+
+    browser.crash_and_restart()
+    browser.call("Page.navigate", url=address)
+    wait_to_see(browser, "task1c")
+    limits = browser.run("document.querySelector('[aria-label=\"General limits\"]').value")["value"]
+    assert limits == "n <= 2", limits
+    names = browser.run("[...document.querySelectorAll('.name')].map(it => it.innerText).join()")
+    assert names["value"] == "n3,n5,n1,n2,test", names
+
+
 def main():
     program = os.environ.get("CHROME_PATH") or shutil.which("chromium")
     if not program:
@@ -303,7 +351,7 @@ def main():
     handler = functools.partial(QuietHandler, directory=os.environ["SITE"])
     server = http.server.ThreadingHTTPServer(("127.0.0.1", 0), handler)
     threading.Thread(target=server.serve_forever, daemon=True).start()
-    for check in check_trees, check_cases, check_answers, check_power, check_slow:
+    for check in check_trees, check_cases, check_answers, check_power, check_slow, check_crash:
         with tempfile.TemporaryDirectory(ignore_cleanup_errors=True) as folder:
             browser = Browser(program, Path(folder, "profile"))
             try:
