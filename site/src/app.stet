@@ -63,7 +63,7 @@ view Page() {
         <ExportButton/>
       </div>
     </header>
-    <Description/>
+    if workspace.has_description { <Description/> } else { <aside></aside> }
     <Results/>
     if pipeline.latest is some(board)
         and selection.test_id is some(id)

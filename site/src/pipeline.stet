@@ -9,7 +9,11 @@ import ./workspace
 
 live compiled = workspace.description.compile()
 
-pub live flaws: List<Flaw> = if @compiled is :flawed(found) { found } else { [] }
+pub live flaws: List<Flaw> = if workspace.has_description and @compiled is :flawed(found) {
+  found
+} else {
+  []
+}
 
 // The last board to be finished. It stays while the next is made, or the description has a mistake.
 pub var latest: Board? = none

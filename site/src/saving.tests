@@ -1,5 +1,5 @@
 import test_tabs { BrowserTab, css }
-import ./helpers { open_saved, settle, start_over }
+import ./helpers { open_roads, open_saved, settle, start_over }
 
 with test_tabs
 
@@ -40,4 +40,18 @@ test "each kind of change to the task survives whatever a crash does to localSto
   }
 
   expect_to_survive(tab, () => start_over(tab, "A blank task"))
+}
+
+test "two tabs' changes to the task are both kept, and outrank what an earlier version saved" {
+  set_time_limit(120s)
+  (tab, other) = (open_saved([]), open_roads())
+  tab.type("Title", "Sums")
+  settle()
+  other.type("General limits", "n <= 3")
+  settle()
+  tab.reload()
+  settle()
+  for it in [tab, other] {
+    expect shown(it)[..4] == ["Sums", "sum", "n\na[n]", "n <= 3"]
+  }
 }

@@ -10,15 +10,24 @@ import ./rules/matching { Match }
 import ./rules/problem { Problem, Subtask }
 import ./rules/submission { Move, Repair, Submission }
 
-live saved_problem = storage.slot("problem", Problem {})
+const problem_key = "current"
+
+// The task is a record like its tests, since a crash can undo a slot's latest saves.
+live saved_problems = storage.records<Problem>("problems")
 live saved_tests = storage.records<Submission>("tests")
+
+// Earlier versions kept the task here, and this stands in until it's first changed.
+live earlier_problem = storage.slot("problem", Problem {})
+
+live saved_problem = @saved_problems.all.get(problem_key) else @earlier_problem.found
 
 // This goes up whenever any tab replaces the task, so that a late Undo can't reach into the new
 // one.
 live generation = storage.slot("generation", 0)
 
-pub live is_loading = @saved_tests.is_loading
-pub live description = @saved_problem.value
+pub live has_description = not @saved_problems.is_loading
+pub live is_loading = @saved_tests.is_loading or not @has_description
+pub live description = @saved_problem else Problem {}
 pub live submissions = @saved_tests.all.values().sorted_by(sent => sent.id)
 
 pub fn find(id: Int) -> Submission? { @saved_tests.all.get("{id}") }
@@ -27,7 +36,7 @@ pub fn find(id: Int) -> Submission? { @saved_tests.all.get("{id}") }
 task welcome {
   run while not @is_loading
 
-  if @saved_problem.found is none and @submissions.is_empty() {
+  if @saved_problem is none and @submissions.is_empty() {
     start(Example.roads.problem(), Example.roads.tests())
   }
 }
@@ -51,11 +60,15 @@ task upgrade {
 pub fn start(task: Problem, arrivals: [Arrival]) {
   @generation.change(count => count += 1)
   for id in @submissions.map(sent => sent.id) { @saved_tests.remove("{id}") }
-  @saved_problem.set(task)
+  @saved_problems.set(problem_key, task)
   add(arrivals)
 }
 
-pub fn describe(change: pure fn(edit Problem)) { @saved_problem.change(change) }
+pub fn describe(change: pure fn(edit Problem)) {
+  var task = copy @description
+  change(edit task)
+  @saved_problems.set(problem_key, task)
+}
 
 // Another tab may have removed the subtask, and then nothing changes.
 pub fn change_subtask(id: Int, change: pure fn(edit Subtask)) {
