@@ -304,11 +304,11 @@ def check_slow(browser, address, folder):
     """Each value has a huge power of its own, so the check would take hours."""
     files = {"ok.in": "1 3\n5\n", "slow.in": printed_twice(10_000), "late.in": "1 2\n7\n"}
     add_tests(browser, address, folder, {**POWER_PROBLEM, "limits": "a^k >= 0"}, files)
-    wait_to_see(browser, "Checking slow, with 2 tests to go\nRemove", seconds=10)
+    wait_to_see(browser, "slow is taking a while", seconds=10)
     browser.run("window.isBeforeReload = true")
     browser.call("Page.reload")
     wait_for("the reload", lambda: browser.is_true("window.isBeforeReload == null"))
-    wait_to_see(browser, "Checking slow", seconds=10)
+    wait_to_see(browser, "slow is taking a while", seconds=10)
     browser.click("Remove slow")
     found = exported_tests(browser, folder)
     assert found == {"big/in/big1a.in": files["ok.in"], "big/in/big1b.in": files["late.in"]}, list(found)

@@ -21,8 +21,8 @@ main { padding: 1rem 1.25rem 2rem }
   animation: appear 0.2s 0.3s backwards;
 }
 
-.notice span { overflow-wrap: anywhere }
-.notice button, .notice .spinner { flex: none }
+.notice:has(button) { flex-wrap: wrap; justify-content: center }
+.notice strong { overflow-wrap: anywhere }
 
 @keyframes appear {
   from { opacity: 0 }

@@ -29,7 +29,8 @@ pub view Results() {
     } else if pipeline.progress is some(progress) {
       <p class="notice working" role="status">
         <span class="spinner"></span>
-        <Checking key={progress.id} progress={progress}/>
+        <span>"Checking, with {progress.waiting.with_noun("test", "tests")} to go"</span>
+        <SlowTest key={progress.id} progress={progress}/>
       </p>
     }
     if workspace.submissions.is_empty() and not workspace.is_loading {
@@ -43,17 +44,17 @@ pub view Results() {
 }
 
 // The board waits for every test, so this is the only place to remove one that holds it up.
-view Checking(progress: Progress) {
+view SlowTest(progress: Progress) {
   var is_slow = false
 
-  // The button waits, so that a press can't land on a test that's only passing through.
+  // It waits, so that a press can't land on a test that's only passing through.
   task time_it {
     await sleep(1s)
     @is_slow = true
   }
 
-  <span>"Checking {progress.name}, with {progress.waiting.with_noun("test", "tests")} to go"</span>
   if @is_slow {
+    <strong>"{progress.name} is taking a while"</strong>
     <button
       class="small"
       aria-label="Remove {progress.name}"
