@@ -1,6 +1,6 @@
 import test_tabs { css }
 import ./helpers {
-  names_in, open_blank, open_roads, paste_tests, settle, stage_figures, start_over,
+  names_in, open_blank, open_roads, open_saved, paste_tests, settle, stage_figures, start_over,
 }
 
 with test_tabs
@@ -126,4 +126,28 @@ test "a paste whose marker is missing waits until that's put right" {
   expect tab.is_visible("Line 5: This is the test’s second answer. Is a “===” line missing?")
   tab.type("Tests to add", "1 5\n--- answer\n5\n===\n1 6\n--- answer\n6\n")
   expect tab.is_enabled("Add 2 tests and 2 answers")
+}
+
+test "a file with a zero byte isn't text, in Add tests or in Add answers" {
+  set_time_limit(120s)
+  tab = open_saved([])
+  tab.add_file("ola.in", "text/plain", "2\n1 2\n")
+  tab.add_file("ola.out", "text/plain", [0x33, 0x00, 0x0a, 0x00])
+  tab.add_file("jan.in", "text/plain", "1\n5\0")
+  tab.drop_files(css("main"), ["ola.in", "ola.out", "jan.in"])
+  settle()
+  expect tab.is_visible("Added 1 test and 0 answers.") and names_in(tab, 1) == ["ola"]
+  for name in ["ola.out", "jan.in"] {
+    expect tab.is_visible("{name} wasn’t added, as it isn’t UTF-8 text.")
+  }
+
+  tab.click("Add answers")
+  tab.drop_files(css("dialog form"), ["ola.in", "ola.out", "jan.in"])
+  settle()
+  expect tab.texts(css("[aria-label='Not used'] :is(p, li)")) == [
+    "It can’t be read as UTF-8 text.", "ola.out", "jan.in",
+    "There’s no output of the same name.", "ola.in",
+  ]
+
+  expect tab.is_disabled("Apply")
 }
