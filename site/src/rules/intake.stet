@@ -54,7 +54,10 @@ fn marker_in(line: Str) -> Marker {
   }
 }
 
-pub data Dropped { name: Text, contents: Text }
+// A zero byte is valid UTF-8, but no text has one, while UTF-16 is full of them.
+pub type FileText = Text where not it.has('\0')
+
+pub data Dropped { name: Text, contents: FileText }
 
 // `unpaired` has the names of the answers that no one input could be found for.
 pub data Paired { arrivals: List<Arrival>, unpaired: List<Text> }
