@@ -4,7 +4,7 @@ import router
 import uploads
 import widgets/dialog
 import widgets/toasts
-import ../rules/intake { Arrival, Dropped, Unclear }
+import ../rules/intake { Arrival, Dropped, FileText, Unclear }
 import ../workspace
 
 const max_named = 3
@@ -51,7 +51,7 @@ pub action add_files(files: List<File>) {
   var dropped = List<Dropped>()
   for file in files {
     name = Files.name(file)
-    if await Files.read_text(file) is some(contents) {
+    if await Files.read_text(file) is some(text) and FileText.of(text) is some(contents) {
       dropped.push(Dropped { name, contents })
     } else {
       toasts.show("{name} wasn’t added, as it isn’t UTF-8 text.", kind: :error)

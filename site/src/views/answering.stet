@@ -5,7 +5,7 @@ import worker
 import widgets/dialog
 import ../pipeline
 import ../rules/difference { Spot }
-import ../rules/intake { Dropped }
+import ../rules/intake { Dropped, FileText }
 import ../rules/matching { Match, Plan }
 import ../rules/pairing { Reason, Unused }
 import ../workspace
@@ -40,7 +40,7 @@ pub action add_files(given: List<File>) {
 
   for file in given {
     name = Files.name(file)
-    if await Files.read_text(file) is some(contents) {
+    if await Files.read_text(file) is some(text) and FileText.of(text) is some(contents) {
       @files.push(Dropped { name, contents })
     } else {
       @not_text.push(name)
