@@ -132,3 +132,9 @@ test "a formula matches plain arithmetic" (a: i32, b: i32, c: i32) {
   is_true = i128(a) * i128(b) * i128(c) - i128(a) <= i128(b) * i128(b) + i128(c)
   expect (verdict("a b c", "a*b*c - a <= b^2 + c", "{a} {b} {c}") == "ok") == is_true
 }
+
+test "a vast graph with one edge is refused for not being connected" {
+  (shape, vast) = (each("connected", "tree", "path"), each("1000000000000000000", "9".repeat(400)))
+  expect verdict(roads, shape, "{vast} 1  1 {vast}")
+    == "{shape}: it has too many vertices to connect with 1 edge"
+}
