@@ -138,3 +138,25 @@ test "a vast graph with one edge is refused for not being connected" {
   expect verdict(roads, shape, "{vast} 1  1 {vast}")
     == "{shape}: it has too many vertices to connect with 1 edge"
 }
+
+type Label = Int where -2 <= it <= 4
+
+// The first vertex is 1, and the last is n / d, so there may be none, or a vast number.
+test "whatever keeps a graph from having its shape, the reason is true" (
+  n: Label,
+  is_vast: Bool,
+  is_by_zero: Bool,
+  ends: List<(Label, Label)>,
+) {
+  shape = layout.parse("n d m\nm edges on 1..n / d: u v")
+  limit = limits.parse(each("connected", "tree", "path"), shape)[0]
+  last: Int = if is_vast { n * 1_000_000_000_000_000_000 } else { n }
+  edges = ends.map(((u, v)) => "{u} {v}").join(" ")
+  found = reading.read(shape, "{last} {if is_by_zero { 0 } else { 1 }} {ends.size} {edges}")
+  reason = find_breach(found, shape, limit)?.message else ""
+  is_in_range = ends.all(((u, v)) => 1 <= min(u, v) and max(u, v) <= last)
+  expect reason.contains("can't be worked out") == is_by_zero
+  expect reason.contains("don't fit") == (not is_by_zero and not is_in_range)
+  if reason.contains("too many") { expect last > ends.size + 1 }
+  if reason.contains("ends before") { expect last < 1 }
+}
