@@ -179,7 +179,7 @@ fn check_graph(values: Values, edges: Edges, shape: Shape, run: Run) -> Breach? 
     }
     :connected | :tree | :path => {
       (graph, first) = graph_in(values, edges, run)
-        else return Breach { message: "its vertices don't fit {edges.range}" }
+        else return Breach { message: why_no_graph(values, edges, run) }
 
       if shape == :connected { return check_connected(graph, first) }
       if shape == :tree { check_tree(graph, first) } else { check_path(graph, first) }
@@ -246,6 +246,22 @@ fn graph_in(values: Values, edges: Edges, run: Run) -> (Graph, Whole)? {
   }
 
   (try Graph.of(try offset(end, first), pairs), first)
+}
+
+fn why_no_graph(values: Values, edges: Edges, run: Run) -> Text {
+  (some(first), some(last)) = (
+    values.evaluate(edges.first, run.owner),
+    values.evaluate(edges.last, run.owner),
+  ) else return "{edges.range} can't be worked out"
+
+  is_outside = [edges.from, edges.to].any(
+    field => values.in_run(field, run)
+      .any(vertex => vertex.is_below(first) or last.is_below(vertex))
+  )
+
+  if is_outside { return "its vertices don't fit {edges.range}" }
+  if last.is_below(first) { return "{edges.range} ends before it begins" }
+  "it has too many vertices to connect with {(run.end - run.start).with_noun("edge", "edges")}"
 }
 
 fn offset(vertex: Whole, first: Whole) -> Size? { Size.of(try vertex.minus(first).to_int()) }
