@@ -1,5 +1,7 @@
 # Reviews
 
+The bugs below have been fixed. The owner has settled the questions: Restore keeps a fresh answer when only blanks were edited, removing a duplicate leaves a sample one, and the rest stay as they're described, with README.md giving each.
+
 ## 2027-01-09, at 859d1df
 
 I read the rules, the workspace and the views, and drove the built page in Chromium, reading each ZIP with Python. These went right:
