@@ -78,7 +78,6 @@ fn check_comparison(values: Values, comparison: Comparison) -> Breach? {
 
   var start = Place { scope: comparison.scope, row: 0 }
   while start.row < values.row_count(comparison.scope) {
-    invariant start.scope == comparison.scope
     invariant every row in 0..start.row { holds_in_row(values, comparison, row) }
 
     end = values.steady_until(comparison.bound.expression, start)

@@ -182,7 +182,6 @@ fn nearest_approach(values: Values, comparison: Comparison) -> Approach? {
   step = try comparison.relation.step_to_extreme()
   var nearest: Approach? = none, start = Place { scope: comparison.scope, row: 0 }
   while start.row < values.row_count(comparison.scope) {
-    invariant start.scope == comparison.scope and start.row <= values.rows(start.scope)
     invariant if every row in 0..values.rows(start.scope) {
       checks.holds_in_row(values, comparison, row)
     } {
