@@ -4,25 +4,15 @@
 Page tests fake the worker and read the package with our own code. Here the worker is real, and
 Python's zipfile reads what was downloaded.
 """
-import fcntl
-import functools
-import http.server
-import json
-import os
 import random
-import shutil
-import signal
-import subprocess
 import sys
-import tempfile
-import threading
-import time
 import zipfile
-from pathlib import Path
+
+sys.dont_write_bytecode = True
+from driving import add_tests, choose_files, run, wait_for, wait_to_see
 
 TOWNS = 200_000
 CASES = 100_000
-PATIENCE_SECONDS = 120
 
 PROBLEM = {
     "code": "big",
@@ -49,127 +39,10 @@ POWER_PROBLEM = {
 }
 
 
-class Browser:
-    """Speaks the DevTools protocol, which Chromium reads from file 3 and writes to file 4."""
-
-    def __init__(self, program, profile):
-        self.program, self.profile = program, profile
-        self.start()
-
-    def start(self):
-        commands, self.sending = os.pipe()
-        self.receiving, replies = os.pipe()
-
-        def connect_pipes():
-            moved = [fcntl.fcntl(end, fcntl.F_DUPFD, 10) for end in (commands, replies)]
-            os.dup2(moved[0], 3)
-            os.dup2(moved[1], 4)
-
-        flags = ["--headless", "--no-sandbox", "--remote-debugging-pipe", f"--user-data-dir={self.profile}"]
-        self.process = subprocess.Popen(
-            [self.program, *flags],
-            preexec_fn=connect_pipes,
-            close_fds=False,
-            stderr=subprocess.DEVNULL,
-            start_new_session=True,
-        )
-        os.close(commands)
-        os.close(replies)
-        self.unread, self.count, self.session = b"", 0, {}
-        target = self.call("Target.createTarget", url="about:blank")
-        self.session = self.call("Target.attachToTarget", flatten=True, **target)
-
-    def call(self, method, **params):
-        self.count += 1
-        command = {"id": self.count, "method": method, "params": params, **self.session}
-        os.write(self.sending, json.dumps(command).encode() + b"\0")
-        while True:
-            while b"\0" not in self.unread:
-                self.unread += os.read(self.receiving, 1 << 16) or sys.exit("Chromium has quit.")
-            message, self.unread = self.unread.split(b"\0", 1)
-            reply = json.loads(message)
-            if reply.get("id") == self.count:
-                return reply.get("result", {})
-
-    def run(self, script):
-        return self.call("Runtime.evaluate", expression=script).get("result", {})
-
-    def is_true(self, script):
-        return self.run(script).get("value") is True
-
-    def click(self, label):
-        button = (
-            "[...document.querySelectorAll('button')]"
-            f".find(it => !it.disabled && (it.ariaLabel ?? it.innerText).trim() == {json.dumps(label)})"
-        )
-        wait_for(label, lambda: self.is_true(f"{button} != null"))
-        self.run(f"{button}.click()")
-
-    def type(self, label, text):
-        field = f"document.querySelector('[aria-label={json.dumps(label)}]')"
-        wait_for(label, lambda: self.is_true(f"{field} != null"))
-        self.run(f"{field}.focus(); {field}.select()")
-        self.call("Input.insertText", text=text)
-
-    def crash_and_restart(self):
-        os.killpg(self.process.pid, signal.SIGKILL)
-        self.process.wait()
-        os.close(self.sending)
-        os.close(self.receiving)
-        self.start()
-
-    def close(self):
-        self.session = {}
-        self.call("Browser.close")
-        self.process.wait()
-
-
-class QuietHandler(http.server.SimpleHTTPRequestHandler):
-    def log_message(self, *_):
-        pass
-
-
-def wait_for(what, condition, seconds=PATIENCE_SECONDS):
-    start = time.monotonic()
-    while not condition():
-        assert time.monotonic() - start < seconds, f"gave up waiting for {what}"
-        time.sleep(0.05)
-    print(f"{time.monotonic() - start:5.1f} s for {what}")
-
-
 def random_tree(seed):
     draw = random.Random(seed)
     edges = (f"{draw.randrange(1, v)} {v} {draw.randint(1, 10**18)}\n" for v in range(2, TOWNS + 1))
     return f"{TOWNS} {TOWNS - 1}\n" + "".join(edges)
-
-
-def choose_files(browser, folder, files):
-    for name, text in files.items():
-        (folder / name).write_bytes(text.encode())
-
-    chooser = "document.querySelector('input[type=file]')"
-    wait_for("the dialog", lambda: browser.is_true(f"{chooser} != null"))
-    paths = [str(folder / name) for name in files]
-    browser.call("DOM.setFileInputFiles", files=paths, objectId=browser.run(chooser)["objectId"])
-
-
-def wait_to_see(browser, text, seconds=PATIENCE_SECONDS):
-    is_shown = f"document.body.innerText.includes({json.dumps(text)})"
-    wait_for(text, lambda: browser.is_true(is_shown), seconds)
-
-
-def open_task(browser, address, folder, problem):
-    saved = json.dumps(json.dumps(problem))
-    browser.call("Page.enable")
-    browser.call("Page.addScriptToEvaluateOnNewDocument", source=f"localStorage.problem = {saved}")
-    browser.call("Page.setDownloadBehavior", behavior="allow", downloadPath=str(folder))
-    browser.call("Page.navigate", url=address)
-
-
-def add_tests(browser, address, folder, problem, files):
-    open_task(browser, address, folder, problem)
-    browser.click("Paste the first ones")
-    choose_files(browser, folder, files)
 
 
 def approve(browser, name, repair, file):
@@ -314,50 +187,4 @@ def check_slow(browser, address, folder):
     assert found == {"big/in/big1a.in": files["ok.in"], "big/in/big1b.in": files["late.in"]}, list(found)
 
 
-def paste_tests(browser, text):
-    browser.click("Add tests")
-    browser.type("Tests to add", text)
-    add = "document.querySelector('dialog button.primary:enabled')"
-    wait_for("the paste", lambda: browser.is_true(f"{add} != null"))
-    browser.run(f"{add}.click()")
-
-
-def check_crash(browser, address, folder):
-    """Chromium writes localStorage out after 5 seconds, and is then slow to do so again."""
-    open_task(browser, address, folder, {"layout": "n\na[n]", "subtasks": [{"id": 1}]})
-    wait_to_see(browser, "No tests yet")
-    browser.type("General limits", "n <= 100")
-    paste_tests(browser, "".join(f"=== n{n}\n{n}\n{'1 ' * n}\n" for n in (1, 2, 3, 5)))
-    time.sleep(8)
-    browser.type("General limits", "n <= 2")
-    paste_tests(browser, "1\n9\n")
-    time.sleep(10)
-
-    browser.crash_and_restart()
-    browser.call("Page.navigate", url=address)
-    wait_to_see(browser, "task1c")
-    limits = browser.run("document.querySelector('[aria-label=\"General limits\"]').value")["value"]
-    assert limits == "n <= 2", limits
-    names = browser.run("[...document.querySelectorAll('.name')].map(it => it.innerText).join()")
-    assert names["value"] == "n3,n5,n1,n2,test", names
-
-
-def main():
-    program = os.environ.get("CHROME_PATH") or shutil.which("chromium")
-    if not program:
-        Path(os.environ["SKIP_FILE"]).write_text("Chromium isn't installed.")
-        return
-
-    handler = functools.partial(QuietHandler, directory=os.environ["SITE"])
-    server = http.server.ThreadingHTTPServer(("127.0.0.1", 0), handler)
-    threading.Thread(target=server.serve_forever, daemon=True).start()
-    for check in check_trees, check_cases, check_answers, check_power, check_slow, check_crash:
-        with tempfile.TemporaryDirectory(ignore_cleanup_errors=True) as folder:
-            browser = Browser(program, Path(folder, "profile"))
-            try:
-                check(browser, f"http://127.0.0.1:{server.server_port}/", Path(folder))
-            finally:
-                browser.close()
-
-
-main()
+run(check_trees, check_cases, check_answers, check_power, check_slow)
