@@ -1,5 +1,5 @@
 import test_tabs { css, in_row }
-import ./helpers { open_roads, settle, stage_figures }
+import ./helpers { open_roads, settle, stage_figures, undo }
 
 with test_tabs
 
@@ -21,7 +21,6 @@ test "several tests are removed at once, and one Undo brings them all back" {
   tab.click("Remove selected")
   settle()
   expect stage_figures(tab)[0] == "12 of 13 can be read" and tab.is_visible("Removed 2 tests.")
-  tab.click("Undo")
-  settle()
+  undo(tab)
   expect stage_figures(tab)[0] == "14 of 15 can be read"
 }

@@ -1,7 +1,7 @@
 import test_tabs { BrowserTab, css }
 import ./helpers {
-  apply, download, drop, give, names_in, open_blank, open_roads, paste_tests, save, settle,
-  unconfirmed,
+  apply, download, drop, edit_on_sheet, give, names_in, open_blank, open_roads, paste_tests,
+  press_on_sheet, remove_test, save, settle, unconfirmed, undo,
 }
 
 with test_tabs
@@ -31,17 +31,8 @@ fn open_four_tests() -> BrowserTab {
       + "=== kuba\n3\n7 8\n--- answer\n99\n",
   )
 
-  tab.click("Review kuba")
-  tab.click("Approve: Change n from 3 to 2")
-  tab.click("Close")
-  settle()
+  press_on_sheet(tab, "Review kuba", "Approve: Change n from 3 to 2")
   tab
-}
-
-fn change(tab: BrowserTab, name: Str, button: Str, text: Str) {
-  tab.click(name)
-  save(tab, button, text)
-  tab.click("Close")
 }
 
 // The names of those that get an answer, agree, disagree and are unmatched.
@@ -119,9 +110,8 @@ test "Undo puts back each answer and its confirmation, except where the test has
   give(tab, inputs + outputs)
   tab.click("Replace all")
   apply(tab)
-  change(tab, "ola", "Edit answer", "9")
-  tab.click("Undo")
-  settle()
+  edit_on_sheet(tab, "ola", "Edit answer", "9")
+  undo(tab)
   expect tab.is_visible("Undone, except for 1 test that has changed since.")
   expect standings(tab) == ["Given", "Given", "Given", "Stale"]
   expect exported_answers(tab) == "1a=9 2a=6 1b=4"
@@ -136,10 +126,8 @@ fn pair(name: Str, input: Str, output: Str) -> List<(Text, Text)> {
 test "a pair finds its test after the exported names have shifted" {
   set_time_limit(120s)
   tab = open_four_tests()
-  tab.click("ola")
-  tab.click("Remove")
-  settle()
-  change(tab, "ewa", "Edit input", "1\n6")
+  remove_test(tab, "ola")
+  edit_on_sheet(tab, "ewa", "Edit input", "1\n6")
   give(tab, inputs + outputs)
   expect groups(tab) == ["kuba", "jan", "", "ewa"]
   expect unused(tab) == [no_test, "sum1a.in, sum1a.out", "sum1b.in, sum1b.out"]
@@ -233,7 +221,7 @@ test "an answer stays confirmed through an edit of blanks, and through nothing e
   save(tab, "Edit input", "2\n1 3\n")
   tab.click("It’s still right")
   tab.click("Close")
-  change(tab, "kuba", "Edit answer", "16")
+  edit_on_sheet(tab, "kuba", "Edit answer", "16")
   give(tab, pair("a", "1\n5", "7"))
   apply(tab)
   expect tab.count(css(".toast button", text: "Undo")) == 1
@@ -251,7 +239,7 @@ test "the dialog follows what another tab does to a test" {
   )
 
   give(tab, inputs + outputs)
-  change(other, "ola", button, text)
+  edit_on_sheet(other, "ola", button, text)
   settle()
   expect groups(tab).join("/") == shown.join("/")
   apply(tab)
@@ -265,7 +253,7 @@ test "a tick outlasts more files, but not another tab's change to the answer tha
   tab.click("Replace the answer of ewa")
   drop(tab, inputs + outputs)
   expect tab.is_checked("Replace the answer of ewa")
-  change(other, "ewa", "Edit answer", "8")
+  edit_on_sheet(other, "ewa", "Edit answer", "8")
   settle()
   expect tab.texts(css(".place samp")) == ["8", "5"]
   expect not tab.is_checked("Replace the answer of ewa")

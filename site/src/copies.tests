@@ -1,15 +1,10 @@
 import test_tabs { BrowserTab, css }
-import ./helpers { apply, exported, give, names_in, open_saved, paste_tests, save, settle }
+import ./helpers {
+  apply, exported, give, names_in, open_saved, paste_tests, press_on_sheet, remove_test, save,
+  settle, undo,
+}
 
 with test_tabs
-
-// Presses one control on a test's sheet, which `button` opens.
-fn press_on_sheet(tab: BrowserTab, button: Str, control: Str) {
-  tab.click(button)
-  tab.click(control)
-  if control != "Remove" { tab.click("Close") }
-  settle()
-}
 
 const jan_moved: List<Text> = ["sum2a 1/5/5/", "sum2b 3/1 2 3/6/"]
 
@@ -34,7 +29,7 @@ test "a move holds when answers bring in another copy, and when the moved one is
   set_time_limit(120s)
   tab = open_replaced()
   expect exported(tab) == jan_moved
-  press_on_sheet(tab, "Review ewa", "Remove")
+  remove_test(tab, "Review ewa")
   expect exported(tab) == jan_moved
 }
 
@@ -42,7 +37,7 @@ test "the latest move decides, even if it's back to the first subtask and that c
   set_time_limit(120s)
   tab = open_replaced()
   press_on_sheet(tab, "jan", "Move to subtask 1")
-  press_on_sheet(tab, "jan", "Remove")
+  remove_test(tab, "jan")
   expect tab.texts(css(".tile .name")) == ["ewa", "ola"]
   expect exported(tab) == ["sum1a 1/5/5/", "sum2a 3/1 2 3/6/"]
 }
@@ -62,7 +57,7 @@ fn open_without_ticked() -> BrowserTab {
   paste_tests(tab, "=== ola\n2\n1 2\n=== jan\n2\n1 2\n--- answer\n3\n")
   press_on_sheet(tab, "Review ola", "Sample")
   expect tab.texts(css(".attention .badge")) == ["Duplicate"]
-  press_on_sheet(tab, "Review ola", "Remove")
+  remove_test(tab, "Review ola")
   tab
 }
 
@@ -77,8 +72,7 @@ test "a sample stays one when its ticked duplicate is removed, until it's untick
 test "undoing the removal takes the tick back from the copy" {
   set_time_limit(120s)
   tab = open_without_ticked()
-  tab.click("Undo")
-  settle()
+  undo(tab)
   expect exported(tab) == ["sum0a 2/1 2/3/"]
   press_on_sheet(tab, "Review ola", "Sample")
   expect exported(tab) == ["sum1a 2/1 2/3/"]
@@ -87,10 +81,9 @@ test "undoing the removal takes the tick back from the copy" {
 test "undoing a removal doesn't bring back a move over one that has been made since" {
   set_time_limit(120s)
   tab = open_replaced()
-  press_on_sheet(tab, "Review ewa", "Remove")
+  remove_test(tab, "Review ewa")
   press_on_sheet(tab, "jan", "Move to subtask 1")
-  tab.click("Undo")
-  settle()
+  undo(tab)
   expect tab.is_visible("Review ewa") and exported(tab) == ["sum1a 1/5/5/", "sum2a 3/1 2 3/6/"]
 }
 

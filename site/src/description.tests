@@ -1,5 +1,5 @@
 import test_tabs { BrowserTab, css, wait }
-import ./helpers { names_in, open_roads, settle }
+import ./helpers { names_in, open_roads, settle, undo }
 
 with test_tabs
 
@@ -33,8 +33,7 @@ test "a removed subtask comes back in its place" {
   settle()
   expect names_in(tab, 2) == ["janek-chain", "iga-star", "piotr-binary"]
   expect tab.is_visible("80 points in all")
-  tab.click("Undo")
-  settle()
+  undo(tab)
   expect names_in(tab, 2) == ["janek-chain", "marta-longest"]
   expect tab.value("Limits of subtask 2") == "path"
 }

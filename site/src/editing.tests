@@ -1,5 +1,5 @@
 import test_tabs { css }
-import ./helpers { names_in, open_blank, open_roads, paste_tests, save, settle }
+import ./helpers { names_in, open_blank, open_roads, paste_tests, remove_test, save, settle, undo }
 
 with test_tabs
 
@@ -28,8 +28,7 @@ test "the coach can vouch for a stale answer, or go back to the original" {
   tab.click("Restore the original")
   settle()
   expect tab.is_visible("Approve: Change m from 5 to 4") and not tab.is_visible(stale)
-  tab.click("Undo")
-  settle()
+  undo(tab)
   expect tab.is_visible("Will be exported as dro1e, with its answer.")
 }
 
@@ -85,12 +84,9 @@ test "the browser asks before a reload, just when there's an edit or a paste to 
 
 test "removing a test promotes its duplicate, until that's undone" {
   tab = open_roads()
-  tab.click("ola-triangle")
-  tab.click("Remove")
-  settle()
+  remove_test(tab, "ola-triangle")
   expect names_in(tab, 1) == ["kuba-bowtie", "zosia-cube", "staś-far", "franek-first"]
-  tab.click("Undo")
-  settle()
+  undo(tab)
   expect names_in(tab, 1) == ["ola-triangle", "kuba-bowtie", "zosia-cube", "staś-far"]
 }
 
@@ -155,15 +151,13 @@ test "undoing a restore doesn't wipe out an answer or a name that has been given
   settle()
   tab.click("Restore the original")
   tab.type("Name", "kwadrat")
-  tab.click("Undo")
-  settle()
+  undo(tab)
   expect tab.is_visible(stale) and tab.attribute(css("dialog"), "aria-label") == "Test kwadrat"
 
   tab.click("Restore the original")
   settle()
   save(tab, "Edit answer", "777")
-  tab.click("Undo")
-  settle()
+  undo(tab)
   expect tab.has_text(css("[aria-label='Expected answer'] .listing"), "777")
   expect tab.is_visible("That can’t be undone, as the test has changed since.")
 }

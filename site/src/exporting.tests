@@ -1,5 +1,7 @@
 import test_tabs { BrowserTab, css }
-import ./helpers { download, open_blank, open_roads, paste_tests, save, settle }
+import ./helpers {
+  download, edit_on_sheet, open_blank, open_roads, paste_tests, press_on_sheet, settle,
+}
 
 with test_tabs
 
@@ -16,10 +18,7 @@ test "the package has the sorted tests, tidied, and nothing that's unapproved" {
 
 test "an approved repair is exported without its stale answer, and the dialog says so" {
   tab = open_roads()
-  tab.click("Review lena-kite")
-  tab.click("Approve: Add 1 to every vertex")
-  tab.click("Close")
-  settle()
+  press_on_sheet(tab, "Review lena-kite", "Approve: Add 1 to every vertex")
   tab.click("Export")
   expect tab.is_visible("Export 11 tests") and tab.is_visible("dro1a dro1b dro1c dro1d dro1e")
   expect tab.texts(css(".warnings li")) == [
@@ -106,10 +105,7 @@ test "a test that fits other counts shows both repairs, and its answer waits for
   expect files.get("task/in/task1a.in") == "2\n3\n1 2 3\n2\n1 5\n"
   expect not files.has("task/out/task1a.out")
 
-  tab.click("Review ola")
-  tab.click("It’s still right")
-  tab.click("Close")
-  settle()
+  press_on_sheet(tab, "Review ola", "It’s still right")
   expect download(tab, "task.zip").get("task/out/task1a.out") == "6\n6\n"
 }
 
@@ -160,9 +156,7 @@ test "an answer's blanks are tidied, however it was given" {
     :paste => paste_tests(tab, "2\n1 2\n--- answer\n{mailed_answer}")
     :editor => {
       paste_tests(tab, "=== ola\n2\n1 2\n")
-      tab.click("ola")
-      save(tab, "Edit answer", mailed_answer)
-      tab.click("Close")
+      edit_on_sheet(tab, "ola", "Edit answer", mailed_answer)
     }
   }
 
@@ -173,14 +167,9 @@ test "a stale answer isn't exported, tidied or not, until the coach vouches for 
   set_time_limit(120s)
   tab = open_blank()
   drop_answered(tab, mailed_answer)
-  tab.click("ola")
-  save(tab, "Edit input", "2\n1 3\n")
-  tab.click("Close")
+  edit_on_sheet(tab, "ola", "Edit input", "2\n1 3\n")
   expect exported_answer(tab) is none
-  tab.click("Review ola")
-  tab.click("It’s still right")
-  tab.click("Close")
-  settle()
+  press_on_sheet(tab, "Review ola", "It’s still right")
   expect exported_answer(tab) == tidied_answer
 }
 

@@ -60,6 +60,36 @@ pub fn save(tab: BrowserTab, button: Str, text: Str) {
   settle()
 }
 
+// `button` opens the sheet. It's the test's name in a lane, or one such as "Review ola" above them.
+fn on_sheet(tab: BrowserTab, button: Str, step: fn()) {
+  tab.click(button)
+  step()
+  tab.click("Close")
+  settle()
+}
+
+// Opens a test's sheet, presses one control, and closes it.
+pub fn press_on_sheet(tab: BrowserTab, button: Str, control: Str) {
+  on_sheet(tab, button, () => tab.click(control))
+}
+
+// Opens a test's sheet, saves this text by "Edit input" or "Edit answer", and closes it.
+pub fn edit_on_sheet(tab: BrowserTab, button: Str, editor: Str, text: Str) {
+  on_sheet(tab, button, () => save(tab, editor, text))
+}
+
+// The sheet closes by itself.
+pub fn remove_test(tab: BrowserTab, button: Str) {
+  tab.click(button)
+  tab.click("Remove")
+  settle()
+}
+
+pub fn undo(tab: BrowserTab) {
+  tab.click("Undo")
+  settle()
+}
+
 pub fn download(tab: BrowserTab, name: Str) -> Map<Text, Text> {
   tab.click("Export")
   tab.click("Download {name}")

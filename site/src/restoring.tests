@@ -1,30 +1,17 @@
 import test_tabs { BrowserTab, css }
-import ./helpers { apply, exported, give, open_saved, paste_tests, save, settle, unconfirmed }
+import ./helpers {
+  apply, edit_on_sheet, exported, give, open_saved, paste_tests, press_on_sheet, settle,
+  unconfirmed,
+}
 
 with test_tabs
 
 const one_unconfirmed: List<Text> = ["1 exported answer is unconfirmed."]
 
-// Opens the sheet of the only test, which is listed for review too if its answer is stale.
-fn open_sheet(tab: BrowserTab) { tab.click(css(".tile .name")) }
-
-fn retype(tab: BrowserTab, input: Str) {
-  open_sheet(tab)
-  save(tab, "Edit input", input)
-  tab.click("Close")
-}
-
 fn solve(tab: BrowserTab, output: Str, is_ticked: Bool = false) {
   give(tab, [("a.in", "2\n1 2\n"), ("a.out", output)])
   if is_ticked { tab.click("Replace the answer of ola") }
   apply(tab)
-}
-
-fn restore(tab: BrowserTab) {
-  open_sheet(tab)
-  tab.click("Restore the original")
-  tab.click("Close")
-  settle()
 }
 
 test "the first answer isn't restored as confirmed once the solution has given another" {
@@ -38,11 +25,11 @@ test "the first answer isn't restored as confirmed once the solution has given a
   tab = open_saved([])
   paste_tests(tab, "=== ola\n2\n1 2\n")
   solve(tab, "4")
-  retype(tab, "2\n1 7\n")
-  retype(tab, "2\n1 2\n")
+  edit_on_sheet(tab, "ola", "Edit input", "2\n1 7\n")
+  edit_on_sheet(tab, "ola", "Edit input", "2\n1 2\n")
   if is_solved_again { solve(tab, "3") }
-  if is_edited_again { retype(tab, "2\n1 7\n") }
-  restore(tab)
+  if is_edited_again { edit_on_sheet(tab, "ola", "Edit input", "2\n1 7\n") }
+  press_on_sheet(tab, "ola", "Restore the original")
   expect exported(tab) == ["sum1a 2/1 2/{answer}/"] and unconfirmed(tab) == warnings
 }
 
@@ -50,11 +37,11 @@ test "restoring only blanks leaves the answer that has been given since" {
   set_time_limit(120s)
   tab = open_saved([])
   paste_tests(tab, "=== ola\n2\n1  2\n--- answer\n4\n")
-  retype(tab, "2\n1 2\n")
+  edit_on_sheet(tab, "ola", "Edit input", "2\n1 2\n")
   solve(tab, "3", is_ticked: true)
-  restore(tab)
+  press_on_sheet(tab, "ola", "Restore the original")
   expect exported(tab) == ["sum1a 2/1 2/3/"] and unconfirmed(tab) == []
-  open_sheet(tab)
+  tab.click("ola")
   tab.click("Edit input")
   expect tab.value("Text") == "2\n1  2\n"
 }
@@ -63,13 +50,13 @@ test "an answer that the layout has made stale gives way to the first, until tha
   set_time_limit(120s)
   tab = open_saved([])
   paste_tests(tab, "=== ola\n2\n1  02\n--- answer\n4\n")
-  retype(tab, "2\n1 02\n")
+  edit_on_sheet(tab, "ola", "Edit input", "2\n1 02\n")
   solve(tab, "3", is_ticked: true)
   tab.reload()
   settle()
   tab.type("Layout", "n\nword(a)[n]")
   settle()
-  restore(tab)
+  press_on_sheet(tab, "ola", "Restore the original")
   expect exported(tab) == ["sum1a 2/1 02/4/"]
   tab.click("Undo")
   tab.type("Layout", "n\na[n]")
@@ -85,7 +72,7 @@ test "an original isn't confirmed if an earlier version saved it beside a later 
     `{"id":1,"name":"ola","answer":{"fresh":"3"},"original":` + first + ",{solved}}",
   ])
   expect unconfirmed(tab) == []
-  retype(tab, "2\n1 7\n")
-  restore(tab)
+  edit_on_sheet(tab, "ola", "Edit input", "2\n1 7\n")
+  press_on_sheet(tab, "ola", "Restore the original")
   expect exported(tab) == ["sum1a 2/1 2/4/"] and unconfirmed(tab) == one_unconfirmed
 }

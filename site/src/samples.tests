@@ -1,7 +1,7 @@
 import test_tabs { BrowserTab, css }
 import ./helpers {
-  apply, download, exported, give, names_in, open_saved, paste_tests, save, settle, stage_figures,
-  tests_in,
+  apply, download, exported, give, names_in, open_saved, paste_tests, press_on_sheet, remove_test,
+  save, settle, stage_figures, tests_in, undo,
 }
 
 with test_tabs
@@ -17,14 +17,6 @@ const scores = "title: \"\"\nscores:\n  1: 40\n  2: 60\n"
 
 // A task that was saved before there were samples.
 fn open_sums() -> BrowserTab { open_saved(saved_tests) }
-
-// Ticks or unticks Sample, for a test in a lane or, with "Review" before its name, one that isn't.
-fn toggle(tab: BrowserTab, button: Str) {
-  tab.click(button)
-  tab.click("Sample")
-  tab.click("Close")
-  settle()
-}
 
 fn samples(tab: BrowserTab) -> List<Text> { tab.texts(css("[aria-label=Samples] .name")) }
 
@@ -60,7 +52,7 @@ test "a ticked test is sum0a, after a reload too, and unticking it puts everythi
   set_time_limit(120s)
   tab = open_sums()
   at_first = download(tab, "sum.zip")
-  toggle(tab, "ola")
+  press_on_sheet(tab, "ola", "Sample")
   for _ in 0..2 {
     files = download(tab, "sum.zip")
     expect tests_in(files) == ["sum0a 2/1 2/3/", "sum1a 1/5/5/", "sum2a 3/1 2 3/6/"]
@@ -72,15 +64,15 @@ test "a ticked test is sum0a, after a reload too, and unticking it puts everythi
     settle()
   }
 
-  toggle(tab, "ola")
+  press_on_sheet(tab, "ola", "Sample")
   expect lanes(tab) == ["1", "2"] and download(tab, "sum.zip") == at_first
 }
 
 test "samples are in the order that they were added, and needn't fit a subtask" {
   set_time_limit(120s)
   tab = open_sums()
-  toggle(tab, "Review kuba")
-  toggle(tab, "ola")
+  press_on_sheet(tab, "Review kuba", "Sample")
+  press_on_sheet(tab, "ola", "Sample")
   expect exported(tab)[..2] == ["sum0a 2/1 2/3/", "sum0b 5/1 1 1 1 4/8/"]
   expect offer(tab) == [
     "Export 4 tests", "sum0a sum0b", "sum1a", "sum2a",
@@ -91,7 +83,7 @@ test "samples are in the order that they were added, and needn't fit a subtask" 
   expect tab.texts(css("tbody td:nth-child(4)")) == ["sum0a", "sum2a", "sum1a", "sum0b"]
   expect tab.texts(css("tbody td:nth-child(3)")) == ["Sorted", "Sorted", "Sorted", "Sorted"]
   tab.click("By subtask")
-  toggle(tab, "kuba")
+  press_on_sheet(tab, "kuba", "Sample")
   expect tab.texts(css(".attention .badge")) == ["Fits no subtask"] and samples(tab) == ["ola"]
   expect offer(tab).has("1 test is left out.")
 }
@@ -116,9 +108,9 @@ test "a test that's unticked goes back to the subtask that it was moved to" {
 test "a package may have only samples, and keeps its subtasks' points" {
   set_time_limit(120s)
   tab = open_sums()
-  toggle(tab, "jan")
+  press_on_sheet(tab, "jan", "Sample")
   expect offer(tab).has("1 subtask has no tests.")
-  for button in ["ola", "ewa", "Review kuba"] { toggle(tab, button) }
+  for button in ["ola", "ewa", "Review kuba"] { press_on_sheet(tab, button, "Sample") }
   files = download(tab, "sum.zip")
   expect tests_in(files)
     == ["sum0a 2/1 2/3/", "sum0b 3/1 2 3/6/", "sum0c 1/5/5/", "sum0d 5/1 1 1 1 4/8/"]
@@ -128,7 +120,7 @@ test "a package may have only samples, and keeps its subtasks' points" {
 test "the tick stays through renaming, editing, reordering the subtasks and an undone removal" {
   set_time_limit(120s)
   tab = open_sums()
-  toggle(tab, "ola")
+  press_on_sheet(tab, "ola", "Sample")
   tab.click("ola")
   tab.type("Name", "first")
   save(tab, "Edit input", "2\n1  2\n")
@@ -138,19 +130,16 @@ test "the tick stays through renaming, editing, reordering the subtasks and an u
   for key in ["space", "up", "space"] { tab.press(key) }
   settle()
   expect exported(tab) == ["sum0a 2/1 2/3/", "sum1a 3/1 2 3/6/", "sum1b 1/5/5/"]
-  tab.click("first")
-  tab.click("Remove")
-  settle()
+  remove_test(tab, "first")
   expect samples(tab) == []
-  tab.click("Undo")
-  settle()
+  undo(tab)
   expect samples(tab) == ["first"]
 }
 
 test "Add answers confirms a sample, and names one that's unmatched" {
   set_time_limit(120s)
   tab = open_sums()
-  for button in ["ola", "Review kuba"] { toggle(tab, button) }
+  for button in ["ola", "Review kuba"] { press_on_sheet(tab, button, "Sample") }
   give(tab, [("a.in", "2\n1 2\n"), ("a.out", "3\n")])
   expect tab.texts(css("[aria-label=Agrees] li")) == ["ola"]
   expect tab.texts(css("[aria-label=Unmatched] li")) == ["jan", "ewa", "kuba"]
@@ -159,9 +148,8 @@ test "Add answers confirms a sample, and names one that's unmatched" {
     == "sum0a: ola; answer confirmed"
   expect offer(tab).has("3 exported answers are unconfirmed.")
 
-  toggle(tab, "ola")
-  tab.click("Undo")
-  settle()
+  press_on_sheet(tab, "ola", "Sample")
+  undo(tab)
   expect samples(tab) == ["kuba"] and offer(tab).has("4 exported answers are unconfirmed.")
 }
 
@@ -169,7 +157,7 @@ test "a ticked test waits for its repair like any other, and is a sample once th
   set_time_limit(120s)
   tab = open_sums()
   paste_tests(tab, "=== iga\n3\n7 8\n")
-  toggle(tab, "Review iga")
+  press_on_sheet(tab, "Review iga", "Sample")
   expect samples(tab) == []
   tab.click("Review iga")
   tab.click("Approve: Change n from 3 to 2")
@@ -183,7 +171,7 @@ test "a tick in one tab and an edit in another both stay" {
   other.click("ola")
   other.click("Edit answer")
   other.type("Text", "4")
-  toggle(tab, "ola")
+  press_on_sheet(tab, "ola", "Sample")
   other.click("Save")
   settle()
   expect other.is_checked("Sample") and exported(tab)[0] == "sum0a 2/1 2/4/"
