@@ -1,6 +1,7 @@
 import test_tabs { css }
 import ./helpers {
-  names_in, open_blank, open_roads, open_saved, paste_tests, settle, stage_figures, start_over,
+  names_in, open_blank, open_page, open_roads, open_sums, paste_tests, settle, stage_figures,
+  start_over,
 }
 
 with test_tabs
@@ -78,7 +79,7 @@ test "Undo doesn't bring an old subtask into a new task" {
 
 test "nor does it if another tab has started the new task" {
   set_time_limit(120s)
-  (tab, other) = (open_roads(), open_roads())
+  (tab, other) = (open_roads(), open_page())
   tab.click("Remove subtask 2")
   start_over(other, "A blank task")
   tab.click("Undo")
@@ -101,7 +102,7 @@ test "the other examples sort as they're meant to" {
 test "tests that two tabs add are all kept" {
   set_time_limit(120s)
   first = open_blank()
-  second = open_roads()
+  second = open_page()
   for tab in [first, second] { tab.click("Add tests") }
   first.type("Tests to add", "=== a\n1 1\n=== b\n1 2")
   second.type("Tests to add", "=== c\n1 3\n=== d\n1 4")
@@ -130,7 +131,7 @@ test "a paste whose marker is missing waits until that's put right" {
 
 test "a file with a zero byte isn't text, in Add tests or in Add answers" {
   set_time_limit(120s)
-  tab = open_saved([])
+  tab = open_sums()
   tab.add_file("ola.in", "text/plain", "2\n1 2\n")
   tab.add_file("ola.out", "text/plain", [0x33, 0x00, 0x0a, 0x00])
   tab.add_file("jan.in", "text/plain", "1\n5\0")

@@ -1,7 +1,7 @@
 import test_tabs { BrowserTab, css }
 import ./helpers {
-  apply, download, drop, edit_on_sheet, give, names_in, open_blank, open_roads, paste_tests,
-  press_on_sheet, remove_test, save, settle, unconfirmed, undo,
+  apply, drop, edit_on_sheet, exported, give, names_in, open_page, open_sums, pair, paste_tests,
+  press_on_sheet, remove_test, save, set_layout, settle, unconfirmed, undo,
 }
 
 with test_tabs
@@ -14,14 +14,6 @@ const inputs: List<(Text, Text)> = [
 const outputs: List<(Text, Text)> = [
   ("sum1a.out", "3\n"), ("sum2a.out", "6 \r\n"), ("sum1b.out", "5\n"), ("sum1c.out", "15\n"),
 ]
-
-fn open_sums() -> BrowserTab {
-  tab = open_blank()
-  tab.type("Code", "sum")
-  tab.type("Limits of subtask 1", "n <= 2")
-  tab.click("Add a subtask")
-  tab
-}
 
 fn open_four_tests() -> BrowserTab {
   tab = open_sums()
@@ -62,11 +54,6 @@ fn standings(tab: BrowserTab) -> List<Text> {
   found
 }
 
-fn exported_answers(tab: BrowserTab) -> Text {
-  files = download(tab, "sum.zip").filter((path, _) => path.ends_with(".out"))
-  files.map((path, answer) => "{path[11..13]}={answer.trim()}").join(" ")
-}
-
 test "the dialog shows what each test would get, and Cancel changes nothing" {
   set_time_limit(120s)
   tab = open_four_tests()
@@ -80,7 +67,8 @@ test "the dialog shows what each test would get, and Cancel changes nothing" {
   tab.click("Cancel")
   settle()
   expect standings(tab) == ["Missing", "Given", "Given", "Stale"]
-  expect exported_answers(tab) == "2a=6 1b=4"
+  expect exported(tab)
+    == ["sum1a: 2 / 1 2", "sum1b: 1 / 5 → 4", "sum1c: 2 / 7 8", "sum2a: 3 / 1 2 3 → 6"]
   give(tab, outputs)
   expect unused(tab) == listed(no_input, outputs)
   drop(tab, inputs)
@@ -89,12 +77,17 @@ test "the dialog shows what each test would get, and Cancel changes nothing" {
 
 test "an answer that disagrees is replaced only if it's ticked, and that's saved" {
   set_time_limit(120s)
-  (tab, is_ticked) = (open_four_tests(), each(false, true))
+  (tab, (is_ticked, kept)) = (open_four_tests(), each((false, 4), (true, 5)))
   give(tab, inputs + outputs)
   if is_ticked { tab.click("Replace the answer of ewa") }
   apply(tab)
   for _ in 0..2 {
-    expect exported_answers(tab) == "1a=3 2a=6 1b={if is_ticked { 5 } else { 4 }} 1c=15"
+    expect exported(tab) == [
+      "sum1a: 2 / 1 2 → 3",
+      "sum1b: 1 / 5 → {kept}",
+      "sum1c: 2 / 7 8 → 15",
+      "sum2a: 3 / 1 2 3 → 6",
+    ]
     expect unconfirmed(tab) == if is_ticked { [] } else { ["1 exported answer is unconfirmed."] }
     expect standings(tab)
       == ["Confirmed", "Confirmed", if is_ticked { "Confirmed" } else { "Given" }, "Confirmed"]
@@ -114,13 +107,10 @@ test "Undo puts back each answer and its confirmation, except where the test has
   undo(tab)
   expect tab.is_visible("Undone, except for 1 test that has changed since.")
   expect standings(tab) == ["Given", "Given", "Given", "Stale"]
-  expect exported_answers(tab) == "1a=9 2a=6 1b=4"
+  expect exported(tab)
+    == ["sum1a: 2 / 1 2 → 9", "sum1b: 1 / 5 → 4", "sum1c: 2 / 7 8", "sum2a: 3 / 1 2 3 → 6"]
   tab.click("Review kuba")
   expect tab.has_text(css("[aria-label='Expected answer'] .listing"), "99")
-}
-
-fn pair(name: Str, input: Str, output: Str) -> List<(Text, Text)> {
-  [("{name}.in", input), ("{name}.out", output)]
 }
 
 test "a pair finds its test after the exported names have shifted" {
@@ -132,7 +122,7 @@ test "a pair finds its test after the exported names have shifted" {
   expect groups(tab) == ["kuba", "jan", "", "ewa"]
   expect unused(tab) == [no_test, "sum1a.in, sum1a.out", "sum1b.in, sum1b.out"]
   apply(tab)
-  expect exported_answers(tab) == "2a=6 1b=15"
+  expect exported(tab) == ["sum1a: 1 / 6", "sum1b: 2 / 7 8 → 15", "sum2a: 3 / 1 2 3 → 6"]
 }
 
 test "the files that can't be used are listed with the reason, and don't hold up the rest" {
@@ -168,11 +158,6 @@ test "the files that can't be used are listed with the reason, and don't hold up
 
 const other_words = "Stale: this layout exports the input with other words than the solution read."
 
-fn set_layout(tab: BrowserTab, layout: Str) {
-  tab.type("Layout", layout)
-  settle()
-}
-
 fn open_solved_bits(answer: Str) -> BrowserTab {
   tab = open_sums()
   set_layout(tab, "n\nn lines: s")
@@ -185,12 +170,16 @@ fn open_solved_bits(answer: Str) -> BrowserTab {
 
 test "beside other words the solution's answer is stale, and one that agreed is unconfirmed" {
   set_time_limit(120s)
-  (own, standing, exported) = each(("", "Stale", ""), ("1111", "Given", "1a=1111"))
+  (own, standing, with_zeros) = each(
+    ("", "Stale", "sum1a: 2 / 0011 / 1100"),
+    ("1111", "Given", "sum1a: 2 / 0011 / 1100 → 1111"),
+  )
+
   tab = open_solved_bits(own)
   set_layout(tab, "n\nn lines: word(s)")
-  expect standings(tab) == [standing] and exported_answers(tab) == exported
+  expect standings(tab) == [standing] and exported(tab) == [with_zeros]
   set_layout(tab, "n\nn lines: s")
-  expect standings(tab) == ["Confirmed"] and exported_answers(tab) == "1a=1111"
+  expect standings(tab) == ["Confirmed"] and exported(tab) == ["sum1a: 2 / 11 / 1100 → 1111"]
 }
 
 test "the coach can vouch for an answer that the layout has made stale, or give it again" {
@@ -204,7 +193,7 @@ test "the coach can vouch for an answer that the layout has made stale, or give 
   settle()
   expect tab.is_visible("Not confirmed by the solution.") and not tab.is_visible(other_words)
   tab.click("Close")
-  expect exported_answers(tab) == "1a=1111"
+  expect exported(tab) == ["sum1a: 2 / 0011 / 1100 → 1111"]
 }
 
 test "an answer stays confirmed through an edit of blanks, and through nothing else" {
@@ -225,17 +214,18 @@ test "an answer stays confirmed through an edit of blanks, and through nothing e
   give(tab, pair("a", "1\n5", "7"))
   apply(tab)
   expect tab.count(css(".toast button", text: "Undo")) == 1
-  expect exported_answers(tab) == "1a=3 2a=6 1b=5 1c=16"
+  expect exported(tab)
+    == ["sum1a: 2 / 1 3 → 3", "sum1b: 1 / 5 → 5", "sum1c: 2 / 7 8 → 16", "sum2a: 3 / 1 2 3 → 6"]
   expect unconfirmed(tab) == ["3 exported answers are unconfirmed."]
   expect standings(tab) == ["Given", "Confirmed", "Given", "Given"]
 }
 
 test "the dialog follows what another tab does to a test" {
   set_time_limit(120s)
-  (tab, other) = (open_four_tests(), open_roads())
-  (button, text, shown, exported) = each(
-    ("Edit input", "2\n1 3", ["kuba", "jan", "ewa", "ola"], "2a=6 1b=4 1c=15"),
-    ("Edit answer", "8", ["kuba", "jan", "ola ewa", ""], "1a=8 2a=6 1b=4 1c=15"),
+  (tab, other) = (open_four_tests(), open_page())
+  (button, text, shown, first) = each(
+    ("Edit input", "2\n1 3", ["kuba", "jan", "ewa", "ola"], "sum1a: 2 / 1 3"),
+    ("Edit answer", "8", ["kuba", "jan", "ola ewa", ""], "sum1a: 2 / 1 2 → 8"),
   )
 
   give(tab, inputs + outputs)
@@ -243,12 +233,12 @@ test "the dialog follows what another tab does to a test" {
   settle()
   expect groups(tab).join("/") == shown.join("/")
   apply(tab)
-  expect exported_answers(tab) == exported
+  expect exported(tab) == [first, "sum1b: 1 / 5 → 4", "sum1c: 2 / 7 8 → 15", "sum2a: 3 / 1 2 3 → 6"]
 }
 
 test "a tick outlasts more files, but not another tab's change to the answer that it was for" {
   set_time_limit(120s)
-  (tab, other) = (open_four_tests(), open_roads())
+  (tab, other) = (open_four_tests(), open_page())
   give(tab, pair("a", "1\n5", "5"))
   tab.click("Replace the answer of ewa")
   drop(tab, inputs + outputs)
@@ -258,12 +248,13 @@ test "a tick outlasts more files, but not another tab's change to the answer tha
   expect tab.texts(css(".place samp")) == ["8", "5"]
   expect not tab.is_checked("Replace the answer of ewa")
   apply(tab)
-  expect exported_answers(tab) == "1a=3 2a=6 1b=8 1c=15"
+  expect exported(tab)
+    == ["sum1a: 2 / 1 2 → 3", "sum1b: 1 / 5 → 8", "sum1c: 2 / 7 8 → 15", "sum2a: 3 / 1 2 3 → 6"]
 }
 
 test "nothing can be applied while the description has a mistake" {
   set_time_limit(120s)
-  (tab, other) = (open_four_tests(), open_roads())
+  (tab, other) = (open_four_tests(), open_page())
   give(tab, inputs + outputs)
   set_layout(other, "n\na[")
   expect tab.is_disabled("Apply")

@@ -1,12 +1,12 @@
 import random
 import test_tabs { BrowserTab, css, wait }
-import ./helpers { open_roads, open_saved, tests_in }
+import ./helpers { open_page, open_sums, tests_in }
 import ./rules/helpers as archives
 
 with test_tabs
 
 fn open_ola() -> BrowserTab {
-  open_saved([`{"id":1,"name":"ola","input":"2\n1 2\n","answer":{"fresh":"3\n"}}`])
+  open_sums(saved: [`{"id":1,"name":"ola","input":"2\n1 2\n","answer":{"fresh":"3\n"}}`])
 }
 
 // The page's clock stands still between steps, so the export goes on until the test waits.
@@ -42,7 +42,7 @@ test "the next Download gives one ZIP, of the task as it then is" {
   tab.press("enter")
   start_download(tab)
   wait(1s)
-  expect packages(tab).map(tests_in) == [["sum0a 2/1 2/3/"]]
+  expect packages(tab).map(files => tests_in(files)) == [["sum0a: 2 / 1 2 → 3"]]
   expect packages(tab)[0].get("sum/config.yml") == "title: \"\"\nscores:\n  1: 30\n  2: 60\n"
 }
 
@@ -57,7 +57,7 @@ const steps: List<Step> = [
 // Another tab changes the code, which every file's name begins with.
 test "a ZIP holds what was listed at the last press of Download, if its dialog stayed open" {
   set_time_limit(120s)
-  (tab, other) = (open_ola(), open_roads())
+  (tab, other) = (open_ola(), open_page())
   var draw = random.new(1), expected = List<Text>(), requested: Text? = none
   for turn in 0..120 {
     if not tab.is_visible("Cancel") { tab.click("Export") }

@@ -1,23 +1,23 @@
 import test_tabs { BrowserTab, css }
 import ./helpers {
-  apply, exported, give, names_in, open_saved, paste_tests, press_on_sheet, remove_test, save,
+  apply, exported, give, names_in, open_sums, pair, paste_tests, press_on_sheet, remove_test, save,
   settle, undo,
 }
 
 with test_tabs
 
-const jan_moved: List<Text> = ["sum2a 1/5/5/", "sum2b 3/1 2 3/6/"]
+const jan_moved: List<Text> = ["sum2a: 1 / 5 → 5", "sum2b: 3 / 1 2 3 → 6"]
 
 // ewa was moved, and then jan took its place.
 fn open_replaced() -> BrowserTab {
-  tab = open_saved([])
+  tab = open_sums()
   paste_tests(
     tab,
     "=== jan\n1\n5\n=== ewa\n1\n5\n--- answer\n5\n=== ola\n3\n1 2 3\n--- answer\n6\n",
   )
 
   press_on_sheet(tab, "ewa", "Move to subtask 2")
-  give(tab, [("a.in", "1\n5\n"), ("a.out", "5\n")])
+  give(tab, pair("a", "1\n5\n", "5\n"))
   apply(tab)
   expect tab.texts(css(".tile .name")) == ["jan", "ola"] and exported(tab) == jan_moved
   tab.reload()
@@ -39,21 +39,21 @@ test "the latest move decides, even if it's back to the first subtask and that c
   press_on_sheet(tab, "jan", "Move to subtask 1")
   remove_test(tab, "jan")
   expect tab.texts(css(".tile .name")) == ["ewa", "ola"]
-  expect exported(tab) == ["sum1a 1/5/5/", "sum2a 3/1 2 3/6/"]
+  expect exported(tab) == ["sum1a: 1 / 5 → 5", "sum2a: 3 / 1 2 3 → 6"]
 }
 
 test "a move holds for a copy that's added later" {
   set_time_limit(120s)
-  tab = open_saved([])
+  tab = open_sums()
   paste_tests(tab, "=== ewa\n1\n5\n")
   press_on_sheet(tab, "ewa", "Move to subtask 2")
   paste_tests(tab, "=== jan\n1\n5\n--- answer\n5\n")
-  expect exported(tab) == ["sum2a 1/5/5/"]
+  expect exported(tab) == ["sum2a: 1 / 5 → 5"]
 }
 
 // ola was ticked, and was listed as a duplicate of jan.
 fn open_without_ticked() -> BrowserTab {
-  tab = open_saved([])
+  tab = open_sums()
   paste_tests(tab, "=== ola\n2\n1 2\n=== jan\n2\n1 2\n--- answer\n3\n")
   press_on_sheet(tab, "Review ola", "Sample")
   expect tab.texts(css(".attention .badge")) == ["Duplicate"]
@@ -64,18 +64,18 @@ fn open_without_ticked() -> BrowserTab {
 test "a sample stays one when its ticked duplicate is removed, until it's unticked" {
   set_time_limit(120s)
   tab = open_without_ticked()
-  expect exported(tab) == ["sum0a 2/1 2/3/"]
+  expect exported(tab) == ["sum0a: 2 / 1 2 → 3"]
   press_on_sheet(tab, "jan", "Sample")
-  expect exported(tab) == ["sum1a 2/1 2/3/"]
+  expect exported(tab) == ["sum1a: 2 / 1 2 → 3"]
 }
 
 test "undoing the removal takes the tick back from the copy" {
   set_time_limit(120s)
   tab = open_without_ticked()
   undo(tab)
-  expect exported(tab) == ["sum0a 2/1 2/3/"]
+  expect exported(tab) == ["sum0a: 2 / 1 2 → 3"]
   press_on_sheet(tab, "Review ola", "Sample")
-  expect exported(tab) == ["sum1a 2/1 2/3/"]
+  expect exported(tab) == ["sum1a: 2 / 1 2 → 3"]
 }
 
 test "undoing a removal doesn't bring back a move over one that has been made since" {
@@ -84,7 +84,8 @@ test "undoing a removal doesn't bring back a move over one that has been made si
   remove_test(tab, "Review ewa")
   press_on_sheet(tab, "jan", "Move to subtask 1")
   undo(tab)
-  expect tab.is_visible("Review ewa") and exported(tab) == ["sum1a 1/5/5/", "sum2a 3/1 2 3/6/"]
+  expect tab.is_visible("Review ewa")
+    and exported(tab) == ["sum1a: 1 / 5 → 5", "sum2a: 3 / 1 2 3 → 6"]
 }
 
 test "when the moved copy is edited into another input, both are in its subtask" {
@@ -98,13 +99,13 @@ test "when the moved copy is edited into another input, both are in its subtask"
 test "of moves that were saved with no date, the exported copy's counts as the latest" {
   set_time_limit(120s)
   (jan_pin, ewa_pin, file) = each(("1", "2", "sum2a"), ("2", "1", "sum1a"), ("2", "null", "sum2a"))
-  tab = open_saved([
+  tab = open_sums(saved: [
     `{"id":1,"name":"jan","input":"1 5","answer":"missing","pinned_to":` + jan_pin + "}",
     `{"id":2,"name":"ewa","input":"1 5","answer":{"fresh":"5"},"pinned_to":` + ewa_pin + "}",
   ])
 
   expect tab.texts(css(".tile :is(.file, .name)")) == [file, "ewa"]
-  give(tab, [("a.in", "1\n5\n"), ("a.out", "5\n")])
+  give(tab, pair("a", "1\n5\n", "5\n"))
   apply(tab)
   tab.reload()
   settle()

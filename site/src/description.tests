@@ -1,5 +1,5 @@
 import test_tabs { BrowserTab, css, wait }
-import ./helpers { names_in, open_roads, settle, undo }
+import ./helpers { names_in, open_page, open_roads, settle, undo }
 
 with test_tabs
 
@@ -55,7 +55,7 @@ test "a new subtask can be named and scored, and says that it's empty" {
 test "two tabs edit one task" {
   set_time_limit(120s)
   first = open_roads()
-  second = open_roads()
+  second = open_page()
   first.type("Limits of subtask 1", "n <= 2")
   second.type("Title", "Drogi")
   settle()

@@ -1,5 +1,7 @@
 import test_tabs { css }
-import ./helpers { names_in, open_blank, open_roads, paste_tests, remove_test, save, settle, undo }
+import ./helpers {
+  names_in, open_blank, open_page, open_roads, paste_tests, remove_test, save, settle, undo,
+}
 
 with test_tabs
 
@@ -113,7 +115,7 @@ test "in a long test that can't be read, the line at fault is in view" {
 
 test "an answer that's typed while another tab changes the input is kept, but stale" {
   set_time_limit(120s)
-  (tab, other) = (open_roads(), open_roads())
+  (tab, other) = (open_roads(), open_page())
   for it in [tab, other] { it.click("ola-triangle") }
   tab.click("Edit answer")
   tab.type("Text", "99")
@@ -127,7 +129,7 @@ test "an answer that's typed while another tab changes the input is kept, but st
 // Large tests hold the board up for a while. Here a mistake that another tab makes does.
 test "while the board is behind, a test's sheet has its input and answer as they're saved" {
   set_time_limit(120s)
-  (tab, other) = (open_roads(), open_roads())
+  (tab, other) = (open_roads(), open_page())
   tab.click("Review antek-square")
   other.type("General limits", "n <=")
   settle()

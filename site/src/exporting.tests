@@ -1,6 +1,7 @@
 import test_tabs { BrowserTab, css }
 import ./helpers {
-  download, edit_on_sheet, open_blank, open_roads, paste_tests, press_on_sheet, settle,
+  download, edit_on_sheet, exported, open_blank, open_roads, paste_tests, press_on_sheet,
+  set_layout, settle,
 }
 
 with test_tabs
@@ -133,17 +134,15 @@ test "moved line breaks stay approved after a reload, until the original is rest
 }
 
 const mailed_answer = "1\u{a0}2 \r\n\r\n  007\t0.50"
-const tidied_answer = "1 2\n\n  007 0.50\n"
+
+// Its second line is empty, and its third still begins with two spaces.
+const tidied_answer = "1 2 /  /   007 0.50"
 
 fn drop_answered(tab: BrowserTab, answer: Str) {
   tab.add_file("ola.in", "text/plain", "2\n1 2\n")
   tab.add_file("ola.out", "text/plain", answer)
   tab.drop_files(css("main"), ["ola.in", "ola.out"])
   settle()
-}
-
-fn exported_answer(tab: BrowserTab) -> Text? {
-  download(tab, "task.zip").get("task/out/task1a.out")
 }
 
 type Way = file | paste | editor
@@ -160,7 +159,7 @@ test "an answer's blanks are tidied, however it was given" {
     }
   }
 
-  expect exported_answer(tab) == tidied_answer
+  expect exported(tab, code: "task") == ["task1a: 2 / 1 2 → {tidied_answer}"]
 }
 
 test "a stale answer isn't exported, tidied or not, until the coach vouches for it" {
@@ -168,16 +167,16 @@ test "a stale answer isn't exported, tidied or not, until the coach vouches for 
   tab = open_blank()
   drop_answered(tab, mailed_answer)
   edit_on_sheet(tab, "ola", "Edit input", "2\n1 3\n")
-  expect exported_answer(tab) is none
+  expect exported(tab, code: "task") == ["task1a: 2 / 1 3"]
   press_on_sheet(tab, "Review ola", "It’s still right")
-  expect exported_answer(tab) == tidied_answer
+  expect exported(tab, code: "task") == ["task1a: 2 / 1 3 → {tidied_answer}"]
 }
 
 test "an answer that's a drawing is exported byte for byte" {
   set_time_limit(120s)
   tab = open_blank()
   drop_answered(tab, "YES\n #  #\n\n")
-  expect exported_answer(tab) == "YES\n #  #\n\n"
+  expect download(tab, "task.zip").get("task/out/task1a.out") == "YES\n #  #\n\n"
 }
 
 test "a test that loses leading zeros is named before the export, until the layout keeps them" {
@@ -197,8 +196,7 @@ test "a test that loses leading zeros is named before the export, until the layo
   expect files.get("task/in/task1a.in") == "2\n11\n1100\n"
   expect files.get("task/out/task1a.out") == "4\n"
 
-  tab.type("Layout", "n\nn lines: word(s)")
-  settle()
+  set_layout(tab, "n\nn lines: word(s)")
   tab.click("Export")
   expect tab.texts(css(".warnings li"))
     == ["1 test has no answer.", "1 exported answer is unconfirmed."]

@@ -4,22 +4,26 @@ import ./rules/helpers as archives
 // Lets the pipeline catch up.
 pub fn settle() { wait(300ms) }
 
-// A first visit, which shows the example about roads.
-pub fn open_roads() -> BrowserTab {
+// A new tab, which shows whichever task the browser has.
+pub fn open_page() -> BrowserTab {
   tab = open_tab("/")
   settle()
   tab
 }
 
+// A first visit, which shows the example about roads.
+pub fn open_roads() -> BrowserTab { open_page() }
+
 const saved_task = `{"code":"sum","layout":"n\na[n]","next_subtask_id":3,"subtasks":[`
   + `{"id":1,"points":40,"limits":"n <= 2"},{"id":2,"points":60,"limits":"n <= 4"}]}`
 
-// A task about sums and these tests, whose ids count from 1, as the first version saved them.
-pub fn open_saved(tests: [Text]) -> BrowserTab {
+// The task sum, whose layout is a count and then a list, with the subtasks n <= 2 and n <= 4. It
+// has no tests but the `saved` ones, which are JSON, and whose ids count from 1.
+pub fn open_sums(saved: [Text] = []) -> BrowserTab {
   tab = open_blank_tab()
   tab.store(:local, "problem", saved_task)
   tab.visit("/")
-  for at, saved in tests { tab.store_file("tests/{at + 1}", saved.bytes) }
+  for at, record in saved { tab.store_file("tests/{at + 1}", record.bytes) }
   tab.reload()
   settle()
   tab
@@ -49,6 +53,11 @@ pub fn paste_tests(tab: BrowserTab, text: Str) {
   tab.click("Add tests")
   tab.paste("Tests to add", text)
   tab.click(css("dialog button.primary"))
+  settle()
+}
+
+pub fn set_layout(tab: BrowserTab, layout: Str) {
+  tab.type("Layout", layout)
   settle()
 }
 
@@ -99,19 +108,33 @@ pub fn download(tab: BrowserTab, name: Str) -> Map<Text, Text> {
   archives.unzip(file.body)
 }
 
-// Each test of the package for sums, as its name, input and answer, with a slash for a line break.
-pub fn tests_in(files: Map<Text, Text>) -> List<Text> {
-  names = files.keys().filter_map(path => path.strip_prefix("sum/in/").map(it => Text(it)))
-  expect files.size == 2 + 2 * names.size
-  names.sorted().map(file => {
-    name = file.replace(".in", "")
-    input = files.get("sum/in/{name}.in") else "none"
-    answer = files.get("sum/out/{name}.out") else "none"
-    "{name} {input}{answer}".replace("\n", "/")
-  })
+// Each test of a package, in the order of their names, as in "sum1a: 2 / 1 2 → 3". A slash is a
+// line break, and the arrow is there only if the test has an answer.
+pub fn tests_in(files: Map<Text, Text>, code: Str = "sum") -> List<Text> {
+  var tests = List<Text>(), answers = 0
+  for path in files.keys().sorted() {
+    name = path.strip_prefix("{code}/in/")?.strip_suffix(".in") else continue
+    var listed = "{name}: {on_one_line(files[path])}"
+    if files.get("{code}/out/{name}.out") is some(answer) {
+      listed.add(" → {on_one_line(answer)}")
+      answers += 1
+    }
+
+    tests.push(listed)
+  }
+
+  // The only other files are config.yml and the report.
+  expect files.size == 2 + tests.size + answers
+  tests
 }
 
-pub fn exported(tab: BrowserTab) -> List<Text> { tests_in(download(tab, "sum.zip")) }
+fn on_one_line(file: Str) -> Text {
+  (file.strip_suffix("\n") else panic("the last line has no newline")).replace("\n", " / ")
+}
+
+pub fn exported(tab: BrowserTab, code: Str = "sum") -> List<Text> {
+  tests_in(download(tab, "{code}.zip"), code: code)
+}
 
 // What the export dialog says of unconfirmed answers.
 pub fn unconfirmed(tab: BrowserTab) -> List<Text> {
@@ -131,6 +154,11 @@ pub fn drop(tab: BrowserTab, files: [(Text, Text)]) {
 pub fn give(tab: BrowserTab, files: [(Text, Text)]) {
   tab.click("Add answers")
   drop(tab, files)
+}
+
+// An input and the solution's output for it.
+pub fn pair(name: Str, input: Str, output: Str) -> List<(Text, Text)> {
+  [("{name}.in", input), ("{name}.out", output)]
 }
 
 pub fn apply(tab: BrowserTab) {

@@ -1,5 +1,5 @@
 import test_tabs { css, wait }
-import ./helpers { names_in, open_blank, open_roads, paste_tests, settle, stage_figures }
+import ./helpers { names_in, open_blank, open_page, open_roads, paste_tests, settle, stage_figures }
 
 with test_tabs
 
@@ -44,7 +44,7 @@ test "nothing but a press applies a repair: not time, a key, the pointer or a re
 
 test "a repair that two tabs approve is made once" {
   set_time_limit(120s)
-  tabs = [open_roads(), open_roads()]
+  tabs = [open_roads(), open_page()]
   for tab in tabs { tab.click("Review lena-kite") }
   tabs[0].double_click("Approve: Add 1 to every vertex")
   if tabs[1].is_visible("Approve: Add 1 to every vertex") {

@@ -1,7 +1,7 @@
 import test_tabs { BrowserTab, css }
 import ./helpers {
-  apply, edit_on_sheet, exported, give, open_saved, paste_tests, press_on_sheet, settle,
-  unconfirmed,
+  apply, edit_on_sheet, exported, give, open_sums, pair, paste_tests, press_on_sheet, set_layout,
+  settle, unconfirmed,
 }
 
 with test_tabs
@@ -9,7 +9,7 @@ with test_tabs
 const one_unconfirmed: List<Text> = ["1 exported answer is unconfirmed."]
 
 fn solve(tab: BrowserTab, output: Str, is_ticked: Bool = false) {
-  give(tab, [("a.in", "2\n1 2\n"), ("a.out", output)])
+  give(tab, pair("a", "2\n1 2\n", output))
   if is_ticked { tab.click("Replace the answer of ola") }
   apply(tab)
 }
@@ -22,7 +22,7 @@ test "the first answer isn't restored as confirmed once the solution has given a
     (false, false, 4, List<Text>()),
   )
 
-  tab = open_saved([])
+  tab = open_sums()
   paste_tests(tab, "=== ola\n2\n1 2\n")
   solve(tab, "4")
   edit_on_sheet(tab, "ola", "Edit input", "2\n1 7\n")
@@ -30,17 +30,17 @@ test "the first answer isn't restored as confirmed once the solution has given a
   if is_solved_again { solve(tab, "3") }
   if is_edited_again { edit_on_sheet(tab, "ola", "Edit input", "2\n1 7\n") }
   press_on_sheet(tab, "ola", "Restore the original")
-  expect exported(tab) == ["sum1a 2/1 2/{answer}/"] and unconfirmed(tab) == warnings
+  expect exported(tab) == ["sum1a: 2 / 1 2 → {answer}"] and unconfirmed(tab) == warnings
 }
 
 test "restoring only blanks leaves the answer that has been given since" {
   set_time_limit(120s)
-  tab = open_saved([])
+  tab = open_sums()
   paste_tests(tab, "=== ola\n2\n1  2\n--- answer\n4\n")
   edit_on_sheet(tab, "ola", "Edit input", "2\n1 2\n")
   solve(tab, "3", is_ticked: true)
   press_on_sheet(tab, "ola", "Restore the original")
-  expect exported(tab) == ["sum1a 2/1 2/3/"] and unconfirmed(tab) == []
+  expect exported(tab) == ["sum1a: 2 / 1 2 → 3"] and unconfirmed(tab) == []
   tab.click("ola")
   tab.click("Edit input")
   expect tab.value("Text") == "2\n1  2\n"
@@ -48,31 +48,29 @@ test "restoring only blanks leaves the answer that has been given since" {
 
 test "an answer that the layout has made stale gives way to the first, until that's undone" {
   set_time_limit(120s)
-  tab = open_saved([])
+  tab = open_sums()
   paste_tests(tab, "=== ola\n2\n1  02\n--- answer\n4\n")
   edit_on_sheet(tab, "ola", "Edit input", "2\n1 02\n")
   solve(tab, "3", is_ticked: true)
   tab.reload()
   settle()
-  tab.type("Layout", "n\nword(a)[n]")
-  settle()
+  set_layout(tab, "n\nword(a)[n]")
   press_on_sheet(tab, "ola", "Restore the original")
-  expect exported(tab) == ["sum1a 2/1 02/4/"]
+  expect exported(tab) == ["sum1a: 2 / 1 02 → 4"]
   tab.click("Undo")
-  tab.type("Layout", "n\na[n]")
-  settle()
-  expect exported(tab) == ["sum1a 2/1 2/3/"] and unconfirmed(tab) == []
+  set_layout(tab, "n\na[n]")
+  expect exported(tab) == ["sum1a: 2 / 1 2 → 3"] and unconfirmed(tab) == []
 }
 
 test "an original isn't confirmed if an earlier version saved it beside a later pair's answer" {
   set_time_limit(120s)
   solved = `"input":"2 1 2","backing":{"worked_out_for":"as_typed","confirmed_for":["as_typed"]}`
   first = `{"answer":{"fresh":"4"},` + solved + "}"
-  tab = open_saved([
+  tab = open_sums(saved: [
     `{"id":1,"name":"ola","answer":{"fresh":"3"},"original":` + first + ",{solved}}",
   ])
   expect unconfirmed(tab) == []
   edit_on_sheet(tab, "ola", "Edit input", "2\n1 7\n")
   press_on_sheet(tab, "ola", "Restore the original")
-  expect exported(tab) == ["sum1a 2/1 2/4/"] and unconfirmed(tab) == one_unconfirmed
+  expect exported(tab) == ["sum1a: 2 / 1 2 → 4"] and unconfirmed(tab) == one_unconfirmed
 }

@@ -1,12 +1,13 @@
 import test_tabs { BrowserTab, css }
 import ./helpers {
-  apply, download, exported, give, names_in, open_saved, paste_tests, press_on_sheet, remove_test,
-  save, settle, stage_figures, tests_in, undo,
+  apply, download, exported, give, names_in, open_page, open_sums, pair, paste_tests,
+  press_on_sheet, remove_test, save, settle, stage_figures, tests_in, undo,
 }
 
 with test_tabs
 
-const saved_tests: List<Text> = [
+// These were saved before there were samples.
+const four_tests: List<Text> = [
   `{"id":1,"name":"ola","input":"2\n1 2\n","answer":{"fresh":"3\n"}}`,
   `{"id":2,"name":"jan","input":"3\n1 2 3\n","answer":{"fresh":"6\n"}}`,
   `{"id":3,"name":"ewa","input":"1\n5\n","answer":{"fresh":"5\n"}}`,
@@ -14,9 +15,6 @@ const saved_tests: List<Text> = [
 ]
 
 const scores = "title: \"\"\nscores:\n  1: 40\n  2: 60\n"
-
-// A task that was saved before there were samples.
-fn open_sums() -> BrowserTab { open_saved(saved_tests) }
 
 fn samples(tab: BrowserTab) -> List<Text> { tab.texts(css("[aria-label=Samples] .name")) }
 
@@ -32,10 +30,10 @@ fn offer(tab: BrowserTab) -> List<Text> {
 
 test "a task that was saved before there were samples has none, and the same package" {
   set_time_limit(120s)
-  tab = open_sums()
+  tab = open_sums(saved: four_tests)
   expect lanes(tab) == ["1", "2"] and stage_figures(tab).last() == "3 in subtasks"
   files = download(tab, "sum.zip")
-  expect tests_in(files) == ["sum1a 2/1 2/3/", "sum1b 1/5/5/", "sum2a 3/1 2 3/6/"]
+  expect tests_in(files) == ["sum1a: 2 / 1 2 → 3", "sum1b: 1 / 5 → 5", "sum2a: 3 / 1 2 3 → 6"]
   expect files.get("sum/config.yml") == scores
   expect files.get("sum/report.txt")
     == "Exported\nsum1a: ola\nsum1b: ewa\nsum2a: jan\n\nLeft out\n"
@@ -50,12 +48,12 @@ test "a task that was saved before there were samples has none, and the same pac
 
 test "a ticked test is sum0a, after a reload too, and unticking it puts everything back" {
   set_time_limit(120s)
-  tab = open_sums()
+  tab = open_sums(saved: four_tests)
   at_first = download(tab, "sum.zip")
   press_on_sheet(tab, "ola", "Sample")
   for _ in 0..2 {
     files = download(tab, "sum.zip")
-    expect tests_in(files) == ["sum0a 2/1 2/3/", "sum1a 1/5/5/", "sum2a 3/1 2 3/6/"]
+    expect tests_in(files) == ["sum0a: 2 / 1 2 → 3", "sum1a: 1 / 5 → 5", "sum2a: 3 / 1 2 3 → 6"]
     expect files.get("sum/config.yml") == scores
     expect (files.get("sum/report.txt") else "").lines()[1] == "sum0a: ola"
     expect lanes(tab) == ["0 Samples", "1", "2"] and samples(tab) == ["ola"]
@@ -70,10 +68,10 @@ test "a ticked test is sum0a, after a reload too, and unticking it puts everythi
 
 test "samples are in the order that they were added, and needn't fit a subtask" {
   set_time_limit(120s)
-  tab = open_sums()
+  tab = open_sums(saved: four_tests)
   press_on_sheet(tab, "Review kuba", "Sample")
   press_on_sheet(tab, "ola", "Sample")
-  expect exported(tab)[..2] == ["sum0a 2/1 2/3/", "sum0b 5/1 1 1 1 4/8/"]
+  expect exported(tab)[..2] == ["sum0a: 2 / 1 2 → 3", "sum0b: 5 / 1 1 1 1 4 → 8"]
   expect offer(tab) == [
     "Export 4 tests", "sum0a sum0b", "sum1a", "sum2a",
     "4 exported answers are unconfirmed.", "2 limits aren’t reached by any test.",
@@ -90,7 +88,7 @@ test "samples are in the order that they were added, and needn't fit a subtask" 
 
 test "a test that's unticked goes back to the subtask that it was moved to" {
   set_time_limit(120s)
-  tab = open_sums()
+  tab = open_sums(saved: four_tests)
   tab.click("ewa")
   tab.click("Move to subtask 2")
   settle()
@@ -107,19 +105,23 @@ test "a test that's unticked goes back to the subtask that it was moved to" {
 
 test "a package may have only samples, and keeps its subtasks' points" {
   set_time_limit(120s)
-  tab = open_sums()
+  tab = open_sums(saved: four_tests)
   press_on_sheet(tab, "jan", "Sample")
   expect offer(tab).has("1 subtask has no tests.")
   for button in ["ola", "ewa", "Review kuba"] { press_on_sheet(tab, button, "Sample") }
   files = download(tab, "sum.zip")
-  expect tests_in(files)
-    == ["sum0a 2/1 2/3/", "sum0b 3/1 2 3/6/", "sum0c 1/5/5/", "sum0d 5/1 1 1 1 4/8/"]
+  expect tests_in(files) == [
+    "sum0a: 2 / 1 2 → 3",
+    "sum0b: 3 / 1 2 3 → 6",
+    "sum0c: 1 / 5 → 5",
+    "sum0d: 5 / 1 1 1 1 4 → 8",
+  ]
   expect files.get("sum/config.yml") == scores
 }
 
 test "the tick stays through renaming, editing, reordering the subtasks and an undone removal" {
   set_time_limit(120s)
-  tab = open_sums()
+  tab = open_sums(saved: four_tests)
   press_on_sheet(tab, "ola", "Sample")
   tab.click("ola")
   tab.type("Name", "first")
@@ -129,7 +131,7 @@ test "the tick stays through renaming, editing, reordering the subtasks and an u
   tab.focus("Move Large")
   for key in ["space", "up", "space"] { tab.press(key) }
   settle()
-  expect exported(tab) == ["sum0a 2/1 2/3/", "sum1a 3/1 2 3/6/", "sum1b 1/5/5/"]
+  expect exported(tab) == ["sum0a: 2 / 1 2 → 3", "sum1a: 3 / 1 2 3 → 6", "sum1b: 1 / 5 → 5"]
   remove_test(tab, "first")
   expect samples(tab) == []
   undo(tab)
@@ -138,9 +140,9 @@ test "the tick stays through renaming, editing, reordering the subtasks and an u
 
 test "Add answers confirms a sample, and names one that's unmatched" {
   set_time_limit(120s)
-  tab = open_sums()
+  tab = open_sums(saved: four_tests)
   for button in ["ola", "Review kuba"] { press_on_sheet(tab, button, "Sample") }
-  give(tab, [("a.in", "2\n1 2\n"), ("a.out", "3\n")])
+  give(tab, pair("a", "2\n1 2\n", "3\n"))
   expect tab.texts(css("[aria-label=Agrees] li")) == ["ola"]
   expect tab.texts(css("[aria-label=Unmatched] li")) == ["jan", "ewa", "kuba"]
   apply(tab)
@@ -155,7 +157,7 @@ test "Add answers confirms a sample, and names one that's unmatched" {
 
 test "a ticked test waits for its repair like any other, and is a sample once that's approved" {
   set_time_limit(120s)
-  tab = open_sums()
+  tab = open_sums(saved: four_tests)
   paste_tests(tab, "=== iga\n3\n7 8\n")
   press_on_sheet(tab, "Review iga", "Sample")
   expect samples(tab) == []
@@ -167,12 +169,12 @@ test "a ticked test waits for its repair like any other, and is a sample once th
 
 test "a tick in one tab and an edit in another both stay" {
   set_time_limit(120s)
-  (tab, other) = (open_sums(), helpers.open_roads())
+  (tab, other) = (open_sums(saved: four_tests), open_page())
   other.click("ola")
   other.click("Edit answer")
   other.type("Text", "4")
   press_on_sheet(tab, "ola", "Sample")
   other.click("Save")
   settle()
-  expect other.is_checked("Sample") and exported(tab)[0] == "sum0a 2/1 2/4/"
+  expect other.is_checked("Sample") and exported(tab)[0] == "sum0a: 2 / 1 2 → 4"
 }

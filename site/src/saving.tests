@@ -1,5 +1,5 @@
 import test_tabs { BrowserTab, css }
-import ./helpers { open_roads, open_saved, settle, start_over }
+import ./helpers { open_page, open_sums, settle, start_over }
 
 with test_tabs
 
@@ -27,7 +27,7 @@ fn expect_to_survive(tab: BrowserTab, change: fn()) {
 
 test "each kind of change to the task survives whatever a crash does to localStorage" {
   set_time_limit(120s)
-  tab = open_saved([`{"id":1,"name":"ola","input":"2\n1 2\n","answer":"missing"}`])
+  tab = open_sums(saved: [`{"id":1,"name":"ola","input":"2\n1 2\n","answer":"missing"}`])
   for (label, text) in fields {
     expect_to_survive(tab, () => {
       tab.type(label, text)
@@ -44,7 +44,7 @@ test "each kind of change to the task survives whatever a crash does to localSto
 
 test "two tabs' changes to the task are both kept, and outrank what an earlier version saved" {
   set_time_limit(120s)
-  (tab, other) = (open_saved([]), open_roads())
+  (tab, other) = (open_sums(), open_page())
   tab.type("Title", "Sums")
   settle()
   other.type("General limits", "n <= 3")

@@ -19,6 +19,14 @@ pub fn list_problem() -> Problem {
   task
 }
 
+// Ways to type a list of one. The first three are exported alike, unless the layout keeps zeros.
+pub table Typed | input: Str {
+  plain         | "1\n7\n"
+  spaced        | "1\n 7\n"
+  padded        | "1\n07\n"
+  other         | "1\n8\n"
+}
+
 pub fn rules_of(task: Problem) -> Rules {
   :ready(rules) = task.compile() else panic("the description has a mistake")
   rules

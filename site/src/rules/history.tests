@@ -1,19 +1,11 @@
 // Drawn histories of one test, held to a log of the pairs that were applied to it.
 import ./board
-import ./helpers { board_of }
+import ./helpers { Typed, board_of }
 import ./intake { Dropped }
 import ./matching { Plan }
 import ./problem { Problem }
 import ./submission { Submission }
 import ./words { words_of }
-
-// The first three are exported alike, unless the layout keeps zeros.
-table Typed | input: Str {
-  plain     | "1\n7\n"
-  spaced    | "1\n 7\n"
-  padded    | "1\n07\n"
-  other     | "1\n8\n"
-}
 
 type Said = yes | no
 

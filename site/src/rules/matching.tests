@@ -1,5 +1,5 @@
 import ./bundle
-import ./helpers { board_of, submissions }
+import ./helpers { Typed, board_of, submissions }
 import ./problem { Problem }
 
 fn sums(layout: Str = "n\na[n]", limits: Str = "") -> Problem {
@@ -115,13 +115,6 @@ test "a tick on Sample holds up neither a match nor its Undo, and they leave it 
   var now = copy after
   now.set_sample(false)
   expect undone(now, sent, after) == Submission(0, "ola", "1\n5")
-}
-
-table Typed | input: Str {
-  plain     | "1\n7\n"
-  spaced    | "1\n 7\n"
-  padded    | "1\n07\n"
-  other     | "1\n8\n"
 }
 
 type Step =
