@@ -1,7 +1,7 @@
 import test_tabs { BrowserTab, css }
 import ./helpers {
-  apply, exported, give, names_in, open_sums, pair, paste_tests, press_on_sheet, remove_test, save,
-  settle, undo,
+  apply, exported, give, names_in, open_roads, open_sums, pair, paste_tests, press_on_sheet,
+  remove_test, save, settle, undo,
 }
 
 with test_tabs
@@ -96,18 +96,10 @@ test "when the moved copy is edited into another input, both are in its subtask"
   expect names_in(tab, 2) == ["jan", "ewa", "ola"]
 }
 
-test "of moves that were saved with no date, the exported copy's counts as the latest" {
-  set_time_limit(120s)
-  (jan_pin, ewa_pin, file) = each(("1", "2", "sum2a"), ("2", "1", "sum1a"), ("2", "null", "sum2a"))
-  tab = open_sums(saved: [
-    `{"id":1,"name":"jan","input":"1 5","answer":"missing","pinned_to":` + jan_pin + "}",
-    `{"id":2,"name":"ewa","input":"1 5","answer":{"fresh":"5"},"pinned_to":` + ewa_pin + "}",
-  ])
-
-  expect tab.texts(css(".tile :is(.file, .name)")) == [file, "ewa"]
-  give(tab, pair("a", "1\n5\n", "5\n"))
-  apply(tab)
-  tab.reload()
-  settle()
-  expect tab.texts(css(".tile :is(.file, .name)")) == [file, "jan"]
+test "removing a test promotes its duplicate, until that's undone" {
+  tab = open_roads()
+  remove_test(tab, "ola-triangle")
+  expect names_in(tab, 1) == ["kuba-bowtie", "zosia-cube", "staś-far", "franek-first"]
+  undo(tab)
+  expect names_in(tab, 1) == ["ola-triangle", "kuba-bowtie", "zosia-cube", "staś-far"]
 }

@@ -1,5 +1,7 @@
 import test_tabs { BrowserTab, css, wait }
-import ./helpers { names_in, open_page, open_roads, settle, undo }
+import ./helpers {
+  download, names_in, open_blank, open_page, open_roads, paste_tests, settle, undo,
+}
 
 with test_tabs
 
@@ -120,4 +122,17 @@ test "the guide says how to write “at least half”, and points from acyclic t
   guide = Map.of_pairs(List.filled_by(samples.size, at => (copy samples[at], copy meanings[at])))
   expect guide["2 * x >= n"].starts_with("At least half.")
   expect guide["acyclic"].ends_with("use forest.") and guide["forest"].starts_with("No cycle")
+}
+
+test "a subtask for forests takes no test with a cycle, and the sheet says where one closes" {
+  set_time_limit(120s)
+  tab = open_blank()
+  tab.type("Layout", "n m\nm edges on 1..n: u v")
+  tab.type("Limits of subtask 1", "forest")
+  paste_tests(tab, "=== jan\n5 3\n1 2\n2 3\n1 3\n=== ola\n5 3\n1 2\n3 2\n4 5\n")
+  files = download(tab, "task.zip")
+  expect files.keys().filter(path => path.ends_with(".in")) == ["task/in/task1a.in"]
+  expect files.get("task/in/task1a.in") == "5 3\n1 2\n3 2\n4 5\n"
+  tab.click("Review jan")
+  expect tab.texts(css(".breach")) == ["it has a cycle, on line 4"]
 }

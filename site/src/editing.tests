@@ -1,21 +1,20 @@
 import test_tabs { css }
 import ./helpers {
-  names_in, open_blank, open_page, open_roads, paste_tests, remove_test, save, settle, undo,
+  names_in, open_blank, open_page, open_roads, paste_tests, save, settle, stale_note, undo,
 }
 
 with test_tabs
-
-const stale = "Stale: it was worked out before the input’s values changed."
 
 test "an edit makes the answer stale only if it changes a value, and a new answer is fresh" {
   tab = open_roads()
   tab.click("Review basia-too-far")
   save(tab, "Edit input", "3 2 1 2 5 2 3 1000000000000000001")
-  expect not tab.is_visible(stale)
+  expect not tab.is_visible(stale_note)
   save(tab, "Edit input", "3 2 1 2 5 2 3 6")
-  expect tab.is_visible(stale)
+  expect tab.is_visible(stale_note)
   save(tab, "Edit answer", "11")
-  expect tab.is_visible("Will be exported as dro1e, with its answer.") and not tab.is_visible(stale)
+  expect tab.is_visible("Will be exported as dro1e, with its answer.")
+    and not tab.is_visible(stale_note)
 }
 
 test "the coach can vouch for a stale answer, or go back to the original" {
@@ -29,7 +28,7 @@ test "the coach can vouch for a stale answer, or go back to the original" {
   expect tab.is_visible("Will be exported as dro1e, with its answer.")
   tab.click("Restore the original")
   settle()
-  expect tab.is_visible("Approve: Change m from 5 to 4") and not tab.is_visible(stale)
+  expect tab.is_visible("Approve: Change m from 5 to 4") and not tab.is_visible(stale_note)
   undo(tab)
   expect tab.is_visible("Will be exported as dro1e, with its answer.")
 }
@@ -84,14 +83,6 @@ test "the browser asks before a reload, just when there's an edit or a paste to 
   expect tab.browser_messages() == ["Leave site?", "Leave site?"]
 }
 
-test "removing a test promotes its duplicate, until that's undone" {
-  tab = open_roads()
-  remove_test(tab, "ola-triangle")
-  expect names_in(tab, 1) == ["kuba-bowtie", "zosia-cube", "staś-far", "franek-first"]
-  undo(tab)
-  expect names_in(tab, 1) == ["ola-triangle", "kuba-bowtie", "zosia-cube", "staś-far"]
-}
-
 test "a test can be renamed, even if Escape follows, but not to nothing" {
   tab = open_roads()
   tab.click("iga-star")
@@ -122,7 +113,7 @@ test "an answer that's typed while another tab changes the input is kept, but st
   save(other, "Edit input", "2 1\n1 2 7")
   tab.click("Save")
   settle()
-  expect tab.is_visible(stale)
+  expect tab.is_visible(stale_note)
   expect tab.has_text(css("[aria-label='Expected answer'] .listing"), "99")
 }
 
@@ -134,7 +125,7 @@ test "while the board is behind, a test's sheet has its input and answer as they
   other.type("General limits", "n <=")
   settle()
   save(tab, "Edit input", "2 1\n1 2 777")
-  expect tab.has_text(css("[aria-label=Input] .listing"), "777") and tab.is_visible(stale)
+  expect tab.has_text(css("[aria-label=Input] .listing"), "777") and tab.is_visible(stale_note)
   expect tab.count(css(".suggestion")) == 0 and tab.texts(css(".remark")) == ["Not checked yet."]
   tab.click("Edit input")
   expect tab.value("Text") == "2 1\n1 2 777"
@@ -143,25 +134,6 @@ test "while the board is behind, a test's sheet has its input and answer as they
   other.type("General limits", "")
   settle()
   expect tab.is_visible("Will be exported as dro1e, with its answer.")
-}
-
-test "undoing a restore doesn't wipe out an answer or a name that has been given since" {
-  set_time_limit(120s)
-  tab = open_roads()
-  tab.click("Review antek-square")
-  tab.click("Approve: Change m from 5 to 4")
-  settle()
-  tab.click("Restore the original")
-  tab.type("Name", "kwadrat")
-  undo(tab)
-  expect tab.is_visible(stale) and tab.attribute(css("dialog"), "aria-label") == "Test kwadrat"
-
-  tab.click("Restore the original")
-  settle()
-  save(tab, "Edit answer", "777")
-  undo(tab)
-  expect tab.has_text(css("[aria-label='Expected answer'] .listing"), "777")
-  expect tab.is_visible("That can’t be undone, as the test has changed since.")
 }
 
 test "the line at fault is in view even below a very long one" {

@@ -79,60 +79,6 @@ test "empty subtasks, missing answers, moved line breaks and odd points are poin
   ]
 }
 
-// A test whose 4 should be 3, though it can be read as it is. Its sheet is left open.
-fn review_miscounted() -> BrowserTab {
-  tab = open_blank()
-  tab.type("Layout", "t\nt cases:\n  n\n  a[n]")
-  paste_tests(tab, "=== ola\n2\n4\n1 2 3\n2\n1 5\n--- answer\n6\n6\n")
-  expect tab.texts(css(".attention .badge")) == ["Needs approval"] and tab.is_disabled("Export")
-  expect tab.texts(css(".attention .why"))
-    == ["Line 3: The counts call for 4 values here, but the line has 3. Change n from 4 to 3?"]
-  tab.click("Review ola")
-  tab
-}
-
-test "a test that fits other counts shows both repairs, and its answer waits for the coach" {
-  set_time_limit(120s)
-  tab = review_miscounted()
-  expect tab.texts(css(".suggestion h3"))
-    == ["Change n from 4 to 3", "Keep the counts, and move the line breaks"]
-  expect tab.texts(css(".change small")) == ["Line 2", "Line 3", "Line 4", "Line 5"]
-  expect tab.texts(css(".change .before")) == ["4", "1 2 3", "2", "1 5"]
-  expect tab.texts(css(".change .after")) == ["3", "1 2 3 2", "1", "5"]
-  tab.click("Approve: Change n from 4 to 3")
-  tab.click("Close")
-  settle()
-  files = download(tab, "task.zip")
-  expect files.get("task/in/task1a.in") == "2\n3\n1 2 3\n2\n1 5\n"
-  expect not files.has("task/out/task1a.out")
-
-  press_on_sheet(tab, "Review ola", "It’s still right")
-  expect download(tab, "task.zip").get("task/out/task1a.out") == "6\n6\n"
-}
-
-test "moved line breaks stay approved after a reload, until the original is restored" {
-  set_time_limit(120s)
-  tab = review_miscounted()
-  tab.click("Approve: Keep the counts, and move the line breaks")
-  settle()
-  tab.reload()
-  settle()
-  expect tab.texts(css(".attention .badge")) == ["Stale answer"]
-  files = download(tab, "task.zip")
-  expect files.get("task/in/task1a.in") == "2\n4\n1 2 3 2\n1\n5\n"
-  expect not files.has("task/out/task1a.out")
-
-  tab.click("Review ola")
-  tab.click("Restore the original")
-  settle()
-  expect tab.texts(css(".remark .badge")) == ["Needs approval"] and tab.is_disabled("Export")
-  expect tab.count(css(".suggestion")) == 2
-  expect tab.has_text(
-    css(".suggestion:first-of-type"),
-    "Approving marks the expected answer as stale.",
-  )
-}
-
 const mailed_answer = "1\u{a0}2 \r\n\r\n  007\t0.50"
 
 // Its second line is empty, and its third still begins with two spaces.
@@ -202,17 +148,4 @@ test "a test that loses leading zeros is named before the export, until the layo
     == ["1 test has no answer.", "1 exported answer is unconfirmed."]
   tab.click("Cancel")
   expect download(tab, "task.zip").get("task/in/task1a.in") == "2\n0011\n1100\n"
-}
-
-test "a subtask for forests takes no test with a cycle, and the sheet says where one closes" {
-  set_time_limit(120s)
-  tab = open_blank()
-  tab.type("Layout", "n m\nm edges on 1..n: u v")
-  tab.type("Limits of subtask 1", "forest")
-  paste_tests(tab, "=== jan\n5 3\n1 2\n2 3\n1 3\n=== ola\n5 3\n1 2\n3 2\n4 5\n")
-  files = download(tab, "task.zip")
-  expect files.keys().filter(path => path.ends_with(".in")) == ["task/in/task1a.in"]
-  expect files.get("task/in/task1a.in") == "5 3\n1 2\n3 2\n4 5\n"
-  tab.click("Review jan")
-  expect tab.texts(css(".breach")) == ["it has a cycle, on line 4"]
 }

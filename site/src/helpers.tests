@@ -1,6 +1,9 @@
 import test_tabs { BrowserTab, css, open_blank_tab, open_tab, wait }
 import ./rules/helpers as archives
 
+// What a sheet says of an answer once a value has changed.
+pub const stale_note = "Stale: it was worked out before the input’s values changed."
+
 // Lets the pipeline catch up.
 pub fn settle() { wait(300ms) }
 

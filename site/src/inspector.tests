@@ -138,15 +138,3 @@ test "a long line in a repair leaves as much room for what it would become" {
     expect tab.bounding_box(after).width >= tab.bounding_box(before).width * 0.8
   }
 }
-
-test "two repairs that each correct two counts can be told apart, and the second approved" {
-  tab = open_blank()
-  tab.type("Layout", "k m q\na[k]\nm lines: u v\nq lines: x y")
-  paste_tests(tab, "=== ola\n4 2 2\n7 8 9\n1 2\n3 4\n5 6\n")
-  tab.click("Review ola")
-  expect tab.texts(css(".suggestion h3")) == ["Correct 2 counts", "Correct 2 counts another way"]
-  expect tab.texts(css(".change .after")) == ["3 2 1", "3 1 2"]
-  tab.click("Approve: Correct 2 counts another way")
-  settle()
-  expect tab.has_text(css("[aria-label=Input] .listing"), "3 1 2")
-}

@@ -1,7 +1,7 @@
 import test_tabs { BrowserTab, css }
 import ./helpers {
-  apply, edit_on_sheet, exported, give, open_sums, pair, paste_tests, press_on_sheet, set_layout,
-  settle, unconfirmed,
+  apply, edit_on_sheet, exported, give, open_roads, open_sums, pair, paste_tests, press_on_sheet,
+  save, set_layout, settle, stale_note, unconfirmed, undo,
 }
 
 with test_tabs
@@ -62,15 +62,21 @@ test "an answer that the layout has made stale gives way to the first, until tha
   expect exported(tab) == ["sum1a: 2 / 1 2 → 3"] and unconfirmed(tab) == []
 }
 
-test "an original isn't confirmed if an earlier version saved it beside a later pair's answer" {
+test "undoing a restore doesn't wipe out an answer or a name that has been given since" {
   set_time_limit(120s)
-  solved = `"input":"2 1 2","backing":{"worked_out_for":"as_typed","confirmed_for":["as_typed"]}`
-  first = `{"answer":{"fresh":"4"},` + solved + "}"
-  tab = open_sums(saved: [
-    `{"id":1,"name":"ola","answer":{"fresh":"3"},"original":` + first + ",{solved}}",
-  ])
-  expect unconfirmed(tab) == []
-  edit_on_sheet(tab, "ola", "Edit input", "2\n1 7\n")
-  press_on_sheet(tab, "ola", "Restore the original")
-  expect exported(tab) == ["sum1a: 2 / 1 2 → 4"] and unconfirmed(tab) == one_unconfirmed
+  tab = open_roads()
+  tab.click("Review antek-square")
+  tab.click("Approve: Change m from 5 to 4")
+  settle()
+  tab.click("Restore the original")
+  tab.type("Name", "kwadrat")
+  undo(tab)
+  expect tab.is_visible(stale_note) and tab.attribute(css("dialog"), "aria-label") == "Test kwadrat"
+
+  tab.click("Restore the original")
+  settle()
+  save(tab, "Edit answer", "777")
+  undo(tab)
+  expect tab.has_text(css("[aria-label='Expected answer'] .listing"), "777")
+  expect tab.is_visible("That can’t be undone, as the test has changed since.")
 }

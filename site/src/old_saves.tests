@@ -1,0 +1,38 @@
+// Tasks that earlier versions saved.
+import test_tabs { css }
+import ./helpers {
+  apply, edit_on_sheet, exported, give, open_sums, pair, press_on_sheet, settle, unconfirmed,
+}
+
+with test_tabs
+
+test "of moves that were saved with no date, the exported copy's counts as the latest" {
+  set_time_limit(120s)
+  (jan_move, ewa_move, file) =
+    each(("1", "2", "sum2a"), ("2", "1", "sum1a"), ("2", "null", "sum2a"))
+  tab = open_sums(saved: [
+    `{"id":1,"name":"jan","input":"1 5","answer":"missing","pinned_to":` + jan_move + "}",
+    `{"id":2,"name":"ewa","input":"1 5","answer":{"fresh":"5"},"pinned_to":` + ewa_move + "}",
+  ])
+
+  expect tab.texts(css(".tile :is(.file, .name)")) == [file, "ewa"]
+  give(tab, pair("a", "1\n5\n", "5\n"))
+  apply(tab)
+  tab.reload()
+  settle()
+  expect tab.texts(css(".tile :is(.file, .name)")) == [file, "jan"]
+}
+
+test "an original isn't confirmed if an earlier version saved it beside a later pair's answer" {
+  set_time_limit(120s)
+  solved = `"input":"2 1 2","backing":{"worked_out_for":"as_typed","confirmed_for":["as_typed"]}`
+  first = `{"answer":{"fresh":"4"},` + solved + "}"
+  tab = open_sums(saved: [
+    `{"id":1,"name":"ola","answer":{"fresh":"3"},"original":` + first + ",{solved}}",
+  ])
+  expect unconfirmed(tab) == []
+  edit_on_sheet(tab, "ola", "Edit input", "2\n1 7\n")
+  press_on_sheet(tab, "ola", "Restore the original")
+  expect exported(tab) == ["sum1a: 2 / 1 2 → 4"]
+    and unconfirmed(tab) == ["1 exported answer is unconfirmed."]
+}
