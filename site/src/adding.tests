@@ -1,5 +1,5 @@
 import test_tabs { css }
-import ./helpers { names_in, open_blank, open_page, open_sums, paste_tests, settle }
+import ./helpers { drop, exported, names_in, open_blank, open_page, open_sums, paste_tests, settle }
 
 with test_tabs
 
@@ -103,4 +103,14 @@ test "a file with a zero byte isn't text, in Add tests or in Add answers" {
   ]
 
   expect tab.is_disabled("Apply")
+}
+
+test "a file is an answer by its last ending, in either case, and only a to z name the package" {
+  set_time_limit(120s)
+  tab = open_sums()
+  tab.type("Code", "łąk2")
+  tab.click("Add tests")
+  drop(tab, [("a.in", "1\n5\n"), ("a.OK", "5\n"), ("b.in", "1\n6\n"), ("b.out.txt", "6\n")])
+  expect exported(tab, code: "k") == ["k1a: 1 / 5 → 5", "k1b: 1 / 6"]
+  expect tab.texts(css(".attention :is(.badge, .name)")) == ["Needs approval", "b.out"]
 }

@@ -326,3 +326,19 @@ test "40 inputs get their reason once, and the buttons stay in view and clear of
   expect last.y + last.height <= tab.bounding_box(css("dialog footer")).y
   expect_buttons_in_view(tab)
 }
+
+test "Undo leaves a name and a move that have been given since" {
+  set_time_limit(120s)
+  tab = open_sums()
+  paste_tests(tab, "=== ola\n2\n1 2\n")
+  give(tab, pair("a", "2\n1 2\n", "3\n"))
+  apply(tab)
+  press_on_sheet(tab, "ola", "Move to subtask 2")
+  tab.click("ola")
+  tab.type("Name", "iga")
+  tab.click("Close")
+  settle()
+  expect exported(tab) == ["sum2a: 2 / 1 2 → 3"]
+  undo(tab)
+  expect names_in(tab, 2) == ["iga"] and exported(tab) == ["sum2a: 2 / 1 2"]
+}

@@ -1,7 +1,7 @@
 import test_tabs { BrowserTab, css }
 import ./helpers {
-  apply, exported, give, names_in, open_roads, open_sums, pair, paste_tests, press_on_sheet,
-  remove_test, save, settle, undo,
+  apply, edit_on_sheet, exported, give, is_sample, names_in, open_roads, open_sums, pair,
+  paste_tests, press_on_sheet, remove_test, save, settle, undo,
 }
 
 with test_tabs
@@ -102,4 +102,40 @@ test "removing a test promotes its duplicate, until that's undone" {
   expect names_in(tab, 1) == ["kuba-bowtie", "zosia-cube", "staś-far", "franek-first"]
   undo(tab)
   expect names_in(tab, 1) == ["ola-triangle", "kuba-bowtie", "zosia-cube", "staś-far"]
+}
+
+test "when the moved copy is restored to another input, both are in its subtask" {
+  set_time_limit(120s)
+  tab = open_sums()
+  paste_tests(tab, "=== ola\n1\n5\n=== ewa\n1\n6\n")
+  edit_on_sheet(tab, "ola", "Edit input", "1\n6\n")
+  press_on_sheet(tab, "ola", "Move to subtask 2")
+  expect exported(tab) == ["sum2a: 1 / 6"]
+  press_on_sheet(tab, "ola", "Restore the original")
+  expect exported(tab) == ["sum2a: 1 / 5", "sum2b: 1 / 6"] and names_in(tab, 1) == []
+}
+
+test "and so they are when its restore is undone" {
+  set_time_limit(120s)
+  tab = open_sums()
+  paste_tests(tab, "=== ola\n1\n5\n=== ewa\n1\n5\n")
+  edit_on_sheet(tab, "ola", "Edit input", "1\n6\n")
+  press_on_sheet(tab, "ola", "Restore the original")
+  press_on_sheet(tab, "ola", "Move to subtask 2")
+  undo(tab)
+  expect exported(tab) == ["sum2a: 1 / 6", "sum2b: 1 / 5"]
+}
+
+test "a moved sample that's removed leaves its copy ticked, and Undo gives it both back" {
+  set_time_limit(120s)
+  tab = open_sums()
+  paste_tests(tab, "=== ola\n2\n1 2\n--- answer\n3\n=== jan\n2\n1 2\n")
+  press_on_sheet(tab, "ola", "Move to subtask 2")
+  press_on_sheet(tab, "ola", "Sample")
+  remove_test(tab, "ola")
+  expect is_sample(tab, "jan") and exported(tab) == ["sum0a: 2 / 1 2"]
+  undo(tab)
+  expect not is_sample(tab, "Review jan") and exported(tab) == ["sum0a: 2 / 1 2 → 3"]
+  press_on_sheet(tab, "ola", "Sample")
+  expect exported(tab) == ["sum2a: 2 / 1 2 → 3"]
 }

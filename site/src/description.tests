@@ -1,6 +1,7 @@
 import test_tabs { BrowserTab, css, wait }
 import ./helpers {
-  download, names_in, open_blank, open_page, open_roads, paste_tests, settle, undo,
+  download, exported, names_in, open_blank, open_page, open_roads, open_sums, paste_tests,
+  press_on_sheet, settle, undo,
 }
 
 with test_tabs
@@ -135,4 +136,16 @@ test "a subtask for forests takes no test with a cycle, and the sheet says where
   expect files.get("task/in/task1a.in") == "5 3\n1 2\n3 2\n4 5\n"
   tab.click("Review jan")
   expect tab.texts(css(".breach")) == ["it has a cycle, on line 4"]
+}
+
+test "a test goes back to the subtask that it was moved to, when removing that is undone" {
+  set_time_limit(120s)
+  tab = open_sums()
+  paste_tests(tab, "=== ewa\n1\n5\n--- answer\n5\n")
+  press_on_sheet(tab, "ewa", "Move to subtask 2")
+  tab.click("Remove subtask 2")
+  settle()
+  expect exported(tab) == ["sum1a: 1 / 5 → 5"]
+  undo(tab)
+  expect exported(tab) == ["sum2a: 1 / 5 → 5"]
 }

@@ -1,6 +1,7 @@
 import test_tabs { css }
 import ./helpers {
-  names_in, open_blank, open_page, open_roads, paste_tests, save, settle, stale_note, undo,
+  edit_on_sheet, exported, names_in, open_blank, open_page, open_roads, open_sums, paste_tests,
+  press_on_sheet, save, settle, stale_note, undo,
 }
 
 with test_tabs
@@ -142,4 +143,16 @@ test "the line at fault is in view even below a very long one" {
   paste_tests(tab, "=== long\n9000\n" + "7 ".repeat(9000) + "\noops\n")
   tab.click("Review long")
   expect tab.has_text(css("[aria-label=Input] .listing"), "oops")
+}
+
+// Another layout may read 007 as a word.
+test "dropping leading zeros by hand makes the answer stale, though the same input is exported" {
+  set_time_limit(120s)
+  tab = open_sums()
+  paste_tests(tab, "=== ola\n2\n007 2\n--- answer\n9\n")
+  expect exported(tab) == ["sum1a: 2 / 7 2 → 9"]
+  edit_on_sheet(tab, "ola", "Edit input", "2\n7 2\n")
+  expect tab.texts(css(".tile .badge")) == ["Stale answer"] and exported(tab) == ["sum1a: 2 / 7 2"]
+  press_on_sheet(tab, "ola", "Restore the original")
+  expect exported(tab) == ["sum1a: 2 / 7 2 → 9"]
 }

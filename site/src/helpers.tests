@@ -90,6 +90,13 @@ pub fn edit_on_sheet(tab: BrowserTab, button: Str, editor: Str, text: Str) {
   on_sheet(tab, button, () => save(tab, editor, text))
 }
 
+// Whether Sample is ticked on a test's sheet.
+pub fn is_sample(tab: BrowserTab, button: Str) -> Bool {
+  var is_checked = false
+  on_sheet(tab, button, () => is_checked = tab.is_checked("Sample"))
+  is_checked
+}
+
 // The sheet closes by itself.
 pub fn remove_test(tab: BrowserTab, button: Str) {
   tab.click(button)
@@ -147,7 +154,7 @@ pub fn unconfirmed(tab: BrowserTab) -> List<Text> {
   found
 }
 
-// Drops files on the dialog Add answers.
+// Drops files on the open dialog, which is Add tests or Add answers.
 pub fn drop(tab: BrowserTab, files: [(Text, Text)]) {
   for (name, contents) in files { tab.add_file(name, "text/plain", contents) }
   tab.drop_files(css("dialog form"), files.map(file => file.0[..]))

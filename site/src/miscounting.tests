@@ -1,6 +1,6 @@
 // Tests whose counts are wrong or in doubt, and the repairs that they're offered.
 import test_tabs { BrowserTab, css }
-import ./helpers { download, open_blank, paste_tests, press_on_sheet, settle }
+import ./helpers { download, open_blank, paste_tests, press_on_sheet, set_layout, settle }
 
 with test_tabs
 
@@ -68,4 +68,16 @@ test "two repairs that each correct two counts can be told apart, and the second
   tab.click("Approve: Correct 2 counts another way")
   settle()
   expect tab.has_text(css("[aria-label=Input] .listing"), "3 1 2")
+}
+
+test "a count that's squared is corrected only if a straight line happens to lead to it" {
+  set_time_limit(120s)
+  tab = open_blank()
+  set_layout(tab, "n\na[n * n]")
+  paste_tests(tab, "=== ola\n2\n{"1 ".repeat(9)}\n=== jan\n1\n{"1 ".repeat(16)}\n")
+  tab.click("Review ola")
+  expect tab.texts(css(".suggestion h3")) == ["Change n from 2 to 3", "Drop the last 5 values"]
+  tab.click("Close")
+  tab.click("Review jan")
+  expect tab.texts(css(".suggestion h3")) == ["Drop the last 15 values"]
 }

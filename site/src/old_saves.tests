@@ -36,3 +36,15 @@ test "an original isn't confirmed if an earlier version saved it beside a later 
   expect exported(tab) == ["sum1a: 2 / 1 2 → 4"]
     and unconfirmed(tab) == ["1 exported answer is unconfirmed."]
 }
+
+test "a task that the last version saved has its answers, its ticks and its dated moves" {
+  set_time_limit(120s)
+  tab = open_sums(saved: [
+    `{"id":1,"name":"ola","input":"1 5","answer":{"fresh":"5"},"pinned_to":2,"moved_at":7}`,
+    `{"id":2,"name":"jan","input":"1 6","answer":{"fresh":"6"},"pinned_to":2,"moved_at":8}`,
+    `{"id":3,"name":"ewa","input":"1 6","answer":"missing","moved_at":9}`,
+    `{"id":4,"name":"iga","input":"1 7","answer":{"stale":"8"},"is_sample":true}`,
+  ])
+
+  expect exported(tab) == ["sum0a: 1 / 7", "sum1a: 1 / 6 → 6", "sum2a: 1 / 5 → 5"]
+}

@@ -80,3 +80,14 @@ test "undoing a restore doesn't wipe out an answer or a name that has been given
   expect tab.has_text(css("[aria-label='Expected answer'] .listing"), "777")
   expect tab.is_visible("That can’t be undone, as the test has changed since.")
 }
+
+test "undoing a restore leaves a move that has been made since" {
+  set_time_limit(120s)
+  tab = open_sums()
+  paste_tests(tab, "=== ola\n2\n1 2\n--- answer\n3\n")
+  edit_on_sheet(tab, "ola", "Edit input", "2\n1 7\n")
+  press_on_sheet(tab, "ola", "Restore the original")
+  press_on_sheet(tab, "ola", "Move to subtask 2")
+  undo(tab)
+  expect tab.texts(css(".tile .badge")) == ["Stale answer"] and exported(tab) == ["sum2a: 2 / 1 7"]
+}

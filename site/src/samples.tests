@@ -1,6 +1,6 @@
 import test_tabs { BrowserTab, css }
 import ./helpers {
-  apply, download, exported, give, names_in, open_page, open_sums, pair, paste_tests,
+  apply, download, exported, give, is_sample, names_in, open_page, open_sums, pair, paste_tests,
   press_on_sheet, remove_test, save, settle, stage_figures, tests_in, undo,
 }
 
@@ -39,11 +39,7 @@ test "a task that was saved before there were samples has none, and the same pac
     == "Exported\nsum1a: ola\nsum1b: ewa\nsum2a: jan\n\nLeft out\n"
       + "kuba: It keeps the general limits, but not those of any subtask.\n"
 
-  for button in ["ola", "jan", "ewa", "Review kuba"] {
-    tab.click(button)
-    expect not tab.is_checked("Sample")
-    tab.click("Close")
-  }
+  for button in ["ola", "jan", "ewa", "Review kuba"] { expect not is_sample(tab, button) }
 }
 
 test "a ticked test is sum0a, after a reload too, and unticking it puts everything back" {
