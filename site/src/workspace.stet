@@ -46,7 +46,7 @@ task upgrade {
   run while not @is_loading
 
   for index, sent in copies.with_undated_moves(@submissions) {
-    @saved_tests.change("{sent.id}", it => it.moved_at = index + 1)
+    @saved_tests.change("{sent.id}", it => it.set_move(Move { ..it.move(), at: index + 1 }))
   }
 
   for sent in @submissions.filter(it => it.has_unnoted_pairs()) {
@@ -123,8 +123,8 @@ pub fn approve(id: Int, repair: Repair) {
   @saved_tests.change("{id}", sent => _ = sent.approve(repair))
 }
 
-pub fn pin(id: Int, subtask_id: Int?) {
-  at = Size(max(Clock.now().ms(), (@submissions.map(sent => sent.moved_at).max() else 0) + 1))
+pub fn move(id: Int, subtask_id: Int?) {
+  at = Size(max(Clock.now().ms(), (@submissions.map(sent => sent.move().at).max() else 0) + 1))
   @saved_tests.change("{id}", sent => sent.set_move(Move { at, subtask_id }))
 }
 

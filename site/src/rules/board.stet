@@ -95,9 +95,9 @@ pub fn Board.new(
       every move: Move {
         if is_latest_move(move, row.report.tidied(), old examined) {
           if move.subtask_id is some(id)
-              and problem.position_of(id) is some(pin)
-              and row.report.fits(:subtask(pin)) {
-            subtask == pin
+              and problem.position_of(id) is some(chosen)
+              and row.report.fits(:subtask(chosen)) {
+            subtask == chosen
           } else {
             every earlier in 0..subtask { not row.report.fits(:subtask(earlier)) }
           }
@@ -257,7 +257,7 @@ fn candidate(
 
   checked = report.checked() else return Candidate { text: "", fits: [] }
   standing = submission.standing(report.wording())
-  pin = if moves.get(checked.tidied)?.subtask_id is some(id) {
+  chosen = if moves.get(checked.tidied)?.subtask_id is some(id) {
     problem.position_of(id)
   } else {
     none
@@ -266,7 +266,7 @@ fn candidate(
   Candidate {
     text: checked.tidied,
     fits: open_groups(checked, sampled.has(checked.tidied)),
-    pinned_to: pin.map(subtask => Group.subtask(subtask)),
+    moved_to: chosen.map(subtask => Group.subtask(subtask)),
     has_answer: standing.is_fresh,
     is_confirmed: standing == :confirmed,
     is_ticked: submission.is_sample,

@@ -15,9 +15,9 @@ test "each test gets a status, and a file if it's sorted" {
   expect sorted.kept_for(sorted.rows[8])?.file == "sum1a"
 }
 
-test "a pin follows its subtask when they're reordered, and is ignored once that's gone" {
+test "a move follows its subtask when they're reordered, and is ignored once that's gone" {
   var task = list_problem(), sent = submissions(["1 7"])
-  sent[0].pinned_to = 3
+  sent[0].set_move(Move { at: 1, subtask_id: 3 })
   expect board_of(task, sent).rows[0].file == "sum3a"
   task.subtasks.swap(1, 2)
   expect board_of(task, sent).rows[0].file == "sum2a"
@@ -46,7 +46,7 @@ test "a copy with a fresh answer is kept over one whose answer is stale, and the
 test "a sample needn't fit a subtask, but has to be readable and keep the general limits" {
   var sent = submissions(["3 99 8 7", "1 101", "1 x", "2\n5", "1 7"])
   for edit it in sent { it.set_sample(true) }
-  sent[4].pinned_to = 3
+  sent[4].set_move(Move { at: 1, subtask_id: 3 })
   expect board_of(list_problem(), sent).rows.map(row => Text(row.file else row.status().label))
     == ["sum0a", "Breaks a limit", "Unreadable", "Needs approval", "sum0b"]
 }

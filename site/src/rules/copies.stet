@@ -73,6 +73,6 @@ pub fn Handover.take_back(self, edit heir: Submission) {
 // Earlier versions didn't date their moves, and went by the exported copy's. So this gives those
 // tests in the order in which their moves are to count as made, with the copy that's kept last.
 pub fn with_undated_moves(tests: [Submission]) -> List<Submission> {
-  undated = tests.filter(sent => sent.pinned_to is not none and sent.moved_at == 0)
+  undated = tests.filter(sent => sent.move().subtask_id is not none and sent.move().at == 0)
   undated.sorted_by(sent => (rank(sent, none), -sent.id))
 }

@@ -1,5 +1,6 @@
 import ./helpers { board_of, list_problem, submissions }
 import ./problem { Problem }
+import ./submission { Move }
 
 fn told(found: [Reach]) -> List<Text> { found.map(reach => "{reach.limit}: {reach.describe()}") }
 
@@ -54,7 +55,7 @@ test "a bound that depends on the case is reached only within one case" {
 
 test "a test that's moved to another subtask takes its reach with it" {
   var sent = submissions(["2 50 50"])
-  sent[0].pinned_to = 3
+  sent[0].set_move(Move { at: 1, subtask_id: 3 })
   sorted = board_of(list_problem(), sent)
   expect told(of_subtask(sorted, 0)) == ["n < 3: unreached: no test tries it"]
   expect told(of_subtask(sorted, 2)) == ["a ≤ 50: reached by sum3a"]

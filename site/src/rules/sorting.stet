@@ -5,7 +5,7 @@ import ./groups { Group }
 pub data Candidate {
   text: Text,
   fits: List<Group>,
-  pinned_to: Group? = none,
+  moved_to: Group? = none,
   has_answer: Bool = false,
   is_confirmed: Bool = false,
   is_ticked: Bool = false,
@@ -24,14 +24,14 @@ pub type Fate = placed(Group) | duplicate(of: Size) | left_out
 pub fn sort(candidates: [Candidate]) -> List<Fate> {
   claim result.size == candidates.size
 
-  // A test goes where it's pinned, if it fits there, and otherwise in the first group that it
+  // A test goes where it was moved, if it fits there, and otherwise in the first group that it
   // fits.
   claim every i, candidate in candidates {
     if result[i] is :placed(group) {
       candidate.fits.has(group)
         and group
-          == if candidate.pinned_to is some(pin) and candidate.fits.has(pin) {
-            pin
+          == if candidate.moved_to is some(chosen) and candidate.fits.has(chosen) {
+            chosen
           } else {
             candidate.fits[0]
           }
@@ -74,8 +74,8 @@ pub fn sort(candidates: [Candidate]) -> List<Fate> {
 fn fate_of(candidate: Candidate, position: Size, kept: Map<Text, Size>) -> Fate {
   first = candidate.fits.first() else return :left_out
   if kept.get(candidate.text) is some(other) and other != position { return :duplicate(other) }
-  if candidate.pinned_to is some(pin) and candidate.fits.has(pin) {
-    :placed(pin)
+  if candidate.moved_to is some(chosen) and candidate.fits.has(chosen) {
+    :placed(chosen)
   } else {
     :placed(first)
   }

@@ -2,12 +2,12 @@ const first = Group.subtask(0)
 const second = Group.subtask(1)
 const third = Group.subtask(2)
 
-test "a test goes in the first subtask that it fits, unless it's pinned to another that it fits" {
+test "a test goes in the first subtask that it fits, unless it was moved to another that it fits" {
   fates = sort([
     Candidate { text: "a", fits: [second, third] },
-    Candidate { text: "b", fits: [second, third], pinned_to: third },
-    Candidate { text: "c", fits: [second, third], pinned_to: first },
-    Candidate { text: "d", fits: [], pinned_to: first },
+    Candidate { text: "b", fits: [second, third], moved_to: third },
+    Candidate { text: "c", fits: [second, third], moved_to: first },
+    Candidate { text: "d", fits: [], moved_to: first },
   ])
 
   expect fates == [:placed(second), :placed(third), :placed(second), :left_out]

@@ -1,5 +1,6 @@
 // A student's test, with its expected answer. The pipeline only ever reads one. Its input changes
 // when the coach approves a repair or edits it, and only by the methods here.
+import format { Flat }
 import json { Json }
 import ./wording { Wording }
 import ./words { words_of }
@@ -32,6 +33,12 @@ pub data Version { input: Text, answer: Answer, backing: Backing = Backing {} }
 // first that the input fits.
 pub data Move { at: Size = 0, subtask_id: Int? = none }
 
+// It's saved among its test's own fields, under the names that they have always had.
+pub Move is Json {
+  at as "moved_at"
+  subtask_id as "pinned_to"
+}
+
 // Even moves of the same time have an order, so which is the latest doesn't depend on who holds it.
 pub fn Move.is_after(self, other: Move) -> Bool {
   if @at != other.at { return @at > other.at }
@@ -50,12 +57,12 @@ pub type Submission {
   pub readonly changes: List<Text> = [],
   // A pair may leave the answer looking as it did, so this is how an Undo knows that one has come.
   pub readonly pairs_applied: Int = 0,
-  // These two are its Move. Of a test's copies, the one with the latest decides for them all.
-  pub pinned_to: Int? = none,
-  pub moved_at: Size = 0,
+  // Of a test's copies, the one with the latest move decides for them all.
+  last_move: Flat<Move> = Flat(Move {}),
   // Whether the coach has ticked it as one of the statement's samples.
   pub readonly is_sample: Bool = false,
 }
+  claim every method except [set_move] { @last_move == old @last_move }
   claim every method except [set_sample] { @is_sample == old @is_sample }
   claim every method except [approve, rewrite, restore, replace_input] { @input == old @input }
   // Whatever changes a value leaves no fresh answer behind, including a method that's added later.
@@ -140,13 +147,11 @@ pub fn Submission.standing(self, exported: read Wording?) -> Standing {
   if @backing.confirmed_for.has(wording) { :confirmed } else { :given }
 }
 
-pub fn Submission.move(self) -> Move { Move { at: @moved_at, subtask_id: @pinned_to } }
+pub fn Submission.move(self) -> Move { @last_move.value }
 
-pub fn Submission.set_move(edit self, move: Move) {
-  (@moved_at, @pinned_to) = (move.at, move.subtask_id)
-}
+pub fn Submission.set_move(edit self, move: Move) { @last_move = Flat(move) }
 
-// The pin stays, so a test that's unticked goes back to the subtask that it was moved to.
+// The move stays, so a test that's unticked goes back to the subtask that it was moved to.
 pub fn Submission.set_sample(edit self, is_sample: Bool) {
   claim identical(self, Submission { ..old self, is_sample })
 
@@ -282,13 +287,8 @@ pub fn unrestored(now: Submission, before: Submission, was_stale: Bool = false) 
   }
 
   claim if result is some(undone) {
-    undone == Submission {
-      ..before,
-      name: now.name,
-      pinned_to: now.pinned_to,
-      moved_at: now.moved_at,
-      is_sample: now.is_sample,
-    }
+    undone
+      == Submission { ..before, name: now.name, last_move: now.last_move, is_sample: now.is_sample }
   }
 
   if before.restored(was_stale) != now.version() or before.pairs_applied != now.pairs_applied {

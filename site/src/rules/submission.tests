@@ -165,3 +165,11 @@ test "undoing a restore leaves the tick as it is now" (was_ticked: Bool, is_tick
 }
 
 expect not json.decode<Submission>(`{"id":1,"name":"a","input":"","answer":"missing"}`).is_sample
+
+test "a move is saved under the names that earlier versions read and write" {
+  saved = `{"id":1,"name":"a","input":"","answer":"missing","pinned_to":2,"moved_at":7}`
+  sent = json.decode<Submission>(saved)
+  expect sent.move() == Move { at: 7, subtask_id: 2 }
+  written = json.parse(json.encode(sent))
+  expect written.at("pinned_to").int() == 2 and written.at("moved_at").int() == 7
+}

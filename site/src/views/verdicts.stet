@@ -10,7 +10,7 @@ pub view Verdicts(board: Board, row: Row, checked: Checked) {
 
   // Choosing the first subtask that fits is the same as leaving it to the sorter.
   fn move_to(subtask: Size, id: Int) {
-    workspace.pin(row.submission.id, if @fits.first() == subtask { none } else { id })
+    workspace.move(row.submission.id, if @fits.first() == subtask { none } else { id })
   }
 
   <section aria-label="Limits">
