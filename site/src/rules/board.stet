@@ -196,7 +196,7 @@ fn name_files(problem: Problem, candidates: [Candidate], fates: [Fate]) -> List<
 
   var order = List<Size>()
   for at, fate in fates {
-    if candidates[at].is_ticked {
+    if candidates[at].is_sample {
       order.push(if fate is :duplicate(kept) { kept } else { at })
     }
   }
@@ -237,9 +237,8 @@ fn candidate(
 ) -> Candidate {
   claim result.text == report.tidied()
   claim if not result.fits.is_empty() {
-    result.has_answer == submission.standing(report.wording()).is_fresh
-      and result.is_ticked == submission.is_sample
-      and result.is_confirmed == (submission.standing(report.wording()) == :confirmed)
+    result.standing == submission.standing(report.wording())
+      and result.is_sample == submission.is_sample
   }
 
   claim every group: Group {
@@ -256,7 +255,6 @@ fn candidate(
   }
 
   checked = report.checked() else return Candidate { text: "", fits: [] }
-  standing = submission.standing(report.wording())
   chosen = if moves.get(checked.tidied)?.subtask_id is some(id) {
     problem.position_of(id)
   } else {
@@ -267,9 +265,8 @@ fn candidate(
     text: checked.tidied,
     fits: open_groups(checked, sampled.has(checked.tidied)),
     moved_to: chosen.map(subtask => Group.subtask(subtask)),
-    has_answer: standing.is_fresh,
-    is_confirmed: standing == :confirmed,
-    is_ticked: submission.is_sample,
+    standing: submission.standing(report.wording()),
+    is_sample: submission.is_sample,
   }
 }
 

@@ -145,12 +145,12 @@ table Input | text: Str     | subtask: Int | is_valid: Bool {
 }
 
 type Backed = unanswered | given | confirmed
-data Drawn { input: Input, answer: Backed, is_ticked: Bool }
+data Drawn { input: Input, answer: Backed, is_sample: Bool }
 
 // The position of the copy whose answer is exported, by the README's words.
 fn model_copy(drawn: [Drawn], input: Input) -> Int? {
   drawn.find_where(it => it.input == input and it.answer == :confirmed)
-    else drawn.find_where(it => it.input == input and it.answer == :given and it.is_ticked)
+    else drawn.find_where(it => it.input == input and it.answer == :given and it.is_sample)
     else drawn.find_where(it => it.input == input and it.answer == :given)
 }
 
@@ -162,8 +162,8 @@ test "whichever copies are ticked, each sample is exported once, in order, and i
     answer = if it.answer == :unanswered { "" } else { "{id}" }
     sent.push(Submission(id, "", it.input.text, answer: answer))
     if it.answer == :confirmed { sent[id].confirm(:as_typed) }
-    sent[id].set_sample(it.is_ticked)
-    if it.is_ticked and it.input.is_valid and not samples.has(it.input) { samples.push(it.input) }
+    sent[id].set_sample(it.is_sample)
+    if it.is_sample and it.input.is_valid and not samples.has(it.input) { samples.push(it.input) }
   }
 
   exported = entries(board_of(list_problem(), sent))

@@ -2,9 +2,8 @@
 // pass to a copy that stays.
 import ./board { Board }
 import ./report { Checked }
-import ./sorting { Candidate }
+import ./sorting { rank_of }
 import ./submission { Move, Submission }
-import ./wording { Wording }
 import ./words { words_of }
 
 // `earlier` is the move that the heir had, and `move` is the one that it's to have.
@@ -20,9 +19,9 @@ pub fn handover(board: Board, going: Submission, tests: [Submission]) -> Handove
   for sent in tests {
     other = checked_on(board, sent) else continue
     if sent.id == going.id or other.tidied != own.tidied { continue }
-    standing = (sent.is_sample, rank(sent, other.wording))
-    if best is some((_, highest)) and standing <= highest { continue }
-    best = (copy sent, standing)
+    merit = (sent.is_sample, Int(rank_of(sent.standing(other.wording), sent.is_sample)))
+    if best is some((_, highest)) and merit <= highest { continue }
+    best = (copy sent, merit)
   }
 
   (heir, _) = try best
@@ -45,17 +44,6 @@ fn checked_on(board: Board, sent: Submission) -> read Checked? {
   }
 }
 
-fn rank(sent: Submission, wording: read Wording?) -> Int {
-  standing = sent.standing(wording)
-  Candidate {
-    text: "",
-    fits: [],
-    has_answer: standing.is_fresh,
-    is_confirmed: standing == :confirmed,
-    is_ticked: sent.is_sample,
-  }.rank()
-}
-
 pub fn Handover.apply(self, edit heir: Submission) {
   claim heir.version() == (old heir).version() and heir.move() == @move
   claim heir.is_sample == (old heir.is_sample or @gives_tick)
@@ -74,5 +62,5 @@ pub fn Handover.take_back(self, edit heir: Submission) {
 // tests in the order in which their moves are to count as made, with the copy that's kept last.
 pub fn with_undated_moves(tests: [Submission]) -> List<Submission> {
   undated = tests.filter(sent => sent.move().subtask_id is not none and sent.move().at == 0)
-  undated.sorted_by(sent => (rank(sent, none), -sent.id))
+  undated.sorted_by(sent => (Int(rank_of(sent.standing(none), sent.is_sample)), -sent.id))
 }

@@ -1,21 +1,30 @@
 // Decides which group each test goes in, and which tests are copies of others.
 import ./groups { Group }
+import ./submission { Standing }
 
 // `fits` has the groups that the test may go in, from the first on.
 pub data Candidate {
   text: Text,
   fits: List<Group>,
   moved_to: Group? = none,
-  has_answer: Bool = false,
-  is_confirmed: Bool = false,
-  is_ticked: Bool = false,
+  standing: Standing = :missing,
+  is_sample: Bool = false,
 }
 
-// Of several copies, the first with the highest rank is kept. Being ticked as a sample only
-// decides between copies that are unconfirmed, and never costs an answer.
-pub fn Candidate.rank(self) -> Int {
-  if @is_confirmed { return 4 }
-  (if @has_answer { 2 } else { 0 }) + (if @is_ticked { 1 } else { 0 })
+// Of several copies, the first with the highest rank is kept. These go from the lowest up.
+pub type Rank = unanswered | unanswered_sample | answered | answered_sample | confirmed
+
+// Being a sample only decides between copies that are unconfirmed, and never costs an answer.
+pub table rank_of(standing: Standing, is_sample: Bool) -> Rank {
+  :missing or :stale | false => :unanswered
+  :missing or :stale | true  => :unanswered_sample
+  :given             | false => :answered
+  :given             | true  => :answered_sample
+  :confirmed         | _     => :confirmed
+}
+
+fn Candidate.outranks(self, other: Candidate) -> Bool {
+  Int(rank_of(@standing, @is_sample)) > Int(rank_of(other.standing, other.is_sample))
 }
 
 // A duplicate has the position of the copy that's kept.
@@ -48,8 +57,8 @@ pub fn sort(candidates: [Candidate]) -> List<Fate> {
         and result[kept] is :placed(_)
         and candidates[kept].text == candidate.text
         and not candidate.fits.is_empty()
-        and candidates[kept].rank() >= candidate.rank()
-        and (kept < i or candidates[kept].rank() > candidate.rank())
+        and not candidate.outranks(candidates[kept])
+        and (kept < i or candidates[kept].outranks(candidate))
     }
   }
 
@@ -91,8 +100,8 @@ fn copies_to_keep(candidates: [Candidate]) -> Map<Text, Size> {
   claim every at, candidate in candidates {
     if not candidate.fits.is_empty() {
       result.get(candidate.text) is some(i)
-        and candidates[i].rank() >= candidate.rank()
-        and (i <= at or candidates[i].rank() > candidate.rank())
+        and not candidate.outranks(candidates[i])
+        and (i <= at or candidates[i].outranks(candidate))
     }
   }
 
@@ -100,7 +109,7 @@ fn copies_to_keep(candidates: [Candidate]) -> Map<Text, Size> {
   for i, candidate in candidates {
     if candidate.fits.is_empty() { continue }
     if kept.get(candidate.text) is some(earlier) {
-      if candidates[earlier].rank() >= candidate.rank() { continue }
+      if not candidate.outranks(candidates[earlier]) { continue }
     }
 
     kept[candidate.text] = i

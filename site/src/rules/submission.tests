@@ -153,15 +153,15 @@ test "a sample stays one through a repair, an edit, a restore and being saved" {
   expect sent.version() == sample().version()
 }
 
-test "undoing a restore leaves the tick as it is now" (was_ticked: Bool, is_ticked: Bool) {
+test "undoing a restore leaves the tick as it is now" (was_sample: Bool, is_sample: Bool) {
   var before = sample()
-  before.set_sample(was_ticked)
+  before.set_sample(was_sample)
   before.rewrite("1 5")
   var now = copy before
   now.restore()
-  now.set_sample(is_ticked)
+  now.set_sample(is_sample)
   undone = unrestored(now, before) else panic("it wasn't undone")
-  expect undone.input == "1 5" and undone.is_sample == is_ticked
+  expect undone.input == "1 5" and undone.is_sample == is_sample
 }
 
 expect not json.decode<Submission>(`{"id":1,"name":"a","input":"","answer":"missing"}`).is_sample
