@@ -77,9 +77,9 @@ test "the dialog shows what each test would get, and Cancel changes nothing" {
 
 test "an answer that disagrees is replaced only if it's ticked, and that's saved" {
   set_time_limit(120s)
-  (tab, (is_ticked, kept)) = (open_four_tests(), each((false, 4), (true, 5)))
+  (tab, (replaces, kept)) = (open_four_tests(), each((false, 4), (true, 5)))
   give(tab, inputs + outputs)
-  if is_ticked { tab.click("Replace the answer of ewa") }
+  if replaces { tab.click("Replace the answer of ewa") }
   apply(tab)
   for _ in 0..2 {
     expect exported(tab) == [
@@ -88,9 +88,9 @@ test "an answer that disagrees is replaced only if it's ticked, and that's saved
       "sum1c: 2 / 7 8 → 15",
       "sum2a: 3 / 1 2 3 → 6",
     ]
-    expect unconfirmed(tab) == if is_ticked { [] } else { ["1 exported answer is unconfirmed."] }
+    expect unconfirmed(tab) == if replaces { [] } else { ["1 exported answer is unconfirmed."] }
     expect standings(tab)
-      == ["Confirmed", "Confirmed", if is_ticked { "Confirmed" } else { "Given" }, "Confirmed"]
+      == ["Confirmed", "Confirmed", if replaces { "Confirmed" } else { "Given" }, "Confirmed"]
     expect names_in(tab, 1) == ["ola", "ewa", "kuba"] and names_in(tab, 2) == ["jan"]
     tab.reload()
     settle()
@@ -272,10 +272,10 @@ test "all that disagree are ticked at once, and the dialog fits a phone" {
   expect tab.texts(css(".place samp"))[2..] == ["4 ends here", "4 5"]
   expect not tab.overflows_horizontally(css("dialog"))
     and not tab.overflows_horizontally(css(".findings"))
-  for is_ticked in [true, false] {
+  for replaces in [true, false] {
     tab.click("Replace all")
     for name in ["jan", "ewa"] {
-      expect tab.is_checked("Replace the answer of {name}") == is_ticked
+      expect tab.is_checked("Replace the answer of {name}") == replaces
     }
 
     settle()

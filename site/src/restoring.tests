@@ -8,9 +8,9 @@ with test_tabs
 
 const one_unconfirmed: List<Text> = ["1 exported answer is unconfirmed."]
 
-fn solve(tab: BrowserTab, output: Str, is_ticked: Bool = false) {
+fn solve(tab: BrowserTab, output: Str, replaces: Bool = false) {
   give(tab, pair("a", "2\n1 2\n", output))
-  if is_ticked { tab.click("Replace the answer of ola") }
+  if replaces { tab.click("Replace the answer of ola") }
   apply(tab)
 }
 
@@ -38,7 +38,7 @@ test "restoring only blanks leaves the answer that has been given since" {
   tab = open_sums()
   paste_tests(tab, "=== ola\n2\n1  2\n--- answer\n4\n")
   edit_on_sheet(tab, "ola", "Edit input", "2\n1 2\n")
-  solve(tab, "3", is_ticked: true)
+  solve(tab, "3", replaces: true)
   press_on_sheet(tab, "ola", "Restore the original")
   expect exported(tab) == ["sum1a: 2 / 1 2 → 3"] and unconfirmed(tab) == []
   tab.click("ola")
@@ -51,7 +51,7 @@ test "an answer that the layout has made stale gives way to the first, until tha
   tab = open_sums()
   paste_tests(tab, "=== ola\n2\n1  02\n--- answer\n4\n")
   edit_on_sheet(tab, "ola", "Edit input", "2\n1 02\n")
-  solve(tab, "3", is_ticked: true)
+  solve(tab, "3", replaces: true)
   tab.reload()
   settle()
   set_layout(tab, "n\nword(a)[n]")

@@ -154,13 +154,13 @@ pub fn give_answer(id: Int, answer: Str, seen: Str, was_stale: Bool) {
 
 // Only the latest of these can be undone. Looking through the answers takes a while, so the offer
 // stays until it's dismissed.
-pub action apply_answers(matches: List<Match>, ticked: List<Match>) {
+pub action apply_answers(matches: List<Match>, to_replace: List<Match>) {
   restart if running
 
   var changed = List<(Submission, Submission)>()
   for found in matches {
     before = find(found.id) else continue
-    after = found.applied_to(before, ticked.has(found)) else continue
+    after = found.applied_to(before, to_replace.has(found)) else continue
     @saved_tests.set("{found.id}", copy after)
     changed.push((before, after))
   }

@@ -14,7 +14,7 @@ type Step =
   | retype(Typed)
   | answer(Said)
   | switch_layout
-  | solve(Said, is_ticked: Bool)
+  | solve(Said, replaces: Bool)
   | undo_solving(is_latest: Bool)
   | restore
   | undo_restoring(is_latest: Bool)
@@ -47,14 +47,14 @@ fn History.take_step(edit self, step: Step) {
     :retype(typed) => @sent.rewrite(typed.input)
     :answer(said) => @sent.give_answer(said.name, before.input, was_stale: was_stale)
     :switch_layout => @keeps_zeros = not @keeps_zeros
-    :solve(output, is_ticked) => {
+    :solve(output, replaces) => {
       input = @exported()
       files = [
         Dropped { name: "a.in", contents: input },
         Dropped { name: "a.out", contents: output.name },
       ]
 
-      @sent = Plan(@board(), files, []).matches[0].applied_to(before, is_ticked)
+      @sent = Plan(@board(), files, []).matches[0].applied_to(before, replaces)
         else panic("it wasn't applied")
       @applied.push(Applied { input, output, before, after: copy @sent })
     }

@@ -97,7 +97,8 @@ fn match_of(row: Row, wording: Wording, output: Str) -> Match {
 }
 
 // Returns the test with the solution's answer taken in, or none if it's no longer as it was seen.
-pub fn Match.applied_to(self, sent: Submission, is_ticked: Bool) -> Submission? {
+// `replaces` is the coach's choice for an answer that disagrees.
+pub fn Match.applied_to(self, sent: Submission, replaces: Bool) -> Submission? {
   claim (result is none) == (sent.version() != @seen)
   claim if result is some(after) { after.id == sent.id and after.input == sent.input }
   claim if result is some(after) {
@@ -105,7 +106,7 @@ pub fn Match.applied_to(self, sent: Submission, is_ticked: Bool) -> Submission? 
   }
 
   claim if result is some(after) {
-    if @outcome == :unanswered or (@outcome != :agrees and is_ticked) {
+    if @outcome == :unanswered or (@outcome != :agrees and replaces) {
       after.answer == :fresh(@output)
         and after.backing.worked_out_for == @wording
         and after.standing(@wording) == :confirmed
@@ -132,7 +133,7 @@ pub fn Match.applied_to(self, sent: Submission, is_ticked: Bool) -> Submission? 
     :agrees => after.confirm(@wording)
     :disagrees(_, _) => {
       after.dispute()
-      if is_ticked { after.take_answer(@output, @wording) }
+      if replaces { after.take_answer(@output, @wording) }
     }
   }
 
@@ -146,17 +147,17 @@ pub proof fn applying_does_no_harm(
   pair: Pair,
   found: Match,
   sent: Submission,
-  is_ticked: Bool,
+  replaces: Bool,
 ) {
   require row.report.is_true_of(rules, row.submission.input), found.is_of(row, pair)
 
-  // No fresh answer is replaced unless it's ticked.
-  claim if found.applied_to(sent, is_ticked) is some(after) and after.answer != sent.answer {
-    is_ticked or not sent.standing(row.report.wording()).is_fresh
+  // No fresh answer is replaced unless the coach chooses that.
+  claim if found.applied_to(sent, replaces) is some(after) and after.answer != sent.answer {
+    replaces or not sent.standing(row.report.wording()).is_fresh
   }
 
   // A new answer is the pair's output, and is tied to just the words of the pair's input.
-  claim if found.applied_to(sent, is_ticked) is some(after) and after.answer != sent.answer {
+  claim if found.applied_to(sent, replaces) is some(after) and after.answer != sent.answer {
     after.answer == :fresh(pair.output)
       and after.backing.worked_out_for is some(solved)
       and every text: Text {
@@ -165,7 +166,7 @@ pub proof fn applying_does_no_harm(
   }
 
   // The answer ends up confirmed just when it has the output's words.
-  claim if found.applied_to(sent, is_ticked) is some(after) {
+  claim if found.applied_to(sent, replaces) is some(after) {
     (after.standing(row.report.wording()) == :confirmed)
       == (words_of(after.answer.text()) == words_of(pair.output))
   }

@@ -20,10 +20,10 @@ fn plan_for(task: Problem, sent: [Submission], pairs: [(Str, Str)]) -> Plan {
 }
 
 // The tests' ids are their positions.
-fn applied(plan: Plan, sent: [Submission], is_ticked: Bool = false) -> List<Submission> {
+fn applied(plan: Plan, sent: [Submission], replaces: Bool = false) -> List<Submission> {
   var after: List<Submission> = sent
   for found in plan.matches {
-    after[found.id] = found.applied_to(sent[found.id], is_ticked) else panic("it has changed")
+    after[found.id] = found.applied_to(sent[found.id], replaces) else panic("it has changed")
   }
 
   after
@@ -121,7 +121,7 @@ type Step =
   | retype(Typed)
   | restore
   | switch_layout
-  | solve(is_second_solution: Bool, is_ticked: Bool)
+  | solve(is_second_solution: Bool, replaces: Bool)
   | undo
 
 // The solutions print the input that they read, so an exported answer shows what it was for.
@@ -137,11 +137,11 @@ test "whatever happens to a test, the solution's answer goes only beside the wor
       :retype(typed) => sent[0].rewrite(typed.input)
       :restore => sent[0].restore()
       :switch_layout => {}
-      :solve(is_second_solution, is_ticked) => {
+      :solve(is_second_solution, replaces) => {
         entry = bundle.entries(board_of(task, sent))[0]
         output = "{is_second_solution} {entry.input}"
-        after = applied(plan_for(task, sent, [(entry.input, output)]), sent, is_ticked: is_ticked)
-        expected = if is_ticked { copy output } else { entry.answer else output }
+        after = applied(plan_for(task, sent, [(entry.input, output)]), sent, replaces: replaces)
+        expected = if replaces { copy output } else { entry.answer else output }
         expect exported_answers(task, after) == [expected] and after[0].input == sent[0].input
         expect (board_of(task, after).rows[0].standing() == :confirmed) == (expected == output)
         last = (copy sent[0], copy after[0])

@@ -18,8 +18,9 @@ var not_text = List<Text>()
 // It's none while it's being worked out.
 var plan: Plan? = none
 
-// Whole matches, so that a tick lapses if another tab changes the answer that it was for.
-var ticked = List<Match>()
+// The answers that the coach has chosen to replace. They're whole matches, so that a choice lapses
+// if another tab changes the answer that it was for.
+var to_replace = List<Match>()
 
 live has_files = not @files.is_empty() or not @not_text.is_empty()
 live can_compare = @has_files and pipeline.is_current and not add_files.running
@@ -32,7 +33,7 @@ fn close() {
   @files = []
   @not_text = []
   @plan = none
-  @ticked = []
+  @to_replace = []
 }
 
 pub action add_files(given: List<File>) {
@@ -60,13 +61,13 @@ task compare {
 
 fn apply() {
   ready = copy @plan else return
-  workspace.apply_answers(ready.matches, copy @ticked)
+  workspace.apply_answers(ready.matches, copy @to_replace)
   close()
 }
 
-fn tick(matches: [Match], is_ticked: Bool) {
-  @ticked.retain(it => not matches.has(it))
-  if is_ticked { @ticked.extend(matches) }
+fn choose(matches: [Match], replaces: Bool) {
+  @to_replace.retain(it => not matches.has(it))
+  if replaces { @to_replace.extend(matches) }
 }
 
 pub view AnswersDialog() {
@@ -165,8 +166,8 @@ view Disagreements(matches: List<Match>) {
       <label>
         <input
           type="checkbox"
-          checked={matches.all(it => @ticked.has(it))}
-          on.change={tick(matches, checked)}
+          checked={matches.all(it => @to_replace.has(it))}
+          on.change={choose(matches, checked)}
         />
         "Replace all"
       </label>
@@ -182,8 +183,8 @@ view Disagreements(matches: List<Match>) {
             <input
               type="checkbox"
               aria-label="Replace the answer of {it.name}"
-              checked={@ticked.has(it)}
-              on.change={tick([copy it], checked)}
+              checked={@to_replace.has(it)}
+              on.change={choose([copy it], checked)}
             />
             <strong>{it.name}</strong>
           </label>
