@@ -1,25 +1,11 @@
 // All the tests once they've been through the pipeline, as the page shows them.
 import ./groups { Group }
-import ./naming { Namer }
+import ./naming
 import ./problem { Problem, Rules }
 import ./report { Checked, Report, all_met }
-import ./sorting { Candidate, Fate }
-import ./submission { Move, Standing, Submission }
-import ./words
-
-pub table Status | label: Str {
-  needs_approval | "Needs approval"
-  unreadable     | "Unreadable"
-  outside_limits | "Breaks a limit"
-  no_subtask     | "Fits no subtask"
-  duplicate      | "Duplicate"
-  sorted         | "Sorted"
-}
-
-// `file` is what the test is called in the package, such as "dro2b", if it's in it.
-pub data Row { submission: Submission, report: Report, fate: Fate, file: Text? = none }
-
-pub fn Row.standing(self) -> Standing { @submission.standing(@report.wording()) }
+import ./row { Row, Status }
+import ./sorting { Candidate }
+import ./submission { Move, Submission }
 
 // The coach has ticked this test as a sample, or a copy of it.
 pub spec fn is_sampled(report: Report, rows: [Row]) -> Bool {
@@ -119,7 +105,7 @@ pub fn Board.new(
   (sampled, moves) = (sampled_texts(examined), latest_moves(examined))
   candidates = examined.map(((sent, found)) => candidate(problem, sent, found, sampled, moves))
   fates = sorting.sort(candidates)
-  files = name_files(problem, candidates, fates)
+  files = naming.name_files(problem.file_prefix(), problem.subtasks.size, candidates, fates)
   var rows = List<Row>()
   for index, (submission, report) in take examined {
     invariant rows.size == index and every i, row in rows {
@@ -180,54 +166,6 @@ fn latest_moves(examined: [(Submission, Report)]) -> Map<Text, Move> {
   moves
 }
 
-// The samples are named in the order of the ticked tests, whichever copy of each is kept.
-fn name_files(problem: Problem, candidates: [Candidate], fates: [Fate]) -> List<Text?> {
-  claim result.size == fates.size and every at, fate in fates {
-    if fate is :placed(group) {
-      result[at] is some(file) and naming.is_name_in(file, problem.file_prefix(), group)
-    } else {
-      result[at] is none
-    }
-  }
-
-  claim every later, file in result {
-    every earlier in 0..later { file is none or file != result[earlier] }
-  }
-
-  var order = List<Size>()
-  for at, fate in fates {
-    if candidates[at].is_sample {
-      order.push(if fate is :duplicate(kept) { kept } else { at })
-    }
-  }
-
-  // Then every test has a turn, and is named unless it has been already.
-  spec ticked = order.size
-  for at in 0..fates.size {
-    invariant order.size == ticked + at and every i in 0..at { order[ticked + i] == i }
-
-    order.push(at)
-  }
-
-  var files = List<Text?>.filled(fates.size, none)
-  var namer = Namer(problem.file_prefix(), problem.subtasks.size)
-  for turn, at in order {
-    invariant every i, fate in fates {
-      if files[i] is some(file) {
-        fate is :placed(group)
-          and naming.is_name_in(file, namer.prefix, group)
-          and namer.has_given(file)
-      } else {
-        fate is not :placed(_) or turn <= ticked + i
-      }
-    }
-
-    if fates[at] is :placed(group) and files[at] is none { files[at] = namer.next(group) }
-  }
-
-  files
-}
-
 fn candidate(
   problem: Problem,
   submission: Submission,
@@ -272,45 +210,10 @@ fn candidate(
 
 fn open_groups(checked: Checked, is_sample: Bool) -> List<Group> {
   if not is_sample {
-    return fitting_subtasks(checked).map(subtask => Group.subtask(subtask))
+    return checked.fitting_subtasks().map(subtask => Group.subtask(subtask))
   }
 
   if all_met(checked.general) { [:samples] } else { [] }
-}
-
-pub fn fitting_subtasks(checked: Checked) -> List<Size> {
-  var fits = List<Size>()
-  if not all_met(checked.general) { return fits }
-  for subtask, verdicts in checked.subtasks {
-    if all_met(verdicts) { fits.push(subtask) }
-  }
-
-  fits
-}
-
-pub fn Row.status(self) -> Status {
-  match @fate {
-    :placed(_) => :sorted
-    :duplicate(_) => :duplicate
-    :left_out => {
-      if not @report.repairs.is_empty() { return :needs_approval }
-      checked = @report.checked() else return :unreadable
-      if all_met(checked.general) { :no_subtask } else { :outside_limits }
-    }
-  }
-}
-
-// Why a test that's left out is.
-fn Row.trouble(self) -> Text {
-  match @report.finding {
-    :unreadable(line, message) => "Line {line}: {message}"
-    :checked(checked) => {
-      broken = checked.general.first_where(verdict => verdict.breach is not none)
-        else return "It keeps the general limits, but not those of any subtask."
-
-      "Breaks “{broken.limit}”: {broken.breach else ""}."
-    }
-  }
 }
 
 pub fn Board.row(self, id: Int) -> read Row? { @rows.first_where(row => row.submission.id == id) }
@@ -325,14 +228,8 @@ pub fn Board.rows_in(self, group: Group) -> List<Row> {
 pub fn Board.count(self, status: Status) -> Int { @rows.count(row => row.status() == status) }
 
 // The copy that's kept in place of a duplicate.
-fn Board.kept_for(self, row: Row) -> read Row? {
+pub fn Board.kept_for(self, row: Row) -> read Row? {
   if row.fate is :duplicate(kept) { @rows[kept] } else { none }
-}
-
-// The ticked copy that a test is exported in place of, if it isn't ticked itself.
-fn Board.stood_in_for(self, row: Row) -> read Row? {
-  if row.fate != :placed(:samples) or row.submission.is_sample { return none }
-  @rows.first_where(it => it.submission.is_sample and @kept_for(it)?.file == row.file)
 }
 
 // The tests that are left out, with the ones that are quickest to deal with first, and then those
@@ -342,32 +239,6 @@ pub fn Board.needing_attention(self) -> List<Row> {
   found.sorted_by(row => Int(row.status()))
 }
 
-// Says in a sentence or two what has become of a test.
-pub fn Board.remark_on(self, row: Row) -> Text {
-  if @kept_for(row) is some(kept) {
-    warning = if answers_disagree(row, kept) { " Their answers disagree!" } else { "" }
-    sample = if kept.fate == :placed(:samples) { "the sample " } else { "" }
-    return "The same as {sample}{kept.submission.name}, once tidied.{warning}"
-  }
-
-  file = row.file else return row.trouble()
-  remark = match row.standing() {
-    :given | :confirmed => "Will be exported as {file}, with its answer."
-    :stale => "Will be exported as {file}, but without its answer, which was for other values."
-    :missing => "Will be exported as {file}. It has no answer."
-  }
-
-  ticked = @stood_in_for(row) else return remark
-  "{remark} It’s a sample because its copy {ticked.submission.name} is ticked."
-}
-
 pub fn Board.has_disputed_answer(self, row: Row) -> Bool {
-  @kept_for(row) is some(kept) and answers_disagree(row, kept)
-}
-
-// If two copies of a test come with different answers, somebody's solution is wrong.
-fn answers_disagree(a: Row, b: Row) -> Bool {
-  a.standing().is_fresh
-    and b.standing().is_fresh
-    and words.words_of(a.submission.answer.text()) != words.words_of(b.submission.answer.text())
+  @kept_for(row) is some(kept) and row.disagrees_with(kept)
 }

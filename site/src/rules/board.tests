@@ -1,4 +1,5 @@
 import ./helpers { board_of, list_problem, submissions }
+import ./remarks
 
 test "each test gets a status, and a file if it's sorted" {
   inputs: List<Str> = [
@@ -10,8 +11,8 @@ test "each test gets a status, and a file if it's sorted" {
     "Fits no subtask", "Breaks a limit", "Unreadable", "Needs approval", "Duplicate",
   ]
 
-  expect sorted.rows[5].trouble() == "Breaks “a ≤ 100”: a is 101."
-  expect sorted.rows[6].trouble() == "Line 1: a has to be an integer, but is “x”."
+  expect remarks.about(sorted, sorted.rows[5]) == "Breaks “a ≤ 100”: a is 101."
+  expect remarks.about(sorted, sorted.rows[6]) == "Line 1: a has to be an integer, but is “x”."
   expect sorted.kept_for(sorted.rows[8])?.file == "sum1a"
 }
 
@@ -32,14 +33,14 @@ test "copies disagree only if their answers have different values" {
     Submission(2, "", "1 7", answer: "8"),
   ]
   rows = board_of(list_problem(), sent).rows
-  expect not answers_disagree(rows[0], rows[1]) and answers_disagree(rows[0], rows[2])
+  expect not rows[0].disagrees_with(rows[1]) and rows[0].disagrees_with(rows[2])
 }
 
 test "a copy with a fresh answer is kept over one whose answer is stale, and they don't disagree" {
   var sent = [Submission(0, "ola", "1 6", answer: "6"), Submission(1, "iga", "1 7", answer: "7")]
   sent[0].rewrite("1 7")
   sorted = board_of(list_problem(), sent)
-  expect sorted.rows.map(row => sorted.remark_on(row))
+  expect sorted.rows.map(row => remarks.about(sorted, row))
     == ["The same as iga, once tidied.", "Will be exported as sum1a, with its answer."]
 }
 
@@ -51,15 +52,15 @@ test "a sample needn't fit a subtask, but has to be readable and keep the genera
     == ["sum0a", "Breaks a limit", "Unreadable", "Needs approval", "sum0b"]
 }
 
-fn remarks(sent: [Submission]) -> List<Text> {
+fn remarks_on(sent: [Submission]) -> List<Text> {
   sorted = board_of(list_problem(), sent)
-  sorted.rows.map(row => sorted.remark_on(row))
+  sorted.rows.map(row => remarks.about(sorted, row))
 }
 
 test "a ticked copy is kept over an earlier one, which doesn't go in a subtask" {
   var sent = [Submission(0, "ola", "1 7", answer: "8"), Submission(1, "iga", "1  7", answer: "7")]
   sent[1].set_sample(true)
-  expect remarks(sent) == [
+  expect remarks_on(sent) == [
     "The same as the sample iga, once tidied. Their answers disagree!",
     "Will be exported as sum0a, with its answer.",
   ]
@@ -74,7 +75,7 @@ test "a copy with a better answer takes the ticked one's name, even if it fits n
   ]
 
   for id in [1, 2] { sent[id].set_sample(true) }
-  expect remarks(sent) == [
+  expect remarks_on(sent) == [
     "Will be exported as sum0b, with its answer. It’s a sample because its copy iga is ticked.",
     "Will be exported as sum0a, with its answer.",
     "The same as the sample ola, once tidied.",

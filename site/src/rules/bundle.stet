@@ -1,7 +1,7 @@
 // Makes the package that goes to the judge, with folders and names in the style of SIO2.
 import json
 import ./answers
-import ./board { Board, Row }
+import ./board { Board }
 import ./checks
 import ./groups { Group }
 import ./meaning
@@ -9,6 +9,8 @@ import ./miscounts
 import ./naming
 import ./problem { Rules }
 import ./reading
+import ./remarks
+import ./row { Row }
 import ./tidy
 import ./words { has_values, words_of }
 import ./zip { Member }
@@ -246,17 +248,17 @@ fn summary(board: Board) -> Text {
   for row in board.rows {
     name = row.submission.name
     if row.file is some(file) {
-      exported.push("{file}: {name}{remarks(row)}\n")
+      exported.push("{file}: {name}{notes_on(row)}\n")
     } else {
       confirmation = if row.standing() == :confirmed { " Its answer is confirmed." } else { "" }
-      left_out.push("{name}: {board.remark_on(row)}{confirmation}\n")
+      left_out.push("{name}: {remarks.about(board, row)}{confirmation}\n")
     }
   }
 
   "Exported\n{exported.sorted().join("")}\nLeft out\n{left_out.join("")}"
 }
 
-fn remarks(row: Row) -> Text {
+fn notes_on(row: Row) -> Text {
   changes = row.submission.changes.map(change => "; {change}").join("")
   match row.standing() {
     :confirmed => changes + "; answer confirmed"

@@ -1,5 +1,6 @@
 import ./groups { Group }
 import ./helpers { board_of, list_problem }
+import ./row { Row }
 
 // `first` is the position of the first subtask that it fits, and it fits all those after.
 table Input | text: Str    | first: Size {
@@ -21,7 +22,7 @@ fn input_of(sent: Submission) -> Input {
   if sent.input.contains("7") { :short } else { :rising }
 }
 
-fn row_of(sorted: Board, input: Input) -> board.Row? {
+fn row_of(sorted: Board, input: Input) -> Row? {
   sorted.rows.first_where(row => row.file is not none and input_of(row.submission) == input)
 }
 

@@ -1,10 +1,11 @@
 // Finds the limits that no test reaches. A subtask whose n never gets to its bound lets a solution
 // that's too slow for it pass.
-import ./board { Board, Row }
+import ./board { Board }
 import ./limits { Limit }
 import ./meaning
 import ./reading
 import ./report { Approach, has_no_gap }
+import ./row { Row }
 
 // The test that comes nearest to a bound.
 pub data Nearest { approach: Approach, file: Text }

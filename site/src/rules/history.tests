@@ -4,6 +4,7 @@ import ./helpers { Typed, board_of }
 import ./intake { Dropped }
 import ./matching { Plan }
 import ./problem { Problem }
+import ./row { Row }
 import ./submission { Submission }
 import ./words { words_of }
 
@@ -35,7 +36,7 @@ fn History.board(self) -> board.Board {
   board_of(task, [copy @sent])
 }
 
-fn History.row(self) -> board.Row { @board().rows[0] }
+fn History.row(self) -> Row { @board().rows[0] }
 
 fn History.exported(self) -> Text {
   @row().report.checked()?.tidied else panic("it's unreadable")

@@ -1,9 +1,10 @@
 // Finds the tests that the model solution's outputs belong to, and gives them those answers.
-import ./board { Board, Row }
+import ./board { Board }
 import ./difference { Spot }
 import ./intake { Dropped }
 import ./pairing { Pair, Unused }
 import ./problem { Rules }
+import ./row { Row }
 import ./submission { Submission, Version }
 import ./wording { Wording, spelled_out }
 import ./words { words_of }

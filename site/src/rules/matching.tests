@@ -1,6 +1,7 @@
 import ./bundle
 import ./helpers { Typed, board_of, submissions }
 import ./problem { Problem }
+import ./remarks
 
 fn sums(layout: Str = "n\na[n]", limits: Str = "") -> Problem {
   var task = Problem { code: "sum", layout, limits }
@@ -45,7 +46,8 @@ test "a pair belongs to every copy, and the first that it confirms is kept" {
   sorted = board_of(sums(), after)
   expect sorted.rows.map(row => row.standing()) == [:given, :confirmed, :confirmed]
   expect exported_answers(sums(), after) == ["3\n"] and after[0].answer == :fresh("4")
-  expect sorted.remark_on(sorted.rows[0]) == "The same as jan, once tidied. Their answers disagree!"
+  expect remarks.about(sorted, sorted.rows[0])
+    == "The same as jan, once tidied. Their answers disagree!"
 }
 
 test "a test that's left out for its limits takes its answer, and isn't named if it gets none" {

@@ -3,6 +3,7 @@ import ./board { Board }
 import ./bundle
 import ./helpers { board_of, misled_board }
 import ./problem { Problem }
+import ./remarks
 import ./submission { Submission }
 import ./warnings
 
@@ -93,7 +94,7 @@ test "until it's approved, it has no duplicates and is none" {
 test "an edge that would swallow the count of queries is noticed" {
   layout = "n m\nm edges on 1..n: u v\nq\nq lines: vertex(x)"
   board = sorted(layout, ["3 3 / 2 1 / 2 3 / 3 / 2 / 1 / 2"])
-  expect board.remark_on(board.rows[0])
+  expect remarks.about(board, board.rows[0])
     == "Line 4: The counts call for 2 values here, but the line has 1."
   expect repairs_for(board)[0] == "Change m from 3 to 2: 3 2 / 2 1 / 2 3 / 3 / 2 / 1 / 2"
 }
@@ -118,14 +119,14 @@ test "if the search gives up, the test is held back, and can be kept as it's cou
   layout = "x y z\na[x * y * z]\nb[x * y * z]"
   board = sorted(layout, ["5 10 10 / " + "7 ".repeat(999) + " / 7"])
   expect board.rows[0].status() == :needs_approval and repairs_for(board).size == 1
-  expect board.remark_on(board.rows[0]).ends_with("there are too many to try.")
+  expect remarks.about(board, board.rows[0]).ends_with("there are too many to try.")
   expect approved(board, 0).rows[0].status() == :sorted
 }
 
 test "a wrong count is noticed in a file whose lines end with a bare carriage return" {
   board = sorted(cases, ["2\r4\r1 2 3\r2\r1 5\r"])
   expect exported(board) == []
-  expect board.remark_on(board.rows[0]).starts_with("Line 3: ")
+  expect remarks.about(board, board.rows[0]).starts_with("Line 3: ")
 }
 
 test "wrong counts aren't exported just because the right ones are larger than the test" {

@@ -1,5 +1,6 @@
 // Names the tests in a package, as in dro2b. A judge finds a test's group by that number alone.
 import ./groups { Group }
+import ./sorting { Candidate, Fate }
 
 pub spec fn is_letters(text: [u8]) -> Bool {
   every c in text { c is 'a'..='z' }
@@ -15,18 +16,70 @@ pub spec fn is_name_in(name: [u8], prefix: [u8], group: Group) -> Bool {
     and is_letters(name[start.size..])
 }
 
+// The samples are named in the order of the ticked tests, whichever copy of each is kept.
+pub fn name_files(
+  prefix: Str,
+  subtasks: Size,
+  candidates: [Candidate],
+  fates: [Fate],
+) -> List<Text?> {
+  proved require is_letters(prefix)
+  claim result.size == fates.size and every at, fate in fates {
+    if fate is :placed(group) {
+      result[at] is some(file) and is_name_in(file, prefix, group)
+    } else {
+      result[at] is none
+    }
+  }
+
+  claim every later, file in result {
+    every earlier in 0..later { file is none or file != result[earlier] }
+  }
+
+  var order = List<Size>()
+  for at, fate in fates {
+    if candidates[at].is_sample {
+      order.push(if fate is :duplicate(kept) { kept } else { at })
+    }
+  }
+
+  // Then every test has a turn, and is named unless it has been already.
+  spec ticked = order.size
+  for at in 0..fates.size {
+    invariant order.size == ticked + at and every i in 0..at { order[ticked + i] == i }
+
+    order.push(at)
+  }
+
+  var files = List<Text?>.filled(fates.size, none)
+  var namer = Namer(prefix, subtasks)
+  for turn, at in order {
+    invariant every i, fate in fates {
+      if files[i] is some(file) {
+        fate is :placed(group) and is_name_in(file, namer.prefix, group) and namer.has_given(file)
+      } else {
+        fate is not :placed(_) or turn <= ticked + i
+      }
+    }
+
+    if fates[at] is :placed(group) and files[at] is none { files[at] = namer.next(group) }
+  }
+
+  files
+}
+
 // `counts` has how many names each group has been given, by its number.
-pub type Namer { pub readonly prefix: Text, counts: List<Size> }
+type Namer { prefix: Text, counts: List<Size> }
   claim is_letters(@prefix)
 
-pub fn Namer.new(prefix: Str, subtasks: Size) -> Namer {
+fn Namer.new(prefix: Str, subtasks: Size) -> Namer {
   proved require is_letters(prefix)
   claim result.prefix == prefix
 
   Namer { prefix, counts: List.filled(subtasks + 1, Size(0)) }
 }
 
-pub spec fn Namer.has_given(self, name: [u8]) -> Bool {
+spec fn Namer.has_given(self, name: [u8]) -> Bool {
   any group: Group {
     @counts.get(group.number()) is some(count)
       and is_name_in(name, @prefix, group)
@@ -34,7 +87,7 @@ pub spec fn Namer.has_given(self, name: [u8]) -> Bool {
   }
 }
 
-pub fn Namer.next(edit self, group: Group) -> Text {
+fn Namer.next(edit self, group: Group) -> Text {
   claim is_name_in(result, @prefix, group) and @prefix == old @prefix
   claim @has_given(result) and not (old self).has_given(result)
   claim every name: Text {

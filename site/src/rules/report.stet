@@ -48,6 +48,16 @@ pub data Report { finding: Finding, repairs: List<Repair> }
 
 pub fn all_met(verdicts: [Verdict]) -> Bool { verdicts.all(verdict => verdict.breach is none) }
 
+pub fn Checked.fitting_subtasks(self) -> List<Size> {
+  var fits = List<Size>()
+  if not all_met(@general) { return fits }
+  for subtask, verdicts in @subtasks {
+    if all_met(verdicts) { fits.push(subtask) }
+  }
+
+  fits
+}
+
 // The test was checked, and broke none of the general limits or a subtask's own. Samples have no
 // limits of their own.
 pub spec fn Report.fits(self, group: Group) -> Bool {

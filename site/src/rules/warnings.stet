@@ -1,7 +1,8 @@
 // What a coach should know before sending a package to the judge. None of it stops the export.
-import ./board { Board, Row }
+import ./board { Board }
 import ./coverage
 import ./report { Checked }
+import ./row { Row }
 
 pub fn about(board: Board) -> List<Text> {
   exported = board.rows.filter(row => row.file is not none)

@@ -2,7 +2,8 @@
 import fields
 import icons { Icon }
 import extra/data_table { DataTable }
-import ../rules/board { Board, Row, fitting_subtasks }
+import ../rules/board { Board }
+import ../rules/row { Row }
 import ../selection
 import ../workspace
 import ./badges { Numeral, StatusBadge }
@@ -10,7 +11,7 @@ import ./badges { Numeral, StatusBadge }
 data Listed { id: Int, name: Text, status: Text, file: Text, fits: Text, answer: Text, bytes: Int }
 Listed is fields.Fields
 
-fn fits_of(row: Row) -> List<Size> { fitting_subtasks(row.report.checked() else return []) }
+fn fits_of(row: Row) -> List<Size> { row.report.checked()?.fitting_subtasks() else [] }
 
 fn listed(row: Row) -> Listed {
   Listed {

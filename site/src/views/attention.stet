@@ -1,5 +1,6 @@
 // The tests that the coach should look at: those left out, and those whose answer is stale.
 import ../rules/board { Board }
+import ../rules/remarks
 import ../selection
 import ./badges { StatusBadge }
 
@@ -20,7 +21,7 @@ pub view Attention(board: Board) {
             </span>
             <strong class="name">{row.submission.name}</strong>
             <span class="why">
-              {board.remark_on(row)}
+              {remarks.about(board, row)}
               if row.report.repairs.first() is some(repair) { " " <em>"{repair.title}?"</em> }
             </span>
             <button

@@ -1,4 +1,4 @@
-import ../rules/board { Status }
+import ../rules/row { Status }
 
 table tone(status: Status) -> Literal {
   :sorted         => "success"

@@ -2,7 +2,9 @@
 import icons { Icon }
 import widgets/dialog
 import ../pipeline
-import ../rules/board { Board, Row }
+import ../rules/board { Board }
+import ../rules/remarks
+import ../rules/row { Row }
 import ../rules/submission { Submission }
 import ../selection
 import ../workspace
@@ -46,7 +48,7 @@ pub view Inspector(board: Board, row: Row) {
       <SampleBox sent={@sent}/>
       if @is_checked {
         <p class="remark">
-          <StatusBadge status={row.status()}/> <span>{board.remark_on(row)}</span>
+          <StatusBadge status={row.status()}/> <span>{remarks.about(board, row)}</span>
         </p>
         <Suggestions row={row}/>
       } else {

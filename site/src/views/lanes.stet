@@ -1,7 +1,8 @@
 // The sorted tests, with a lane for each subtask, and one before them for any samples.
-import ../rules/board { Board, Row }
+import ../rules/board { Board }
 import ../rules/coverage
 import ../rules/problem { Subtask }
+import ../rules/row { Row }
 import ../selection
 import ./badges { Numeral, SamplesNumeral }
 import ./reaches { Reaches }

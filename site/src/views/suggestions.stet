@@ -1,7 +1,7 @@
 // The repairs that would change a test's values, each waiting for the coach's approval.
 import icons { Icon }
-import ../rules/board { Row }
 import ../rules/excerpt { Change }
+import ../rules/row { Row }
 import ../rules/submission { Repair, Submission }
 import ../workspace
 

@@ -1,12 +1,13 @@
 // Which limits a test satisfies, and the choice of its subtask.
 import icons { Icon }
-import ../rules/board { Board, Row, fitting_subtasks }
+import ../rules/board { Board }
 import ../rules/report { Checked, Verdict }
+import ../rules/row { Row }
 import ../workspace
 import ./badges { Numeral }
 
 pub view Verdicts(board: Board, row: Row, checked: Checked) {
-  live fits = fitting_subtasks(checked)
+  live fits = checked.fitting_subtasks()
 
   // Choosing the first subtask that fits is the same as leaving it to the sorter.
   fn move_to(subtask: Size, id: Int) {
