@@ -129,13 +129,13 @@ pub fn move(id: Int, subtask_id: Int?) {
 }
 
 fn handover_from(going: Submission) -> Handover? {
-  copies.handover(try pipeline.latest, going, @submissions)
+  copies.handover((try pipeline.latest).rows, going, @submissions)
 }
 
 // This test's input is about to change, and any copies of it are to stay in their subtask.
 fn leave_move(id: Int) {
   if find(id) is some(sent) and handover_from(sent) is some(handover) {
-    @saved_tests.change("{handover.heir_id}", heir => heir.set_move(handover.move))
+    @saved_tests.change("{handover.heir_id}", heir => handover.on_new_input(edit heir))
   }
 }
 
@@ -214,7 +214,7 @@ pub action remove_tests(ids: List<Int>) {
   var handovers = List<Handover>()
   for sent in removed {
     handover = handover_from(sent) else continue
-    @saved_tests.change("{handover.heir_id}", heir => handover.apply(edit heir))
+    @saved_tests.change("{handover.heir_id}", heir => handover.on_removal(edit heir))
     handovers.push(handover)
   }
 

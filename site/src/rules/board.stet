@@ -1,4 +1,5 @@
 // All the tests once they've been through the pipeline, as the page shows them.
+import ./copies { Placement, any_copy_is_sample, is_latest_move }
 import ./groups { Group }
 import ./naming
 import ./problem { Problem, Rules }
@@ -6,15 +7,6 @@ import ./report { Checked, Report, all_met }
 import ./row { Row, Status }
 import ./sorting { Candidate }
 import ./submission { Move, Submission }
-
-// The coach has ticked this test as a sample, or a copy of it.
-pub spec fn is_sampled(report: Report, rows: [Row]) -> Bool {
-  any row in rows {
-    row.submission.is_sample
-      and row.report.finding is :checked(checked)
-      and checked.tidied == report.tidied()
-  }
-}
 
 pub type Board {
   pub readonly problem: Problem,
@@ -29,13 +21,13 @@ pub type Board {
   claim every at, row in @rows {
     match row.fate {
       :placed(group) =>
-        row.report.fits(group) and (group == :samples) == is_sampled(row.report, @rows)
+        row.report.fits(group) and (group == :samples) == any_copy_is_sample(row.report, @rows)
       :left_out => (every subtask: Size { not row.report.fits(:subtask(subtask)) })
-        and not (is_sampled(row.report, @rows) and row.report.fits(:samples))
+        and not (any_copy_is_sample(row.report, @rows) and row.report.fits(:samples))
       :duplicate(kept) => kept < @rows.size
         and @rows[kept].fate is :placed(_)
         and @rows[kept].report.tidied() == row.report.tidied()
-        and (is_sampled(row.report, @rows)
+        and (any_copy_is_sample(row.report, @rows)
           or any subtask: Size { row.report.fits(:subtask(subtask)) })
         and (@rows[kept].standing().is_fresh or not row.standing().is_fresh)
         and (row.standing() != :confirmed or (@rows[kept].standing() == :confirmed and kept < at))
@@ -102,8 +94,8 @@ pub fn Board.new(
     }
   }
 
-  (sampled, moves) = (sampled_texts(examined), latest_moves(examined))
-  candidates = examined.map(((sent, found)) => candidate(problem, sent, found, sampled, moves))
+  placements = copies.placements(examined)
+  candidates = examined.map(((sent, found)) => candidate(problem, sent, found, placements))
   fates = sorting.sort(candidates)
   files = naming.name_files(problem.file_prefix(), problem.subtasks.size, candidates, fates)
   var rows = List<Row>()
@@ -120,59 +112,13 @@ pub fn Board.new(
   Board { problem, rules, rows }
 }
 
-// A sample's input is in the statement, so no copy of it may earn points either.
-fn sampled_texts(examined: [(Submission, Report)]) -> Set<Text> {
-  claim every text: Text {
-    result.has(text) == any (sent, found) in examined {
-      sent.is_sample and found.finding is :checked(checked) and checked.tidied == text
-    }
-  }
-
-  var texts = Set<Text>()
-  for (sent, found) in examined {
-    if sent.is_sample and found.checked() is some(checked) { _ = texts.add(checked.tidied) }
-  }
-
-  texts
-}
-
-// Some test that's tidied to this text has the move, and none has a later one.
-spec fn is_latest_move(move: Move, text: Str, examined: [(Submission, Report)]) -> Bool {
-  (any (sent, found) in examined {
-    found.finding is :checked(checked) and checked.tidied == text and sent.move() == move
-  })
-    and every (sent, found) in examined {
-      if found.finding is :checked(checked) and checked.tidied == text {
-        not sent.move().is_after(move)
-      }
-    }
-}
-
-// An input that has never been moved is left out.
-fn latest_moves(examined: [(Submission, Report)]) -> Map<Text, Move> {
-  claim every text, move in result { is_latest_move(move, text, examined) }
-  claim every (sent, found) in examined {
-    if found.finding is :checked(checked) { result.has(checked.tidied) or sent.move() == Move {} }
-  }
-
-  var moves = Map<Text, Move>()
-  for (sent, found) in examined {
-    checked = found.checked() else continue
-    if sent.move().is_after(moves.get(checked.tidied) else Move {}) {
-      moves[checked.tidied] = sent.move()
-    }
-  }
-
-  moves
-}
-
 fn candidate(
   problem: Problem,
   submission: Submission,
   report: Report,
-  sampled: Set<Text>,
-  moves: Map<Text, Move>,
+  placements: Map<Text, Placement>,
 ) -> Candidate {
+  spec is_sample = placements.get(report.tidied())?.is_sample else false
   claim result.text == report.tidied()
   claim if not result.fits.is_empty() {
     result.standing == submission.standing(report.wording())
@@ -180,28 +126,21 @@ fn candidate(
   }
 
   claim every group: Group {
-    result.fits.has(group)
-      == (report.fits(group) and (group == :samples) == sampled.has(report.tidied()))
+    result.fits.has(group) == (report.fits(group) and (group == :samples) == is_sample)
   }
 
-  claim result.fits.is_empty()
-    or sampled.has(report.tidied())
-    or any subtask: Size { report.fits(:subtask(subtask)) }
+  claim result.fits.is_empty() or is_sample or any subtask: Size { report.fits(:subtask(subtask)) }
 
   claim if result.fits.first() is some(:subtask(first)) {
     every earlier in 0..first { not report.fits(:subtask(earlier)) }
   }
 
   checked = report.checked() else return Candidate { text: "", fits: [] }
-  chosen = if moves.get(checked.tidied)?.subtask_id is some(id) {
-    problem.position_of(id)
-  } else {
-    none
-  }
-
+  shared = placements.get(checked.tidied) else Placement {}
+  chosen = if shared.move.subtask_id is some(id) { problem.position_of(id) } else { none }
   Candidate {
     text: checked.tidied,
-    fits: open_groups(checked, sampled.has(checked.tidied)),
+    fits: open_groups(checked, shared.is_sample),
     moved_to: chosen.map(subtask => Group.subtask(subtask)),
     standing: submission.standing(report.wording()),
     is_sample: submission.is_sample,

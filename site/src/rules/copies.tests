@@ -1,6 +1,6 @@
+import ./board { Board }
 import ./groups { Group }
 import ./helpers { board_of, list_problem }
-import ./row { Row }
 
 // `first` is the position of the first subtask that it fits, and it fits all those after.
 table Input | text: Str    | first: Size {
@@ -48,9 +48,9 @@ fn remove(edit tests: List<Submission>, start: Int, end: Int) {
   staying = copy tests
   var handovers = List<Handover>()
   for sent in removed {
-    found = handover(sorted, sent, tests) else continue
+    found = handover(sorted.rows, sent, tests) else continue
     heir = with_id(tests, found.heir_id)
-    found.apply(edit tests[heir])
+    found.on_removal(edit tests[heir])
     handovers.push(found)
   }
 
