@@ -1,7 +1,7 @@
 import test_tabs { BrowserTab, css }
 import ./helpers {
   apply, edit_on_sheet, exported, give, is_sample, names_in, open_roads, open_sums, pair,
-  paste_tests, press_on_sheet, remove_test, save, settle, undo,
+  paste_tests, press_on_sheet, remove_test, save, set_layout, settle, undo,
 }
 
 with test_tabs
@@ -88,42 +88,12 @@ test "undoing a removal doesn't bring back a move over one that has been made si
     and exported(tab) == ["sum1a: 1 / 5 → 5", "sum2a: 3 / 1 2 3 → 6"]
 }
 
-test "when the moved copy is edited into another input, both are in its subtask" {
-  set_time_limit(120s)
-  tab = open_replaced()
-  tab.click("Review ewa")
-  save(tab, "Edit input", "1\n6\n")
-  expect names_in(tab, 2) == ["jan", "ewa", "ola"]
-}
-
 test "removing a test promotes its duplicate, until that's undone" {
   tab = open_roads()
   remove_test(tab, "ola-triangle")
   expect names_in(tab, 1) == ["kuba-bowtie", "zosia-cube", "staś-far", "franek-first"]
   undo(tab)
   expect names_in(tab, 1) == ["ola-triangle", "kuba-bowtie", "zosia-cube", "staś-far"]
-}
-
-test "when the moved copy is restored to another input, both are in its subtask" {
-  set_time_limit(120s)
-  tab = open_sums()
-  paste_tests(tab, "=== ola\n1\n5\n=== ewa\n1\n6\n")
-  edit_on_sheet(tab, "ola", "Edit input", "1\n6\n")
-  press_on_sheet(tab, "ola", "Move to subtask 2")
-  expect exported(tab) == ["sum2a: 1 / 6"]
-  press_on_sheet(tab, "ola", "Restore the original")
-  expect exported(tab) == ["sum2a: 1 / 5", "sum2b: 1 / 6"] and names_in(tab, 1) == []
-}
-
-test "and so they are when its restore is undone" {
-  set_time_limit(120s)
-  tab = open_sums()
-  paste_tests(tab, "=== ola\n1\n5\n=== ewa\n1\n5\n")
-  edit_on_sheet(tab, "ola", "Edit input", "1\n6\n")
-  press_on_sheet(tab, "ola", "Restore the original")
-  press_on_sheet(tab, "ola", "Move to subtask 2")
-  undo(tab)
-  expect exported(tab) == ["sum2a: 1 / 6", "sum2b: 1 / 5"]
 }
 
 test "a moved sample that's removed leaves its copy ticked, and Undo gives it both back" {
@@ -138,4 +108,46 @@ test "a moved sample that's removed leaves its copy ticked, and Undo gives it bo
   expect not is_sample(tab, "Review jan") and exported(tab) == ["sum0a: 2 / 1 2 → 3"]
   press_on_sheet(tab, "ola", "Sample")
   expect exported(tab) == ["sum2a: 2 / 1 2 → 3"]
+}
+
+test "when the moved copy is edited into another input, both are in its subtask" {
+  set_time_limit(120s)
+  tab = open_replaced()
+  tab.click("Review ewa")
+  save(tab, "Edit input", "1\n6\n")
+  expect names_in(tab, 2) == ["jan", "ewa", "ola"]
+}
+
+test "when the moved copy is restored to another input, both are in its subtask" {
+  set_time_limit(120s)
+  tab = open_sums()
+  paste_tests(tab, "=== ola\n1\n5\n=== ewa\n1\n6\n")
+  edit_on_sheet(tab, "ola", "Edit input", "1\n6\n")
+  press_on_sheet(tab, "ola", "Move to subtask 2")
+  expect exported(tab) == ["sum2a: 1 / 6"]
+  press_on_sheet(tab, "ola", "Restore the original")
+  expect exported(tab) == ["sum2a: 1 / 5", "sum2b: 1 / 6"] and names_in(tab, 1) == []
+}
+
+test "when the moved copy's restore is undone, both are in its subtask" {
+  set_time_limit(120s)
+  tab = open_sums()
+  paste_tests(tab, "=== ola\n1\n5\n=== ewa\n1\n5\n")
+  edit_on_sheet(tab, "ola", "Edit input", "1\n6\n")
+  press_on_sheet(tab, "ola", "Restore the original")
+  press_on_sheet(tab, "ola", "Move to subtask 2")
+  undo(tab)
+  expect exported(tab) == ["sum2a: 1 / 6", "sum2b: 1 / 5"]
+}
+
+test "when the moved copy is repaired into another input, both are in its subtask" {
+  set_time_limit(120s)
+  tab = open_sums()
+  set_layout(tab, "n\n1 edges on 0..n: u v")
+  paste_tests(tab, "=== ola\n2\n0 1\n=== ewa\n2\n0 1\n")
+  press_on_sheet(tab, "ola", "Move to subtask 2")
+  set_layout(tab, "n\n1 edges on 1..n: u v")
+  press_on_sheet(tab, "Review ola", "Approve: Add 1 to every vertex")
+  set_layout(tab, "n\n1 edges on 0..n: u v")
+  expect exported(tab) == ["sum2a: 2 / 1 2", "sum2b: 2 / 0 1"]
 }

@@ -117,36 +117,32 @@ fn free_name(wanted: Str) -> Text {
   name
 }
 
-// The test may have changed or gone since the repair was drawn, and then nothing happens.
-pub fn approve(id: Int, repair: Repair) {
-  leave_move(id)
-  @saved_tests.change("{id}", sent => _ = sent.approve(repair))
+fn handover_from(going: Submission) -> Handover? {
+  copies.handover((try pipeline.latest).rows, going, @submissions)
 }
+
+// Every change to a test's input goes through here, so that a copy takes over its move first.
+fn change_input(id: Int, change: fn(edit Submission)) {
+  if find(id) is some(sent) and handover_from(sent) is some(handover) {
+    @saved_tests.change("{handover.heir_id}", heir => handover.on_new_input(edit heir))
+  }
+
+  @saved_tests.change("{id}", change)
+}
+
+// The test may have changed or gone since the repair was drawn, and then nothing happens.
+pub fn approve(id: Int, repair: Repair) { change_input(id, sent => _ = sent.approve(repair)) }
 
 pub fn move(id: Int, subtask_id: Int?) {
   at = Size(max(Clock.now().ms(), (@submissions.map(sent => sent.move().at).max() else 0) + 1))
   @saved_tests.change("{id}", sent => sent.set_move(Move { at, subtask_id }))
 }
 
-fn handover_from(going: Submission) -> Handover? {
-  copies.handover((try pipeline.latest).rows, going, @submissions)
-}
-
-// This test's input is about to change, and any copies of it are to stay in their subtask.
-fn leave_move(id: Int) {
-  if find(id) is some(sent) and handover_from(sent) is some(handover) {
-    @saved_tests.change("{handover.heir_id}", heir => handover.on_new_input(edit heir))
-  }
-}
-
 pub fn set_sample(id: Int, is_sample: Bool) {
   @saved_tests.change("{id}", sent => sent.set_sample(is_sample))
 }
 
-pub fn rewrite(id: Int, input: Str) {
-  leave_move(id)
-  @saved_tests.change("{id}", sent => sent.rewrite(input))
-}
+pub fn rewrite(id: Int, input: Str) { change_input(id, sent => sent.rewrite(input)) }
 
 pub fn give_answer(id: Int, answer: Str, seen: Str, was_stale: Bool) {
   @saved_tests.change("{id}", sent => sent.give_answer(answer, seen, was_stale: was_stale))
@@ -188,13 +184,11 @@ pub action restore(id: Int, was_stale: Bool) {
   overlap if running
 
   changed = find(id) else return
-  leave_move(id)
-  @saved_tests.change("{id}", sent => sent.restore(was_stale: was_stale))
+  change_input(id, sent => sent.restore(was_stale: was_stale))
   if not await is_undone("Restored {changed.name}.") { return }
   if find(id) is some(now)
       and submission.unrestored(now, changed, was_stale: was_stale) is some(undone) {
-    leave_move(id)
-    @saved_tests.set("{id}", undone)
+    change_input(id, sent => sent = copy undone)
   } else {
     toasts.show("That can’t be undone, as the test has changed since.", kind: :warning)
   }
