@@ -6,6 +6,7 @@ import widgets/toasts
 import ./pipeline
 import ./rules/matching { Match }
 import ./rules/submission { Submission }
+import ./rules/undo
 import ./selection
 import ./views/adding
 import ./views/answering
@@ -28,7 +29,9 @@ claim never uses Submission.approve except [suggestions.ApproveButton]
 claim never uses Submission.rewrite except [contents.InputEditor]
 claim never uses Submission.new except [adding.add_pasted, adding.add_files, workspace.start]
 claim never uses Submission.restore except [workspace.restore]
-claim never uses submission.unrestored except [workspace.restore]
+claim never uses Submission.rolled_back_to except [undo.of_restore, undo.of_answers]
+claim never uses undo.of_restore except [workspace.restore]
+claim never uses undo.of_answers except [workspace.apply_answers]
 
 // Only the coach can say that an answer is right for a changed input.
 claim never uses Submission.give_answer except [contents.ExpectedAnswer]
@@ -38,9 +41,8 @@ claim never uses Submission.take_answer except [Match.applied_to]
 claim never uses Submission.confirm except [Match.applied_to]
 claim never uses Match.applied_to except [answering.apply]
 
-// Only its tick box makes an input a sample or not. Undoing answers carries the tick over, and
-// removing a test hands it to a copy.
-claim never uses Submission.set_sample except [SampleBox, matching.undone, workspace.remove_tests]
+// Only its tick box makes an input a sample or not. Removing a test hands the tick to a copy.
+claim never uses Submission.set_sample except [SampleBox, workspace.remove_tests]
 
 // Nothing is downloaded but a package that bundle.stet has made, and only by the export dialog.
 claim never uses Files.download except [exporting.save]

@@ -9,6 +9,7 @@ import ./rules/intake { Arrival }
 import ./rules/matching { Match }
 import ./rules/problem { Problem, Subtask }
 import ./rules/submission { Move, Repair, Submission }
+import ./rules/undo
 
 const problem_key = "current"
 
@@ -165,7 +166,7 @@ pub action apply_answers(matches: List<Match>, to_replace: List<Match>) {
   if not await is_undone("Applied the solution’s answers to {count}.", duration: 0s) { return }
   var left = 0
   for (before, after) in changed {
-    if find(after.id) is some(now) and matching.undone(now, before, after) is some(undone) {
+    if find(after.id) is some(now) and undo.of_answers(now, before, after) is some(undone) {
       @saved_tests.set("{after.id}", undone)
     } else {
       left += 1
@@ -186,8 +187,7 @@ pub action restore(id: Int, was_stale: Bool) {
   changed = find(id) else return
   change_input(id, sent => sent.restore(was_stale: was_stale))
   if not await is_undone("Restored {changed.name}.") { return }
-  if find(id) is some(now)
-      and submission.unrestored(now, changed, was_stale: was_stale) is some(undone) {
+  if find(id) is some(now) and undo.of_restore(now, changed, was_stale: was_stale) is some(undone) {
     change_input(id, sent => sent = copy undone)
   } else {
     toasts.show("That can’t be undone, as the test has changed since.", kind: :warning)

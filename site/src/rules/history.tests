@@ -6,6 +6,7 @@ import ./matching { Plan }
 import ./problem { Problem }
 import ./row { Row }
 import ./submission { Submission }
+import ./undo
 import ./words { words_of }
 
 type Said = yes | no
@@ -62,7 +63,7 @@ fn History.take_step(edit self, step: Step) {
     :undo_solving(is_latest) => {
       at = if is_latest { @applied.size - 1 } else { @applied.size - 2 }
       pair = copy @applied.get(at) else return
-      @sent = matching.undone(before, pair.before, pair.after) else return
+      @sent = undo.of_answers(before, pair.before, pair.after) else return
       _ = @applied.remove(at)
     }
     :restore => if before.original is some(first) {
@@ -76,7 +77,7 @@ fn History.take_step(edit self, step: Step) {
     :undo_restoring(is_latest) => {
       at = if is_latest { @restored.size - 1 } else { @restored.size - 2 }
       (earlier, earlier_was_stale) = copy @restored.get(at) else return
-      @sent = submission.unrestored(before, earlier, was_stale: earlier_was_stale) else return
+      @sent = undo.of_restore(before, earlier, was_stale: earlier_was_stale) else return
       _ = @restored.remove(at)
     }
   }

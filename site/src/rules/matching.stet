@@ -172,29 +172,3 @@ pub proof fn applying_does_no_harm(
       == (words_of(after.answer.text()) == words_of(pair.output))
   }
 }
-
-// Undoes the change from `before` to `after`. It's none if the test has changed since, in more than
-// its name, its subtask or being a sample, or if another pair has been applied to it.
-pub fn undone(now: Submission, before: Submission, after: Submission) -> Submission? {
-  claim if result is some(back) {
-    now.version() == after.version() and back.version() == before.version()
-  }
-
-  claim if result is some(back) {
-    now.pairs_applied == after.pairs_applied and back.pairs_applied == before.pairs_applied
-  }
-
-  claim if result is some(back) {
-    back.is_sample == now.is_sample and back.move() == now.move()
-  }
-
-  claim if now == after { result is not none }
-
-  if now.version() != after.version() or now.original != after.original { return none }
-  if now.pairs_applied != after.pairs_applied { return none }
-  var back = before
-  back.name = now.name
-  back.set_move(now.move())
-  back.set_sample(now.is_sample)
-  back
-}

@@ -2,6 +2,7 @@ import ./bundle
 import ./helpers { Typed, board_of, submissions }
 import ./problem { Problem }
 import ./remarks
+import ./undo
 
 fn sums(layout: Str = "n\na[n]", limits: Str = "") -> Problem {
   var task = Problem { code: "sum", layout, limits }
@@ -98,14 +99,14 @@ test "a match is dropped if the test has changed, and Undo is if it changes afte
   after = found.applied_to(sent, false) else panic("it wasn't applied")
   var now = copy after
   now.name = "ala"
-  expect undone(now, sent, after) == Submission(0, "ala", "1\n5")
+  expect undo.of_answers(now, sent, after) == Submission(0, "ala", "1\n5")
   match each(0..3) {
     0 => now.rewrite("1 5")
     1 => now.give_answer("9", "1 5")
     else => now.dispute()
   }
 
-  expect undone(now, sent, after) is none and found.applied_to(now, true) is none
+  expect undo.of_answers(now, sent, after) is none and found.applied_to(now, true) is none
 }
 
 test "a tick on Sample holds up neither a match nor its Undo, and they leave it alone" {
@@ -116,7 +117,7 @@ test "a tick on Sample holds up neither a match nor its Undo, and they leave it 
   expect after.is_sample
   var now = copy after
   now.set_sample(false)
-  expect undone(now, sent, after) == Submission(0, "ola", "1\n5")
+  expect undo.of_answers(now, sent, after) == Submission(0, "ola", "1\n5")
 }
 
 type Step =
@@ -150,7 +151,7 @@ test "whatever happens to a test, the solution's answer goes only beside the wor
         sent = after
       }
       :undo => if last.take() is some((before, after)) {
-        sent[0] = undone(sent[0], before, after) else continue
+        sent[0] = undo.of_answers(sent[0], before, after) else continue
       }
     }
 

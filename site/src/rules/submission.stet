@@ -266,7 +266,8 @@ pub fn Submission.restore(edit self, was_stale: Bool = false) {
   (@original, @changes) = (none, [])
 }
 
-fn Submission.restored(self, was_stale: Bool) -> Version? {
+// What `restore` would leave. It's none if there's nothing to restore.
+pub fn Submission.restored(self, was_stale: Bool) -> Version? {
   first = try @original
   if @answer is :fresh(_) and not was_stale and words_of(first.input) == words_of(@input) {
     return Version { ..@version(), input: first.input }
@@ -275,27 +276,10 @@ fn Submission.restored(self, was_stale: Bool) -> Version? {
   first
 }
 
-// Undoes `restore`, given the test as it was before that. It's none if that would wipe out an input
-// or an answer that has been given since, or a pair that has been applied.
-pub fn unrestored(now: Submission, before: Submission, was_stale: Bool = false) -> Submission? {
-  claim (result is none)
-    == (before.restored(was_stale) != now.version() or before.pairs_applied != now.pairs_applied)
-  claim if result is not none {
-    before.original is some(first)
-      and first.input == now.input
-      and (first.answer == now.answer or before.answer == now.answer)
-  }
+// What an Undo leaves: the test as it was `before`, with the name, the move and the tick that it
+// has now. A new field that's to outlast an Undo has to be listed here.
+pub fn Submission.rolled_back_to(self, before: Submission) -> Submission {
+  claim result == Submission { ..before, name: @name, last_move: @last_move, is_sample: @is_sample }
 
-  claim if result is some(undone) {
-    undone
-      == Submission { ..before, name: now.name, last_move: now.last_move, is_sample: now.is_sample }
-  }
-
-  if before.restored(was_stale) != now.version() or before.pairs_applied != now.pairs_applied {
-    return none
-  }
-
-  var back = Submission { ..before, name: now.name, is_sample: now.is_sample }
-  back.set_move(now.move())
-  back
+  Submission { ..before, name: @name, last_move: @last_move, is_sample: @is_sample }
 }

@@ -1,3 +1,5 @@
+import ./undo
+
 const recount = Repair { title: "Recount", reason: "", before: "3\n5 6", after: "2\n5 6\n" }
 
 fn sample() -> Submission { Submission(1, "ola", "3\n5 6", answer: "11") }
@@ -127,9 +129,9 @@ test "undoing a restore doesn't wipe out what the solution has said since" {
   before.rewrite("1  007")
   var now = copy before
   now.restore()
-  expect unrestored(now, before) == before
+  expect undo.of_restore(now, before) == before
   now.dispute()
-  expect unrestored(now, before) is none
+  expect undo.of_restore(now, before) is none
 }
 
 test "a confirmation is saved, and an answer that was saved before there were any has none" {
@@ -160,7 +162,7 @@ test "undoing a restore leaves the tick as it is now" (was_sample: Bool, is_samp
   var now = copy before
   now.restore()
   now.set_sample(is_sample)
-  undone = unrestored(now, before) else panic("it wasn't undone")
+  undone = undo.of_restore(now, before) else panic("it wasn't undone")
   expect undone.input == "1 5" and undone.is_sample == is_sample
 }
 
