@@ -5,7 +5,7 @@ import ./intake { Dropped }
 import ./matching { Plan }
 import ./problem { Problem }
 import ./row { Row }
-import ./submission { Submission }
+import ./submission { Standing, Submission }
 import ./undo
 import ./words { words_of }
 
@@ -114,4 +114,23 @@ test "undoing a restore doesn't confirm an answer against a pair that was applie
 
 test "nor does undoing answers, when another tab has applied a later pair" {
   play(:plain, [:solve(:yes, false), :solve(:no, false), :solve(:no, false), :undo_solving(false)])
+}
+
+fn standing_after(steps: [Step]) -> Standing {
+  var history = History { sent: Submission(0, "ola", Typed.plain.input, answer: "yes") }
+  for step in steps { history.take_step(step) }
+  history.row().standing()
+}
+
+test "a pair unconfirms the original by contradicting it, or by disagreeing with a later answer" {
+  (confirm, edit_away) = (Step.solve(:yes, false), Step.retype(:other))
+  say_no = Step.solve(:no, false)
+
+  // The answer is stale when these pairs come, so nothing is disputed.
+  expect standing_after([confirm, edit_away, say_no, :restore]) == :confirmed
+  expect standing_after([confirm, edit_away, :retype(:plain), say_no, edit_away, :restore])
+    == :given
+
+  // This pair is for other words than the original's.
+  expect standing_after([confirm, edit_away, :answer(:yes), say_no, :restore]) == :given
 }

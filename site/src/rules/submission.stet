@@ -210,8 +210,12 @@ pub fn Submission.give_answer(edit self, text: Str, seen: Str, was_stale: Bool =
   if was_stale { @backing.worked_out_for = none }
 }
 
-// A pair is being applied, whatever it does to the answer. If the original was confirmed for the
-// same words with another answer, it no longer is.
+// A pair can unconfirm the original in two ways, since it's compared with two answers, and may
+// differ from either alone. `note_pair` compares it with the original's, and `dispute` is for when it
+// disagrees with the present one.
+//
+// This is called for every pair, even if the present answer agrees, or is stale or missing. An
+// original with another answer loses its confirmation, but only for the words that the solution read.
 pub fn Submission.note_pair(edit self, output: Str, wording: Wording) {
   @pairs_applied += 1
   if edit @original is some(first)
@@ -220,6 +224,13 @@ pub fn Submission.note_pair(edit self, output: Str, wording: Wording) {
     solved = wording.of(@input)
     first.backing.confirmed_for.retain(it => it.of(first.input) != solved)
   }
+}
+
+// The solution's output disagreed with the present answer. The original may have the very same
+// answer, so both lose every confirmation, whatever words those were for.
+pub fn Submission.dispute(edit self) {
+  @backing.confirmed_for.clear()
+  if @original is some(first) { @original = first.unconfirmed() }
 }
 
 // Earlier versions didn't note their pairs, so the original may be confirmed against a later one.
@@ -236,13 +247,6 @@ pub fn Submission.take_answer(edit self, output: Str, wording: Wording) {
 // The solution's output agreed with the answer.
 pub fn Submission.confirm(edit self, wording: Wording) {
   if not @backing.confirmed_for.has(wording) { @backing.confirmed_for.push(wording) }
-}
-
-// The solution's output disagreed. The original may have the very same answer, so it loses its
-// confirmation too.
-pub fn Submission.dispute(edit self) {
-  @backing.confirmed_for.clear()
-  if @original is some(first) { @original = first.unconfirmed() }
 }
 
 // Brings back the first input, along with the answer that belonged to it, unless no word changes
