@@ -1,4 +1,4 @@
-// Tasks that earlier versions saved.
+import json
 import test_tabs { css }
 import ./helpers {
   apply, edit_on_sheet, exported, give, open_sums, pair, press_on_sheet, settle, unconfirmed,
@@ -47,4 +47,12 @@ test "a task that the last version saved has its answers, its ticks and its date
   ])
 
   expect exported(tab) == ["sum0a: 1 / 7", "sum1a: 1 / 6 → 6", "sum2a: 1 / 5 → 5"]
+}
+
+test "a test with an undated move and an unnoted pair gets both, once, and the rest are left alone" {
+  start = `{"id":1,"name":"ola","input":"1 5","answer":{"fresh":"5"},"pinned_to":2,`
+  behind = json.decode<Submission>(start + `"backing":{"confirmed_for":["as_typed"]}}`)
+  [sent] = upgraded([behind, Submission(2, "jan", "1 6")]) else panic("there isn't just one")
+  expect sent.move() == Move { at: 1, subtask_id: 2 } and sent.pairs_applied == 1
+  expect sent.version() == behind.version() and upgraded([sent]) == []
 }

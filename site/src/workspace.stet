@@ -3,6 +3,7 @@
 import storage
 import widgets/toasts
 import ./examples { Example }
+import ./old_saves
 import ./pipeline
 import ./rules/copies { Handover }
 import ./rules/intake { Arrival }
@@ -17,10 +18,7 @@ const problem_key = "current"
 live saved_problems = storage.records<Problem>("problems")
 live saved_tests = storage.records<Submission>("tests")
 
-// Earlier versions kept the task here, and this stands in until it's first changed.
-live earlier_problem = storage.slot("problem", Problem {})
-
-live saved_problem = @saved_problems.all.get(problem_key) else @earlier_problem.found
+live saved_problem = @saved_problems.all.get(problem_key) else old_saves.problem
 
 // This goes up whenever any tab replaces the task, so that a late Undo can't reach into the new
 // one.
@@ -42,19 +40,10 @@ task welcome {
   }
 }
 
-// Brings tests that an earlier version saved up to date.
 task upgrade {
   run while not @is_loading
 
-  for index, sent in copies.with_undated_moves(@submissions) {
-    @saved_tests.change("{sent.id}", it => it.set_move(Move { ..it.move(), at: index + 1 }))
-  }
-
-  for sent in @submissions.filter(it => it.has_unnoted_pairs()) {
-    for wording in sent.backing.confirmed_for {
-      @saved_tests.change("{sent.id}", it => it.note_pair(sent.answer.text(), wording))
-    }
-  }
+  for sent in take old_saves.upgraded(@submissions) { @saved_tests.set("{sent.id}", sent) }
 }
 
 // Replaces the task and all of its tests.

@@ -130,10 +130,3 @@ pub fn Handover.on_new_input(self, edit heir: Submission) {
 
   heir.set_move(@after.move)
 }
-
-// Earlier versions didn't date their moves, and went by the exported copy's. So this gives those
-// tests in the order in which their moves are to count as made, with the copy that's kept last.
-pub fn with_undated_moves(tests: [Submission]) -> List<Submission> {
-  undated = tests.filter(sent => sent.move().subtask_id is not none and sent.move().at == 0)
-  undated.sorted_by(sent => (Int(rank_of(sent.standing(none), sent.is_sample)), -sent.id))
-}

@@ -211,11 +211,12 @@ pub fn Submission.give_answer(edit self, text: Str, seen: Str, was_stale: Bool =
 }
 
 // A pair can unconfirm the original in two ways, since it's compared with two answers, and may
-// differ from either alone. `note_pair` compares it with the original's, and `dispute` is for when it
-// disagrees with the present one.
+// differ from either alone. `note_pair` compares it with the original's, and `dispute` is for when
+// it disagrees with the present one.
 //
 // This is called for every pair, even if the present answer agrees, or is stale or missing. An
-// original with another answer loses its confirmation, but only for the words that the solution read.
+// original with another answer loses its confirmation, but only for the words that the solution
+// read.
 pub fn Submission.note_pair(edit self, output: Str, wording: Wording) {
   @pairs_applied += 1
   if edit @original is some(first)
@@ -231,11 +232,6 @@ pub fn Submission.note_pair(edit self, output: Str, wording: Wording) {
 pub fn Submission.dispute(edit self) {
   @backing.confirmed_for.clear()
   if @original is some(first) { @original = first.unconfirmed() }
-}
-
-// Earlier versions didn't note their pairs, so the original may be confirmed against a later one.
-pub fn Submission.has_unnoted_pairs(self) -> Bool {
-  @pairs_applied == 0 and not @backing.confirmed_for.is_empty()
 }
 
 // The solution gave this output when it read the input in this wording.
