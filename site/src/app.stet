@@ -3,11 +3,13 @@ import site
 import uploads
 import widgets/dialog
 import widgets/toasts
-import ./pipeline
 import ./rules/matching { Match }
 import ./rules/submission { Submission }
 import ./rules/undo
-import ./selection
+import ./state/pipeline
+import ./state/saved
+import ./state/selection
+import ./state/workspace
 import ./views/adding
 import ./views/answering
 import ./views/contents
@@ -17,7 +19,6 @@ import ./views/inspector { Inspector, SampleBox }
 import ./views/results { Results }
 import ./views/starting { StartMenu }
 import ./views/suggestions
-import ./workspace
 
 const config = site.Config { base: "./" }
 
@@ -65,7 +66,7 @@ view Page() {
         <ExportButton/>
       </div>
     </header>
-    if workspace.has_description { <Description/> } else { <aside></aside> }
+    if saved.has_description { <Description/> } else { <aside></aside> }
     <Results/>
     if pipeline.latest is some(board)
         and selection.test_id is some(id)

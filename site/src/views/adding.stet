@@ -5,7 +5,7 @@ import uploads
 import widgets/dialog
 import widgets/toasts
 import ../rules/intake { Arrival, Dropped, FileText, Unclear }
-import ../workspace
+import ../state/workspace
 
 const max_named = 3
 const sample = "=== ola\n3\n4 1 5\n--- answer\n10\n\n=== kuba\n1\n7"

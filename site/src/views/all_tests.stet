@@ -4,8 +4,8 @@ import icons { Icon }
 import extra/data_table { DataTable }
 import ../rules/board { Board }
 import ../rules/row { Row }
-import ../selection
-import ../workspace
+import ../state/selection
+import ../state/workspace
 import ./badges { Numeral, StatusBadge }
 
 data Listed { id: Int, name: Text, status: Text, file: Text, fits: Text, answer: Text, bytes: Int }

@@ -3,12 +3,12 @@ import icons { Icon }
 import uploads
 import worker
 import widgets/dialog
-import ../pipeline
 import ../rules/difference { Spot }
 import ../rules/intake { Dropped, FileText }
 import ../rules/matching { Match, Plan }
 import ../rules/pairing { Reason, Unused }
-import ../workspace
+import ../state/pipeline
+import ../state/workspace
 
 pub var is_open = false
 

@@ -1,7 +1,7 @@
 // The tests that the coach should look at: those left out, and those whose answer is stale.
 import ../rules/board { Board }
 import ../rules/remarks
-import ../selection
+import ../state/selection
 import ./badges { StatusBadge }
 
 pub view Attention(board: Board) {

@@ -5,7 +5,7 @@ import widgets/tabs
 import ../rules/excerpt
 import ../rules/report { Finding }
 import ../rules/submission { Standing, Submission }
-import ../workspace
+import ../state/workspace
 import ./editor { Editor }
 
 table Form | label: Str {

@@ -3,14 +3,15 @@ import icons { Icon }
 import extra/code_view
 import extra/sortable { Sortable }
 import ../examples { Example }
-import ../pipeline
 import ../rules/problem { Source, Subtask }
-import ../workspace
+import ../state/pipeline
+import ../state/saved
+import ../state/workspace
 import ./badges { Numeral }
 import ./guide { Guide }
 
 pub view Description() {
-  live task = workspace.description
+  live task = saved.description
   var shows_guide = false
 
   <aside id="description" aria-label="The task">
@@ -75,7 +76,7 @@ pub view Description() {
 }
 
 view Subtasks(subtasks: List<Subtask>) {
-  live total = workspace.description.total_points()
+  live total = saved.description.total_points()
 
   <div class="part">
     <h3>"Subtasks" <small>"a test goes in the first that it fits"</small></h3>
@@ -90,7 +91,7 @@ view Subtasks(subtasks: List<Subtask>) {
       view row(subtask) {
         <SubtaskFields
           subtask={subtask}
-          number={(workspace.description.position_of(subtask.id) else 0) + 1}
+          number={(saved.description.position_of(subtask.id) else 0) + 1}
         />
       }
     </Sortable>

@@ -3,10 +3,10 @@ import icons { Icon }
 import worker
 import widgets/dialog
 import widgets/toasts
-import ../pipeline
 import ../rules/board { Board }
 import ../rules/bundle { Package }
 import ../rules/warnings
+import ../state/pipeline
 import ./badges { Numeral, SamplesNumeral }
 
 var is_open = false

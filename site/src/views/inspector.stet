@@ -1,13 +1,14 @@
 // Everything about one test, in a sheet beside the board.
 import icons { Icon }
 import widgets/dialog
-import ../pipeline
 import ../rules/board { Board }
 import ../rules/remarks
 import ../rules/row { Row }
 import ../rules/submission { Submission }
-import ../selection
-import ../workspace
+import ../state/pipeline
+import ../state/saved
+import ../state/selection
+import ../state/workspace
 import ./badges { StatusBadge }
 import ./contents { ExpectedAnswer, Input }
 import ./sketch { Sketch }
@@ -18,7 +19,7 @@ pub view Inspector(board: Board, row: Row) {
   var name = row.submission.name
 
   // The board can be a minute behind, so what the coach edits comes from the workspace.
-  live sent = workspace.find(row.submission.id) else copy row.submission
+  live sent = saved.find(row.submission.id) else copy row.submission
   live is_checked = @sent.input == row.submission.input
   live standing = @sent.standing(if @is_checked { row.report.wording() } else { none })
 

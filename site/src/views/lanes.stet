@@ -3,7 +3,7 @@ import ../rules/board { Board }
 import ../rules/coverage
 import ../rules/problem { Subtask }
 import ../rules/row { Row }
-import ../selection
+import ../state/selection
 import ./badges { Numeral, SamplesNumeral }
 import ./reaches { Reaches }
 import ./sketch { Sketch }

@@ -1,9 +1,10 @@
 // What the pipeline has made of the tests.
 import icons { Icon }
 import widgets/tabs
-import ../pipeline { Progress }
 import ../rules/board { Board }
-import ../workspace
+import ../state/pipeline { Progress }
+import ../state/saved
+import ../state/workspace
 import ./adding
 import ./all_tests { AllTests }
 import ./attention { Attention }
@@ -33,7 +34,7 @@ pub view Results() {
         <SlowTest key={progress.id} progress={progress}/>
       </p>
     }
-    if workspace.submissions.is_empty() and not workspace.is_loading {
+    if saved.submissions.is_empty() and not saved.is_loading {
       <NoTests/>
     } else if pipeline.latest is some(board) {
       <div class="results" class.behind={not pipeline.is_current} inert={@has_flaws}>

@@ -3,12 +3,13 @@ import icons { Icon }
 import widgets/dialog
 import widgets/menus
 import ../examples { Example }
-import ../workspace
+import ../state/saved
+import ../state/workspace
 
 action start_over(example: Example?) {
   skip if running
 
-  count = workspace.submissions.size.with_noun("test", "tests")
+  count = saved.submissions.size.with_noun("test", "tests")
   detail = "Its description and its {count} will be erased from this browser."
   if not await dialog.confirm(
     "Replace this task?",

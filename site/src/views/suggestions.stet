@@ -3,7 +3,7 @@ import icons { Icon }
 import ../rules/excerpt { Change }
 import ../rules/row { Row }
 import ../rules/submission { Repair, Submission }
-import ../workspace
+import ../state/workspace
 
 // One repair can bring another to the same spot. The pause keeps a double click or a held key from
 // approving that one unseen.

@@ -3,7 +3,7 @@ import icons { Icon }
 import ../rules/board { Board }
 import ../rules/report { Checked, Verdict }
 import ../rules/row { Row }
-import ../workspace
+import ../state/workspace
 import ./badges { Numeral }
 
 pub view Verdicts(board: Board, row: Row, checked: Checked) {

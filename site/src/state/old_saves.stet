@@ -1,17 +1,17 @@
 // All that's needed only to open what earlier versions saved. A field that they lacked has a
 // default, and so needs nothing here.
 import storage
-import ./rules/problem { Problem }
-import ./rules/sorting { rank_of }
-import ./rules/submission { Move, Submission }
+import ../rules/problem { Problem }
+import ../rules/sorting { rank_of }
+import ../rules/submission { Move, Submission }
 
 live problem_slot = storage.slot("problem", Problem {})
 
 // The task used to be kept in a slot, and this stands in for it until it's first changed.
-pub live problem = @problem_slot.found
+internal live problem = @problem_slot.found
 
 // Returns just the tests that have to be saved again, brought up to date.
-pub fn upgraded(tests: [Submission]) -> List<Submission> {
+internal fn upgraded(tests: [Submission]) -> List<Submission> {
   var behind = tests.filter(sent => has_undated_move(sent) or has_unnoted_pairs(sent))
 
   // Undated moves went by the exported copy's, so the copy that's kept comes last, and gets the

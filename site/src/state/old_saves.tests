@@ -1,6 +1,6 @@
 import json
 import test_tabs { css }
-import ./helpers {
+import ../helpers {
   apply, edit_on_sheet, exported, give, open_sums, pair, press_on_sheet, settle, unconfirmed,
 }
 

@@ -1,15 +1,15 @@
 // Keeps the board up to date with the workspace. A test may have a million numbers, so tests are
 // examined off the page's thread, and only when they or the rules have changed.
 import worker
-import ./rules/board { Board }
-import ./rules/problem { Flaw, Source }
-import ./rules/reports { Examined, Reports }
-import ./rules/syntax { Mistake }
-import ./workspace
+import ../rules/board { Board }
+import ../rules/problem { Flaw, Source }
+import ../rules/reports { Examined, Reports }
+import ../rules/syntax { Mistake }
+import ./saved
 
-live compiled = workspace.description.compile()
+live compiled = saved.description.compile()
 
-pub live flaws: List<Flaw> = if workspace.has_description and @compiled is :flawed(found) {
+pub live flaws: List<Flaw> = if saved.has_description and @compiled is :flawed(found) {
   found
 } else {
   []
@@ -19,8 +19,8 @@ pub live flaws: List<Flaw> = if workspace.has_description and @compiled is :flaw
 pub var latest: Board? = none
 
 pub live is_current = @latest is some(board)
-  and board.problem == workspace.description
-  and board.rows.map(row => copy row.submission) == workspace.submissions
+  and board.problem == saved.description
+  and board.rows.map(row => copy row.submission) == saved.submissions
 
 pub fn mistake_in(source: Source) -> Mistake? {
   (try @flaws.first_where(flaw => flaw.source == source)).mistake
@@ -36,11 +36,11 @@ pub var progress: Progress? = none
 var reports = Reports()
 
 task keep_up {
-  run while not workspace.is_loading
-  restart on workspace.description, workspace.submissions
+  run while not saved.is_loading
+  restart on saved.description, saved.submissions
 
   :ready(rules) = copy @compiled else return
-  (description, submissions) = (copy workspace.description, copy workspace.submissions)
+  (description, submissions) = (copy saved.description, copy saved.submissions)
   @reports.keep_only(rules, submissions)
   pending = submissions.filter(sent => not @reports.has(sent.input))
   for index, sent in pending {
