@@ -4,8 +4,9 @@ import router
 import uploads
 import widgets/dialog
 import widgets/toasts
-import ../rules/intake { Arrival, Dropped, FileText, Unclear }
+import ../rules/intake { Arrival, Dropped, Unclear }
 import ../state/workspace
+import ./dropping
 
 const max_named = 3
 const sample = "=== ola\n3\n4 1 5\n--- answer\n10\n\n=== kuba\n1\n7"
@@ -50,11 +51,10 @@ pub action add_files(files: List<File>) {
 
   var dropped = List<Dropped>()
   for file in files {
-    name = Files.name(file)
-    if await Files.read_text(file) is some(text) and FileText.of(text) is some(contents) {
-      dropped.push(Dropped { name, contents })
+    if await dropping.read(file) is some(found) {
+      dropped.push(found)
     } else {
-      toasts.show("{name} wasn’t added, as it isn’t UTF-8 text.", kind: :error)
+      toasts.show("{Files.name(file)} wasn’t added, as it isn’t UTF-8 text.", kind: :error)
     }
   }
 

@@ -4,11 +4,12 @@ import uploads
 import worker
 import widgets/dialog
 import ../rules/difference { Spot }
-import ../rules/intake { Dropped, FileText }
+import ../rules/intake { Dropped }
 import ../rules/matching { Match, Plan }
 import ../rules/pairing { Reason, Unused }
 import ../state/pipeline
 import ../state/workspace
+import ./dropping
 
 pub var is_open = false
 
@@ -40,11 +41,10 @@ pub action add_files(given: List<File>) {
   queue if running
 
   for file in given {
-    name = Files.name(file)
-    if await Files.read_text(file) is some(text) and FileText.of(text) is some(contents) {
-      @files.push(Dropped { name, contents })
+    if await dropping.read(file) is some(found) {
+      @files.push(found)
     } else {
-      @not_text.push(name)
+      @not_text.push(Files.name(file))
     }
   }
 }
