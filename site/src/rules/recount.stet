@@ -114,7 +114,7 @@ fn Walker.record(edit self, item: Item, word: Str, place: Place) -> ()? {
 // Makes a count agree with the number of rows that were found.
 fn Walker.settle(edit self, count: Count, place: Place, found: Int) -> ()? {
   if @declared(count, place) == found { return some(()) }
-  field = try @values.solve(count.expression, place, :small(found))
+  field = try @values.guess_field(count.expression, place, :small(found))
   @corrections.push(try correction(@layout, @values, field, place))
   some(())
 }

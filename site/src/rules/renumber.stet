@@ -121,7 +121,7 @@ fn widening(
     // Cases may share a count, and then an earlier one may have raised it far enough.
     highest = try labels.last()
     if not (try values.evaluate(edges.last, graph.place)).is_below(highest) { continue }
-    field = try values.solve(edges.last, graph.place, highest)
+    field = try values.guess_field(edges.last, graph.place, highest)
     correction = try recount.correction(layout, values, field, graph.place)
     corrections[correction.position] = correction
   }

@@ -31,6 +31,10 @@ pub fn value_of(formula: Expression, numbers: [Whole]) -> Whole? {
 pub type Solution = just(Whole) | anything | nothing | unknown
 
 // It's unknown unless the formula is a straight line in that field.
+//
+// The search for other counts relies on `nothing` to rule a fit out, so this has to be exact.
+// `Values.guess_field` won't do there, as it can miss a value that exists, and can't say that any
+// value would do.
 pub fn solve(
   formula: Expression,
   field: Size,

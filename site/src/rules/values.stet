@@ -256,8 +256,12 @@ pub fn Values.steady_until(self, expression: Expression, start: Place) -> Size {
 }
 
 // Changes one field so that an expression such as `n - 1` or `2 * n` comes to `target`, and returns
-// that field. If no whole value would do, it changes nothing.
-pub fn Values.solve(edit self, expression: Expression, place: Place, target: Whole) -> Size? {
+// that field. It makes one guess, and changes nothing if that's wrong.
+//
+// This is for suggesting a repair, where a miss only costs a suggestion. `solving.solve` won't do
+// here, as it gives up on any formula that isn't a straight line, while a guess may hit: for
+// `n * n`, it finds 3 from 2, though not 4 from 1.
+pub fn Values.guess_field(edit self, expression: Expression, place: Place, target: Whole) -> Size? {
   field = try expression.fields().max()
   was = copy @number_at(field, place)
   guess = @extrapolate(expression, field, place, target)
