@@ -1,10 +1,10 @@
 // Finds the limits that no test reaches. A subtask whose n never gets to its bound lets a solution
-// that's too slow for it pass.
+// that's too slow for it pass. approach.stet works out how near each test comes.
+import ./approach { Approach, has_no_gap }
 import ./board { Board }
 import ./limits { Limit }
 import ./meaning
 import ./reading
-import ./report { Approach, has_no_gap }
 import ./row { Row }
 
 // The test that comes nearest to a bound.

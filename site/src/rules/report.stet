@@ -1,8 +1,9 @@
 // Runs one test through the pipeline: parse, tidy, renumber and check.
+import ./approach { Approach, has_no_gap }
 import ./checks
 import ./groups { Group }
 import ./layout { Layout }
-import ./limits { Comparison, Limit }
+import ./limits { Limit }
 import ./meaning
 import ./miscounts
 import ./names { whole_test }
@@ -13,14 +14,9 @@ import ./renumber
 import ./repairs
 import ./submission { Repair }
 import ./tidy { Fix }
-import ./values { Place, Values }
-import ./whole { Whole }
+import ./values
 import ./wording { Wording }
 import ./words
-
-// How near a test comes to a limit such as n ≤ 1000. There `extreme` is 1000, `value` is the test's
-// largest n, and `gap` is the difference.
-pub data Approach { value: Whole, extreme: Whole, gap: Whole } where not gap.is_below(:small(0))
 
 // `line` is where in the tidied test the breach is.
 pub data Verdict {
@@ -103,8 +99,6 @@ spec fn is_verdict(verdict: Verdict, found: Reading, layout: Layout, limit: Limi
     }
 }
 
-pub spec fn has_no_gap(approach: Approach?) -> Bool { approach is some(it) and it.gap.value() == 0 }
-
 // A test goes unchecked only if it can't be read, or its counts are in doubt.
 pub spec fn Report.is_true_of(self, rules: Rules, input: Str) -> Bool {
   if @finding is :checked(checked) { return checked.is_true_of(rules, input) }
@@ -176,74 +170,7 @@ fn judge(found: Reading, layout: Layout, limit: Limit) -> Verdict {
   }
 
   :compare(comparison) = limit.rule else return Verdict { limit: limit.text }
-  Verdict { limit: limit.text, approach: nearest_approach(found.values, comparison) }
-}
-
-fn nearest_approach(values: Values, comparison: Comparison) -> Approach? {
-  claim if comparison.relation is not :equal | :different
-      and every row in 0..values.rows(comparison.scope) {
-        checks.holds_in_row(values, comparison, row)
-      } {
-    has_no_gap(result) == any row in 0..values.rows(comparison.scope) {
-      meaning.is_at_the_edge(values, comparison, row)
-    }
-  }
-
-  step = try comparison.relation.step_to_extreme()
-  var nearest: Approach? = none, start = Place { scope: comparison.scope, row: 0 }
-  while start.row < values.row_count(comparison.scope) {
-    invariant if every row in 0..values.rows(start.scope) {
-      checks.holds_in_row(values, comparison, row)
-    } {
-      has_no_gap(nearest)
-        == any done in 0..start.row { meaning.is_at_the_edge(values, comparison, done) }
-    }
-
-    end = values.steady_until(comparison.bound.expression, start)
-    value = try furthest_value(values, comparison, start.row, end)
-    extreme = (try values.evaluate(comparison.bound.expression, start)).plus(:small(step))
-    gap = extreme.minus(value).abs()
-    start.row = end
-    if nearest is some(best) and not gap.is_below(best.gap) { continue }
-    nearest = Approach { value, extreme, gap }
-  }
-
-  nearest
-}
-
-spec fn subject_in(values: Values, comparison: Comparison, row: Size) -> Int? {
-  values.on_paper(comparison.subject.expression, Place { scope: comparison.scope, row })
-}
-
-// The subject's highest value in these rows, or its lowest if the bound is a lower one.
-fn furthest_value(values: Values, comparison: Comparison, start: Size, end: Size) -> Whole? {
-  claim if start < end
-      and every row in start..end { checks.holds_in_row(values, comparison, row) } {
-    result is not none
-  }
-
-  claim if result is some(furthest) {
-    (any row in start..end { subject_in(values, comparison, row) == furthest.value() })
-      and every row in start..end {
-        subject_in(values, comparison, row) is some(value)
-          and if comparison.relation.is_upper() {
-            value <= furthest.value()
-          } else {
-            value >= furthest.value()
-          }
-      }
-  }
-
-  is_upper = comparison.relation.is_upper()
-  var furthest: Whole? = none
-  for row in start..end {
-    value =
-      try values.evaluate(comparison.subject.expression, Place { scope: comparison.scope, row })
-    if furthest is some(best) and best.is_below(value) != is_upper { continue }
-    furthest = value
-  }
-
-  furthest
+  Verdict { limit: limit.text, approach: approach.nearest(found.values, comparison) }
 }
 
 // The first few values that a test has just one of, such as "n=5, m=4".
