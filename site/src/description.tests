@@ -119,8 +119,8 @@ test "no field scrolls down, however many lines it has and however wide the wind
 test "the guide says how to write “at least half”, and points from acyclic to forest" {
   tab = open_roads()
   tab.click("How to write this")
-  (samples, meanings) = (tab.texts(css("dt")), tab.texts(css("dd")))
-  guide = Map.of_pairs(List.filled_by(samples.size, at => (copy samples[at], copy meanings[at])))
+  (examples, meanings) = (tab.texts(css("dt")), tab.texts(css("dd")))
+  guide = Map.of_pairs(List.filled_by(examples.size, at => (copy examples[at], copy meanings[at])))
   expect guide["2 * x >= n"].starts_with("At least half.")
   expect guide["acyclic"].ends_with("use forest.") and guide["forest"].starts_with("No cycle")
 }

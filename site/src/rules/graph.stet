@@ -40,8 +40,9 @@ pub spec fn Graph.has_fork(self) -> Bool {
   any vertex: Size { degree(@edges, vertex) > 2 }
 }
 
-// Each vertex points to itself or to an earlier one, and only to one of its own color.
-spec fn Graph.is_forest(self, parents: [Size]) -> Bool {
+// These are union-find's pointers. Each vertex points to itself or to an earlier one, and only to
+// one of its own color.
+spec fn Graph.are_sound_parents(self, parents: [Size]) -> Bool {
   parents.size == @size
     and (every vertex in 0..@size { parents[vertex] <= vertex })
     and every colors: List<Bool> {
@@ -68,7 +69,7 @@ pub fn Graph.find_stranded(self) -> Size? {
   spec var roots = parents[..]
   for at, edge in @edges {
     // Vertices share a root just when the edges so far join them.
-    invariant @is_forest(parents) and are_roots(roots, parents)
+    invariant @are_sound_parents(parents) and are_roots(roots, parents)
     invariant every done in @edges[..at] { roots[done.0] == roots[done.1] }
 
     a = @root_of(edit parents, edge.0, proof_only(roots))
@@ -147,8 +148,8 @@ fn Graph.root_of(
   start: Size,
   roots: ProofOnly<List<Size>>,
 ) -> Size {
-  proved require start < @size and @is_forest(parents) and are_roots(roots, parents)
-  claim result < @size and @is_forest(parents) and are_roots(roots, parents)
+  proved require start < @size and @are_sound_parents(parents) and are_roots(roots, parents)
+  claim result < @size and @are_sound_parents(parents) and are_roots(roots, parents)
   claim result == roots[start] and parents[result] == result
   claim every colors: List<Bool> {
     if @agrees_with(colors) { colors[result] == colors[start] }

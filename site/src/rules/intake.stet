@@ -60,10 +60,10 @@ pub type FileText = Text where not it.has('\0')
 pub data Dropped { name: Text, contents: FileText }
 
 // `unpaired` has the names of the answers that no one input could be found for.
-pub data Paired { arrivals: List<Arrival>, unpaired: List<Text> }
+pub data NewTests { arrivals: List<Arrival>, unpaired: List<Text> }
 
 // Each file is one test, or else the answer to the test of the same name, as a.out is to a.in.
-pub fn from_files(files: [Dropped]) -> Paired {
+pub fn from_files(files: [Dropped]) -> NewTests {
   inputs = files.filter(file => not is_answer(file.name))
   answers = files.filter(file => is_answer(file.name))
   var arrivals = inputs.map(file => Arrival { name: stem(file.name), input: file.contents })
@@ -80,7 +80,7 @@ pub fn from_files(files: [Dropped]) -> Paired {
     }
   }
 
-  Paired { arrivals, unpaired }
+  NewTests { arrivals, unpaired }
 }
 
 pub fn stem(name: Str) -> Str { name.cut_last('.').0 }

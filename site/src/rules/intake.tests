@@ -28,7 +28,7 @@ test "an answer isn't dropped for lack of an input, or run on into a mistyped ma
   expect from_paste("1 5\n--- answer\n5\n===kuba\n1 6") fails Unclear { line: 4, .. }
 }
 
-fn dropped(names: [Str]) -> Paired {
+fn dropped(names: [Str]) -> NewTests {
   from_files(names.map(name => Dropped { name, contents: name }))
 }
 

@@ -210,7 +210,7 @@ fn parse_letters(edit line: Line, names: Names) -> Rule fails Mistake {
 
   line.demand("in")
   set = line.eat_kind(:quoted) else fail line.mistake("Put the letters in quotes, as in \"a-z\".")
-  letters = spelled_out(set.char_list()) catch odd {
+  letters = with_ranges_expanded(set.char_list()) catch odd {
     fail line.mistake_since(
       start,
       "“{odd.text}” isn't a range like a-z, A-Z or 0-9. If the dash is one of the letters, put it last.",
@@ -231,7 +231,7 @@ table is_plain_range(first: Char, last: Char) -> Bool {
 }
 
 // Expands ranges such as a-z. Only ASCII has ranges, so any other dash stands for itself.
-fn spelled_out(set: [Char]) -> List<Char> {
+fn with_ranges_expanded(set: [Char]) -> List<Char> {
   var letters = List<Char>(), rest = set
   while rest.first() is some(letter) {
     if rest is [first, '-', last, ..] and first <= last <= '~' {

@@ -18,7 +18,7 @@ test "properties keep the coach's words" {
   expect texts("tree\ndistinct (u, v)\nsorted a") == ["tree", "distinct (u, v)", "sorted a"]
 }
 
-test "ranges of letters are spelled out" {
+test "ranges of letters are expanded" {
   expect parse("s in \"a-cX.-\"", layout.parse(shape))[0].rule
     == :letters(5, ['a', 'b', 'c', 'X', '.', '-'])
 }

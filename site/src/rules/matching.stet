@@ -6,7 +6,7 @@ import ./pairing { Pair, Unused }
 import ./problem { Rules }
 import ./row { Row }
 import ./submission { Submission, Version }
-import ./wording { Wording, spelled_out }
+import ./wording { Wording, single_spaced }
 import ./words { words_of }
 
 pub type Outcome = unanswered | agrees | disagrees(own: Spot, solved: Spot)
@@ -26,7 +26,7 @@ pub data Plan { matches: List<Match> = [], unused: List<Unused> = [], unmatched:
 
 // The test would be exported with just the words of the pair's input, if the limits let it be.
 spec fn belongs_to(pair: Pair, row: Row) -> Bool {
-  row.report.finding is :checked(checked) and spelled_out(checked.tidied) == pair.input
+  row.report.finding is :checked(checked) and single_spaced(checked.tidied) == pair.input
 }
 
 spec fn Match.is_of(self, row: Row, pair: Pair) -> Bool {
@@ -63,7 +63,7 @@ pub fn Plan.new(board: Board, files: [Dropped], not_text: [Text]) -> Plan {
   var plan = Plan { unused: paired.unused }, exported = Set<Text>()
   for row in board.rows {
     checked = row.report.checked() else continue
-    input = spelled_out(checked.tidied)
+    input = single_spaced(checked.tidied)
     if paired.pairs.first_where(pair => pair.input == input) is some(pair) {
       plan.matches.push(match_of(row, checked.wording, pair.output))
       _ = exported.add(input)
@@ -162,7 +162,7 @@ pub proof fn applying_does_no_harm(
     after.answer == :fresh(pair.output)
       and after.backing.worked_out_for is some(solved)
       and every text: Text {
-        solved.is_of(after.input, text) == (spelled_out(text) == pair.input)
+        solved.is_of(after.input, text) == (single_spaced(text) == pair.input)
       }
   }
 

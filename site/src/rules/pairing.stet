@@ -1,6 +1,6 @@
 // Pairs the inputs that the model solution read with the outputs that it gave.
 import ./intake { Dropped, is_answer, stem }
-import ./wording { spelled_out }
+import ./wording { single_spaced }
 
 pub table Reason | label: Str {
   not_text       | "It can’t be read as UTF-8 text."
@@ -15,7 +15,7 @@ pub table Reason | label: Str {
 // The files of one name, and why they aren't used.
 pub data Unused { files: List<Text>, reason: Reason }
 
-// `input` is spelled out, and `output` is just as it came.
+// `input` is single-spaced, and `output` is just as it came.
 pub data Pair { files: List<Text>, input: Text, output: Text }
 
 pub data Pairing { pairs: List<Pair> = [], unused: List<Unused> = [] }
@@ -23,7 +23,7 @@ pub data Pairing { pairs: List<Pair> = [], unused: List<Unused> = [] }
 // The pair is an input and an output that were given under one name.
 pub spec fn Pair.is_among(self, files: [Dropped]) -> Bool {
   any input in files {
-    not is_answer(input.name) and spelled_out(input.contents) == @input and any output in files {
+    not is_answer(input.name) and single_spaced(input.contents) == @input and any output in files {
       is_answer(output.name)
         and stem(output.name) == stem(input.name)
         and output.contents == @output
@@ -33,17 +33,17 @@ pub spec fn Pair.is_among(self, files: [Dropped]) -> Bool {
 
 // `not_text` names the files that were given but couldn't be read.
 pub fn pair_up(files: [Dropped], not_text: [Text]) -> Pairing {
-  claim every pair in result.pairs { pair.is_among(files) and spelled_out(pair.output) != "" }
+  claim every pair in result.pairs { pair.is_among(files) and single_spaced(pair.output) != "" }
   claim every a in result.pairs {
     every b in result.pairs {
-      a.input != b.input or spelled_out(a.output) == spelled_out(b.output)
+      a.input != b.input or single_spaced(a.output) == single_spaced(b.output)
     }
   }
 
   var found = List<Pair>()
   var unused = distinct(not_text).map(name => Unused { files: [copy name], reason: :not_text })
   for name in distinct(files.map(file => Text(stem(file.name)))) {
-    invariant every pair in found { pair.is_among(files) and spelled_out(pair.output) != "" }
+    invariant every pair in found { pair.is_among(files) and single_spaced(pair.output) != "" }
 
     pair = pair_named(name, files, not_text) catch why {
       unused.push(why)
@@ -72,7 +72,9 @@ pub fn pair_up(files: [Dropped], not_text: [Text]) -> Pairing {
 }
 
 fn pair_named(name: Str, files: [Dropped], not_text: [Text]) -> Pair fails Unused {
-  claim if succeeds { result.is_among(files) and spelled_out(result.output) != "" }
+  claim if succeeds {
+    result.is_among(files) and single_spaced(result.output) != ""
+  }
 
   named = files.filter(file => stem(file.name) == name)
   names = distinct(named.map(file => copy file.name))
@@ -85,8 +87,8 @@ fn pair_named(name: Str, files: [Dropped], not_text: [Text]) -> Pair fails Unuse
   output = named.first_where(file => is_answer(file.name))
     else fail Unused { files: names, reason: :no_output }
 
-  if spelled_out(output.contents) == "" { fail Unused { files: names, reason: :blank_output } }
-  Pair { files: names, input: spelled_out(input.contents), output: output.contents }
+  if single_spaced(output.contents) == "" { fail Unused { files: names, reason: :blank_output } }
+  Pair { files: names, input: single_spaced(input.contents), output: output.contents }
 }
 
 fn have_a_clash(named: [Dropped]) -> Bool {
@@ -95,7 +97,7 @@ fn have_a_clash(named: [Dropped]) -> Bool {
   )
 }
 
-fn agree(a: Str, b: Str) -> Bool { a == b or spelled_out(a) == spelled_out(b) }
+fn agree(a: Str, b: Str) -> Bool { a == b or single_spaced(a) == single_spaced(b) }
 
 fn distinct(names: [Text]) -> List<Text> {
   var seen = Set<Text>()

@@ -119,7 +119,7 @@ spec fn Version.is_at_most(self, other: Version) -> Bool {
     and every wording in @backing.confirmed_for { other.backing.confirmed_for.has(wording) }
 }
 
-// The answer is confirmed for the words `input`, which are spelled out, and isn't `output`.
+// The answer is confirmed for the words `input`, which are single-spaced, and isn't `output`.
 pub spec fn Version.contradicts(self, input: Str, output: Str) -> Bool {
   words_of(@answer.text()) != words_of(output)
     and any wording in @backing.confirmed_for { wording.of(@input) == input }

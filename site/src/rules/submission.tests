@@ -2,23 +2,23 @@ import ./undo
 
 const recount = Repair { title: "Recount", reason: "", before: "3\n5 6", after: "2\n5 6\n" }
 
-fn sample() -> Submission { Submission(1, "ola", "3\n5 6", answer: "11") }
+fn miscounted() -> Submission { Submission(1, "ola", "3\n5 6", answer: "11") }
 
 test "an approved repair changes the input, and makes the answer stale" {
-  var sent = sample()
+  var sent = miscounted()
   expect sent.approve(recount)
   expect sent.input == "2\n5 6\n" and sent.answer == :stale("11") and sent.changes == ["Recount"]
 }
 
 test "a repair for an older input is refused" {
-  var sent = sample()
+  var sent = miscounted()
   sent.rewrite("3\n5 6 7")
   expect not sent.approve(recount)
   expect sent.input == "3\n5 6 7"
 }
 
 test "an edit makes the answer stale only if it changes a value" {
-  var sent = sample()
+  var sent = miscounted()
   sent.rewrite("3 5  6\n")
   expect sent.answer == :fresh("11")
   sent.rewrite("3 56\n")
@@ -26,16 +26,16 @@ test "an edit makes the answer stale only if it changes a value" {
 }
 
 test "restoring brings back the first answer, and not one for a later input" {
-  var sent = sample()
+  var sent = miscounted()
   _ = sent.approve(recount)
   sent.give_answer("12", recount.after)
   sent.rewrite("1 5")
   sent.restore()
-  expect sent == sample()
+  expect sent == miscounted()
 }
 
 test "a stale answer is still stale after being saved" {
-  var sent = sample()
+  var sent = miscounted()
   _ = sent.approve(recount)
   expect json.decode<Submission>(json.encode(sent)) == sent
 }
@@ -92,7 +92,7 @@ test "vouching makes an answer fresh, and doesn't confirm it" {
 }
 
 test "restoring brings back what the solution said of the first answer, and not of a later one" {
-  var sent = solved(), other = sample()
+  var sent = solved(), other = miscounted()
   sent.rewrite("1 8")
   sent.take_answer("8", :as_typed)
   sent.restore()
@@ -100,11 +100,11 @@ test "restoring brings back what the solution said of the first answer, and not 
   _ = other.approve(recount)
   other.take_answer("11", :as_typed)
   other.restore()
-  expect other == sample()
+  expect other == miscounted()
 }
 
 test "restoring only blanks keeps a later confirmation" {
-  var sent = sample()
+  var sent = miscounted()
   sent.rewrite("3  5 6")
   sent.confirm(:as_typed)
   sent.restore()
@@ -145,18 +145,18 @@ test "a confirmation is saved, and an answer that was saved before there were an
 }
 
 test "a sample stays one through a repair, an edit, a restore and being saved" {
-  var sent = sample()
+  var sent = miscounted()
   sent.set_sample(true)
   _ = sent.approve(recount)
   sent.rewrite("1 5")
   sent.give_answer("5", sent.input)
   sent.restore()
   expect json.decode<Submission>(json.encode(sent)).is_sample
-  expect sent.version() == sample().version()
+  expect sent.version() == miscounted().version()
 }
 
 test "undoing a restore leaves the tick as it is now" (was_sample: Bool, is_sample: Bool) {
-  var before = sample()
+  var before = miscounted()
   before.set_sample(was_sample)
   before.rewrite("1 5")
   var now = copy before

@@ -7,11 +7,11 @@ import ./words { words_of }
 pub type Wording = as_typed | respelled(Text)
 
 // A text's words, one space apart.
-pub fn spelled_out(text: Str) -> Text { words_of(text).join(" ") }
+pub fn single_spaced(text: Str) -> Text { words_of(text).join(" ") }
 
-// So comparing two texts that are spelled out is comparing their words.
-pub proof fn spelling_out_keeps_words_apart(a: Str, b: Str) {
-  claim (spelled_out(a) == spelled_out(b)) == (words_of(a) == words_of(b))
+// So comparing two texts that are single-spaced is comparing their words.
+pub proof fn single_spacing_keeps_words_apart(a: Str, b: Str) {
+  claim (single_spaced(a) == single_spaced(b)) == (words_of(a) == words_of(b))
 
   reads_back(words_of(a))
   reads_back(words_of(b))
@@ -27,17 +27,17 @@ proof fn reads_back(all: [Text]) {
   if all.size > 0 { reads_back(all[..all.size - 1]) }
 }
 
-// The words of the input `typed` in this wording, spelled out.
+// The words of the input `typed` in this wording, single-spaced.
 pub fn Wording.of(self, typed: Str) -> Text {
-  claim every text: Text { @is_of(typed, text) == (spelled_out(text) == result) }
+  claim every text: Text { @is_of(typed, text) == (single_spaced(text) == result) }
 
-  if self is :respelled(spelled) { spelled } else { spelled_out(typed) }
+  if self is :respelled(spaced) { spaced } else { single_spaced(typed) }
 }
 
 // This wording of the input `typed` has just the words of `text`.
 pub spec fn Wording.is_of(self, typed: Str, text: Str) -> Bool {
   match self {
-    :as_typed => spelled_out(text) == spelled_out(typed)
-    :respelled(spelled) => spelled_out(text) == spelled
+    :as_typed => single_spaced(text) == single_spaced(typed)
+    :respelled(spaced) => single_spaced(text) == spaced
   }
 }

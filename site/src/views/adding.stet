@@ -9,7 +9,7 @@ import ../state/workspace
 import ./dropping
 
 const max_named = 3
-const sample = "=== ola\n3\n4 1 5\n--- answer\n10\n\n=== kuba\n1\n7"
+const placeholder = "=== ola\n3\n4 1 5\n--- answer\n10\n\n=== kuba\n1\n7"
 
 pub var is_open = false
 
@@ -58,11 +58,11 @@ pub action add_files(files: List<File>) {
     }
   }
 
-  paired = intake.from_files(dropped)
-  add(paired.arrivals)
-  if not paired.unpaired.is_empty() {
+  new_tests = intake.from_files(dropped)
+  add(new_tests.arrivals)
+  if not new_tests.unpaired.is_empty() {
     toasts.show(
-      "Skipped {first_few(paired.unpaired)}. An answer has to come with one input of the same name. "
+      "Skipped {first_few(new_tests.unpaired)}. An answer has to come with one input of the same name. "
         + "For tests that are already here, use Add answers.",
       kind: :warning,
       duration: 10s,
@@ -93,7 +93,7 @@ pub view AddDialog() {
         autofocus
         spellcheck="false"
         wrap="off"
-        placeholder={sample}
+        placeholder={placeholder}
         value={edit @pasted}
       ></textarea>
       if @split is :unclear(why) {

@@ -1,9 +1,9 @@
 // A reference for writing layouts and limits.
 import widgets/dialog
 
-data Entry { sample: Text, meaning: Text }
+data Entry { example: Text, meaning: Text }
 
-fn entry(sample: Str, meaning: Str) -> Entry { Entry { sample, meaning } }
+fn entry(example: Str, meaning: Str) -> Entry { Entry { example, meaning } }
 
 const layout_entries: List<Entry> = [
   entry("n m k", "One line with three integers."),
@@ -60,6 +60,6 @@ pub view Guide(on.close) {
 
 view Entries(entries: [Entry]) {
   <dl>
-    for it in entries key it.sample { <div><dt>{it.sample}</dt><dd>{it.meaning}</dd></div> }
+    for it in entries key it.example { <div><dt>{it.example}</dt><dd>{it.meaning}</dd></div> }
   </dl>
 }
