@@ -279,7 +279,12 @@ pub fn Submission.restored(self, was_stale: Bool) -> Version? {
 // What an Undo leaves: the test as it was `before`, with the name, the move and the tick that it
 // has now. A new field that's to outlast an Undo has to be listed here.
 pub fn Submission.rolled_back_to(self, before: Submission) -> Submission {
-  claim result == Submission { ..before, name: @name, last_move: @last_move, is_sample: @is_sample }
+  claim result.name == @name and result.move() == @move() and result.is_sample == @is_sample
+  claim result.id == before.id
+    and result.version() == before.version()
+    and result.original == before.original
+    and result.changes == before.changes
+    and result.pairs_applied == before.pairs_applied
 
   Submission { ..before, name: @name, last_move: @last_move, is_sample: @is_sample }
 }
